@@ -1,0 +1,13 @@
+// What a person sees of themselves.
+import json { Json }
+import server/http { Request, SignedIn }
+import server/verbs { Verbs }
+import ./state { database, Role }
+
+pub fn add_routes(edit router: http.Router<Text>) { router.read("GET /me", show_me) }
+
+data StatusView is Json { id: Text, role: Role }
+
+fn show_me(caller: SignedIn<Text>, request: Request) -> StatusView {
+  database.read(request, state => StatusView { id: caller.id, role: state.person(caller.id).role })
+}
