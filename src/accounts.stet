@@ -1,7 +1,9 @@
-// Logging in and out.
-import json
+// Joining, logging in and out, and changing a password.
+import json { Json }
+import server/account
 import server/http { Anyone, NoLimit, Request, Response, SignedIn }
 import server/members
+import server/password_reset
 import server/verbs { Verbs }
 import ./state { database, Person }
 
@@ -9,7 +11,11 @@ pub fn add_routes(edit router: http.Router<Text>) {
   router.write("POST /logout", log_out)
 
   // These hash a password, so they get a longer time limit.
-  router.with(members.slow, group => { group.write("POST /login", log_in) })
+  router.with(members.slow, group => {
+    group.write("POST /join", join)
+    group.write("POST /login", log_in)
+    group.write("PUT /me/password", change_password)
+  })
 }
 
 // Adds the coordinator whom the settings name, unless an earlier start already has.
@@ -19,21 +25,40 @@ pub fn add_coordinator_from_settings() {
     "COORDINATOR_PASSWORD",
     database,
     (draft, member) => {
-      draft.state.people.insert(member.id, Person { role: :coordinator })
+      draft.state.people.insert(member.id, Person { name: member.name, role: :coordinator })
     },
   )
 }
 
-// server/members limits the rate of logins itself.
+data Joining is Json { code: Text, password: account.Password }
+
+// The library limits the rate of this and of logins itself.
+fn join(_: Anyone<NoLimit>, request: Request, form: Joining) -> Response {
+  password_reset.finish(request, form.code, form.password, database, (_, _) => http.empty(204))
+}
+
+// The library adds the session's token.
+data LoggedIn is Json { id: Text }
+
 fn log_in(_: Anyone<NoLimit>, request: Request) -> Response {
   members.log_in(request, members.login_in(request, "name"), database, (_, member) => {
     http.json_of(200, LoggedIn { id: member.id })
   })
 }
 
-// The library adds the session's token.
-data LoggedIn is json.Json { id: Text }
-
 fn log_out(caller: SignedIn<Text>, request: Request) -> Response {
   members.log_out(request, caller, database)
+}
+
+data PasswordChange is Json { old_password: account.Password, new_password: account.Password }
+
+fn change_password(caller: SignedIn<Text>, request: Request, form: PasswordChange) -> Response {
+  members.new_password(
+    request,
+    caller,
+    form.old_password,
+    form.new_password,
+    database,
+    (_, member) => { http.json_of(200, LoggedIn { id: member.id }) },
+  )
 }

@@ -2,6 +2,7 @@
 import json
 import server/scenarios { Reply, TestClient, anonymous, as_user }
 import ./main
+import ./state { Role }
 
 pub fn with_server(scene: fn()) {
   settings = ["COORDINATOR_NAME=cora", "COORDINATOR_PASSWORD=cora password"]
@@ -17,3 +18,22 @@ pub fn log_in(name: Str) -> TestClient {
 }
 
 pub fn coordinator() -> TestClient { log_in("cora") }
+
+pub fn try_invite(name: Str, role: Role) -> Reply {
+  coordinator().post("/people", json.object().put("name", name).put("role", role.name).finish())
+}
+
+pub fn join(code: Str, password: Str) -> Reply {
+  anonymous().post("/join", json.object().put("code", code).put("password", password).finish())
+}
+
+// Invites someone, and returns their client once they've joined and logged in.
+pub fn hire(name: Str, role: Role) -> TestClient {
+  expect join(try_invite(name, role).text_at("code"), "{name} password").status() == 204
+  log_in(name)
+}
+
+pub fn id_of(person: TestClient) -> Text { person.get("/me").text_at("id") }
+
+// Returns the status and the code of a refusal, as in "409 on_break".
+pub fn refusal(reply: Reply) -> Text { "{reply.status()} {reply.text_at("error")}" }

@@ -1,24 +1,16 @@
-// The stored data.
+// The stored data. invariants.stet has the rules that every change to it has to pass.
+part invariants
+
 import server/saved_state { Tx }
 import server/store
 
 pub type Role = coordinator | intake | supervisor | volunteer | trainee
 
-// server/members has each person's name and password, under the same id.
-pub data Person { role: Role }
+// server/members has each person's account, under the same id.
+pub data Person { name: Text, role: Role }
 
 pub type State { pub people: store.Table<Text, Person> = store.Table() }
 pub State is store.Tables
-
-pub State is saved_state.Stored {
-  keeps_members = true
-
-  fn rules(before: State, after: State, edit tx: Tx) {
-    State { people } = after
-    nobody_removed = people.all_changes(before.people, (_, _, person) => person is not none)
-    tx.guard_rule("a person is never removed", nobody_removed)
-  }
-}
 
 pub const database = saved_state.Database<State>.new()
 

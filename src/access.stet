@@ -1,0 +1,26 @@
+// Who may do what.
+import error
+import ./state { Role, State }
+
+pub type Action = manage_people
+
+table may(role: Role, action: Action) -> Bool {
+  :coordinator | :manage_people => true
+  _            | _              => false
+}
+
+// Fails with 403 unless this person's role allows the action. Call it inside the read or the change
+// that it protects, since a role can change at any time.
+pub fn permit(state: State, person_id: Str, action: Action) {
+  if not may(state.person(person_id).role, action) {
+    fail error.forbidden("your role doesn't allow that", code: "not_allowed")
+  }
+}
+
+// Coordinators can't manage themselves, so the last of them can't be locked out.
+pub fn permit_managing(state: State, person_id: Str, managed_id: Str) {
+  permit(state, person_id, :manage_people)
+  if person_id == managed_id {
+    fail error.forbidden("another coordinator has to do that", code: "own_account")
+  }
+}

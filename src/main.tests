@@ -1,0 +1,38 @@
+// These tests find every route by themselves.
+import server/access_test { Customer }
+import server/request_search
+import server/scenarios
+import ./scene { hire, log_in, with_server }
+
+with scenarios
+
+// Adds a person in each role, and lists the only routes that each may use.
+fn set_up_team(name: Str) -> Customer {
+  coordinator = hire("{name}-coordinator", :coordinator)
+  intake = hire("{name}-intake", :intake)
+  supervisor = hire("{name}-supervisor", :supervisor)
+  volunteer = hire("{name}-volunteer", :volunteer)
+  trainee = hire("{name}-trainee", :trainee)
+
+  all_but_own = "/* except /me/* /join /login /logout /healthz"
+  Customer {
+    people: [coordinator, supervisor, intake, volunteer, trainee],
+    refused: [
+      (intake, all_but_own),
+      (supervisor, all_but_own),
+      (volunteer, all_but_own),
+      (trainee, all_but_own),
+    ],
+  }
+}
+
+// There's one helpline, so all of its people share their data.
+test "each role is kept to its own routes" {
+  set_time_limit(5m)
+  access_test.run(with_server, set_up_team, [:shared("/*")])
+}
+
+test "no sequence of requests breaks a rule or gets a 500" (seed: request_search.Seed) {
+  set_time_limit(5m)
+  request_search.run(with_server, seed, set_up_team)
+}
