@@ -13,11 +13,13 @@ import ./accounts
 import ./people
 import ./roster
 import ./state { database }
+import ./tickets
 
 fn add_routes(edit router: http.Router<Text>) {
   accounts.add_routes(edit router)
   people.add_routes(edit router)
   roster.add_routes(edit router)
+  tickets.add_routes(edit router)
   router.health("/healthz", () => true)
 }
 

@@ -18,8 +18,9 @@ fn set_up_team(name: Str) -> Customer {
   Customer {
     people: [coordinator, supervisor, intake, volunteer, trainee],
     refused: [
-      (intake, all_but_own),
-      (supervisor, all_but_own),
+      (coordinator, "POST PUT /tickets/*"),
+      (intake, "{all_but_own} /tickets/* /queue"),
+      (supervisor, "/people/*"),
       (volunteer, all_but_own),
       (trainee, all_but_own),
     ],

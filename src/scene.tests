@@ -2,7 +2,7 @@
 import json
 import server/scenarios { Reply, TestClient, anonymous, as_user }
 import ./main
-import ./state { Role }
+import ./state { Role, Urgency }
 
 pub fn with_server(scene: fn()) {
   settings = ["COORDINATOR_NAME=cora", "COORDINATOR_PASSWORD=cora password"]
@@ -37,3 +37,13 @@ pub fn id_of(person: TestClient) -> Text { person.get("/me").text_at("id") }
 
 // Returns the status and the code of a refusal, as in "409 on_break".
 pub fn refusal(reply: Reply) -> Text { "{reply.status()} {reply.text_at("error")}" }
+
+// Returns the new ticket's id.
+pub fn add_ticket(intake: TestClient, urgency: Urgency) -> Text {
+  intake.post("/tickets", json.object().put("urgency", urgency.name).finish()).text_at("id")
+}
+
+// Returns one field of each item of a list.
+pub fn listed(reply: Reply, field: Str = "id") -> List<Text> {
+  List.filled_by(reply.int_at("items.size"), i => reply.text_at("items.{i}.{field}"))
+}

@@ -9,7 +9,31 @@ pub type Role = coordinator | intake | supervisor | volunteer | trainee
 // server/members has each person's account, under the same id.
 pub data Person { name: Text, role: Role }
 
-pub type State { pub people: store.Table<Text, Person> = store.Table() }
+// The queue is in order of `rank`, lowest first.
+pub table Urgency | rank: Int {
+  urgent          | 0
+  elevated        | 1
+  routine         | 2
+}
+
+pub type TicketStatus = waiting(since: Moment)
+
+// A ticket has no field for free text, so it can't hold a caller's name or words.
+pub data Ticket { urgency: Urgency, added_at: Moment, status: TicketStatus }
+
+pub data TicketIndexes {
+  queue: store.Index<Int>,  // by rank, and then by id, which is the order of arrival
+}
+
+pub TicketIndexes is store.Indexes<Text, Ticket> {
+  fn add_keys(edit self, _id: Text, ticket: Ticket) { @queue.add(ticket.urgency.rank) }
+}
+
+pub type State {
+  pub people: store.Table<Text, Person> = store.Table(),
+  pub tickets: store.Table<Text, Ticket, store.InMemory, TicketIndexes> = store.Table(),
+}
+
 pub State is store.Tables
 
 pub const database = saved_state.Database<State>.new()
