@@ -2,13 +2,14 @@
 import error
 import ./state { Role, State }
 
-pub type Action = manage_people | add_tickets | see_queue
+pub type Action = manage_people | triage | withdraw_urgent | see_queue
 
 table may(role: Role, action: Action) -> Bool {
-  :coordinator                           | :manage_people => true
-  :intake or :supervisor                 | :add_tickets   => true
-  :coordinator or :intake or :supervisor | :see_queue     => true
-  _                                      | _              => false
+  :coordinator                           | :manage_people   => true
+  :intake or :supervisor                 | :triage          => true
+  :supervisor                            | :withdraw_urgent => true
+  :coordinator or :intake or :supervisor | :see_queue       => true
+  _                                      | _                => false
 }
 
 // Fails with 403 unless this person's role allows the action. Call it inside the read or the change

@@ -11,10 +11,32 @@ pub State is saved_state.Stored {
 
     kept_people = tx.keeps_rule("a person is never removed", people_stay(before, after))
     proved require kept_people
+
+    kept_urgent = tx.keeps_rule(
+      "an urgent ticket never expires",
+      urgent_tickets_last(before, after, tx.user_id),
+    )
+    proved require kept_urgent
   }
 }
 
 // Other rows name people by id.
 fn people_stay(before: State, after: State) -> Bool {
   after.people.all_changes(before.people, (_, _, person) => person is not none)
+}
+
+// An open urgent ticket is never deleted or made less urgent, and only a supervisor can withdraw
+// it.
+fn urgent_tickets_last(before: State, after: State, user_id: Str) -> Bool {
+  after.tickets.all_changes(before.tickets, (_, old_ticket, new_ticket) => {
+    was = old_ticket else return true
+    if was.urgency is not :urgent or was.status is :closed(_, _) { return true }
+
+    ticket = new_ticket else return false
+    ticket.urgency is :urgent and match ticket.status {
+      :waiting(_) => true
+      :closed(:withdrawn, _) => before.people.get(user_id)?.role == :supervisor
+      :closed(:expired, _) => false
+    }
+  })
 }

@@ -1,8 +1,10 @@
 // These tests find every route by themselves.
+import json
 import server/access_test { Customer }
 import server/request_search
 import server/scenarios
-import ./scene { hire, log_in, with_server }
+import ./scene { add_ticket, hire, log_in, with_server }
+import ./state { Urgency }
 
 with scenarios
 
@@ -13,6 +15,12 @@ fn set_up_team(name: Str) -> Customer {
   supervisor = hire("{name}-supervisor", :supervisor)
   volunteer = hire("{name}-volunteer", :volunteer)
   trainee = hire("{name}-trainee", :trainee)
+
+  ticket = add_ticket(intake, :routine)
+  for urgency in Urgency.all.reversed() {
+    body = json.object().put("urgency", urgency.name).finish()
+    expect intake.put("/tickets/{ticket}/urgency", body).status() == 200
+  }
 
   all_but_own = "/* except /me/* /join /login /logout /healthz"
   Customer {

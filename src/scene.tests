@@ -1,6 +1,6 @@
 // Helpers for the tests that run the real server on a simulated network, disk and clock.
 import json
-import server/scenarios { Reply, TestClient, anonymous, as_user }
+import server/scenarios { Reply, TestClient, anonymous, as_user, move_clock, wait }
 import ./main
 import ./state { Role, Urgency }
 
@@ -46,4 +46,14 @@ pub fn add_ticket(intake: TestClient, urgency: Urgency) -> Text {
 // Returns one field of each item of a list.
 pub fn listed(reply: Reply, field: Str = "id") -> List<Text> {
   List.filled_by(reply.int_at("items.size"), i => reply.text_at("items.{i}.{field}"))
+}
+
+pub fn ticket_status(viewer: TestClient, id: Str) -> Text {
+  viewer.get("/tickets/{id}").text_at("status")
+}
+
+// Moves the date on, and gives the server's jobs time to notice.
+pub fn pass(time: Duration) {
+  move_clock(time - 3s)
+  wait(3s)
 }

@@ -10,23 +10,40 @@ pub type Role = coordinator | intake | supervisor | volunteer | trainee
 pub data Person { name: Text, role: Role }
 
 // The queue is in order of `rank`, lowest first.
-pub table Urgency | rank: Int {
-  urgent          | 0
-  elevated        | 1
-  routine         | 2
+pub table Urgency | rank: Int | expires_after: Duration? {
+  urgent          | 0         | none
+  elevated        | 1         | 2h
+  routine         | 2         | 1h
 }
 
-pub type TicketStatus = waiting(since: Moment)
+pub type Outcome = withdrawn | expired
+pub type TicketStatus = waiting(since: Moment) | closed(outcome: Outcome, at: Moment)
 
 // A ticket has no field for free text, so it can't hold a caller's name or words.
 pub data Ticket { urgency: Urgency, added_at: Moment, status: TicketStatus }
 
+const closed_tickets_kept_for = 24h * 30
+
+pub fn Ticket.is_queued(self) -> Bool { @status is :waiting(_) }
+
+// When a waiting ticket expires, or a closed one is deleted.
+pub fn Ticket.deadline(self) -> Moment? {
+  match @status {
+    :waiting(since) => since + (try @urgency.expires_after)
+    :closed(_, at) => at + closed_tickets_kept_for
+  }
+}
+
 pub data TicketIndexes {
   queue: store.Index<Int>,  // by rank, and then by id, which is the order of arrival
+  deadline: store.Due,
 }
 
 pub TicketIndexes is store.Indexes<Text, Ticket> {
-  fn add_keys(edit self, _id: Text, ticket: Ticket) { @queue.add(ticket.urgency.rank) }
+  fn add_keys(edit self, _id: Text, ticket: Ticket) {
+    if ticket.is_queued() { @queue.add(ticket.urgency.rank) }
+    @deadline.add(ticket.deadline())
+  }
 }
 
 pub type State {

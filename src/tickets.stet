@@ -1,28 +1,85 @@
-// Adding tickets, and looking at them.
+// Tickets that are waiting: adding, raising, withdrawing and expiring them.
 import error
 import json { Json }
 import server/http { Request, Response, SignedIn }
+import server/jobs
 import server/verbs { Verbs }
 import ./access
 import ./paging { Listing, Paging }
-import ./state { database, State, Ticket, Urgency }
+import ./state { State, Ticket, TicketStatus, Urgency, database }
 
 pub fn add_routes(edit router: http.Router<Text>) {
   router.write("POST /tickets", create)
   router.read("GET /tickets/:id", show)
   router.read("GET /queue", list_queue)
+  router.write("PUT /tickets/:id/urgency", put_urgency)
+  router.write("POST /tickets/:id/withdraw", post_withdraw)
+  router.background(() => {
+    jobs.when_due(
+      database,
+      state => state.tickets.times(it => it.deadline),
+      (state, tx, id) => pass_deadline(edit state, id, tx.now),
+    )
+  })
 }
 
 pub fn add(edit state: State, id: Str, urgency: Urgency, now: Moment) {
   state.tickets.insert(id, Ticket { urgency, added_at: now, status: :waiting(now) })
 }
 
-type StatusName = waiting
+// An urgency can't be lowered, since that would let an urgent ticket expire.
+pub fn raise(edit state: State, id: Str, urgency: Urgency) {
+  var ticket = error.found(state.tickets.get(id))
+  if ticket.status is :closed(_, _) { fail error.conflict("the ticket is closed", code: "closed") }
+  if urgency.rank > ticket.urgency.rank {
+    fail error.conflict("an urgency can only be raised", code: "less_urgent")
+  }
+
+  ticket.urgency = urgency
+  state.tickets.put(id, ticket)
+}
+
+// For a caller who has left the line.
+pub fn withdraw(edit state: State, person_id: Str, id: Str, now: Moment) {
+  var ticket = error.found(state.tickets.get(id))
+  if ticket.urgency is :urgent { access.permit(state, person_id, :withdraw_urgent) }
+  if ticket.status is not :waiting(_) {
+    fail error.conflict("the ticket isn't waiting", code: "not_waiting")
+  }
+
+  ticket.status = :closed(:withdrawn, now)
+  state.tickets.put(id, ticket)
+}
+
+// Expires a ticket that has waited too long, or deletes one that was closed long ago.
+pub fn pass_deadline(edit state: State, id: Str, now: Moment) {
+  var ticket = state.tickets.get(id) else panic("a ticket that's due is there")
+  if ticket.deadline() is none { panic("a ticket that's due has a deadline") }
+  if ticket.status is :closed(_, _) { return state.tickets.remove(id) }
+
+  ticket.status = :closed(:expired, now)
+  state.tickets.put(id, ticket)
+}
+
+// ## Routes
+
+type StatusName = waiting | withdrawn | expired
+
+table status_name(status: TicketStatus) -> StatusName {
+  :waiting(_)            => :waiting
+  :closed(:withdrawn, _) => :withdrawn
+  :closed(:expired, _)   => :expired
+}
 
 pub data TicketView is Json { id: Text, urgency: Urgency, status: StatusName, added_at: Moment }
 
 fn view(id: Str, ticket: Ticket) -> TicketView {
-  TicketView { id, urgency: ticket.urgency, status: :waiting, added_at: ticket.added_at }
+  TicketView {
+    id,
+    urgency: ticket.urgency,
+    status: status_name(ticket.status),
+    added_at: ticket.added_at,
+  }
 }
 
 pub fn view_by_id(state: State, id: Str) -> TicketView {
@@ -34,7 +91,7 @@ data GivenUrgency is Json { urgency: Urgency }
 
 fn create(caller: SignedIn<Text>, request: Request, given: GivenUrgency) -> Response {
   database.write(request, caller, (state, tx) => {
-    access.permit(state, tx.user_id, :add_tickets)
+    access.permit(state, tx.user_id, :triage)
     id = tx.new_id()
     add(edit state, id, given.urgency, tx.now)
     http.json_of(201, view_by_id(state, id))
@@ -53,5 +110,21 @@ fn list_queue(caller: SignedIn<Text>, request: Request, paging: Paging) -> Listi
     access.permit(state, caller.id, :see_queue)
     queue = state.tickets.all_by(it => it.queue)
     Listing.of(queue.page(paging.from, paging.limit, (id, ticket) => view(id, ticket)))
+  })
+}
+
+fn put_urgency(caller: SignedIn<Text>, request: Request, id: Str, given: GivenUrgency) -> Response {
+  database.write(request, caller, (state, tx) => {
+    access.permit(state, tx.user_id, :triage)
+    raise(edit state, id, given.urgency)
+    http.json_of(200, view_by_id(state, id))
+  })
+}
+
+fn post_withdraw(caller: SignedIn<Text>, request: Request, id: Str) -> Response {
+  database.write(request, caller, (state, tx) => {
+    access.permit(state, tx.user_id, :triage)
+    withdraw(edit state, tx.user_id, id, tx.now)
+    http.json_of(200, view_by_id(state, id))
   })
 }

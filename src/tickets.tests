@@ -1,6 +1,6 @@
 import tasks
-import server/scenarios { checkpoint, count_writes_containing }
-import ./scene { add_ticket, hire, listed, with_server }
+import server/scenarios { checkpoint, count_writes_containing, day, kill, start }
+import ./scene { add_ticket, hire, listed, pass, refusal, ticket_status, with_server }
 
 with scenarios
 
@@ -40,5 +40,50 @@ test "whatever fails, an acknowledged ticket is kept, and a retry doesn't add it
 
     for client in clients { expect client.post("/tickets", body).status() == 201 }
     expect listed(ivy.get("/queue")).size == 3
+  })
+}
+
+test "routine and elevated tickets expire, and an urgent one never does" {
+  with_server(() => {
+    ivy = hire("ivy", :intake)
+    ids = Urgency.all.map(urgency => add_ticket(ivy, urgency))
+    pass(59m)
+    expect listed(ivy.get("/queue")) == ids
+    pass(2m)
+    expect ids.map(id => ticket_status(ivy, id)) == ["waiting", "waiting", "expired"]
+    pass(1h)
+    expect ids.map(id => ticket_status(ivy, id)) == ["waiting", "expired", "expired"]
+
+    kill()
+    start([])
+    pass(day * 3650)
+    later = scene.log_in("ivy")
+    expect listed(later.get("/queue")) == [ids[0]]
+    expect later.get("/tickets/{ids[1]}").status() == 404
+  })
+}
+
+test "a raised ticket keeps its place by arrival, and can't be lowered again" {
+  with_server(() => {
+    ivy = hire("ivy", :intake)
+    (first, second) = (add_ticket(ivy, :routine), add_ticket(ivy, :urgent))
+    expect ivy.put("/tickets/{first}/urgency", `{"urgency":"urgent"}`).status() == 200
+    expect refusal(ivy.put("/tickets/{first}/urgency", `{"urgency":"routine"}`))
+      == "409 less_urgent"
+    pass(3h)
+    expect listed(ivy.get("/queue")) == [first, second]
+  })
+}
+
+test "only a supervisor can withdraw an urgent ticket" {
+  with_server(() => {
+    (ivy, sam) = (hire("ivy", :intake), hire("sam", :supervisor))
+    (routine, urgent) = (add_ticket(ivy, :routine), add_ticket(ivy, :urgent))
+    expect ivy.post("/tickets/{routine}/withdraw", "").text_at("status") == "withdrawn"
+    expect refusal(ivy.post("/tickets/{routine}/withdraw", "")) == "409 not_waiting"
+    expect refusal(ivy.put("/tickets/{routine}/urgency", `{"urgency":"urgent"}`)) == "409 closed"
+    expect refusal(ivy.post("/tickets/{urgent}/withdraw", "")) == "403 not_allowed"
+    expect sam.post("/tickets/{urgent}/withdraw", "").text_at("status") == "withdrawn"
+    expect listed(ivy.get("/queue")).is_empty()
   })
 }

@@ -1,0 +1,51 @@
+// These tests break each rule in invariants.stet on purpose. The routes never do, so nothing else
+// would notice if a rule were weakened or removed.
+
+const noon = Moment.epoch() + 12h
+
+// Each person's id is the name of their role, and each ticket's is the name of its urgency.
+fn sample_state() -> State {
+  var state = State {}
+  for role in Role.all {
+    state.people.put(role.name, Person { name: role.name, role })
+  }
+
+  for urgency in Urgency.all {
+    state.tickets.put(urgency.name, Ticket { urgency, added_at: noon, status: :waiting(noon) })
+  }
+
+  state
+}
+
+// Returns the name of the first rule that refuses this edit, or "" if none does.
+fn broken_rule(before: State, user_id: Str, make_edit: fn(edit State)) -> Text {
+  var after = copy before, tx = saved_state.fake_tx(user_id, noon)
+  make_edit(edit after)
+  saved_state.run_rules(before, after, edit tx)
+  if tx.broken_rule is some(broken) { "{broken.text()}" } else { "" }
+}
+
+fn State.set_status(edit self, id: Str, status: TicketStatus) {
+  expect @tickets.update(id, ticket => ticket.status = status)
+}
+
+test "a person is never removed" {
+  expect broken_rule(sample_state(), "coordinator", state => state.people.remove("intake"))
+    == "a person is never removed"
+}
+
+test "an urgent ticket never expires" {
+  (before, rule) = (sample_state(), "an urgent ticket never expires")
+  expect broken_rule(before, "", state => state.set_status("routine", :closed(:expired, noon)))
+    == ""
+  expect broken_rule(before, "", state => state.set_status("urgent", :closed(:expired, noon)))
+    == rule
+  expect broken_rule(before, "", state => state.tickets.remove("urgent")) == rule
+  expect broken_rule(before, "supervisor", state => {
+    _ = state.tickets.update("urgent", ticket => ticket.urgency = :routine)
+  }) == rule
+
+  withdrawn = TicketStatus.closed(:withdrawn, noon)
+  expect broken_rule(before, "intake", state => state.set_status("urgent", withdrawn)) == rule
+  expect broken_rule(before, "supervisor", state => state.set_status("urgent", withdrawn)) == ""
+}
