@@ -2,13 +2,15 @@
 import error
 import ./state { Role, State }
 
-pub type Action = manage_people | triage | withdraw_urgent | see_queue
+pub type Action = manage_people | triage | withdraw_urgent | see_queue | work_shifts | see_roster
 
 table may(role: Role, action: Action) -> Bool {
   :coordinator                           | :manage_people   => true
   :intake or :supervisor                 | :triage          => true
   :supervisor                            | :withdraw_urgent => true
   :coordinator or :intake or :supervisor | :see_queue       => true
+  :supervisor or :volunteer or :trainee  | :work_shifts     => true
+  :coordinator or :supervisor            | :see_roster      => true
   _                                      | _                => false
 }
 

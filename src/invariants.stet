@@ -7,7 +7,8 @@ pub State is saved_state.Stored {
   keeps_members = true
 
   fn rules(before: State, after: State, edit tx: Tx) {
-    State { people: _, tickets: _ } = after  // A new table won't compile until it's listed here.
+    // A new table won't compile until it's listed here.
+    State { people: _, tickets: _, shifts: _ } = after
 
     kept_people = tx.keeps_rule("a person is never removed", people_stay(before, after))
     proved require kept_people

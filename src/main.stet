@@ -12,6 +12,7 @@ import server/saved_state
 import ./accounts
 import ./people
 import ./roster
+import ./shifts
 import ./state { database }
 import ./tickets
 
@@ -19,6 +20,7 @@ fn add_routes(edit router: http.Router<Text>) {
   accounts.add_routes(edit router)
   people.add_routes(edit router)
   roster.add_routes(edit router)
+  shifts.add_routes(edit router)
   tickets.add_routes(edit router)
   router.health("/healthz", () => true)
 }

@@ -27,6 +27,8 @@ fn set_up_team(name: Str) -> Customer {
     people: [coordinator, supervisor, intake, volunteer, trainee],
     refused: [
       (coordinator, "POST PUT /tickets/*"),
+      (coordinator, "/me/shift"),
+      (intake, "/me/shift"),
       (intake, "{all_but_own} /tickets/* /queue"),
       (supervisor, "/people/*"),
       (volunteer, all_but_own),

@@ -1,16 +1,47 @@
-// What a person sees of themselves.
+// How people are doing, as they and those who look after them see it.
 import json { Json }
 import server/http { Request, SignedIn }
 import server/verbs { Verbs }
-import ./state { database, Role }
+import ./access
+import ./availability { Availability, availability_of }
+import ./paging { Listing, Paging }
+import ./state { database, Role, State }
 
-pub fn add_routes(edit router: http.Router<Text>) { router.read("GET /me", show_me) }
+pub fn add_routes(edit router: http.Router<Text>) {
+  router.read("GET /me", show_me)
+  router.read("GET /roster", list_on_shift)
+}
 
-data StatusView is Json { id: Text, name: Text, role: Role }
+pub data StatusView is Json {
+  id: Text,
+  name: Text,
+  role: Role,
+  availability: Availability,
+  shift_ends: Moment?,
+}
+
+pub fn status_of(state: State, id: Str, now: Moment) -> StatusView {
+  person = state.person(id)
+  StatusView {
+    id,
+    name: person.name,
+    role: person.role,
+    availability: availability_of(state, id, now),
+    shift_ends: state.shifts.get(id)?.ends,
+  }
+}
 
 fn show_me(caller: SignedIn<Text>, request: Request) -> StatusView {
+  now = Clock.now()
+  database.read(request, state => status_of(state, caller.id, now))
+}
+
+fn list_on_shift(caller: SignedIn<Text>, request: Request, paging: Paging) -> Listing<StatusView> {
+  now = Clock.now()
   database.read(request, state => {
-    person = state.person(caller.id)
-    StatusView { id: caller.id, name: person.name, role: person.role }
+    access.permit(state, caller.id, :see_roster)
+    Listing.of(
+      state.shifts.all().page(paging.from, paging.limit, (id, _) => status_of(state, id, now))
+    )
   })
 }

@@ -57,3 +57,16 @@ pub fn pass(time: Duration) {
   move_clock(time - 3s)
   wait(3s)
 }
+
+pub fn plan_shift(person: TestClient, minutes: Int) -> Reply {
+  person.put("/me/shift", json.object().put("ends_in_minutes", minutes).finish())
+}
+
+// Hires someone, and starts their shift.
+pub fn on_shift(name: Str, role: Role, minutes: Int = 480) -> TestClient {
+  person = hire(name, role)
+  expect plan_shift(person, minutes).status() == 200
+  person
+}
+
+pub fn availability(person: TestClient) -> Text { person.get("/me").text_at("availability") }

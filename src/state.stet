@@ -46,9 +46,21 @@ pub TicketIndexes is store.Indexes<Text, Ticket> {
   }
 }
 
+// Someone is on shift for as long as they have one of these.
+pub data Shift { ends: Moment, next_review: Moment }
+
+pub data ShiftIndexes { review: store.Due }
+
+pub ShiftIndexes is store.Indexes<Text, Shift> {
+  fn add_keys(edit self, _id: Text, shift: Shift) { @review.add(shift.next_review) }
+}
+
 pub type State {
   pub people: store.Table<Text, Person> = store.Table(),
   pub tickets: store.Table<Text, Ticket, store.InMemory, TicketIndexes> = store.Table(),
+
+  // By person's id.
+  pub shifts: store.Table<Text, Shift, store.InMemory, ShiftIndexes> = store.Table(),
 }
 
 pub State is store.Tables
