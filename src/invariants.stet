@@ -18,6 +18,10 @@ pub State is saved_state.Stored {
       urgent_tickets_last(before, after, tx.user_id),
     )
     proved require kept_urgent
+
+    kept_one_each =
+      tx.keeps_rule("nobody has two conversations at once", one_conversation_each(before, after))
+    proved require kept_one_each
   }
 }
 
@@ -26,8 +30,8 @@ fn people_stay(before: State, after: State) -> Bool {
   after.people.all_changes(before.people, (_, _, person) => person is not none)
 }
 
-// An open urgent ticket is never deleted or made less urgent, and only a supervisor can withdraw
-// it.
+// An open urgent ticket is never deleted or made less urgent. It's closed only when its counselor
+// finishes the conversation, or a supervisor withdraws it.
 fn urgent_tickets_last(before: State, after: State, user_id: Str) -> Bool {
   after.tickets.all_changes(before.tickets, (_, old_ticket, new_ticket) => {
     was = old_ticket else return true
@@ -35,9 +39,20 @@ fn urgent_tickets_last(before: State, after: State, user_id: Str) -> Bool {
 
     ticket = new_ticket else return false
     ticket.urgency is :urgent and match ticket.status {
-      :waiting(_) => true
+      :waiting(_) | :talking(_) => true
+      :closed(:finished, _) => was.conversation()?.counselor == user_id
       :closed(:withdrawn, _) => before.people.get(user_id)?.role == :supervisor
       :closed(:expired, _) => false
     }
   })
+}
+
+fn one_conversation_each(before: State, after: State) -> Bool {
+  after.tickets.all_new_values(
+    before.tickets,
+    ticket => ticket.conversation()?.counselor,
+    counselor => {
+      counselor is not some(id) or after.tickets.count_by(it => it.counselor, id) == 1
+    },
+  )
 }

@@ -10,6 +10,7 @@ import server/http
 import server/members
 import server/saved_state
 import ./accounts
+import ./conversations
 import ./people
 import ./roster
 import ./shifts
@@ -18,6 +19,7 @@ import ./tickets
 
 fn add_routes(edit router: http.Router<Text>) {
   accounts.add_routes(edit router)
+  conversations.add_routes(edit router)
   people.add_routes(edit router)
   roster.add_routes(edit router)
   shifts.add_routes(edit router)

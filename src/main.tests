@@ -3,7 +3,7 @@ import json
 import server/access_test { Customer }
 import server/request_search
 import server/scenarios
-import ./scene { add_ticket, hire, log_in, with_server }
+import ./scene { add_ticket, claim_ticket, finish_ticket, hire, log_in, plan_shift, with_server }
 import ./state { Urgency }
 
 with scenarios
@@ -22,16 +22,25 @@ fn set_up_team(name: Str) -> Customer {
     expect intake.put("/tickets/{ticket}/urgency", body).status() == 200
   }
 
+  expect plan_shift(volunteer, 480).status() == 200
+  expect coordinator.post("/tickets/{claim_ticket(volunteer)}/requeue", "").status() == 200
+  finish_ticket(volunteer, claim_ticket(volunteer))
+  _ = add_ticket(intake, :urgent)
+
   all_but_own = "/* except /me/* /join /login /logout /healthz"
   Customer {
     people: [coordinator, supervisor, intake, volunteer, trainee],
     refused: [
-      (coordinator, "POST PUT /tickets/*"),
+      (coordinator, "POST PUT /tickets/* except /tickets/:id/requeue"),
       (coordinator, "/me/shift"),
+      (coordinator, "/queue/claim"),
       (intake, "/me/shift"),
-      (intake, "{all_but_own} /tickets/* /queue"),
+      (
+        intake,
+        "{all_but_own} /tickets /tickets/:id /tickets/:id/urgency /tickets/:id/withdraw /queue",
+      ),
       (supervisor, "/people/*"),
-      (volunteer, all_but_own),
+      (volunteer, "{all_but_own} /queue/claim /tickets/:id/finish /tickets/:id/requeue"),
       (trainee, all_but_own),
     ],
   }

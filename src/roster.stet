@@ -5,7 +5,8 @@ import server/verbs { Verbs }
 import ./access
 import ./availability { Availability, availability_of }
 import ./paging { Listing, Paging }
-import ./state { database, Role, State }
+import ./state { Role, State, database }
+import ./tickets { TicketView }
 
 pub fn add_routes(edit router: http.Router<Text>) {
   router.read("GET /me", show_me)
@@ -18,6 +19,7 @@ pub data StatusView is Json {
   role: Role,
   availability: Availability,
   shift_ends: Moment?,
+  ticket: TicketView?,
 }
 
 pub fn status_of(state: State, id: Str, now: Moment) -> StatusView {
@@ -28,6 +30,7 @@ pub fn status_of(state: State, id: Str, now: Moment) -> StatusView {
     role: person.role,
     availability: availability_of(state, id, now),
     shift_ends: state.shifts.get(id)?.ends,
+    ticket: state.ticket_held_by(id).map(ticket_id => tickets.view_by_id(state, ticket_id)),
   }
 }
 

@@ -70,3 +70,12 @@ pub fn on_shift(name: Str, role: Role, minutes: Int = 480) -> TestClient {
 }
 
 pub fn availability(person: TestClient) -> Text { person.get("/me").text_at("availability") }
+
+pub fn try_claim(counselor: TestClient) -> Reply { counselor.post("/queue/claim", "") }
+
+// Returns the id of the ticket that they're given.
+pub fn claim_ticket(counselor: TestClient) -> Text { try_claim(counselor).text_at("id") }
+
+pub fn finish_ticket(counselor: TestClient, id: Str) {
+  expect counselor.post("/tickets/{id}/finish", "").text_at("status") == "finished"
+}

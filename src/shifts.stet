@@ -1,11 +1,14 @@
 // Starting and ending shifts.
+import error
 import json { Json }
 import server/http { Request, Response, SignedIn }
 import server/jobs
 import server/verbs { Verbs }
 import ./access
 import ./roster
-import ./state { database, Shift, State }
+import ./state { Shift, State, database }
+
+const review_interval = 1m
 
 pub fn add_routes(edit router: http.Router<Text>) {
   router.write("PUT /me/shift", put_shift)
@@ -24,12 +27,21 @@ pub fn plan(edit state: State, person_id: Str, ends: Moment) {
   state.shifts.put(person_id, Shift { ends, next_review: ends })
 }
 
-pub fn leave(edit state: State, person_id: Str) { state.shifts.remove(person_id) }
+pub fn leave(edit state: State, person_id: Str) {
+  if state.is_talking(person_id) {
+    fail error.conflict("a conversation is still open", code: "in_conversation")
+  }
 
-// Ends a shift whose time is up.
+  state.shifts.remove(person_id)
+}
+
+// Ends a shift whose time is up, unless that would cut a conversation off.
 pub fn review(edit state: State, person_id: Str, now: Moment) {
-  shift = state.shifts.get(person_id) else panic("only a shift that's under way is reviewed")
-  if now >= shift.ends { leave(edit state, person_id) }
+  var shift = state.shifts.get(person_id) else panic("only a shift that's under way is reviewed")
+  if now >= shift.ends and not state.is_talking(person_id) { return leave(edit state, person_id) }
+
+  shift.next_review = now + review_interval
+  state.shifts.put(person_id, shift)
 }
 
 // ## Routes

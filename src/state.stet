@@ -16,8 +16,15 @@ pub table Urgency | rank: Int | expires_after: Duration? {
   routine         | 2         | 1h
 }
 
-pub type Outcome = withdrawn | expired
-pub type TicketStatus = waiting(since: Moment) | closed(outcome: Outcome, at: Moment)
+// A counselor is whoever takes a conversation.
+pub data Conversation { counselor: Text, started_at: Moment }
+
+pub type Outcome = finished | withdrawn | expired
+
+pub type TicketStatus =
+  | waiting(since: Moment)
+  | talking(Conversation)
+  | closed(outcome: Outcome, at: Moment)
 
 // A ticket has no field for free text, so it can't hold a caller's name or words.
 pub data Ticket { urgency: Urgency, added_at: Moment, status: TicketStatus }
@@ -26,27 +33,34 @@ const closed_tickets_kept_for = 24h * 30
 
 pub fn Ticket.is_queued(self) -> Bool { @status is :waiting(_) }
 
+pub fn Ticket.conversation(self) -> Conversation? {
+  if @status is :talking(conversation) { conversation } else { none }
+}
+
 // When a waiting ticket expires, or a closed one is deleted.
 pub fn Ticket.deadline(self) -> Moment? {
   match @status {
     :waiting(since) => since + (try @urgency.expires_after)
+    :talking(_) => none
     :closed(_, at) => at + closed_tickets_kept_for
   }
 }
 
 pub data TicketIndexes {
   queue: store.Index<Int>,  // by rank, and then by id, which is the order of arrival
+  counselor: store.Index<Text>,
   deadline: store.Due,
 }
 
 pub TicketIndexes is store.Indexes<Text, Ticket> {
   fn add_keys(edit self, _id: Text, ticket: Ticket) {
     if ticket.is_queued() { @queue.add(ticket.urgency.rank) }
+    if ticket.status is :talking(conversation) { @counselor.add_unique(conversation.counselor) }
     @deadline.add(ticket.deadline())
   }
 }
 
-// Someone is on shift for as long as they have one of these.
+// A shift is kept past its end for as long as a conversation needs it.
 pub data Shift { ends: Moment, next_review: Moment }
 
 pub data ShiftIndexes { review: store.Due }
@@ -70,4 +84,13 @@ pub const database = saved_state.Database<State>.new()
 // Looks up an id that came from a session or from another row.
 pub fn State.person(self, id: Str) -> Person {
   @people.get(id) else panic("every member has a row in people")
+}
+
+pub fn State.is_talking(self, person_id: Str) -> Bool {
+  @tickets.count_by(it => it.counselor, person_id) > 0
+}
+
+// Returns the id of the ticket that this person is talking on.
+pub fn State.ticket_held_by(self, person_id: Str) -> Text? {
+  @tickets.find(it => it.counselor, person_id)?.0
 }

@@ -49,3 +49,22 @@ test "an urgent ticket never expires" {
   expect broken_rule(before, "intake", state => state.set_status("urgent", withdrawn)) == rule
   expect broken_rule(before, "supervisor", state => state.set_status("urgent", withdrawn)) == ""
 }
+
+// Starts a conversation on the routine ticket, or on another.
+fn State.start_talking(edit self, counselor: Str, id: Str = "routine") {
+  @set_status(id, :talking(Conversation { counselor, started_at: noon }))
+}
+
+test "an urgent ticket can't be finished without a conversation" {
+  (before, finished) = (sample_state(), TicketStatus.closed(:finished, noon))
+  expect broken_rule(before, "volunteer", state => state.set_status("urgent", finished))
+    == "an urgent ticket never expires"
+}
+
+test "nobody has two conversations at once" {
+  var before = sample_state()
+  expect broken_rule(before, "volunteer", state => state.start_talking("volunteer")) == ""
+  before.start_talking("volunteer")
+  expect broken_rule(before, "volunteer", state => state.start_talking("volunteer", "urgent"))
+    == "nobody has two conversations at once"
+}

@@ -63,27 +63,37 @@ pub fn pass_deadline(edit state: State, id: Str, now: Moment) {
 
 // ## Routes
 
-type StatusName = waiting | withdrawn | expired
+type StatusName = waiting | in_conversation | finished | withdrawn | expired
 
 table status_name(status: TicketStatus) -> StatusName {
   :waiting(_)            => :waiting
+  :talking(_)            => :in_conversation
+  :closed(:finished, _)  => :finished
   :closed(:withdrawn, _) => :withdrawn
   :closed(:expired, _)   => :expired
 }
 
-pub data TicketView is Json { id: Text, urgency: Urgency, status: StatusName, added_at: Moment }
+pub data TicketView is Json {
+  id: Text,
+  urgency: Urgency,
+  status: StatusName,
+  added_at: Moment,
+  counselor: Text?,  // a name, so that intake can connect the call
+}
 
-fn view(id: Str, ticket: Ticket) -> TicketView {
+fn view(state: State, id: Str, ticket: Ticket) -> TicketView {
+  counselor = ticket.conversation().map(it => state.person(it.counselor).name)
   TicketView {
     id,
     urgency: ticket.urgency,
     status: status_name(ticket.status),
     added_at: ticket.added_at,
+    counselor,
   }
 }
 
 pub fn view_by_id(state: State, id: Str) -> TicketView {
-  view(id, error.found(state.tickets.get(id)))
+  view(state, id, error.found(state.tickets.get(id)))
 }
 
 // A body with any other field is refused.
@@ -109,7 +119,7 @@ fn list_queue(caller: SignedIn<Text>, request: Request, paging: Paging) -> Listi
   database.read(request, state => {
     access.permit(state, caller.id, :see_queue)
     queue = state.tickets.all_by(it => it.queue)
-    Listing.of(queue.page(paging.from, paging.limit, (id, ticket) => view(id, ticket)))
+    Listing.of(queue.page(paging.from, paging.limit, (id, ticket) => view(state, id, ticket)))
   })
 }
 

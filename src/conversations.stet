@@ -1,0 +1,87 @@
+// Claiming the next ticket, and ending its conversation.
+import error
+import server/http { Request, Response, SignedIn }
+import server/verbs { Verbs }
+import ./access
+import ./availability { availability_of }
+import ./state { Conversation, database, State, Ticket, TicketStatus }
+import ./tickets
+
+pub fn add_routes(edit router: http.Router<Text>) {
+  router.write("POST /queue/claim", post_claim)
+  router.write("POST /tickets/:id/finish", post_finish)
+  router.write("POST /tickets/:id/requeue", post_requeue)
+}
+
+fn next_in_queue(state: State) -> (Text, Ticket)? {
+  // No ticket that's in the queue is more urgent, and there's always one unless it's empty.
+  claim every id: Text {
+    if state.tickets.row(id) is some(other) and other.is_queued() {
+      result is some((_, next)) and next.urgency.rank <= other.urgency.rank
+    }
+  }
+
+  claim if result is some((id, next)) { state.tickets.row(id) == next and next.is_queued() }
+
+  state.tickets.all_by(it => it.queue).limit(1).to_list().first()
+}
+
+// Starts a conversation on the ticket at the front of the queue, and returns its id.
+pub fn claim_next(edit state: State, counselor: Str, now: Moment) -> Text {
+  status = availability_of(state, counselor, now)
+  if status is not :available { fail error.conflict("{status.reason}", code: "{status}") }
+
+  (id, ticket) =
+    next_in_queue(state) else fail error.conflict("no ticket is waiting", code: "nothing_waiting")
+  conversation = Conversation { counselor, started_at: now }
+  state.tickets.put(id, Ticket { ..ticket, status: :talking(conversation) })
+  id
+}
+
+pub fn finish(edit state: State, person_id: Str, id: Str, now: Moment) {
+  ticket = error.found(state.tickets.get(id))
+  if ticket.conversation()?.counselor != person_id {
+    fail error.conflict("you aren't in that conversation", code: "not_yours")
+  }
+
+  state.tickets.put(id, Ticket { ..ticket, status: :closed(:finished, now) })
+}
+
+// Puts a ticket back in its old place in the queue, when its counselor can't go on or has vanished.
+pub fn requeue(edit state: State, person_id: Str, id: Str, now: Moment) {
+  if state.tickets.get(id)?.conversation()?.counselor != person_id {
+    access.permit(state, person_id, :requeue_any)
+  }
+
+  ticket = error.found(state.tickets.get(id))
+  if ticket.conversation() is none {
+    fail error.conflict("the ticket isn't in a conversation", code: "not_in_conversation")
+  }
+
+  state.tickets.put(id, Ticket { ..ticket, status: :waiting(now) })
+}
+
+// ## Routes
+
+fn post_claim(caller: SignedIn<Text>, request: Request) -> Response {
+  database.write(request, caller, (state, tx) => {
+    access.permit(state, tx.user_id, :counsel)
+    id = claim_next(edit state, tx.user_id, tx.now)
+    http.json_of(200, tickets.view_by_id(state, id))
+  })
+}
+
+fn post_finish(caller: SignedIn<Text>, request: Request, id: Str) -> Response {
+  database.write(request, caller, (state, tx) => {
+    access.permit(state, tx.user_id, :counsel)
+    finish(edit state, tx.user_id, id, tx.now)
+    http.json_of(200, tickets.view_by_id(state, id))
+  })
+}
+
+fn post_requeue(caller: SignedIn<Text>, request: Request, id: Str) -> Response {
+  database.write(request, caller, (state, tx) => {
+    requeue(edit state, tx.user_id, id, tx.now)
+    http.json_of(200, tickets.view_by_id(state, id))
+  })
+}
