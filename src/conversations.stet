@@ -1,16 +1,20 @@
-// Claiming the next ticket, and ending its conversation.
+// Claiming the next ticket, ending its conversation, and rating it.
 import error
+import json { Json }
 import server/http { Request, Response, SignedIn }
 import server/verbs { Verbs }
 import ./access
 import ./availability { availability_of }
-import ./state { Conversation, database, State, Ticket, TicketStatus }
+import ./recovery { Heaviness }
+import ./roster
+import ./state { Conversation, State, Ticket, TicketStatus, database }
 import ./tickets
 
 pub fn add_routes(edit router: http.Router<Text>) {
   router.write("POST /queue/claim", post_claim)
   router.write("POST /tickets/:id/finish", post_finish)
   router.write("POST /tickets/:id/requeue", post_requeue)
+  router.write("POST /tickets/:id/rating", post_rating)
 }
 
 fn next_in_queue(state: State) -> (Text, Ticket)? {
@@ -26,6 +30,24 @@ fn next_in_queue(state: State) -> (Text, Ticket)? {
   state.tickets.all_by(it => it.queue).limit(1).to_list().first()
 }
 
+// Every conversation starts and ends here, so a counselor who leaves one always has it to rate.
+fn set_status(
+  edit state: State,
+  id: Str,
+  take ticket: Ticket,
+  take status: TicketStatus,
+  now: Moment,
+) {
+  if ticket.status is :talking(Conversation { counselor, started_at }) {
+    state.recoveries.put(
+      counselor,
+      state.recovery_of(counselor).after_conversation(id, started_at, now),
+    )
+  }
+
+  state.tickets.put(id, Ticket { ..ticket, status })
+}
+
 // Starts a conversation on the ticket at the front of the queue, and returns its id.
 pub fn claim_next(edit state: State, counselor: Str, now: Moment) -> Text {
   status = availability_of(state, counselor, now)
@@ -34,7 +56,7 @@ pub fn claim_next(edit state: State, counselor: Str, now: Moment) -> Text {
   (id, ticket) =
     next_in_queue(state) else fail error.conflict("no ticket is waiting", code: "nothing_waiting")
   conversation = Conversation { counselor, started_at: now }
-  state.tickets.put(id, Ticket { ..ticket, status: :talking(conversation) })
+  set_status(edit state, id, ticket, :talking(conversation), now)
   id
 }
 
@@ -44,7 +66,7 @@ pub fn finish(edit state: State, person_id: Str, id: Str, now: Moment) {
     fail error.conflict("you aren't in that conversation", code: "not_yours")
   }
 
-  state.tickets.put(id, Ticket { ..ticket, status: :closed(:finished, now) })
+  set_status(edit state, id, ticket, :closed(:finished, now), now)
 }
 
 // Puts a ticket back in its old place in the queue, when its counselor can't go on or has vanished.
@@ -58,7 +80,18 @@ pub fn requeue(edit state: State, person_id: Str, id: Str, now: Moment) {
     fail error.conflict("the ticket isn't in a conversation", code: "not_in_conversation")
   }
 
-  state.tickets.put(id, Ticket { ..ticket, status: :waiting(now) })
+  set_status(edit state, id, ticket, :waiting(now), now)
+}
+
+pub data Rating is Json { heaviness: Heaviness }
+
+pub fn rate(edit state: State, person_id: Str, id: Str, rating: Rating) {
+  recovery = state.recovery_of(person_id)
+  if recovery.unrated_ticket != id {
+    fail error.conflict("that isn't a conversation that you have to rate", code: "nothing_to_rate")
+  }
+
+  state.recoveries.put(person_id, recovery.after_rating(rating.heaviness))
 }
 
 // ## Routes
@@ -83,5 +116,13 @@ fn post_requeue(caller: SignedIn<Text>, request: Request, id: Str) -> Response {
   database.write(request, caller, (state, tx) => {
     requeue(edit state, tx.user_id, id, tx.now)
     http.json_of(200, tickets.view_by_id(state, id))
+  })
+}
+
+fn post_rating(caller: SignedIn<Text>, request: Request, id: Str, rating: Rating) -> Response {
+  database.write(request, caller, (state, tx) => {
+    access.permit(state, tx.user_id, :counsel)
+    rate(edit state, tx.user_id, id, rating)
+    http.json_of(200, roster.status_of(state, tx.user_id, tx.now))
   })
 }

@@ -1,8 +1,8 @@
 import tasks
 import server/scenarios { power_loss, start }
 import ./scene {
-  add_ticket, availability, claim_ticket, coordinator, finish_ticket, hire, listed, on_shift, pass,
-  refusal, ticket_status, try_claim, with_server,
+  add_ticket, availability, claim_ticket, converse, coordinator, finish_ticket, hire, listed,
+  on_shift, pass, plan_shift, rate_ticket, refusal, ticket_status, try_claim, with_server,
 }
 
 with scenarios
@@ -72,5 +72,38 @@ test "a requeued ticket gets its old place back, and a new time to expire in" {
     expect coordinator().post("/tickets/{first}/requeue", "").status() == 200
     expect ticket_status(ivy, first) == "waiting"
     expect refusal(coordinator().post("/tickets/{first}/requeue", "")) == "409 not_in_conversation"
+  })
+}
+
+test "each conversation is rated once, and followed by a break" {
+  with_server(() => {
+    (ivy, vera) = (hire("ivy", :intake), on_shift("vera", :volunteer))
+    (first, second) = (add_ticket(ivy, :urgent), add_ticket(ivy, :urgent))
+    expect claim_ticket(vera) == first
+    expect refusal(rate_ticket(vera, first, 4)) == "409 nothing_to_rate"
+    finish_ticket(vera, first)
+    expect refusal(try_claim(vera)) == "409 rating_due"
+    expect vera.get("/me").text_at("unrated_ticket") == first
+
+    for heaviness in [0, 6] { expect rate_ticket(vera, first, heaviness).status() == 400 }
+    expect rate_ticket(vera, first, 4).int_at("strain") == 35
+    expect refusal(rate_ticket(vera, first, 1)) == "409 nothing_to_rate"
+    pass(9m)
+    expect refusal(try_claim(vera)) == "409 on_break"
+    pass(2m)
+    expect claim_ticket(vera) == second
+
+    pass(1h)
+    expect vera.get("/me").int_at("strain") == 30
+  })
+}
+
+test "a new shift doesn't cut a break short" {
+  with_server(() => {
+    (ivy, vera) = (hire("ivy", :intake), on_shift("vera", :volunteer))
+    for _ in 0..2 { _ = add_ticket(ivy, :urgent) }
+    expect converse(vera, 3).text_at("availability") == "on_break"
+    expect vera.delete("/me/shift").status() == 204
+    expect plan_shift(vera, 60).text_at("availability") == "on_break"
   })
 }

@@ -8,7 +8,7 @@ pub State is saved_state.Stored {
 
   fn rules(before: State, after: State, edit tx: Tx) {
     // A new table won't compile until it's listed here.
-    State { people: _, tickets: _, shifts: _ } = after
+    State { people: _, tickets: _, shifts: _, recoveries: _ } = after
 
     kept_people = tx.keeps_rule("a person is never removed", people_stay(before, after))
     proved require kept_people
@@ -22,6 +22,18 @@ pub State is saved_state.Stored {
     kept_one_each =
       tx.keeps_rule("nobody has two conversations at once", one_conversation_each(before, after))
     proved require kept_one_each
+
+    kept_rest = tx.keeps_rule(
+      "a conversation starts only after a rating and a break",
+      only_the_rested_start(before, after, tx.now),
+    )
+    proved require kept_rest
+
+    kept_recoveries = tx.keeps_rule(
+      "a rating or a break is never skipped",
+      recovery_is_not_skipped(before, after, tx.user_id),
+    )
+    proved require kept_recoveries
   }
 }
 
@@ -47,12 +59,43 @@ fn urgent_tickets_last(before: State, after: State, user_id: Str) -> Bool {
   })
 }
 
-fn one_conversation_each(before: State, after: State) -> Bool {
+// Tests each person to whom this change gives a conversation.
+fn all_who_start(before: State, after: State, rule: fn(Str) -> Bool) -> Bool {
   after.tickets.all_new_values(
     before.tickets,
     ticket => ticket.conversation()?.counselor,
-    counselor => {
-      counselor is not some(id) or after.tickets.count_by(it => it.counselor, id) == 1
-    },
+    counselor => { counselor is not some(id) or rule(id) },
   )
+}
+
+fn one_conversation_each(before: State, after: State) -> Bool {
+  all_who_start(before, after, id => after.tickets.count_by(it => it.counselor, id) == 1)
+}
+
+fn only_the_rested_start(before: State, after: State, now: Moment) -> Bool {
+  all_who_start(before, after, id => {
+    recovery = before.recoveries.get(id) else return true
+    recovery.unrated_ticket is none
+      and now - recovery.resting_since >= recovery.least_break
+      and recovery.strain_at(now) <= 50
+  })
+}
+
+// However a conversation ends, its counselor is left to rate it. Apart from that, only their own
+// rating changes their recovery.
+fn recovery_is_not_skipped(before: State, after: State, user_id: Str) -> Bool {
+  ratings_are_due = after.tickets.all_changes(before.tickets, (id, old_ticket, new_ticket) => {
+    counselor = old_ticket?.conversation()?.counselor else return true
+    new_ticket?.conversation()?.counselor == counselor
+      or after.recoveries.get(counselor)?.unrated_ticket == id
+  })
+
+  ratings_are_due and after.recoveries.all_changes(before.recoveries, (id, was, recovery) => {
+    recovery is not none
+      and if recovery?.unrated_ticket is some(ticket_id) {
+        before.tickets.get(ticket_id)?.conversation()?.counselor == id
+      } else {
+        id == user_id and was?.unrated_ticket is not none
+      }
+  })
 }

@@ -3,7 +3,10 @@ import json
 import server/access_test { Customer }
 import server/request_search
 import server/scenarios
-import ./scene { add_ticket, claim_ticket, finish_ticket, hire, log_in, plan_shift, with_server }
+import ./scene {
+  add_ticket, claim_ticket, converse, finish_ticket, hire, log_in, pass, plan_shift, rate_ticket,
+  try_invite, with_server,
+}
 import ./state { Urgency }
 
 with scenarios
@@ -16,6 +19,8 @@ fn set_up_team(name: Str) -> Customer {
   volunteer = hire("{name}-volunteer", :volunteer)
   trainee = hire("{name}-trainee", :trainee)
 
+  expect try_invite("{name}-newcomer", :trainee).status() == 201
+
   ticket = add_ticket(intake, :routine)
   for urgency in Urgency.all.reversed() {
     body = json.object().put("urgency", urgency.name).finish()
@@ -24,7 +29,10 @@ fn set_up_team(name: Str) -> Customer {
 
   expect plan_shift(volunteer, 480).status() == 200
   expect coordinator.post("/tickets/{claim_ticket(volunteer)}/requeue", "").status() == 200
-  finish_ticket(volunteer, claim_ticket(volunteer))
+  expect rate_ticket(volunteer, volunteer.get("/me").text_at("unrated_ticket"), 1).status() == 200
+  pass(3m)
+  expect converse(volunteer, 1).status() == 200
+  pass(3m)
   _ = add_ticket(intake, :urgent)
 
   all_but_own = "/* except /me/* /join /login /logout /healthz"
@@ -40,7 +48,10 @@ fn set_up_team(name: Str) -> Customer {
         "{all_but_own} /tickets /tickets/:id /tickets/:id/urgency /tickets/:id/withdraw /queue",
       ),
       (supervisor, "/people/*"),
-      (volunteer, "{all_but_own} /queue/claim /tickets/:id/finish /tickets/:id/requeue"),
+      (
+        volunteer,
+        "{all_but_own} /queue/claim /tickets/:id/finish /tickets/:id/requeue /tickets/:id/rating",
+      ),
       (trainee, all_but_own),
     ],
   }

@@ -19,18 +19,26 @@ pub data StatusView is Json {
   role: Role,
   availability: Availability,
   shift_ends: Moment?,
+  strain: Int,
+  break_ends: Moment?,
   ticket: TicketView?,
+  unrated_ticket: Text?,
 }
 
 pub fn status_of(state: State, id: Str, now: Moment) -> StatusView {
-  person = state.person(id)
+  (person, recovery) = (state.person(id), state.recovery_of(id))
+  held = state.ticket_held_by(id)
+  rested_until = held?.1.conversation()?.started_at else now
   StatusView {
     id,
     name: person.name,
     role: person.role,
     availability: availability_of(state, id, now),
     shift_ends: state.shifts.get(id)?.ends,
-    ticket: state.ticket_held_by(id).map(ticket_id => tickets.view_by_id(state, ticket_id)),
+    strain: recovery.strain_at(rested_until),
+    break_ends: if recovery.is_on_break(now) { recovery.break_ends() } else { none },
+    ticket: held.map(((ticket_id, _)) => tickets.view_by_id(state, ticket_id)),
+    unrated_ticket: recovery.unrated_ticket,
   }
 }
 

@@ -79,3 +79,14 @@ pub fn claim_ticket(counselor: TestClient) -> Text { try_claim(counselor).text_a
 pub fn finish_ticket(counselor: TestClient, id: Str) {
   expect counselor.post("/tickets/{id}/finish", "").text_at("status") == "finished"
 }
+
+pub fn rate_ticket(counselor: TestClient, id: Str, heaviness: Int) -> Reply {
+  counselor.post("/tickets/{id}/rating", json.object().put("heaviness", heaviness).finish())
+}
+
+// Takes the next ticket, finishes it and rates it.
+pub fn converse(counselor: TestClient, heaviness: Int) -> Reply {
+  id = claim_ticket(counselor)
+  finish_ticket(counselor, id)
+  rate_ticket(counselor, id, heaviness)
+}

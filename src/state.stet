@@ -3,6 +3,7 @@ part invariants
 
 import server/saved_state { Tx }
 import server/store
+import ./recovery { Recovery }
 
 pub type Role = coordinator | intake | supervisor | volunteer | trainee
 
@@ -75,6 +76,7 @@ pub type State {
 
   // By person's id.
   pub shifts: store.Table<Text, Shift, store.InMemory, ShiftIndexes> = store.Table(),
+  pub recoveries: store.Table<Text, Recovery> = store.Table(),
 }
 
 pub State is store.Tables
@@ -90,7 +92,12 @@ pub fn State.is_talking(self, person_id: Str) -> Bool {
   @tickets.count_by(it => it.counselor, person_id) > 0
 }
 
-// Returns the id of the ticket that this person is talking on.
-pub fn State.ticket_held_by(self, person_id: Str) -> Text? {
-  @tickets.find(it => it.counselor, person_id)?.0
+// Returns the ticket that this person is talking on, with its id.
+pub fn State.ticket_held_by(self, person_id: Str) -> (Text, Ticket)? {
+  @tickets.find(it => it.counselor, person_id)
+}
+
+// Someone who has never had a conversation has no row, and is fully rested.
+pub fn State.recovery_of(self, person_id: Str) -> Recovery {
+  @recoveries.get(person_id) else Recovery {}
 }

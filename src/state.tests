@@ -68,3 +68,30 @@ test "nobody has two conversations at once" {
   expect broken_rule(before, "volunteer", state => state.start_talking("volunteer", "urgent"))
     == "nobody has two conversations at once"
 }
+
+test "a conversation starts only after a rating and a break" {
+  var before = sample_state()
+  before.recoveries.put(
+    "volunteer",
+    each(
+      Recovery { unrated_ticket: "earlier" },
+      Recovery { resting_since: noon - 1m, least_break: 2m },
+      Recovery { resting_since: noon, rest_needed: 101m },
+    ),
+  )
+  expect broken_rule(before, "volunteer", state => state.start_talking("volunteer"))
+    == "a conversation starts only after a rating and a break"
+}
+
+test "a rating or a break is never skipped" {
+  var before = sample_state()
+  rule = "a rating or a break is never skipped"
+  before.start_talking("volunteer")
+  expect broken_rule(before, "volunteer", state => state.set_status("routine", :waiting(noon)))
+    == rule
+
+  before.recoveries.put("trainee", Recovery { resting_since: noon, least_break: 2m })
+  expect broken_rule(before, "trainee", state => state.recoveries.remove("trainee")) == rule
+  expect broken_rule(before, "trainee", state => state.recoveries.put("trainee", Recovery {}))
+    == rule
+}
