@@ -11,16 +11,17 @@ pub type Action =
   | see_roster
   | counsel
   | requeue_any
+  | debrief
 
 table may(role: Role, action: Action) -> Bool {
-  :coordinator                           | :manage_people              => true
-  :intake or :supervisor                 | :triage                     => true
-  :supervisor                            | :withdraw_urgent            => true
-  :coordinator or :intake or :supervisor | :see_queue                  => true
-  :supervisor or :volunteer or :trainee  | :work_shifts                => true
-  :coordinator or :supervisor            | :see_roster or :requeue_any => true
-  :volunteer                             | :counsel                    => true
-  _                                      | _                           => false
+  :coordinator                           | :manage_people               => true
+  :intake or :supervisor                 | :triage                      => true
+  :supervisor                            | :withdraw_urgent or :debrief => true
+  :coordinator or :intake or :supervisor | :see_queue                   => true
+  :supervisor or :volunteer or :trainee  | :work_shifts                 => true
+  :coordinator or :supervisor            | :see_roster or :requeue_any  => true
+  :volunteer                             | :counsel                     => true
+  _                                      | _                            => false
 }
 
 // Fails with 403 unless this person's role allows the action. Call it inside the read or the change

@@ -7,7 +7,7 @@ import ./access
 import ./availability { availability_of }
 import ./recovery { Heaviness }
 import ./roster
-import ./state { Conversation, State, Ticket, TicketStatus, database }
+import ./state { Conversation, Debriefing, State, Ticket, TicketStatus, database }
 import ./tickets
 
 pub fn add_routes(edit router: http.Router<Text>) {
@@ -50,8 +50,7 @@ fn set_status(
 
 // Starts a conversation on the ticket at the front of the queue, and returns its id.
 pub fn claim_next(edit state: State, counselor: Str, now: Moment) -> Text {
-  status = availability_of(state, counselor, now)
-  if status is not :available { fail error.conflict("{status.reason}", code: "{status}") }
+  availability_of(state, counselor, now).require_available()
 
   (id, ticket) =
     next_in_queue(state) else fail error.conflict("no ticket is waiting", code: "nothing_waiting")
@@ -83,15 +82,28 @@ pub fn requeue(edit state: State, person_id: Str, id: Str, now: Moment) {
   set_status(edit state, id, ticket, :waiting(now), now)
 }
 
-pub data Rating is Json { heaviness: Heaviness }
+pub data Rating is Json { heaviness: Heaviness, wants_debriefing: Bool = false }
 
 pub fn rate(edit state: State, person_id: Str, id: Str, rating: Rating) {
+  claim if succeeds {
+    rated = state.recovery_of(person_id)
+    if rating.wants_debriefing
+        or rating.heaviness == 5
+        or rated.strain_at(rated.resting_since) >= 70 {
+      state.debriefings.has(person_id)
+    }
+  }
+
   recovery = state.recovery_of(person_id)
   if recovery.unrated_ticket != id {
     fail error.conflict("that isn't a conversation that you have to rate", code: "nothing_to_rate")
   }
 
-  state.recoveries.put(person_id, recovery.after_rating(rating.heaviness))
+  after = recovery.after_rating(rating.heaviness)
+  state.recoveries.put(person_id, after)
+  if rating.wants_debriefing or after.calls_for_debriefing(rating.heaviness) {
+    state.debriefings.insert(person_id, Debriefing { owed_since: after.resting_since })
+  }
 }
 
 // ## Routes

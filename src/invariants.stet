@@ -8,7 +8,7 @@ pub State is saved_state.Stored {
 
   fn rules(before: State, after: State, edit tx: Tx) {
     // A new table won't compile until it's listed here.
-    State { people: _, tickets: _, shifts: _, recoveries: _ } = after
+    State { people: _, tickets: _, shifts: _, recoveries: _, debriefings: _ } = after
 
     kept_people = tx.keeps_rule("a person is never removed", people_stay(before, after))
     proved require kept_people
@@ -34,6 +34,12 @@ pub State is saved_state.Stored {
       recovery_is_not_skipped(before, after, tx.user_id),
     )
     proved require kept_recoveries
+
+    kept_debriefings = tx.keeps_rule(
+      "a debriefing comes before any new conversation",
+      debriefings_come_first(before, after, tx.user_id),
+    )
+    proved require kept_debriefings
   }
 }
 
@@ -98,4 +104,12 @@ fn recovery_is_not_skipped(before: State, after: State, user_id: Str) -> Bool {
         id == user_id and was?.unrated_ticket is not none
       }
   })
+}
+
+// Only another person, who is a supervisor, can clear a debriefing.
+fn debriefings_come_first(before: State, after: State, user_id: Str) -> Bool {
+  all_who_start(before, after, id => not before.debriefings.has(id))
+    and after.debriefings.all_changes(before.debriefings, (id, _, debriefing) => {
+      debriefing is not none or (id != user_id and before.people.get(user_id)?.role == :supervisor)
+    })
 }

@@ -11,6 +11,7 @@ import server/members
 import server/saved_state
 import ./accounts
 import ./conversations
+import ./debriefings
 import ./people
 import ./roster
 import ./shifts
@@ -20,6 +21,7 @@ import ./tickets
 fn add_routes(edit router: http.Router<Text>) {
   accounts.add_routes(edit router)
   conversations.add_routes(edit router)
+  debriefings.add_routes(edit router)
   people.add_routes(edit router)
   roster.add_routes(edit router)
   shifts.add_routes(edit router)

@@ -4,8 +4,8 @@ import server/access_test { Customer }
 import server/request_search
 import server/scenarios
 import ./scene {
-  add_ticket, claim_ticket, converse, finish_ticket, hire, log_in, pass, plan_shift, rate_ticket,
-  try_invite, with_server,
+  add_ticket, claim_ticket, converse, debrief, finish_ticket, hire, id_of, log_in, pass, plan_shift,
+  rate_ticket, try_invite, with_server,
 }
 import ./state { Urgency }
 
@@ -17,6 +17,7 @@ fn set_up_team(name: Str) -> Customer {
   intake = hire("{name}-intake", :intake)
   supervisor = hire("{name}-supervisor", :supervisor)
   volunteer = hire("{name}-volunteer", :volunteer)
+  shaken = hire("{name}-shaken", :volunteer)
   trainee = hire("{name}-trainee", :trainee)
 
   expect try_invite("{name}-newcomer", :trainee).status() == 201
@@ -27,21 +28,25 @@ fn set_up_team(name: Str) -> Customer {
     expect intake.put("/tickets/{ticket}/urgency", body).status() == 200
   }
 
-  expect plan_shift(volunteer, 480).status() == 200
-  expect coordinator.post("/tickets/{claim_ticket(volunteer)}/requeue", "").status() == 200
-  expect rate_ticket(volunteer, volunteer.get("/me").text_at("unrated_ticket"), 1).status() == 200
-  pass(3m)
-  expect converse(volunteer, 1).status() == 200
-  pass(3m)
+  for person in [supervisor, volunteer, shaken] { expect plan_shift(person, 480).status() == 200 }
+  claimed = claim_ticket(volunteer)
+  expect coordinator.post("/tickets/{claimed}/requeue", "").status() == 200
+  expect rate_ticket(volunteer, claimed, 5).status() == 200
+  expect supervisor.post("/debriefings/{id_of(volunteer)}/release", "").status() == 204
+  debrief(supervisor, volunteer)
+
+  // Leave a debriefing and a ticket waiting.
+  expect converse(shaken, 5).status() == 200
   _ = add_ticket(intake, :urgent)
 
   all_but_own = "/* except /me/* /join /login /logout /healthz"
   Customer {
-    people: [coordinator, supervisor, intake, volunteer, trainee],
+    people: [coordinator, supervisor, intake, volunteer, shaken, trainee],
     refused: [
       (coordinator, "POST PUT /tickets/* except /tickets/:id/requeue"),
       (coordinator, "/me/shift"),
       (coordinator, "/queue/claim"),
+      (coordinator, "POST /debriefings/*"),
       (intake, "/me/shift"),
       (
         intake,

@@ -8,6 +8,9 @@ const rest_per_point = 2m
 // A break goes on until strain is no higher than this.
 const safe_strain = 50
 
+// A conversation that leaves this much strain is followed by a debriefing.
+const debriefing_strain = 70
+
 table points_for(heaviness: Heaviness) -> Int {
   1 => 5
   2 => 10
@@ -85,4 +88,9 @@ pub fn Recovery.after_rating(self, heaviness: Heaviness) -> Recovery {
     rest_needed: @rest_needed + rest_per_point * points_for(heaviness),
     least_break: least_break_for(heaviness),
   }
+}
+
+// Ask this of the recovery that the rating left.
+pub fn Recovery.calls_for_debriefing(self, heaviness: Heaviness) -> Bool {
+  heaviness == 5 or @strain_at(@resting_since) >= debriefing_strain
 }

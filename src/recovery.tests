@@ -32,3 +32,10 @@ test "a break lasts until strain is down to 50" {
   expect recovery.strain_at(noon) == 65 and recovery.break_ends() == noon + 30m
   expect recovery.is_on_break(noon + 30m - 1ms) and not recovery.is_on_break(noon + 30m)
 }
+
+test "the heaviest conversation calls for a debriefing, and so does a strain of 70" {
+  expect after_ratings([5]).calls_for_debriefing(5)
+  expect not after_ratings([4]).calls_for_debriefing(4)
+  expect not after_ratings([4, 3, 2]).calls_for_debriefing(2)
+  expect after_ratings([4, 3, 2, 1]).calls_for_debriefing(1)
+}

@@ -90,3 +90,9 @@ pub fn converse(counselor: TestClient, heaviness: Int) -> Reply {
   finish_ticket(counselor, id)
   rate_ticket(counselor, id, heaviness)
 }
+
+pub fn debrief(supervisor: TestClient, person: TestClient) {
+  for step in ["take", "finish"] {
+    expect supervisor.post("/debriefings/{id_of(person)}/{step}", "").status() == 204
+  }
+}

@@ -5,6 +5,7 @@ import server/http { Request, Response, SignedIn }
 import server/jobs
 import server/verbs { Verbs }
 import ./access
+import ./debriefings
 import ./roster
 import ./state { Shift, State, database }
 
@@ -32,6 +33,7 @@ pub fn leave(edit state: State, person_id: Str) {
     fail error.conflict("a conversation is still open", code: "in_conversation")
   }
 
+  debriefings.release_taken_by(edit state, person_id)
   state.shifts.remove(person_id)
 }
 

@@ -70,6 +70,18 @@ pub ShiftIndexes is store.Indexes<Text, Shift> {
   fn add_keys(edit self, _id: Text, shift: Shift) { @review.add(shift.next_review) }
 }
 
+// A job for supervisors, which is kept under the id of the person who's owed it until it's done.
+pub data Debriefing { owed_since: Moment, taken_by: Text? = none }
+
+pub data DebriefingIndexes { owed_since: store.Index<Moment>, taken_by: store.Index<Text> }
+
+pub DebriefingIndexes is store.Indexes<Text, Debriefing> {
+  fn add_keys(edit self, _id: Text, debriefing: Debriefing) {
+    @owed_since.add(debriefing.owed_since)
+    if debriefing.taken_by is some(supervisor) { @taken_by.add_unique(supervisor) }
+  }
+}
+
 pub type State {
   pub people: store.Table<Text, Person> = store.Table(),
   pub tickets: store.Table<Text, Ticket, store.InMemory, TicketIndexes> = store.Table(),
@@ -77,6 +89,7 @@ pub type State {
   // By person's id.
   pub shifts: store.Table<Text, Shift, store.InMemory, ShiftIndexes> = store.Table(),
   pub recoveries: store.Table<Text, Recovery> = store.Table(),
+  pub debriefings: store.Table<Text, Debriefing, store.InMemory, DebriefingIndexes> = store.Table(),
 }
 
 pub State is store.Tables

@@ -95,3 +95,16 @@ test "a rating or a break is never skipped" {
   expect broken_rule(before, "trainee", state => state.recoveries.put("trainee", Recovery {}))
     == rule
 }
+
+test "a debriefing comes before any new conversation" {
+  var before = sample_state()
+  rule = "a debriefing comes before any new conversation"
+  for id in ["volunteer", "supervisor"] {
+    before.debriefings.put(id, Debriefing { owed_since: noon })
+  }
+
+  expect broken_rule(before, "volunteer", state => state.start_talking("volunteer")) == rule
+  expect broken_rule(before, "coordinator", state => state.debriefings.remove("volunteer")) == rule
+  expect broken_rule(before, "supervisor", state => state.debriefings.remove("supervisor")) == rule
+  expect broken_rule(before, "supervisor", state => state.debriefings.remove("volunteer")) == ""
+}

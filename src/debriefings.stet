@@ -1,0 +1,96 @@
+// The supervisors' debriefing jobs. A job's id is that of the person who's owed it.
+import error
+import json { Json }
+import server/http { Request, Response, SignedIn }
+import server/verbs { Verbs }
+import ./access
+import ./availability { availability_to_help }
+import ./paging { Listing, Paging }
+import ./state { database, Debriefing, State }
+
+pub fn add_routes(edit router: http.Router<Text>) {
+  router.read("GET /debriefings", list)
+  router.write("POST /debriefings/:id/take", post_take)
+  router.write("POST /debriefings/:id/release", post_release)
+  router.write("POST /debriefings/:id/finish", post_finish)
+}
+
+pub fn take_job(edit state: State, supervisor: Str, id: Str, now: Moment) {
+  debriefing = error.found(state.debriefings.get(id))
+  if id == supervisor {
+    fail error.conflict("another supervisor has to debrief you", code: "own_debriefing")
+  }
+
+  if debriefing.taken_by is not none {
+    fail error.conflict("a supervisor has already taken it", code: "already_taken")
+  }
+
+  availability_to_help(state, supervisor, now).require_available()
+  state.debriefings.put(id, Debriefing { ..debriefing, taken_by: supervisor })
+}
+
+// Any supervisor may do this, in case the one who took the job has vanished.
+pub fn release(edit state: State, id: Str) {
+  debriefing = error.found(state.debriefings.get(id))
+  state.debriefings.put(id, Debriefing { ..debriefing, taken_by: none })
+}
+
+pub fn release_taken_by(edit state: State, supervisor: Str) {
+  if state.debriefings.find(it => it.taken_by, supervisor) is some((id, _)) {
+    release(edit state, id)
+  }
+}
+
+pub fn finish(edit state: State, supervisor: Str, id: Str) {
+  if error.found(state.debriefings.get(id)).taken_by != supervisor {
+    fail error.conflict("you haven't taken that debriefing", code: "not_yours")
+  }
+
+  if id == supervisor { panic("nobody can take their own debriefing") }
+  state.debriefings.remove(id)
+}
+
+// ## Routes
+
+data DebriefingView is Json { id: Text, name: Text, owed_since: Moment, taken_by: Text? }
+
+fn view(state: State, id: Str, debriefing: Debriefing) -> DebriefingView {
+  DebriefingView {
+    id,
+    name: state.person(id).name,
+    owed_since: debriefing.owed_since,
+    taken_by: debriefing.taken_by.map(supervisor => state.person(supervisor).name),
+  }
+}
+
+fn list(caller: SignedIn<Text>, request: Request, paging: Paging) -> Listing<DebriefingView> {
+  database.read(request, state => {
+    access.permit(state, caller.id, :see_roster)
+    oldest_first = state.debriefings.all_by(it => it.owed_since)
+    Listing.of(oldest_first.page(paging.from, paging.limit, (id, row) => view(state, id, row)))
+  })
+}
+
+fn post_take(caller: SignedIn<Text>, request: Request, id: Str) -> Response {
+  database.write(request, caller, (state, tx) => {
+    access.permit(state, tx.user_id, :debrief)
+    take_job(edit state, tx.user_id, id, tx.now)
+    http.empty(204)
+  })
+}
+
+fn post_release(caller: SignedIn<Text>, request: Request, id: Str) -> Response {
+  database.write(request, caller, (state, tx) => {
+    access.permit(state, tx.user_id, :debrief)
+    release(edit state, id)
+    http.empty(204)
+  })
+}
+
+fn post_finish(caller: SignedIn<Text>, request: Request, id: Str) -> Response {
+  database.write(request, caller, (state, tx) => {
+    access.permit(state, tx.user_id, :debrief)
+    finish(edit state, tx.user_id, id)
+    http.empty(204)
+  })
+}
