@@ -20,7 +20,7 @@ table may(role: Role, action: Action) -> Bool {
   :coordinator or :intake or :supervisor | :see_queue                   => true
   :supervisor or :volunteer or :trainee  | :work_shifts                 => true
   :coordinator or :supervisor            | :see_roster or :requeue_any  => true
-  :volunteer                             | :counsel                     => true
+  :volunteer or :trainee                 | :counsel                     => true
   _                                      | _                            => false
 }
 

@@ -1,7 +1,7 @@
 // Who can take a conversation now. Claims, alerts and the coordinator's figures all ask here, so
 // they agree.
 import error
-import ./state { State }
+import ./state { Role, State }
 
 pub table Availability | reason: Literal {
   available            | "you're available"
@@ -11,6 +11,7 @@ pub table Availability | reason: Literal {
   on_break             | "you're on a break"
   debriefing_owed      | "you're owed a debriefing first"
   giving_debriefing    | "you have a debriefing to give"
+  no_supervisor        | "no supervisor is free to back you"
 }
 
 // Fails with 409 and the reason, unless they're available.
@@ -21,7 +22,11 @@ pub fn Availability.require_available(self) {
 pub fn availability_of(state: State, person_id: Str, now: Moment) -> Availability {
   if state.debriefings.has(person_id) { return :debriefing_owed }
 
-  availability_to_help(state, person_id, now)
+  status = availability_to_help(state, person_id, now)
+  if status is not :available { return status }
+
+  is_trainee = state.person(person_id).role is :trainee
+  if is_trainee and freest_supervisor(state, now) is none { :no_supervisor } else { :available }
 }
 
 // Whether someone is free to help a colleague. Being owed a debriefing doesn't stop that, or two
@@ -38,4 +43,22 @@ pub fn availability_to_help(state: State, person_id: Str, now: Moment) -> Availa
   if state.debriefings.count_by(it => it.taken_by, person_id) > 0 { return :giving_debriefing }
 
   :available
+}
+
+// How many more trainees this person can back now.
+fn spare_places(state: State, person_id: Str, now: Moment) -> Int {
+  person = state.person(person_id)
+  if person.role is not :supervisor { return 0 }
+  if availability_to_help(state, person_id, now) is not :available { return 0 }
+
+  person.trainee_limit - state.trainees_backed_by(person_id)
+}
+
+// The supervisor who has the most room for another trainee, if any has room.
+pub fn freest_supervisor(state: State, now: Moment, other_than: Str? = none) -> Text? {
+  claim if result is some(id) { id != other_than and spare_places(state, id, now) > 0 }
+
+  supervisors = state.people.all_with_key(it => it.role, Role.supervisor.name).keys()
+  with_room = supervisors.filter(id => id != other_than and spare_places(state, id, now) > 0)
+  with_room.max_by(id => spare_places(state, id, now))
 }

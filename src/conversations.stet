@@ -4,10 +4,11 @@ import json { Json }
 import server/http { Request, Response, SignedIn }
 import server/verbs { Verbs }
 import ./access
-import ./availability { availability_of }
+import ./availability { availability_of, freest_supervisor }
 import ./recovery { Heaviness }
 import ./roster
 import ./state { Conversation, Debriefing, State, Ticket, TicketStatus, database }
+import ./supervision
 import ./tickets
 
 pub fn add_routes(edit router: http.Router<Text>) {
@@ -38,7 +39,7 @@ fn set_status(
   take status: TicketStatus,
   now: Moment,
 ) {
-  if ticket.status is :talking(Conversation { counselor, started_at }) {
+  if ticket.status is :talking(Conversation { counselor, started_at, .. }) {
     state.recoveries.put(
       counselor,
       state.recovery_of(counselor).after_conversation(id, started_at, now),
@@ -48,13 +49,26 @@ fn set_status(
   state.tickets.put(id, Ticket { ..ticket, status })
 }
 
+fn backer_for(state: State, counselor: Str, now: Moment) -> Text? {
+  if state.person(counselor).role is not :trainee { return none }
+
+  some(freest_supervisor(state, now) else panic("a trainee is only available if a supervisor is"))
+}
+
 // Starts a conversation on the ticket at the front of the queue, and returns its id.
 pub fn claim_next(edit state: State, counselor: Str, now: Moment) -> Text {
   availability_of(state, counselor, now).require_available()
 
   (id, ticket) =
     next_in_queue(state) else fail error.conflict("no ticket is waiting", code: "nothing_waiting")
-  conversation = Conversation { counselor, started_at: now }
+  if state.trainees_backed_by(counselor) > 0 { panic("only a supervisor backs trainees") }
+
+  conversation = Conversation {
+    counselor,
+    started_at: now,
+    supervisor: backer_for(state, counselor, now),
+  }
+
   set_status(edit state, id, ticket, :talking(conversation), now)
   id
 }

@@ -40,6 +40,18 @@ pub State is saved_state.Stored {
       debriefings_come_first(before, after, tx.user_id),
     )
     proved require kept_debriefings
+
+    kept_backing = tx.keeps_rule(
+      "a trainee in a conversation has a supervisor",
+      trainees_are_backed(before, after),
+    )
+    proved require kept_backing
+
+    kept_limits = tx.keeps_rule(
+      "no supervisor backs more trainees than their limit",
+      limits_hold(before, after),
+    )
+    proved require kept_limits
   }
 }
 
@@ -112,4 +124,49 @@ fn debriefings_come_first(before: State, after: State, user_id: Str) -> Bool {
     and after.debriefings.all_changes(before.debriefings, (id, _, debriefing) => {
       debriefing is not none or (id != user_id and before.people.get(user_id)?.role == :supervisor)
     })
+}
+
+// The supervisor is on shift and has no conversation of their own, for as long as they back anyone.
+fn trainees_are_backed(before: State, after: State) -> Bool {
+  backing_is_sound = after.tickets.all_new_values(
+    before.tickets,
+    ticket => ticket.conversation().map(it => (it.counselor, it.supervisor)),
+    pair => match pair {
+      none => true
+      some((counselor, none)) => after.people.get(counselor)?.role != :trainee
+      some((_, some(supervisor))) => after.people.get(supervisor)?.role == :supervisor
+        and after.shifts.has(supervisor)
+        and not after.is_talking(supervisor)
+    },
+  )
+
+  backing_is_sound
+    and all_who_start(before, after, id => after.trainees_backed_by(id) == 0)
+    and after.shifts.all_changes(
+      before.shifts,
+      (id, _, shift) => shift is not none or is_unattached(after, id),
+    )
+    and after.people.all_changes(
+      before.people,
+      (id, was, person) => was is none or was?.role == person?.role or is_unattached(after, id),
+    )
+}
+
+fn is_unattached(state: State, id: Str) -> Bool {
+  not state.is_talking(id) and state.trainees_backed_by(id) == 0
+}
+
+fn limits_hold(before: State, after: State) -> Bool {
+  after.tickets.all_new_values(
+    before.tickets,
+    ticket => ticket.conversation()?.supervisor,
+    supervisor => { supervisor is not some(id) or is_within_limit(after, id) },
+  )
+    and after.people.all_changes(before.people, (id, was, person) => {
+      was is none or was?.trainee_limit == person?.trainee_limit or is_within_limit(after, id)
+    })
+}
+
+fn is_within_limit(state: State, id: Str) -> Bool {
+  state.people.get(id) is some(person) and state.trainees_backed_by(id) <= person.trainee_limit
 }

@@ -28,7 +28,10 @@ fn set_up_team(name: Str) -> Customer {
     expect intake.put("/tickets/{ticket}/urgency", body).status() == 200
   }
 
-  for person in [supervisor, volunteer, shaken] { expect plan_shift(person, 480).status() == 200 }
+  for person in [supervisor, volunteer, shaken, trainee] {
+    expect plan_shift(person, 480).status() == 200
+  }
+
   claimed = claim_ticket(volunteer)
   expect coordinator.post("/tickets/{claimed}/requeue", "").status() == 200
   expect rate_ticket(volunteer, claimed, 5).status() == 200
@@ -40,6 +43,8 @@ fn set_up_team(name: Str) -> Customer {
   _ = add_ticket(intake, :urgent)
 
   all_but_own = "/* except /me/* /join /login /logout /healthz"
+  all_but_counseling =
+    "{all_but_own} /queue/claim /tickets/:id/finish /tickets/:id/requeue /tickets/:id/rating"
   Customer {
     people: [coordinator, supervisor, intake, volunteer, shaken, trainee],
     refused: [
@@ -53,11 +58,8 @@ fn set_up_team(name: Str) -> Customer {
         "{all_but_own} /tickets /tickets/:id /tickets/:id/urgency /tickets/:id/withdraw /queue",
       ),
       (supervisor, "/people/*"),
-      (
-        volunteer,
-        "{all_but_own} /queue/claim /tickets/:id/finish /tickets/:id/requeue /tickets/:id/rating",
-      ),
-      (trainee, all_but_own),
+      (volunteer, all_but_counseling),
+      (trainee, all_but_counseling),
     ],
   }
 }

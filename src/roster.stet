@@ -23,6 +23,7 @@ pub data StatusView is Json {
   break_ends: Moment?,
   ticket: TicketView?,
   unrated_ticket: Text?,
+  trainees_backed: Int?,  // only for a supervisor
 }
 
 pub fn status_of(state: State, id: Str, now: Moment) -> StatusView {
@@ -39,6 +40,7 @@ pub fn status_of(state: State, id: Str, now: Moment) -> StatusView {
     break_ends: if recovery.is_on_break(now) { recovery.break_ends() } else { none },
     ticket: held.map(((ticket_id, _)) => tickets.view_by_id(state, ticket_id)),
     unrated_ticket: recovery.unrated_ticket,
+    trainees_backed: if person.role is :supervisor { state.trainees_backed_by(id) } else { none },
   }
 }
 

@@ -8,6 +8,7 @@ import ./access
 import ./debriefings
 import ./roster
 import ./state { Shift, State, database }
+import ./supervision
 
 const review_interval = 1m
 
@@ -28,19 +29,26 @@ pub fn plan(edit state: State, person_id: Str, ends: Moment) {
   state.shifts.put(person_id, Shift { ends, next_review: ends })
 }
 
-pub fn leave(edit state: State, person_id: Str) {
+pub fn leave(edit state: State, person_id: Str, now: Moment) {
   if state.is_talking(person_id) {
     fail error.conflict("a conversation is still open", code: "in_conversation")
   }
 
+  supervision.relieve(edit state, person_id, now)
+  end(edit state, person_id)
+}
+
+fn end(edit state: State, person_id: Str) {
   debriefings.release_taken_by(edit state, person_id)
   state.shifts.remove(person_id)
 }
 
-// Ends a shift whose time is up, unless that would cut a conversation off.
+// Ends a shift whose time is up, unless that would cut a conversation off or leave a trainee alone.
 pub fn review(edit state: State, person_id: Str, now: Moment) {
   var shift = state.shifts.get(person_id) else panic("only a shift that's under way is reviewed")
-  if now >= shift.ends and not state.is_talking(person_id) { return leave(edit state, person_id) }
+  supervision.pass_on_trainees(edit state, person_id, now)
+  is_needed = state.is_talking(person_id) or state.trainees_backed_by(person_id) > 0
+  if now >= shift.ends and not is_needed { return end(edit state, person_id) }
 
   shift.next_review = now + review_interval
   state.shifts.put(person_id, shift)
@@ -62,7 +70,7 @@ fn put_shift(caller: SignedIn<Text>, request: Request, given: ShiftPlan) -> Resp
 fn delete_shift(caller: SignedIn<Text>, request: Request) -> Response {
   database.write(request, caller, (state, tx) => {
     access.permit(state, tx.user_id, :work_shifts)
-    leave(edit state, tx.user_id)
+    leave(edit state, tx.user_id, tx.now)
     http.empty(204)
   })
 }

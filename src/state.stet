@@ -7,8 +7,19 @@ import ./recovery { Recovery }
 
 pub type Role = coordinator | intake | supervisor | volunteer | trainee
 
-// server/members has each person's account, under the same id.
-pub data Person { name: Text, role: Role }
+pub type TraineeLimit = Int where 0 <= it <= 100
+
+pub const usual_trainee_limit: TraineeLimit = 2
+
+// server/members has each person's account, under the same id. `trainee_limit` only matters for a
+// supervisor.
+pub data Person { name: Text, role: Role, trainee_limit: TraineeLimit = usual_trainee_limit }
+
+pub data PersonIndexes { role: store.Index<Text> }
+
+pub PersonIndexes is store.Indexes<Text, Person> {
+  fn add_keys(edit self, _id: Text, person: Person) { @role.add(person.role.name) }
+}
 
 // The queue is in order of `rank`, lowest first.
 pub table Urgency | rank: Int | expires_after: Duration? {
@@ -17,8 +28,8 @@ pub table Urgency | rank: Int | expires_after: Duration? {
   routine         | 2         | 1h
 }
 
-// A counselor is whoever takes a conversation.
-pub data Conversation { counselor: Text, started_at: Moment }
+// A counselor is whoever takes a conversation. A supervisor backs it if that's a trainee.
+pub data Conversation { counselor: Text, started_at: Moment, supervisor: Text? = none }
 
 pub type Outcome = finished | withdrawn | expired
 
@@ -50,13 +61,18 @@ pub fn Ticket.deadline(self) -> Moment? {
 pub data TicketIndexes {
   queue: store.Index<Int>,  // by rank, and then by id, which is the order of arrival
   counselor: store.Index<Text>,
+  supervisor: store.Index<Text>,
   deadline: store.Due,
 }
 
 pub TicketIndexes is store.Indexes<Text, Ticket> {
   fn add_keys(edit self, _id: Text, ticket: Ticket) {
     if ticket.is_queued() { @queue.add(ticket.urgency.rank) }
-    if ticket.status is :talking(conversation) { @counselor.add_unique(conversation.counselor) }
+    if ticket.status is :talking(conversation) {
+      @counselor.add_unique(conversation.counselor)
+      if conversation.supervisor is some(supervisor) { @supervisor.add(supervisor) }
+    }
+
     @deadline.add(ticket.deadline())
   }
 }
@@ -83,7 +99,7 @@ pub DebriefingIndexes is store.Indexes<Text, Debriefing> {
 }
 
 pub type State {
-  pub people: store.Table<Text, Person> = store.Table(),
+  pub people: store.Table<Text, Person, store.InMemory, PersonIndexes> = store.Table(),
   pub tickets: store.Table<Text, Ticket, store.InMemory, TicketIndexes> = store.Table(),
 
   // By person's id.
@@ -113,4 +129,8 @@ pub fn State.ticket_held_by(self, person_id: Str) -> (Text, Ticket)? {
 // Someone who has never had a conversation has no row, and is fully rested.
 pub fn State.recovery_of(self, person_id: Str) -> Recovery {
   @recoveries.get(person_id) else Recovery {}
+}
+
+pub fn State.trainees_backed_by(self, person_id: Str) -> Int {
+  @tickets.count_by(it => it.supervisor, person_id)
 }

@@ -51,8 +51,13 @@ test "an urgent ticket never expires" {
 }
 
 // Starts a conversation on the routine ticket, or on another.
-fn State.start_talking(edit self, counselor: Str, id: Str = "routine") {
-  @set_status(id, :talking(Conversation { counselor, started_at: noon }))
+fn State.start_talking(
+  edit self,
+  counselor: Str,
+  id: Str = "routine",
+  take supervisor: Text? = none,
+) {
+  @set_status(id, :talking(Conversation { counselor, started_at: noon, supervisor }))
 }
 
 test "an urgent ticket can't be finished without a conversation" {
@@ -107,4 +112,38 @@ test "a debriefing comes before any new conversation" {
   expect broken_rule(before, "coordinator", state => state.debriefings.remove("volunteer")) == rule
   expect broken_rule(before, "supervisor", state => state.debriefings.remove("supervisor")) == rule
   expect broken_rule(before, "supervisor", state => state.debriefings.remove("volunteer")) == ""
+}
+
+// The supervisor is on shift, has a limit of one, and backs the trainee.
+fn state_with_backing() -> State {
+  var state = sample_state()
+  state.people.put("supervisor", Person { name: "sam", role: :supervisor, trainee_limit: 1 })
+  state.people.put("second", Person { name: "tom", role: :trainee })
+  state.shifts.put("supervisor", Shift { ends: noon + 1h, next_review: noon })
+  state.start_talking("trainee", "elevated", "supervisor")
+  state
+}
+
+test "a trainee in a conversation has a supervisor" {
+  (before, rule) = (state_with_backing(), "a trainee in a conversation has a supervisor")
+  expect broken_rule(before, "second", state => state.start_talking("second")) == rule
+  expect broken_rule(before, "second", state => state.start_talking("second", supervisor: "intake"))
+    == rule
+  expect broken_rule(before, "supervisor", state => state.start_talking("supervisor")) == rule
+  expect broken_rule(before, "supervisor", state => state.shifts.remove("supervisor")) == rule
+  expect broken_rule(before, "coordinator", state => {
+    _ = state.people.update("supervisor", person => person.role = :intake)
+  }) == rule
+}
+
+test "no supervisor backs more trainees than their limit" {
+  (before, rule) = (state_with_backing(), "no supervisor backs more trainees than their limit")
+  expect broken_rule(
+    before,
+    "second",
+    state => state.start_talking("second", supervisor: "supervisor"),
+  ) == rule
+  expect broken_rule(before, "coordinator", state => {
+    _ = state.people.update("supervisor", person => person.trainee_limit = 0)
+  }) == rule
 }

@@ -79,16 +79,19 @@ pub data TicketView is Json {
   status: StatusName,
   added_at: Moment,
   counselor: Text?,  // a name, so that intake can connect the call
+  supervisor: Text?,
 }
 
 fn view(state: State, id: Str, ticket: Ticket) -> TicketView {
   counselor = ticket.conversation().map(it => state.person(it.counselor).name)
+  supervisor = ticket.conversation()?.supervisor.map(it => state.person(it).name)
   TicketView {
     id,
     urgency: ticket.urgency,
     status: status_name(ticket.status),
     added_at: ticket.added_at,
     counselor,
+    supervisor,
   }
 }
 
