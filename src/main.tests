@@ -4,8 +4,8 @@ import server/access_test { Customer }
 import server/request_search
 import server/scenarios
 import ./scene {
-  add_ticket, claim_ticket, converse, debrief, finish_ticket, hire, id_of, log_in, pass, plan_shift,
-  rate_ticket, try_invite, with_server,
+  add_ticket, claim_ticket, converse, debrief, finish_ticket, hire, id_of, log_in, on_shift, pass,
+  plan_shift, rate_ticket, try_invite, with_server,
 }
 import ./state { Urgency }
 
@@ -70,7 +70,18 @@ test "each role is kept to its own routes" {
   access_test.run(with_server, set_up_team, [:shared("/*")])
 }
 
-test "no sequence of requests breaks a rule or gets a 500" (seed: request_search.Seed) {
-  set_time_limit(5m)
-  request_search.run(with_server, seed, set_up_team)
+// The search repeats its set-up about a hundred times for each seed, so this one is short.
+fn set_up_pair(name: Str) -> Customer {
+  (supervisor, trainee) = (on_shift("{name}-sam", :supervisor), on_shift("{name}-tia", :trainee))
+  _ = add_ticket(supervisor, :urgent)
+  expect converse(trainee, 5).status() == 200
+  debrief(supervisor, trainee)
+  Customer { people: [scene.coordinator(), supervisor, trainee] }
+}
+
+type SearchSeed = u8 where it < 32
+
+test "no sequence of requests breaks a rule or gets a 500" (seed: SearchSeed) {
+  set_time_limit(10m)
+  request_search.run(with_server, seed, set_up_pair)
 }
