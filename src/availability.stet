@@ -6,6 +6,7 @@ import ./state { Role, State }
 pub table Availability | reason: Literal {
   available            | "you're available"
   off_shift            | "you aren't on shift"
+  shift_ending         | "your shift is about to end"
   in_conversation      | "you're in a conversation"
   rating_due           | "your last conversation has to be rated first"
   on_break             | "you're on a break"
@@ -24,6 +25,7 @@ pub fn availability_of(state: State, person_id: Str, now: Moment) -> Availabilit
 
   status = availability_to_help(state, person_id, now)
   if status is not :available { return status }
+  if state.is_shift_ending(person_id, now) { return :shift_ending }
 
   is_trainee = state.person(person_id).role is :trainee
   if is_trainee and freest_supervisor(state, now) is none { :no_supervisor } else { :available }
@@ -48,7 +50,7 @@ pub fn availability_to_help(state: State, person_id: Str, now: Moment) -> Availa
 // How many more trainees this person can back now.
 fn spare_places(state: State, person_id: Str, now: Moment) -> Int {
   person = state.person(person_id)
-  if person.role is not :supervisor { return 0 }
+  if person.role is not :supervisor or state.is_shift_ending(person_id, now) { return 0 }
   if availability_to_help(state, person_id, now) is not :available { return 0 }
 
   person.trainee_limit - state.trainees_backed_by(person_id)

@@ -8,7 +8,7 @@ import ./availability { availability_of, freest_supervisor }
 import ./recovery { Heaviness }
 import ./roster
 import ./state { Conversation, Debriefing, State, Ticket, TicketStatus, database }
-import ./supervision
+import ./handovers
 import ./tickets
 
 pub fn add_routes(edit router: http.Router<Text>) {
@@ -67,6 +67,7 @@ pub fn claim_next(edit state: State, counselor: Str, now: Moment) -> Text {
     counselor,
     started_at: now,
     supervisor: backer_for(state, counselor, now),
+    taken_over_from: ticket.conversation()?.counselor,
   }
 
   set_status(edit state, id, ticket, :talking(conversation), now)

@@ -59,7 +59,7 @@ fn view(state: State, id: Str, debriefing: Debriefing) -> DebriefingView {
     id,
     name: state.person(id).name,
     owed_since: debriefing.owed_since,
-    taken_by: debriefing.taken_by.map(supervisor => state.person(supervisor).name),
+    taken_by: state.name_of(debriefing.taken_by),
   }
 }
 

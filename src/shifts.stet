@@ -8,8 +8,9 @@ import ./access
 import ./debriefings
 import ./roster
 import ./state { Shift, State, database }
-import ./supervision
+import ./handovers
 
+// How often a shift that's ending is looked at again.
 const review_interval = 1m
 
 pub fn add_routes(edit router: http.Router<Text>) {
@@ -25,8 +26,9 @@ pub fn add_routes(edit router: http.Router<Text>) {
 }
 
 // Starts a shift, or moves the end of the one that's under way.
-pub fn plan(edit state: State, person_id: Str, ends: Moment) {
-  state.shifts.put(person_id, Shift { ends, next_review: ends })
+pub fn plan(edit state: State, person_id: Str, ends: Moment, now: Moment) {
+  state.shifts.put(person_id, Shift { ends, next_review: now })
+  review(edit state, person_id, now)
 }
 
 pub fn leave(edit state: State, person_id: Str, now: Moment) {
@@ -34,7 +36,7 @@ pub fn leave(edit state: State, person_id: Str, now: Moment) {
     fail error.conflict("a conversation is still open", code: "in_conversation")
   }
 
-  supervision.relieve(edit state, person_id, now)
+  handovers.relieve(edit state, person_id, now)
   end(edit state, person_id)
 }
 
@@ -43,15 +45,26 @@ fn end(edit state: State, person_id: Str) {
   state.shifts.remove(person_id)
 }
 
-// Ends a shift whose time is up, unless that would cut a conversation off or leave a trainee alone.
+// Hands over the work of a shift that's ending, or takes that back if it has been extended. Ends a
+// shift whose time is up, unless that would cut a conversation off or leave a trainee alone.
 pub fn review(edit state: State, person_id: Str, now: Moment) {
-  var shift = state.shifts.get(person_id) else panic("only a shift that's under way is reviewed")
-  supervision.pass_on_trainees(edit state, person_id, now)
+  shift = state.shifts.get(person_id) else panic("only a shift that's under way is reviewed")
+  if state.is_talking(person_id) {
+    handovers.rearrange(edit state, person_id, relief: none, now)
+  } else {
+    handovers.rearrange_trainees(edit state, person_id, state.is_shift_ending(person_id, now), now)
+  }
+
   is_needed = state.is_talking(person_id) or state.trainees_backed_by(person_id) > 0
   if now >= shift.ends and not is_needed { return end(edit state, person_id) }
 
-  shift.next_review = now + review_interval
-  state.shifts.put(person_id, shift)
+  next_review = if now < shift.handover_starts() {
+    shift.handover_starts()
+  } else {
+    now + review_interval
+  }
+
+  state.shifts.put(person_id, Shift { ..shift, next_review })
 }
 
 // ## Routes
@@ -62,7 +75,7 @@ data ShiftPlan is Json { ends_in_minutes: ShiftMinutes }
 fn put_shift(caller: SignedIn<Text>, request: Request, given: ShiftPlan) -> Response {
   database.write(request, caller, (state, tx) => {
     access.permit(state, tx.user_id, :work_shifts)
-    plan(edit state, tx.user_id, tx.now + 1m * given.ends_in_minutes)
+    plan(edit state, tx.user_id, tx.now + 1m * given.ends_in_minutes, tx.now)
     http.json_of(200, roster.status_of(state, tx.user_id, tx.now))
   })
 }

@@ -29,7 +29,13 @@ pub table Urgency | rank: Int | expires_after: Duration? {
 }
 
 // A counselor is whoever takes a conversation. A supervisor backs it if that's a trainee.
-pub data Conversation { counselor: Text, started_at: Moment, supervisor: Text? = none }
+pub data Conversation {
+  counselor: Text,
+  started_at: Moment,
+  supervisor: Text? = none,
+  needs_handover: Bool = false,  // It's in the queue too, and goes on until someone claims it.
+  taken_over_from: Text? = none,
+}
 
 pub type Outcome = finished | withdrawn | expired
 
@@ -43,7 +49,13 @@ pub data Ticket { urgency: Urgency, added_at: Moment, status: TicketStatus }
 
 const closed_tickets_kept_for = 24h * 30
 
-pub fn Ticket.is_queued(self) -> Bool { @status is :waiting(_) }
+pub fn Ticket.is_queued(self) -> Bool {
+  match @status {
+    :waiting(_) => true
+    :talking(conversation) => conversation.needs_handover
+    :closed(_, _) => false
+  }
+}
 
 pub fn Ticket.conversation(self) -> Conversation? {
   if @status is :talking(conversation) { conversation } else { none }
@@ -79,6 +91,11 @@ pub TicketIndexes is store.Indexes<Text, Ticket> {
 
 // A shift is kept past its end for as long as a conversation needs it.
 pub data Shift { ends: Moment, next_review: Moment }
+
+const handover_period = 15m
+
+// From then on the person gets no new conversation or trainee, and those they have are handed over.
+pub fn Shift.handover_starts(self) -> Moment { @ends - handover_period }
 
 pub data ShiftIndexes { review: store.Due }
 
@@ -117,6 +134,8 @@ pub fn State.person(self, id: Str) -> Person {
   @people.get(id) else panic("every member has a row in people")
 }
 
+pub fn State.name_of(self, id: Text?) -> Text? { @person(try id).name }
+
 pub fn State.is_talking(self, person_id: Str) -> Bool {
   @tickets.count_by(it => it.counselor, person_id) > 0
 }
@@ -133,4 +152,8 @@ pub fn State.recovery_of(self, person_id: Str) -> Recovery {
 
 pub fn State.trainees_backed_by(self, person_id: Str) -> Int {
   @tickets.count_by(it => it.supervisor, person_id)
+}
+
+pub fn State.is_shift_ending(self, person_id: Str, now: Moment) -> Bool {
+  @shifts.get(person_id) is some(shift) and now >= shift.handover_starts()
 }

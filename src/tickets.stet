@@ -6,7 +6,7 @@ import server/jobs
 import server/verbs { Verbs }
 import ./access
 import ./paging { Listing, Paging }
-import ./state { State, Ticket, TicketStatus, Urgency, database }
+import ./state { Conversation, State, Ticket, TicketStatus, Urgency, database }
 
 pub fn add_routes(edit router: http.Router<Text>) {
   router.write("POST /tickets", create)
@@ -63,14 +63,15 @@ pub fn pass_deadline(edit state: State, id: Str, now: Moment) {
 
 // ## Routes
 
-type StatusName = waiting | in_conversation | finished | withdrawn | expired
+type StatusName = waiting | in_conversation | needs_handover | finished | withdrawn | expired
 
 table status_name(status: TicketStatus) -> StatusName {
-  :waiting(_)            => :waiting
-  :talking(_)            => :in_conversation
-  :closed(:finished, _)  => :finished
-  :closed(:withdrawn, _) => :withdrawn
-  :closed(:expired, _)   => :expired
+  :waiting(_)                                         => :waiting
+  :talking(Conversation { needs_handover: true, .. }) => :needs_handover
+  :talking(_)                                         => :in_conversation
+  :closed(:finished, _)                               => :finished
+  :closed(:withdrawn, _)                              => :withdrawn
+  :closed(:expired, _)                                => :expired
 }
 
 pub data TicketView is Json {
@@ -80,18 +81,19 @@ pub data TicketView is Json {
   added_at: Moment,
   counselor: Text?,  // a name, so that intake can connect the call
   supervisor: Text?,
+  taken_over_from: Text?,
 }
 
 fn view(state: State, id: Str, ticket: Ticket) -> TicketView {
-  counselor = ticket.conversation().map(it => state.person(it.counselor).name)
-  supervisor = ticket.conversation()?.supervisor.map(it => state.person(it).name)
+  conversation = ticket.conversation()
   TicketView {
     id,
     urgency: ticket.urgency,
     status: status_name(ticket.status),
     added_at: ticket.added_at,
-    counselor,
-    supervisor,
+    counselor: state.name_of(conversation?.counselor),
+    supervisor: state.name_of(conversation?.supervisor),
+    taken_over_from: state.name_of(conversation?.taken_over_from),
   }
 }
 

@@ -1,0 +1,107 @@
+// Passing work on in the middle of a conversation: a trainee to another supervisor, or the
+// conversation itself to another counselor. The claims here are what the proofs of the rules in
+// invariants.stet need to know.
+import error
+import ./availability { freest_supervisor }
+import ./state { Conversation, State, Ticket }
+
+// Gives this counselor's conversation to the `relief` supervisor, if there is one. It then needs a
+// handover if its counselor's shift is ending, or its supervisor's.
+pub fn rearrange(edit state: State, counselor: Str, relief: Text?, now: Moment) {
+  require state.is_talking(counselor)
+  claim identical(state, State { ..old state, tickets: state.tickets })
+  claim every id: Text {
+    conversation_count(state, id) <= conversation_count(old state, id)
+  }
+
+  claim every id: Text {
+    trainee_count(state, id) <= trainee_count(old state, id) + if id == relief { 1 } else { 0 }
+  }
+
+  claim every id: Text {
+    (was, ticket) = ((old state).tickets.row(id), state.tickets.row(id))
+    is_same_but_for_arrangements(was, ticket)
+      and (backer(ticket) == backer(was) or (relief is not none and backer(ticket) == relief))
+  }
+
+  (id, ticket) = state.ticket_held_by(counselor) else panic("they're talking")
+  conversation = ticket.conversation() else panic("only a conversation has a counselor")
+  supervisor = relief else conversation.supervisor
+  needs_handover = state.is_shift_ending(counselor, now)
+    or (supervisor is some(backer_id) and state.is_shift_ending(backer_id, now))
+
+  arranged = Conversation { ..conversation, supervisor, needs_handover }
+  state.tickets.put(id, Ticket { ..ticket, status: :talking(arranged) })
+}
+
+// Rearranges the conversations that this supervisor backs. If they're leaving, other supervisors
+// take as many as they have room for.
+pub fn rearrange_trainees(edit state: State, supervisor: Str, is_leaving: Bool, now: Moment) {
+  claim identical(state, State { ..old state, tickets: state.tickets })
+  claim every id: Text {
+    conversation_count(state, id) <= conversation_count(old state, id)
+  }
+
+  claim every id: Text { is_soundly_rearranged(old state, state, id) }
+
+  spec before = state
+  for ticket in state.tickets.all_with_key(it => it.supervisor, supervisor).values() {
+    invariant identical(state, State { ..before, tickets: state.tickets })
+    invariant every id: Text {
+      conversation_count(state, id) <= conversation_count(before, id)
+    }
+
+    invariant every id: Text { is_soundly_rearranged(before, state, id) }
+
+    trainee = ticket.conversation()?.counselor else panic("only a conversation has a supervisor")
+    relief = if is_leaving { freest_supervisor(state, now, other_than: supervisor) } else { none }
+    prove if relief is some(id) { is_fit_backer(state, id) }
+    rearrange(edit state, trainee, relief, now)
+    prove if relief is some(id) { is_fit_backer(state, id) }
+  }
+}
+
+// Frees someone from backing trainees, or fails with 409 if that would leave one alone.
+pub fn relieve(edit state: State, person_id: Str, now: Moment) {
+  rearrange_trainees(edit state, person_id, is_leaving: true, now)
+  if state.trainees_backed_by(person_id) > 0 {
+    fail error.conflict("no other supervisor has room for the trainees", code: "backing_trainees")
+  }
+}
+
+// ## Terms for the claims
+
+spec fn backer(ticket: Ticket?) -> Text? { ticket?.conversation()?.supervisor }
+
+// They're equal, or are conversations with the same urgency and the same counselor.
+spec fn is_same_but_for_arrangements(before: Ticket?, after: Ticket?) -> Bool {
+  before == after
+    or (before is some(was)
+      and after is some(ticket)
+      and ticket.urgency == was.urgency
+      and was.status is :talking(earlier)
+      and ticket.status is :talking(later)
+      and later.counselor == earlier.counselor)
+}
+
+spec fn is_soundly_rearranged(before: State, after: State, ticket_id: Text) -> Bool {
+  (was, ticket) = (before.tickets.row(ticket_id), after.tickets.row(ticket_id))
+  is_same_but_for_arrangements(was, ticket)
+    and (backer(ticket) == backer(was) or (backer(ticket) is some(id) and is_fit_backer(after, id)))
+}
+
+spec fn is_fit_backer(state: State, id: Str) -> Bool {
+  state.people.row(id) is some(person)
+    and person.role is :supervisor
+    and trainee_count(state, id) <= person.trainee_limit
+    and state.shifts.has(id)
+    and conversation_count(state, id) == 0
+}
+
+spec fn conversation_count(state: State, id: Str) -> Int {
+  state.tickets.rows_with(it => it.counselor, id).size()
+}
+
+spec fn trainee_count(state: State, id: Str) -> Int {
+  state.tickets.rows_with(it => it.supervisor, id).size()
+}

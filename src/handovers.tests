@@ -1,0 +1,148 @@
+import tasks
+import server/scenarios { TestClient }
+import ./scene {
+  add_ticket, availability, claim_ticket, converse, finish_ticket, hire, id_of, listed, on_shift,
+  pass, plan_shift, rate_ticket, refusal, ticket_status, try_claim, with_server,
+}
+
+with scenarios
+
+// Returns three trainees who are on shift, with more than enough tickets for them.
+fn three_trainees() -> List<TestClient> {
+  ivy = hire("ivy", :intake)
+  for _ in 0..5 { _ = add_ticket(ivy, :urgent) }
+  ["tia", "tom", "tess"].map(name => on_shift(name, :trainee))
+}
+
+fn backer_name(trainee: TestClient) -> Text { trainee.get("/me").text_at("ticket.supervisor") }
+
+test "a trainee gets a conversation only while a supervisor has room" {
+  with_server(() => {
+    trainees = three_trainees()
+    expect refusal(try_claim(trainees[0])) == "409 no_supervisor"
+
+    sam = on_shift("sam", :supervisor)
+    first = claim_ticket(trainees[0])
+    expect try_claim(trainees[1]).text_at("supervisor") == "sam"
+    expect sam.get("/me").int_at("trainees_backed") == 2
+    expect availability(trainees[2]) == "no_supervisor"
+    finish_ticket(trainees[0], first)
+    expect try_claim(trainees[2]).text_at("supervisor") == "sam"
+  })
+}
+
+test "trainees are spread over the supervisors" {
+  with_server(() => {
+    trainees = three_trainees()
+    for name in ["sam", "sue"] { _ = on_shift(name, :supervisor) }
+    backers = trainees[..2].map(trainee => try_claim(trainee).text_at("supervisor"))
+    expect backers.sorted() == ["sam", "sue"]
+  })
+}
+
+test "a supervisor can leave only if another takes their trainees" {
+  with_server(() => {
+    (tia, sam) = (three_trainees()[0], on_shift("sam", :supervisor, 60))
+    _ = claim_ticket(tia)
+    expect refusal(sam.delete("/me/shift")) == "409 backing_trainees"
+    pass(2h)
+    expect backer_name(tia) == "sam"
+
+    sue = on_shift("sue", :supervisor)
+    pass(2m)
+    expect backer_name(tia) == "sue"
+    _ = on_shift("sid", :supervisor)
+    expect sue.delete("/me/shift").status() == 204
+    expect backer_name(tia) == "sid"
+  })
+}
+
+test "a supervisor who has a debriefing to give keeps their trainees, and gets no more" {
+  with_server(() => {
+    (trainees, sam) = (three_trainees(), on_shift("sam", :supervisor))
+    _ = converse(trainees[0], 5)
+    _ = claim_ticket(trainees[1])
+    expect sam.post("/debriefings/{id_of(trainees[0])}/take", "").status() == 204
+    expect backer_name(trainees[1]) == "sam"
+    expect refusal(try_claim(trainees[2])) == "409 no_supervisor"
+  })
+}
+
+test "trainees who claim as their supervisor leaves are neither too many nor alone" {
+  with_server(() => {
+    (trainees, sam) = (three_trainees(), on_shift("sam", :supervisor))
+    statuses = simulate(only: [], () => tasks.map_index(4, i => {
+      if i == 0 { sam.delete("/me/shift").status() } else { try_claim(trainees[i - 1]).status() }
+    }))
+
+    expect statuses.sorted() == [204, 409, 409, 409] or statuses.sorted() == [200, 200, 409, 409]
+  })
+}
+
+test "near the end of a shift, a conversation goes on until someone else claims it" {
+  with_server(() => {
+    (ivy, vera, vic) =
+      (hire("ivy", :intake), on_shift("vera", :volunteer, 60), on_shift("vic", :volunteer))
+    id = add_ticket(ivy, :routine)
+    expect claim_ticket(vera) == id
+    pass(44m)
+    expect refusal(try_claim(vic)) == "409 nothing_waiting"
+
+    (routine, elevated) = (add_ticket(ivy, :routine), add_ticket(ivy, :elevated))
+    pass(2m)
+    expect listed(ivy.get("/queue")) == [elevated, id, routine]
+    expect vera.get("/me").text_at("ticket.status") == "needs_handover"
+    expect ivy.post("/tickets/{elevated}/withdraw", "").status() == 200
+
+    taken = try_claim(vic)
+    expect taken.text_at("id") == id and taken.text_at("taken_over_from") == "vera"
+    expect refusal(vera.post("/tickets/{id}/finish", "")) == "409 not_yours"
+    expect rate_ticket(vera, id, 1).int_at("strain") == 5
+    pass(3m)
+    expect refusal(try_claim(vera)) == "409 shift_ending"
+  })
+}
+
+test "shortening a shift asks for a handover at once, and extending it takes that back" {
+  with_server(() => {
+    (ivy, vera) = (hire("ivy", :intake), on_shift("vera", :volunteer))
+    _ = add_ticket(ivy, :routine)
+    _ = claim_ticket(vera)
+    expect plan_shift(vera, 15).text_at("ticket.status") == "needs_handover"
+    expect plan_shift(vera, 16).text_at("ticket.status") == "in_conversation"
+  })
+}
+
+test "near the end of a supervisor's shift, each trainee is passed on or else relieved" {
+  with_server(() => {
+    (trainees, sam) = (three_trainees(), on_shift("sam", :supervisor, 60))
+    ids = trainees[..2].map(trainee => claim_ticket(trainee))
+    _ = on_shift("sue", :supervisor)
+    expect try_claim(trainees[2]).text_at("supervisor") == "sue"
+
+    pass(46m)
+    expect trainees.map(trainee => backer_name(trainee)) == ["sue", "sam", "sue"]
+    expect ids.map(id => ticket_status(sam, id)) == ["in_conversation", "needs_handover"]
+
+    _ = on_shift("sid", :supervisor)
+    pass(2m)
+    expect backer_name(trainees[1]) == "sid" and ticket_status(sam, ids[1]) == "in_conversation"
+  })
+}
+
+test "a conversation that's finished as it's handed over ends up with one of the two" {
+  with_server(() => {
+    (ivy, vera, vic) =
+      (hire("ivy", :intake), on_shift("vera", :volunteer), on_shift("vic", :volunteer))
+    id = add_ticket(ivy, :urgent)
+    _ = claim_ticket(vera)
+    _ = plan_shift(vera, 5)
+    (finished, claimed) = simulate(only: [], () => {
+      tasks.all(() => vera.post("/tickets/{id}/finish", "").status(), () => try_claim(vic).status())
+    })
+
+    expect (finished, claimed, ticket_status(ivy, id)) == (200, 409, "finished")
+      or (finished, claimed, ticket_status(ivy, id)) == (409, 200, "in_conversation")
+    expect availability(vera) == "rating_due"
+  })
+}
