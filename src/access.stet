@@ -12,6 +12,7 @@ pub type Action =
   | counsel
   | requeue_any
   | debrief
+  | see_alerts
 
 table may(role: Role, action: Action) -> Bool {
   :coordinator                           | :manage_people               => true
@@ -19,7 +20,7 @@ table may(role: Role, action: Action) -> Bool {
   :supervisor                            | :withdraw_urgent or :debrief => true
   :coordinator or :intake or :supervisor | :see_queue                   => true
   :supervisor or :volunteer or :trainee  | :work_shifts                 => true
-  :coordinator or :supervisor            | :see_roster or :requeue_any  => true
+  :coordinator or :supervisor            | :see_roster or :see_alerts or :requeue_any => true
   :volunteer or :trainee                 | :counsel                     => true
   _                                      | _                            => false
 }

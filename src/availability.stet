@@ -21,14 +21,21 @@ pub fn Availability.require_available(self) {
 }
 
 pub fn availability_of(state: State, person_id: Str, now: Moment) -> Availability {
+  status = own_availability(state, person_id, now)
+  needs_backing = status is :available and state.person(person_id).role is :trainee
+  if needs_backing and freest_supervisor(state, now) is none { :no_supervisor } else { status }
+}
+
+// The same, but for a trainee's need of a supervisor.
+fn own_availability(state: State, person_id: Str, now: Moment) -> Availability {
   if state.debriefings.has(person_id) { return :debriefing_owed }
 
   status = availability_to_help(state, person_id, now)
-  if status is not :available { return status }
-  if state.is_shift_ending(person_id, now) { return :shift_ending }
-
-  is_trainee = state.person(person_id).role is :trainee
-  if is_trainee and freest_supervisor(state, now) is none { :no_supervisor } else { :available }
+  if status is :available and state.is_shift_ending(person_id, now) {
+    :shift_ending
+  } else {
+    status
+  }
 }
 
 // Whether someone is free to help a colleague. Being owed a debriefing doesn't stop that, or two
@@ -60,7 +67,18 @@ fn spare_places(state: State, person_id: Str, now: Moment) -> Int {
 pub fn freest_supervisor(state: State, now: Moment, other_than: Str? = none) -> Text? {
   claim if result is some(id) { id != other_than and spare_places(state, id, now) > 0 }
 
-  supervisors = state.people.all_with_key(it => it.role, Role.supervisor.name).keys()
-  with_room = supervisors.filter(id => id != other_than and spare_places(state, id, now) > 0)
+  with_room =
+    state.people_in(:supervisor).filter(id => id != other_than and spare_places(state, id, now) > 0)
   with_room.max_by(id => spare_places(state, id, now))
+}
+
+// How many tickets the volunteers and trainees could claim now, between them. Supervisors aren't
+// counted, since they're the reserve for what's left.
+pub fn capacity(state: State, now: Moment) -> Int {
+  places = state.people_in(:supervisor).sum(id => spare_places(state, id, now))
+  free_count(state, :volunteer, now) + min(free_count(state, :trainee, now), places)
+}
+
+fn free_count(state: State, role: Role, now: Moment) -> Int {
+  state.people_in(role).count(id => own_availability(state, id, now) is :available)
 }

@@ -10,6 +10,7 @@ import server/http
 import server/members
 import server/saved_state
 import ./accounts
+import ./alerts
 import ./conversations
 import ./debriefings
 import ./people
@@ -20,6 +21,7 @@ import ./tickets
 
 fn add_routes(edit router: http.Router<Text>) {
   accounts.add_routes(edit router)
+  alerts.add_routes(edit router)
   conversations.add_routes(edit router)
   debriefings.add_routes(edit router)
   people.add_routes(edit router)

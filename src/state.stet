@@ -134,6 +134,10 @@ pub fn State.person(self, id: Str) -> Person {
   @people.get(id) else panic("every member has a row in people")
 }
 
+pub fn State.people_in(self, role: Role) -> List<Text> {
+  @people.all_with_key(it => it.role, role.name).keys()
+}
+
 pub fn State.name_of(self, id: Text?) -> Text? { @person(try id).name }
 
 pub fn State.is_talking(self, person_id: Str) -> Bool {

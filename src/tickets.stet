@@ -84,7 +84,7 @@ pub data TicketView is Json {
   taken_over_from: Text?,
 }
 
-fn view(state: State, id: Str, ticket: Ticket) -> TicketView {
+pub fn view(state: State, id: Str, ticket: Ticket) -> TicketView {
   conversation = ticket.conversation()
   TicketView {
     id,
