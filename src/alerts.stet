@@ -4,9 +4,9 @@ import server/http { Request, SignedIn }
 import server/updates
 import server/verbs { Verbs }
 import ./access
-import ./availability { capacity }
+import ./availability { can_anyone_claim, capacity }
 import ./paging { Listing, Paging }
-import ./state { database, State, Ticket, Urgency }
+import ./state { State, Ticket, Urgency, database }
 import ./tickets { TicketView }
 
 // Someone who counts as available may have walked away, so a ticket is also shown after this long.
@@ -26,6 +26,8 @@ fn is_overdue(ticket: Ticket, now: Moment) -> Bool {
 
 // The urgent tickets that somebody is free to take. Every other one in the queue is an alert.
 fn covered_tickets(state: State, now: Moment) -> Set<Text> {
+  claim if can_anyone_claim(state, now) returns false { result.is_empty() }
+
   front =
     state.tickets.all_with_key(it => it.queue, Urgency.urgent.rank).limit(capacity(state, now))
   Set.of(front.to_list()

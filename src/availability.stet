@@ -66,6 +66,11 @@ fn spare_places(state: State, person_id: Str, now: Moment) -> Int {
 // The supervisor who has the most room for another trainee, if any has room.
 pub fn freest_supervisor(state: State, now: Moment, other_than: Str? = none) -> Text? {
   claim if result is some(id) { id != other_than and spare_places(state, id, now) > 0 }
+  claim if result is none {
+    every id in state.people_in(:supervisor) {
+      id == other_than or spare_places(state, id, now) <= 0
+    }
+  }
 
   with_room =
     state.people_in(:supervisor).filter(id => id != other_than and spare_places(state, id, now) > 0)
@@ -75,10 +80,27 @@ pub fn freest_supervisor(state: State, now: Moment, other_than: Str? = none) -> 
 // How many tickets the volunteers and trainees could claim now, between them. Supervisors aren't
 // counted, since they're the reserve for what's left.
 pub fn capacity(state: State, now: Moment) -> Int {
+  claim if can_anyone_claim(state, now) returns false { result <= 0 }
+
   places = state.people_in(:supervisor).sum(id => spare_places(state, id, now))
+  prove if places > 0 {
+    any id in state.people_in(:supervisor) { spare_places(state, id, now) > 0 }
+  }
+
+  prove if places > 0 and freest_supervisor(state, now) returns found { found is not none }
   free_count(state, :volunteer, now) + min(free_count(state, :trainee, now), places)
 }
 
 fn free_count(state: State, role: Role, now: Moment) -> Int {
+  claim if result > 0 and (role is not :trainee or freest_supervisor(state, now) is not none) {
+    state.people_in(role).any(id => availability_of(state, id, now) is :available)
+  }
+
   state.people_in(role).count(id => own_availability(state, id, now) is :available)
+}
+
+// Whether any volunteer or trainee would be given a ticket if they asked now.
+pub fn can_anyone_claim(state: State, now: Moment) -> Bool {
+  state.people_in(:volunteer).any(id => availability_of(state, id, now) is :available)
+    or state.people_in(:trainee).any(id => availability_of(state, id, now) is :available)
 }

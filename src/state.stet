@@ -135,6 +135,8 @@ pub fn State.person(self, id: Str) -> Person {
 }
 
 pub fn State.people_in(self, role: Role) -> List<Text> {
+  claim every id in result { @people.row(id)?.role == role }
+
   @people.all_with_key(it => it.role, role.name).keys()
 }
 
