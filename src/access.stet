@@ -19,9 +19,8 @@ table may(role: Role, action: Action) -> Bool {
   :intake or :supervisor                 | :triage                      => true
   :supervisor                            | :withdraw_urgent or :debrief => true
   :coordinator or :intake or :supervisor | :see_queue                   => true
-  :supervisor or :volunteer or :trainee  | :work_shifts                 => true
+  :supervisor or :volunteer or :trainee  | :work_shifts or :counsel     => true
   :coordinator or :supervisor            | :see_roster or :see_alerts or :requeue_any => true
-  :volunteer or :trainee                 | :counsel                     => true
   _                                      | _                            => false
 }
 

@@ -1,6 +1,7 @@
 import server/scenarios { wait }
 import ./scene {
-  add_ticket, claim_ticket, converse, hire, listed, on_shift, pass, plan_shift, with_server,
+  add_ticket, claim_ticket, converse, debrief, hire, id_of, listed, on_shift, pass, plan_shift,
+  refusal, try_claim, with_server,
 }
 
 with scenarios
@@ -71,5 +72,48 @@ test "a supervisor's stream hears of an alert at once, and is reminded until it'
     expect sam.post("/tickets/{id}/withdraw", "").status() == 200
     expect live.read_for(1m).size == 1
     live.close()
+  })
+}
+
+test "a supervisor takes only urgent tickets, and recovers like anyone else" {
+  with_server(() => {
+    (sam, sue) = (on_shift("sam", :supervisor), on_shift("sue", :supervisor))
+    _ = add_ticket(sam, :elevated)
+    expect refusal(try_claim(sam)) == "409 nothing_urgent"
+
+    for supervisor in [sam, sue] {
+      _ = add_ticket(sam, :urgent)
+      expect converse(supervisor, 5).text_at("availability") == "debriefing_owed"
+    }
+
+    expect refusal(sue.post("/debriefings/{id_of(sam)}/take", "")) == "409 on_break"
+    pass(16m)
+    expect refusal(sam.post("/debriefings/{id_of(sam)}/take", "")) == "409 own_debriefing"
+    debrief(sue, sam)
+    debrief(sam, sue)
+  })
+}
+
+test "a supervisor can't take a ticket if that would leave a trainee alone" {
+  with_server(() => {
+    (sam, tia) = (on_shift("sam", :supervisor), on_shift("tia", :trainee))
+    ids = List.filled_by(2, _ => add_ticket(sam, :urgent))
+    _ = claim_ticket(tia)
+    expect refusal(try_claim(sam)) == "409 backing_trainees"
+    expect listed(sam.get("/alerts")) == [ids[1]]
+
+    _ = on_shift("sue", :supervisor)
+    expect claim_ticket(sam) == ids[1]
+    expect tia.get("/me").text_at("ticket.supervisor") == "sue"
+  })
+}
+
+test "a supervisor can take over from their own trainee" {
+  with_server(() => {
+    (sam, tia) = (on_shift("sam", :supervisor), on_shift("tia", :trainee))
+    _ = add_ticket(sam, :urgent)
+    _ = claim_ticket(tia)
+    _ = plan_shift(tia, 5)
+    expect try_claim(sam).text_at("taken_over_from") == "tia"
   })
 }

@@ -61,7 +61,9 @@ pub fn claim_next(edit state: State, counselor: Str, now: Moment) -> Text {
 
   (id, ticket) =
     next_in_queue(state) else fail error.conflict("no ticket is waiting", code: "nothing_waiting")
-  if state.trainees_backed_by(counselor) > 0 { panic("only a supervisor backs trainees") }
+  if state.person(counselor).role is :supervisor and ticket.urgency is not :urgent {
+    fail error.conflict("a supervisor takes only urgent tickets", code: "nothing_urgent")
+  }
 
   conversation = Conversation {
     counselor,
@@ -71,6 +73,9 @@ pub fn claim_next(edit state: State, counselor: Str, now: Moment) -> Text {
   }
 
   set_status(edit state, id, ticket, :talking(conversation), now)
+
+  // This comes second, since a supervisor may have just taken over from their own trainee.
+  handovers.relieve(edit state, counselor, now)
   id
 }
 

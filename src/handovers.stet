@@ -43,6 +43,9 @@ pub fn rearrange_trainees(edit state: State, supervisor: Str, is_leaving: Bool, 
   }
 
   claim every id: Text { is_soundly_rearranged(old state, state, id) }
+  claim every id: Text {
+    trainee_count(state, id) <= trainee_count(old state, id) or is_fit_backer(state, id)
+  }
 
   spec before = state
   for ticket in state.tickets.all_with_key(it => it.supervisor, supervisor).values() {
@@ -52,6 +55,9 @@ pub fn rearrange_trainees(edit state: State, supervisor: Str, is_leaving: Bool, 
     }
 
     invariant every id: Text { is_soundly_rearranged(before, state, id) }
+    invariant every id: Text {
+      trainee_count(state, id) <= trainee_count(before, id) or is_fit_backer(state, id)
+    }
 
     trainee = ticket.conversation()?.counselor else panic("only a conversation has a supervisor")
     relief = if is_leaving { freest_supervisor(state, now, other_than: supervisor) } else { none }

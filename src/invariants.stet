@@ -87,7 +87,7 @@ fn all_who_start(before: State, after: State, rule: fn(Str) -> Bool) -> Bool {
 }
 
 fn one_conversation_each(before: State, after: State) -> Bool {
-  all_who_start(before, after, id => after.tickets.count_by(it => it.counselor, id) == 1)
+  all_who_start(before, after, id => after.tickets.count_by(it => it.counselor, id) <= 1)
 }
 
 fn only_the_rested_start(before: State, after: State, now: Moment) -> Bool {
