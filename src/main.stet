@@ -13,6 +13,7 @@ import ./accounts
 import ./alerts
 import ./conversations
 import ./debriefings
+import ./demand
 import ./people
 import ./roster
 import ./shifts
@@ -24,6 +25,7 @@ fn add_routes(edit router: http.Router<Text>) {
   alerts.add_routes(edit router)
   conversations.add_routes(edit router)
   debriefings.add_routes(edit router)
+  demand.add_routes(edit router)
   people.add_routes(edit router)
   roster.add_routes(edit router)
   shifts.add_routes(edit router)

@@ -74,6 +74,7 @@ pub data TicketIndexes {
   queue: store.Index<Int>,  // by rank, and then by id, which is the order of arrival
   counselor: store.Index<Text>,
   supervisor: store.Index<Text>,
+  expired_at: store.Index<Moment>,
   deadline: store.Due,
 }
 
@@ -85,6 +86,7 @@ pub TicketIndexes is store.Indexes<Text, Ticket> {
       if conversation.supervisor is some(supervisor) { @supervisor.add(supervisor) }
     }
 
+    if ticket.status is :closed(:expired, at) { @expired_at.add(at) }
     @deadline.add(ticket.deadline())
   }
 }
