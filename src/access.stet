@@ -39,3 +39,12 @@ pub fn permit_managing(state: State, person_id: Str, managed_id: Str) {
     fail error.forbidden("another coordinator has to do that", code: "own_account")
   }
 }
+
+// An invitation lapses with its sender's rights, or they could use its code to get back in.
+pub fn permit_joining(state: State, person_id: Str) {
+  sender =
+    state.person(state.person(person_id).invited_by else panic("only an invitation has a code"))
+  if sender.is_disabled or not may(sender.role, :manage_people) {
+    fail error.forbidden("that invitation has been withdrawn", code: "bad_code")
+  }
+}

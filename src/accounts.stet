@@ -5,7 +5,8 @@ import server/http { Anyone, NoLimit, Request, Response, SignedIn }
 import server/members
 import server/password_reset
 import server/verbs { Verbs }
-import ./state { database, Person }
+import ./access
+import ./state { Person, database }
 
 pub fn add_routes(edit router: http.Router<Text>) {
   router.write("POST /logout", log_out)
@@ -34,7 +35,10 @@ data Joining is Json { code: Text, password: account.Password }
 
 // The library limits the rate of this and of logins itself.
 fn join(_: Anyone<NoLimit>, request: Request, form: Joining) -> Response {
-  password_reset.finish(request, form.code, form.password, database, (_, _) => http.empty(204))
+  password_reset.finish(request, form.code, form.password, database, (draft, member) => {
+    access.permit_joining(draft.state, member.id)
+    http.empty(204)
+  })
 }
 
 // The library adds the session's token.

@@ -5,10 +5,11 @@ import server/http { Request, Response, SignedIn }
 import server/verbs { Verbs }
 import ./access
 import ./availability { availability_of, freest_supervisor }
+import ./handovers
 import ./recovery { Heaviness }
 import ./roster
 import ./state { Conversation, Debriefing, State, Ticket, TicketStatus, database }
-import ./handovers
+import ./terms { conversation_count, is_fit_backer, trainee_count }
 import ./tickets
 
 pub fn add_routes(edit router: http.Router<Text>) {
@@ -50,6 +51,11 @@ fn set_status(
 }
 
 fn backer_for(state: State, counselor: Str, now: Moment) -> Text? {
+  claim (result is none) == (state.person(counselor).role is not :trainee)
+  claim if result is some(id) {
+    is_fit_backer(state, id) and trainee_count(state, id) < state.person(id).trainee_limit
+  }
+
   if state.person(counselor).role is not :trainee { return none }
 
   some(freest_supervisor(state, now) else panic("a trainee is only available if a supervisor is"))
@@ -72,10 +78,14 @@ pub fn claim_next(edit state: State, counselor: Str, now: Moment) -> Text {
     taken_over_from: ticket.conversation()?.counselor,
   }
 
+  spec backer = conversation.supervisor
+  prove backer != counselor
   set_status(edit state, id, ticket, :talking(conversation), now)
+  prove if backer is some(supervisor) { is_fit_backer(state, supervisor) }
 
   // This comes second, since a supervisor may have just taken over from their own trainee.
   handovers.relieve(edit state, counselor, now)
+  prove if backer is some(supervisor) { is_fit_backer(state, supervisor) }
   id
 }
 

@@ -4,6 +4,7 @@
 import error
 import ./availability { freest_supervisor }
 import ./state { Conversation, State, Ticket }
+import ./terms { conversation_count, is_fit_backer, trainee_count }
 
 // Gives this counselor's conversation to the `relief` supervisor, if there is one. It then needs a
 // handover if its counselor's shift is ending, or its supervisor's.
@@ -94,20 +95,4 @@ spec fn is_soundly_rearranged(before: State, after: State, ticket_id: Text) -> B
   (was, ticket) = (before.tickets.row(ticket_id), after.tickets.row(ticket_id))
   is_same_but_for_arrangements(was, ticket)
     and (backer(ticket) == backer(was) or (backer(ticket) is some(id) and is_fit_backer(after, id)))
-}
-
-spec fn is_fit_backer(state: State, id: Str) -> Bool {
-  state.people.row(id) is some(person)
-    and person.role is :supervisor
-    and trainee_count(state, id) <= person.trainee_limit
-    and state.shifts.has(id)
-    and conversation_count(state, id) == 0
-}
-
-spec fn conversation_count(state: State, id: Str) -> Int {
-  state.tickets.rows_with(it => it.counselor, id).size()
-}
-
-spec fn trainee_count(state: State, id: Str) -> Int {
-  state.tickets.rows_with(it => it.supervisor, id).size()
 }

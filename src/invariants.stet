@@ -47,6 +47,12 @@ pub State is saved_state.Stored {
     )
     proved require kept_backing
 
+    kept_staying = tx.keeps_rule(
+      "nobody is taken away from a conversation or a trainee",
+      people_stay_at_their_posts(before, after),
+    )
+    proved require kept_staying
+
     kept_limits = tx.keeps_rule(
       "no supervisor backs more trainees than their limit",
       limits_hold(before, after),
@@ -126,9 +132,9 @@ fn debriefings_come_first(before: State, after: State, user_id: Str) -> Bool {
     })
 }
 
-// The supervisor is on shift and has no conversation of their own, for as long as they back anyone.
+// A trainee is given a supervisor who is on shift and has no conversation of their own.
 fn trainees_are_backed(before: State, after: State) -> Bool {
-  backing_is_sound = after.tickets.all_new_values(
+  after.tickets.all_new_values(
     before.tickets,
     ticket => ticket.conversation().map(it => (it.counselor, it.supervisor)),
     pair => match pair {
@@ -139,9 +145,12 @@ fn trainees_are_backed(before: State, after: State) -> Bool {
         and not after.is_talking(supervisor)
     },
   )
+}
 
-  backing_is_sound
-    and all_who_start(before, after, id => after.trainees_backed_by(id) == 0)
+// That lasts as long as the conversation does. Its supervisor can't start another, and neither
+// they nor its counselor can leave their shift or change their role.
+fn people_stay_at_their_posts(before: State, after: State) -> Bool {
+  all_who_start(before, after, id => after.trainees_backed_by(id) == 0)
     and after.shifts.all_changes(
       before.shifts,
       (id, _, shift) => shift is not none or is_unattached(after, id),

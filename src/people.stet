@@ -5,21 +5,52 @@ import server/auth
 import server/http { Request, Response, SignedIn }
 import server/members
 import server/password_reset
+import server/saved_state { Tx }
 import server/verbs { Verbs }
 import ./access
 import ./paging { Listing, Paging }
-import ./state { database, Person, Role }
+import ./shifts
+import ./state { Person, Role, State, TraineeLimit, database }
 
 pub fn add_routes(edit router: http.Router<Text>) {
   router.read("GET /people", list)
   router.write("POST /people", invite)
   router.write("POST /people/:id/invitation", invite_again)
+  router.write("PATCH /people/:id", patch)
 }
 
-data PersonView is Json { id: Text, name: Text, role: Role }
+// A role can't change during a shift, since conversations and debriefings rely on it.
+pub fn set_role(edit state: State, id: Str, role: Role) {
+  person = error.found(state.people.get(id))
+  if role == person.role { return }
+  if state.shifts.has(id) or state.is_talking(id) or state.trainees_backed_by(id) > 0 {
+    fail error.conflict("a role can't change during a shift", code: "on_shift")
+  }
+
+  state.people.put(id, Person { ..person, role })
+}
+
+pub fn set_trainee_limit(edit state: State, id: Str, trainee_limit: TraineeLimit) {
+  person = error.found(state.people.get(id))
+  if state.trainees_backed_by(id) > trainee_limit {
+    fail error.conflict("they're backing more trainees than that", code: "backing_trainees")
+  }
+
+  state.people.put(id, Person { ..person, trainee_limit })
+}
+
+// ## Routes
+
+data PersonView is Json { id: Text, name: Text, role: Role, trainee_limit: Int?, is_disabled: Bool }
 
 fn view(id: Str, person: Person) -> PersonView {
-  PersonView { id, name: person.name, role: person.role }
+  PersonView {
+    id,
+    name: person.name,
+    role: person.role,
+    trainee_limit: if person.role is :supervisor { person.trainee_limit } else { none },
+    is_disabled: person.is_disabled,
+  }
 }
 
 fn list(caller: SignedIn<Text>, request: Request, paging: Paging) -> Listing<PersonView> {
@@ -42,7 +73,7 @@ fn invite(caller: SignedIn<Text>, request: Request, new: NewPerson) -> Response 
     // The library returns the same member again if they haven't joined yet.
     if state.people.has(member.id) { fail error.conflict("that name is taken", code: "taken") }
 
-    person = Person { name: member.name, role: new.role }
+    person = Person { name: member.name, role: new.role, invited_by: tx.user_id }
     state.people.insert(member.id, person)
     http.json_of(201, view(member.id, person))
   })
@@ -64,8 +95,41 @@ fn invite_again(caller: SignedIn<Text>, request: Request, id: Str) -> Response {
       members.allowed_by_app(),
       database,
     )
+    state.people.put(id, Person { ..person, invited_by: tx.user_id })
     http.json_of(200, view(id, person))
   })
 
   response.with_token("code", code)
+}
+
+data Changes { role: Role?, trainee_limit: TraineeLimit?, is_disabled: Bool? }
+Changes is Json { null_is_none = false }
+
+fn patch(caller: SignedIn<Text>, request: Request, id: Str, changes: Changes) -> Response {
+  database.write(request, caller, (state, tx) => {
+    access.permit_managing(state, tx.user_id, id)
+    if changes.is_disabled is some(is_disabled) {
+      set_disabled(edit state, edit tx, id, is_disabled)
+    }
+
+    if changes.trainee_limit is some(limit) { set_trainee_limit(edit state, id, limit) }
+    if changes.role is some(role) {
+      set_role(edit state, id, role)
+      tx.withhold_stored_responses(id)
+    }
+
+    http.json_of(200, view(id, error.found(state.people.get(id))))
+  })
+}
+
+// Disabling someone ends their shift, and so is refused whenever leaving it would be.
+fn set_disabled(edit state: State, edit tx: Tx, id: Str, is_disabled: Bool) {
+  person = error.found(state.people.get(id))
+  state.people.put(id, Person { ..person, is_disabled })
+  if is_disabled {
+    shifts.leave(edit state, id, tx.now)
+    members.disable(edit tx, id, members.allowed_by_app(), database)
+  } else {
+    members.enable(edit tx, id, members.allowed_by_app(), database)
+  }
 }

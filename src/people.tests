@@ -1,6 +1,7 @@
 import server/scenarios
 import ./scene {
-  coordinator, hire, id_of, try_invite, join, log_in, refusal, try_log_in, with_server,
+  add_ticket, claim_ticket, coordinator, hire, id_of, join, listed, log_in, on_shift, refusal,
+  try_claim, try_invite, try_log_in, with_server,
 }
 
 with scenarios
@@ -35,5 +36,60 @@ test "people are listed a page at a time" {
     second = coordinator().get("/people?limit=2&from={first.text_at("next")}")
     expect first.int_at("items.size") == 2 and second.int_at("items.size") == 1
     expect second.json_at("next") == "null"
+  })
+}
+
+test "a trainee becomes a volunteer between shifts" {
+  with_server(() => {
+    (cora, tia) = (coordinator(), on_shift("tia", :trainee))
+    (path, promotion) = ("/people/{id_of(tia)}", `{"role":"volunteer"}`)
+    expect refusal(cora.patch(path, promotion)) == "409 on_shift"
+    expect tia.delete("/me/shift").status() == 204
+    expect cora.patch(path, promotion).status() == 200
+    expect tia.get("/me").text_at("role") == "volunteer"
+    expect refusal(cora.patch("/people/{id_of(cora)}", promotion)) == "403 own_account"
+    expect cora.patch("/people/nobody", promotion).status() == 404
+  })
+}
+
+test "a supervisor's limit can't go below the trainees whom they're backing" {
+  with_server(() => {
+    (cora, sam) = (coordinator(), on_shift("sam", :supervisor))
+    (tia, tom) = (on_shift("tia", :trainee), on_shift("tom", :trainee))
+    for _ in 0..2 { _ = add_ticket(sam, :routine) }
+    _ = claim_ticket(tia)
+
+    path = "/people/{id_of(sam)}"
+    expect refusal(cora.patch(path, `{"trainee_limit":0}`)) == "409 backing_trainees"
+    expect cora.patch(path, `{"trainee_limit":-1}`).status() == 400
+    expect cora.patch(path, `{"trainee_limit":1}`).int_at("trainee_limit") == 1
+    expect refusal(try_claim(tom)) == "409 no_supervisor"
+  })
+}
+
+test "disabling someone ends their shift and their sessions, but never drops a caller" {
+  with_server(() => {
+    (cora, vera) = (coordinator(), on_shift("vera", :volunteer))
+    (path, id) = ("/people/{id_of(vera)}", add_ticket(hire("ivy", :intake), :urgent))
+    _ = claim_ticket(vera)
+    expect refusal(cora.patch(path, `{"is_disabled":true}`)) == "409 in_conversation"
+    expect cora.post("/tickets/{id}/requeue", "").status() == 200
+    expect cora.patch(path, `{"is_disabled":true}`).status() == 200
+    expect vera.get("/me").status() == 401 and listed(cora.get("/roster")).is_empty()
+    expect try_log_in("vera", "vera password").status() == 403
+
+    expect cora.patch(path, `{"is_disabled":false}`).status() == 200
+    expect log_in("vera").get("/me").text_at("unrated_ticket") == id
+  })
+}
+
+test "an invitation lapses when its sender is no longer a coordinator" {
+  removal = each(`{"is_disabled":true}`, `{"role":"intake"}`)
+  with_server(() => {
+    cal = hire("cal", :coordinator)
+    code = cal.post("/people", `{"name":"spare","role":"coordinator"}`).text_at("code")
+    expect coordinator().patch("/people/{id_of(cal)}", removal).status() == 200
+    expect refusal(join(code, "spare password")) == "403 bad_code"
+    expect try_log_in("spare", "spare password").status() == 401
   })
 }

@@ -13,7 +13,13 @@ pub const usual_trainee_limit: TraineeLimit = 2
 
 // server/members has each person's account, under the same id. `trainee_limit` only matters for a
 // supervisor.
-pub data Person { name: Text, role: Role, trainee_limit: TraineeLimit = usual_trainee_limit }
+pub data Person {
+  name: Text,
+  role: Role,
+  trainee_limit: TraineeLimit = usual_trainee_limit,
+  is_disabled: Bool = false,
+  invited_by: Text? = none,
+}
 
 pub data PersonIndexes { role: store.Index<Text> }
 

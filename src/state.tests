@@ -129,6 +129,10 @@ test "a trainee in a conversation has a supervisor" {
   expect broken_rule(before, "second", state => state.start_talking("second")) == rule
   expect broken_rule(before, "second", state => state.start_talking("second", supervisor: "intake"))
     == rule
+}
+
+test "nobody is taken away from a conversation or a trainee" {
+  (before, rule) = (state_with_backing(), "nobody is taken away from a conversation or a trainee")
   expect broken_rule(before, "supervisor", state => state.start_talking("supervisor")) == rule
   expect broken_rule(before, "supervisor", state => state.shifts.remove("supervisor")) == rule
   expect broken_rule(before, "coordinator", state => {
