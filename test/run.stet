@@ -1,13 +1,21 @@
-// Runs the built server on real sockets and files. It starts in an empty folder, with the program's
-// path in PROGRAM, a free port in PORT, and its address in URL.
+// Runs the built server on real sockets and files, through a surge of urgent tickets and a crash.
+// It starts in an empty folder, with the program's path in PROGRAM, a free port in PORT, and its
+// address in URL.
 import exec
 import json { Json }
 import settings
+import tasks
 import web
 
-data Login is Json { name: Text, password: Text }
+const ticket_count = 10_000
+const tickets_at_once = 50  // With thousands at once, the server library sheds load with 503.
+const volunteer_count = 20
+
 data LoggedIn is Json { token: Text }
-data Me is Json { role: Text }
+data Invitation is Json { code: Text }
+data Ticket is Json { id: Text }
+data Alerts is Json { items: List<Ticket>, next: Text? }
+data Demand is Json { shortfall: Int }
 
 // Starts the server, and waits until it says that it's ready.
 fn start() -> exec.Child {
@@ -27,15 +35,66 @@ fn start() -> exec.Child {
   server
 }
 
-fn main() {
+fn log_in(name: Str) -> web.Client {
   url = settings.url("URL") else panic("URL isn't set")
-  var api = web.Client { site: web.site(url) }, server = start()
-  login = Login { name: "cora", password: "cora password" }
-  token = api.post_json<LoggedIn>("/login", json.encode(login)).token
-  api.auth = web.bearer_from_secret(copy token, url)
+  var api = web.Client { site: web.site(url) }
+  login = json.object().put("name", name).put("password", "{name} password").finish()
+  api.auth = web.bearer_from_secret(api.post_json<LoggedIn>("/login", login).token, url)
+  api
+}
+
+fn on_shift(coordinator: web.Client, name: Str, role: Str) -> web.Client {
+  person = json.object().put("name", name).put("role", role).finish()
+  code = coordinator.post_json<Invitation>("/people", person).code
+  joining = json.object().put("code", code).put("password", "{name} password").finish()
+  _ = coordinator.post("/join", :json(joining))
+
+  api = log_in(name)
+  _ = api.request("/me/shift", web.Request { method: "PUT", body: :json(`{"ends_in_minutes":60}`) })
+  api
+}
+
+fn add_tickets(api: web.Client, count: Int) -> List<Text> {
+  var ids = List<Text>()
+  for _ in 0..count {
+    ids.push(api.post_json<Ticket>("/tickets", `{"urgency":"urgent"}`).id)
+  }
+
+  ids
+}
+
+fn all_alerts(supervisor: web.Client) -> Set<Text> {
+  var ids = Set<Text>(), cursor = ""
+  loop {
+    page = supervisor.get_json<Alerts>("/alerts?limit=200&from={cursor}")
+    for ticket in page.items { ids.add(ticket.id) }
+    cursor = page.next else return ids
+  }
+}
+
+fn main() {
+  var server = start()
+  coordinator = log_in("cora")
+  supervisor = on_shift(coordinator, "sam", "supervisor")
+  var volunteers = List<web.Client>()
+  for i in 0..volunteer_count {
+    volunteers.push(on_shift(coordinator, "vera{i}", "volunteer"))
+  }
+
+  batches =
+    tasks.map_index(tickets_at_once, _ => add_tickets(supervisor, ticket_count / tickets_at_once))
+  added = batches.flat_map(ids => ids)
+
+  claimed = tasks.map(volunteers, api => api.post_json<Ticket>("/queue/claim", "\{}").id)
+  if claimed.sorted() != added.sorted()[..volunteer_count] { panic("the oldest weren't claimed") }
 
   _ = exec.stop(server, :kill, 0s)
   server = start()
-  if api.get_json<Me>("/me").role != "coordinator" { panic("the coordinator is lost") }
+  unclaimed = Set.of(added).difference(Set.of(claimed))
+  if all_alerts(supervisor) != unclaimed { panic("the alerts aren't the unclaimed tickets") }
+  if coordinator.get_json<Demand>("/demand").shortfall != ticket_count - volunteer_count {
+    panic("the shortfall is wrong")
+  }
+
   if exec.stop(server, :term, 10s) is not :exited(0) { panic("the server didn't stop cleanly") }
 }
