@@ -63,6 +63,19 @@ fn backer_for(state: State, counselor: Str, now: Moment) -> Text? {
 
 // Starts a conversation on the ticket at the front of the queue, and returns its id.
 pub fn claim_next(edit state: State, counselor: Str, now: Moment) -> Text {
+  // The ticket was in the queue, no other there was more urgent, and now it's this counselor's.
+  claim if succeeds {
+    (old state).tickets.row(result) is some(given) and given.is_queued() and every id: Text {
+      if (old state).tickets.row(id) is some(other) and other.is_queued() {
+        given.urgency.rank <= other.urgency.rank
+      }
+    }
+  }
+
+  claim if succeeds {
+    state.tickets.row(result)?.conversation()?.counselor == counselor
+  }
+
   availability_of(state, counselor, now).require_available()
 
   (id, ticket) =

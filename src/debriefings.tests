@@ -2,7 +2,7 @@ import tasks
 import server/scenarios { TestClient, day, kill, start }
 import ./scene {
   add_ticket, availability, claim_ticket, converse, debrief, finish_ticket, hire, id_of, listed,
-  on_shift, pass, plan_shift, refusal, try_claim, with_server,
+  on_shift, pass, plan_shift, rate_ticket, refusal, try_claim, with_server,
 }
 
 with scenarios
@@ -76,5 +76,17 @@ test "when two supervisors take a job at the same time, one gets it" {
     })
 
     expect statuses.sorted() == [204, 409]
+  })
+}
+
+test "whatever fails, a heavy rating is never saved without its debriefing" {
+  with_server(() => {
+    (ivy, vera) = (hire("ivy", :intake), on_shift("vera", :volunteer))
+    id = add_ticket(ivy, :urgent)
+    finish_ticket(vera, claim_ticket(vera))
+    reply = simulate(() => rate_ticket(vera, id, 5))
+
+    status = availability(vera)
+    expect status == "debriefing_owed" or (status == "rating_due" and reply.end is not :status(200))
   })
 }

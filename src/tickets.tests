@@ -17,7 +17,11 @@ test "what a caller said is refused, and is neither saved nor logged" {
   with_server(() => {
     (ivy, since) = (hire("ivy", :intake), checkpoint())
     words = "my-name-is-Robin"
-    for body in [`{"urgency":"urgent","note":"WORDS"}`, `{"urgency":"WORDS"}`] {
+    for body in [
+      `{"urgency":"urgent","note":"WORDS"}`,
+      `{"urgency":"urgent","WORDS":1}`,
+      `{"urgency":"WORDS"}`,
+    ] {
       expect ivy.post("/tickets", body.replace("WORDS", words)).status() == 400
     }
 
