@@ -1,4 +1,4 @@
-// Who can take a conversation now. Claims, alerts and the coordinator's figures all ask here, so
+// Who can take a conversation now. The queue, alerts and the coordinator's figures all ask here, so
 // they agree.
 import error
 import ./state { Role, State }

@@ -9,7 +9,7 @@ import ./handovers
 import ./recovery { Heaviness }
 import ./roster
 import ./state { Conversation, Debriefing, State, Ticket, TicketStatus, database }
-import ./terms { conversation_count, is_fit_backer, trainee_count }
+import ./terms { is_fit_backer, trainee_count }
 import ./tickets
 
 pub fn add_routes(edit router: http.Router<Text>) {

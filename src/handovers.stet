@@ -63,6 +63,8 @@ pub fn rearrange_trainees(edit state: State, supervisor: Str, is_leaving: Bool, 
     trainee = ticket.conversation()?.counselor else panic("only a conversation has a supervisor")
     relief = if is_leaving { freest_supervisor(state, now, other_than: supervisor) } else { none }
     prove if relief is some(id) { is_fit_backer(state, id) }
+
+    // allow(slow-guard): its `require` is one lookup in an index.
     rearrange(edit state, trainee, relief, now)
     prove if relief is some(id) { is_fit_backer(state, id) }
   }

@@ -50,6 +50,7 @@ fn end(edit state: State, person_id: Str) {
 pub fn review(edit state: State, person_id: Str, now: Moment) {
   shift = state.shifts.get(person_id) else panic("only a shift that's under way is reviewed")
   if state.is_talking(person_id) {
+    // allow(slow-guard): its `require` is one lookup in an index.
     handovers.rearrange(edit state, person_id, relief: none, now)
   } else {
     handovers.rearrange_trainees(edit state, person_id, state.is_shift_ending(person_id, now), now)
