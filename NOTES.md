@@ -21,3 +21,26 @@
    once than their limit.
 6. The most urgent ticket is answered first, by one person, who has no other conversation.
 7. Nothing that a caller says, and nothing about who they are, is stored.
+
+## Other rules that a user would notice
+
+- A person has one role, which can't change during a shift. Coordinators can't change, disable or
+  reinvite themselves.
+- Disabling someone ends their shift, so their conversation has to be finished or requeued first, and
+  their trainees need another supervisor.
+- A supervisor's limit can't be set below the number of trainees whom they're backing.
+- An invitation lasts a week, and doesn't work while its sender is disabled or no longer a coordinator.
+- A shift ends by itself within about a minute of its planned end, once it has no conversation and no
+  trainees. A shift of 15 minutes or less gets no conversation.
+- Nobody can end a break early, and neither a new shift nor a debriefing shortens it or lowers strain.
+- Rest counts from the end of a conversation, however late it's rated.
+- A conversation that's handed over or requeued has to be rated too.
+- A requeued ticket has its old place in the queue, and its time to expire starts again.
+- A ticket doesn't expire during a conversation, and can only be withdrawn while it's waiting.
+- A closed ticket is deleted after 30 days. It doesn't record who took it, or their rating.
+- A supervisor gives one debriefing at a time, on shift and not during a break. Meanwhile they keep
+  their trainees and get no new trainee or ticket. The job is released if their shift ends.
+- A supervisor who's owed a debriefing can still back trainees and debrief others, after their break.
+- Supervisors don't count as capacity, in the alerts or in the demand figures.
+- An urgent conversation that needs a handover is an alert only while nobody is free to take it.
+- A person's strain is shown only to them, to supervisors and to coordinators.

@@ -1,4 +1,120 @@
 # Helpline Load and Recovery
 
 An HTTP service that assigns waiting helpline conversations by urgency, protects volunteers'
-recovery time, and keeps a supervisor available to every trainee.
+recovery time, and keeps a supervisor available to every trainee. It holds the queue and not the
+conversations: a ticket is an id and an urgency, and intake keeps that id with the call.
+
+## Running it
+
+    stet build
+    COORDINATOR_NAME=cora COORDINATOR_PASSWORD='a long password' tmp/main
+
+It listens on 127.0.0.1:8080 (`HOST`, `PORT`) and saves in data/ (`DATA`). The two settings above add
+the first coordinator, and aren't needed again. In another shell, this invites two people and takes
+a ticket from intake to its rating:
+
+    api() { curl -s -X "$2" "127.0.0.1:8080$3" -H "Authorization: Bearer $1" ${4:+--json} ${4:+"$4"}; echo; }
+    field() { python3 -c "import json, sys; print(json.load(sys.stdin)['$1'])"; }
+    log_in() { curl -s 127.0.0.1:8080/login -d "name=$1&password=a long password" | field token; }
+    hire() {
+      code=$(api $cora POST /people '{"name": "'$1'", "role": "'$2'"}' | field code)
+      curl -s 127.0.0.1:8080/join --json '{"code": "'$code'", "password": "a long password"}'
+      log_in $1
+    }
+
+    cora=$(log_in cora); ivy=$(hire ivy intake); vera=$(hire vera volunteer)
+    id=$(api $ivy POST /tickets '{"urgency": "urgent"}' | field id)
+    api $cora GET /alerts                                       # nobody is on shift, so it's here
+    api $vera PUT /me/shift '{"ends_in_minutes": 240}'
+    api $vera POST /queue/claim
+    api $vera POST /tickets/$id/finish
+    api $vera POST /tickets/$id/rating '{"heaviness": 5}'       # strain 50, and a debriefing is owed
+    api $vera POST /queue/claim                                 # 409 debriefing_owed
+
+## How it works
+
+- **The queue** is in order of urgency (`urgent`, `elevated`, `routine`), and then of arrival. A
+  routine ticket expires after an hour of waiting, an elevated one after two, and an urgent one never.
+- **Strain.** Each conversation has to be rated before the next. Strain fades by a point for every
+  two minutes outside a conversation.
+
+  | Heaviness | 1 | 2 | 3 | 4 | 5 |
+  |-|-|-|-|-|-|
+  | Points of strain | 5 | 10 | 20 | 35 | 50 |
+  | Shortest break, in minutes | 2 | 2 | 5 | 10 | 15 |
+
+- **A break** follows each conversation, and goes on until strain is down to 50.
+- **A debriefing** is owed after a rating of 5, at a strain of 70, or on request. It's a job that a
+  supervisor takes and finishes, and until then that person gets no new conversation.
+- **A trainee's** conversation is backed by the free supervisor who has the most room. A supervisor's
+  limit starts at 2. They can leave, or take a ticket, only if others have room for their trainees.
+- **Handovers.** In a shift's last 15 minutes, its person gets no new conversation or trainee. Their
+  conversation goes back in the queue as `needs_handover`, and stays theirs until someone claims it.
+  Their trainees move to other supervisors, or if there's no room, those conversations are queued too.
+- **Alerts** are the urgent tickets in the queue beyond those that volunteers and trainees are free
+  to claim, and any that has waited two minutes. A supervisor may claim an urgent ticket, and then
+  has the same ratings, breaks and debriefings as a volunteer.
+
+## Routes
+
+Send JSON, and the token from `/login` as a bearer token. A write may have an `idempotency-key`
+header. A refusal is `{"error": code, "message": …}`. A list is `{"items": […], "next": …}`, and takes
+`?limit=` (up to 200) and `?from=` (the last page's `next`).
+
+| Who | Route | Body, or what it does |
+|-|-|-|
+| Anyone | `POST /join` | `code`, `password` |
+| | `POST /login` | `name`, `password` |
+| | `GET /healthz` | |
+| Everyone signed in | `GET /me` | Availability, strain, break, shift and ticket |
+| | `PUT /me/password` | `old_password`, `new_password` |
+| | `POST /logout` | |
+| Intake, supervisors | `POST /tickets` | `urgency` |
+| | `PUT /tickets/:id/urgency` | `urgency`, which can only go up |
+| | `POST /tickets/:id/withdraw` | The caller has left. An urgent ticket takes a supervisor |
+| Those, and coordinators | `GET /queue`, `GET /tickets/:id` | |
+| Volunteers, trainees, supervisors | `PUT /me/shift` | `ends_in_minutes`, 1 to 1440. Starts a shift, or moves its end |
+| | `DELETE /me/shift` | |
+| | `POST /queue/claim` | The next ticket, or 409 with the reason |
+| | `POST /tickets/:id/finish` | |
+| | `POST /tickets/:id/rating` | `heaviness`, and optionally `wants_debriefing` |
+| Its counselor, supervisors, coordinators | `POST /tickets/:id/requeue` | Ends a conversation that can't go on, and puts its ticket back |
+| Supervisors | `POST /debriefings/:id/take`, `…/finish`, `…/release` | The id is that of the person who's owed it |
+| Supervisors, coordinators | `GET /alerts` | |
+| | `GET /alerts/events` | A server-sent event when the alerts change, and every 30 s while there are any |
+| | `GET /debriefings`, `GET /roster` | The jobs, and everyone who's on shift |
+| | `GET /demand` | `is_overloaded`, the `shortfall` of people, and the counts behind it |
+| Coordinators | `GET /people`, `POST /people` | `name`, `role`. The reply has a `code` to hand over |
+| | `PATCH /people/:id` | Any of `role`, `trainee_limit` (0 to 100) and `is_disabled` |
+| | `POST /people/:id/invitation` | A new `code`, for a forgotten password |
+
+The roles are `coordinator`, `intake`, `supervisor`, `volunteer` and `trainee`. Whoever holds a code
+can use it, so a coordinator could sign in as anyone by inviting them again.
+
+## What's proved, and what's tested
+
+Proved of every route and job, and checked again before each change is saved (src/invariants.stet):
+
+- An open urgent ticket is never expired, deleted or made less urgent. Only its counselor's finishing
+  or a supervisor's withdrawal closes it.
+- Someone who's owed a debriefing gets no new conversation, and only another person who is a
+  supervisor can clear it.
+- Nobody gets a conversation with a rating due, during the shortest break that their rating set, or
+  with a strain over 50. The points, the breaks' lengths and the speed of fading are only tested.
+- A trainee's conversation always has a supervisor, who has no conversation of their own and whose
+  shift stays open, past its planned end if need be.
+- No supervisor backs more trainees at once than their limit.
+- Nobody has two conversations at once.
+
+Proved of single functions:
+
+- A claim gets a ticket from the queue, and no other there is ranked more urgent. The ranks, and the
+  order of arrival, are only tested.
+- A rating of 5, a strain of 70 or a request leaves a debriefing owed.
+- While no volunteer or trainee is available, no urgent ticket is held back from the alerts. Listing
+  and streaming them, and which are shown when some people are free, are only tested.
+
+The proofs take the store's word for its tables. All else is only tested: that a claim which should
+succeed does, expiry times, handovers, the demand figures, who may use each route, that a caller's
+words are refused and not logged, and what survives a crash. The tests include calls at the same
+time, disk faults, random days beside a plain model, and 10,000 tickets through the built server.
