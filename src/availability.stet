@@ -83,9 +83,6 @@ pub fn capacity(state: State, now: Moment) -> Int {
   claim if can_anyone_claim(state, now) returns false { result <= 0 }
 
   places = state.people_in(:supervisor).sum(id => spare_places(state, id, now))
-  prove if places > 0 {
-    any id in state.people_in(:supervisor) { spare_places(state, id, now) > 0 }
-  }
 
   prove if places > 0 and freest_supervisor(state, now) returns found { found is not none }
   free_count(state, :volunteer, now) + min(free_count(state, :trainee, now), places)
