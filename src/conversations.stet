@@ -128,6 +128,15 @@ pub fn requeue(edit state: State, person_id: Str, id: Str, now: Moment) {
 pub data Rating is Json { heaviness: Heaviness, wants_debriefing: Bool = false }
 
 pub fn rate(edit state: State, person_id: Str, id: Str, rating: Rating) {
+  claim succeeds == ((old state).recovery_of(person_id).unrated_ticket == id)
+
+  // The rules only see that some rating took effect. This says that it's the one that was given.
+  claim if succeeds {
+    (was, rated) = ((old state).recovery_of(person_id), state.recovery_of(person_id))
+    rated.rest_needed == was.rest_needed + [10m, 20m, 40m, 70m, 100m][rating.heaviness - 1]
+      and rated.least_break == [2m, 2m, 5m, 10m, 15m][rating.heaviness - 1]
+  }
+
   claim if succeeds {
     rated = state.recovery_of(person_id)
     if rating.wants_debriefing

@@ -82,7 +82,7 @@ pub fn relieve(edit state: State, person_id: Str, now: Moment) {
 
 spec fn backer(ticket: Ticket?) -> Text? { ticket?.conversation()?.supervisor }
 
-// They're equal, or are conversations with the same urgency and the same counselor.
+// They're equal, or are conversations with the same urgency, counselor and start.
 spec fn is_same_but_for_arrangements(before: Ticket?, after: Ticket?) -> Bool {
   before == after
     or (before is some(was)
@@ -90,7 +90,8 @@ spec fn is_same_but_for_arrangements(before: Ticket?, after: Ticket?) -> Bool {
       and ticket.urgency == was.urgency
       and was.status is :talking(earlier)
       and ticket.status is :talking(later)
-      and later.counselor == earlier.counselor)
+      and later.counselor == earlier.counselor
+      and later.started_at == earlier.started_at)
 }
 
 spec fn is_soundly_rearranged(before: State, after: State, ticket_id: Text) -> Bool {

@@ -35,6 +35,18 @@ pub State is saved_state.Stored {
     )
     proved require kept_recoveries
 
+    kept_strain = tx.keeps_rule(
+      "time in a conversation takes no strain away",
+      strain_outlasts_conversations(before, after, tx.now),
+    )
+    proved require kept_strain
+
+    kept_ratings = tx.keeps_rule(
+      "a rating is saved with its strain, its break and its debriefing",
+      ratings_take_effect(before, after),
+    )
+    proved require kept_ratings
+
     kept_debriefings = tx.keeps_rule(
       "a debriefing comes before any new conversation",
       debriefings_come_first(before, after, tx.user_id),
@@ -97,12 +109,19 @@ fn one_conversation_each(before: State, after: State) -> Bool {
 }
 
 fn only_the_rested_start(before: State, after: State, now: Moment) -> Bool {
-  all_who_start(before, after, id => {
-    recovery = before.recoveries.get(id) else return true
-    recovery.unrated_ticket is none
-      and now - recovery.resting_since >= recovery.least_break
-      and recovery.strain_at(now) <= 50
-  })
+  all_who_start(before, after, id => is_rested(before, id, now))
+}
+
+// A strain of 50 takes 100 minutes to fade.
+fn is_rested(state: State, id: Str, now: Moment) -> Bool {
+  recovery = state.recoveries.get(id) else return true
+  recovery.unrated_ticket is none
+    and now - recovery.resting_since >= recovery.least_break
+    and rest_left(recovery, now) <= 100m
+}
+
+fn rest_left(recovery: Recovery, at: Moment) -> Duration {
+  max(recovery.rest_needed - max(at - recovery.resting_since, 0s), 0s)
 }
 
 // However a conversation ends, its counselor is left to rate it. Apart from that, only their own
@@ -122,6 +141,57 @@ fn recovery_is_not_skipped(before: State, after: State, user_id: Str) -> Bool {
         id == user_id and was?.unrated_ticket is not none
       }
   })
+}
+
+// Someone leaves a conversation with the strain that they brought to it, and rests from then on.
+fn strain_outlasts_conversations(before: State, after: State, now: Moment) -> Bool {
+  starts_are_true = after.tickets.all_changes(before.tickets, (_, old_ticket, new_ticket) => {
+    conversation = new_ticket?.conversation() else return true
+    earlier = old_ticket?.conversation()
+    if earlier?.counselor == conversation.counselor {
+      earlier?.started_at == conversation.started_at
+    } else {
+      conversation.started_at == now
+    }
+  })
+
+  starts_are_true and after.recoveries.all_changes(before.recoveries, (id, was, new_recovery) => {
+    recovery = new_recovery else return true
+    ticket_id = recovery.unrated_ticket else return true
+    conversation = before.tickets.get(ticket_id)?.conversation() else return false
+    after.tickets.get(ticket_id)?.conversation()?.counselor != id
+      and recovery.resting_since == now
+      and recovery.rest_needed == rest_left(was else Recovery {}, conversation.started_at)
+  })
+}
+
+// The rating itself isn't saved, so the change has to be what one of the five would make.
+fn ratings_take_effect(before: State, after: State) -> Bool {
+  after.recoveries.all_changes(before.recoveries, (id, old_recovery, new_recovery) => {
+    (some(was), some(recovery)) = (old_recovery, new_recovery) else return true
+    if recovery.unrated_ticket is not none { return true }
+
+    is_owed = after.debriefings.has(id)
+    is_some_rating = is_rated(was, recovery, added_rest: 10m, least_break: 2m)
+      or is_rated(was, recovery, added_rest: 20m, least_break: 2m)
+      or is_rated(was, recovery, added_rest: 40m, least_break: 5m)
+      or is_rated(was, recovery, added_rest: 70m, least_break: 10m)
+      or (is_rated(was, recovery, added_rest: 100m, least_break: 15m) and is_owed)
+
+    // Strain is rounded up, so it's 70 as soon as it's over 69.
+    is_some_rating and (is_owed or recovery.rest_needed <= 138m)
+  })
+}
+
+fn is_rated(
+  was: Recovery,
+  recovery: Recovery,
+  added_rest: Duration,
+  least_break: Duration,
+) -> Bool {
+  recovery.resting_since == was.resting_since
+    and recovery.rest_needed == was.rest_needed + added_rest
+    and recovery.least_break == least_break
 }
 
 // Only another person, who is a supervisor, can clear a debriefing.

@@ -101,6 +101,77 @@ test "a rating or a break is never skipped" {
     == rule
 }
 
+// The volunteer has been talking for an hour, and had 30 minutes of rest left at its start.
+fn state_with_strain() -> State {
+  var state = sample_state()
+  state.recoveries.put("volunteer", Recovery { resting_since: noon - 70m, rest_needed: 40m })
+  conversation = Conversation { counselor: "volunteer", started_at: noon - 1h }
+  state.set_status("routine", :talking(conversation))
+  state
+}
+
+const after_talking = Recovery { resting_since: noon, rest_needed: 30m, unrated_ticket: "routine" }
+
+fn rule_broken_by_ending(recovery: Recovery) -> Text {
+  broken_rule(state_with_strain(), "volunteer", state => {
+    state.set_status("routine", :closed(:finished, noon))
+    state.recoveries.put("volunteer", recovery)
+  })
+}
+
+test "time in a conversation takes no strain away" {
+  rule = "time in a conversation takes no strain away"
+  expect rule_broken_by_ending(after_talking) == ""
+  expect rule_broken_by_ending(Recovery { ..after_talking, rest_needed: 0s }) == rule
+  expect rule_broken_by_ending(Recovery { ..after_talking, rest_needed: 30m - 1ms }) == rule
+  expect rule_broken_by_ending(Recovery { ..after_talking, resting_since: noon - 1h }) == rule
+
+  // Nor can the rest begin early, or the conversation begin late.
+  before = state_with_strain()
+  expect broken_rule(before, "volunteer", state => state.recoveries.put("volunteer", after_talking))
+    == rule
+  expect broken_rule(before, "volunteer", state => state.start_talking("volunteer")) == rule
+  expect broken_rule(sample_state(), "volunteer", state => {
+    conversation = Conversation { counselor: "volunteer", started_at: noon + 1h }
+    state.set_status("routine", :talking(conversation))
+  }) == rule
+}
+
+const rating_rule = "a rating is saved with its strain, its break and its debriefing"
+
+// Saves a rating for a volunteer whose conversation left them needing `rest_before`.
+fn rule_broken_by_rating(
+  rest_before: Duration,
+  rest_needed: Duration,
+  least_break: Duration,
+  is_owed: Bool = false,
+  resting_since: Moment = noon,
+) -> Text {
+  var before = sample_state()
+  before.recoveries.put("volunteer", Recovery { ..after_talking, rest_needed: rest_before })
+  broken_rule(before, "volunteer", state => {
+    state.recoveries.put("volunteer", Recovery { resting_since, rest_needed, least_break })
+    if is_owed {
+      state.debriefings.put("volunteer", Debriefing { owed_since: noon })
+    }
+  })
+}
+
+test "a rating adds strain and sets a break" {
+  expect rule_broken_by_rating(30m, 70m, 5m) == ""
+  expect rule_broken_by_rating(30m, each(0s, 30m, 69m), 5m) == rating_rule
+  expect rule_broken_by_rating(30m, 70m, each(0s, 2m)) == rating_rule
+  expect rule_broken_by_rating(30m, 70m, 5m, resting_since: noon - 1h) == rating_rule
+}
+
+test "a rating of 5, or one that leaves a strain of 70, is saved with a debriefing" {
+  expect rule_broken_by_rating(0s, 100m, 15m) == rating_rule
+  expect rule_broken_by_rating(0s, 100m, 15m, is_owed: true) == ""
+  expect rule_broken_by_rating(68m, 138m, 10m) == ""
+  expect rule_broken_by_rating(68m + 1ms, 138m + 1ms, 10m) == rating_rule
+  expect rule_broken_by_rating(68m + 1ms, 138m + 1ms, 10m, is_owed: true) == ""
+}
+
 test "a debriefing comes before any new conversation" {
   var before = sample_state()
   rule = "a debriefing comes before any new conversation"
