@@ -9,7 +9,7 @@ import ./handovers
 import ./recovery { Heaviness }
 import ./roster
 import ./state { Conversation, Debriefing, State, Ticket, TicketStatus, database }
-import ./terms { is_fit_backer, trainee_count }
+import ./terms { backer, is_fit_backer, is_soundly_rearranged, trainee_count }
 import ./tickets
 
 pub fn add_routes(edit router: http.Router<Text>) {
@@ -53,7 +53,7 @@ fn set_status(
 fn backer_for(state: State, counselor: Str, now: Moment) -> Text? {
   claim (result is none) == (state.person(counselor).role is not :trainee)
   claim if result is some(id) {
-    is_fit_backer(state, id) and trainee_count(state, id) < state.person(id).trainee_limit
+    is_fit_backer(state, id, now) and trainee_count(state, id) < state.person(id).trainee_limit
   }
 
   if state.person(counselor).role is not :trainee { return none }
@@ -76,6 +76,20 @@ pub fn claim_next(edit state: State, counselor: Str, now: Moment) -> Text {
     state.tickets.row(result)?.conversation()?.counselor == counselor
   }
 
+  // These two are for the proofs of the rules on trainees.
+  claim if succeeds {
+    match backer(state.tickets.row(result)) {
+      some(supervisor) => is_fit_backer(state, supervisor, now)
+      none => state.people.row(counselor)?.role != :trainee
+    }
+  }
+
+  claim if succeeds {
+    every id: Text {
+      id == result or is_soundly_rearranged(old state, state, id, now)
+    }
+  }
+
   availability_of(state, counselor, now).require_available()
 
   (id, ticket) =
@@ -91,14 +105,14 @@ pub fn claim_next(edit state: State, counselor: Str, now: Moment) -> Text {
     taken_over_from: ticket.conversation()?.counselor,
   }
 
-  spec backer = conversation.supervisor
-  prove backer != counselor
+  spec chosen = conversation.supervisor
+  prove chosen != counselor
   set_status(edit state, id, ticket, :talking(conversation), now)
-  prove if backer is some(supervisor) { is_fit_backer(state, supervisor) }
+  prove if chosen is some(supervisor) { is_fit_backer(state, supervisor, now) }
 
   // This comes second, since a supervisor may have just taken over from their own trainee.
   handovers.relieve(edit state, counselor, now)
-  prove if backer is some(supervisor) { is_fit_backer(state, supervisor) }
+  prove if chosen is some(supervisor) { is_fit_backer(state, supervisor, now) }
   id
 }
 

@@ -4,7 +4,10 @@
 import error
 import ./availability { freest_supervisor }
 import ./state { Conversation, State, Ticket }
-import ./terms { conversation_count, is_fit_backer, trainee_count }
+import ./terms {
+  backer, conversation_count, is_fit_backer, is_same_but_for_arrangements, is_soundly_rearranged,
+  trainee_count,
+}
 
 // Gives this counselor's conversation to the `relief` supervisor, if there is one. It then needs a
 // handover if its counselor's shift is ending, or its supervisor's.
@@ -43,9 +46,9 @@ pub fn rearrange_trainees(edit state: State, supervisor: Str, is_leaving: Bool, 
     conversation_count(state, id) <= conversation_count(old state, id)
   }
 
-  claim every id: Text { is_soundly_rearranged(old state, state, id) }
+  claim every id: Text { is_soundly_rearranged(old state, state, id, now) }
   claim every id: Text {
-    trainee_count(state, id) <= trainee_count(old state, id) or is_fit_backer(state, id)
+    trainee_count(state, id) <= trainee_count(old state, id) or is_fit_backer(state, id, now)
   }
 
   spec before = state
@@ -55,18 +58,18 @@ pub fn rearrange_trainees(edit state: State, supervisor: Str, is_leaving: Bool, 
       conversation_count(state, id) <= conversation_count(before, id)
     }
 
-    invariant every id: Text { is_soundly_rearranged(before, state, id) }
+    invariant every id: Text { is_soundly_rearranged(before, state, id, now) }
     invariant every id: Text {
-      trainee_count(state, id) <= trainee_count(before, id) or is_fit_backer(state, id)
+      trainee_count(state, id) <= trainee_count(before, id) or is_fit_backer(state, id, now)
     }
 
     trainee = ticket.conversation()?.counselor else panic("only a conversation has a supervisor")
     relief = if is_leaving { freest_supervisor(state, now, other_than: supervisor) } else { none }
-    prove if relief is some(id) { is_fit_backer(state, id) }
+    prove if relief is some(id) { is_fit_backer(state, id, now) }
 
     // allow(slow-guard): its `require` is one lookup in an index.
     rearrange(edit state, trainee, relief, now)
-    prove if relief is some(id) { is_fit_backer(state, id) }
+    prove if relief is some(id) { is_fit_backer(state, id, now) }
   }
 }
 
@@ -76,26 +79,4 @@ pub fn relieve(edit state: State, person_id: Str, now: Moment) {
   if state.trainees_backed_by(person_id) > 0 {
     fail error.conflict("no other supervisor has room for the trainees", code: "backing_trainees")
   }
-}
-
-// ## Terms for the claims
-
-spec fn backer(ticket: Ticket?) -> Text? { ticket?.conversation()?.supervisor }
-
-// They're equal, or are conversations with the same urgency, counselor and start.
-spec fn is_same_but_for_arrangements(before: Ticket?, after: Ticket?) -> Bool {
-  before == after
-    or (before is some(was)
-      and after is some(ticket)
-      and ticket.urgency == was.urgency
-      and was.status is :talking(earlier)
-      and ticket.status is :talking(later)
-      and later.counselor == earlier.counselor
-      and later.started_at == earlier.started_at)
-}
-
-spec fn is_soundly_rearranged(before: State, after: State, ticket_id: Text) -> Bool {
-  (was, ticket) = (before.tickets.row(ticket_id), after.tickets.row(ticket_id))
-  is_same_but_for_arrangements(was, ticket)
-    and (backer(ticket) == backer(was) or (backer(ticket) is some(id) and is_fit_backer(after, id)))
 }

@@ -29,6 +29,12 @@ pub State is saved_state.Stored {
     )
     proved require kept_rest
 
+    kept_hours = tx.keeps_rule(
+      "a conversation starts only for someone on duty",
+      only_those_on_duty_start(before, after, tx.now),
+    )
+    proved require kept_hours
+
     kept_recoveries = tx.keeps_rule(
       "a rating or a break is never skipped",
       recovery_is_not_skipped(before, after, tx.user_id),
@@ -53,11 +59,23 @@ pub State is saved_state.Stored {
     )
     proved require kept_debriefings
 
+    kept_taking = tx.keeps_rule(
+      "a debriefing is only taken by a supervisor who is free to give it",
+      debriefings_are_taken_freely(before, after, tx.user_id, tx.now),
+    )
+    proved require kept_taking
+
     kept_backing = tx.keeps_rule(
       "a trainee in a conversation has a supervisor",
       trainees_are_backed(before, after),
     )
     proved require kept_backing
+
+    kept_backers = tx.keeps_rule(
+      "a trainee is only given a supervisor who is rested and on duty",
+      only_the_free_back(before, after, tx.now),
+    )
+    proved require kept_backers
 
     kept_staying = tx.keeps_rule(
       "nobody is taken away from a conversation or a trainee",
@@ -89,7 +107,7 @@ fn urgent_tickets_last(before: State, after: State, user_id: Str) -> Bool {
     ticket.urgency is :urgent and match ticket.status {
       :waiting(_) | :talking(_) => true
       :closed(:finished, _) => was.conversation()?.counselor == user_id
-      :closed(:withdrawn, _) => before.people.get(user_id)?.role == :supervisor
+      :closed(:withdrawn, _) => is_supervisor(before, user_id)
       :closed(:expired, _) => false
     }
   })
@@ -122,6 +140,17 @@ fn is_rested(state: State, id: Str, now: Moment) -> Bool {
 
 fn rest_left(recovery: Recovery, at: Moment) -> Duration {
   max(recovery.rest_needed - max(at - recovery.resting_since, 0s), 0s)
+}
+
+fn only_those_on_duty_start(before: State, after: State, now: Moment) -> Bool {
+  all_who_start(before, after, id => is_on_duty(before, id, now))
+}
+
+// They have more than 15 minutes of their shift left, and no debriefing to give.
+fn is_on_duty(state: State, id: Str, now: Moment) -> Bool {
+  state.shifts.get(id) is some(shift)
+    and now < shift.ends - 15m
+    and state.debriefings.count_by(it => it.taken_by, id) == 0
 }
 
 // However a conversation ends, its counselor is left to rate it. Apart from that, only their own
@@ -194,12 +223,31 @@ fn is_rated(
     and recovery.least_break == least_break
 }
 
-// Only another person, who is a supervisor, can clear a debriefing.
+// Only another person, who is a supervisor and has taken the job, can clear a debriefing.
 fn debriefings_come_first(before: State, after: State, user_id: Str) -> Bool {
   all_who_start(before, after, id => not before.debriefings.has(id))
-    and after.debriefings.all_changes(before.debriefings, (id, _, debriefing) => {
-      debriefing is not none or (id != user_id and before.people.get(user_id)?.role == :supervisor)
+    and after.debriefings.all_changes(before.debriefings, (id, was, debriefing) => {
+      debriefing is not none
+        or (id != user_id and is_supervisor(before, user_id) and was?.taken_by == user_id)
     })
+}
+
+fn is_supervisor(state: State, id: Str) -> Bool { state.people.get(id)?.role == :supervisor }
+
+// A supervisor takes another person's job for themselves, and only one that nobody else has.
+fn debriefings_are_taken_freely(before: State, after: State, user_id: Str, now: Moment) -> Bool {
+  after.debriefings.all_changes(before.debriefings, (id, was, debriefing) => {
+    taker = debriefing?.taken_by else return true
+    if was?.taken_by is some(earlier) { return earlier == taker }
+
+    taker == user_id
+      and taker != id
+      and is_supervisor(before, taker)
+      and (before.shifts.get(taker) is some(shift) and now < shift.ends)
+      and is_rested(before, taker, now)
+      and not before.is_talking(taker)
+      and before.debriefings.count_by(it => it.taken_by, taker) == 0
+  })
 }
 
 // A trainee is given a supervisor who is on shift and has no conversation of their own.
@@ -210,15 +258,27 @@ fn trainees_are_backed(before: State, after: State) -> Bool {
     pair => match pair {
       none => true
       some((counselor, none)) => after.people.get(counselor)?.role != :trainee
-      some((_, some(supervisor))) => after.people.get(supervisor)?.role == :supervisor
+      some((_, some(supervisor))) => is_supervisor(after, supervisor)
         and after.shifts.has(supervisor)
         and not after.is_talking(supervisor)
     },
   )
 }
 
-// That lasts as long as the conversation does. Its supervisor can't start another, and neither
-// they nor its counselor can leave their shift or change their role.
+// A supervisor keeps the trainees that they have, so this tests only those who are given one.
+fn only_the_free_back(before: State, after: State, now: Moment) -> Bool {
+  after.tickets.all_new_values(
+    before.tickets,
+    ticket => ticket.conversation().map(it => (it.counselor, it.supervisor)),
+    pair => match pair {
+      some((_, some(id))) => is_rested(after, id, now) and is_on_duty(after, id, now)
+      else => true
+    },
+  )
+}
+
+// A trainee's backing lasts as long as the conversation does. Its supervisor can't start another,
+// and neither they nor its counselor can leave their shift or change their role.
 fn people_stay_at_their_posts(before: State, after: State) -> Bool {
   all_who_start(before, after, id => after.trainees_backed_by(id) == 0)
     and after.shifts.all_changes(

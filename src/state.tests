@@ -3,11 +3,15 @@
 
 const noon = Moment.epoch() + 12h
 
+fn shift_until(ends: Moment) -> Shift { Shift { ends, next_review: noon } }
+
 // Each person's id is the name of their role, and each ticket's is the name of its urgency.
+// Everyone is on shift.
 fn sample_state() -> State {
   var state = State {}
   for role in Role.all {
     state.people.put(role.name, Person { name: role.name, role })
+    state.shifts.put(role.name, shift_until(noon + 1h))
   }
 
   for urgency in Urgency.all {
@@ -74,18 +78,39 @@ test "nobody has two conversations at once" {
     == "nobody has two conversations at once"
 }
 
+fn each_unrested() -> Recovery {
+  each(
+    Recovery { unrated_ticket: "earlier" },
+    Recovery { resting_since: noon - 1m, least_break: 2m },
+    Recovery { resting_since: noon, rest_needed: 101m },
+  )
+}
+
 test "a conversation starts only after a rating and a break" {
   var before = sample_state()
-  before.recoveries.put(
-    "volunteer",
-    each(
-      Recovery { unrated_ticket: "earlier" },
-      Recovery { resting_since: noon - 1m, least_break: 2m },
-      Recovery { resting_since: noon, rest_needed: 101m },
-    ),
-  )
+  before.recoveries.put("volunteer", each_unrested())
   expect broken_rule(before, "volunteer", state => state.start_talking("volunteer"))
     == "a conversation starts only after a rating and a break"
+}
+
+type Absence = no_shift | shift_over | last_15_minutes | giving_debriefing
+
+fn State.make_absent(edit self, id: Str, absence: Absence) {
+  match absence {
+    :no_shift => @shifts.remove(id)
+    :shift_over => @shifts.put(id, shift_until(noon))
+    :last_15_minutes => @shifts.put(id, shift_until(noon + 15m))
+    :giving_debriefing => @debriefings.put("intake", Debriefing { owed_since: noon, taken_by: id })
+  }
+}
+
+test "a conversation starts only for someone on duty" {
+  var before = sample_state()
+  before.shifts.put("supervisor", shift_until(noon + 15m + 1ms))
+  expect broken_rule(before, "supervisor", state => state.start_talking("supervisor")) == ""
+  before.make_absent("supervisor", each(Absence.all))
+  expect broken_rule(before, "supervisor", state => state.start_talking("supervisor"))
+    == "a conversation starts only for someone on duty"
 }
 
 test "a rating or a break is never skipped" {
@@ -180,9 +205,56 @@ test "a debriefing comes before any new conversation" {
   }
 
   expect broken_rule(before, "volunteer", state => state.start_talking("volunteer")) == rule
-  expect broken_rule(before, "coordinator", state => state.debriefings.remove("volunteer")) == rule
-  expect broken_rule(before, "supervisor", state => state.debriefings.remove("supervisor")) == rule
+  expect broken_rule(before, "supervisor", state => state.debriefings.remove("volunteer")) == rule
+
+  // Having taken the job isn't enough for a coordinator, or for the person who's owed it.
+  (id, taker) = each(("volunteer", "coordinator"), ("supervisor", "supervisor"))
+  before.assign(id, taker)
+  expect broken_rule(before, taker, state => state.debriefings.remove(id)) == rule
+}
+
+fn State.assign(edit self, id: Str, taker: Str) {
+  @debriefings.put(id, Debriefing { owed_since: noon, taken_by: taker })
+}
+
+test "only the supervisor who took a debriefing can clear it" {
+  var before = sample_state()
+  before.people.put("other", Person { name: "sue", role: :supervisor })
+  before.assign("volunteer", "supervisor")
   expect broken_rule(before, "supervisor", state => state.debriefings.remove("volunteer")) == ""
+  expect broken_rule(before, "other", state => state.debriefings.remove("volunteer"))
+    == "a debriefing comes before any new conversation"
+}
+
+const taking_rule = "a debriefing is only taken by a supervisor who is free to give it"
+
+test "a supervisor takes only another's debriefing, for themselves, that nobody else has" {
+  var before = sample_state()
+  expect broken_rule(before, "supervisor", state => state.assign("volunteer", "supervisor")) == ""
+  (user_id, id, taker) = each(
+    ("coordinator", "volunteer", "supervisor"),
+    ("coordinator", "volunteer", "coordinator"),
+    ("supervisor", "supervisor", "supervisor"),
+    ("supervisor", "trainee", "supervisor"),
+  )
+  before.assign("trainee", "other")
+  expect broken_rule(before, user_id, state => state.assign(id, taker)) == taking_rule
+}
+
+test "a supervisor takes a debriefing only while free, but may in their last 15 minutes" {
+  var before = sample_state(), expected = taking_rule
+  match each(0..3) {
+    0 => before.start_talking("supervisor")
+    1 => before.recoveries.put("supervisor", each_unrested())
+    else => {
+      absence = each(Absence.all)
+      before.make_absent("supervisor", absence)
+      if absence is :last_15_minutes { expected = "" }
+    }
+  }
+
+  expect broken_rule(before, "supervisor", state => state.assign("volunteer", "supervisor"))
+    == expected
 }
 
 // The supervisor is on shift, has a limit of one, and backs the trainee.
@@ -190,7 +262,7 @@ fn state_with_backing() -> State {
   var state = sample_state()
   state.people.put("supervisor", Person { name: "sam", role: :supervisor, trainee_limit: 1 })
   state.people.put("second", Person { name: "tom", role: :trainee })
-  state.shifts.put("supervisor", Shift { ends: noon + 1h, next_review: noon })
+  state.shifts.put("second", shift_until(noon + 1h))
   state.start_talking("trainee", "elevated", "supervisor")
   state
 }
@@ -200,6 +272,24 @@ test "a trainee in a conversation has a supervisor" {
   expect broken_rule(before, "second", state => state.start_talking("second")) == rule
   expect broken_rule(before, "second", state => state.start_talking("second", supervisor: "intake"))
     == rule
+}
+
+test "a trainee is only given a supervisor who is rested and on duty" {
+  var before = state_with_backing()
+  before.people.put("other", Person { name: "sue", role: :supervisor })
+  before.shifts.put("other", shift_until(noon + 1h))
+
+  // A new conversation, or one that's passed on.
+  (trainee, id) = each(("second", "routine"), ("trainee", "elevated"))
+  expect broken_rule(before, trainee, state => state.start_talking(trainee, id, "other")) == ""
+  if each(true, false) {
+    before.recoveries.put("other", each_unrested())
+  } else {
+    before.make_absent("other", each(Absence.shift_over, :last_15_minutes, :giving_debriefing))
+  }
+
+  expect broken_rule(before, trainee, state => state.start_talking(trainee, id, "other"))
+    == "a trainee is only given a supervisor who is rested and on duty"
 }
 
 test "nobody is taken away from a conversation or a trainee" {
