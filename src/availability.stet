@@ -2,6 +2,7 @@
 // they agree.
 import error
 import ./state { Role, State }
+import ./terms { has_room, is_ready }
 
 pub table Availability | reason: Literal {
   available            | "you're available"
@@ -21,6 +22,11 @@ pub fn Availability.require_available(self) {
 }
 
 pub fn availability_of(state: State, person_id: Str, now: Moment) -> Availability {
+  claim (result is :available)
+    == (is_ready(state, person_id, now)
+      and (state.people.row(person_id)?.role != :trainee
+        or any id: Text { has_room(state, id, now) }))
+
   status = own_availability(state, person_id, now)
   needs_backing = status is :available and state.person(person_id).role is :trainee
   if needs_backing and freest_supervisor(state, now) is none { :no_supervisor } else { status }
@@ -28,6 +34,8 @@ pub fn availability_of(state: State, person_id: Str, now: Moment) -> Availabilit
 
 // The same, but for a trainee's need of a supervisor.
 fn own_availability(state: State, person_id: Str, now: Moment) -> Availability {
+  claim (result is :available) == is_ready(state, person_id, now)
+
   if state.debriefings.has(person_id) { return :debriefing_owed }
 
   status = availability_to_help(state, person_id, now)
@@ -56,6 +64,8 @@ pub fn availability_to_help(state: State, person_id: Str, now: Moment) -> Availa
 
 // How many more trainees this person can back now.
 fn spare_places(state: State, person_id: Str, now: Moment) -> Int {
+  claim (result > 0) == has_room(state, person_id, now)
+
   person = state.person(person_id)
   if person.role is not :supervisor or state.is_shift_ending(person_id, now) { return 0 }
   if availability_to_help(state, person_id, now) is not :available { return 0 }

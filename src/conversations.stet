@@ -9,7 +9,10 @@ import ./handovers
 import ./recovery { Heaviness }
 import ./roster
 import ./state { Conversation, Debriefing, State, Ticket, TicketStatus, database }
-import ./terms { backer, is_fit_backer, is_soundly_rearranged, trainee_count }
+import ./terms {
+  backer, is_free, has_room, is_due_a_ticket, is_ready, is_fit_backer, is_soundly_rearranged,
+  trainee_count,
+}
 import ./tickets
 
 pub fn add_routes(edit router: http.Router<Text>) {
@@ -40,6 +43,17 @@ fn set_status(
   take status: TicketStatus,
   now: Moment,
 ) {
+  // For the proofs: a bystander is as free as they were.
+  claim if (old state).tickets.row(id) == old ticket {
+    every other: Text {
+      if is_free(old state, other, now)
+          and (old ticket).conversation()?.counselor != other
+          and state.tickets.row(id)?.conversation()?.counselor != other {
+        is_free(state, other, now)
+      }
+    }
+  }
+
   if ticket.status is :talking(Conversation { counselor, started_at, .. }) {
     state.recoveries.put(
       counselor,
@@ -52,44 +66,31 @@ fn set_status(
 
 fn backer_for(state: State, counselor: Str, now: Moment) -> Text? {
   claim (result is none) == (state.person(counselor).role is not :trainee)
-  claim if result is some(id) {
-    is_fit_backer(state, id, now) and trainee_count(state, id) < state.person(id).trainee_limit
-  }
+  claim if result is some(id) { has_room(state, id, now) and not state.is_talking(id) }
 
   if state.person(counselor).role is not :trainee { return none }
 
   some(freest_supervisor(state, now) else panic("a trainee is only available if a supervisor is"))
 }
 
-// Starts a conversation on the ticket at the front of the queue, and returns its id.
-pub fn claim_next(edit state: State, counselor: Str, now: Moment) -> Text {
-  // The ticket was in the queue, no other there was more urgent, and now it's this counselor's.
+// The ticket that this person would be given, with its id, and the conversation that would start.
+fn offer_for(state: State, counselor: Str, now: Moment) -> (Text, Ticket, Conversation) {
+  claim if is_due_a_ticket(state, counselor, now) { succeeds }
   claim if succeeds {
-    (old state).tickets.row(result) is some(given) and given.is_queued() and every id: Text {
-      if (old state).tickets.row(id) is some(other) and other.is_queued() {
-        given.urgency.rank <= other.urgency.rank
+    (ticket_id, ticket, conversation) = result
+    state.tickets.row(ticket_id) == ticket
+      and ticket.conversation()?.counselor != counselor
+      and is_ready(state, counselor, now)
+      and conversation.counselor == counselor
+      and conversation.started_at == now
+      and match conversation.supervisor {
+        some(id) =>
+          id != counselor and id != ticket.conversation()?.counselor and has_room(state, id, now)
+        none => state.people.row(counselor)?.role != :trainee
       }
-    }
   }
 
-  claim if succeeds {
-    state.tickets.row(result)?.conversation()?.counselor == counselor
-  }
-
-  // These two are for the proofs of the rules on trainees.
-  claim if succeeds {
-    match backer(state.tickets.row(result)) {
-      some(supervisor) => is_fit_backer(state, supervisor, now)
-      none => state.people.row(counselor)?.role != :trainee
-    }
-  }
-
-  claim if succeeds {
-    every id: Text {
-      id == result or is_soundly_rearranged(old state, state, id, now)
-    }
-  }
-
+  access.permit(state, counselor, :counsel)
   availability_of(state, counselor, now).require_available()
 
   (id, ticket) =
@@ -105,9 +106,49 @@ pub fn claim_next(edit state: State, counselor: Str, now: Moment) -> Text {
     taken_over_from: ticket.conversation()?.counselor,
   }
 
+  (id, ticket, conversation)
+}
+
+// Starts a conversation on the ticket at the front of the queue, and returns its id.
+pub fn claim_next(edit state: State, counselor: Str, now: Moment) -> Text {
+  claim if is_due_a_ticket(old state, counselor, now) { succeeds }
+
+  // The ticket was in the queue, no other there was more urgent, and now it's this counselor's.
+  claim if succeeds {
+    (old state).tickets.row(result) is some(given) and given.is_queued() and every id: Text {
+      if (old state).tickets.row(id) is some(other) and other.is_queued() {
+        given.urgency.rank <= other.urgency.rank
+      }
+    }
+  }
+
+  claim if succeeds {
+    state.tickets.row(result)?.conversation()?.counselor == counselor
+  }
+
+  // The rest are for the proofs of the rules.
+  claim if succeeds {
+    state.tickets.row(result)?.conversation()?.started_at == now
+      and (old state).tickets.row(result)?.conversation()?.counselor != counselor
+  }
+
+  claim if succeeds {
+    match backer(state.tickets.row(result)) {
+      some(supervisor) => is_fit_backer(state, supervisor, now)
+      none => state.people.row(counselor)?.role != :trainee
+    }
+  }
+
+  claim if succeeds {
+    every id: Text {
+      id == result or is_soundly_rearranged(old state, state, id, now)
+    }
+  }
+
+  (id, ticket, conversation) = offer_for(state, counselor, now)
   spec chosen = conversation.supervisor
-  prove chosen != counselor
   set_status(edit state, id, ticket, :talking(conversation), now)
+  prove trainee_count(state, counselor) <= trainee_count(old state, counselor)
   prove if chosen is some(supervisor) { is_fit_backer(state, supervisor, now) }
 
   // This comes second, since a supervisor may have just taken over from their own trainee.
@@ -176,7 +217,6 @@ pub fn rate(edit state: State, person_id: Str, id: Str, rating: Rating) {
 
 fn post_claim(caller: SignedIn<Text>, request: Request) -> Response {
   database.write(request, caller, (state, tx) => {
-    access.permit(state, tx.user_id, :counsel)
     id = claim_next(edit state, tx.user_id, tx.now)
     http.json_of(200, tickets.view_by_id(state, id))
   })

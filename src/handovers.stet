@@ -41,6 +41,7 @@ pub fn rearrange(edit state: State, counselor: Str, relief: Text?, now: Moment) 
 // Rearranges the conversations that this supervisor backs. If they're leaving, other supervisors
 // take as many as they have room for.
 pub fn rearrange_trainees(edit state: State, supervisor: Str, is_leaving: Bool, now: Moment) {
+  claim if trainee_count(old state, supervisor) == 0 { identical(state, old state) }
   claim identical(state, State { ..old state, tickets: state.tickets })
   claim every id: Text {
     conversation_count(state, id) <= conversation_count(old state, id)
@@ -75,6 +76,8 @@ pub fn rearrange_trainees(edit state: State, supervisor: Str, is_leaving: Bool, 
 
 // Frees someone from backing trainees, or fails with 409 if that would leave one alone.
 pub fn relieve(edit state: State, person_id: Str, now: Moment) {
+  claim if trainee_count(old state, person_id) == 0 { succeeds and identical(state, old state) }
+
   rearrange_trainees(edit state, person_id, is_leaving: true, now)
   if state.trainees_backed_by(person_id) > 0 {
     fail error.conflict("no other supervisor has room for the trainees", code: "backing_trainees")

@@ -143,7 +143,7 @@ pub fn State.person(self, id: Str) -> Person {
 }
 
 pub fn State.people_in(self, role: Role) -> List<Text> {
-  claim every id in result { @people.row(id)?.role == role }
+  claim every id: Text { result.has(id) == (@people.row(id)?.role == role) }
 
   @people.all_with_key(it => it.role, role.name).keys()
 }
@@ -151,6 +151,10 @@ pub fn State.people_in(self, role: Role) -> List<Text> {
 pub fn State.name_of(self, id: Text?) -> Text? { @person(try id).name }
 
 pub fn State.is_talking(self, person_id: Str) -> Bool {
+  claim every id: Text {
+    result or @tickets.row(id)?.conversation()?.counselor != person_id
+  }
+
   @tickets.count_by(it => it.counselor, person_id) > 0
 }
 

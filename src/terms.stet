@@ -1,17 +1,49 @@
 // Terms for claims about conversations and those who back them. None of this runs.
-import ./state { State, Ticket }
+import ./recovery { Recovery }
+import ./state { Conversation, State, Ticket }
 
 // They're on duty and rested, and aren't in a conversation.
 pub spec fn is_free(state: State, id: Str, now: Moment) -> Bool {
+  recovery = state.recoveries.row(id) else Recovery {}
   state.shifts.row(id) is some(shift)
     and now < shift.ends - 15m
     and state.debriefings.rows_with(it => it.taken_by, id).size() == 0
     and conversation_count(state, id) == 0
-    and if state.recoveries.row(id) is some(recovery) {
-      recovery.unrated_ticket is none
-        and now - recovery.resting_since >= recovery.least_break
-        and recovery.rest_needed - max(now - recovery.resting_since, 0s) <= 100m
-    }
+    and recovery.unrated_ticket is none
+    and now - recovery.resting_since >= recovery.least_break
+    and now - recovery.resting_since >= recovery.rest_needed - 100m
+}
+
+// Nothing about themselves keeps them from a new conversation.
+pub spec fn is_ready(state: State, id: Str, now: Moment) -> Bool {
+  is_free(state, id, now) and state.debriefings.row(id) is none
+}
+
+pub spec fn has_room(state: State, id: Str, now: Moment) -> Bool {
+  is_fit_backer(state, id, now)
+    and state.people.row(id) is some(person)
+    and trainee_count(state, id) < person.trainee_limit
+}
+
+// There's a ticket in the queue for this person, and for a trainee, a supervisor too. This leaves
+// out a supervisor who would first have to pass their trainees on.
+pub spec fn is_due_a_ticket(state: State, id: Str, now: Moment) -> Bool {
+  is_ready(state, id, now) and trainee_count(state, id) == 0 and match state.people.row(id)?.role {
+    some(:volunteer) => any ticket: Text { is_queued(state, ticket) }
+    some(:trainee) => (any ticket: Text { is_queued(state, ticket) })
+      and any other: Text { has_room(state, other, now) }
+    some(:supervisor) => any ticket: Text { is_queued_urgent(state, ticket) }
+    else => false
+  }
+}
+
+spec fn is_queued(state: State, id: Str) -> Bool {
+  state.tickets.row(id)?.status
+    is some(:waiting(_) | :talking(Conversation { needs_handover: true, .. }))
+}
+
+pub spec fn is_queued_urgent(state: State, id: Str) -> Bool {
+  is_queued(state, id) and state.tickets.row(id)?.urgency == :urgent
 }
 
 pub spec fn is_fit_backer(state: State, id: Str, now: Moment) -> Bool {
