@@ -6,7 +6,10 @@ import server/verbs { Verbs }
 import ./access
 import ./availability { can_anyone_claim, capacity }
 import ./paging { Listing, Paging }
-import ./state { State, Ticket, Urgency, database }
+import ./state { State, Urgency, database }
+import ./terms {
+  has_at_most_urgent, has_waited_two_minutes, is_queued_urgent, taker_count, urgent_count,
+}
 import ./tickets { TicketView }
 
 // Someone who counts as available may have walked away, so a ticket is also shown after this long.
@@ -20,30 +23,119 @@ pub fn add_routes(edit router: http.Router<Text>) {
   router.stream("GET /alerts/events", watch)
 }
 
-fn is_overdue(ticket: Ticket, now: Moment) -> Bool {
-  ticket.status is :waiting(since) and now - since >= longest_unseen_wait
+fn is_overdue(state: State, id: Str, now: Moment) -> Bool {
+  state.tickets.get(id)?.status is some(:waiting(since)) and now - since >= longest_unseen_wait
+}
+
+// Up to `limit` urgent tickets in the queue's order, from its front or from behind `last_seen`.
+fn urgent_ids(state: State, last_seen: Str?, limit: Int) -> List<Text> {
+  claim every id in result { is_queued_urgent(state, id) }
+  claim every i in 0..result.size {
+    every j in 0..i { result[j] < result[i] }
+  }
+
+  claim if last_seen is none and 0 <= limit <= 1 << 50 {
+    result.size == min(limit, urgent_count(state))
+  }
+
+  claim every id: Text {
+    if last_seen is none and is_queued_urgent(state, id) and not result.has(id) {
+      result.size >= limit and every earlier in result { earlier < id }
+    }
+  }
+
+  claim every id: Text {
+    if last_seen is none and has_at_most_urgent(state, limit) and is_queued_urgent(state, id) {
+      result.has(id)
+    }
+  }
+
+  urgent = state.tickets.all_with_key(it => it.queue, Urgency.urgent.rank)
+  if last_seen is some(id) {
+    urgent.after(id).limit(limit).keys()
+  } else {
+    urgent.limit(limit).keys()
+  }
 }
 
 // The urgent tickets that somebody is free to take. Every other one in the queue is an alert.
 fn covered_tickets(state: State, now: Moment) -> Set<Text> {
   claim if can_anyone_claim(state, now) returns false { result.is_empty() }
+  claim result.size <= taker_count(state, now)
+  claim every id in result {
+    is_queued_urgent(state, id) and not has_waited_two_minutes(state, id, now)
+  }
 
-  front =
-    state.tickets.all_with_key(it => it.queue, Urgency.urgent.rank).limit(capacity(state, now))
-  Set.of(front.to_list()
-    .filter_map(((id, ticket)) => if is_overdue(ticket, now) { none } else { id }))
+  claim every id: Text {
+    if has_at_most_urgent(state, taker_count(state, now)) and is_queued_urgent(state, id) {
+      result.has(id) or has_waited_two_minutes(state, id, now)
+    }
+  }
+
+  front = urgent_ids(state, last_seen: none, capacity(state, now))
+  Set.of(front.filter(id => not is_overdue(state, id, now)))
 }
 
 pub fn count(state: State, now: Moment) -> Int {
+  claim urgent_count(state) - taker_count(state, now) <= result <= urgent_count(state)
+  claim every id: Text {
+    if is_queued_urgent(state, id) and has_waited_two_minutes(state, id, now) { result > 0 }
+  }
+
   state.tickets.count_by(it => it.queue, Urgency.urgent.rank) - covered_tickets(state, now).size
 }
 
+// This doesn't use the store's own pages, since a proof can't tell which rows are on those.
 pub fn page(state: State, now: Moment, paging: Paging) -> Listing<TicketView> {
+  claim every item in result.items { is_queued_urgent(state, item.id) }
+  claim every i in 0..result.items.size {
+    every j in 0..i { result.items[j].id < result.items[i].id }
+  }
+
+  // The first page has as many as nobody can take, or else is full and leads to another.
+  claim if paging.from == "" {
+    result.items.size >= urgent_count(state) - taker_count(state, now)
+      or (result.items.size == paging.limit and result.next is not none)
+  }
+
+  claim every id: Text {
+    if paging.from == ""
+        and is_queued_urgent(state, id)
+        and has_waited_two_minutes(state, id, now) {
+      result.items.any(item => item.id == id) or (result.next is some(last) and last < id)
+    }
+  }
+
+  // No false alarms: while there are people enough, only a ticket that's left waiting is shown.
+  claim if has_at_most_urgent(state, taker_count(state, now)) {
+    every item in result.items { has_waited_two_minutes(state, item.id, now) }
+  }
+
   covered = covered_tickets(state, now)
-  urgent = state.tickets.all_with_key(it => it.queue, Urgency.urgent.rank)
-  Listing.of(urgent.page(paging.from, paging.limit, (id, ticket) => {
-    if covered.has(id) { none } else { tickets.view(state, id, ticket) }
-  }))
+
+  // As with other lists, a cursor that makes no sense gets the first page, and so hides nothing.
+  last_seen: Str? = if paging.from != "" and state.tickets.has(paging.from) {
+    paging.from
+  } else {
+    none
+  }
+
+  urgent = urgent_ids(state, last_seen, covered.size + paging.limit + 1)
+  ids = urgent.filter(id => not covered.has(id))
+  proof few_are_left_out(urgent, covered)
+  shown = ids.first_items(paging.limit)
+  items = shown.map(id => tickets.view(state, id, state.tickets.get(id) else panic("it's queued")))
+  Listing { items, next: if ids.size > shown.size { shown.last() } else { none } }
+}
+
+proof fn few_are_left_out(ids: [Text], covered: Set<Text>) {
+  require every i in 0..ids.size {
+    every j in 0..i { ids[j] < ids[i] }
+  }
+
+  claim ids.filter(id => not covered.has(id)).size >= ids.size - covered.size
+
+  pigeonhole(ids.filter(id => covered.has(id)), id => id, covered.keys())
 }
 
 fn list(caller: SignedIn<Text>, request: Request, paging: Paging) -> Listing<TicketView> {

@@ -24,6 +24,21 @@ test "urgent tickets beyond those that people are free for are shown at once" {
   })
 }
 
+test "alerts are listed a page at a time, and a bad cursor hides none" {
+  with_server(() => {
+    (sam, _) = (hire("sam", :supervisor), on_shift("vera", :volunteer))
+    ids = List.filled_by(6, _ => add_ticket(sam, :urgent))
+    first = sam.get("/alerts?limit=2")
+    expect listed(first) == ids[1..3]
+    expect listed(sam.get("/alerts?limit=2&from=zzz")) == ids[1..3]
+
+    // The next page starts in the same place, though the ticket before it has gone.
+    expect sam.post("/tickets/{ids[2]}/withdraw", "").status() == 200
+    second = sam.get("/alerts?limit=3&from={first.text_at("next")}")
+    expect listed(second) == ids[3..] and second.json_at("next") == "null"
+  })
+}
+
 test "trainees count only as far as supervisors have room for them" {
   with_server(() => {
     (ivy, sam) = (hire("ivy", :intake), hire("sam", :supervisor))

@@ -2,7 +2,7 @@
 // they agree.
 import error
 import ./state { Role, State }
-import ./terms { has_room, is_ready }
+import ./terms { has_room, is_ready, places_with, taker_count }
 
 pub table Availability | reason: Literal {
   available            | "you're available"
@@ -64,13 +64,13 @@ pub fn availability_to_help(state: State, person_id: Str, now: Moment) -> Availa
 
 // How many more trainees this person can back now.
 fn spare_places(state: State, person_id: Str, now: Moment) -> Int {
-  claim (result > 0) == has_room(state, person_id, now)
+  claim result == places_with(state, person_id, now)
 
   person = state.person(person_id)
   if person.role is not :supervisor or state.is_shift_ending(person_id, now) { return 0 }
   if availability_to_help(state, person_id, now) is not :available { return 0 }
 
-  person.trainee_limit - state.trainees_backed_by(person_id)
+  max(person.trainee_limit - state.trainees_backed_by(person_id), 0)
 }
 
 // The supervisor who has the most room for another trainee, if any has room.
@@ -91,6 +91,7 @@ pub fn freest_supervisor(state: State, now: Moment, other_than: Str? = none) -> 
 // counted, since they're the reserve for what's left.
 pub fn capacity(state: State, now: Moment) -> Int {
   claim if can_anyone_claim(state, now) returns false { result <= 0 }
+  claim result == taker_count(state, now) and result >= 0
 
   places = state.people_in(:supervisor).sum(id => spare_places(state, id, now))
 
@@ -99,6 +100,7 @@ pub fn capacity(state: State, now: Moment) -> Int {
 }
 
 fn free_count(state: State, role: Role, now: Moment) -> Int {
+  claim result == state.people_in(role).count(id => is_ready(state, id, now))
   claim if result > 0 and (role is not :trainee or freest_supervisor(state, now) is not none) {
     state.people_in(role).any(id => availability_of(state, id, now) is :available)
   }

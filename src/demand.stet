@@ -6,6 +6,7 @@ import ./access
 import ./alerts
 import ./availability { availability_of, capacity }
 import ./state { database, State, Urgency }
+import ./terms { taker_count }
 
 pub fn add_routes(edit router: http.Router<Text>) { router.read("GET /demand", show) }
 
@@ -22,6 +23,8 @@ pub data Demand is Json {
 }
 
 pub fn measure(state: State, now: Moment) -> Demand {
+  claim result.capacity == taker_count(state, now) and result.alerts == alerts.count(state, now)
+
   queued: Map<Text, Int> = Map.of(
     Urgency.all,
     urgency => (urgency.name, state.tickets.count_by(it => it.queue, urgency.rank)),

@@ -25,6 +25,18 @@ pub spec fn has_room(state: State, id: Str, now: Moment) -> Bool {
     and trainee_count(state, id) < person.trainee_limit
 }
 
+pub spec fn places_with(state: State, id: Str, now: Moment) -> Int {
+  limit = state.people.row(id)?.trainee_limit else 0
+  if has_room(state, id, now) { limit - trainee_count(state, id) } else { 0 }
+}
+
+// Every volunteer who's ready can take one ticket, and so can as many trainees as there are places.
+pub spec fn taker_count(state: State, now: Moment) -> Int {
+  volunteers = state.people_in(:volunteer).count(id => is_ready(state, id, now))
+  trainees = state.people_in(:trainee).count(id => is_ready(state, id, now))
+  volunteers + min(trainees, state.people_in(:supervisor).sum(id => places_with(state, id, now)))
+}
+
 // There's a ticket in the queue for this person, and for a trainee, a supervisor too. This leaves
 // out a supervisor who would first have to pass their trainees on.
 pub spec fn is_due_a_ticket(state: State, id: Str, now: Moment) -> Bool {
@@ -44,6 +56,19 @@ spec fn is_queued(state: State, id: Str) -> Bool {
 
 pub spec fn is_queued_urgent(state: State, id: Str) -> Bool {
   is_queued(state, id) and state.tickets.row(id)?.urgency == :urgent
+}
+
+// The store counts no higher than 1 << 50.
+pub spec fn urgent_count(state: State) -> Int {
+  min(state.tickets.rows_with(it => it.queue, 0).size(), 1 << 50)
+}
+
+pub spec fn has_at_most_urgent(state: State, limit: Int) -> Bool {
+  urgent_count(state) <= limit and urgent_count(state) < 1 << 50
+}
+
+pub spec fn has_waited_two_minutes(state: State, id: Str, now: Moment) -> Bool {
+  state.tickets.row(id)?.status is some(:waiting(since)) and now - since >= 2m
 }
 
 pub spec fn is_fit_backer(state: State, id: Str, now: Moment) -> Bool {

@@ -85,6 +85,8 @@ pub data TicketView is Json {
 }
 
 pub fn view(state: State, id: Str, ticket: Ticket) -> TicketView {
+  claim result.id == id and result.urgency == ticket.urgency
+
   conversation = ticket.conversation()
   TicketView {
     id,
