@@ -1,7 +1,7 @@
-import server/scenarios { wait }
+import server/scenarios { OpenStream, TestClient, wait }
 import ./scene {
-  add_ticket, claim_ticket, converse, debrief, hire, id_of, listed, on_shift, pass, plan_shift,
-  refusal, try_claim, with_server,
+  add_ticket, claim_ticket, converse, coordinator, debrief, hire, id_of, listed, on_shift, pass,
+  plan_shift, refusal, try_claim, with_server,
 }
 
 with scenarios
@@ -87,6 +87,82 @@ test "a supervisor's stream hears of an alert at once, and is reminded until it'
     expect sam.post("/tickets/{id}/withdraw", "").status() == 200
     expect live.read_for(1m).size == 1
     live.close()
+  })
+}
+
+// Opens a stream while there's no alert, and reads the event that every stream starts with.
+fn quiet_stream(supervisor: TestClient) -> OpenStream {
+  live = supervisor.stream("/alerts/events")
+  expect live.read_for(100ms).size == 1 and listed(supervisor.get("/alerts")).is_empty()
+  live
+}
+
+type Departure = leaves | shortens_shift | is_disabled
+
+test "the stream tells at once when the last free volunteer, or their supervisor, goes" {
+  (departure, is_trainee) = (each(Departure.all), each(false, true))
+  with_server(() => {
+    (cora, sam) = (coordinator(), hire("sam", :supervisor))
+    if is_trainee { _ = on_shift("tia", :trainee) }
+    last = on_shift("lee", if is_trainee { :supervisor } else { :volunteer })
+    (id, path) = (add_ticket(sam, :urgent), "/people/{id_of(last)}")
+    live = quiet_stream(sam)
+    expect live.read_for(5s).is_empty()
+
+    _ = match departure {
+      :leaves => last.delete("/me/shift")
+      :shortens_shift => plan_shift(last, 15)
+      :is_disabled => cora.patch(path, `{"is_disabled":true}`)
+    }
+
+    expect live.read_for(100ms).size == 1 and listed(sam.get("/alerts")) == [id]
+    live.close()
+  })
+}
+
+test "the stream tells at once when a ticket is raised to urgent" {
+  with_server(() => {
+    sam = hire("sam", :supervisor)
+    id = add_ticket(sam, :routine)
+    live = quiet_stream(sam)
+    _ = sam.put("/tickets/{id}/urgency", `{"urgency":"urgent"}`)
+    expect live.read_for(100ms).size == 1 and listed(sam.get("/alerts")) == [id]
+    live.close()
+  })
+}
+
+test "the stream tells within a second when a ticket has waited two minutes" {
+  with_server(() => {
+    (sam, _) = (hire("sam", :supervisor), on_shift("vera", :volunteer))
+    live = quiet_stream(sam)
+    id = add_ticket(sam, :urgent)
+    expect live.read_for(119900ms).is_empty()
+    expect live.read_for(1100ms).size == 1 and listed(sam.get("/alerts")) == [id]
+    live.close()
+  })
+}
+
+test "the stream tells within a second when a shift's last 15 minutes leave nobody for a ticket" {
+  is_talking = each(false, true)
+  with_server(() => {
+    (sam, vera) = (hire("sam", :supervisor), hire("vera", :volunteer))
+    live = quiet_stream(sam)
+    _ = plan_shift(vera, 16)
+    id = add_ticket(sam, :urgent)
+    if is_talking { expect claim_ticket(vera) == id }
+
+    expect live.read_for(59900ms).is_empty()
+    expect live.read_for(1100ms).size == 1 and listed(sam.get("/alerts")) == [id]
+    live.close()
+  })
+}
+
+test "a stream ends when its reader is no longer a supervisor" {
+  with_server(() => {
+    sam = hire("sam", :supervisor)
+    live = quiet_stream(sam)
+    expect coordinator().patch("/people/{id_of(sam)}", `{"role":"volunteer"}`).status() == 200
+    expect live.wait_for_close(2s) is not none
   })
 }
 
