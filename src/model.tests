@@ -5,9 +5,9 @@ import ./alerts
 import ./conversations { Rating }
 import ./debriefings
 import ./paging { Paging }
-import ./recovery { Heaviness }
+import ./people
 import ./shifts
-import ./state { Person, Role, State, Urgency }
+import ./state { Person, Role, State, TraineeLimit, Urgency }
 import ./tickets
 import ./roster
 
@@ -16,6 +16,8 @@ type Worker {
   id: Text,
   role: Role,
   limit: Int = 0,
+  is_disabled: Bool = false,
+  is_on_roster: Bool = false,  // A shift may outlast its planned end.
   shift_ends: Int = 0,
   ticket: Text? = none,
   unrated: Text? = none,
@@ -23,13 +25,17 @@ type Worker {
   rested: Int = 0,
   least_break: Int = 0,
   is_owed_debriefing: Bool = false,
+  debriefs: Text? = none,  // whose debriefing they've taken
 }
 
 fn Worker.rest_left(self) -> Int { max(@rest_owed - @rested, 0) }
 
 fn Worker.is_free(self) -> Bool {
-  @ticket is none and @unrated is none and @rested >= @least_break and @rest_left() <= 100
+  is_rested = @unrated is none and @rested >= @least_break and @rest_left() <= 100
+  is_rested and @ticket is none and @debriefs is none
 }
+
+fn Worker.end_shift(edit self) { (@is_on_roster, @shift_ends, @debriefs) = (false, 0, none) }
 
 fn Worker.end_conversation(edit self) {
   @rest_owed = @rest_left()
@@ -43,7 +49,8 @@ type Day {
   state: State = State {},
   minute: Int = 0,
   workers: List<Worker> = [],
-  calls: List<Call> = [],
+  calls: List<Call> = [],  // those that are open
+  ids: List<Text> = [],    // of every call so far
 }
 
 fn Day.new() -> Day {
@@ -63,6 +70,7 @@ fn Day.new() -> Day {
     day.state.people.put(id, Person { name: id, role, trainee_limit: limit })
   }
 
+  day.state.people.put("intake", Person { name: "ivy", role: :intake })
   day
 }
 
@@ -133,9 +141,38 @@ fn Day.ticket_for(self, worker: Worker) -> Text? {
 
 // ## Steps
 
-fn Day.add_call(edit self, id: Str, urgency: Urgency) {
+fn Day.add_call(edit self, urgency: Urgency) {
+  id = @ids.size.zero_pad(4)
   tickets.add(edit @state, id, urgency, @now())
   @calls.push(Call { id, urgency, waiting_since: @minute })
+  @ids.push(id)
+}
+
+// Returns the id of a call that may be waiting, in a conversation or closed.
+fn Day.recent_call(self, age: Int) -> Text { @ids.get(@ids.size - 1 - age) else "unknown" }
+
+fn Day.raise(edit self, id: Str, urgency: Urgency) {
+  at = @calls.find_where(call => call.id == id)
+  is_allowed = at is some(i) and match @calls[i].urgency {
+    :routine => true
+    :elevated => urgency is not :routine
+    :urgent => urgency is :urgent
+  }
+
+  expect @attempt(state => tickets.raise(edit state, id, urgency)) == is_allowed
+  if is_allowed and at is some(i) { @calls[i].urgency = urgency }
+}
+
+fn Day.withdraw(edit self, id: Str, supervisor: Int?) {
+  (user_id, now) = (supervisor.map(who => copy @workers[who].id) else "intake", @now())
+  is_allowed = @calls.any(call => {
+    call.id == id
+      and call.waiting_since is not none
+      and (call.urgency is not :urgent or supervisor is not none)
+  })
+
+  expect @attempt(state => tickets.withdraw(edit state, user_id, id, now)) == is_allowed
+  if is_allowed { @calls.retain(call => call.id != id) }
 }
 
 fn Day.claim_as(edit self, who: Int) {
@@ -173,37 +210,80 @@ fn Day.end_as(edit self, who: Int, is_finished: Bool) {
   }
 }
 
-fn Day.rate_as(edit self, who: Int, heaviness: Heaviness) {
+fn Day.rate_as(edit self, who: Int, rating: Rating) {
   edit worker = @workers[who]
   ticket = worker.unrated.take() else return
-  conversations.rate(edit @state, worker.id, ticket, Rating { heaviness })
-  worker.rest_owed += 2 * [5, 10, 20, 35, 50][heaviness - 1]
-  worker.least_break = [2, 2, 5, 10, 15][heaviness - 1]
-  worker.is_owed_debriefing = heaviness == 5 or (worker.rest_owed + 1) / 2 >= 70
+  conversations.rate(edit @state, worker.id, ticket, rating)
+  worker.rest_owed += 2 * [5, 10, 20, 35, 50][rating.heaviness - 1]
+  worker.least_break = [2, 2, 5, 10, 15][rating.heaviness - 1]
+  worker.is_owed_debriefing =
+    rating.wants_debriefing or rating.heaviness == 5 or (worker.rest_owed + 1) / 2 >= 70
 }
 
-fn Day.debrief(edit self, supervisor: Worker, who: Int) {
-  (worker, now) = (copy @workers[who], @now())
-  is_done = @attempt(state => {
-    debriefings.take_job(edit state, supervisor.id, worker.id, now)
-    debriefings.finish(edit state, supervisor.id, worker.id)
-  })
+fn Day.take_debriefing(edit self, supervisor: Int, who: Int) {
+  (giver, worker, now) = (copy @workers[supervisor], copy @workers[who], @now())
+  is_open = worker.is_owed_debriefing and not @workers.any(it => it.debriefs == worker.id)
+  is_allowed = is_open and supervisor != who and giver.is_free() and @minute < giver.shift_ends
+  expect @attempt(state => debriefings.take_job(edit state, giver.id, worker.id, now)) == is_allowed
+  if is_allowed { @workers[supervisor].debriefs = worker.id }
+}
 
-  can_give = supervisor.id != worker.id and supervisor.is_free() and @minute < supervisor.shift_ends
-  expect is_done == (worker.is_owed_debriefing and can_give)
-  if is_done { @workers[who].is_owed_debriefing = false }
+fn Day.finish_debriefing(edit self, supervisor: Int, who: Int) {
+  (giver, id) = (copy @workers[supervisor], copy @workers[who].id)
+  is_allowed = giver.debriefs == id
+  expect @attempt(state => debriefings.finish(edit state, giver.id, id)) == is_allowed
+  if not is_allowed { return }
+
+  @workers[supervisor].debriefs = none
+  @workers[who].is_owed_debriefing = false
+}
+
+fn Day.release_debriefing(edit self, who: Int) {
+  worker = copy @workers[who]
+  expect @attempt(state => debriefings.release(edit state, worker.id)) == worker.is_owed_debriefing
+  for edit other in @workers {
+    if other.debriefs == worker.id { other.debriefs = none }
+  }
 }
 
 fn Day.plan_as(edit self, who: Int, minutes: Int) {
+  if @workers[who].is_disabled { return }  // They can't sign in.
+
   shifts.plan(edit @state, @workers[who].id, @now() + 1m * minutes, @now())
   @workers[who].shift_ends = @minute + minutes
+  @workers[who].is_on_roster = true
 }
 
 fn Day.leave_as(edit self, who: Int) {
   (worker, now) = (copy @workers[who], @now())
   may_leave = worker.ticket is none and @can_spare(worker)
   expect @attempt(state => shifts.leave(edit state, worker.id, now)) == may_leave
-  if may_leave { @workers[who].shift_ends = 0 }
+  if may_leave { @workers[who].end_shift() }
+}
+
+fn Day.set_disabled(edit self, who: Int, is_disabled: Bool) {
+  (worker, now) = (copy @workers[who], @now())
+  is_allowed = not is_disabled or (worker.ticket is none and @can_spare(worker))
+  expect @attempt(state => people.set_disabled(edit state, worker.id, is_disabled, now))
+    == is_allowed
+  if not is_allowed { return }
+
+  @workers[who].is_disabled = is_disabled
+  if is_disabled { @workers[who].end_shift() }
+}
+
+fn Day.set_limit(edit self, who: Int, limit: TraineeLimit) {
+  worker = copy @workers[who]
+  is_allowed = @backed_by(worker) <= limit
+  expect @attempt(state => people.set_trainee_limit(edit state, worker.id, limit)) == is_allowed
+  if is_allowed { @workers[who].limit = limit }
+}
+
+fn Day.set_role(edit self, who: Int, role: Role) {
+  worker = copy @workers[who]
+  is_allowed = role == worker.role or not worker.is_on_roster
+  expect @attempt(state => people.set_role(edit state, worker.id, role)) == is_allowed
+  if is_allowed { @workers[who].role = role }
 }
 
 fn Day.pass_a_minute(edit self) {
@@ -228,6 +308,15 @@ fn Day.pass_a_minute(edit self) {
   for id in @state.shifts.all_by(it => it.review.index).through(now).keys() {
     shifts.review(edit @state, id, now)
   }
+
+  for who in 0..@workers.size {
+    worker = copy @workers[who]
+    is_backing = @backed_by(worker) > 0
+    if is_backing and @is_ending(worker) { expect @room_without(worker) == 0 }
+    if minute >= worker.shift_ends and worker.ticket is none and not is_backing {
+      @workers[who].end_shift()
+    }
+  }
 }
 
 // ## Comparing
@@ -236,12 +325,26 @@ fn Day.check(self) {
   expect @state.tickets.all_by(it => it.queue).keys() == @queue().map(call => call.id)
   for worker in @workers {
     expect roster.status_of(@state, worker.id, @now()).strain == (worker.rest_left() + 1) / 2
+    expect @state.shifts.has(worker.id) == worker.is_on_roster
+    expect @state.debriefings.has(worker.id) == worker.is_owed_debriefing
+    expect @state.debriefings.get(worker.id)?.taken_by
+      == @workers.first_where(it => it.debriefs == worker.id)?.id
     expect @backed_by(worker) <= worker.limit
     expect (@backer_of(worker) is not none)
       == (worker.role is :trainee and worker.ticket is not none)
   }
 
   @check_alerts()
+}
+
+// Reads them in small pages, so that there are often several.
+fn Day.all_alerts(self) -> List<Text> {
+  var ids = List<Text>(), from = ""
+  loop {
+    page = alerts.page(@state, @now(), Paging { from, limit: 2 })
+    ids.append(page.items.map(view => view.id))
+    from = page.next else return ids
+  }
 }
 
 // Has every volunteer and trainee try to claim, to see which urgent tickets nobody can take.
@@ -251,7 +354,7 @@ fn Day.check_alerts(self) {
     if worker.role is not :supervisor { rush.claim_as(who) }
   }
 
-  shown = alerts.page(@state, @now(), Paging { limit: 200 }).items.map(view => view.id)
+  shown = @all_alerts()
   expect alerts.count(@state, @now()) == shown.size
 
   queue = @queue()
@@ -267,20 +370,61 @@ fn Day.check_alerts(self) {
   }
 }
 
+// ## Random days
+
+fn Day.positions(self, is_wanted: fn(Worker) -> Bool) -> List<Int> {
+  List.filled_by(@workers.size, who => who).filter(who => is_wanted(@workers[who]))
+}
+
+fn Day.act_as_supervisor(edit self, edit rng: random.Rng) {
+  supervisors = @positions(it => it.role is :supervisor and not it.is_disabled)
+  supervisor = rng.choice(supervisors) else return
+
+  // Mostly it's about the debriefing that they've taken, or else one that's owed.
+  taken = @workers[supervisor].debriefs
+  likely = @positions(it => it.is_owed_debriefing and (taken is none or taken == it.id))
+  anyone = rng.below(@workers.size)
+  who = if rng.below(8) > 0 { rng.choice(likely) else anyone } else { anyone }
+  match rng.below(10) {
+    0..=3 => @take_debriefing(supervisor, who)
+    4..=7 => @finish_debriefing(supervisor, who)
+    8 => @release_debriefing(who)
+    else => @withdraw(@recent_call(rng.below(8)), supervisor)
+  }
+}
+
+fn Day.act_as_coordinator(edit self, edit rng: random.Rng) {
+  who = rng.below(@workers.size)
+  roles: List<Role> = [:volunteer, :trainee, :trainee, :supervisor, :supervisor]
+  match rng.below(3) {
+    0 => @set_limit(who, rng.below(4))
+    1 => @set_role(who, roles[rng.below(roles.size)])
+    else => @set_disabled(who, rng.below(8) == 0)
+  }
+}
+
 test "a random day agrees with the model" (seed: u16) {
   var day = Day.new(), rng = random.new(seed)
   for who in 0..day.workers.size { day.plan_as(who, 20 + rng.below(200)) }
 
-  for step in 0..1200 {
+  for _ in 0..1600 {
     who = rng.below(day.workers.size)
-    match rng.below(24) {
-      0..=1 => day.add_call(step.zero_pad(4), Urgency.all[rng.below(3)])
-      2..=7 => day.claim_as(who)
-      8..=10 => day.end_as(who, is_finished: rng.below(5) > 0)
-      11..=15 => day.rate_as(who, 1 + rng.below(5))
-      16..=18 => day.debrief(copy day.workers[5 + rng.below(2)], who)
-      19..=20 => day.plan_as(who, 1 + rng.below(90))
-      21 => day.leave_as(who)
+    match rng.below(32) {
+      0..=2 => day.add_call(Urgency.all[rng.below(3)])
+      3 => day.raise(day.recent_call(rng.below(8)), Urgency.all[rng.below(3)])
+      4 => day.withdraw(day.recent_call(rng.below(8)), supervisor: none)
+      5..=10 => day.claim_as(who)
+      11..=13 => day.end_as(who, is_finished: rng.below(5) > 0)
+      14..=18 => {
+        day.rate_as(who, Rating {
+          heaviness: 1 + rng.below(5),
+          wants_debriefing: rng.below(10) == 0,
+        })
+      }
+      19..=23 => day.act_as_supervisor(edit rng)
+      24..=25 => day.act_as_coordinator(edit rng)
+      26..=28 => day.plan_as(who, 1 + rng.below(90))
+      29 => day.leave_as(who)
       else => for _ in 0..=rng.below(8) { day.pass_a_minute() }
     }
 

@@ -5,7 +5,6 @@ import server/auth
 import server/http { Request, Response, SignedIn }
 import server/members
 import server/password_reset
-import server/saved_state { Tx }
 import server/verbs { Verbs }
 import ./access
 import ./paging { Listing, Paging }
@@ -37,6 +36,13 @@ pub fn set_trainee_limit(edit state: State, id: Str, trainee_limit: TraineeLimit
   }
 
   state.people.put(id, Person { ..person, trainee_limit })
+}
+
+// Disabling someone ends their shift, and so is refused whenever leaving it would be.
+pub fn set_disabled(edit state: State, id: Str, is_disabled: Bool, now: Moment) {
+  person = error.found(state.people.get(id))
+  state.people.put(id, Person { ..person, is_disabled })
+  if is_disabled { shifts.leave(edit state, id, now) }
 }
 
 // ## Routes
@@ -109,7 +115,12 @@ fn patch(caller: SignedIn<Text>, request: Request, id: Str, changes: Changes) ->
   database.write(request, caller, (state, tx) => {
     access.permit_managing(state, tx.user_id, id)
     if changes.is_disabled is some(is_disabled) {
-      set_disabled(edit state, edit tx, id, is_disabled)
+      set_disabled(edit state, id, is_disabled, tx.now)
+      if is_disabled {
+        members.disable(edit tx, id, members.allowed_by_app(), database)
+      } else {
+        members.enable(edit tx, id, members.allowed_by_app(), database)
+      }
     }
 
     if changes.trainee_limit is some(limit) { set_trainee_limit(edit state, id, limit) }
@@ -120,16 +131,4 @@ fn patch(caller: SignedIn<Text>, request: Request, id: Str, changes: Changes) ->
 
     http.json_of(200, view(id, error.found(state.people.get(id))))
   })
-}
-
-// Disabling someone ends their shift, and so is refused whenever leaving it would be.
-fn set_disabled(edit state: State, edit tx: Tx, id: Str, is_disabled: Bool) {
-  person = error.found(state.people.get(id))
-  state.people.put(id, Person { ..person, is_disabled })
-  if is_disabled {
-    shifts.leave(edit state, id, tx.now)
-    members.disable(edit tx, id, members.allowed_by_app(), database)
-  } else {
-    members.enable(edit tx, id, members.allowed_by_app(), database)
-  }
 }
