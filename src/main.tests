@@ -75,7 +75,11 @@ fn set_up_pair(name: Str) -> Customer {
   (supervisor, trainee) = (on_shift("{name}-sam", :supervisor), on_shift("{name}-tia", :trainee))
   _ = add_ticket(supervisor, :urgent)
   expect converse(trainee, 5).status() == 200
+  expect supervisor.post("/debriefings/{id_of(trainee)}/release", "").status() == 204
   debrief(supervisor, trainee)
+
+  // The search replays these requests, which would get no further than the claim during a break.
+  pass(100m)
   Customer { people: [scene.coordinator(), supervisor, trainee] }
 }
 
