@@ -138,21 +138,23 @@ proof fn few_are_left_out(ids: [Text], covered: Set<Text>) {
   pigeonhole(ids.filter(id => covered.has(id)), id => id, covered.keys())
 }
 
+pub fn read_list(state: State, viewer: Str, now: Moment, paging: Paging) -> Listing<TicketView> {
+  access.permit(state, viewer, :see_alerts)
+  page(state, now, paging)
+}
+
 fn list(caller: SignedIn<Text>, request: Request, paging: Paging) -> Listing<TicketView> {
   now = Clock.now()
-  database.read(request, state => {
-    access.permit(state, caller.id, :see_alerts)
-    page(state, now, paging)
-  })
+  database.read(request, state => read_list(state, caller.id, now, paging))
 }
 
 // Tells a supervisor's screen when to read the alerts again.
 fn watch(caller: SignedIn<Text>, edit out: http.Stream, request: Request) {
   updates.notify_on_change(request, caller.id, edit out, () => {
     (state, now) = (database.state(), Clock.now())
-    access.permit(state, caller.id, :see_alerts)
+    shown = read_list(state, caller.id, now, Paging {}).items
     total = count(state, now)
     reminder = if total > 0 { some(now.round_down(reminder_interval)) } else { none }
-    (total, page(state, now, Paging {}).items, reminder)
+    (total, shown, reminder)
   })
 }

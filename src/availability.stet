@@ -82,6 +82,14 @@ pub fn freest_supervisor(state: State, now: Moment, other_than: Str? = none) -> 
     }
   }
 
+  // Nobody has more room, and of those with as much, it's the first by id.
+  claim every other: Text {
+    if result is some(id) and other != other_than {
+      (places, others_places) = (places_with(state, id, now), places_with(state, other, now))
+      places > others_places or (places == others_places and id <= other)
+    }
+  }
+
   with_room =
     state.people_in(:supervisor).filter(id => id != other_than and spare_places(state, id, now) > 0)
   with_room.max_by(id => spare_places(state, id, now))

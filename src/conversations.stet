@@ -74,7 +74,7 @@ fn backer_for(state: State, counselor: Str, now: Moment) -> Text? {
 }
 
 // The ticket that this person would be given, with its id, and the conversation that would start.
-fn offer_for(state: State, counselor: Str, now: Moment) -> (Text, Ticket, Conversation) {
+pub fn offer_for(state: State, counselor: Str, now: Moment) -> (Text, Ticket, Conversation) {
   claim if is_due_a_ticket(state, counselor, now) { succeeds }
   claim if succeeds {
     (ticket_id, ticket, conversation) = result

@@ -52,7 +52,7 @@ pub fn finish(edit state: State, supervisor: Str, id: Str) {
 
 // ## Routes
 
-data DebriefingView is Json { id: Text, name: Text, owed_since: Moment, taken_by: Text? }
+pub data DebriefingView is Json { id: Text, name: Text, owed_since: Moment, taken_by: Text? }
 
 fn view(state: State, id: Str, debriefing: Debriefing) -> DebriefingView {
   DebriefingView {
@@ -63,12 +63,14 @@ fn view(state: State, id: Str, debriefing: Debriefing) -> DebriefingView {
   }
 }
 
+pub fn read_list(state: State, viewer: Str, paging: Paging) -> Listing<DebriefingView> {
+  access.permit(state, viewer, :see_roster)
+  oldest_first = state.debriefings.all_by(it => it.owed_since)
+  Listing.of(oldest_first.page(paging.from, paging.limit, (id, row) => view(state, id, row)))
+}
+
 fn list(caller: SignedIn<Text>, request: Request, paging: Paging) -> Listing<DebriefingView> {
-  database.read(request, state => {
-    access.permit(state, caller.id, :see_roster)
-    oldest_first = state.debriefings.all_by(it => it.owed_since)
-    Listing.of(oldest_first.page(paging.from, paging.limit, (id, row) => view(state, id, row)))
-  })
+  database.read(request, state => read_list(state, caller.id, paging))
 }
 
 fn post_take(caller: SignedIn<Text>, request: Request, id: Str) -> Response {

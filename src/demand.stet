@@ -50,10 +50,12 @@ pub fn measure(state: State, now: Moment) -> Demand {
   }
 }
 
+pub fn read_figures(state: State, viewer: Str, now: Moment) -> Demand {
+  access.permit(state, viewer, :see_roster)
+  measure(state, now)
+}
+
 fn show(caller: SignedIn<Text>, request: Request) -> Demand {
   now = Clock.now()
-  database.read(request, state => {
-    access.permit(state, caller.id, :see_roster)
-    measure(state, now)
-  })
+  database.read(request, state => read_figures(state, caller.id, now))
 }

@@ -15,6 +15,7 @@ import ./conversations
 import ./debriefings
 import ./demand
 import ./people
+import ./privacy
 import ./roster
 import ./shifts
 import ./state { database }

@@ -47,7 +47,13 @@ pub fn set_disabled(edit state: State, id: Str, is_disabled: Bool, now: Moment) 
 
 // ## Routes
 
-data PersonView is Json { id: Text, name: Text, role: Role, trainee_limit: Int?, is_disabled: Bool }
+pub data PersonView is Json {
+  id: Text,
+  name: Text,
+  role: Role,
+  trainee_limit: Int?,
+  is_disabled: Bool,
+}
 
 fn view(id: Str, person: Person) -> PersonView {
   PersonView {
@@ -59,11 +65,13 @@ fn view(id: Str, person: Person) -> PersonView {
   }
 }
 
+pub fn read_list(state: State, viewer: Str, paging: Paging) -> Listing<PersonView> {
+  access.permit(state, viewer, :manage_people)
+  Listing.of(state.people.all().page(paging.from, paging.limit, (id, person) => view(id, person)))
+}
+
 fn list(caller: SignedIn<Text>, request: Request, paging: Paging) -> Listing<PersonView> {
-  database.read(request, state => {
-    access.permit(state, caller.id, :manage_people)
-    Listing.of(state.people.all().page(paging.from, paging.limit, (id, person) => view(id, person)))
-  })
+  database.read(request, state => read_list(state, caller.id, paging))
 }
 
 data NewPerson is Json { name: Text, role: Role }

@@ -49,12 +49,14 @@ fn show_me(caller: SignedIn<Text>, request: Request) -> StatusView {
   database.read(request, state => status_of(state, caller.id, now))
 }
 
+pub fn read_list(state: State, viewer: Str, now: Moment, paging: Paging) -> Listing<StatusView> {
+  access.permit(state, viewer, :see_roster)
+  Listing.of(
+    state.shifts.all().page(paging.from, paging.limit, (id, _) => status_of(state, id, now))
+  )
+}
+
 fn list_on_shift(caller: SignedIn<Text>, request: Request, paging: Paging) -> Listing<StatusView> {
   now = Clock.now()
-  database.read(request, state => {
-    access.permit(state, caller.id, :see_roster)
-    Listing.of(
-      state.shifts.all().page(paging.from, paging.limit, (id, _) => status_of(state, id, now))
-    )
-  })
+  database.read(request, state => read_list(state, caller.id, now, paging))
 }

@@ -145,7 +145,7 @@ pub fn State.person(self, id: Str) -> Person {
 pub fn State.people_in(self, role: Role) -> List<Text> {
   claim every id: Text { result.has(id) == (@people.row(id)?.role == role) }
   claim every i in 0..result.size {
-    every j in 0..i { result[j] != result[i] }
+    every j in 0..i { result[j] < result[i] }
   }
 
   @people.all_with_key(it => it.role, role.name).keys()

@@ -115,19 +115,23 @@ fn create(caller: SignedIn<Text>, request: Request, given: GivenUrgency) -> Resp
   })
 }
 
+pub fn read_ticket(state: State, viewer: Str, id: Str) -> TicketView {
+  access.permit(state, viewer, :see_queue)
+  view_by_id(state, id)
+}
+
 fn show(caller: SignedIn<Text>, request: Request, id: Str) -> TicketView {
-  database.read(request, state => {
-    access.permit(state, caller.id, :see_queue)
-    view_by_id(state, id)
-  })
+  database.read(request, state => read_ticket(state, caller.id, id))
+}
+
+pub fn read_queue(state: State, viewer: Str, paging: Paging) -> Listing<TicketView> {
+  access.permit(state, viewer, :see_queue)
+  queue = state.tickets.all_by(it => it.queue)
+  Listing.of(queue.page(paging.from, paging.limit, (id, ticket) => view(state, id, ticket)))
 }
 
 fn list_queue(caller: SignedIn<Text>, request: Request, paging: Paging) -> Listing<TicketView> {
-  database.read(request, state => {
-    access.permit(state, caller.id, :see_queue)
-    queue = state.tickets.all_by(it => it.queue)
-    Listing.of(queue.page(paging.from, paging.limit, (id, ticket) => view(state, id, ticket)))
-  })
+  database.read(request, state => read_queue(state, caller.id, paging))
 }
 
 fn put_urgency(caller: SignedIn<Text>, request: Request, id: Str, given: GivenUrgency) -> Response {
