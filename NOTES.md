@@ -8,6 +8,9 @@
   it's shown to them. Here they may take it themselves, unless that would leave a trainee alone.
 - **Do other tickets expire?** The spec implies so, and gives no times. Here a routine ticket expires
   after one hour of waiting, and an elevated one after two.
+- **May a trainee learn that a supervisor is resting?** Here they may, since they're told when no
+  supervisor is free to back them. With one supervisor on shift, a trainee who times that can work out
+  the supervisor's rating. They can also tell that a debriefing is under way, and may guess whose.
 - **Are the numbers right?** The spec gives none for strain, breaks, debriefings or handovers. Ours
   are a programmer's guesses, which a clinical lead should check before real use.
 
@@ -16,11 +19,16 @@
 1. An urgent ticket that nobody can take is shown to supervisors at once.
 2. An urgent ticket never expires.
 3. A volunteer who is owed a debriefing gets no new conversation until it's done.
-4. A volunteer gets no new conversation during a break, or before rating their last one.
+4. A volunteer gets no new conversation off shift, in a shift's last 15 minutes, during a break, or
+   before rating their last one. Only rest lowers their strain.
 5. A trainee in a conversation always has a supervisor, and no supervisor backs more trainees at
-   once than their limit.
-6. The most urgent ticket is answered first, by one person, who has no other conversation.
+   once than their limit. A supervisor who couldn't start a conversation for lack of rest or of time
+   gets no new trainee.
+6. The most urgent ticket is answered first, by one person, who has no other conversation. A volunteer
+   who is available is given a ticket if there is one.
 7. Nothing that a caller says, and nothing about who they are, is stored.
+8. A person's strain, ratings and debriefings are shown only to them, to supervisors and to
+   coordinators. No reply to anyone else depends on them, except as in the open question above.
 
 ## Other rules that a user would notice
 
@@ -38,9 +46,9 @@
 - A requeued ticket has its old place in the queue, and its time to expire starts again.
 - A ticket doesn't expire during a conversation, and can only be withdrawn while it's waiting.
 - A closed ticket is deleted after 30 days. It doesn't record who took it, or their rating.
+- Only the supervisor who took a debriefing can finish it, though any supervisor can release it.
 - A supervisor gives one debriefing at a time, on shift and not during a break. Meanwhile they keep
   their trainees and get no new trainee or ticket. The job is released if their shift ends.
 - A supervisor who's owed a debriefing can still back trainees and debrief others, after their break.
 - Supervisors don't count as capacity, in the alerts or in the demand figures.
 - An urgent conversation that needs a handover is an alert only while nobody is free to take it.
-- A person's strain is shown only to them, to supervisors and to coordinators.

@@ -97,24 +97,42 @@ Proved of every route and job, and checked again before each change is saved (sr
 
 - An open urgent ticket is never expired, deleted or made less urgent. Only its counselor's finishing
   or a supervisor's withdrawal closes it.
-- Someone who's owed a debriefing gets no new conversation, and only another person who is a
-  supervisor can clear it.
-- Nobody gets a conversation with a rating due, during the shortest break that their rating set, or
-  with a strain over 50. The points, the breaks' lengths and the speed of fading are only tested.
+- Someone who's owed a debriefing gets no new conversation. Only the supervisor who took the job can
+  clear it, and they can only take another person's, while they're on shift and free.
+- Nobody gets a conversation off shift, in a shift's last 15 minutes, with a debriefing to give, with
+  a rating due, during the shortest break that their rating set, or with a strain over 50.
+- Someone leaves a conversation with the strain that they brought to it, and has to rate it. A rating
+  saves the points and the break of one column in the table above. One that saves those of a 5, or
+  leaves a strain of 70, is saved with a debriefing. Nothing else changes their saved strain or break.
 - A trainee's conversation always has a supervisor, who has no conversation of their own and whose
-  shift stays open, past its planned end if need be.
+  shift stays open, past its planned end if need be. When they're given the trainee, that supervisor
+  is rested, has no debriefing to give, and has over 15 minutes of their shift left.
 - No supervisor backs more trainees at once than their limit.
 - Nobody has two conversations at once.
 
-Proved of single functions:
+Proved of the functions that the routes call. That each route passes them the right person and time,
+and sends what they return, is only tested:
 
-- A claim gets a ticket from the queue, and no other there is ranked more urgent. The ranks, and the
-  order of arrival, are only tested.
-- A rating of 5, a strain of 70 or a request leaves a debriefing owed.
-- While no volunteer or trainee is available, no urgent ticket is held back from the alerts. Listing
-  and streaming them, and which are shown when some people are free, are only tested.
+- **Claims.** A volunteer who is available isn't refused while there's a ticket in the queue. Nor is a
+  trainee while a supervisor has room, or a supervisor who backs nobody while a ticket is urgent. No
+  other ticket in the queue is ranked more urgent than the one that they get. The ranks, the order of
+  arrival and the claim of a supervisor who has trainees to pass on are only tested.
+- **Ratings.** A rating that's due isn't refused, and saves the points and the break of the heaviness
+  that was given. A request leaves a debriefing owed. The strain and the break's end that a person is
+  shown are only tested.
+- **Alerts.** The count in `/demand` is at least the urgent tickets in the queue, less the volunteers
+  and trainees who could claim one now. The first page of `/alerts` has at least that many, all
+  different, or is full and has a `next`. It has each urgent ticket that has waited two minutes, unless
+  that comes after the page's end, and while there are people enough it has no others. Later pages,
+  which tickets are shown when only some can be taken, and the stream's events are only tested.
+- **Privacy** (src/privacy.stet). What intake, a volunteer or a trainee gets from a read of the
+  helpline's data, even a refusal, doesn't depend on another person's strain, rating or debriefing.
+  Nor does what their changes to tickets, ratings and shifts save or refuse. For a trainee, that leaves
+  out supervisors' strain, and which of them are giving debriefings (see NOTES.md). For a claim, it
+  covers the choice of ticket and supervisor, and not the saving. It covers only the routes that are
+  listed there, and says nothing of timing. A test compares every route's replies after two ratings.
 
-The proofs take the store's word for its tables. All else is only tested: that a claim which should
-succeed does, expiry times, handovers, the demand figures, who may use each route, that a caller's
+The proofs take the store's word for its tables, and are about calls that don't panic. All else is
+only tested: expiry times, handovers, the other demand figures, who may use each route, that a caller's
 words are refused and not logged, and what survives a crash. The tests include calls at the same
 time, disk faults, random days beside a plain model, and 10,000 tickets through the built server.
