@@ -30,6 +30,14 @@ test "what a caller said is refused, and is neither saved nor logged" {
   })
 }
 
+test "a caller's number that's sent in place of a ticket's id isn't logged" {
+  with_server(() => {
+    (ivy, since) = (hire("ivy", :intake), checkpoint())
+    expect ivy.post("/tickets/07700900123/withdraw", "").status() == 404
+    expect since.places_reached("07700900123").is_empty()
+  })
+}
+
 test "whatever fails, an acknowledged ticket is kept, and a retry doesn't add it twice" {
   with_server(() => {
     ivy = hire("ivy", :intake)
