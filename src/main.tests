@@ -2,12 +2,12 @@
 import json
 import server/access_test { Customer }
 import server/request_search
-import server/scenarios
+import server/scenarios { checkpoint, count_writes_containing, served_routes }
 import ./scene {
   add_ticket, claim_ticket, converse, debrief, finish_ticket, hire, id_of, log_in, on_shift, pass,
   plan_shift, rate_ticket, try_invite, with_server,
 }
-import ./state { Urgency }
+import ./state { Role, Urgency }
 
 with scenarios
 
@@ -68,6 +68,26 @@ fn set_up_team(name: Str) -> Customer {
 test "each role is kept to its own routes" {
   set_time_limit(5m)
   access_test.run(with_server, set_up_team, [:shared("/*")])
+}
+
+test "no route logs or saves a caller's words, whichever part of a request has them" {
+  role = each(Role.all)
+  with_server(() => {
+    (words, since) = ("my-name-is-Robin", checkpoint())
+    var person = hire("pat", role)
+    for (method, pattern) in served_routes() {
+      path = pattern.replace(":id", words)
+      for i, body in ["", `{"urgency":"urgent"}`, `{"heaviness":1}`, `{"WORDS":"WORDS"}`] {
+        client = person.with_header("idempotency-key", "{words}{pattern}{i}").with_timeout(1s)
+        _ = client.call(method, "{path}?from={words}", body.replace("WORDS", words))
+      }
+
+      if pattern == "/logout" { person = log_in("pat") }
+    }
+
+    expect since.places_reached(words).is_empty()
+    expect count_writes_containing(words) == 0
+  })
 }
 
 // The search repeats its set-up about a hundred times for each seed, so this one is short.
