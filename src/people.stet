@@ -135,6 +135,7 @@ fn patch(caller: SignedIn<Text>, request: Request, id: Str, changes: Changes) ->
     if changes.role is some(role) {
       set_role(edit state, id, role)
       tx.withhold_stored_responses(id)
+      tx.log_after_commit("{id} was given the role {role}")
     }
 
     http.json_of(200, view(id, error.found(state.people.get(id))))

@@ -1,4 +1,4 @@
-import server/scenarios
+import server/scenarios { checkpoint }
 import ./scene {
   add_ticket, claim_ticket, coordinator, hire, id_of, join, listed, log_in, on_shift, refusal,
   try_claim, try_invite, try_log_in, with_server,
@@ -91,5 +91,20 @@ test "an invitation lapses when its sender is no longer a coordinator" {
     expect coordinator().patch("/people/{id_of(cal)}", removal).status() == 200
     expect refusal(join(code, "spare password")) == "403 bad_code"
     expect try_log_in("spare", "spare password").status() == 401
+  })
+}
+
+// An operator who restores a backup has to make these changes again.
+test "the log says whose access was changed" {
+  with_server(() => {
+    (cora, id) = (coordinator(), id_of(hire("sam", :supervisor)))
+    since = checkpoint()
+    _ = match each(0..3) {
+      0 => cora.patch("/people/{id}", `{"role":"volunteer"}`)
+      1 => cora.patch("/people/{id}", `{"is_disabled":true}`)
+      else => cora.post("/people/{id}/invitation", "")
+    }
+
+    expect since.was_logged(id)
   })
 }
