@@ -97,7 +97,7 @@ fn quiet_stream(supervisor: TestClient) -> OpenStream {
   live
 }
 
-type Departure = leaves | shortens_shift | is_disabled
+type Departure = leaves | shortens_shift | is_disabled | is_invited_again
 
 test "the stream tells at once when the last free volunteer, or their supervisor, goes" {
   (departure, is_trainee) = (each(Departure.all), each(false, true))
@@ -113,6 +113,7 @@ test "the stream tells at once when the last free volunteer, or their supervisor
       :leaves => last.delete("/me/shift")
       :shortens_shift => plan_shift(last, 15)
       :is_disabled => cora.patch(path, `{"is_disabled":true}`)
+      :is_invited_again => cora.post("{path}/invitation", "")
     }
 
     expect live.read_for(100ms).size == 1 and listed(sam.get("/alerts")) == [id]
