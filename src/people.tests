@@ -1,7 +1,7 @@
-import server/scenarios { checkpoint }
+import server/scenarios { TestClient, as_user, checkpoint }
 import ./scene {
-  add_ticket, claim_ticket, coordinator, hire, id_of, join, listed, log_in, on_shift, refusal,
-  try_claim, try_invite, try_log_in, with_server,
+  add_ticket, claim_ticket, coordinator, hire, id_of, join, listed, log_in, on_shift, plan_shift,
+  refusal, try_claim, try_invite, try_log_in, with_server,
 }
 
 with scenarios
@@ -106,5 +106,48 @@ test "the log says whose access was changed" {
     }
 
     expect since.was_logged(id)
+  })
+}
+
+type AccountStep = invite_again | use_code | disable | enable | start_shift
+type Staffer = vera | tia | sam
+
+// Returns none if they're locked out.
+fn signed_in(name: Str) -> TestClient? {
+  reply = try_log_in(name, "{name} password")
+  if reply.status() == 200 { as_user(name).with_login(reply) } else { none }
+}
+
+test "whatever is done to accounts, only people who can sign in are counted on" (
+  steps: [(Staffer, AccountStep); 5],
+) {
+  with_server(() => {
+    (cora, ivy) = (coordinator(), hire("ivy", :intake))
+    team = [on_shift("vera", :volunteer), on_shift("tia", :trainee), on_shift("sam", :supervisor)]
+    paths = team.map(person => "/people/{id_of(person)}")
+    var codes: List<Text> = ["", "", ""]
+    for (who, step) in steps {
+      path = paths[Int(who)]
+      match step {
+        :invite_again => {
+          reply = cora.post("{path}/invitation", "")
+          if reply.status() == 200 { codes[Int(who)] = reply.text_at("code") }
+        }
+        :use_code => _ = join(codes[Int(who)], "{who} password")
+        :disable => expect cora.patch(path, `{"is_disabled":true}`).status() == 200
+        :enable => expect cora.patch(path, `{"is_disabled":false}`).status() == 200
+        :start_shift => if signed_in(who.name) is some(person) { _ = plan_shift(person, 480) }
+      }
+    }
+
+    for _ in 0..2 { _ = add_ticket(ivy, :urgent) }
+    (alerts, shortfall) = (listed(cora.get("/alerts")), cora.get("/demand").int_at("shortfall"))
+    if signed_in("vera") is some(vera) { _ = try_claim(vera) }
+    if signed_in("tia") is some(tia) and try_claim(tia).status() == 200 {
+      expect signed_in("sam") is not none
+    }
+
+    left = listed(cora.get("/queue"))
+    expect alerts == left and shortfall == left.size
   })
 }
