@@ -36,6 +36,8 @@
   reinvite themselves.
 - Disabling someone ends their shift, so their conversation has to be finished or requeued first, and
   their trainees need another supervisor.
+- Inviting someone again makes that moment the end of their shift, and any work that they have is
+  handed over. Someone who's disabled has to be enabled first, or the reply is 409 `taken`.
 - A supervisor's limit can't be set below the number of trainees whom they're backing.
 - An invitation lasts a week, and doesn't work while its sender is disabled or no longer a coordinator.
 - A shift ends by itself within about a minute of its planned end, once it has no conversation and no

@@ -95,7 +95,8 @@ fn invite(caller: SignedIn<Text>, request: Request, new: NewPerson) -> Response 
   response.with_token("code", code)
 }
 
-// For a lost code or a forgotten password. It ends the person's sessions and their old password.
+// For a lost code or a forgotten password. It ends the person's sessions and their old password,
+// and so their shift too, or they'd be counted on while they can't sign in.
 fn invite_again(caller: SignedIn<Text>, request: Request, id: Str) -> Response {
   code = auth.new_token()
   response = database.write(request, caller, (state, tx) => {
@@ -110,6 +111,7 @@ fn invite_again(caller: SignedIn<Text>, request: Request, id: Str) -> Response {
       database,
     )
     state.people.put(id, Person { ..person, invited_by: tx.user_id })
+    shifts.cut_short(edit state, id, tx.now)
     http.json_of(200, view(id, person))
   })
 

@@ -1,7 +1,7 @@
 import server/scenarios { TestClient, as_user, checkpoint }
 import ./scene {
   add_ticket, claim_ticket, coordinator, hire, id_of, join, listed, log_in, on_shift, plan_shift,
-  refusal, try_claim, try_invite, try_log_in, with_server,
+  refusal, ticket_status, try_claim, try_invite, try_log_in, with_server,
 }
 
 with scenarios
@@ -26,6 +26,21 @@ test "someone who forgot their password is invited again" {
     expect join(code, "another password").status() == 204
     expect try_log_in("vera", "another password").status() == 200
     expect refusal(cora.post("/people/{id_of(cora)}/invitation", "")) == "403 own_account"
+  })
+}
+
+test "inviting someone again drops no caller, and asks for a handover until they're back" {
+  name = each("tia", "sam")
+  with_server(() => {
+    (cora, sam, tia) = (coordinator(), on_shift("sam", :supervisor), on_shift("tia", :trainee))
+    id = add_ticket(sam, :routine)
+    _ = claim_ticket(tia)
+    code = cora.post("/people/{id_of(log_in(name))}/invitation", "").text_at("code")
+    expect ticket_status(cora, id) == "needs_handover"
+
+    expect join(code, "{name} password").status() == 204
+    _ = plan_shift(log_in(name), 60)
+    expect ticket_status(cora, id) == "in_conversation"
   })
 }
 

@@ -31,6 +31,12 @@ pub fn plan(edit state: State, person_id: Str, ends: Moment, now: Moment) {
   review(edit state, person_id, now)
 }
 
+// Makes now the end of this person's shift, if they have one. Unlike `leave` it's never refused,
+// since any work that they have is left to be handed over.
+pub fn cut_short(edit state: State, person_id: Str, now: Moment) {
+  if state.shifts.has(person_id) { plan(edit state, person_id, ends: now, now) }
+}
+
 pub fn leave(edit state: State, person_id: Str, now: Moment) {
   if state.is_talking(person_id) {
     fail error.conflict("a conversation is still open", code: "in_conversation")
