@@ -71,6 +71,23 @@ test "an urgent conversation that nobody can take over is shown" {
   })
 }
 
+test "an urgent conversation that a free volunteer doesn't take over is shown after two minutes" {
+  is_trainee = each(false, true)
+  with_server(() => {
+    sam = on_shift("sam", :supervisor, 60)
+    lee = if is_trainee { on_shift("lee", :trainee) } else { on_shift("lee", :volunteer, 60) }
+    id = add_ticket(sam, :urgent)
+    _ = claim_ticket(lee)
+    _ = on_shift("vic", :volunteer)
+    pass(46m + 58s)
+    expect listed(sam.get("/alerts")).is_empty()
+    wait(2s)
+    expect listed(sam.get("/alerts")) == [id]
+    pass(4h)
+    expect listed(sam.get("/alerts")) == [id]
+  })
+}
+
 test "a supervisor's stream hears of an alert at once, and is reminded until it's gone" {
   with_server(() => {
     (ivy, sam) = (hire("ivy", :intake), hire("sam", :supervisor))
