@@ -112,6 +112,14 @@ fn Day.is_queued(self, call: Call) -> Bool {
   @is_ending(holder) or (@backer_of(holder) is some(backer) and @is_ending(backer))
 }
 
+fn Day.minutes_queued(self, call: Call) -> Int {
+  if call.waiting_since is some(since) { return @minute - since }
+
+  holder = @workers.first_where(it => it.ticket == call.id) else panic("it's in a conversation")
+  first_end = min(holder.shift_ends, @backer_of(holder)?.shift_ends else holder.shift_ends)
+  @minute - (first_end - 15)
+}
+
 fn Day.queue(self) -> List<Call> {
   [Urgency.urgent, :elevated, :routine].flat_map(urgency => {
     @calls.filter(call => call.urgency == urgency and @is_queued(call))
@@ -360,8 +368,7 @@ fn Day.check_alerts(self) {
   queue = @queue()
   for call in queue {
     is_left = rush.queue().any(it => it.id == call.id)
-    is_overdue = call.waiting_since is some(since) and @minute - since >= 2
-    if call.urgency is :urgent and (is_left or is_overdue) {
+    if call.urgency is :urgent and (is_left or @minutes_queued(call) >= 2) {
       expect shown.has(call.id)
     } else if call.urgency is not :urgent or queue.all(it => it.waiting_since is not none) {
       // A handover can free a place with a supervisor, which the alerts don't count on.

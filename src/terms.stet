@@ -67,8 +67,19 @@ pub spec fn has_at_most_urgent(state: State, limit: Int) -> Bool {
   urgent_count(state) <= limit and urgent_count(state) < 1 << 50
 }
 
+// A conversation waits for a handover from the start of its counselor's last 15 minutes, or its
+// supervisor's.
 pub spec fn has_waited_two_minutes(state: State, id: Str, now: Moment) -> Bool {
-  state.tickets.row(id)?.status is some(:waiting(since)) and now - since >= 2m
+  match state.tickets.row(id)?.status {
+    some(:waiting(since)) => now - since >= 2m
+    some(:talking(conversation)) => has_13_minutes_at_most(state, conversation.counselor, now)
+      or (conversation.supervisor is some(other) and has_13_minutes_at_most(state, other, now))
+    some(:closed(_, _)) | none => false
+  }
+}
+
+spec fn has_13_minutes_at_most(state: State, id: Str, now: Moment) -> Bool {
+  state.shifts.row(id) is some(shift) and shift.ends - now <= 13m
 }
 
 pub spec fn is_fit_backer(state: State, id: Str, now: Moment) -> Bool {
