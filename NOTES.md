@@ -53,4 +53,5 @@
   their trainees and get no new trainee or ticket. The job is released if their shift ends.
 - A supervisor who's owed a debriefing can still back trainees and debrief others, after their break.
 - Supervisors don't count as capacity, in the alerts or in the demand figures.
-- An urgent conversation that needs a handover is an alert only while nobody is free to take it.
+- An urgent conversation that needs a handover is an alert while nobody is free to take it, and in any
+  case once its counselor or its supervisor has 13 minutes or less of their shift left.

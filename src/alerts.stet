@@ -6,7 +6,7 @@ import server/verbs { Verbs }
 import ./access
 import ./availability { can_anyone_claim, capacity }
 import ./paging { Listing, Paging }
-import ./state { State, Urgency, database }
+import ./state { State, Urgency, database, handover_period }
 import ./terms {
   has_at_most_urgent, has_waited_two_minutes, is_queued_urgent, taker_count, urgent_count,
 }
@@ -24,7 +24,17 @@ pub fn add_routes(edit router: http.Router<Text>) {
 }
 
 fn is_overdue(state: State, id: Str, now: Moment) -> Bool {
-  state.tickets.get(id)?.status is some(:waiting(since)) and now - since >= longest_unseen_wait
+  match state.tickets.get(id)?.status {
+    some(:waiting(since)) => now - since >= longest_unseen_wait
+    some(:talking(conversation)) => is_handover_late(state, conversation.counselor, now)
+      or (conversation.supervisor is some(other) and is_handover_late(state, other, now))
+    some(:closed(_, _)) | none => false
+  }
+}
+
+fn is_handover_late(state: State, person_id: Str, now: Moment) -> Bool {
+  state.shifts.get(person_id) is some(shift)
+    and shift.ends - now <= handover_period - longest_unseen_wait
 }
 
 // Up to `limit` urgent tickets in the queue's order, from its front or from behind `last_seen`.

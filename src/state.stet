@@ -100,7 +100,7 @@ pub TicketIndexes is store.Indexes<Text, Ticket> {
 // A shift is kept past its end for as long as a conversation needs it.
 pub data Shift { ends: Moment, next_review: Moment }
 
-const handover_period = 15m
+pub const handover_period = 15m
 
 // From then on the person gets no new conversation or trainee, and those they have are handed over.
 pub fn Shift.handover_starts(self) -> Moment { @ends - handover_period }
