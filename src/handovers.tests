@@ -68,6 +68,21 @@ test "a supervisor who has a debriefing to give keeps their trainees, and gets n
   })
 }
 
+test "a supervisor who is being debriefed gets no trainee and no job until it's done" {
+  with_server(() => {
+    (trainees, sam) = (three_trainees(), on_shift("sam", :supervisor))
+    for person in [trainees[0], sam] { _ = converse(person, 5) }
+    pass(16m)
+    (sue, job) = (on_shift("sue", :supervisor), "/debriefings/{id_of(sam)}")
+    expect sue.post("{job}/take", "").status() == 204
+    expect availability(trainees[1]) == "no_supervisor"
+    expect refusal(sam.post("/debriefings/{id_of(trainees[0])}/take", "")) == "409 being_debriefed"
+
+    expect sue.post("{job}/finish", "").status() == 204
+    expect try_claim(trainees[1]).text_at("supervisor") == "sam"
+  })
+}
+
 test "trainees who claim as their supervisor leaves are neither too many nor alone" {
   with_server(() => {
     (trainees, sam) = (three_trainees(), on_shift("sam", :supervisor))
