@@ -146,11 +146,15 @@ fn only_those_on_duty_start(before: State, after: State, now: Moment) -> Bool {
   all_who_start(before, after, id => is_on_duty(before, id, now))
 }
 
-// They have more than 15 minutes of their shift left, and no debriefing to give.
+// They have more than 15 minutes of their shift left, and aren't in a debriefing.
 fn is_on_duty(state: State, id: Str, now: Moment) -> Bool {
-  state.shifts.get(id) is some(shift)
-    and now < shift.ends - 15m
-    and state.debriefings.count_by(it => it.taken_by, id) == 0
+  state.shifts.get(id) is some(shift) and now < shift.ends - 15m and not is_in_debriefing(state, id)
+}
+
+// Once a job is taken, it keeps both people busy.
+fn is_in_debriefing(state: State, id: Str) -> Bool {
+  state.debriefings.count_by(it => it.taken_by, id) > 0
+    or state.debriefings.get(id)?.taken_by is not none
 }
 
 // However a conversation ends, its counselor is left to rate it. Apart from that, only their own
@@ -246,7 +250,7 @@ fn debriefings_are_taken_freely(before: State, after: State, user_id: Str, now: 
       and (before.shifts.get(taker) is some(shift) and now < shift.ends)
       and is_rested(before, taker, now)
       and not before.is_talking(taker)
-      and before.debriefings.count_by(it => it.taken_by, taker) == 0
+      and not is_in_debriefing(before, taker)
   })
 }
 

@@ -95,12 +95,16 @@ fn Day.backed_by(self, supervisor: Worker) -> Int {
   @workers.count(it => @backer_of(it)?.id == supervisor.id)
 }
 
+fn Day.can_help(self, worker: Worker) -> Bool {
+  worker.is_free() and not @workers.any(it => it.debriefs == worker.id)
+}
+
 fn Day.is_ending(self, worker: Worker) -> Bool { worker.shift_ends - @minute <= 15 }
 
 // How many more trainees the supervisors could back, apart from this person.
 fn Day.room_without(self, absent: Worker) -> Int {
   @workers.sum(it => {
-    can_back = it.role is :supervisor and it.is_free() and not @is_ending(it)
+    can_back = it.role is :supervisor and @can_help(it) and not @is_ending(it)
     if can_back and it.id != absent.id { it.limit - @backed_by(it) } else { 0 }
   })
 }
@@ -231,7 +235,7 @@ fn Day.rate_as(edit self, who: Int, rating: Rating) {
 fn Day.take_debriefing(edit self, supervisor: Int, who: Int) {
   (giver, worker, now) = (copy @workers[supervisor], copy @workers[who], @now())
   is_open = worker.is_owed_debriefing and not @workers.any(it => it.debriefs == worker.id)
-  is_allowed = is_open and supervisor != who and giver.is_free() and @minute < giver.shift_ends
+  is_allowed = is_open and supervisor != who and @can_help(giver) and @minute < giver.shift_ends
   expect @attempt(state => debriefings.take_job(edit state, giver.id, worker.id, now)) == is_allowed
   if is_allowed { @workers[supervisor].debriefs = worker.id }
 }

@@ -93,7 +93,7 @@ test "a conversation starts only after a rating and a break" {
     == "a conversation starts only after a rating and a break"
 }
 
-type Absence = no_shift | shift_over | last_15_minutes | giving_debriefing
+type Absence = no_shift | shift_over | last_15_minutes | giving_debriefing | being_debriefed
 
 fn State.make_absent(edit self, id: Str, absence: Absence) {
   match absence {
@@ -101,6 +101,7 @@ fn State.make_absent(edit self, id: Str, absence: Absence) {
     :shift_over => @shifts.put(id, shift_until(noon))
     :last_15_minutes => @shifts.put(id, shift_until(noon + 15m))
     :giving_debriefing => @debriefings.put("intake", Debriefing { owed_since: noon, taken_by: id })
+    :being_debriefed => @debriefings.put(id, Debriefing { owed_since: noon, taken_by: "another" })
   }
 }
 
@@ -285,7 +286,8 @@ test "a trainee is only given a supervisor who is rested and on duty" {
   if each(true, false) {
     before.recoveries.put("other", each_unrested())
   } else {
-    before.make_absent("other", each(Absence.shift_over, :last_15_minutes, :giving_debriefing))
+    absence = each(Absence.shift_over, :last_15_minutes, :giving_debriefing, :being_debriefed)
+    before.make_absent("other", absence)
   }
 
   expect broken_rule(before, trainee, state => state.start_talking(trainee, id, "other"))

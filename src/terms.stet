@@ -8,6 +8,7 @@ pub spec fn is_free(state: State, id: Str, now: Moment) -> Bool {
   state.shifts.row(id) is some(shift)
     and now < shift.ends - 15m
     and state.debriefings.rows_with(it => it.taken_by, id).size() == 0
+    and state.debriefings.row(id)?.taken_by is none
     and conversation_count(state, id) == 0
     and recovery.unrated_ticket is none
     and now - recovery.resting_since >= recovery.least_break
