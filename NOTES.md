@@ -52,6 +52,7 @@
 - A supervisor gives one debriefing at a time, on shift and not during a break. Meanwhile they keep
   their trainees and get no new trainee or ticket. The job is released if their shift ends.
 - A supervisor who's owed a debriefing can still back trainees and debrief others, after their break.
+  Once their own job is taken, they keep their trainees and get no new trainee or job.
 - Supervisors don't count as capacity, in the alerts or in the demand figures.
 - An urgent conversation that needs a handover is an alert while nobody is free to take it, and in any
   case once its counselor or its supervisor has 13 minutes or less of their shift left.

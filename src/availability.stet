@@ -13,6 +13,7 @@ pub table Availability | reason: Literal {
   on_break             | "you're on a break"
   debriefing_owed      | "you're owed a debriefing first"
   giving_debriefing    | "you have a debriefing to give"
+  being_debriefed      | "you're being debriefed"
   no_supervisor        | "no supervisor is free to back you"
 }
 
@@ -58,6 +59,7 @@ pub fn availability_to_help(state: State, person_id: Str, now: Moment) -> Availa
   if recovery.unrated_ticket is not none { return :rating_due }
   if recovery.is_on_break(now) { return :on_break }
   if state.debriefings.count_by(it => it.taken_by, person_id) > 0 { return :giving_debriefing }
+  if state.debriefings.get(person_id)?.taken_by is not none { return :being_debriefed }
 
   :available
 }
