@@ -1,8 +1,10 @@
+import sim
 import server/scenarios { OpenStream, TestClient, wait }
 import ./scene {
   add_ticket, claim_ticket, converse, coordinator, debrief, hire, id_of, listed, on_shift, pass,
   plan_shift, refusal, try_claim, with_server,
 }
+import ./state { Person }
 
 with scenarios
 
@@ -225,4 +227,15 @@ test "a supervisor can take over from their own trainee" {
     _ = plan_shift(tia, 5)
     expect try_claim(sam).text_at("taken_over_from") == "tia"
   })
+}
+
+// A stream reads the alerts less often if that's slow. Memory stands in for time, since it repeats.
+test "counting the alerts costs no more for volunteers who are off shift" {
+  var state = State {}
+  cost = sim.bytes_allocated(() => _ = count(state, Moment.epoch()))
+  for i in 0..5000 {
+    state.people.put("{i}", Person { name: "vera", role: :volunteer })
+  }
+
+  expect sim.bytes_allocated(() => _ = count(state, Moment.epoch())) == cost
 }
