@@ -1,10 +1,13 @@
 import sim
 import server/scenarios { OpenStream, TestClient, wait }
+import ./conversations
+import ./demand
 import ./scene {
   add_ticket, claim_ticket, converse, coordinator, debrief, hire, id_of, listed, on_shift, pass,
   plan_shift, refusal, try_claim, with_server,
 }
-import ./state { Person }
+import ./shifts
+import ./state { Person, Role }
 
 with scenarios
 
@@ -229,13 +232,30 @@ test "a supervisor can take over from their own trainee" {
   })
 }
 
-// A stream reads the alerts less often if that's slow. Memory stands in for time, since it repeats.
-test "counting the alerts costs no more for volunteers who are off shift" {
+// Memory stands in for time, since it's the same in every run.
+fn costs_of_an_urgent_ticket(state: State, now: Moment) -> List<Int> {
+  [
+    sim.bytes_allocated(() => _ = count(state, now)),
+    sim.bytes_allocated(() => _ = page(state, now, Paging {})),
+    sim.bytes_allocated(() => _ = demand.measure(state, now)),
+    sim.bytes_allocated(() => _ = conversations.offer_for(state, "trainee", now)),
+  ]
+}
+
+// A stream reads the alerts less often if that's slow.
+test "showing or claiming a ticket costs no more for volunteers and trainees who are off shift" {
+  now = Moment.epoch()
   var state = State {}
-  cost = sim.bytes_allocated(() => _ = count(state, Moment.epoch()))
-  for i in 0..5000 {
-    state.people.put("{i}", Person { name: "vera", role: :volunteer })
+  tickets.add(edit state, "ticket", :urgent, now)
+  for role in [Role.volunteer, :trainee, :supervisor] {
+    state.people.put(role.name, Person { name: role.name, role })
+    shifts.plan(edit state, role.name, now + 1h, now)
   }
 
-  expect sim.bytes_allocated(() => _ = count(state, Moment.epoch())) == cost
+  (costs, absent) = (costs_of_an_urgent_ticket(state, now), each(Role.volunteer, :trainee))
+  for i in 0..5000 {
+    state.people.put("{i}", Person { name: "pat", role: absent })
+  }
+
+  expect costs_of_an_urgent_ticket(state, now) == costs
 }
