@@ -110,16 +110,16 @@ pub fn capacity(state: State, now: Moment) -> Int {
 }
 
 fn free_count(state: State, role: Role, now: Moment) -> Int {
-  claim result == state.people_in(role).count(id => is_ready(state, id, now))
+  claim result == state.on_shift_in(role).count(id => is_ready(state, id, now))
   claim if result > 0 and (role is not :trainee or freest_supervisor(state, now) is not none) {
-    state.people_in(role).any(id => availability_of(state, id, now) is :available)
+    state.on_shift_in(role).any(id => availability_of(state, id, now) is :available)
   }
 
-  state.people_in(role).count(id => own_availability(state, id, now) is :available)
+  state.on_shift_in(role).count(id => own_availability(state, id, now) is :available)
 }
 
 // Whether any volunteer or trainee would be given a ticket if they asked now.
 pub fn can_anyone_claim(state: State, now: Moment) -> Bool {
-  state.people_in(:volunteer).any(id => availability_of(state, id, now) is :available)
-    or state.people_in(:trainee).any(id => availability_of(state, id, now) is :available)
+  state.on_shift_in(:volunteer).any(id => availability_of(state, id, now) is :available)
+    or state.on_shift_in(:trainee).any(id => availability_of(state, id, now) is :available)
 }

@@ -33,8 +33,8 @@ pub fn measure(state: State, now: Moment) -> Demand {
   shortfall = max(queued.values().sum() - free, 0)
 
   var on_shift = Map<Text, Int>()
-  for id in state.people_in(:volunteer) + state.people_in(:trainee) {
-    if state.shifts.has(id) { on_shift.increment(availability_of(state, id, now).name) }
+  for id in state.on_shift_in(:volunteer) + state.on_shift_in(:trainee) {
+    on_shift.increment(availability_of(state, id, now).name)
   }
 
   Demand {

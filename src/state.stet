@@ -151,6 +151,19 @@ pub fn State.people_in(self, role: Role) -> List<Text> {
   @people.all_with_key(it => it.role, role.name).keys()
 }
 
+// Nobody is ever removed, so this is far quicker than `people_in` for volunteers and trainees.
+pub fn State.on_shift_in(self, role: Role) -> List<Text> {
+  claim every id: Text {
+    result.has(id) == (@shifts.row(id) is not none and @people.row(id)?.role == role)
+  }
+
+  claim every i in 0..result.size {
+    every j in 0..i { result[j] < result[i] }
+  }
+
+  @shifts.all().keys().filter(id => @people.get(id)?.role == role)
+}
+
 pub fn State.name_of(self, id: Text?) -> Text? { @person(try id).name }
 
 pub fn State.is_talking(self, person_id: Str) -> Bool {

@@ -33,8 +33,8 @@ pub spec fn places_with(state: State, id: Str, now: Moment) -> Int {
 
 // Every volunteer who's ready can take one ticket, and so can as many trainees as there are places.
 pub spec fn taker_count(state: State, now: Moment) -> Int {
-  volunteers = state.people_in(:volunteer).count(id => is_ready(state, id, now))
-  trainees = state.people_in(:trainee).count(id => is_ready(state, id, now))
+  volunteers = state.on_shift_in(:volunteer).count(id => is_ready(state, id, now))
+  trainees = state.on_shift_in(:trainee).count(id => is_ready(state, id, now))
   volunteers + min(trainees, state.people_in(:supervisor).sum(id => places_with(state, id, now)))
 }
 
