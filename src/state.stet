@@ -34,6 +34,8 @@ pub table Urgency | rank: Int | expires_after: Duration? {
   routine         | 2         | 1h
 }
 
+claim Urgency.urgent.rank < Urgency.elevated.rank < Urgency.routine.rank
+
 // A counselor is whoever takes a conversation. A supervisor backs it if that's a trainee.
 pub data Conversation {
   counselor: Text,
@@ -136,6 +138,17 @@ pub type State {
 pub State is store.Tables
 
 pub const database = saved_state.Database<State>.new()
+
+// The rules count by the same indexes as the routes, so neither would see a row that's left out.
+pub proof fn indexes_miss_nobody(state: State, id: Text, supervisor: Text) {
+  claim if state.tickets.row(id)?.conversation()?.supervisor == supervisor {
+    state.trainees_backed_by(supervisor) > 0
+  }
+
+  claim if state.debriefings.row(id)?.taken_by == supervisor {
+    state.debriefings.count_by(it => it.taken_by, supervisor) > 0
+  }
+}
 
 // Looks up an id that came from a session or from another row.
 pub fn State.person(self, id: Str) -> Person {
