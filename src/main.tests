@@ -93,6 +93,7 @@ test "no route logs or saves a caller's words, whichever part of a request has t
 // The search repeats its set-up about a hundred times for each seed, so this one is short.
 fn set_up_pair(name: Str) -> Customer {
   (supervisor, trainee) = (on_shift("{name}-sam", :supervisor), on_shift("{name}-tia", :trainee))
+  expect supervisor.post("/tickets/{add_ticket(supervisor, :urgent)}/withdraw", "").status() == 200
   _ = add_ticket(supervisor, :urgent)
   expect converse(trainee, 5).status() == 200
   expect supervisor.post("/debriefings/{id_of(trainee)}/release", "").status() == 204
