@@ -11,22 +11,37 @@
 - **May a trainee learn that a supervisor is resting?** Here they may, since they're told when no
   supervisor is free to back them. With one supervisor on shift, a trainee who times that can work out
   the supervisor's rating. They can also tell that a debriefing is under way, and may guess whose.
+- **Is a supervisor who's in a debriefing available to their trainees?** Here they keep them, even if
+  another supervisor is idle. They could be passed on instead, or the debriefing could wait.
+- **Should a supervisor who's owed a debriefing back trainees?** Here they do, after their break.
+  Otherwise a lone supervisor's trainees would get no tickets until another supervisor came.
+- **Who is told when a routine or elevated conversation outlasts a shift?** Here it's only in the queue
+  and the shortfall, even hours later, and a trainee's supervisor is assumed to have stayed. It could
+  be an alert.
+- **May a trainee take over from another whose supervisor is at their limit?** Here not, unless a
+  second supervisor has room, so a handover between two shifts of trainees can stall. Allowing it
+  would keep the saved count the same, but both trainees would be on the call for a moment.
+- **Should logging out end a shift?** Here it doesn't, since the person can log in again. They count
+  as free meanwhile, which can hold an alert back for two minutes, and a supervisor still gets trainees.
+- **Is it acceptable that a coordinator can sign in as anyone?** They can, by inviting them again, and
+  so could clear a debriefing as a supervisor. Avoiding that takes a way to send people their codes.
 - **Are the numbers right?** The spec gives none for strain, breaks, debriefings or handovers. Ours
   are a programmer's guesses, which a clinical lead should check before real use.
 
 ## Rules that must always hold
 
-1. An urgent ticket that nobody can take is shown to supervisors at once.
+1. An urgent ticket that nobody can take is shown to supervisors at once. Someone who can't sign in
+   doesn't count as able to take it.
 2. An urgent ticket never expires.
 3. A volunteer who is owed a debriefing gets no new conversation until it's done.
 4. A volunteer gets no new conversation off shift, in a shift's last 15 minutes, during a break, or
    before rating their last one. Only rest lowers their strain.
 5. A trainee in a conversation always has a supervisor, and no supervisor backs more trainees at
    once than their limit. A supervisor who couldn't start a conversation for lack of rest or of time
-   gets no new trainee.
+   gets no new trainee, and nor does one who's giving or getting a debriefing.
 6. The most urgent ticket is answered first, by one person, who has no other conversation. A volunteer
    who is available is given a ticket if there is one.
-7. Nothing that a caller says, and nothing about who they are, is stored.
+7. Nothing that a caller says, and nothing about who they are, is stored or logged.
 8. A person's strain, ratings and debriefings are shown only to them, to supervisors and to
    coordinators. No reply to anyone else depends on them, except as in the open question above.
 
@@ -47,6 +62,8 @@
 - A conversation that's handed over or requeued has to be rated too.
 - A requeued ticket has its old place in the queue, and its time to expire starts again.
 - A ticket doesn't expire during a conversation, and can only be withdrawn while it's waiting.
+- The log says who used which route to write, and whose access was changed. It names no ticket, and
+  doesn't say who was debriefed.
 - A closed ticket is deleted after 30 days. It doesn't record who took it, or their rating.
 - Only the supervisor who took a debriefing can finish it, though any supervisor can release it.
 - A supervisor gives one debriefing at a time, on shift and not during a break. Meanwhile they keep

@@ -52,8 +52,8 @@ a ticket from intake to its rating:
   conversation goes back in the queue as `needs_handover`, and stays theirs until someone claims it.
   Their trainees move to other supervisors, or if there's no room, those conversations are queued too.
 - **Alerts** are the urgent tickets in the queue beyond those that volunteers and trainees are free
-  to claim, and any that has waited two minutes. A supervisor may claim an urgent ticket, and then
-  has the same ratings, breaks and debriefings as a volunteer.
+  to claim, and any that has waited two minutes, for an answer or for a handover. A supervisor may
+  claim an urgent ticket, and then has the same ratings, breaks and debriefings as a volunteer.
 
 ## Routes
 
@@ -106,7 +106,7 @@ Proved of every route and job, and checked again before each change is saved (sr
   leaves a strain of 70, is saved with a debriefing. Nothing else changes their saved strain or break.
 - A trainee's conversation always has a supervisor, who has no conversation of their own and whose
   shift stays open, past its planned end if need be. When they're given the trainee, that supervisor
-  is rested, has no debriefing to give, and has over 15 minutes of their shift left.
+  is rested, isn't giving or getting a debriefing, and has over 15 minutes of their shift left.
 - No supervisor backs more trainees at once than their limit.
 - Nobody has two conversations at once.
 
@@ -115,8 +115,8 @@ and sends what they return, is only tested:
 
 - **Claims.** A volunteer who is available isn't refused while there's a ticket in the queue. Nor is a
   trainee while a supervisor has room, or a supervisor who backs nobody while a ticket is urgent. No
-  other ticket in the queue is ranked more urgent than the one that they get. The ranks, the order of
-  arrival and the claim of a supervisor who has trainees to pass on are only tested.
+  other ticket in the queue is more urgent than the one that they get. The order of arrival and the
+  claim of a supervisor who has trainees to pass on are only tested.
 - **Ratings.** A rating that's due isn't refused, and saves the points and the break of the heaviness
   that was given. A request leaves a debriefing owed. The strain and the break's end that a person is
   shown are only tested.
@@ -133,6 +133,8 @@ and sends what they return, is only tested:
   listed there, and says nothing of timing. A test compares every route's replies after two ratings.
 
 The proofs take the store's word for its tables, and are about calls that don't panic. All else is
-only tested: expiry times, handovers, the other demand figures, who may use each route, that a caller's
-words are refused and not logged, and what survives a crash. The tests include calls at the same
-time, disk faults, random days beside a plain model, and 10,000 tickets through the built server.
+only tested: expiry times, when a conversation is queued for a handover, the other demand figures, who
+may use each route, that someone who can't sign in isn't counted as free, that a ticket can't be
+withdrawn during its conversation, that a caller's words are refused and not logged, and what survives
+a crash. The tests include calls at the same time, disk faults, random days beside a plain model, and
+10,000 tickets through the built server.
