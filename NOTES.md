@@ -2,31 +2,13 @@
 
 ## Open questions about the spec
 
-- **May a trainee take an urgent ticket?** The spec doesn't say. Here they may, since a supervisor
-  backs each of their conversations.
-- **What does a supervisor do about an urgent ticket that nobody can take?** The spec only says that
-  it's shown to them. Here they may take it themselves, unless that would leave a trainee alone.
-- **Do other tickets expire?** The spec implies so, and gives no times. Here a routine ticket expires
-  after one hour of waiting, and an elevated one after two.
-- **May a trainee learn that a supervisor is resting?** Here they may, since they're told when no
-  supervisor is free to back them. With one supervisor on shift, a trainee who times that can work out
-  the supervisor's rating. They can also tell that a debriefing is under way, and may guess whose.
 - **Is a supervisor who's in a debriefing available to their trainees?** Here they keep them, even if
   another supervisor is idle. They could be passed on instead, or the debriefing could wait.
-- **Should a supervisor who's owed a debriefing back trainees?** Here they do, after their break.
-  Otherwise a lone supervisor's trainees would get no tickets until another supervisor came.
 - **Who is told when a routine or elevated conversation outlasts a shift?** Here it's only in the queue
   and the shortfall, even hours later, and a trainee's supervisor is assumed to have stayed. It could
   be an alert.
-- **May a trainee take over from another whose supervisor is at their limit?** Here not, unless a
-  second supervisor has room, so a handover between two shifts of trainees can stall. Allowing it
-  would keep the saved count the same, but both trainees would be on the call for a moment.
 - **Should logging out end a shift?** Here it doesn't, since the person can log in again. They count
   as free meanwhile, which can hold an alert back for two minutes, and a supervisor still gets trainees.
-- **Is it acceptable that a coordinator can sign in as anyone?** They can, by inviting them again, and
-  so could clear a debriefing as a supervisor. Avoiding that takes a way to send people their codes.
-- **Are the numbers right?** The spec gives none for strain, breaks, debriefings or handovers. Ours
-  are a programmer's guesses, which a clinical lead should check before real use.
 
 ## Rules that must always hold
 
@@ -43,7 +25,8 @@
    who is available is given a ticket if there is one.
 7. Nothing that a caller says, and nothing about who they are, is stored or logged.
 8. A person's strain, ratings and debriefings are shown only to them, to supervisors and to
-   coordinators. No reply to anyone else depends on them, except as in the open question above.
+   coordinators. No reply shows them to anyone else, though something may be guessed from who is free
+   or is given work.
 
 ## Other rules that a user would notice
 
@@ -53,6 +36,11 @@
   their trainees need another supervisor.
 - Inviting someone again makes that moment the end of their shift, and any work that they have is
   handed over. Someone who's disabled has to be enabled first, or the reply is 409 `taken`.
+- A trainee may take an urgent ticket, since a supervisor backs each of their conversations.
+- A trainee needs a spare place with a supervisor even to take over from another trainee, so a
+  handover between two shifts of trainees can stall.
+- A trainee is told when no supervisor is free to back them. From that they may guess that one is
+  resting or in a debriefing, and by timing a lone supervisor's break, their rating.
 - A supervisor's limit can't be set below the number of trainees whom they're backing.
 - An invitation lasts a week, and doesn't work while its sender is disabled or no longer a coordinator.
 - A shift ends by itself within about a minute of its planned end, once it has no conversation and no

@@ -4,6 +4,9 @@ An HTTP service that assigns waiting helpline conversations by urgency, protects
 recovery time, and keeps a supervisor available to every trainee. It holds the queue and not the
 conversations: a ticket is an id and an urgency, and intake keeps that id with the call.
 
+The numbers for strain, breaks, debriefings, handovers and expiry are a programmer's guesses. **A
+clinical lead must check them before real use.**
+
 ## Running it
 
     stet build
@@ -125,12 +128,14 @@ and sends what they return, is only tested:
   different, or is full and has a `next`. It has each urgent ticket that has waited two minutes, unless
   that comes after the page's end, and while there are people enough it has no others. Later pages,
   which tickets are shown when only some can be taken, and the stream's events are only tested.
-- **Privacy** (src/privacy.stet). What intake, a volunteer or a trainee gets from a read of the
-  helpline's data, even a refusal, doesn't depend on another person's strain, rating or debriefing.
-  Nor does what their changes to tickets, ratings and shifts save or refuse. For a trainee, that leaves
-  out supervisors' strain, and which of them are giving debriefings (see NOTES.md). For a claim, it
-  covers the choice of ticket and supervisor, and not the saving. It covers only the routes that are
-  listed there, and says nothing of timing. A test compares every route's replies after two ratings.
+- **Privacy** (src/privacy.stet). Given the same tickets and shifts, what intake, a volunteer or a
+  trainee gets from a read of the helpline's data, even a refusal, doesn't depend on another person's
+  strain, rating or debriefing. Nor does what their changes to tickets, ratings and shifts save or
+  refuse. Who is named on a ticket can depend on those, since they decide who's given work. For a
+  trainee, the proof leaves out supervisors' strain, and which of them are giving debriefings (see
+  NOTES.md). For a claim, it covers the choice of ticket and supervisor, and not the saving. It covers
+  only the routes that are listed there, and says nothing of timing. A test compares every route's
+  replies after two ratings.
 
 The proofs take the store's word for its tables, and are about calls that don't panic. All else is
 only tested: expiry times, when a conversation is queued for a handover, the other demand figures, who
