@@ -1,5 +1,8 @@
 import server/scenarios { anonymous, kill, start }
-import ./scene { coordinator, hire, try_log_in, with_server }
+import ./scene {
+  add_ticket, claim_ticket, coordinator, hire, listed, on_shift, plan_shift, refusal, ticket_status,
+  try_claim, try_log_in, with_server,
+}
 
 with scenarios
 
@@ -26,5 +29,32 @@ test "a new password replaces the old one, and ends the old sessions" {
     expect vera.get("/me").status() == 401
     expect try_log_in("vera", "vera password").status() == 401
     expect try_log_in("vera", "another password").status() == 200
+  })
+}
+
+test "a supervisor who has logged out hides no alert, and is given no trainee" {
+  with_server(() => {
+    (cora, sam, tom) =
+      (coordinator(), on_shift("sam", :supervisor, 240), on_shift("tom", :trainee, 240))
+    expect sam.post("/logout", "").status() == 204
+    expect listed(cora.get("/roster"), "name") == ["tom"]
+
+    id = add_ticket(hire("ivy", :intake), :urgent)
+    expect listed(cora.get("/alerts")) == [id]
+    expect refusal(try_claim(tom)) == "409 no_supervisor"
+  })
+}
+
+test "logging out drops no caller, and asks for a handover until a new shift is set" {
+  with_server(() => {
+    (cora, vera) = (coordinator(), on_shift("vera", :volunteer, 240))
+    id = add_ticket(hire("ivy", :intake), :routine)
+    expect claim_ticket(vera) == id
+    expect vera.post("/logout", "").status() == 204
+    expect ticket_status(cora, id) == "needs_handover"
+    expect cora.get("/tickets/{id}").text_at("counselor") == "vera"
+
+    expect plan_shift(scene.log_in("vera"), 60).status() == 200
+    expect ticket_status(cora, id) == "in_conversation"
   })
 }

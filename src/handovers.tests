@@ -83,6 +83,21 @@ test "a supervisor who is being debriefed gets no trainee and no job until it's 
   })
 }
 
+test "a supervisor who logs out gives up their debriefing job, even if they still have a trainee" {
+  with_server(() => {
+    (tia, sue) = (three_trainees()[0], on_shift("sue", :supervisor))
+    _ = converse(sue, 5)
+    sam = on_shift("sam", :supervisor)
+    _ = claim_ticket(tia)
+    pass(16m)
+    expect sam.post("/debriefings/{id_of(sue)}/take", "").status() == 204
+    expect backer_name(tia) == "sam"
+
+    expect sam.post("/logout", "").status() == 204
+    expect backer_name(tia) == "sue"
+  })
+}
+
 test "trainees who claim as their supervisor leaves are neither too many nor alone" {
   with_server(() => {
     (trainees, sam) = (three_trainees(), on_shift("sam", :supervisor))
