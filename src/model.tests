@@ -273,6 +273,20 @@ fn Day.leave_as(edit self, who: Int) {
   if may_leave { @workers[who].end_shift() }
 }
 
+// They log out, or are invited again.
+fn Day.lose(edit self, who: Int) {
+  shifts.cut_short(edit @state, @workers[who].id, @now())
+  if not @workers[who].is_on_roster { return }
+
+  (@workers[who].shift_ends, @workers[who].debriefs) = (@minute, none)
+  worker = copy @workers[who]
+  if @backed_by(worker) > 0 {
+    expect @room_without(worker) == 0
+  } else if worker.ticket is none {
+    @workers[who].end_shift()
+  }
+}
+
 fn Day.set_disabled(edit self, who: Int, is_disabled: Bool) {
   (worker, now) = (copy @workers[who], @now())
   is_allowed = not is_disabled or (worker.ticket is none and @can_spare(worker))
@@ -420,7 +434,7 @@ test "a random day agrees with the model" (seed: u16) {
 
   for _ in 0..1600 {
     who = rng.below(day.workers.size)
-    match rng.below(32) {
+    match rng.below(33) {
       0..=2 => day.add_call(Urgency.all[rng.below(3)])
       3 => day.raise(day.recent_call(rng.below(8)), Urgency.all[rng.below(3)])
       4 => day.withdraw(day.recent_call(rng.below(8)), supervisor: none)
@@ -436,6 +450,7 @@ test "a random day agrees with the model" (seed: u16) {
       24..=25 => day.act_as_coordinator(edit rng)
       26..=28 => day.plan_as(who, 1 + rng.below(90))
       29 => day.leave_as(who)
+      30 => day.lose(who)
       else => for _ in 0..=rng.below(8) { day.pass_a_minute() }
     }
 

@@ -124,7 +124,7 @@ test "the log says whose access was changed" {
   })
 }
 
-type AccountStep = invite_again | use_code | disable | enable | start_shift
+type AccountStep = invite_again | use_code | disable | enable | start_shift | log_out
 type Staffer = vera | tia | sam
 
 // Returns none if they're locked out.
@@ -133,14 +133,14 @@ fn signed_in(name: Str) -> TestClient? {
   if reply.status() == 200 { as_user(name).with_login(reply) } else { none }
 }
 
-test "whatever is done to accounts, only people who can sign in are counted on" (
+test "whatever is done to accounts, only people who are still there are counted on" (
   steps: [(Staffer, AccountStep); 5],
 ) {
   with_server(() => {
     (cora, ivy) = (coordinator(), hire("ivy", :intake))
     team = [on_shift("vera", :volunteer), on_shift("tia", :trainee), on_shift("sam", :supervisor)]
     paths = team.map(person => "/people/{id_of(person)}")
-    var codes: List<Text> = ["", "", ""]
+    var codes: List<Text> = ["", "", ""], is_there = [true; 3]
     for (who, step) in steps {
       path = paths[Int(who)]
       match step {
@@ -151,8 +151,15 @@ test "whatever is done to accounts, only people who can sign in are counted on" 
         :use_code => _ = join(codes[Int(who)], "{who} password")
         :disable => expect cora.patch(path, `{"is_disabled":true}`).status() == 200
         :enable => expect cora.patch(path, `{"is_disabled":false}`).status() == 200
-        :start_shift => if signed_in(who.name) is some(person) { _ = plan_shift(person, 480) }
+        :start_shift => if signed_in(who.name) is some(person) {
+          is_there[Int(who)] = plan_shift(person, 480).status() == 200
+        }
+        :log_out => if signed_in(who.name) is some(person) {
+          expect person.post("/logout", "").status() == 204
+        }
       }
+
+      if step is :invite_again | :disable | :log_out { is_there[Int(who)] = false }
     }
 
     for _ in 0..2 { _ = add_ticket(ivy, :urgent) }
@@ -164,5 +171,8 @@ test "whatever is done to accounts, only people who can sign in are counted on" 
 
     left = listed(cora.get("/queue"))
     expect alerts == left and shortfall == left.size
+
+    [has_volunteer, has_trainee, has_supervisor] = is_there
+    expect left.size == [has_volunteer, has_trainee and has_supervisor].count(takes => not takes)
   })
 }
