@@ -7,8 +7,6 @@
 - **Who is told when a routine or elevated conversation outlasts a shift?** Here it's only in the queue
   and the shortfall, even hours later, and a trainee's supervisor is assumed to have stayed. It could
   be an alert.
-- **Should logging out end a shift?** Here it doesn't, since the person can log in again. They count
-  as free meanwhile, which can hold an alert back for two minutes, and a supervisor still gets trainees.
 
 ## Rules that must always hold
 
@@ -27,6 +25,8 @@
 8. A person's strain, ratings and debriefings are shown only to them, to supervisors and to
    coordinators. No reply shows them to anyone else, though something may be guessed from who is free
    or is given work.
+9. Someone who has logged out isn't counted as free, and gets no conversation or trainee, until they
+   set a shift again.
 
 ## Other rules that a user would notice
 
@@ -34,8 +34,10 @@
   reinvite themselves.
 - Disabling someone ends their shift, so their conversation has to be finished or requeued first, and
   their trainees need another supervisor.
-- Inviting someone again makes that moment the end of their shift, and any work that they have is
-  handed over. Someone who's disabled has to be enabled first, or the reply is 409 `taken`.
+- Logging out of any session, or being invited again, makes that moment the end of a person's shift.
+  Neither is refused for their work: a conversation or a trainee is handed over, and a debriefing that
+  they were giving is released. After logging out, their other sessions stay signed in.
+- Someone who's disabled has to be enabled before they're invited again, or the reply is 409 `taken`.
 - A trainee may take an urgent ticket, since a supervisor backs each of their conversations.
 - A trainee needs a spare place with a supervisor even to take over from another trainee, so a
   handover between two shifts of trainees can stall.

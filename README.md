@@ -71,7 +71,7 @@ header. A refusal is `{"error": code, "message": â€¦}`. A list is `{"items": [â€
 | | `GET /healthz` | |
 | Everyone signed in | `GET /me` | Availability, strain, break, shift and ticket |
 | | `PUT /me/password` | `old_password`, `new_password` |
-| | `POST /logout` | |
+| | `POST /logout` | Ends this session and the person's shift, and hands their work over |
 | Intake, supervisors | `POST /tickets` | `urgency` |
 | | `PUT /tickets/:id/urgency` | `urgency`, which can only go up |
 | | `POST /tickets/:id/withdraw` | The caller has left. An urgent ticket takes a supervisor |
@@ -123,6 +123,8 @@ and sends what they return, is only tested:
 - **Ratings.** A rating that's due isn't refused, and saves the points and the break of the heaviness
   that was given. A request leaves a debriefing owed. The strain and the break's end that a person is
   shown are only tested.
+- **Logging out.** From then on, the shift that it cuts short never makes its person free for a
+  conversation or a trainee.
 - **Alerts.** The count in `/demand` is at least the urgent tickets in the queue, less the volunteers
   and trainees who could claim one now. The first page of `/alerts` has at least that many, all
   different, or is full and has a `next`. It has each urgent ticket that has waited two minutes, unless

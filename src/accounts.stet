@@ -4,8 +4,10 @@ import server/account
 import server/http { Anyone, NoLimit, Request, Response, SignedIn }
 import server/members
 import server/password_reset
+import server/rules
 import server/verbs { Verbs }
 import ./access
+import ./shifts
 import ./state { Person, database }
 
 pub fn add_routes(edit router: http.Router<Text>) {
@@ -50,8 +52,19 @@ fn log_in(_: Anyone<NoLimit>, request: Request) -> Response {
   })
 }
 
+// This doesn't call `members.log_out`, which couldn't end the shift in the same change.
 fn log_out(caller: SignedIn<Text>, request: Request) -> Response {
-  members.log_out(request, caller, database)
+  by = rules.caller(caller).ignore_idempotency_key()  // Another session may have used the key.
+  sessions = database.members().list_sessions(by)
+  database.write(request, by, (state, tx) => {
+    tx.allow_when_full()
+    shifts.cut_short(edit state, tx.user_id, tx.now)
+    if sessions.first_where(it => it.is_current) is some(session) {
+      members.end_session(edit tx, caller.id, session.id, database)
+    }
+
+    http.empty(204)
+  })
 }
 
 data PasswordChange is Json { old_password: account.Password, new_password: account.Password }

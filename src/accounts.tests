@@ -1,7 +1,8 @@
+import tasks
 import server/scenarios { anonymous, kill, start }
 import ./scene {
-  add_ticket, claim_ticket, coordinator, hire, listed, on_shift, plan_shift, refusal, ticket_status,
-  try_claim, try_log_in, with_server,
+  add_ticket, availability, claim_ticket, coordinator, hire, listed, on_shift, plan_shift, refusal,
+  ticket_status, try_claim, try_log_in, with_server,
 }
 
 with scenarios
@@ -56,5 +57,41 @@ test "logging out drops no caller, and asks for a handover until a new shift is 
 
     expect plan_shift(scene.log_in("vera"), 60).status() == 200
     expect ticket_status(cora, id) == "in_conversation"
+  })
+}
+
+test "logging out of any session ends the shift, and leaves the other sessions signed in" {
+  with_server(() => {
+    vera = hire("vera", :volunteer)
+    for _ in 0..2 {
+      expect plan_shift(vera, 60).text_at("availability") == "available"
+      other = scene.log_in("vera")
+      expect other.with_header("idempotency-key", "the same").post("/logout", "").status() == 204
+      expect other.get("/me").status() == 401 and availability(vera) == "off_shift"
+    }
+  })
+}
+
+test "whatever fails, a session never ends without its shift" {
+  with_server(() => {
+    vera = on_shift("vera", :volunteer)
+    reply = simulate(() => vera.post("/logout", ""))
+
+    is_signed_in = vera.get("/me").status() == 200
+    expect is_signed_in == (availability(scene.log_in("vera")) == "available")
+    expect not is_signed_in or reply.end is not :status(204)
+  })
+}
+
+test "a trainee who claims as their supervisor logs out is refused, or else handed over" {
+  with_server(() => {
+    (sam, tom) = (on_shift("sam", :supervisor), on_shift("tom", :trainee))
+    id = add_ticket(sam, :urgent)
+    (logged_out, claimed) = simulate(only: [], () => {
+      tasks.all(() => sam.post("/logout", "").status(), () => try_claim(tom).status())
+    })
+
+    expect logged_out == 204 and listed(coordinator().get("/alerts")) == [id]
+    expect (claimed, ticket_status(coordinator(), id)) is (409, "waiting") | (200, "needs_handover")
   })
 }

@@ -36,6 +36,11 @@ pub fn release(edit state: State, id: Str) {
 }
 
 pub fn release_taken_by(edit state: State, supervisor: Str) {
+  // For the proof of privacy.
+  claim if (old state).debriefings.rows_with(it => it.taken_by, supervisor).size() == 0 {
+    succeeds and identical(state, old state)
+  }
+
   if state.debriefings.find(it => it.taken_by, supervisor) is some((id, _)) {
     release(edit state, id)
   }

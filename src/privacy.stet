@@ -199,3 +199,9 @@ pub fn write_leave(worlds: Worlds, now: Moment) -> ProofOnly<Bool> fails nothing
 
   worlds.agree_after(state => shifts.leave(edit state, worlds.viewer, now))
 }
+
+pub fn write_log_out(worlds: Worlds, now: Moment) -> ProofOnly<Bool> fails nothing {
+  claim if worlds.hide_a_secret() { result }
+
+  worlds.agree_after(state => shifts.cut_short(edit state, worlds.viewer, now))
+}

@@ -9,6 +9,7 @@ import ./debriefings
 import ./roster
 import ./state { Shift, State, database }
 import ./handovers
+import ./terms { is_free }
 
 // How often a shift that's ending is looked at again.
 const review_interval = 1m
@@ -34,7 +35,14 @@ pub fn plan(edit state: State, person_id: Str, ends: Moment, now: Moment) {
 // Makes now the end of this person's shift, if they have one. Unlike `leave` it's never refused,
 // since any work that they have is left to be handed over.
 pub fn cut_short(edit state: State, person_id: Str, now: Moment) {
-  if state.shifts.has(person_id) { plan(edit state, person_id, ends: now, now) }
+  claim every later: Moment {
+    if later >= now { not is_free(state, person_id, later) }
+  }
+
+  if not state.shifts.has(person_id) { return }
+
+  debriefings.release_taken_by(edit state, person_id)
+  plan(edit state, person_id, ends: now, now)
 }
 
 pub fn leave(edit state: State, person_id: Str, now: Moment) {
