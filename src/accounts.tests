@@ -54,9 +54,10 @@ test "logging out drops no caller, and asks for a handover until a new shift is 
     expect vera.post("/logout", "").status() == 204
     expect ticket_status(cora, id) == "needs_handover"
     expect cora.get("/tickets/{id}").text_at("counselor") == "vera"
+    expect listed(cora.get("/alerts")) == [id]
 
     expect plan_shift(scene.log_in("vera"), 60).status() == 200
-    expect ticket_status(cora, id) == "in_conversation"
+    expect ticket_status(cora, id) == "in_conversation" and listed(cora.get("/alerts")).is_empty()
   })
 }
 

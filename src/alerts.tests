@@ -180,6 +180,45 @@ test "the stream tells within a second when a shift's last 15 minutes leave nobo
   })
 }
 
+test "a routine conversation is an alert, after the urgent ones, once its supervisor's shift ends" {
+  with_server(() => {
+    (cora, sue, tom) = (coordinator(), hire("sue", :supervisor), on_shift("tom", :trainee, 240))
+    routine = add_ticket(sue, :routine)
+    _ = on_shift("sam", :supervisor, 30)
+    expect claim_ticket(tom) == routine
+    pass(29m)
+    live = quiet_stream(sue)
+    expect live.read_for(59s).is_empty()
+    expect live.read_for(1900ms).size == 1 and listed(sue.get("/alerts")) == [routine]
+    live.close()
+
+    urgent = add_ticket(sue, :urgent)
+    first = sue.get("/alerts?limit=1")
+    second = sue.get("/alerts?limit=1&from={first.text_at("next")}")
+    expect listed(first) == [urgent] and listed(second) == [routine]
+    expect second.json_at("next") == "null" and cora.get("/demand").int_at("alerts") == 2
+
+    _ = plan_shift(sue, 240)
+    pass(61s)
+    expect tom.get("/me").text_at("ticket.supervisor") == "sue"
+    expect listed(sue.get("/alerts")) == [urgent]
+  })
+}
+
+test "an elevated conversation is an alert once its counselor's shift ends, whoever is free" {
+  with_server(() => {
+    (sam, val) = (on_shift("sam", :supervisor, 240), on_shift("val", :volunteer, 240))
+    id = add_ticket(sam, :elevated)
+    expect claim_ticket(on_shift("vera", :volunteer, 30)) == id
+    pass(29m)
+    expect listed(sam.get("/alerts")).is_empty()
+    pass(1m)
+    expect listed(sam.get("/alerts")) == [id]
+    expect refusal(try_claim(sam)) == "409 nothing_urgent"
+    expect claim_ticket(val) == id and listed(sam.get("/alerts")).is_empty()
+  })
+}
+
 test "a stream ends when its reader is no longer a supervisor" {
   with_server(() => {
     sam = hire("sam", :supervisor)
