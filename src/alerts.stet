@@ -8,7 +8,8 @@ import ./availability { can_anyone_claim, capacity }
 import ./paging { Listing, Paging }
 import ./state { State, Urgency, database, handover_period }
 import ./terms {
-  has_at_most_urgent, has_waited_two_minutes, is_queued_urgent, taker_count, urgent_count,
+  has_at_most_urgent, has_waited_two_minutes, is_overrunning, is_queued_urgent, taker_count,
+  urgent_count,
 }
 import ./tickets { TicketView }
 
@@ -92,6 +93,10 @@ pub fn count(state: State, now: Moment) -> Int {
     if is_queued_urgent(state, id) and has_waited_two_minutes(state, id, now) { result > 0 }
   }
 
+  claim every id: Text {
+    if is_overrunning(state, id, now) { result > 0 }
+  }
+
   state.tickets.count_by(it => it.queue, Urgency.urgent.rank) - covered_tickets(state, now).size
 }
 
@@ -113,6 +118,13 @@ pub fn page(state: State, now: Moment, paging: Paging) -> Listing<TicketView> {
         and is_queued_urgent(state, id)
         and has_waited_two_minutes(state, id, now) {
       result.items.any(item => item.id == id) or (result.next is some(last) and last < id)
+    }
+  }
+
+  claim every id: Text {
+    if paging.from == "" and is_overrunning(state, id, now) {
+      result.items.any(item => item.id == id)
+        or (result.items.size == paging.limit and result.next is not none)
     }
   }
 

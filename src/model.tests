@@ -124,6 +124,12 @@ fn Day.minutes_queued(self, call: Call) -> Int {
   @minute - (first_end - 15)
 }
 
+fn Day.outlasts_a_shift(self, call: Call) -> Bool {
+  holder = @workers.first_where(it => it.ticket == call.id) else return false
+  holder.shift_ends <= @minute
+    or (@backer_of(holder) is some(backer) and backer.shift_ends <= @minute)
+}
+
 fn Day.queue(self) -> List<Call> {
   [Urgency.urgent, :elevated, :routine].flat_map(urgency => {
     @calls.filter(call => call.urgency == urgency and @is_queued(call))
@@ -384,9 +390,11 @@ fn Day.check_alerts(self) {
   expect alerts.count(@state, @now()) == shown.size
 
   queue = @queue()
+  expect shown == queue.map(call => call.id).filter(id => shown.has(id))
   for call in queue {
     is_left = rush.queue().any(it => it.id == call.id)
-    if call.urgency is :urgent and (is_left or @minutes_queued(call) >= 2) {
+    if @outlasts_a_shift(call)
+        or (call.urgency is :urgent and (is_left or @minutes_queued(call) >= 2)) {
       expect shown.has(call.id)
     } else if call.urgency is not :urgent or queue.all(it => it.waiting_since is not none) {
       // A handover can free a place with a supervisor, which the alerts don't count on.

@@ -83,6 +83,19 @@ spec fn has_13_minutes_at_most(state: State, id: Str, now: Moment) -> Bool {
   state.shifts.row(id) is some(shift) and shift.ends - now <= 13m
 }
 
+// It's a routine or elevated conversation, and its counselor's or its supervisor's time is up.
+pub spec fn is_overrunning(state: State, id: Str, now: Moment) -> Bool {
+  state.tickets.row(id) is some(ticket)
+    and ticket.urgency is not :urgent
+    and ticket.status is :talking(conversation)
+    and (has_no_time_left(state, conversation.counselor, now)
+      or (conversation.supervisor is some(other) and has_no_time_left(state, other, now)))
+}
+
+spec fn has_no_time_left(state: State, id: Str, now: Moment) -> Bool {
+  state.shifts.row(id) is some(shift) and shift.ends <= now
+}
+
 pub spec fn is_fit_backer(state: State, id: Str, now: Moment) -> Bool {
   state.people.row(id) is some(person)
     and person.role is :supervisor
