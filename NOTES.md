@@ -4,9 +4,6 @@
 
 - **Is a supervisor who's in a debriefing available to their trainees?** Here they keep them, even if
   another supervisor is idle. They could be passed on instead, or the debriefing could wait.
-- **Who is told when a routine or elevated conversation outlasts a shift?** Here it's only in the queue
-  and the shortfall, even hours later, and a trainee's supervisor is assumed to have stayed. It could
-  be an alert.
 
 ## Rules that must always hold
 
@@ -27,6 +24,7 @@
    or is given work.
 9. Someone who has logged out isn't counted as free, and gets no conversation or trainee, until they
    set a shift again.
+10. Every conversation that outlasts its counselor's or its supervisor's shift is shown to supervisors.
 
 ## Other rules that a user would notice
 

@@ -57,6 +57,9 @@ a ticket from intake to its rating:
 - **Alerts** are the urgent tickets in the queue beyond those that volunteers and trainees are free
   to claim, and any that has waited two minutes, for an answer or for a handover. A supervisor may
   claim an urgent ticket, and then has the same ratings, breaks and debriefings as a volunteer.
+  After those, in the queue's order, come the routine and elevated conversations whose counselor's or
+  supervisor's shift has reached its planned end, however many people are free. A supervisor who
+  wants to take one raises it to urgent first.
 
 ## Routes
 
@@ -128,8 +131,12 @@ and sends what they return, is only tested:
 - **Alerts.** The count in `/demand` is at least the urgent tickets in the queue, less the volunteers
   and trainees who could claim one now. The first page of `/alerts` has at least that many, all
   different, or is full and has a `next`. It has each urgent ticket that has waited two minutes, unless
-  that comes after the page's end, and while there are people enough it has no others. Later pages,
-  which tickets are shown when only some can be taken, and the stream's events are only tested.
+  that comes after the page's end, and while there are people enough it has no other urgent ones. Each
+  routine or elevated conversation that has outlasted a shift is counted once, and comes after those
+  on the first page, unless that's full and has a `next`. Nothing else is on any page. The order among
+  those conversations, later pages, which tickets are shown when only some can be taken, and the
+  stream's events are only tested. So is an urgent conversation's being queued as its shift ends, on
+  which its alert depends.
 - **Privacy** (src/privacy.stet). Given the same tickets and shifts, what intake, a volunteer or a
   trainee gets from a read of the helpline's data, even a refusal, doesn't depend on another person's
   strain, rating or debriefing. Nor does what their changes to tickets, ratings and shifts save or

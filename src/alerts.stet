@@ -1,12 +1,13 @@
-// Urgent tickets that nobody can take. An alert isn't stored, but is worked out whenever it's read,
-// so it can't be late or be missed by some route that makes a volunteer busy.
+// Urgent tickets that nobody can take, and then other conversations that outlast a shift. An alert
+// isn't stored, but is worked out whenever it's read, so it can't be late or be missed by some
+// route that makes a volunteer busy.
 import server/http { Request, SignedIn }
 import server/updates
 import server/verbs { Verbs }
 import ./access
 import ./availability { can_anyone_claim, capacity }
 import ./paging { Listing, Paging }
-import ./state { State, Urgency, database, handover_period }
+import ./state { State, Ticket, Urgency, database, handover_period }
 import ./terms {
   has_at_most_urgent, has_waited_two_minutes, is_overrunning, is_queued_urgent, taker_count,
   urgent_count,
@@ -23,6 +24,8 @@ pub fn add_routes(edit router: http.Router<Text>) {
   router.read("GET /alerts", list)
   router.stream("GET /alerts/events", watch)
 }
+
+// ## Urgent tickets
 
 fn is_overdue(state: State, id: Str, now: Moment) -> Bool {
   match state.tickets.get(id)?.status {
@@ -87,22 +90,11 @@ fn covered_tickets(state: State, now: Moment) -> Set<Text> {
   Set.of(front.filter(id => not is_overdue(state, id, now)))
 }
 
-pub fn count(state: State, now: Moment) -> Int {
-  claim urgent_count(state) - taker_count(state, now) <= result <= urgent_count(state)
-  claim every id: Text {
-    if is_queued_urgent(state, id) and has_waited_two_minutes(state, id, now) { result > 0 }
-  }
-
-  claim every id: Text {
-    if is_overrunning(state, id, now) { result > 0 }
-  }
-
-  state.tickets.count_by(it => it.queue, Urgency.urgent.rank) - covered_tickets(state, now).size
-}
-
 // This doesn't use the store's own pages, since a proof can't tell which rows are on those.
-pub fn page(state: State, now: Moment, paging: Paging) -> Listing<TicketView> {
+fn urgent_page(state: State, now: Moment, paging: Paging) -> Listing<TicketView> {
   claim every item in result.items { is_queued_urgent(state, item.id) }
+  claim result.items.size <= paging.limit
+  claim result.next is none or result.items.size == paging.limit
   claim every i in 0..result.items.size {
     every j in 0..i { result.items[j].id < result.items[i].id }
   }
@@ -118,13 +110,6 @@ pub fn page(state: State, now: Moment, paging: Paging) -> Listing<TicketView> {
         and is_queued_urgent(state, id)
         and has_waited_two_minutes(state, id, now) {
       result.items.any(item => item.id == id) or (result.next is some(last) and last < id)
-    }
-  }
-
-  claim every id: Text {
-    if paging.from == "" and is_overrunning(state, id, now) {
-      result.items.any(item => item.id == id)
-        or (result.items.size == paging.limit and result.next is not none)
     }
   }
 
@@ -160,6 +145,114 @@ proof fn few_are_left_out(ids: [Text], covered: Set<Text>) {
   pigeonhole(ids.filter(id => covered.has(id)), id => id, covered.keys())
 }
 
+// ## Other conversations
+
+fn is_shift_over(state: State, person_id: Str, now: Moment) -> Bool {
+  state.shifts.get(person_id) is some(shift) and now >= shift.ends
+}
+
+fn outlasts_a_shift(state: State, ticket: Ticket, now: Moment) -> Bool {
+  ticket.status is :talking(conversation)
+    and (is_shift_over(state, conversation.counselor, now)
+      or (conversation.supervisor is some(other) and is_shift_over(state, other, now)))
+}
+
+// All the alerts that aren't urgent, in the queue's order. This goes through the conversations,
+// which are far fewer than the queue may be.
+fn overruns(state: State, now: Moment) -> List<TicketView> {
+  claim every item in result { is_overrunning(state, item.id, now) }
+  claim every id: Text {
+    if is_overrunning(state, id, now) { result.any(item => item.id == id) }
+  }
+
+  claim result.all_distinct(item => item.id)
+
+  var late = state.tickets.all_by(it => it.counselor).to_map()
+  late.retain((_, ticket) => ticket.urgency is not :urgent and outlasts_a_shift(state, ticket, now))
+  items = late.map((id, ticket) => tickets.view(state, id, ticket))
+  prove every id: Text {
+    if is_overrunning(state, id, now) { late.has(id) }
+  }
+
+  prove every id: Text {
+    if is_overrunning(state, id, now) { items.any(item => item.id == id) }
+  }
+
+  prove items.all_distinct(item => item.id)
+  spec unsorted = items
+  ordered = items.sorted_by(item => (item.urgency.rank, item.id[..]))
+  proof permutation_distinct(unsorted, ordered, item => item.id)
+  ordered
+}
+
+// Past the urgent alerts, a cursor has its ticket's urgency too, since that may be raised before
+// the next page is read.
+fn cursor_after(item: TicketView) -> Text {
+  if item.urgency is :urgent { item.id } else { "{item.urgency}.{item.id}" }
+}
+
+// Returns the rank and the id in such a cursor, or none for any other.
+fn overrun_place(state: State, cursor: Str) -> (Int, Str)? {
+  (name, rest) = cursor.cut('.')
+  (urgency, id) = (try Urgency.from_name(name), try rest)
+  if urgency is not :urgent and state.tickets.has(id) { (urgency.rank, id) } else { none }
+}
+
+// ## Both together
+
+pub fn count(state: State, now: Moment) -> Int {
+  claim urgent_count(state) - taker_count(state, now)
+    <= result - overruns(state, now).size
+    <= urgent_count(state)
+  claim every id: Text {
+    if is_queued_urgent(state, id) and has_waited_two_minutes(state, id, now) {
+      result > overruns(state, now).size
+    }
+  }
+
+  claim every id: Text {
+    if is_overrunning(state, id, now) { result > 0 }
+  }
+
+  urgent = state.tickets.count_by(it => it.queue, Urgency.urgent.rank)
+  urgent - covered_tickets(state, now).size + overruns(state, now).size
+}
+
+pub fn page(state: State, now: Moment, paging: Paging) -> Listing<TicketView> {
+  // The first page has all of the urgent one, and then as many of the others as fit.
+  claim if paging.from == "" {
+    urgent = urgent_page(state, now, paging)
+    result.items
+        == urgent.items + overruns(state, now).first_items(paging.limit - urgent.items.size)
+      and (urgent.next is none or result.next == urgent.next)
+  }
+
+  claim every id: Text {
+    if paging.from == "" and is_overrunning(state, id, now) {
+      result.items.any(item => item.id == id)
+        or (result.items.size == paging.limit and result.next is not none)
+    }
+  }
+
+  claim every item in result.items {
+    is_queued_urgent(state, item.id) or is_overrunning(state, item.id, now)
+  }
+
+  items = if overrun_place(state, paging.from) is some(last_seen) {
+    overruns(state, now).filter(item => (item.urgency.rank, item.id[..]) > last_seen)
+  } else {
+    urgent = urgent_page(state, now, paging)
+    if urgent.next is not none { return urgent }
+    urgent.items + overruns(state, now)
+  }
+
+  shown = items.first_items(paging.limit)
+  next = if items.size > shown.size { shown.last().map(item => cursor_after(item)) } else { none }
+  Listing { items: shown, next }
+}
+
+// ## Routes
+
 pub fn read_list(state: State, viewer: Str, now: Moment, paging: Paging) -> Listing<TicketView> {
   access.permit(state, viewer, :see_alerts)
   page(state, now, paging)
@@ -177,6 +270,6 @@ fn watch(caller: SignedIn<Text>, edit out: http.Stream, request: Request) {
     shown = read_list(state, caller.id, now, Paging {}).items
     total = count(state, now)
     reminder = if total > 0 { some(now.round_down(reminder_interval)) } else { none }
-    (total, shown, reminder)
+    (total, shown, overruns(state, now), reminder)  // An overrun may be past the first page.
   })
 }

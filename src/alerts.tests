@@ -219,6 +219,48 @@ test "an elevated conversation is an alert once its counselor's shift ends, whoe
   })
 }
 
+test "conversations that outlast a shift are paged in the queue's order, even as one is raised" {
+  with_server(() => {
+    sam = hire("sam", :supervisor)
+    var ids = List<Text>()
+    for i, urgency in [Urgency.routine, :elevated, :routine, :routine] {
+      ids.push(add_ticket(sam, urgency))
+      expect claim_ticket(on_shift("vera{i}", :volunteer, 30)) == ids[i]
+    }
+
+    pass(30m)
+    first = sam.get("/alerts?limit=2")
+    expect listed(first) == [ids[1], ids[0]]
+    for cursor in ["routine.zzz", "routine.", "routine", "urgent.{ids[3]}", ".{ids[3]}"] {
+      expect listed(sam.get("/alerts?limit=2&from={cursor}")) == listed(first)
+    }
+
+    expect sam.put("/tickets/{ids[0]}/urgency", `{"urgency":"urgent"}`).status() == 200
+    second = sam.get("/alerts?limit=2&from={first.text_at("next")}")
+    expect listed(second) == ids[2..] and second.json_at("next") == "null"
+
+    _ = plan_shift(sam, 60)
+    expect claim_ticket(sam) == ids[0] and listed(sam.get("/alerts")) == ids[1..]
+  })
+}
+
+test "the stream tells of a conversation that outlasts a shift, even past the first page" {
+  with_server(() => {
+    (sam, vera) = (hire("sam", :supervisor), on_shift("vera", :volunteer))
+    id = add_ticket(sam, :routine)
+    expect claim_ticket(vera) == id
+    for _ in 0..50 { _ = add_ticket(sam, :urgent) }
+    live = sam.stream("/alerts/events")
+    expect live.read_for(100ms).size == 1
+
+    expect vera.post("/logout", "").status() == 204
+    expect live.read_for(100ms).size == 1
+    expect sam.put("/tickets/{id}/urgency", `{"urgency":"elevated"}`).status() == 200
+    expect live.read_for(100ms).size == 1
+    live.close()
+  })
+}
+
 test "a stream ends when its reader is no longer a supervisor" {
   with_server(() => {
     sam = hire("sam", :supervisor)
