@@ -1,8 +1,9 @@
+import json
 import tasks
 import server/scenarios { TestClient }
 import ./scene {
-  add_ticket, availability, claim_ticket, converse, finish_ticket, hire, id_of, listed, on_shift,
-  pass, plan_shift, rate_ticket, refusal, ticket_status, try_claim, with_server,
+  add_ticket, availability, claim_ticket, converse, coordinator, finish_ticket, hire, id_of, listed,
+  on_shift, pass, plan_shift, rate_ticket, refusal, ticket_status, try_claim, with_server,
 }
 
 with scenarios
@@ -53,6 +54,37 @@ test "a supervisor can leave only if another takes their trainees" {
     expect backer_name(tia) == "sue"
     _ = on_shift("sid", :supervisor)
     expect sue.delete("/me/shift").status() == 204
+    expect backer_name(tia) == "sid"
+  })
+}
+
+test "taking a debriefing passes the supervisor's trainees to others, as far as there's room" {
+  limit = each(1, 2)
+  with_server(() => {
+    (sam, vera) = (on_shift("sam", :supervisor, 240), on_shift("vera", :volunteer, 240))
+    trainees = ["tom", "tia"].map(name => on_shift(name, :trainee, 240))
+    ids = List.filled_by(3, _ => add_ticket(sam, :urgent))
+    for trainee in trainees { expect try_claim(trainee).text_at("supervisor") == "sam" }
+    _ = converse(vera, 5)
+    sue = on_shift("sue", :supervisor, 240)
+    changes = json.object().put("trainee_limit", limit).finish()
+    expect coordinator().patch("/people/{id_of(sue)}", changes).status() == 200
+
+    expect sam.post("/debriefings/{id_of(vera)}/take", "").status() == 204
+    expect trainees.map(it => backer_name(it)) == ["sue", if limit == 1 { "sam" } else { "sue" }]
+    for id in ids[..2] { expect ticket_status(sam, id) == "in_conversation" }
+    expect listed(sam.get("/queue")).is_empty()
+  })
+}
+
+test "the trainees of a supervisor who gets a debriefing pass on too, but not to its giver" {
+  with_server(() => {
+    (tia, sam) = (three_trainees()[0], on_shift("sam", :supervisor))
+    _ = converse(sam, 5)
+    pass(16m)
+    expect try_claim(tia).text_at("supervisor") == "sam"
+    (sue, _) = (on_shift("sue", :supervisor), on_shift("sid", :supervisor))
+    expect sue.post("/debriefings/{id_of(sam)}/take", "").status() == 204
     expect backer_name(tia) == "sid"
   })
 }
