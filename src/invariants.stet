@@ -77,6 +77,12 @@ pub State is saved_state.Stored {
     )
     proved require kept_backers
 
+    kept_passing = tx.keeps_rule(
+      "taking a debriefing passes trainees to any supervisor who has room",
+      debriefings_pass_trainees_on(before, after, tx.now),
+    )
+    proved require kept_passing
+
     kept_staying = tx.keeps_rule(
       "nobody is taken away from a conversation or a trainee",
       people_stay_at_their_posts(before, after),
@@ -279,6 +285,24 @@ fn only_the_free_back(before: State, after: State, now: Moment) -> Bool {
       else => true
     },
   )
+}
+
+// Neither of its two people is left with a trainee, unless no other supervisor could back one more.
+fn debriefings_pass_trainees_on(before: State, after: State, now: Moment) -> Bool {
+  after.debriefings.all_changes(before.debriefings, (id, was, debriefing) => {
+    taker = debriefing?.taken_by else return true
+    was?.taken_by == taker
+      or (after.trainees_backed_by(taker) == 0 and after.trainees_backed_by(id) == 0)
+      or not after.people_in(:supervisor).any(other => can_back_another(after, other, now))
+  })
+}
+
+fn can_back_another(state: State, id: Str, now: Moment) -> Bool {
+  is_on_duty(state, id, now)
+    and is_rested(state, id, now)
+    and not state.is_talking(id)
+    and (state.people.get(id) is some(person)
+      and state.trainees_backed_by(id) < person.trainee_limit)
 }
 
 // A trainee's backing lasts as long as the conversation does. Its supervisor can't start another,

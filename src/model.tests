@@ -243,7 +243,10 @@ fn Day.take_debriefing(edit self, supervisor: Int, who: Int) {
   is_open = worker.is_owed_debriefing and not @workers.any(it => it.debriefs == worker.id)
   is_allowed = is_open and supervisor != who and @can_help(giver) and @minute < giver.shift_ends
   expect @attempt(state => debriefings.take_job(edit state, giver.id, worker.id, now)) == is_allowed
-  if is_allowed { @workers[supervisor].debriefs = worker.id }
+  if not is_allowed { return }
+
+  @workers[supervisor].debriefs = worker.id
+  for busy in [giver, worker] { expect @backed_by(busy) == 0 or @room_without(busy) == 0 }
 }
 
 fn Day.finish_debriefing(edit self, supervisor: Int, who: Int) {

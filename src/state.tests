@@ -294,6 +294,32 @@ test "a trainee is only given a supervisor who is rested and on duty" {
     == "a trainee is only given a supervisor who is rested and on duty"
 }
 
+test "taking a debriefing passes trainees to any supervisor who has room" {
+  var before = state_with_backing()
+  for id in ["other", "idle"] {
+    before.people.put(id, Person { name: id, role: :supervisor })
+    before.shifts.put(id, shift_until(noon + 1h))
+  }
+
+  // The trainee's supervisor gives it, or gets it.
+  (id, taker) = each(("other", "supervisor"), ("supervisor", "other"))
+  expect broken_rule(before, taker, state => state.assign(id, taker))
+    == "taking a debriefing passes trainees to any supervisor who has room"
+  expect broken_rule(before, taker, state => {
+    state.assign(id, taker)
+    state.start_talking("trainee", "elevated", "idle")
+  }) == ""
+
+  match each(0..4) {
+    0 => before.make_absent("idle", each(Absence.all))
+    1 => before.recoveries.put("idle", each_unrested())
+    2 => before.start_talking("idle")
+    else => _ = before.people.update("idle", person => person.trainee_limit = 0)
+  }
+
+  expect broken_rule(before, taker, state => state.assign(id, taker)) == ""
+}
+
 test "nobody is taken away from a conversation or a trainee" {
   (before, rule) = (state_with_backing(), "nobody is taken away from a conversation or a trainee")
   expect broken_rule(before, "supervisor", state => state.start_talking("supervisor")) == rule
