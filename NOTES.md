@@ -2,8 +2,7 @@
 
 ## Open questions about the spec
 
-- **Is a supervisor who's in a debriefing available to their trainees?** Here they keep them, even if
-  another supervisor is idle. They could be passed on instead, or the debriefing could wait.
+None.
 
 ## Rules that must always hold
 
@@ -25,6 +24,8 @@
 9. Someone who has logged out isn't counted as free, and gets no conversation or trainee, until they
    set a shift again.
 10. Every conversation that outlasts its counselor's or its supervisor's shift is shown to supervisors.
+11. Taking a debriefing leaves no trainee with either of its two people while another supervisor has
+    room.
 
 ## Other rules that a user would notice
 
@@ -54,10 +55,12 @@
   doesn't say who was debriefed.
 - A closed ticket is deleted after 30 days. It doesn't record who took it, or their rating.
 - Only the supervisor who took a debriefing can finish it, though any supervisor can release it.
-- A supervisor gives one debriefing at a time, on shift and not during a break. Meanwhile they keep
-  their trainees and get no new trainee or ticket. The job is released if their shift ends.
+- A supervisor gives one debriefing at a time, on shift and not during a break. Meanwhile they get
+  no new trainee or ticket. The job is released if their shift ends.
 - A supervisor who's owed a debriefing can still back trainees and debrief others, after their break.
-  Once their own job is taken, they keep their trainees and get no new trainee or job.
+  Once their own job is taken, they get no new trainee or job.
+- If there isn't room for all the trainees when a debriefing is taken, those of the person who
+  gets it pass on first.
 - Supervisors don't count as capacity, in the alerts or in the demand figures.
 - An urgent conversation that needs a handover is an alert while nobody is free to take it, and in any
   case once its counselor or its supervisor has 13 minutes or less of their shift left.

@@ -48,7 +48,10 @@ a ticket from intake to its rating:
 
 - **A break** follows each conversation, and goes on until strain is down to 50.
 - **A debriefing** is owed after a rating of 5, at a strain of 70, or on request. It's a job that a
-  supervisor takes and finishes, and until then that person gets no new conversation.
+  supervisor takes and finishes, and until then that person gets no new conversation. As the job
+  is taken, the trainees of both people pass to other supervisors who have room. That happens only
+  once: a trainee for whom there's no room stays, and their conversation isn't queued, even if another
+  supervisor is free a moment later.
 - **A trainee's** conversation is backed by the free supervisor who has the most room. A supervisor's
   limit starts at 2. They can leave, or take a ticket, only if others have room for their trainees.
 - **Handovers.** In a shift's last 15 minutes, its person gets no new conversation or trainee. Their
@@ -113,6 +116,8 @@ Proved of every route and job, and checked again before each change is saved (sr
 - A trainee's conversation always has a supervisor, who has no conversation of their own and whose
   shift stays open, past its planned end if need be. When they're given the trainee, that supervisor
   is rested, isn't giving or getting a debriefing, and has over 15 minutes of their shift left.
+- Taking a debriefing leaves no trainee with either of its two people while another supervisor has
+  room. That it isn't refused for lack of room, and queues no conversation, is only tested.
 - No supervisor backs more trainees at once than their limit.
 - Nobody has two conversations at once.
 

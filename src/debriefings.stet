@@ -5,8 +5,10 @@ import server/http { Request, Response, SignedIn }
 import server/verbs { Verbs }
 import ./access
 import ./availability { availability_to_help }
+import ./handovers
 import ./paging { Listing, Paging }
 import ./state { database, Debriefing, State }
+import ./terms { is_no_room, trainee_count }
 
 pub fn add_routes(edit router: http.Router<Text>) {
   router.read("GET /debriefings", list)
@@ -16,6 +18,11 @@ pub fn add_routes(edit router: http.Router<Text>) {
 }
 
 pub fn take_job(edit state: State, supervisor: Str, id: Str, now: Moment) {
+  claim if succeeds {
+    (trainee_count(state, supervisor) == 0 and trainee_count(state, id) == 0)
+      or is_no_room(state, other_than: supervisor, now)
+  }
+
   debriefing = error.found(state.debriefings.get(id))
   if id == supervisor {
     fail error.conflict("another supervisor has to debrief you", code: "own_debriefing")
@@ -27,6 +34,11 @@ pub fn take_job(edit state: State, supervisor: Str, id: Str, now: Moment) {
 
   availability_to_help(state, supervisor, now).require_available()
   state.debriefings.put(id, Debriefing { ..debriefing, taken_by: supervisor })
+
+  // Both are busy by now, so neither is given the other's trainees. If room is short, it goes to
+  // those of the person who's being debriefed.
+  handovers.pass_trainees_on(edit state, id, now)
+  handovers.pass_trainees_on(edit state, supervisor, now)
 }
 
 // Any supervisor may do this, in case the one who took the job has vanished.

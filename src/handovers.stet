@@ -5,8 +5,8 @@ import error
 import ./availability { freest_supervisor }
 import ./state { Conversation, State, Ticket }
 import ./terms {
-  backer, conversation_count, is_fit_backer, is_same_but_for_arrangements, is_soundly_rearranged,
-  trainee_count,
+  are_all_soundly_rearranged, backer, conversation_count, is_fit_backer, is_no_room,
+  is_same_but_for_arrangements, trainee_count,
 }
 
 // Gives this counselor's conversation to the `relief` supervisor, if there is one. It then needs a
@@ -28,6 +28,12 @@ pub fn rearrange(edit state: State, counselor: Str, relief: Text?, now: Moment) 
       and (backer(ticket) == backer(was) or (relief is not none and backer(ticket) == relief))
   }
 
+  claim every id: Text {
+    if relief is not none and (old state).tickets.row(id)?.conversation()?.counselor == counselor {
+      backer(state.tickets.row(id)) == relief
+    }
+  }
+
   (id, ticket) = state.ticket_held_by(counselor) else panic("they're talking")
   conversation = ticket.conversation() else panic("only a conversation has a counselor")
   supervisor = relief else conversation.supervisor
@@ -38,39 +44,58 @@ pub fn rearrange(edit state: State, counselor: Str, relief: Text?, now: Moment) 
   state.tickets.put(id, Ticket { ..ticket, status: :talking(arranged) })
 }
 
-// Rearranges the conversations that this supervisor backs. If they're leaving, other supervisors
-// take as many as they have room for.
-pub fn rearrange_trainees(edit state: State, supervisor: Str, is_leaving: Bool, now: Moment) {
-  claim if trainee_count(old state, supervisor) == 0 { identical(state, old state) }
-  claim identical(state, State { ..old state, tickets: state.tickets })
-  claim every id: Text {
-    conversation_count(state, id) <= conversation_count(old state, id)
+fn trainee_on(state: State, ticket_id: Str) -> Text {
+  state.tickets.get(ticket_id)?.conversation()?.counselor
+    else panic("only a conversation has a supervisor")
+}
+
+// Passes as many of this supervisor's trainees to the others as they have room for.
+pub fn pass_trainees_on(edit state: State, supervisor: Str, now: Moment) {
+  claim trainee_count(state, supervisor) == 0 or is_no_room(state, supervisor, now)
+  claim if trainee_count(old state, supervisor) == 0 or is_no_room(old state, supervisor, now) {
+    identical(state, old state)
   }
 
-  claim every id: Text { is_soundly_rearranged(old state, state, id, now) }
-  claim every id: Text {
-    trainee_count(state, id) <= trainee_count(old state, id) or is_fit_backer(state, id, now)
-  }
+  claim are_all_soundly_rearranged(old state, state, now)
 
   spec before = state
-  for ticket in state.tickets.all_with_key(it => it.supervisor, supervisor).values() {
-    invariant identical(state, State { ..before, tickets: state.tickets })
+  backed = state.tickets.all_with_key(it => it.supervisor, supervisor).keys()
+  for done, ticket_id in backed {
+    invariant are_all_soundly_rearranged(before, state, now)
+    invariant if is_no_room(before, supervisor, now) { identical(state, before) }
     invariant every id: Text {
-      conversation_count(state, id) <= conversation_count(before, id)
+      if backer(state.tickets.row(id)) == supervisor { backed[done..].has(id) }
     }
 
-    invariant every id: Text { is_soundly_rearranged(before, state, id, now) }
-    invariant every id: Text {
-      trainee_count(state, id) <= trainee_count(before, id) or is_fit_backer(state, id, now)
-    }
-
-    trainee = ticket.conversation()?.counselor else panic("only a conversation has a supervisor")
-    relief = if is_leaving { freest_supervisor(state, now, other_than: supervisor) } else { none }
+    trainee = trainee_on(state, ticket_id)
+    relief = freest_supervisor(state, now, other_than: supervisor)
+    if relief is none { return }
     prove if relief is some(id) { is_fit_backer(state, id, now) }
 
     // allow(slow-guard): its `require` is one lookup in an index.
     rearrange(edit state, trainee, relief, now)
     prove if relief is some(id) { is_fit_backer(state, id, now) }
+  }
+
+  prove every id: Text { backer(state.tickets.row(id)) != supervisor }
+  spec left = state.tickets.rows_with(it => it.supervisor, supervisor)
+  prove every id: Text { not left.has(id) }
+  prove left.size() == 0
+}
+
+// Rearranges the conversations that this supervisor backs. If they're leaving, other supervisors
+// take as many as they have room for.
+pub fn rearrange_trainees(edit state: State, supervisor: Str, is_leaving: Bool, now: Moment) {
+  claim if trainee_count(old state, supervisor) == 0 { identical(state, old state) }
+  claim are_all_soundly_rearranged(old state, state, now)
+
+  spec before = state
+  if is_leaving { pass_trainees_on(edit state, supervisor, now) }
+  for ticket_id in state.tickets.all_with_key(it => it.supervisor, supervisor).keys() {
+    invariant are_all_soundly_rearranged(before, state, now)
+
+    // allow(slow-guard): its `require` is one lookup in an index.
+    rearrange(edit state, trainee_on(state, ticket_id), relief: none, now)
   }
 }
 
@@ -78,7 +103,7 @@ pub fn rearrange_trainees(edit state: State, supervisor: Str, is_leaving: Bool, 
 pub fn relieve(edit state: State, person_id: Str, now: Moment) {
   claim if trainee_count(old state, person_id) == 0 { succeeds and identical(state, old state) }
 
-  rearrange_trainees(edit state, person_id, is_leaving: true, now)
+  pass_trainees_on(edit state, person_id, now)
   if state.trainees_backed_by(person_id) > 0 {
     fail error.conflict("no other supervisor has room for the trainees", code: "backing_trainees")
   }

@@ -89,7 +89,7 @@ test "the trainees of a supervisor who gets a debriefing pass on too, but not to
   })
 }
 
-test "a supervisor who has a debriefing to give keeps their trainees, and gets no more" {
+test "a supervisor who has a debriefing to give keeps trainees who had no room, and gets no more" {
   with_server(() => {
     (trainees, sam) = (three_trainees(), on_shift("sam", :supervisor))
     _ = converse(trainees[0], 5)
@@ -97,6 +97,12 @@ test "a supervisor who has a debriefing to give keeps their trainees, and gets n
     expect sam.post("/debriefings/{id_of(trainees[0])}/take", "").status() == 204
     expect backer_name(trainees[1]) == "sam"
     expect refusal(try_claim(trainees[2])) == "409 no_supervisor"
+
+    // They're only passed on as the job is taken.
+    _ = on_shift("sue", :supervisor)
+    _ = plan_shift(sam, 120)
+    pass(5m)
+    expect backer_name(trainees[1]) == "sam"
   })
 }
 

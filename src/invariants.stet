@@ -293,13 +293,15 @@ fn debriefings_pass_trainees_on(before: State, after: State, now: Moment) -> Boo
     taker = debriefing?.taken_by else return true
     was?.taken_by == taker
       or (after.trainees_backed_by(taker) == 0 and after.trainees_backed_by(id) == 0)
-      or not after.people_in(:supervisor).any(other => can_back_another(after, other, now))
+      or not after.people_in(:supervisor)
+        .any(other => other != taker and can_back_another(after, other, now))
   })
 }
 
 fn can_back_another(state: State, id: Str, now: Moment) -> Bool {
   is_on_duty(state, id, now)
     and is_rested(state, id, now)
+    and now >= state.recovery_of(id).resting_since  // The clock may have been set back.
     and not state.is_talking(id)
     and (state.people.get(id) is some(person)
       and state.trainees_backed_by(id) < person.trainee_limit)

@@ -26,6 +26,10 @@ pub spec fn has_room(state: State, id: Str, now: Moment) -> Bool {
     and trainee_count(state, id) < person.trainee_limit
 }
 
+pub spec fn is_no_room(state: State, other_than: Str, now: Moment) -> Bool {
+  every id: Text { id == other_than or not has_room(state, id, now) }
+}
+
 pub spec fn places_with(state: State, id: Str, now: Moment) -> Int {
   limit = state.people.row(id)?.trainee_limit else 0
   if has_room(state, id, now) { limit - trainee_count(state, id) } else { 0 }
@@ -135,4 +139,16 @@ pub spec fn is_soundly_rearranged(
   is_same_but_for_arrangements(was, ticket)
     and (backer(ticket) == backer(was)
       or (backer(ticket) is some(id) and is_fit_backer(after, id, now)))
+}
+
+// Only the arrangements of conversations have changed, and whoever gained a trainee is fit to.
+pub spec fn are_all_soundly_rearranged(before: State, after: State, now: Moment) -> Bool {
+  identical(after, State { ..before, tickets: after.tickets })
+    and (every id: Text {
+      conversation_count(after, id) <= conversation_count(before, id)
+    })
+    and (every id: Text { is_soundly_rearranged(before, after, id, now) })
+    and every id: Text {
+      trainee_count(after, id) <= trainee_count(before, id) or is_fit_backer(after, id, now)
+    }
 }
