@@ -44,6 +44,19 @@ test "inviting someone again drops no caller, and asks for a handover until they
   })
 }
 
+test "someone who's disabled has to be enabled before they're invited again" {
+  with_server(() => {
+    (cora, path) = (coordinator(), "/people/{id_of(hire("vera", :volunteer))}")
+    expect cora.patch(path, `{"is_disabled":true}`).status() == 200
+    refused = cora.post("{path}/invitation", "")
+    expect refusal(refused) == "409 disabled" and refused.text_at("message").contains("enable")
+
+    expect cora.patch(path, `{"is_disabled":false}`).status() == 200
+    expect try_log_in("vera", "vera password").status() == 200
+    expect not cora.post("{path}/invitation", "").text_at("code").is_empty()
+  })
+}
+
 test "people are listed a page at a time" {
   with_server(() => {
     for name in ["tia", "tom"] { _ = try_invite(name, :trainee) }
