@@ -153,13 +153,17 @@ test "whatever is done to accounts, only people who are still there are counted 
     (cora, ivy) = (coordinator(), hire("ivy", :intake))
     team = [on_shift("vera", :volunteer), on_shift("tia", :trainee), on_shift("sam", :supervisor)]
     paths = team.map(person => "/people/{id_of(person)}")
-    var codes: List<Text> = ["", "", ""], is_there = [true; 3]
+    var codes: List<Text> = ["", "", ""], is_there = [true; 3], is_disabled = [false; 3]
     for (who, step) in steps {
       path = paths[Int(who)]
       match step {
         :invite_again => {
           reply = cora.post("{path}/invitation", "")
-          if reply.status() == 200 { codes[Int(who)] = reply.text_at("code") }
+          if is_disabled[Int(who)] {
+            expect refusal(reply) == "409 disabled"
+          } else {
+            codes[Int(who)] = reply.text_at("code")
+          }
         }
         :use_code => _ = join(codes[Int(who)], "{who} password")
         :disable => expect cora.patch(path, `{"is_disabled":true}`).status() == 200
@@ -172,6 +176,7 @@ test "whatever is done to accounts, only people who are still there are counted 
         }
       }
 
+      if step is :disable | :enable { is_disabled[Int(who)] = step is :disable }
       if step is :invite_again | :disable | :log_out { is_there[Int(who)] = false }
     }
 
