@@ -36,7 +36,7 @@ None.
 - Logging out of any session, or being invited again, makes that moment the end of a person's shift.
   Neither is refused for their work: a conversation or a trainee is handed over, and a debriefing that
   they were giving is released. After logging out, their other sessions stay signed in.
-- Someone who's disabled has to be enabled before they're invited again, or the reply is 409 `taken`.
+- Inviting a disabled person again gets 409 `disabled`, and changes nothing. Enable them first.
 - A trainee may take an urgent ticket, since a supervisor backs each of their conversations.
 - A trainee needs a spare place with a supervisor even to take over from another trainee, so a
   handover between two shifts of trainees can stall.

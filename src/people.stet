@@ -102,6 +102,10 @@ fn invite_again(caller: SignedIn<Text>, request: Request, id: Str) -> Response {
   response = database.write(request, caller, (state, tx) => {
     access.permit_managing(state, tx.user_id, id)
     person = error.found(state.people.get(id))
+    if person.is_disabled {
+      fail error.conflict("they're disabled, so enable them first", code: "disabled")
+    }
+
     members.set_password(edit tx, id, members.no_password(), members.allowed_by_app(), database)
     _ = password_reset.invite_by_hand(
       edit tx,
