@@ -122,6 +122,20 @@ test "an invitation lapses when its sender is no longer a coordinator" {
   })
 }
 
+test "an invitation that's sent again lapses with its new sender" {
+  removal = each(`{"is_disabled":true}`, `{"role":"intake"}`)
+  with_server(() => {
+    (cora, cleo) = (coordinator(), hire("cleo", :coordinator))
+    path = "/people/{id_of(hire("sam", :supervisor))}/invitation"
+    kept = cleo.post(path, "").text_at("code")
+    expect cora.patch("/people/{id_of(cleo)}", removal).status() == 200
+    expect refusal(join(kept, "a thief's password")) == "403 bad_code"
+    expect try_log_in("sam", "a thief's password").status() == 401
+
+    expect join(cora.post(path, "").text_at("code"), "sam password").status() == 204
+  })
+}
+
 // An operator who restores a backup has to make these changes again.
 test "the log says whose access was changed" {
   with_server(() => {
