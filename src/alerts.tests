@@ -154,6 +154,23 @@ test "the stream tells at once when a ticket is raised to urgent" {
   })
 }
 
+test "the stream tells at once when the one alert's caller is left with nobody" {
+  with_server(() => {
+    (sam, vera) = (hire("sam", :supervisor), on_shift("vera", :volunteer))
+    id = add_ticket(sam, :urgent)
+    expect claim_ticket(vera) == id
+    _ = plan_shift(vera, 10)
+    live = sam.stream("/alerts/events")
+    expect live.read_for(100ms).size == 1
+    expect listed(sam.get("/alerts"), "status") == ["needs_handover"]
+    expect live.read_for(2s).is_empty()
+
+    expect vera.post("/tickets/{id}/requeue", "").status() == 200
+    expect live.read_for(100ms).size == 1 and listed(sam.get("/alerts"), "status") == ["waiting"]
+    live.close()
+  })
+}
+
 test "the stream tells within a second when a ticket has waited two minutes" {
   with_server(() => {
     (sam, _) = (hire("sam", :supervisor), on_shift("vera", :volunteer))
