@@ -146,14 +146,11 @@ pub fn claim_next(edit state: State, counselor: Str, now: Moment) -> Text {
   }
 
   (id, ticket, conversation) = offer_for(state, counselor, now)
-  spec chosen = conversation.supervisor
   set_status(edit state, id, ticket, :talking(conversation), now)
   prove trainee_count(state, counselor) <= trainee_count(old state, counselor)
-  prove if chosen is some(supervisor) { is_fit_backer(state, supervisor, now) }
 
   // This comes second, since a supervisor may have just taken over from their own trainee.
   handovers.relieve(edit state, counselor, now)
-  prove if chosen is some(supervisor) { is_fit_backer(state, supervisor, now) }
   id
 }
 

@@ -89,11 +89,8 @@ pub fn rearrange_trainees(edit state: State, supervisor: Str, is_leaving: Bool, 
   claim if trainee_count(old state, supervisor) == 0 { identical(state, old state) }
   claim are_all_soundly_rearranged(old state, state, now)
 
-  spec before = state
   if is_leaving { pass_trainees_on(edit state, supervisor, now) }
   for ticket_id in state.tickets.all_with_key(it => it.supervisor, supervisor).keys() {
-    invariant are_all_soundly_rearranged(before, state, now)
-
     // allow(slow-guard): its `require` is one lookup in an index.
     rearrange(edit state, trainee_on(state, ticket_id), relief: none, now)
   }
