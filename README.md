@@ -58,11 +58,11 @@ a ticket from intake to its rating:
   conversation goes back in the queue as `needs_handover`, and stays theirs until someone claims it.
   Their trainees move to other supervisors, or if there's no room, those conversations are queued too.
 - **Alerts** are the urgent tickets in the queue beyond those that volunteers and trainees are free
-  to claim, and any that has waited two minutes, for an answer or for a handover. A supervisor may
-  claim an urgent ticket, and then has the same ratings, breaks and debriefings as a volunteer.
-  After those, in the queue's order, come the routine and elevated conversations whose counselor's or
-  supervisor's shift has reached its planned end, however many people are free. A supervisor who
-  wants to take one raises it to urgent first.
+  to claim, and any that has waited two minutes, for an answer or for a handover. After those, in the
+  queue's order, come the routine and elevated conversations whose counselor's or supervisor's shift
+  has reached its planned end, however many people are free. A supervisor may claim only an urgent
+  ticket, and may raise one to take it. They then have the same ratings, breaks and debriefings as a
+  volunteer.
 
 ## Routes
 
@@ -138,10 +138,10 @@ and sends what they return, is only tested:
   different, or is full and has a `next`. It has each urgent ticket that has waited two minutes, unless
   that comes after the page's end, and while there are people enough it has no other urgent ones. Each
   routine or elevated conversation that has outlasted a shift is counted once, and comes after those
-  on the first page, unless that's full and has a `next`. Nothing else is on any page. The order among
-  those conversations, later pages, which tickets are shown when only some can be taken, and the
-  stream's events are only tested. So is an urgent conversation's being queued as its shift ends, on
-  which its alert depends.
+  on the first page, unless that's full and has a `next`. Any page has only such conversations and
+  urgent tickets from the queue. The order among those conversations, the rest about later pages,
+  which tickets are shown when only some can be taken, and the stream's events are only tested. An
+  urgent conversation is an alert only once it's queued for a handover, which is only tested too.
 - **Privacy** (src/privacy.stet). Given the same tickets and shifts, what intake, a volunteer or a
   trainee gets from a read of the helpline's data, even a refusal, doesn't depend on another person's
   strain, rating or debriefing. Nor does what their changes to tickets, ratings and shifts save or
