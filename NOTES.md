@@ -16,7 +16,8 @@ None.
    once than their limit. A supervisor who couldn't start a conversation for lack of rest or of time
    gets no new trainee, and nor does one who's giving or getting a debriefing.
 6. The most urgent ticket is answered first, by one person, who has no other conversation. A volunteer
-   who is available is given a ticket if there is one.
+   who is available is given a ticket if there is one. Only a helper who takes over the conversation
+   that they're helping with passes the queue by.
 7. Nothing that a caller says, and nothing about who they are, is stored or logged.
 8. A person's strain, ratings and debriefings are shown only to them, to supervisors and to
    coordinators. No reply shows them to anyone else, though something may be guessed from who is free
@@ -26,6 +27,11 @@ None.
 10. Every conversation that outlasts its counselor's or its supervisor's shift is shown to supervisors.
 11. Taking a debriefing leaves no trainee with either of its two people while another supervisor has
     room.
+12. An open call for help either has a helper whose shift hasn't reached its end, or is shown to
+    supervisors.
+13. A helper has one call and no conversation of their own, is in no debriefing, and gets no new
+    trainee.
+14. A ticket that's requeued during a call for help never expires.
 
 ## Other rules that a user would notice
 
@@ -57,10 +63,18 @@ None.
 - Only the supervisor who took a debriefing can finish it, though any supervisor can release it.
 - A supervisor gives one debriefing at a time, on shift and not during a break. Meanwhile they get
   no new trainee or ticket. The job is released if their shift ends.
-- A supervisor who's owed a debriefing can still back trainees and debrief others, after their break.
-  Once their own job is taken, they get no new trainee or job.
+- A supervisor who's owed a debriefing can still back trainees, debrief others and answer a call for
+  help, after their break, but can't take the conversation over. Once their own job is taken, they get
+  no new trainee, job or call.
 - If there isn't room for all the trainees when a debriefing is taken, those of the person who
   gets it pass on first.
 - Supervisors don't count as capacity, in the alerts or in the demand figures.
 - An urgent conversation that needs a handover is an alert while nobody is free to take it, and in any
   case once its counselor or its supervisor has 13 minutes or less of their shift left.
+- A call for help ignores any body that's sent with it, and isn't refused for one.
+- Releasing a call that has no helper changes nothing, and gets 200. A helper who answers their call
+  again gets 409 `already_taken`.
+- Helping doesn't stop a supervisor from leaving or being disabled, and their strain fades meanwhile.
+- A helper who moves the end of their shift before it comes stays the helper.
+- In a helper's last 15 minutes, the trainee whom they're helping passes to another supervisor like
+  any other, and the call keeps its helper.
