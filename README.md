@@ -79,7 +79,6 @@ header. A refusal is `{"error": code, "message": …}`. A list is `{"items": [�
 | | `PUT /me/password` | `old_password`, `new_password` |
 | | `POST /logout` | Ends this session and the person's shift, and hands their work over |
 | Intake, supervisors | `POST /tickets` | `urgency` |
-| | `PUT /tickets/:id/urgency` | `urgency`, which can only go up |
 | | `POST /tickets/:id/withdraw` | The caller has left. An urgent ticket takes a supervisor |
 | Those, and coordinators | `GET /queue`, `GET /tickets/:id` | |
 | Volunteers, trainees, supervisors | `PUT /me/shift` | `ends_in_minutes`, 1 to 1440. Starts a shift, or moves its end |
@@ -87,6 +86,7 @@ header. A refusal is `{"error": code, "message": …}`. A list is `{"items": [�
 | | `POST /queue/claim` | The next ticket, or 409 with the reason |
 | | `POST /tickets/:id/finish` | |
 | | `POST /tickets/:id/rating` | `heaviness`, and optionally `wants_debriefing` |
+| Its counselor, intake, supervisors | `PUT /tickets/:id/urgency` | `urgency`, which can only go up |
 | Its counselor, supervisors, coordinators | `POST /tickets/:id/requeue` | Ends a conversation that can't go on, and puts its ticket back |
 | Supervisors | `POST /debriefings/:id/take`, `…/finish`, `…/release` | The id is that of the person who's owed it |
 | Supervisors, coordinators | `GET /alerts` | |

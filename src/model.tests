@@ -169,15 +169,18 @@ fn Day.add_call(edit self, urgency: Urgency) {
 // Returns the id of a call that may be waiting, in a conversation or closed.
 fn Day.recent_call(self, age: Int) -> Text { @ids.get(@ids.size - 1 - age) else "unknown" }
 
-fn Day.raise(edit self, id: Str, urgency: Urgency) {
+// It's raised by intake, unless a worker is given.
+fn Day.raise(edit self, id: Str, urgency: Urgency, who: Int? = none) {
+  user_id = who.map(i => copy @workers[i].id) else "intake"
+  may_raise = who is not some(by) or @workers[by].role is :supervisor or @workers[by].ticket == id
   at = @calls.find_where(call => call.id == id)
-  is_allowed = at is some(i) and match @calls[i].urgency {
+  is_allowed = may_raise and at is some(i) and match @calls[i].urgency {
     :routine => true
     :elevated => urgency is not :routine
     :urgent => urgency is :urgent
   }
 
-  expect @attempt(state => tickets.raise(edit state, id, urgency)) == is_allowed
+  expect @attempt(state => tickets.raise(edit state, user_id, id, urgency)) == is_allowed
   if is_allowed and at is some(i) { @calls[i].urgency = urgency }
 }
 
@@ -412,6 +415,12 @@ fn Day.positions(self, is_wanted: fn(Worker) -> Bool) -> List<Int> {
   List.filled_by(@workers.size, who => who).filter(who => is_wanted(@workers[who]))
 }
 
+// Mostly it's the one that they're talking on.
+fn Day.likely_ticket(self, who: Int, edit rng: random.Rng) -> Text {
+  other = @recent_call(rng.below(8))
+  if rng.below(4) > 0 { @workers[who].ticket else other } else { other }
+}
+
 fn Day.act_as_supervisor(edit self, edit rng: random.Rng) {
   supervisors = @positions(it => it.role is :supervisor and not it.is_disabled)
   supervisor = rng.choice(supervisors) else return
@@ -445,7 +454,7 @@ test "a random day agrees with the model" (seed: u16) {
 
   for _ in 0..1600 {
     who = rng.below(day.workers.size)
-    match rng.below(33) {
+    match rng.below(34) {
       0..=2 => day.add_call(Urgency.all[rng.below(3)])
       3 => day.raise(day.recent_call(rng.below(8)), Urgency.all[rng.below(3)])
       4 => day.withdraw(day.recent_call(rng.below(8)), supervisor: none)
@@ -462,6 +471,7 @@ test "a random day agrees with the model" (seed: u16) {
       26..=28 => day.plan_as(who, 1 + rng.below(90))
       29 => day.leave_as(who)
       30 => day.lose(who)
+      31 => day.raise(day.likely_ticket(who, edit rng), Urgency.all[rng.below(3)], who)
       else => for _ in 0..=rng.below(8) { day.pass_a_minute() }
     }
 

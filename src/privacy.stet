@@ -153,7 +153,7 @@ pub fn write_add(worlds: Worlds, id: Str, urgency: Urgency, now: Moment) -> Proo
 pub fn write_raise(worlds: Worlds, id: Str, urgency: Urgency) -> ProofOnly<Bool> fails nothing {
   claim if worlds.hide_a_secret() { result }
 
-  worlds.agree_after(state => tickets.raise(edit state, id, urgency))
+  worlds.agree_after(state => tickets.raise(edit state, worlds.viewer, id, urgency))
 }
 
 pub fn write_withdraw(worlds: Worlds, id: Str, now: Moment) -> ProofOnly<Bool> fails nothing {

@@ -43,6 +43,10 @@ pub fn add_ticket(intake: TestClient, urgency: Urgency) -> Text {
   intake.post("/tickets", json.object().put("urgency", urgency.name).finish()).text_at("id")
 }
 
+pub fn raise_ticket(person: TestClient, id: Str, urgency: Urgency) -> Reply {
+  person.put("/tickets/{id}/urgency", json.object().put("urgency", urgency.name).finish())
+}
+
 // Returns one field of each item of a list.
 pub fn listed(reply: Reply, field: Str = "id") -> List<Text> {
   List.filled_by(reply.int_at("items.size"), i => reply.text_at("items.{i}.{field}"))

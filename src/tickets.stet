@@ -28,7 +28,11 @@ pub fn add(edit state: State, id: Str, urgency: Urgency, now: Moment) {
 }
 
 // An urgency can't be lowered, since that would let an urgent ticket expire.
-pub fn raise(edit state: State, id: Str, urgency: Urgency) {
+pub fn raise(edit state: State, person_id: Str, id: Str, urgency: Urgency) {
+  if state.tickets.get(id)?.conversation()?.counselor != person_id {
+    access.permit(state, person_id, :triage)
+  }
+
   var ticket = error.found(state.tickets.get(id))
   if ticket.status is :closed(_, _) { fail error.conflict("the ticket is closed", code: "closed") }
   if urgency.rank > ticket.urgency.rank {
@@ -136,8 +140,7 @@ fn list_queue(caller: SignedIn<Text>, request: Request, paging: Paging) -> Listi
 
 fn put_urgency(caller: SignedIn<Text>, request: Request, id: Str, given: GivenUrgency) -> Response {
   database.write(request, caller, (state, tx) => {
-    access.permit(state, tx.user_id, :triage)
-    raise(edit state, id, given.urgency)
+    raise(edit state, tx.user_id, id, given.urgency)
     http.json_of(200, view_by_id(state, id))
   })
 }

@@ -1,6 +1,10 @@
 import tasks
 import server/scenarios { checkpoint, count_writes_containing, day, kill, start }
-import ./scene { add_ticket, hire, listed, pass, refusal, ticket_status, with_server }
+import ./scene {
+  add_ticket, claim_ticket, finish_ticket, hire, listed, on_shift, pass, raise_ticket, refusal,
+  ticket_status, with_server,
+}
+import ./state { Role }
 
 with scenarios
 
@@ -84,6 +88,23 @@ test "a raised ticket keeps its place by arrival, and can't be lowered again" {
       == "409 less_urgent"
     pass(3h)
     expect listed(ivy.get("/queue")) == [first, second]
+  })
+}
+
+test "a volunteer or a trainee can raise only the ticket that they're talking on" {
+  role = each(Role.volunteer, :trainee)
+  with_server(() => {
+    (sam, lee) = (on_shift("sam", :supervisor), on_shift("lee", role))
+    (own, others) = (add_ticket(sam, :routine), add_ticket(sam, :routine))
+    waiting = add_ticket(sam, :routine)
+    expect claim_ticket(lee) == own and claim_ticket(on_shift("val", :volunteer)) == others
+    expect raise_ticket(lee, own, :elevated).text_at("urgency") == "elevated"
+    expect refusal(raise_ticket(lee, own, :routine)) == "409 less_urgent"
+
+    finish_ticket(lee, own)
+    for id in [own, others, waiting, "unknown"] {
+      expect refusal(raise_ticket(lee, id, :urgent)) == "403 not_allowed"
+    }
   })
 }
 
