@@ -8,7 +8,7 @@ import ./availability { availability_of, freest_supervisor }
 import ./handovers
 import ./recovery { Heaviness }
 import ./roster
-import ./state { Conversation, Debriefing, State, Ticket, TicketStatus, database }
+import ./state { Conversation, Debriefing, State, Ticket, TicketStatus, Urgency, database }
 import ./terms {
   backer, is_free, has_room, is_due_a_ticket, is_ready, is_fit_backer, is_soundly_rearranged,
   trainee_count,
@@ -104,6 +104,7 @@ pub fn offer_for(state: State, counselor: Str, now: Moment) -> (Text, Ticket, Co
     started_at: now,
     supervisor: backer_for(state, counselor, now),
     taken_over_from: ticket.conversation()?.counselor,
+    help: ticket.help_call(),
   }
 
   (id, ticket, conversation)
@@ -174,7 +175,9 @@ pub fn requeue(edit state: State, person_id: Str, id: Str, now: Moment) {
     fail error.conflict("the ticket isn't in a conversation", code: "not_in_conversation")
   }
 
-  set_status(edit state, id, ticket, :waiting(now), now)
+  // A caller whose counselor needed help mustn't be left to expire.
+  urgency: Urgency = if ticket.help_call() is none { ticket.urgency } else { :urgent }
+  set_status(edit state, id, Ticket { ..ticket, urgency }, :waiting(now), now)
 }
 
 pub data Rating is Json { heaviness: Heaviness, wants_debriefing: Bool = false }

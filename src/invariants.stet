@@ -94,6 +94,12 @@ pub State is saved_state.Stored {
       limits_hold(before, after),
     )
     proved require kept_limits
+
+    kept_calls = tx.keeps_rule(
+      "a call for help is never dropped, and a ticket that's requeued during one is urgent",
+      calls_are_not_dropped(before, after, tx.user_id),
+    )
+    proved require kept_calls
   }
 }
 
@@ -338,4 +344,19 @@ fn limits_hold(before: State, after: State) -> Bool {
 
 fn is_within_limit(state: State, id: Str) -> Bool {
   state.people.get(id) is some(person) and state.trainees_backed_by(id) <= person.trainee_limit
+}
+
+// A call keeps its time until its counselor ends it or finishes, or its ticket waits as urgent.
+fn calls_are_not_dropped(before: State, after: State, user_id: Str) -> Bool {
+  after.tickets.all_changes(before.tickets, (_, old_ticket, new_ticket) => {
+    was = old_ticket?.conversation() else return true
+    call = was.help else return true
+    ticket = new_ticket else return false
+    match ticket.status {
+      :talking(Conversation { help: some(kept), .. }) => kept.called_at == call.called_at
+      :talking(_) => user_id == was.counselor
+      :waiting(_) => ticket.urgency is :urgent
+      :closed(outcome, _) => outcome is :finished and user_id == was.counselor
+    }
+  })
 }

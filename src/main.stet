@@ -14,6 +14,7 @@ import ./alerts
 import ./conversations
 import ./debriefings
 import ./demand
+import ./help
 import ./people
 import ./privacy
 import ./roster
@@ -27,6 +28,7 @@ fn add_routes(edit router: http.Router<Text>) {
   conversations.add_routes(edit router)
   debriefings.add_routes(edit router)
   demand.add_routes(edit router)
+  help.add_routes(edit router)
   people.add_routes(edit router)
   roster.add_routes(edit router)
   shifts.add_routes(edit router)

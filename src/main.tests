@@ -4,8 +4,8 @@ import server/access_test { Customer }
 import server/request_search
 import server/scenarios { checkpoint, count_writes_containing, served_routes }
 import ./scene {
-  add_ticket, claim_ticket, converse, debrief, finish_ticket, hire, id_of, log_in, on_shift, pass,
-  plan_shift, rate_ticket, try_invite, with_server,
+  add_ticket, call_for_help, claim_ticket, converse, debrief, finish_ticket, hire, id_of, log_in,
+  on_shift, pass, plan_shift, rate_ticket, try_invite, with_server,
 }
 import ./state { Role, Urgency }
 
@@ -33,6 +33,8 @@ fn set_up_team(name: Str) -> Customer {
   }
 
   claimed = claim_ticket(volunteer)
+  expect call_for_help(volunteer, claimed).status() == 200
+  expect volunteer.delete("/tickets/{claimed}/help").status() == 200
   expect coordinator.post("/tickets/{claimed}/requeue", "").status() == 200
   expect rate_ticket(volunteer, claimed, 5).status() == 200
   expect supervisor.post("/debriefings/{id_of(volunteer)}/release", "").status() == 204
@@ -45,10 +47,11 @@ fn set_up_team(name: Str) -> Customer {
   all_but_own = "/* except /me/* /join /login /logout /healthz"
   all_but_counseling =
     "{all_but_own} /queue/claim /tickets/:id/finish /tickets/:id/requeue /tickets/:id/rating"
+      + " /tickets/:id/help"
   Customer {
     people: [coordinator, supervisor, intake, volunteer, shaken, trainee],
     refused: [
-      (coordinator, "POST PUT /tickets/* except /tickets/:id/requeue"),
+      (coordinator, "POST PUT DELETE /tickets/* except /tickets/:id/requeue"),
       (coordinator, "/me/shift"),
       (coordinator, "/queue/claim"),
       (coordinator, "POST /debriefings/*"),
@@ -94,8 +97,11 @@ test "no route logs or saves a caller's words, whichever part of a request has t
 fn set_up_pair(name: Str) -> Customer {
   (supervisor, trainee) = (on_shift("{name}-sam", :supervisor), on_shift("{name}-tia", :trainee))
   expect supervisor.post("/tickets/{add_ticket(supervisor, :urgent)}/withdraw", "").status() == 200
-  _ = add_ticket(supervisor, :urgent)
-  expect converse(trainee, 5).status() == 200
+  id = add_ticket(supervisor, :urgent)
+  expect call_for_help(trainee, claim_ticket(trainee)).status() == 200
+  expect trainee.delete("/tickets/{id}/help").status() == 200
+  finish_ticket(trainee, id)
+  expect rate_ticket(trainee, id, 5).status() == 200
   expect supervisor.post("/debriefings/{id_of(trainee)}/release", "").status() == 204
   debrief(supervisor, trainee)
 

@@ -5,6 +5,7 @@ import ./alerts
 import ./conversations { Rating }
 import ./debriefings
 import ./demand
+import ./help
 import ./paging { Paging }
 import ./people
 import ./roster
@@ -186,6 +187,18 @@ pub fn write_rate(worlds: Worlds, id: Str, rating: Rating) -> ProofOnly<Bool> fa
   claim if worlds.hide_a_secret() { result }
 
   worlds.agree_after(state => conversations.rate(edit state, worlds.viewer, id, rating))
+}
+
+pub fn write_call(worlds: Worlds, id: Str, now: Moment) -> ProofOnly<Bool> fails nothing {
+  claim if worlds.hide_a_secret() { result }
+
+  worlds.agree_after(state => help.call(edit state, worlds.viewer, id, now))
+}
+
+pub fn write_end_call(worlds: Worlds, id: Str) -> ProofOnly<Bool> fails nothing {
+  claim if worlds.hide_a_secret() { result }
+
+  worlds.agree_after(state => help.end(edit state, worlds.viewer, id))
 }
 
 pub fn write_plan(worlds: Worlds, ends: Moment, now: Moment) -> ProofOnly<Bool> fails nothing {

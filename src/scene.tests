@@ -80,6 +80,10 @@ pub fn try_claim(counselor: TestClient) -> Reply { counselor.post("/queue/claim"
 // Returns the id of the ticket that they're given.
 pub fn claim_ticket(counselor: TestClient) -> Text { try_claim(counselor).text_at("id") }
 
+pub fn call_for_help(counselor: TestClient, id: Str) -> Reply {
+  counselor.post("/tickets/{id}/help", "")
+}
+
 pub fn finish_ticket(counselor: TestClient, id: Str) {
   expect counselor.post("/tickets/{id}/finish", "").text_at("status") == "finished"
 }

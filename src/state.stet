@@ -36,6 +36,9 @@ pub table Urgency | rank: Int | expires_after: Duration? {
 
 claim Urgency.urgent.rank < Urgency.elevated.rank < Urgency.routine.rank
 
+// Like a ticket, it has no field for free text.
+pub data HelpCall { called_at: Moment }
+
 // A counselor is whoever takes a conversation. A supervisor backs it if that's a trainee.
 pub data Conversation {
   counselor: Text,
@@ -43,6 +46,7 @@ pub data Conversation {
   supervisor: Text? = none,
   needs_handover: Bool = false,  // It's in the queue too, and goes on until someone claims it.
   taken_over_from: Text? = none,
+  help: HelpCall? = none,
 }
 
 pub type Outcome = finished | withdrawn | expired
@@ -67,6 +71,10 @@ pub fn Ticket.is_queued(self) -> Bool {
 
 pub fn Ticket.conversation(self) -> Conversation? {
   if @status is :talking(conversation) { conversation } else { none }
+}
+
+pub fn Ticket.help_call(self) -> HelpCall? {
+  if @status is :talking(conversation) { conversation.help } else { none }
 }
 
 // When a waiting ticket expires, or a closed one is deleted.

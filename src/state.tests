@@ -340,3 +340,46 @@ test "no supervisor backs more trainees than their limit" {
     _ = state.people.update("supervisor", person => person.trainee_limit = 0)
   }) == rule
 }
+
+fn State.set_call(edit self, id: Str, help: HelpCall?) {
+  conversation = @tickets.get(id)?.conversation() else panic("it's in a conversation")
+  @set_status(id, :talking(Conversation { ..conversation, help }))
+}
+
+// The volunteer has called for help on the routine ticket.
+fn state_with_call() -> State {
+  var state = state_with_strain()
+  state.set_call("routine", HelpCall { called_at: noon - 1m })
+  state
+}
+
+const dropping_rule =
+  "a call for help is never dropped, and a ticket that's requeued during one is urgent"
+
+test "a call for help keeps its time, and a bystander can't end it" {
+  before = state_with_call()
+  expect broken_rule(before, "volunteer", state => state.set_call("routine", none)) == ""
+  expect broken_rule(before, "supervisor", state => state.set_call("routine", none))
+    == dropping_rule
+  expect broken_rule(before, "volunteer", state => {
+    state.set_call("routine", HelpCall { called_at: noon })
+  }) == dropping_rule
+}
+
+fn rule_broken_by_leaving_call(user_id: Str, urgency: Urgency, status: TicketStatus) -> Text {
+  broken_rule(state_with_call(), user_id, state => {
+    state.tickets.put("routine", Ticket { urgency, added_at: noon, status })
+    state.recoveries.put("volunteer", after_talking)
+  })
+}
+
+test "a ticket leaves a call for help only as finished or as urgent" {
+  expect rule_broken_by_leaving_call("volunteer", :urgent, :waiting(noon)) == ""
+  expect rule_broken_by_leaving_call("volunteer", :routine, :closed(:finished, noon)) == ""
+  (user_id, urgency, status) = each(
+    ("volunteer", Urgency.elevated, TicketStatus.waiting(noon)),
+    ("volunteer", :routine, :closed(:expired, noon)),
+    ("supervisor", :routine, :closed(:finished, noon)),
+  )
+  expect rule_broken_by_leaving_call(user_id, urgency, status) == dropping_rule
+}

@@ -78,6 +78,8 @@ table status_name(status: TicketStatus) -> StatusName {
   :closed(:expired, _)                                => :expired
 }
 
+pub data HelpView is Json { called_at: Moment }
+
 pub data TicketView is Json {
   id: Text,
   urgency: Urgency,
@@ -86,6 +88,7 @@ pub data TicketView is Json {
   counselor: Text?,  // a name, so that intake can connect the call
   supervisor: Text?,
   taken_over_from: Text?,
+  help: HelpView?,
 }
 
 pub fn view(state: State, id: Str, ticket: Ticket) -> TicketView {
@@ -100,6 +103,7 @@ pub fn view(state: State, id: Str, ticket: Ticket) -> TicketView {
     counselor: state.name_of(conversation?.counselor),
     supervisor: state.name_of(conversation?.supervisor),
     taken_over_from: state.name_of(conversation?.taken_over_from),
+    help: ticket.help_call().map(call => HelpView { called_at: call.called_at }),
   }
 }
 

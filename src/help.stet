@@ -1,0 +1,62 @@
+// A counselor's call for help. It's kept in their conversation, so it can't outlast that.
+import error
+import server/http { Request, Response, SignedIn }
+import server/verbs { Verbs }
+import ./access
+import ./state { Conversation, HelpCall, State, Ticket, database }
+import ./tickets
+
+pub fn add_routes(edit router: http.Router<Text>) {
+  router.write("POST /tickets/:id/help", post_call)
+  router.write("DELETE /tickets/:id/help", delete_call)
+}
+
+fn open_call(state: State, id: Str) -> HelpCall {
+  error.found(state.tickets.get(id)).help_call()
+    else fail error.conflict("the ticket has no call for help", code: "no_call")
+}
+
+fn set_call(edit state: State, id: Str, take help: HelpCall?) {
+  ticket = state.tickets.get(id) else panic("its ticket has just been read")
+  conversation = ticket.conversation() else panic("only a conversation has a call")
+  state.tickets.put(id, Ticket {
+    ..ticket,
+    status: :talking(Conversation { ..conversation, help }),
+  })
+}
+
+pub fn call(edit state: State, person_id: Str, id: Str, now: Moment) {
+  ticket = error.found(state.tickets.get(id))
+  if ticket.conversation()?.counselor != person_id {
+    fail error.conflict("you aren't in that conversation", code: "not_yours")
+  }
+
+  if ticket.help_call() is none { set_call(edit state, id, HelpCall { called_at: now }) }
+}
+
+pub fn end(edit state: State, person_id: Str, id: Str) {
+  _ = open_call(state, id)
+  if state.tickets.get(id)?.conversation()?.counselor != person_id {
+    fail error.conflict("you aren't in that conversation", code: "not_yours")
+  }
+
+  set_call(edit state, id, none)
+}
+
+// ## Routes
+
+fn post_call(caller: SignedIn<Text>, request: Request, id: Str) -> Response {
+  database.write(request, caller, (state, tx) => {
+    access.permit(state, tx.user_id, :counsel)
+    call(edit state, tx.user_id, id, tx.now)
+    http.json_of(200, tickets.view_by_id(state, id))
+  })
+}
+
+fn delete_call(caller: SignedIn<Text>, request: Request, id: Str) -> Response {
+  database.write(request, caller, (state, tx) => {
+    access.permit(state, tx.user_id, :counsel)
+    end(edit state, tx.user_id, id)
+    http.json_of(200, tickets.view_by_id(state, id))
+  })
+}
