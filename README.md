@@ -57,7 +57,8 @@ a ticket from intake to its rating:
 - **Handovers.** In a shift's last 15 minutes, its person gets no new conversation or trainee. Their
   conversation goes back in the queue as `needs_handover`, and stays theirs until someone claims it.
   Their trainees move to other supervisors, or if there's no room, those conversations are queued too.
-- **Alerts** are the urgent tickets in the queue beyond those that volunteers and trainees are free
+- **Alerts** begin with the unanswered calls for help, oldest first. A ticket is listed only once.
+  Next are the urgent tickets in the queue beyond those that volunteers and trainees are free
   to claim, and any that has waited two minutes, for an answer or for a handover. After those, in the
   queue's order, come the routine and elevated conversations whose counselor's or supervisor's shift
   has reached its planned end, however many people are free. A supervisor may claim only an urgent

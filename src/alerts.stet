@@ -1,6 +1,6 @@
-// Urgent tickets that nobody can take, and then other conversations that outlast a shift. An alert
-// isn't stored, but is worked out whenever it's read, so it can't be late or be missed by some
-// route that makes a volunteer busy.
+// Unanswered calls for help, then urgent tickets that nobody can take, and then other conversations
+// that outlast a shift. An alert isn't stored, but is worked out whenever it's read, so it can't be
+// late or be missed by some route that makes a volunteer busy.
 import server/http { Request, SignedIn }
 import server/updates
 import server/verbs { Verbs }
@@ -23,6 +23,19 @@ const reminder_interval = 30s
 pub fn add_routes(edit router: http.Router<Text>) {
   router.read("GET /alerts", list)
   router.stream("GET /alerts/events", watch)
+}
+
+// ## Calls for help
+
+fn is_calling(ticket: Ticket) -> Bool { ticket.help_call() is not none }
+
+// The tickets whose calls are unanswered, by the time of the call and then by arrival.
+fn calling_ids(state: State) -> List<Text> { state.tickets.all_by(it => it.called_at).keys() }
+
+fn calls(state: State) -> List<TicketView> {
+  calling_ids(state).map(id => {
+    tickets.view(state, id, state.tickets.get(id) else panic("it has a call"))
+  })
 }
 
 // ## Urgent tickets
@@ -90,6 +103,15 @@ fn covered_tickets(state: State, now: Moment) -> Set<Text> {
   Set.of(front.filter(id => not is_overdue(state, id, now)))
 }
 
+// The urgent tickets in the queue that are covered, or are already listed for their calls.
+fn left_out_tickets(state: State, now: Moment) -> Set<Text> {
+  calling = calling_ids(state).filter(id => {
+    state.tickets.get(id) is some(ticket) and ticket.urgency is :urgent and ticket.is_queued()
+  })
+
+  covered_tickets(state, now).union(Set.of(calling))
+}
+
 // This doesn't use the store's own pages, since a proof can't tell which rows are on those.
 fn urgent_page(state: State, now: Moment, paging: Paging) -> Listing<TicketView> {
   claim every item in result.items { is_queued_urgent(state, item.id) }
@@ -118,18 +140,10 @@ fn urgent_page(state: State, now: Moment, paging: Paging) -> Listing<TicketView>
     every item in result.items { has_waited_two_minutes(state, item.id, now) }
   }
 
-  covered = covered_tickets(state, now)
-
-  // As with other lists, a cursor that makes no sense gets the first page, and so hides nothing.
-  last_seen: Str? = if paging.from != "" and state.tickets.has(paging.from) {
-    paging.from
-  } else {
-    none
-  }
-
-  urgent = urgent_ids(state, last_seen, covered.size + paging.limit + 1)
-  ids = urgent.filter(id => not covered.has(id))
-  proof few_are_left_out(urgent, covered)
+  left_out = left_out_tickets(state, now)
+  urgent = urgent_ids(state, urgent_place(state, paging.from), left_out.size + paging.limit + 1)
+  ids = urgent.filter(id => not left_out.has(id))
+  proof few_are_left_out(urgent, left_out)
   shown = ids.first_items(paging.limit)
   items = shown.map(id => tickets.view(state, id, state.tickets.get(id) else panic("it's queued")))
   Listing { items, next: if ids.size > shown.size { shown.last() } else { none } }
@@ -157,8 +171,8 @@ fn outlasts_a_shift(state: State, ticket: Ticket, now: Moment) -> Bool {
       or (conversation.supervisor is some(other) and is_shift_over(state, other, now)))
 }
 
-// All the alerts that aren't urgent, in the queue's order. This goes through the conversations,
-// which are far fewer than the queue may be.
+// The alerts that are neither calls nor urgent, in the queue's order. This goes through the
+// conversations, which are far fewer than the queue may be.
 fn overruns(state: State, now: Moment) -> List<TicketView> {
   claim every item in result { is_overrunning(state, item.id, now) }
   claim every id: Text {
@@ -168,7 +182,12 @@ fn overruns(state: State, now: Moment) -> List<TicketView> {
   claim result.all_distinct(item => item.id)
 
   var late = state.tickets.all_by(it => it.counselor).to_map()
-  late.retain((_, ticket) => ticket.urgency is not :urgent and outlasts_a_shift(state, ticket, now))
+  late.retain((_, ticket) => {
+    ticket.urgency is not :urgent
+      and outlasts_a_shift(state, ticket, now)
+      and not is_calling(ticket)
+  })
+
   items = late.map((id, ticket) => tickets.view(state, id, ticket))
   prove every id: Text {
     if is_overrunning(state, id, now) { late.has(id) }
@@ -185,20 +204,36 @@ fn overruns(state: State, now: Moment) -> List<TicketView> {
   ordered
 }
 
-// Past the urgent alerts, a cursor has its ticket's urgency too, since that may be raised before
-// the next page is read.
+// ## Cursors
+
+// A cursor has the time of a call, or past the urgent alerts its ticket's urgency, since the call
+// may end or the ticket be raised before the next page is read.
 fn cursor_after(item: TicketView) -> Text {
+  if item.help is some(call) { return "{call.called_at.sort_key()}.{item.id}" }
+
   if item.urgency is :urgent { item.id } else { "{item.urgency}.{item.id}" }
 }
 
-// Returns the rank and the id in such a cursor, or none for any other.
+// Returns the time and the id in a call's cursor, or none for any other.
+fn call_place(state: State, cursor: Str) -> (Moment, Str)? {
+  (time, rest) = cursor.cut('.')
+  (called_at, id) = (try Moment.from_sort_key(time), try rest)
+  if state.tickets.has(id) { (called_at, id) } else { none }
+}
+
+// Returns the id in an urgent alert's cursor, or none for any other.
+fn urgent_place(state: State, cursor: Str) -> Str? {
+  if cursor != "" and state.tickets.has(cursor) { cursor } else { none }
+}
+
+// Returns the rank and the id in an overrun's cursor, or none for any other.
 fn overrun_place(state: State, cursor: Str) -> (Int, Str)? {
   (name, rest) = cursor.cut('.')
   (urgency, id) = (try Urgency.from_name(name), try rest)
   if urgency is not :urgent and state.tickets.has(id) { (urgency.rank, id) } else { none }
 }
 
-// ## Both together
+// ## All together
 
 pub fn count(state: State, now: Moment) -> Int {
   claim urgent_count(state) - taker_count(state, now)
@@ -215,10 +250,11 @@ pub fn count(state: State, now: Moment) -> Int {
   }
 
   urgent = state.tickets.count_by(it => it.queue, Urgency.urgent.rank)
-  urgent - covered_tickets(state, now).size + overruns(state, now).size
+  calling_ids(state).size + urgent - left_out_tickets(state, now).size + overruns(state, now).size
 }
 
-pub fn page(state: State, now: Moment, paging: Paging) -> Listing<TicketView> {
+// The alerts that come after the calls.
+fn page_past_calls(state: State, now: Moment, paging: Paging) -> Listing<TicketView> {
   // The first page has all of the urgent one, and then as many of the others as fit.
   claim if paging.from == "" {
     urgent = urgent_page(state, now, paging)
@@ -251,6 +287,25 @@ pub fn page(state: State, now: Moment, paging: Paging) -> Listing<TicketView> {
   Listing { items: shown, next }
 }
 
+// As with other lists, a cursor that makes no sense gets the first page, and so hides nothing.
+fn calls_from(state: State, cursor: Str) -> List<TicketView> {
+  if urgent_place(state, cursor) is not none or overrun_place(state, cursor) is not none {
+    return []
+  }
+
+  last_seen = call_place(state, cursor) else return calls(state)
+  calls(state).filter(item => item.help is some(call) and (call.called_at, item.id[..]) > last_seen)
+}
+
+pub fn page(state: State, now: Moment, paging: Paging) -> Listing<TicketView> {
+  others = page_past_calls(state, now, paging)
+  items = calls_from(state, paging.from) + others.items
+  if items.size <= paging.limit { return Listing { items, next: others.next } }
+
+  shown = items.first_items(paging.limit)
+  Listing { items: shown, next: shown.last().map(item => cursor_after(item)) }
+}
+
 // ## Routes
 
 pub fn read_list(state: State, viewer: Str, now: Moment, paging: Paging) -> Listing<TicketView> {
@@ -270,6 +325,8 @@ fn watch(caller: SignedIn<Text>, edit out: http.Stream, request: Request) {
     shown = read_list(state, caller.id, now, Paging {}).items
     total = count(state, now)
     reminder = if total > 0 { some(now.round_down(reminder_interval)) } else { none }
-    (total, shown, overruns(state, now), reminder)  // An overrun may be past the first page.
+
+    // A call or an overrun may be past the first page.
+    (total, shown, calls(state), overruns(state, now), reminder)
   })
 }

@@ -3,9 +3,10 @@ import server/scenarios { OpenStream, TestClient, wait }
 import ./conversations
 import ./demand
 import ./scene {
-  add_ticket, claim_ticket, converse, coordinator, debrief, hire, id_of, listed, on_shift, pass,
-  plan_shift, refusal, try_claim, with_server,
+  add_ticket, call_for_help, claim_ticket, converse, coordinator, debrief, hire, id_of, listed,
+  on_shift, pass, plan_shift, raise_ticket, refusal, try_claim, with_server,
 }
+import ./help
 import ./shifts
 import ./state { Person, Role }
 
@@ -274,6 +275,82 @@ test "the stream tells of a conversation that outlasts a shift, even past the fi
     expect live.read_for(100ms).size == 1
     expect sam.put("/tickets/{id}/urgency", `{"urgency":"elevated"}`).status() == 200
     expect live.read_for(100ms).size == 1
+    live.close()
+  })
+}
+
+test "calls for help come first, oldest first, and a ticket is listed and counted once" {
+  with_server(() => {
+    (sam, vera, val) = (
+      hire("sam", :supervisor),
+      on_shift("vera", :volunteer, 240),
+      on_shift("val", :volunteer, 240),
+    )
+    (veras, vals) = (add_ticket(sam, :routine), add_ticket(sam, :routine))
+    expect claim_ticket(vera) == veras and claim_ticket(val) == vals
+    waiting = add_ticket(sam, :urgent)
+    expect call_for_help(val, vals).status() == 200
+    wait(1s)
+    expect call_for_help(vera, veras).status() == 200
+    expect raise_ticket(vera, veras, :urgent).status() == 200
+      and plan_shift(vera, 10).status() == 200
+
+    first = sam.get("/alerts?limit=1")
+    second = sam.get("/alerts?limit=1&from={first.text_at("next")}")
+    third = sam.get("/alerts?limit=1&from={second.text_at("next")}")
+    expect listed(first) == [vals] and listed(second) == [veras] and listed(third) == [waiting]
+    expect third.json_at("next") == "null" and sam.get("/demand").int_at("alerts") == 3
+
+    time = first.text_at("next").cut('.').0
+    for cursor in ["zzz", time, "{time}.", "{time}.zzz", "zzz.{vals}"] {
+      expect listed(sam.get("/alerts?from={cursor}")) == [vals, veras, waiting]
+    }
+
+    // The next page starts in the same place, though the call before it has ended.
+    expect val.delete("/tickets/{vals}/help").status() == 200
+    expect listed(sam.get("/alerts?from={first.text_at("next")}")) == [veras, waiting]
+  })
+}
+
+test "calls at one moment are in order of arrival, and pages of any size miss no alert" {
+  (now, limit) = (Moment.epoch() + 1h, each(1..=8))
+  var state = State {}
+  for id in ["b", "c", "d", "e", "f"] {
+    state.people.put(id, Person { name: id, role: :volunteer })
+    shifts.plan(edit state, id, now, now - 1h)
+    tickets.add(edit state, id, if id == "d" { :urgent } else { :routine }, now - 1h)
+    expect conversations.claim_next(edit state, id, now - 1h) == id
+  }
+
+  for id in state.shifts.all().keys() { shifts.review(edit state, id, now) }
+  for id in ["a", "g"] { tickets.add(edit state, id, :urgent, now) }
+  for id in ["e", "c", "d"] { help.call(edit state, id, id, now) }
+  help.call(edit state, "f", "f", now - 1us)
+
+  var ids = List<Text>(), from = ""
+  loop {
+    shown = page(state, now, Paging { from, limit })
+    ids.append(shown.items.map(item => item.id))
+    from = shown.next else break
+    expect shown.items.size == limit and ids.size < 7
+  }
+
+  expect ids == ["f", "c", "d", "e", "a", "g", "b"] and count(state, now) == 7
+}
+
+test "the stream tells of a call past the first page, whose ticket was already an alert" {
+  with_server(() => {
+    sam = hire("sam", :supervisor)
+    team = List.filled_by(51, i => on_shift("vera{i}", :volunteer))
+    ids = team.map(_ => add_ticket(sam, :urgent))
+    for i, vera in team { expect claim_ticket(vera) == ids[i] }
+    for i in 0..50 { expect call_for_help(team[i], ids[i]).status() == 200 }
+    expect plan_shift(team[50], 5).status() == 200
+    live = sam.stream("/alerts/events")
+    expect live.read_for(100ms).size == 1 and sam.get("/demand").int_at("alerts") == 51
+
+    expect call_for_help(team[50], ids[50]).status() == 200
+    expect live.read_for(100ms).size == 1 and sam.get("/demand").int_at("alerts") == 51
     live.close()
   })
 }

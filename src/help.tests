@@ -27,6 +27,8 @@ fn end_call(person: TestClient, id: Str) -> Reply { person.delete("/tickets/{id}
 
 fn ticket(id: Str) -> Reply { coordinator().get("/tickets/{id}") }
 
+fn alerts() -> List<Text> { listed(coordinator().get("/alerts")) }
+
 fn has_field(reply: Reply, name: Str) -> Bool {
   expect reply.status() == 200
   reply.body.contains("\"{name}\":")
@@ -42,13 +44,17 @@ test "a counselor raises their ticket, calls for help once, and ends the call" {
     expect raise_ticket(val, id, :urgent).status() == 403
     expect refusal(call_for_help(val, id)) == "409 not_yours"
 
+    live = sam.stream("/alerts/events")
+    expect live.read_for(100ms).size == 1 and alerts().is_empty()
     called = call_for_help(vera, id)
+    expect live.read_for(100ms).size == 1 and alerts() == [id]
+    live.close()
     expect called.is_time_near("help.called_at", 0s) and not has_field(called, "helper")
     pass(1m)
     expect call_for_help(vera, id).body == called.body
 
     expect refusal(end_call(val, id)) == "409 not_yours"
-    expect not has_field(end_call(vera, id), "help")
+    expect not has_field(end_call(vera, id), "help") and alerts().is_empty()
     expect refusal(end_call(vera, id)) == "409 no_call"
   })
 }

@@ -90,6 +90,7 @@ pub data TicketIndexes {
   queue: store.Index<Int>,  // by rank, and then by id, which is the order of arrival
   counselor: store.Index<Text>,
   supervisor: store.Index<Text>,
+  called_at: store.Index<Moment>,
   expired_at: store.Index<Moment>,
   deadline: store.Due,
 }
@@ -100,6 +101,7 @@ pub TicketIndexes is store.Indexes<Text, Ticket> {
     if ticket.status is :talking(conversation) {
       @counselor.add_unique(conversation.counselor)
       if conversation.supervisor is some(supervisor) { @supervisor.add(supervisor) }
+      if conversation.help is some(call) { @called_at.add(call.called_at) }
     }
 
     if ticket.status is :closed(:expired, at) { @expired_at.add(at) }
