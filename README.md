@@ -88,10 +88,11 @@ header. A refusal is `{"error": code, "message": …}`. A list is `{"items": [�
 | | `POST /tickets/:id/finish` | |
 | | `POST /tickets/:id/rating` | `heaviness`, and optionally `wants_debriefing` |
 | Its counselor | `POST /tickets/:id/help` | Calls for help, and takes no text |
-| | `DELETE /tickets/:id/help` | Ends the call |
+| Its counselor or helper | `DELETE /tickets/:id/help` | Ends the call |
 | Its counselor, intake, supervisors | `PUT /tickets/:id/urgency` | `urgency`, which can only go up |
 | Its counselor, supervisors, coordinators | `POST /tickets/:id/requeue` | Ends a conversation that can't go on, and puts its ticket back |
 | Supervisors | `POST /debriefings/:id/take`, `…/finish`, `…/release` | The id is that of the person who's owed it |
+| | `POST /tickets/:id/help/answer` | Makes them the call's helper |
 | Supervisors, coordinators | `GET /alerts` | |
 | | `GET /alerts/events` | A server-sent event when the alerts change, and every 30 s while there are any |
 | | `GET /debriefings`, `GET /roster` | The jobs, and everyone who's on shift |

@@ -12,12 +12,14 @@ pub type Action =
   | counsel
   | requeue_any
   | debrief
+  | help
   | see_alerts
 
 table may(role: Role, action: Action) -> Bool {
   :coordinator                           | :manage_people               => true
   :intake or :supervisor                 | :triage                      => true
   :supervisor                            | :withdraw_urgent or :debrief => true
+  :supervisor                            | :help                        => true
   :coordinator or :intake or :supervisor | :see_queue                   => true
   :supervisor or :volunteer or :trainee  | :work_shifts or :counsel     => true
   :coordinator or :supervisor            | :see_roster or :see_alerts or :requeue_any => true

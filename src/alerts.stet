@@ -27,10 +27,15 @@ pub fn add_routes(edit router: http.Router<Text>) {
 
 // ## Calls for help
 
-fn is_calling(ticket: Ticket) -> Bool { ticket.help_call() is not none }
+fn is_calling(ticket: Ticket) -> Bool { ticket.help_call() is some(call) and call.helper is none }
 
 // The tickets whose calls are unanswered, by the time of the call and then by arrival.
-fn calling_ids(state: State) -> List<Text> { state.tickets.all_by(it => it.called_at).keys() }
+fn calling_ids(state: State) -> List<Text> {
+  state.tickets
+    .all_by(it => it.called_at)
+    .keys()
+    .filter(id => state.tickets.get(id) is some(ticket) and is_calling(ticket))
+}
 
 fn calls(state: State) -> List<TicketView> {
   calling_ids(state).map(id => {
@@ -209,7 +214,9 @@ fn overruns(state: State, now: Moment) -> List<TicketView> {
 // A cursor has the time of a call, or past the urgent alerts its ticket's urgency, since the call
 // may end or the ticket be raised before the next page is read.
 fn cursor_after(item: TicketView) -> Text {
-  if item.help is some(call) { return "{call.called_at.sort_key()}.{item.id}" }
+  if item.help is some(call) and call.helper is none {
+    return "{call.called_at.sort_key()}.{item.id}"
+  }
 
   if item.urgency is :urgent { item.id } else { "{item.urgency}.{item.id}" }
 }

@@ -14,6 +14,7 @@ pub table Availability | reason: Literal {
   debriefing_owed      | "you're owed a debriefing first"
   giving_debriefing    | "you have a debriefing to give"
   being_debriefed      | "you're being debriefed"
+  helping              | "you're answering a call for help"
   no_supervisor        | "no supervisor is free to back you"
 }
 
@@ -37,9 +38,9 @@ pub fn availability_of(state: State, person_id: Str, now: Moment) -> Availabilit
 fn own_availability(state: State, person_id: Str, now: Moment) -> Availability {
   claim (result is :available) == is_ready(state, person_id, now)
 
-  if state.debriefings.has(person_id) { return :debriefing_owed }
-
   status = availability_to_help(state, person_id, now)
+  if status is not :helping and state.debriefings.has(person_id) { return :debriefing_owed }
+
   if status is :available and state.is_shift_ending(person_id, now) {
     :shift_ending
   } else {
@@ -54,6 +55,7 @@ pub fn availability_to_help(state: State, person_id: Str, now: Moment) -> Availa
 
   shift = state.shifts.get(person_id) else return :off_shift
   if now >= shift.ends { return :off_shift }
+  if state.is_helping(person_id) { return :helping }
 
   recovery = state.recovery_of(person_id)
   if recovery.unrated_ticket is not none { return :rating_due }

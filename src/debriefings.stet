@@ -33,6 +33,10 @@ pub fn take_job(edit state: State, supervisor: Str, id: Str, now: Moment) {
   }
 
   availability_to_help(state, supervisor, now).require_available()
+  if state.is_helping(id) {
+    fail error.conflict("they're answering a call for help", code: "helping")
+  }
+
   state.debriefings.put(id, Debriefing { ..debriefing, taken_by: supervisor })
 
   // Both are busy by now, so neither is given the other's trainees. If room is short, it goes to

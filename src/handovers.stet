@@ -49,8 +49,9 @@ fn trainee_on(state: State, ticket_id: Str) -> Text {
     else panic("only a conversation has a supervisor")
 }
 
-// Passes as many of this supervisor's trainees to the others as they have room for.
-pub fn pass_trainees_on(edit state: State, supervisor: Str, now: Moment) {
+// Passes as many of this supervisor's trainees to the others as they have room for, but leaves
+// alone any who's on `kept_ticket`.
+pub fn pass_trainees_on(edit state: State, supervisor: Str, now: Moment, kept_ticket: Str? = none) {
   claim trainee_count(state, supervisor) == 0 or is_no_room(state, supervisor, now)
   claim if trainee_count(old state, supervisor) == 0 or is_no_room(old state, supervisor, now) {
     identical(state, old state)
@@ -66,6 +67,8 @@ pub fn pass_trainees_on(edit state: State, supervisor: Str, now: Moment) {
     invariant every id: Text {
       if backer(state.tickets.row(id)) == supervisor { backed[done..].has(id) }
     }
+
+    if ticket_id == kept_ticket { continue }
 
     trainee = trainee_on(state, ticket_id)
     relief = freest_supervisor(state, now, other_than: supervisor)

@@ -3,12 +3,15 @@ import error
 import server/http { Request, Response, SignedIn }
 import server/verbs { Verbs }
 import ./access
+import ./availability { availability_to_help }
+import ./handovers
 import ./state { Conversation, HelpCall, State, Ticket, database }
 import ./tickets
 
 pub fn add_routes(edit router: http.Router<Text>) {
   router.write("POST /tickets/:id/help", post_call)
   router.write("DELETE /tickets/:id/help", delete_call)
+  router.write("POST /tickets/:id/help/answer", post_answer)
 }
 
 fn open_call(state: State, id: Str) -> HelpCall {
@@ -34,10 +37,21 @@ pub fn call(edit state: State, person_id: Str, id: Str, now: Moment) {
   if ticket.help_call() is none { set_call(edit state, id, HelpCall { called_at: now }) }
 }
 
+pub fn answer(edit state: State, supervisor: Str, id: Str, now: Moment) {
+  open = open_call(state, id)
+  if open.helper is not none {
+    fail error.conflict("a supervisor has already answered it", code: "already_taken")
+  }
+
+  availability_to_help(state, supervisor, now).require_available()
+  set_call(edit state, id, HelpCall { ..open, helper: supervisor })
+  handovers.pass_trainees_on(edit state, supervisor, now, kept_ticket: id)
+}
+
 pub fn end(edit state: State, person_id: Str, id: Str) {
-  _ = open_call(state, id)
-  if state.tickets.get(id)?.conversation()?.counselor != person_id {
-    fail error.conflict("you aren't in that conversation", code: "not_yours")
+  if open_call(state, id).helper != person_id
+      and state.tickets.get(id)?.conversation()?.counselor != person_id {
+    fail error.conflict("you aren't its counselor or its helper", code: "not_yours")
   }
 
   set_call(edit state, id, none)
@@ -57,6 +71,14 @@ fn delete_call(caller: SignedIn<Text>, request: Request, id: Str) -> Response {
   database.write(request, caller, (state, tx) => {
     access.permit(state, tx.user_id, :counsel)
     end(edit state, tx.user_id, id)
+    http.json_of(200, tickets.view_by_id(state, id))
+  })
+}
+
+fn post_answer(caller: SignedIn<Text>, request: Request, id: Str) -> Response {
+  database.write(request, caller, (state, tx) => {
+    access.permit(state, tx.user_id, :help)
+    answer(edit state, tx.user_id, id, tx.now)
     http.json_of(200, tickets.view_by_id(state, id))
   })
 }

@@ -100,6 +100,16 @@ pub State is saved_state.Stored {
       calls_are_not_dropped(before, after, tx.user_id),
     )
     proved require kept_calls
+
+    kept_answering = tx.keeps_rule(
+      "a call for help is only answered by a supervisor who is free",
+      calls_are_answered_freely(before, after, tx.user_id, tx.now),
+    )
+    proved require kept_answering
+
+    kept_helpers =
+      tx.keeps_rule("a helper is given no other work", helpers_get_no_work(before, after))
+    proved require kept_helpers
   }
 }
 
@@ -256,14 +266,17 @@ fn debriefings_are_taken_freely(before: State, after: State, user_id: Str, now: 
     taker = debriefing?.taken_by else return true
     if was?.taken_by is some(earlier) { return earlier == taker }
 
-    taker == user_id
-      and taker != id
-      and is_supervisor(before, taker)
-      and (before.shifts.get(taker) is some(shift) and now < shift.ends)
-      and is_rested(before, taker, now)
-      and not before.is_talking(taker)
-      and not is_in_debriefing(before, taker)
+    taker == user_id and taker != id and is_free_supervisor(before, taker, now)
   })
+}
+
+fn is_free_supervisor(state: State, id: Str, now: Moment) -> Bool {
+  is_supervisor(state, id)
+    and (state.shifts.get(id) is some(shift) and now < shift.ends)
+    and is_rested(state, id, now)
+    and not state.is_talking(id)
+    and not state.is_helping(id)
+    and not is_in_debriefing(state, id)
 }
 
 // A trainee is given a supervisor who is on shift and has no conversation of their own.
@@ -309,6 +322,7 @@ fn can_back_another(state: State, id: Str, now: Moment) -> Bool {
     and is_rested(state, id, now)
     and now >= state.recovery_of(id).resting_since  // The clock may have been set back.
     and not state.is_talking(id)
+    and not state.is_helping(id)
     and (state.people.get(id) is some(person)
       and state.trainees_backed_by(id) < person.trainee_limit)
 }
@@ -346,7 +360,8 @@ fn is_within_limit(state: State, id: Str) -> Bool {
   state.people.get(id) is some(person) and state.trainees_backed_by(id) <= person.trainee_limit
 }
 
-// A call keeps its time until its counselor ends it or finishes, or its ticket waits as urgent.
+// A call keeps its time until its counselor or its helper ends it, its counselor finishes, or its
+// ticket waits as urgent.
 fn calls_are_not_dropped(before: State, after: State, user_id: Str) -> Bool {
   after.tickets.all_changes(before.tickets, (_, old_ticket, new_ticket) => {
     was = old_ticket?.conversation() else return true
@@ -354,9 +369,37 @@ fn calls_are_not_dropped(before: State, after: State, user_id: Str) -> Bool {
     ticket = new_ticket else return false
     match ticket.status {
       :talking(Conversation { help: some(kept), .. }) => kept.called_at == call.called_at
-      :talking(_) => user_id == was.counselor
+      :talking(_) => user_id == was.counselor or user_id == call.helper
       :waiting(_) => ticket.urgency is :urgent
       :closed(outcome, _) => outcome is :finished and user_id == was.counselor
     }
   })
+}
+
+// A supervisor answers for themselves, and takes up only one call.
+fn calls_are_answered_freely(before: State, after: State, user_id: Str, now: Moment) -> Bool {
+  after.tickets.all_new_values(
+    before.tickets,
+    ticket => ticket.help_call()?.helper,
+    helper => {
+      id = helper else return true
+      id == user_id
+        and is_free_supervisor(before, id, now)
+        and after.tickets.count_by(it => it.helper, id) <= 1
+    },
+  )
+}
+
+// Whoever gains a conversation, a trainee or a part in a debriefing isn't left helping.
+fn helpers_get_no_work(before: State, after: State) -> Bool {
+  all_who_start(before, after, id => not after.is_helping(id))
+    and after.tickets.all_new_values(
+      before.tickets,
+      ticket => ticket.conversation().map(it => (it.counselor, it.supervisor)),
+      pair => { pair is not some((_, some(id))) or not after.is_helping(id) },
+    )
+    and after.debriefings.all_changes(before.debriefings, (id, was, debriefing) => {
+      taker = debriefing?.taken_by else return true
+      was?.taken_by == taker or not (after.is_helping(taker) or after.is_helping(id))
+    })
 }

@@ -22,13 +22,14 @@ pub data StatusView is Json {
   strain: Int,
   break_ends: Moment?,
   ticket: TicketView?,
+  helping_with: TicketView?,
   unrated_ticket: Text?,
   trainees_backed: Int?,  // only for a supervisor
 }
 
 pub fn status_of(state: State, id: Str, now: Moment) -> StatusView {
   (person, recovery) = (state.person(id), state.recovery_of(id))
-  held = state.ticket_held_by(id)
+  (held, helped) = (state.ticket_held_by(id), state.ticket_helped_by(id))
   rested_until = held?.1.conversation()?.started_at else now
   StatusView {
     id,
@@ -39,6 +40,7 @@ pub fn status_of(state: State, id: Str, now: Moment) -> StatusView {
     strain: recovery.strain_at(rested_until),
     break_ends: if recovery.is_on_break(now) { recovery.break_ends() } else { none },
     ticket: held.map(((ticket_id, _)) => tickets.view_by_id(state, ticket_id)),
+    helping_with: helped.map(((ticket_id, _)) => tickets.view_by_id(state, ticket_id)),
     unrated_ticket: recovery.unrated_ticket,
     trainees_backed: if person.role is :supervisor { state.trainees_backed_by(id) } else { none },
   }

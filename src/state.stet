@@ -37,7 +37,7 @@ pub table Urgency | rank: Int | expires_after: Duration? {
 claim Urgency.urgent.rank < Urgency.elevated.rank < Urgency.routine.rank
 
 // Like a ticket, it has no field for free text.
-pub data HelpCall { called_at: Moment }
+pub data HelpCall { called_at: Moment, helper: Text? = none }
 
 // A counselor is whoever takes a conversation. A supervisor backs it if that's a trainee.
 pub data Conversation {
@@ -91,6 +91,7 @@ pub data TicketIndexes {
   counselor: store.Index<Text>,
   supervisor: store.Index<Text>,
   called_at: store.Index<Moment>,
+  helper: store.Index<Text>,
   expired_at: store.Index<Moment>,
   deadline: store.Due,
 }
@@ -101,7 +102,10 @@ pub TicketIndexes is store.Indexes<Text, Ticket> {
     if ticket.status is :talking(conversation) {
       @counselor.add_unique(conversation.counselor)
       if conversation.supervisor is some(supervisor) { @supervisor.add(supervisor) }
-      if conversation.help is some(call) { @called_at.add(call.called_at) }
+      if conversation.help is some(call) {
+        @called_at.add(call.called_at)
+        if call.helper is some(helper) { @helper.add_unique(helper) }
+      }
     }
 
     if ticket.status is :closed(:expired, at) { @expired_at.add(at) }
@@ -209,6 +213,15 @@ pub fn State.recovery_of(self, person_id: Str) -> Recovery {
 
 pub fn State.trainees_backed_by(self, person_id: Str) -> Int {
   @tickets.count_by(it => it.supervisor, person_id)
+}
+
+pub fn State.is_helping(self, person_id: Str) -> Bool {
+  @tickets.count_by(it => it.helper, person_id) > 0
+}
+
+// Returns the ticket that this person is helping with, with its id.
+pub fn State.ticket_helped_by(self, person_id: Str) -> (Text, Ticket)? {
+  @tickets.find(it => it.helper, person_id)
 }
 
 pub fn State.is_shift_ending(self, person_id: Str, now: Moment) -> Bool {

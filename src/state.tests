@@ -383,3 +383,54 @@ test "a ticket leaves a call for help only as finished or as urgent" {
   )
   expect rule_broken_by_leaving_call(user_id, urgency, status) == dropping_rule
 }
+
+fn State.answer(edit self, helper: Str, id: Str = "routine") {
+  @set_call(id, HelpCall { called_at: noon - 1m, helper })
+}
+
+const answering_rule = "a call for help is only answered by a supervisor who is free"
+
+test "a supervisor answers a call only for themselves, and only one" {
+  var before = state_with_call()
+  expect broken_rule(before, "supervisor", state => state.answer("supervisor")) == ""
+  helper = each("supervisor", "coordinator")
+  expect broken_rule(before, "coordinator", state => state.answer(helper)) == answering_rule
+
+  before.start_talking("intake", "urgent")
+  expect broken_rule(before, "supervisor", state => {
+    for id in ["routine", "urgent"] { state.answer("supervisor", id) }
+  }) == answering_rule
+}
+
+test "a supervisor answers a call only while free, but may in their last 15 minutes" {
+  var before = state_with_call(), expected = answering_rule
+  match each(0..3) {
+    0 => before.start_talking("supervisor", "urgent")
+    1 => before.recoveries.put("supervisor", each_unrested())
+    else => {
+      absence = each(Absence.all)
+      before.make_absent("supervisor", absence)
+      if absence is :last_15_minutes { expected = "" }
+    }
+  }
+
+  expect broken_rule(before, "supervisor", state => state.answer("supervisor")) == expected
+}
+
+test "a helper is given no other work" {
+  var before = state_with_call()
+  rule = "a helper is given no other work"
+  before.people.put("other", Person { name: "sue", role: :supervisor })
+  before.shifts.put("other", shift_until(noon + 1h))
+  before.answer("supervisor")
+  expect broken_rule(before, "supervisor", state => state.start_talking("supervisor", "urgent"))
+    == rule
+  expect broken_rule(
+    before,
+    "trainee",
+    state => state.start_talking("trainee", "urgent", "supervisor"),
+  ) == rule
+  expect broken_rule(before, "other", state => state.assign("supervisor", "other")) == rule
+  expect broken_rule(before, "supervisor", state => state.assign("other", "supervisor"))
+    == taking_rule
+}

@@ -2,7 +2,7 @@
 import ./recovery { Recovery }
 import ./state { Conversation, State, Ticket }
 
-// They're on duty and rested, and aren't in a conversation.
+// They're on duty and rested, and aren't in a conversation or helping with one.
 pub spec fn is_free(state: State, id: Str, now: Moment) -> Bool {
   recovery = state.recoveries.row(id) else Recovery {}
   state.shifts.row(id) is some(shift)
@@ -10,6 +10,7 @@ pub spec fn is_free(state: State, id: Str, now: Moment) -> Bool {
     and state.debriefings.rows_with(it => it.taken_by, id).size() == 0
     and state.debriefings.row(id)?.taken_by is none
     and conversation_count(state, id) == 0
+    and call_count(state, id) == 0
     and recovery.unrated_ticket is none
     and now - recovery.resting_since >= recovery.least_break
     and now - recovery.resting_since >= recovery.rest_needed - 100m
@@ -113,6 +114,10 @@ pub spec fn conversation_count(state: State, id: Str) -> Int {
 
 pub spec fn trainee_count(state: State, id: Str) -> Int {
   state.tickets.rows_with(it => it.supervisor, id).size()
+}
+
+pub spec fn call_count(state: State, id: Str) -> Int {
+  state.tickets.rows_with(it => it.helper, id).size()
 }
 
 pub spec fn backer(ticket: Ticket?) -> Text? { ticket?.conversation()?.supervisor }

@@ -78,7 +78,7 @@ table status_name(status: TicketStatus) -> StatusName {
   :closed(:expired, _)                                => :expired
 }
 
-pub data HelpView is Json { called_at: Moment }
+pub data HelpView is Json { called_at: Moment, helper: Text? }
 
 pub data TicketView is Json {
   id: Text,
@@ -103,7 +103,9 @@ pub fn view(state: State, id: Str, ticket: Ticket) -> TicketView {
     counselor: state.name_of(conversation?.counselor),
     supervisor: state.name_of(conversation?.supervisor),
     taken_over_from: state.name_of(conversation?.taken_over_from),
-    help: ticket.help_call().map(call => HelpView { called_at: call.called_at }),
+    help: ticket.help_call().map(call => {
+      HelpView { called_at: call.called_at, helper: state.name_of(call.helper) }
+    }),
   }
 }
 
