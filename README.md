@@ -93,6 +93,7 @@ header. A refusal is `{"error": code, "message": …}`. A list is `{"items": [�
 | Its counselor, supervisors, coordinators | `POST /tickets/:id/requeue` | Ends a conversation that can't go on, and puts its ticket back |
 | Supervisors | `POST /debriefings/:id/take`, `…/finish`, `…/release` | The id is that of the person who's owed it |
 | | `POST /tickets/:id/help/answer` | Makes them the call's helper |
+| | `POST /tickets/:id/help/release` | Leaves the call unanswered again |
 | Supervisors, coordinators | `GET /alerts` | |
 | | `GET /alerts/events` | A server-sent event when the alerts change, and every 30 s while there are any |
 | | `GET /debriefings`, `GET /roster` | The jobs, and everyone who's on shift |

@@ -27,19 +27,21 @@ pub fn add_routes(edit router: http.Router<Text>) {
 
 // ## Calls for help
 
-fn is_calling(ticket: Ticket) -> Bool { ticket.help_call() is some(call) and call.helper is none }
+fn is_calling(state: State, ticket: Ticket, now: Moment) -> Bool {
+  ticket.help_call() is some(call) and state.helper_on(call, now) is none
+}
 
 // The tickets whose calls are unanswered, by the time of the call and then by arrival.
-fn calling_ids(state: State) -> List<Text> {
+fn calling_ids(state: State, now: Moment) -> List<Text> {
   state.tickets
     .all_by(it => it.called_at)
     .keys()
-    .filter(id => state.tickets.get(id) is some(ticket) and is_calling(ticket))
+    .filter(id => state.tickets.get(id) is some(ticket) and is_calling(state, ticket, now))
 }
 
-fn calls(state: State) -> List<TicketView> {
-  calling_ids(state).map(id => {
-    tickets.view(state, id, state.tickets.get(id) else panic("it has a call"))
+fn calls(state: State, now: Moment) -> List<TicketView> {
+  calling_ids(state, now).map(id => {
+    tickets.view(state, id, state.tickets.get(id) else panic("it has a call"), now)
   })
 }
 
@@ -110,7 +112,7 @@ fn covered_tickets(state: State, now: Moment) -> Set<Text> {
 
 // The urgent tickets in the queue that are covered, or are already listed for their calls.
 fn left_out_tickets(state: State, now: Moment) -> Set<Text> {
-  calling = calling_ids(state).filter(id => {
+  calling = calling_ids(state, now).filter(id => {
     state.tickets.get(id) is some(ticket) and ticket.urgency is :urgent and ticket.is_queued()
   })
 
@@ -150,7 +152,8 @@ fn urgent_page(state: State, now: Moment, paging: Paging) -> Listing<TicketView>
   ids = urgent.filter(id => not left_out.has(id))
   proof few_are_left_out(urgent, left_out)
   shown = ids.first_items(paging.limit)
-  items = shown.map(id => tickets.view(state, id, state.tickets.get(id) else panic("it's queued")))
+  items =
+    shown.map(id => tickets.view(state, id, state.tickets.get(id) else panic("it's queued"), now))
   Listing { items, next: if ids.size > shown.size { shown.last() } else { none } }
 }
 
@@ -190,10 +193,10 @@ fn overruns(state: State, now: Moment) -> List<TicketView> {
   late.retain((_, ticket) => {
     ticket.urgency is not :urgent
       and outlasts_a_shift(state, ticket, now)
-      and not is_calling(ticket)
+      and not is_calling(state, ticket, now)
   })
 
-  items = late.map((id, ticket) => tickets.view(state, id, ticket))
+  items = late.map((id, ticket) => tickets.view(state, id, ticket, now))
   prove every id: Text {
     if is_overrunning(state, id, now) { late.has(id) }
   }
@@ -257,7 +260,10 @@ pub fn count(state: State, now: Moment) -> Int {
   }
 
   urgent = state.tickets.count_by(it => it.queue, Urgency.urgent.rank)
-  calling_ids(state).size + urgent - left_out_tickets(state, now).size + overruns(state, now).size
+  calling_ids(state, now).size
+    + urgent
+    - left_out_tickets(state, now).size
+    + overruns(state, now).size
 }
 
 // The alerts that come after the calls.
@@ -295,18 +301,19 @@ fn page_past_calls(state: State, now: Moment, paging: Paging) -> Listing<TicketV
 }
 
 // As with other lists, a cursor that makes no sense gets the first page, and so hides nothing.
-fn calls_from(state: State, cursor: Str) -> List<TicketView> {
+fn calls_from(state: State, now: Moment, cursor: Str) -> List<TicketView> {
   if urgent_place(state, cursor) is not none or overrun_place(state, cursor) is not none {
     return []
   }
 
-  last_seen = call_place(state, cursor) else return calls(state)
-  calls(state).filter(item => item.help is some(call) and (call.called_at, item.id[..]) > last_seen)
+  last_seen = call_place(state, cursor) else return calls(state, now)
+  calls(state, now)
+    .filter(item => item.help is some(call) and (call.called_at, item.id[..]) > last_seen)
 }
 
 pub fn page(state: State, now: Moment, paging: Paging) -> Listing<TicketView> {
   others = page_past_calls(state, now, paging)
-  items = calls_from(state, paging.from) + others.items
+  items = calls_from(state, now, paging.from) + others.items
   if items.size <= paging.limit { return Listing { items, next: others.next } }
 
   shown = items.first_items(paging.limit)
@@ -334,6 +341,6 @@ fn watch(caller: SignedIn<Text>, edit out: http.Stream, request: Request) {
     reminder = if total > 0 { some(now.round_down(reminder_interval)) } else { none }
 
     // A call or an overrun may be past the first page.
-    (total, shown, calls(state), overruns(state, now), reminder)
+    (total, shown, calls(state, now), overruns(state, now), reminder)
   })
 }

@@ -55,7 +55,7 @@ pub fn availability_to_help(state: State, person_id: Str, now: Moment) -> Availa
 
   shift = state.shifts.get(person_id) else return :off_shift
   if now >= shift.ends { return :off_shift }
-  if state.is_helping(person_id) { return :helping }
+  if state.is_helping(person_id, now) { return :helping }
 
   recovery = state.recovery_of(person_id)
   if recovery.unrated_ticket is not none { return :rating_due }

@@ -218,7 +218,7 @@ pub fn rate(edit state: State, person_id: Str, id: Str, rating: Rating) {
 fn post_claim(caller: SignedIn<Text>, request: Request) -> Response {
   database.write(request, caller, (state, tx) => {
     id = claim_next(edit state, tx.user_id, tx.now)
-    http.json_of(200, tickets.view_by_id(state, id))
+    http.json_of(200, tickets.view_by_id(state, id, tx.now))
   })
 }
 
@@ -226,14 +226,14 @@ fn post_finish(caller: SignedIn<Text>, request: Request, id: Str) -> Response {
   database.write(request, caller, (state, tx) => {
     access.permit(state, tx.user_id, :counsel)
     finish(edit state, tx.user_id, id, tx.now)
-    http.json_of(200, tickets.view_by_id(state, id))
+    http.json_of(200, tickets.view_by_id(state, id, tx.now))
   })
 }
 
 fn post_requeue(caller: SignedIn<Text>, request: Request, id: Str) -> Response {
   database.write(request, caller, (state, tx) => {
     requeue(edit state, tx.user_id, id, tx.now)
-    http.json_of(200, tickets.view_by_id(state, id))
+    http.json_of(200, tickets.view_by_id(state, id, tx.now))
   })
 }
 

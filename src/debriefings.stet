@@ -33,7 +33,7 @@ pub fn take_job(edit state: State, supervisor: Str, id: Str, now: Moment) {
   }
 
   availability_to_help(state, supervisor, now).require_available()
-  if state.is_helping(id) {
+  if state.is_helping(id, now) {
     fail error.conflict("they're answering a call for help", code: "helping")
   }
 

@@ -12,6 +12,7 @@ pub fn add_routes(edit router: http.Router<Text>) {
   router.write("POST /tickets/:id/help", post_call)
   router.write("DELETE /tickets/:id/help", delete_call)
   router.write("POST /tickets/:id/help/answer", post_answer)
+  router.write("POST /tickets/:id/help/release", post_release)
 }
 
 fn open_call(state: State, id: Str) -> HelpCall {
@@ -39,7 +40,7 @@ pub fn call(edit state: State, person_id: Str, id: Str, now: Moment) {
 
 pub fn answer(edit state: State, supervisor: Str, id: Str, now: Moment) {
   open = open_call(state, id)
-  if open.helper is not none {
+  if state.helper_on(open, now) is not none {
     fail error.conflict("a supervisor has already answered it", code: "already_taken")
   }
 
@@ -48,8 +49,17 @@ pub fn answer(edit state: State, supervisor: Str, id: Str, now: Moment) {
   handovers.pass_trainees_on(edit state, supervisor, now, kept_ticket: id)
 }
 
-pub fn end(edit state: State, person_id: Str, id: Str) {
-  if open_call(state, id).helper != person_id
+// Any supervisor may do this, in case the helper has vanished.
+pub fn release(edit state: State, id: Str) {
+  set_call(edit state, id, HelpCall { ..open_call(state, id), helper: none })
+}
+
+pub fn release_answered_by(edit state: State, supervisor: Str) {
+  if state.tickets.find(it => it.helper, supervisor) is some((id, _)) { release(edit state, id) }
+}
+
+pub fn end(edit state: State, person_id: Str, id: Str, now: Moment) {
+  if state.helper_on(open_call(state, id), now) != person_id
       and state.tickets.get(id)?.conversation()?.counselor != person_id {
     fail error.conflict("you aren't its counselor or its helper", code: "not_yours")
   }
@@ -63,15 +73,15 @@ fn post_call(caller: SignedIn<Text>, request: Request, id: Str) -> Response {
   database.write(request, caller, (state, tx) => {
     access.permit(state, tx.user_id, :counsel)
     call(edit state, tx.user_id, id, tx.now)
-    http.json_of(200, tickets.view_by_id(state, id))
+    http.json_of(200, tickets.view_by_id(state, id, tx.now))
   })
 }
 
 fn delete_call(caller: SignedIn<Text>, request: Request, id: Str) -> Response {
   database.write(request, caller, (state, tx) => {
     access.permit(state, tx.user_id, :counsel)
-    end(edit state, tx.user_id, id)
-    http.json_of(200, tickets.view_by_id(state, id))
+    end(edit state, tx.user_id, id, tx.now)
+    http.json_of(200, tickets.view_by_id(state, id, tx.now))
   })
 }
 
@@ -79,6 +89,14 @@ fn post_answer(caller: SignedIn<Text>, request: Request, id: Str) -> Response {
   database.write(request, caller, (state, tx) => {
     access.permit(state, tx.user_id, :help)
     answer(edit state, tx.user_id, id, tx.now)
-    http.json_of(200, tickets.view_by_id(state, id))
+    http.json_of(200, tickets.view_by_id(state, id, tx.now))
+  })
+}
+
+fn post_release(caller: SignedIn<Text>, request: Request, id: Str) -> Response {
+  database.write(request, caller, (state, tx) => {
+    access.permit(state, tx.user_id, :help)
+    release(edit state, id)
+    http.json_of(200, tickets.view_by_id(state, id, tx.now))
   })
 }

@@ -1,8 +1,11 @@
 import tasks
-import server/scenarios { Reply, TestClient, checkpoint, count_writes_containing, day }
+import server/scenarios {
+  Reply, TestClient, checkpoint, count_writes_containing, day, kill, set_disk_fault, start, wait,
+}
 import ./scene {
   add_ticket, availability, call_for_help, claim_ticket, converse, coordinator, finish_ticket, hire,
-  id_of, listed, on_shift, pass, raise_ticket, refusal, ticket_status, try_claim, with_server,
+  id_of, listed, on_shift, pass, plan_shift, raise_ticket, refusal, ticket_status, try_claim,
+  with_server,
 }
 import ./state { Role }
 
@@ -28,6 +31,10 @@ fn end_call(person: TestClient, id: Str) -> Reply { person.delete("/tickets/{id}
 
 fn answer_call(person: TestClient, id: Str) -> Reply {
   person.post("/tickets/{id}/help/answer", "")
+}
+
+fn release_call(person: TestClient, id: Str) -> Reply {
+  person.post("/tickets/{id}/help/release", "")
 }
 
 fn ticket(id: Str) -> Reply { coordinator().get("/tickets/{id}") }
@@ -238,5 +245,121 @@ test "when two supervisors answer two calls at the same time, each call gets one
 
     expect statuses.sorted() == [200, 200, 409, 409]
     expect ids.map(id => ticket(id).text_at("help.helper")).sorted() == ["sam", "sue"]
+  })
+}
+
+// ## Losing a helper
+
+test "a call is unanswered again when its helper's shift reaches its end, or they log out" {
+  with_server(() => {
+    (sam, sue, vera) =
+      (on_shift("sam", :supervisor, 30), on_duty("sue", :supervisor), on_duty("vera", :volunteer))
+    id = start_calling(vera, sam)
+    unanswered = ticket(id).body
+    pass(20m)
+    expect answer_call(sam, id).status() == 200
+    pass(9m)
+    live = sue.stream("/alerts/events")
+    expect live.read_for(59s).size == 1 and alerts().is_empty()
+    expect live.read_for(1900ms).size == 1 and alerts() == [id] and ticket(id).body == unanswered
+    live.close()
+
+    expect answer_call(sue, id).status() == 200 and alerts().is_empty()
+    expect sue.post("/logout", "").status() == 204
+    expect alerts() == [id] and ticket(id).body == unanswered
+  })
+}
+
+test "a helper loses their call at their planned end, even if nothing can be saved" {
+  with_server(() => {
+    (sam, sue) = (on_shift("sam", :supervisor, 30), on_duty("sue", :supervisor))
+    id = start_calling(on_duty("vera", :volunteer), sam)
+    unanswered = ticket(id).body
+    expect answer_call(sam, id).status() == 200
+    set_disk_fault(:full)
+    pass(30m)
+    expect listed(sue.get("/roster"), "name").has("sam")  // The job couldn't end his shift.
+    expect sue.get("/alerts").json_at("items.0") == unanswered
+    expect not has_field(sam.get("/me"), "helping_with")
+
+    set_disk_fault(:ok)
+    expect refusal(end_call(sam, id)) == "409 not_yours"
+    if each(true, false) {
+      expect plan_shift(sam, 60).text_at("availability") == "available" and alerts() == [id]
+    } else {
+      expect answer_call(sue, id).text_at("help.helper") == "sue"
+    }
+  })
+}
+
+type Departure = leaves | runs_out | logs_out | is_disabled | is_invited_again
+
+test "however a helper's shift ends, the call is shown at once, and a new shift doesn't hide it" {
+  (departure, is_trainee) = (each(Departure.all), each(false, true))
+  with_server(() => {
+    sam = on_duty("sam", :supervisor)
+    id = start_calling(on_duty("lee", if is_trainee { :trainee } else { :volunteer }), sam)
+    (path, unanswered) = ("/people/{id_of(sam)}", ticket(id).json_at("help"))
+    expect answer_call(sam, id).status() == 200
+    expect plan_shift(sam, 1).text_at("availability") == "helping"
+
+    reply = match departure {
+      :leaves => sam.delete("/me/shift")
+      :runs_out => {
+        wait(1m)
+        sam.get("/me")
+      }
+      :logs_out => sam.post("/logout", "")
+      :is_disabled => coordinator().patch(path, `{"is_disabled":true}`)
+      :is_invited_again => coordinator().post("{path}/invitation", "")
+    }
+
+    if is_trainee and departure is :leaves | :is_disabled {
+      expect refusal(reply) == "409 backing_trainees" and availability(sam) == "helping"
+      return
+    }
+
+    expect alerts() == [id] and ticket(id).json_at("help") == unanswered
+    if departure is :is_disabled {
+      expect coordinator().patch(path, `{"is_disabled":false}`).status() == 200
+    } else if departure is :is_invited_again {
+      expect scene.join(reply.text_at("code"), "sam password").status() == 204
+    }
+
+    expect plan_shift(scene.log_in("sam"), 60).text_at("availability") == "available"
+    expect alerts() == [id] and ticket(id).json_at("help") == unanswered
+  })
+}
+
+test "a helper has to be rested, outlasts a restart, and can be released by any supervisor" {
+  with_server(() => {
+    (sam, vera) = (on_duty("sam", :supervisor), on_duty("vera", :volunteer))
+    _ = add_ticket(sam, :urgent)
+    expect converse(sam, 3).status() == 200
+    id = start_calling(vera, sam)
+    unanswered = ticket(id).body
+    expect refusal(answer_call(sam, id)) == "409 on_break"
+    pass(5m)
+    answered = answer_call(sam, id)
+
+    kill()
+    start([])
+    expect ticket(id).body == answered.body and answered.text_at("help.helper") == "sam"
+    sue = hire("sue", :supervisor)
+    for _ in 0..2 {
+      expect release_call(sue, id).body == unanswered and alerts() == [id]
+    }
+  })
+}
+
+test "a supervisor who answers as they log out never hides the call" {
+  with_server(() => {
+    sam = on_duty("sam", :supervisor)
+    (id, other_session) = (start_calling(on_duty("vera", :volunteer), sam), scene.log_in("sam"))
+    (logged_out, _) = simulate(only: [], () => {
+      tasks.all(() => sam.post("/logout", "").status(), () => answer_call(other_session, id))
+    })
+
+    expect logged_out == 204 and alerts() == [id]
   })
 }

@@ -108,8 +108,14 @@ pub State is saved_state.Stored {
     proved require kept_answering
 
     kept_helpers =
-      tx.keeps_rule("a helper is given no other work", helpers_get_no_work(before, after))
+      tx.keeps_rule("a helper is given no other work", helpers_get_no_work(before, after, tx.now))
     proved require kept_helpers
+
+    kept_releasing = tx.keeps_rule(
+      "a helper loses their call when their shift ends",
+      calls_end_with_shifts(before, after, tx.now),
+    )
+    proved require kept_releasing
   }
 }
 
@@ -275,7 +281,7 @@ fn is_free_supervisor(state: State, id: Str, now: Moment) -> Bool {
     and (state.shifts.get(id) is some(shift) and now < shift.ends)
     and is_rested(state, id, now)
     and not state.is_talking(id)
-    and not state.is_helping(id)
+    and not state.is_helping(id, now)
     and not is_in_debriefing(state, id)
 }
 
@@ -322,7 +328,7 @@ fn can_back_another(state: State, id: Str, now: Moment) -> Bool {
     and is_rested(state, id, now)
     and now >= state.recovery_of(id).resting_since  // The clock may have been set back.
     and not state.is_talking(id)
-    and not state.is_helping(id)
+    and not state.is_helping(id, now)
     and (state.people.get(id) is some(person)
       and state.trainees_backed_by(id) < person.trainee_limit)
 }
@@ -391,15 +397,26 @@ fn calls_are_answered_freely(before: State, after: State, user_id: Str, now: Mom
 }
 
 // Whoever gains a conversation, a trainee or a part in a debriefing isn't left helping.
-fn helpers_get_no_work(before: State, after: State) -> Bool {
-  all_who_start(before, after, id => not after.is_helping(id))
+fn helpers_get_no_work(before: State, after: State, now: Moment) -> Bool {
+  all_who_start(before, after, id => not after.is_helping(id, now))
     and after.tickets.all_new_values(
       before.tickets,
       ticket => ticket.conversation().map(it => (it.counselor, it.supervisor)),
-      pair => { pair is not some((_, some(id))) or not after.is_helping(id) },
+      pair => {
+        pair is not some((_, some(id))) or not after.is_helping(id, now)
+      },
     )
     and after.debriefings.all_changes(before.debriefings, (id, was, debriefing) => {
       taker = debriefing?.taken_by else return true
-      was?.taken_by == taker or not (after.is_helping(taker) or after.is_helping(id))
+      was?.taken_by == taker or not (after.is_helping(taker, now) or after.is_helping(id, now))
     })
+}
+
+// Whoever still has a call after their shift is changed had time left, and still has. So a new
+// shift can't give an old call back.
+fn calls_end_with_shifts(before: State, after: State, now: Moment) -> Bool {
+  after.shifts.all_changes(before.shifts, (id, old_shift, new_shift) => {
+    after.tickets.count_by(it => it.helper, id) == 0
+      or (old_shift is some(was) and new_shift is some(shift) and now < min(was.ends, shift.ends))
+  })
 }

@@ -34,7 +34,10 @@ fn set_up_team(name: Str) -> Customer {
 
   claimed = claim_ticket(volunteer)
   expect call_for_help(volunteer, claimed).status() == 200
-  expect supervisor.post("/tickets/{claimed}/help/answer", "").status() == 200
+  for step in ["answer", "release"] {
+    expect supervisor.post("/tickets/{claimed}/help/{step}", "").status() == 200
+  }
+
   expect volunteer.delete("/tickets/{claimed}/help").status() == 200
   expect coordinator.post("/tickets/{claimed}/requeue", "").status() == 200
   expect rate_ticket(volunteer, claimed, 5).status() == 200
@@ -100,7 +103,10 @@ fn set_up_pair(name: Str) -> Customer {
   expect supervisor.post("/tickets/{add_ticket(supervisor, :urgent)}/withdraw", "").status() == 200
   id = add_ticket(supervisor, :urgent)
   expect call_for_help(trainee, claim_ticket(trainee)).status() == 200
-  expect supervisor.post("/tickets/{id}/help/answer", "").status() == 200
+  for step in ["answer", "release"] {
+    expect supervisor.post("/tickets/{id}/help/{step}", "").status() == 200
+  }
+
   expect trainee.delete("/tickets/{id}/help").status() == 200
   finish_ticket(trainee, id)
   expect rate_ticket(trainee, id, 5).status() == 200

@@ -92,16 +92,16 @@ pub fn get_me(worlds: Worlds, now: Moment) -> ProofOnly<Bool> fails nothing {
   worlds.agree_on(state => roster.status_of(state, worlds.viewer, now))
 }
 
-pub fn get_ticket(worlds: Worlds, id: Str) -> ProofOnly<Bool> fails nothing {
+pub fn get_ticket(worlds: Worlds, id: Str, now: Moment) -> ProofOnly<Bool> fails nothing {
   claim if worlds.hide_a_secret() { result }
 
-  worlds.agree_on(state => tickets.read_ticket(state, worlds.viewer, id))
+  worlds.agree_on(state => tickets.read_ticket(state, worlds.viewer, id, now))
 }
 
-pub fn get_queue(worlds: Worlds, paging: Paging) -> ProofOnly<Bool> fails nothing {
+pub fn get_queue(worlds: Worlds, now: Moment, paging: Paging) -> ProofOnly<Bool> fails nothing {
   claim if worlds.hide_a_secret() { result }
 
-  worlds.agree_on(state => tickets.read_queue(state, worlds.viewer, paging))
+  worlds.agree_on(state => tickets.read_queue(state, worlds.viewer, now, paging))
 }
 
 pub fn get_roster(worlds: Worlds, now: Moment, paging: Paging) -> ProofOnly<Bool> fails nothing {
@@ -138,10 +138,10 @@ pub fn get_demand(worlds: Worlds, now: Moment) -> ProofOnly<Bool> fails nothing 
 // These are the changes that an outsider's role allows. Each route then replies with a ticket, or
 // with the caller's own status, as in `get_me`.
 
-pub fn ticket_in_reply(worlds: Worlds, id: Str) -> ProofOnly<Bool> fails nothing {
+pub fn ticket_in_reply(worlds: Worlds, id: Str, now: Moment) -> ProofOnly<Bool> fails nothing {
   claim if worlds.hide_a_secret() { result }
 
-  worlds.agree_on(state => tickets.view_by_id(state, id))
+  worlds.agree_on(state => tickets.view_by_id(state, id, now))
 }
 
 pub fn write_add(worlds: Worlds, id: Str, urgency: Urgency, now: Moment) -> ProofOnly<Bool>
@@ -195,10 +195,10 @@ pub fn write_call(worlds: Worlds, id: Str, now: Moment) -> ProofOnly<Bool> fails
   worlds.agree_after(state => help.call(edit state, worlds.viewer, id, now))
 }
 
-pub fn write_end_call(worlds: Worlds, id: Str) -> ProofOnly<Bool> fails nothing {
+pub fn write_end_call(worlds: Worlds, id: Str, now: Moment) -> ProofOnly<Bool> fails nothing {
   claim if worlds.hide_a_secret() { result }
 
-  worlds.agree_after(state => help.end(edit state, worlds.viewer, id))
+  worlds.agree_after(state => help.end(edit state, worlds.viewer, id, now))
 }
 
 pub fn write_plan(worlds: Worlds, ends: Moment, now: Moment) -> ProofOnly<Bool> fails nothing {

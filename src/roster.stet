@@ -29,7 +29,7 @@ pub data StatusView is Json {
 
 pub fn status_of(state: State, id: Str, now: Moment) -> StatusView {
   (person, recovery) = (state.person(id), state.recovery_of(id))
-  (held, helped) = (state.ticket_held_by(id), state.ticket_helped_by(id))
+  (held, helped) = (state.ticket_held_by(id), state.ticket_helped_by(id, now))
   rested_until = held?.1.conversation()?.started_at else now
   StatusView {
     id,
@@ -39,8 +39,8 @@ pub fn status_of(state: State, id: Str, now: Moment) -> StatusView {
     shift_ends: state.shifts.get(id)?.ends,
     strain: recovery.strain_at(rested_until),
     break_ends: if recovery.is_on_break(now) { recovery.break_ends() } else { none },
-    ticket: held.map(((ticket_id, _)) => tickets.view_by_id(state, ticket_id)),
-    helping_with: helped.map(((ticket_id, _)) => tickets.view_by_id(state, ticket_id)),
+    ticket: held.map(((ticket_id, _)) => tickets.view_by_id(state, ticket_id, now)),
+    helping_with: helped.map(((ticket_id, _)) => tickets.view_by_id(state, ticket_id, now)),
     unrated_ticket: recovery.unrated_ticket,
     trainees_backed: if person.role is :supervisor { state.trainees_backed_by(id) } else { none },
   }

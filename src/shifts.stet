@@ -9,6 +9,7 @@ import ./debriefings
 import ./roster
 import ./state { Shift, State, database }
 import ./handovers
+import ./help
 import ./terms { is_free }
 
 // How often a shift that's ending is looked at again.
@@ -28,6 +29,9 @@ pub fn add_routes(edit router: http.Router<Text>) {
 
 // Starts a shift, or moves the end of the one that's under way.
 pub fn plan(edit state: State, person_id: Str, ends: Moment, now: Moment) {
+  // Their last shift may have reached its end since it was reviewed.
+  if not state.has_time_left(person_id, now) { help.release_answered_by(edit state, person_id) }
+
   state.shifts.put(person_id, Shift { ends, next_review: now })
   review(edit state, person_id, now)
 }
@@ -61,6 +65,7 @@ pub fn leave(edit state: State, person_id: Str, now: Moment) {
 
 fn end(edit state: State, person_id: Str) {
   debriefings.release_taken_by(edit state, person_id)
+  help.release_answered_by(edit state, person_id)
   state.shifts.remove(person_id)
 }
 
@@ -68,6 +73,8 @@ fn end(edit state: State, person_id: Str) {
 // shift whose time is up, unless that would cut a conversation off or leave a trainee alone.
 pub fn review(edit state: State, person_id: Str, now: Moment) {
   shift = state.shifts.get(person_id) else panic("only a shift that's under way is reviewed")
+  if now >= shift.ends { help.release_answered_by(edit state, person_id) }
+
   if state.is_talking(person_id) {
     // allow(slow-guard): its `require` is one lookup in an index.
     handovers.rearrange(edit state, person_id, relief: none, now)

@@ -36,7 +36,8 @@ pub table Urgency | rank: Int | expires_after: Duration? {
 
 claim Urgency.urgent.rank < Urgency.elevated.rank < Urgency.routine.rank
 
-// Like a ticket, it has no field for free text.
+// Like a ticket, it has no field for free text. A helper whose shift has reached its end stays here
+// until that shift is next reviewed, so ask `State.helper_on` who's helping now.
 pub data HelpCall { called_at: Moment, helper: Text? = none }
 
 // A counselor is whoever takes a conversation. A supervisor backs it if that's a trainee.
@@ -215,13 +216,22 @@ pub fn State.trainees_backed_by(self, person_id: Str) -> Int {
   @tickets.count_by(it => it.supervisor, person_id)
 }
 
-pub fn State.is_helping(self, person_id: Str) -> Bool {
-  @tickets.count_by(it => it.helper, person_id) > 0
+pub fn State.has_time_left(self, person_id: Str, now: Moment) -> Bool {
+  @shifts.get(person_id) is some(shift) and now < shift.ends
+}
+
+pub fn State.helper_on(self, call: HelpCall, now: Moment) -> Text? {
+  helper = try call.helper
+  if @has_time_left(helper, now) { helper } else { none }
+}
+
+pub fn State.is_helping(self, person_id: Str, now: Moment) -> Bool {
+  @tickets.count_by(it => it.helper, person_id) > 0 and @has_time_left(person_id, now)
 }
 
 // Returns the ticket that this person is helping with, with its id.
-pub fn State.ticket_helped_by(self, person_id: Str) -> (Text, Ticket)? {
-  @tickets.find(it => it.helper, person_id)
+pub fn State.ticket_helped_by(self, person_id: Str, now: Moment) -> (Text, Ticket)? {
+  if @has_time_left(person_id, now) { @tickets.find(it => it.helper, person_id) } else { none }
 }
 
 pub fn State.is_shift_ending(self, person_id: Str, now: Moment) -> Bool {

@@ -434,3 +434,17 @@ test "a helper is given no other work" {
   expect broken_rule(before, "supervisor", state => state.assign("other", "supervisor"))
     == taking_rule
 }
+
+test "a helper loses their call when their shift ends" {
+  var before = state_with_call()
+  rule = "a helper loses their call when their shift ends"
+  before.answer("supervisor")
+  longer = shift_until(noon + 2h)
+  expect broken_rule(before, "supervisor", state => state.shifts.put("supervisor", longer)) == ""
+  absence = each(Absence.no_shift, :shift_over)
+  expect broken_rule(before, "supervisor", state => state.make_absent("supervisor", absence))
+    == rule
+
+  before.make_absent("supervisor", absence)
+  expect broken_rule(before, "supervisor", state => state.shifts.put("supervisor", longer)) == rule
+}

@@ -91,7 +91,7 @@ pub data TicketView is Json {
   help: HelpView?,
 }
 
-pub fn view(state: State, id: Str, ticket: Ticket) -> TicketView {
+pub fn view(state: State, id: Str, ticket: Ticket, now: Moment) -> TicketView {
   claim result.id == id and result.urgency == ticket.urgency
 
   conversation = ticket.conversation()
@@ -104,13 +104,13 @@ pub fn view(state: State, id: Str, ticket: Ticket) -> TicketView {
     supervisor: state.name_of(conversation?.supervisor),
     taken_over_from: state.name_of(conversation?.taken_over_from),
     help: ticket.help_call().map(call => {
-      HelpView { called_at: call.called_at, helper: state.name_of(call.helper) }
+      HelpView { called_at: call.called_at, helper: state.name_of(state.helper_on(call, now)) }
     }),
   }
 }
 
-pub fn view_by_id(state: State, id: Str) -> TicketView {
-  view(state, id, error.found(state.tickets.get(id)))
+pub fn view_by_id(state: State, id: Str, now: Moment) -> TicketView {
+  view(state, id, error.found(state.tickets.get(id)), now)
 }
 
 // A body with any other field is refused.
@@ -121,33 +121,35 @@ fn create(caller: SignedIn<Text>, request: Request, given: GivenUrgency) -> Resp
     access.permit(state, tx.user_id, :triage)
     id = tx.new_id()
     add(edit state, id, given.urgency, tx.now)
-    http.json_of(201, view_by_id(state, id))
+    http.json_of(201, view_by_id(state, id, tx.now))
   })
 }
 
-pub fn read_ticket(state: State, viewer: Str, id: Str) -> TicketView {
+pub fn read_ticket(state: State, viewer: Str, id: Str, now: Moment) -> TicketView {
   access.permit(state, viewer, :see_queue)
-  view_by_id(state, id)
+  view_by_id(state, id, now)
 }
 
 fn show(caller: SignedIn<Text>, request: Request, id: Str) -> TicketView {
-  database.read(request, state => read_ticket(state, caller.id, id))
+  now = Clock.now()
+  database.read(request, state => read_ticket(state, caller.id, id, now))
 }
 
-pub fn read_queue(state: State, viewer: Str, paging: Paging) -> Listing<TicketView> {
+pub fn read_queue(state: State, viewer: Str, now: Moment, paging: Paging) -> Listing<TicketView> {
   access.permit(state, viewer, :see_queue)
   queue = state.tickets.all_by(it => it.queue)
-  Listing.of(queue.page(paging.from, paging.limit, (id, ticket) => view(state, id, ticket)))
+  Listing.of(queue.page(paging.from, paging.limit, (id, ticket) => view(state, id, ticket, now)))
 }
 
 fn list_queue(caller: SignedIn<Text>, request: Request, paging: Paging) -> Listing<TicketView> {
-  database.read(request, state => read_queue(state, caller.id, paging))
+  now = Clock.now()
+  database.read(request, state => read_queue(state, caller.id, now, paging))
 }
 
 fn put_urgency(caller: SignedIn<Text>, request: Request, id: Str, given: GivenUrgency) -> Response {
   database.write(request, caller, (state, tx) => {
     raise(edit state, tx.user_id, id, given.urgency)
-    http.json_of(200, view_by_id(state, id))
+    http.json_of(200, view_by_id(state, id, tx.now))
   })
 }
 
@@ -155,6 +157,6 @@ fn post_withdraw(caller: SignedIn<Text>, request: Request, id: Str) -> Response 
   database.write(request, caller, (state, tx) => {
     access.permit(state, tx.user_id, :triage)
     withdraw(edit state, tx.user_id, id, tx.now)
-    http.json_of(200, view_by_id(state, id))
+    http.json_of(200, view_by_id(state, id, tx.now))
   })
 }
