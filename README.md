@@ -94,6 +94,7 @@ header. A refusal is `{"error": code, "message": …}`. A list is `{"items": [�
 | Supervisors | `POST /debriefings/:id/take`, `…/finish`, `…/release` | The id is that of the person who's owed it |
 | | `POST /tickets/:id/help/answer` | Makes them the call's helper |
 | | `POST /tickets/:id/help/release` | Leaves the call unanswered again |
+| | `POST /tickets/:id/help/take-over` | Its helper becomes its counselor |
 | Supervisors, coordinators | `GET /alerts` | |
 | | `GET /alerts/events` | A server-sent event when the alerts change, and every 30 s while there are any |
 | | `GET /debriefings`, `GET /roster` | The jobs, and everyone who's on shift |

@@ -73,6 +73,16 @@ fn backer_for(state: State, counselor: Str, now: Moment) -> Text? {
   some(freest_supervisor(state, now) else panic("a trainee is only available if a supervisor is"))
 }
 
+fn new_conversation(state: State, counselor: Str, ticket: Ticket, now: Moment) -> Conversation {
+  Conversation {
+    counselor,
+    started_at: now,
+    supervisor: backer_for(state, counselor, now),
+    taken_over_from: ticket.conversation()?.counselor,
+    help: ticket.help_call(),
+  }
+}
+
 // The ticket that this person would be given, with its id, and the conversation that would start.
 pub fn offer_for(state: State, counselor: Str, now: Moment) -> (Text, Ticket, Conversation) {
   claim if is_due_a_ticket(state, counselor, now) { succeeds }
@@ -99,15 +109,7 @@ pub fn offer_for(state: State, counselor: Str, now: Moment) -> (Text, Ticket, Co
     fail error.conflict("a supervisor takes only urgent tickets", code: "nothing_urgent")
   }
 
-  conversation = Conversation {
-    counselor,
-    started_at: now,
-    supervisor: backer_for(state, counselor, now),
-    taken_over_from: ticket.conversation()?.counselor,
-    help: ticket.help_call(),
-  }
-
-  (id, ticket, conversation)
+  (id, ticket, new_conversation(state, counselor, ticket, now))
 }
 
 // Starts a conversation on the ticket at the front of the queue, and returns its id.
@@ -153,6 +155,14 @@ pub fn claim_next(edit state: State, counselor: Str, now: Moment) -> Text {
   // This comes second, since a supervisor may have just taken over from their own trainee.
   handovers.relieve(edit state, counselor, now)
   id
+}
+
+// As a claim does, but for this ticket, whatever is in the queue.
+pub fn claim_out_of_turn(edit state: State, counselor: Str, id: Str, now: Moment) {
+  ticket = error.found(state.tickets.get(id))
+  availability_of(state, counselor, now).require_available()
+  set_status(edit state, id, ticket, :talking(new_conversation(state, counselor, ticket, now)), now)
+  handovers.relieve(edit state, counselor, now)
 }
 
 pub fn finish(edit state: State, person_id: Str, id: Str, now: Moment) {

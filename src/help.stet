@@ -4,6 +4,7 @@ import server/http { Request, Response, SignedIn }
 import server/verbs { Verbs }
 import ./access
 import ./availability { availability_to_help }
+import ./conversations
 import ./handovers
 import ./state { Conversation, HelpCall, State, Ticket, database }
 import ./tickets
@@ -13,6 +14,7 @@ pub fn add_routes(edit router: http.Router<Text>) {
   router.write("DELETE /tickets/:id/help", delete_call)
   router.write("POST /tickets/:id/help/answer", post_answer)
   router.write("POST /tickets/:id/help/release", post_release)
+  router.write("POST /tickets/:id/help/take-over", post_take_over)
 }
 
 fn open_call(state: State, id: Str) -> HelpCall {
@@ -58,6 +60,16 @@ pub fn release_answered_by(edit state: State, supervisor: Str) {
   if state.tickets.find(it => it.helper, supervisor) is some((id, _)) { release(edit state, id) }
 }
 
+pub fn take_over(edit state: State, supervisor: Str, id: Str, now: Moment) {
+  if state.helper_on(open_call(state, id), now) != supervisor {
+    fail error.conflict("you aren't its helper", code: "not_yours")
+  }
+
+  // The call ends first, so that they aren't refused for helping. A refusal undoes that.
+  set_call(edit state, id, none)
+  conversations.claim_out_of_turn(edit state, supervisor, id, now)
+}
+
 pub fn end(edit state: State, person_id: Str, id: Str, now: Moment) {
   if state.helper_on(open_call(state, id), now) != person_id
       and state.tickets.get(id)?.conversation()?.counselor != person_id {
@@ -97,6 +109,14 @@ fn post_release(caller: SignedIn<Text>, request: Request, id: Str) -> Response {
   database.write(request, caller, (state, tx) => {
     access.permit(state, tx.user_id, :help)
     release(edit state, id)
+    http.json_of(200, tickets.view_by_id(state, id, tx.now))
+  })
+}
+
+fn post_take_over(caller: SignedIn<Text>, request: Request, id: Str) -> Response {
+  database.write(request, caller, (state, tx) => {
+    access.permit(state, tx.user_id, :help)
+    take_over(edit state, tx.user_id, id, tx.now)
     http.json_of(200, tickets.view_by_id(state, id, tx.now))
   })
 }

@@ -37,6 +37,10 @@ fn release_call(person: TestClient, id: Str) -> Reply {
   person.post("/tickets/{id}/help/release", "")
 }
 
+fn try_take_over(person: TestClient, id: Str) -> Reply {
+  person.post("/tickets/{id}/help/take-over", "")
+}
+
 fn ticket(id: Str) -> Reply { coordinator().get("/tickets/{id}") }
 
 fn alerts() -> List<Text> { listed(coordinator().get("/alerts")) }
@@ -196,6 +200,7 @@ test "a helper, even one who's owed a debriefing, has no other call and no part 
     expect answer_call(sam, id).status() == 200 and availability(sam) == "helping"
     expect refusal(try_claim(sam)) == "409 helping"
     expect refusal(answer_call(sam, other)) == "409 helping"
+    expect refusal(try_take_over(sam, id)) == "409 debriefing_owed"
     expect refusal(sam.post("/debriefings/{id_of(sue)}/take", "")) == "409 helping"
     expect refusal(sue.post("/debriefings/{id_of(sam)}/take", "")) == "409 helping"
 
@@ -258,6 +263,7 @@ test "a call is unanswered again when its helper's shift reaches its end, or the
     unanswered = ticket(id).body
     pass(20m)
     expect answer_call(sam, id).status() == 200
+    expect refusal(try_take_over(sam, id)) == "409 shift_ending"
     pass(9m)
     live = sue.stream("/alerts/events")
     expect live.read_for(59s).size == 1 and alerts().is_empty()
@@ -284,6 +290,7 @@ test "a helper loses their call at their planned end, even if nothing can be sav
 
     set_disk_fault(:ok)
     expect refusal(end_call(sam, id)) == "409 not_yours"
+    expect refusal(try_take_over(sam, id)) == "409 not_yours"
     if each(true, false) {
       expect plan_shift(sam, 60).text_at("availability") == "available" and alerts() == [id]
     } else {
@@ -361,5 +368,107 @@ test "a supervisor who answers as they log out never hides the call" {
     })
 
     expect logged_out == 204 and alerts() == [id]
+  })
+}
+
+// ## Taking over
+
+test "a helper takes over a routine conversation, though an urgent ticket is waiting" {
+  with_server(() => {
+    (sam, tom) = (on_duty("sam", :supervisor), on_duty("tom", :trainee))
+    id = start_calling(tom, sam)
+    expect answer_call(sam, id).status() == 200
+    urgent = add_ticket(sam, :urgent)
+
+    taken = try_take_over(sam, id)
+    expect taken.text_at("urgency") == "routine" and taken.text_at("counselor") == "sam"
+    expect taken.text_at("taken_over_from") == "tom"
+    expect not has_field(taken, "supervisor") and not has_field(taken, "help")
+    expect availability(tom) == "rating_due" and availability(sam) == "in_conversation"
+    expect alerts() == [urgent]
+  })
+}
+
+test "a helper can't take over until another supervisor has room for their other trainee" {
+  with_server(() => {
+    (sam, tom) = (on_duty("sam", :supervisor), on_duty("tom", :trainee))
+    (id, tias) = (start_calling(tom, sam), start_talking(on_duty("tia", :trainee), sam))
+    answered = answer_call(sam, id)
+    expect refusal(try_take_over(sam, id)) == "409 backing_trainees"
+    expect ticket(id).body == answered.body and availability(sam) == "helping"
+    expect availability(tom) == "in_conversation"
+
+    _ = on_duty("sue", :supervisor)
+    expect try_take_over(sam, id).status() == 200 and ticket(tias).text_at("supervisor") == "sue"
+  })
+}
+
+test "a take-over at the same time as a requeue leaves the caller with the helper, or urgent" {
+  with_server(() => {
+    (sam, vera) = (on_duty("sam", :supervisor), on_duty("vera", :volunteer))
+    id = start_calling(vera, sam)
+    expect answer_call(sam, id).status() == 200
+    (taken, requeued) = simulate(only: [], () => {
+      tasks.all(
+        () => try_take_over(sam, id).status(),
+        () => vera.post("/tickets/{id}/requeue", "").status(),
+      )
+    })
+
+    expect (taken, requeued, ticket_status(sam, id), ticket(id).text_at("urgency")) is (
+      200,
+      403,
+      "in_conversation",
+      "routine",
+    ) | (409, 200, "waiting", "urgent")
+  })
+}
+
+// ## Refusals
+
+// The replies to calling, ending, answering, releasing and taking over.
+fn refusals(person: TestClient, id: Str) -> List<Text> {
+  replies = [
+    call_for_help(person, id),
+    end_call(person, id),
+    answer_call(person, id),
+    release_call(person, id),
+    try_take_over(person, id),
+  ]
+  replies.map(reply => refusal(reply))
+}
+
+test "the role is checked first, then the ticket, then its call, and then whose it is" {
+  role = each(Role.all)
+  with_server(() => {
+    (ivy, pat) = (hire("ivy", :intake), hire("pat", role))
+    (vera, sam) = (on_duty("vera", :volunteer), on_duty("sam", :supervisor))
+    (talking, waiting) = (start_talking(vera, ivy), add_ticket(ivy, :routine))
+    closed = add_ticket(ivy, :routine)
+    expect ivy.post("/tickets/{closed}/withdraw", "").status() == 200
+
+    allowed = match role {
+      :supervisor => 5
+      :volunteer | :trainee => 2
+      :coordinator | :intake => 0
+    }
+
+    forbidden = List.filled(5 - allowed, Text("403 not_allowed"))
+    expect refusals(pat, "unknown") == List.filled(allowed, Text("404 not_found")) + forbidden
+    no_call: List<Text> = [
+      "409 not_yours", "409 no_call", "409 no_call", "409 no_call", "409 no_call",
+    ]
+    for id in [talking, waiting, closed] {
+      expect refusals(pat, id) == no_call[..allowed] + forbidden
+    }
+
+    if role is :supervisor {
+      expect call_for_help(vera, talking).status() == 200
+      expect refusal(answer_call(pat, talking)) == "409 off_shift"
+      expect refusal(try_take_over(pat, talking)) == "409 not_yours"
+      expect answer_call(sam, talking).status() == 200
+      expect refusal(try_take_over(pat, talking)) == "409 not_yours"
+      expect refusal(call_for_help(sam, talking)) == "409 not_yours"
+    }
   })
 }

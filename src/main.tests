@@ -4,8 +4,8 @@ import server/access_test { Customer }
 import server/request_search
 import server/scenarios { checkpoint, count_writes_containing, served_routes }
 import ./scene {
-  add_ticket, call_for_help, claim_ticket, converse, debrief, finish_ticket, hire, id_of, log_in,
-  on_shift, pass, plan_shift, rate_ticket, try_invite, with_server,
+  add_ticket, call_for_help, claim_ticket, debrief, finish_ticket, hire, id_of, log_in, on_shift,
+  pass, plan_shift, rate_ticket, try_invite, with_server,
 }
 import ./state { Role, Urgency }
 
@@ -20,7 +20,9 @@ fn set_up_team(name: Str) -> Customer {
   shaken = hire("{name}-shaken", :volunteer)
   trainee = hire("{name}-trainee", :trainee)
 
-  expect try_invite("{name}-newcomer", :trainee).status() == 201
+  newcomer = "/people/{try_invite("{name}-newcomer", :trainee).text_at("id")}"
+  expect coordinator.patch(newcomer, `{"role":"volunteer"}`).status() == 200
+  expect coordinator.post("{newcomer}/invitation", "").status() == 200
 
   ticket = add_ticket(intake, :routine)
   for urgency in Urgency.all.reversed() {
@@ -45,7 +47,15 @@ fn set_up_team(name: Str) -> Customer {
   debrief(supervisor, volunteer)
 
   // Leave a debriefing and a ticket waiting.
-  expect converse(shaken, 5).status() == 200
+  expect call_for_help(shaken, claim_ticket(shaken)).status() == 200
+  for step in ["answer", "take-over"] {
+    expect supervisor.post("/tickets/{claimed}/help/{step}", "").status() == 200
+  }
+
+  finish_ticket(supervisor, claimed)
+  light = `{"heaviness":1,"wants_debriefing":false}`
+  expect supervisor.post("/tickets/{claimed}/rating", light).status() == 200
+  expect rate_ticket(shaken, claimed, 5).status() == 200
   _ = add_ticket(intake, :urgent)
 
   all_but_own = "/* except /me/* /join /login /logout /healthz"
@@ -108,7 +118,14 @@ fn set_up_pair(name: Str) -> Customer {
   }
 
   expect trainee.delete("/tickets/{id}/help").status() == 200
-  finish_ticket(trainee, id)
+  expect call_for_help(trainee, id).status() == 200
+  for step in ["answer", "take-over"] {
+    expect supervisor.post("/tickets/{id}/help/{step}", "").status() == 200
+  }
+
+  finish_ticket(supervisor, id)
+  expect rate_ticket(supervisor, id, 1).status() == 200
+  pass(2m)
   expect rate_ticket(trainee, id, 5).status() == 200
   expect supervisor.post("/debriefings/{id_of(trainee)}/release", "").status() == 204
   debrief(supervisor, trainee)

@@ -1,7 +1,8 @@
 import server/scenarios { TestClient, anonymous }
 import server/two_worlds
 import ./scene {
-  add_ticket, claim_ticket, finish_ticket, hire, on_shift, pass, rate_ticket, with_server,
+  add_ticket, call_for_help, claim_ticket, finish_ticket, hire, id_of, on_shift, pass, rate_ticket,
+  with_server,
 }
 import ./state { Role }
 
@@ -16,7 +17,7 @@ test "no reply to an outsider tells a rating, a break or a debriefing" {
     (ivy, rater) = (hire("ivy", :intake), on_shift("rae", role))
     (vic, tia) = (on_shift("vic", :volunteer), on_shift("tia", :trainee))
     _ = on_shift("sam", :supervisor)
-    rated = add_ticket(ivy, :urgent)
+    (rated, job) = (add_ticket(ivy, :urgent), "/debriefings/{id_of(rater)}")
     finish_ticket(rater, claim_ticket(rater))
 
     // A trainee can tell which supervisors are free to back them. See NOTES.md.
@@ -36,6 +37,9 @@ test "no reply to an outsider tells a rating, a break or a debriefing" {
     expect vic.post("/tickets/{claim_ticket(vic)}/requeue", "").status() == 200
     expect rate_ticket(vic, ids[0], 1).status() == 200
     pass(3m)
-    _ = claim_ticket(vic)
+    expect call_for_help(vic, claim_ticket(vic)).status() == 200
+    for outsider in outsiders {
+      for step in ["take", "finish"] { _ = outsider.post("{job}/{step}", "") }
+    }
   })
 }
