@@ -4,6 +4,7 @@ import random
 import ./alerts
 import ./conversations { Rating }
 import ./debriefings
+import ./help
 import ./paging { Paging }
 import ./people
 import ./shifts
@@ -26,16 +27,19 @@ type Worker {
   least_break: Int = 0,
   is_owed_debriefing: Bool = false,
   debriefs: Text? = none,  // whose debriefing they've taken
+  helps: Text? = none,     // the ticket whose call for help they've answered
 }
 
 fn Worker.rest_left(self) -> Int { max(@rest_owed - @rested, 0) }
 
 fn Worker.is_free(self) -> Bool {
   is_rested = @unrated is none and @rested >= @least_break and @rest_left() <= 100
-  is_rested and @ticket is none and @debriefs is none
+  is_rested and @ticket is none and @debriefs is none and @helps is none
 }
 
-fn Worker.end_shift(edit self) { (@is_on_roster, @shift_ends, @debriefs) = (false, 0, none) }
+fn Worker.end_shift(edit self) {
+  (@is_on_roster, @shift_ends, @debriefs, @helps) = (false, 0, none, none)
+}
 
 fn Worker.end_conversation(edit self) {
   @rest_owed = @rest_left()
@@ -43,7 +47,7 @@ fn Worker.end_conversation(edit self) {
   @unrated = @ticket.take()
 }
 
-type Call { id: Text, urgency: Urgency, waiting_since: Int? }
+type Call { id: Text, urgency: Urgency, waiting_since: Int?, help_called_at: Int? = none }
 
 type Day {
   state: State = State {},
@@ -136,6 +140,17 @@ fn Day.queue(self) -> List<Call> {
   })
 }
 
+fn Day.needs_help(self, id: Str) -> Bool {
+  @calls.any(call => call.id == id and call.help_called_at is not none)
+}
+
+fn Day.helper_of(self, id: Str) -> Worker? { @workers.first_where(it => it.helps == id) }
+
+fn Day.unanswered(self) -> List<Text> {
+  calling = @calls.filter(call => @needs_help(call.id) and @helper_of(call.id) is none)
+  calling.sorted_by(call => call.help_called_at else 0).map(call => call.id)
+}
+
 fn Day.ticket_for(self, worker: Worker) -> Text? {
   if not worker.is_free() or worker.is_owed_debriefing or @is_ending(worker) { return none }
 
@@ -219,7 +234,9 @@ fn Day.claim_as(edit self, who: Int) {
 
 fn Day.end_as(edit self, who: Int, is_finished: Bool) {
   (id, ticket) = (copy @workers[who].id, copy @workers[who].ticket else return)
+  needed_help = @needs_help(ticket)
   @workers[who].end_conversation()
+  @forget_help(ticket)
   if is_finished {
     conversations.finish(edit @state, id, ticket, @now())
     @calls.retain(call => call.id != ticket)
@@ -227,6 +244,7 @@ fn Day.end_as(edit self, who: Int, is_finished: Bool) {
     conversations.requeue(edit @state, id, ticket, @now())
     for edit call in @calls {
       if call.id == ticket { call.waiting_since = @minute }
+      if call.id == ticket and needed_help { call.urgency = :urgent }
     }
   }
 }
@@ -244,7 +262,11 @@ fn Day.rate_as(edit self, who: Int, rating: Rating) {
 fn Day.take_debriefing(edit self, supervisor: Int, who: Int) {
   (giver, worker, now) = (copy @workers[supervisor], copy @workers[who], @now())
   is_open = worker.is_owed_debriefing and not @workers.any(it => it.debriefs == worker.id)
-  is_allowed = is_open and supervisor != who and @can_help(giver) and @minute < giver.shift_ends
+  is_allowed = is_open
+    and supervisor != who
+    and @can_help(giver)
+    and @minute < giver.shift_ends
+    and worker.helps is none
   expect @attempt(state => debriefings.take_job(edit state, giver.id, worker.id, now)) == is_allowed
   if not is_allowed { return }
 
@@ -270,6 +292,77 @@ fn Day.release_debriefing(edit self, who: Int) {
   }
 }
 
+fn Day.forget_helper(edit self, id: Str) {
+  for edit worker in @workers {
+    if worker.helps == id { worker.helps = none }
+  }
+}
+
+fn Day.forget_help(edit self, id: Str) {
+  @forget_helper(id)
+  for edit call in @calls {
+    if call.id == id { call.help_called_at = none }
+  }
+}
+
+fn Day.call_for_help(edit self, who: Int, id: Str) {
+  (worker, now) = (copy @workers[who], @now())
+  is_allowed = worker.ticket == id
+  expect @attempt(state => help.call(edit state, worker.id, id, now)) == is_allowed
+  for edit call in @calls {
+    if is_allowed and call.id == id { call.help_called_at = call.help_called_at else @minute }
+  }
+}
+
+fn Day.end_help(edit self, who: Int, id: Str) {
+  (worker, now) = (copy @workers[who], @now())
+  is_allowed = @needs_help(id) and (worker.ticket == id or worker.helps == id)
+  expect @attempt(state => help.end(edit state, worker.id, id, now)) == is_allowed
+  if is_allowed { @forget_help(id) }
+}
+
+fn Day.answer_help(edit self, supervisor: Int, id: Str) {
+  (helper, now, before) = (copy @workers[supervisor], @now(), copy self)
+  is_allowed = @unanswered().has(id) and @can_help(helper) and @minute < helper.shift_ends
+  expect @attempt(state => help.answer(edit state, helper.id, id, now)) == is_allowed
+  if not is_allowed { return }
+
+  @workers[supervisor].helps = id
+  for worker in @workers {
+    backer = before.backer_of(worker)?.id
+    if worker.ticket == id or backer != helper.id {
+      expect @backer_of(worker)?.id == backer
+    } else {
+      expect @backer_of(worker)?.id != helper.id or @room_without(helper) == 0
+    }
+  }
+}
+
+fn Day.release_help(edit self, id: Str) {
+  is_allowed = @needs_help(id)
+  expect @attempt(state => help.release(edit state, id)) == is_allowed
+  @forget_helper(id)
+}
+
+fn Day.take_over(edit self, supervisor: Int, id: Str) {
+  (helper, now) = (copy @workers[supervisor], @now())
+  var after = copy self
+  after.forget_help(id)
+  for edit worker in after.workers {
+    if worker.ticket == id { worker.end_conversation() }
+  }
+
+  is_allowed = helper.helps == id
+    and not helper.is_owed_debriefing
+    and not @is_ending(helper)
+    and after.can_spare(helper)
+  expect @attempt(state => help.take_over(edit state, helper.id, id, now)) == is_allowed
+  if not is_allowed { return }
+
+  (@workers, @calls) = (after.workers, after.calls)
+  @workers[supervisor].ticket = id
+}
+
 fn Day.plan_as(edit self, who: Int, minutes: Int) {
   if @workers[who].is_disabled { return }  // They can't sign in.
 
@@ -290,7 +383,7 @@ fn Day.lose(edit self, who: Int) {
   shifts.cut_short(edit @state, @workers[who].id, @now())
   if not @workers[who].is_on_roster { return }
 
-  (@workers[who].shift_ends, @workers[who].debriefs) = (@minute, none)
+  (@workers[who].shift_ends, @workers[who].debriefs, @workers[who].helps) = (@minute, none, none)
   worker = copy @workers[who]
   if @backed_by(worker) > 0 {
     expect @room_without(worker) == 0
@@ -328,6 +421,7 @@ fn Day.pass_a_minute(edit self) {
   @minute += 1
   for edit worker in @workers {
     if worker.ticket is none { worker.rested += 1 }
+    if @minute >= worker.shift_ends { worker.helps = none }
   }
 
   minute = @minute
@@ -362,7 +456,10 @@ fn Day.pass_a_minute(edit self) {
 fn Day.check(self) {
   expect @state.tickets.all_by(it => it.queue).keys() == @queue().map(call => call.id)
   for worker in @workers {
-    expect roster.status_of(@state, worker.id, @now()).strain == (worker.rest_left() + 1) / 2
+    status = roster.status_of(@state, worker.id, @now())
+    expect status.strain == (worker.rest_left() + 1) / 2
+    expect status.helping_with?.id == worker.helps and status.ticket?.id == worker.ticket
+    expect (status.availability is :helping) == (worker.helps is not none)
     expect @state.shifts.has(worker.id) == worker.is_on_roster
     expect @state.debriefings.has(worker.id) == worker.is_owed_debriefing
     expect @state.debriefings.get(worker.id)?.taken_by
@@ -370,6 +467,12 @@ fn Day.check(self) {
     expect @backed_by(worker) <= worker.limit
     expect (@backer_of(worker) is not none)
       == (worker.role is :trainee and worker.ticket is not none)
+  }
+
+  for call in @calls {
+    shown = tickets.view_by_id(@state, call.id, @now())
+    expect shown.urgency == call.urgency and shown.help?.helper == @helper_of(call.id)?.id
+    expect shown.help?.called_at == call.help_called_at.map(minute => Moment.epoch() + 1m * minute)
   }
 
   @check_alerts()
@@ -395,9 +498,10 @@ fn Day.check_alerts(self) {
   shown = @all_alerts()
   expect alerts.count(@state, @now()) == shown.size
 
-  queue = @queue()
-  expect shown == queue.map(call => call.id).filter(id => shown.has(id))
-  for call in queue {
+  (queue, unanswered) = (@queue(), @unanswered())
+  others = queue.filter(call => not unanswered.has(call.id))
+  expect shown == unanswered + others.map(call => call.id).filter(id => shown.has(id))
+  for call in others {
     is_left = rush.queue().any(it => it.id == call.id)
     if @outlasts_a_shift(call)
         or (call.urgency is :urgent and (is_left or @minutes_queued(call) >= 2)) {
@@ -438,6 +542,22 @@ fn Day.act_as_supervisor(edit self, edit rng: random.Rng) {
   }
 }
 
+fn Day.act_as_helper(edit self, edit rng: random.Rng) {
+  supervisors = @positions(it => it.role is :supervisor and not it.is_disabled)
+  supervisor = rng.choice(supervisors) else return
+
+  // Mostly it's about the call that they've answered, or else one that's open.
+  open = @calls.map(call => call.id).filter(id => @needs_help(id))
+  likely = @workers[supervisor].helps else rng.choice(open) else "unknown"
+  id = if rng.below(5) > 0 { likely } else { @likely_ticket(rng.below(@workers.size), edit rng) }
+  match rng.below(10) {
+    0..=5 => @answer_help(supervisor, id)
+    6..=7 => @take_over(supervisor, id)
+    8 => @release_help(id)
+    else => @end_help(supervisor, id)
+  }
+}
+
 fn Day.act_as_coordinator(edit self, edit rng: random.Rng) {
   who = rng.below(@workers.size)
   roles: List<Role> = [:volunteer, :trainee, :trainee, :supervisor, :supervisor]
@@ -452,9 +572,9 @@ test "a random day agrees with the model" (seed: u16) {
   var day = Day.new(), rng = random.new(seed)
   for who in 0..day.workers.size { day.plan_as(who, 20 + rng.below(200)) }
 
-  for _ in 0..1600 {
+  for _ in 0..2200 {
     who = rng.below(day.workers.size)
-    match rng.below(34) {
+    match rng.below(44) {
       0..=2 => day.add_call(Urgency.all[rng.below(3)])
       3 => day.raise(day.recent_call(rng.below(8)), Urgency.all[rng.below(3)])
       4 => day.withdraw(day.recent_call(rng.below(8)), supervisor: none)
@@ -472,6 +592,9 @@ test "a random day agrees with the model" (seed: u16) {
       29 => day.leave_as(who)
       30 => day.lose(who)
       31 => day.raise(day.likely_ticket(who, edit rng), Urgency.all[rng.below(3)], who)
+      32..=35 => day.call_for_help(who, day.likely_ticket(who, edit rng))
+      36 => day.end_help(who, day.likely_ticket(who, edit rng))
+      37..=41 => day.act_as_helper(edit rng)
       else => for _ in 0..=rng.below(8) { day.pass_a_minute() }
     }
 
