@@ -441,11 +441,15 @@ fn Day.pass_a_minute(edit self) {
     shifts.review(edit @state, id, now)
   }
 
+  // A shift that ends now may release a debriefing. The room that makes can wait for the next
+  // minute's review, so this comes first.
+  for worker in @workers {
+    if @backed_by(worker) > 0 and @is_ending(worker) { expect @room_without(worker) == 0 }
+  }
+
   for who in 0..@workers.size {
     worker = copy @workers[who]
-    is_backing = @backed_by(worker) > 0
-    if is_backing and @is_ending(worker) { expect @room_without(worker) == 0 }
-    if minute >= worker.shift_ends and worker.ticket is none and not is_backing {
+    if minute >= worker.shift_ends and worker.ticket is none and @backed_by(worker) == 0 {
       @workers[who].end_shift()
     }
   }
