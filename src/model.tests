@@ -605,3 +605,31 @@ test "a random day agrees with the model" (seed: u16) {
     day.check()
   }
 }
+
+// On the days above, few people are at work at once, so a helper seldom has trainees.
+test "a busy day with many calls for help agrees with the model" (seed: u16) {
+  var day = Day.new(), rng = random.new(seed)
+  for who in 0..day.workers.size {
+    day.plan_as(who, 240)
+    day.set_limit(who, 1 + rng.below(3))
+  }
+
+  for _ in 0..1200 {
+    who = rng.below(day.workers.size)
+    match rng.below(24) {
+      0 => day.add_call(Urgency.all[rng.below(3)])
+      1..=5 => if day.workers[who].role is not :supervisor { day.claim_as(who) }
+      6..=7 => if day.workers[who].role is :supervisor or rng.below(4) == 0 {
+        day.end_as(who, is_finished: rng.below(3) > 0)
+      }
+      8..=11 => day.rate_as(who, Rating { heaviness: 1, wants_debriefing: rng.below(20) == 0 })
+      12..=14 => day.call_for_help(who, day.likely_ticket(who, edit rng))
+      15..=18 => day.act_as_helper(edit rng)
+      19 => day.act_as_supervisor(edit rng)
+      20 => day.plan_as(who, 1 + rng.below(120))
+      else => day.pass_a_minute()
+    }
+
+    day.check()
+  }
+}
