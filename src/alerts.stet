@@ -9,8 +9,8 @@ import ./availability { can_anyone_claim, capacity }
 import ./paging { Listing, Paging }
 import ./state { State, Ticket, Urgency, database, handover_period }
 import ./terms {
-  has_at_most_urgent, has_waited_two_minutes, is_overrunning, is_queued_urgent, taker_count,
-  urgent_count,
+  has_at_most_urgent, has_waited_two_minutes, is_overrunning, is_queued_urgent, is_unanswered,
+  taker_count, urgent_count,
 }
 import ./tickets { TicketView }
 
@@ -33,6 +33,8 @@ fn is_calling(state: State, ticket: Ticket, now: Moment) -> Bool {
 
 // The tickets whose calls are unanswered, by the time of the call and then by arrival.
 fn calling_ids(state: State, now: Moment) -> List<Text> {
+  claim every id: Text { result.has(id) == is_unanswered(state, id, now) }
+
   state.tickets
     .all_by(it => it.called_at)
     .keys()
@@ -40,6 +42,8 @@ fn calling_ids(state: State, now: Moment) -> List<Text> {
 }
 
 fn calls(state: State, now: Moment) -> List<TicketView> {
+  claim result.map(item => item.id) == calling_ids(state, now)
+
   calling_ids(state, now).map(id => {
     tickets.view(state, id, state.tickets.get(id) else panic("it has a call"), now)
   })
@@ -112,6 +116,14 @@ fn covered_tickets(state: State, now: Moment) -> Set<Text> {
 
 // The urgent tickets in the queue that are covered, or are already listed for their calls.
 fn left_out_tickets(state: State, now: Moment) -> Set<Text> {
+  claim every id: Text {
+    result.has(id)
+      == (covered_tickets(state, now).has(id)
+        or (is_queued_urgent(state, id) and is_unanswered(state, id, now)))
+  }
+
+  claim result.size <= covered_tickets(state, now).size + calling_ids(state, now).size
+
   calling = calling_ids(state, now).filter(id => {
     state.tickets.get(id) is some(ticket) and ticket.urgency is :urgent and ticket.is_queued()
   })
@@ -121,23 +133,28 @@ fn left_out_tickets(state: State, now: Moment) -> Set<Text> {
 
 // This doesn't use the store's own pages, since a proof can't tell which rows are on those.
 fn urgent_page(state: State, now: Moment, paging: Paging) -> Listing<TicketView> {
-  claim every item in result.items { is_queued_urgent(state, item.id) }
+  claim every item in result.items {
+    is_queued_urgent(state, item.id) and not is_unanswered(state, item.id, now)
+  }
+
   claim result.items.size <= paging.limit
   claim result.next is none or result.items.size == paging.limit
   claim every i in 0..result.items.size {
     every j in 0..i { result.items[j].id < result.items[i].id }
   }
 
-  // The first page has as many as nobody can take, or else is full and leads to another.
+  // With the calls, the first page has as many as nobody can take, or is full and leads to another.
   claim if paging.from == "" {
-    result.items.size >= urgent_count(state) - taker_count(state, now)
+    calling_ids(state, now).size + result.items.size
+        >= urgent_count(state) - taker_count(state, now)
       or (result.items.size == paging.limit and result.next is not none)
   }
 
   claim every id: Text {
     if paging.from == ""
         and is_queued_urgent(state, id)
-        and has_waited_two_minutes(state, id, now) {
+        and has_waited_two_minutes(state, id, now)
+        and not is_unanswered(state, id, now) {
       result.items.any(item => item.id == id) or (result.next is some(last) and last < id)
     }
   }
@@ -182,9 +199,14 @@ fn outlasts_a_shift(state: State, ticket: Ticket, now: Moment) -> Bool {
 // The alerts that are neither calls nor urgent, in the queue's order. This goes through the
 // conversations, which are far fewer than the queue may be.
 fn overruns(state: State, now: Moment) -> List<TicketView> {
-  claim every item in result { is_overrunning(state, item.id, now) }
+  claim every item in result {
+    is_overrunning(state, item.id, now) and not is_unanswered(state, item.id, now)
+  }
+
   claim every id: Text {
-    if is_overrunning(state, id, now) { result.any(item => item.id == id) }
+    if is_overrunning(state, id, now) and not is_unanswered(state, id, now) {
+      result.any(item => item.id == id)
+    }
   }
 
   claim result.all_distinct(item => item.id)
@@ -198,11 +220,13 @@ fn overruns(state: State, now: Moment) -> List<TicketView> {
 
   items = late.map((id, ticket) => tickets.view(state, id, ticket, now))
   prove every id: Text {
-    if is_overrunning(state, id, now) { late.has(id) }
+    if is_overrunning(state, id, now) and not is_unanswered(state, id, now) { late.has(id) }
   }
 
   prove every id: Text {
-    if is_overrunning(state, id, now) { items.any(item => item.id == id) }
+    if is_overrunning(state, id, now) and not is_unanswered(state, id, now) {
+      items.any(item => item.id == id)
+    }
   }
 
   prove items.all_distinct(item => item.id)
@@ -248,7 +272,8 @@ fn overrun_place(state: State, cursor: Str) -> (Int, Str)? {
 pub fn count(state: State, now: Moment) -> Int {
   claim urgent_count(state) - taker_count(state, now)
     <= result - overruns(state, now).size
-    <= urgent_count(state)
+    <= urgent_count(state) + calling_ids(state, now).size
+  claim result >= calling_ids(state, now).size + overruns(state, now).size
   claim every id: Text {
     if is_queued_urgent(state, id) and has_waited_two_minutes(state, id, now) {
       result > overruns(state, now).size
@@ -256,14 +281,37 @@ pub fn count(state: State, now: Moment) -> Int {
   }
 
   claim every id: Text {
-    if is_overrunning(state, id, now) { result > 0 }
+    if is_overrunning(state, id, now) or is_unanswered(state, id, now) { result > 0 }
   }
 
+  left_out = left_out_tickets(state, now)
   urgent = state.tickets.count_by(it => it.queue, Urgency.urgent.rank)
-  calling_ids(state, now).size
-    + urgent
-    - left_out_tickets(state, now).size
-    + overruns(state, now).size
+  proof no_more_than_are_urgent(state, left_out)
+  calling_ids(state, now).size + urgent - left_out.size + overruns(state, now).size
+}
+
+proof fn no_more_than_are_urgent(state: State, ids: Set<Text>) {
+  require every id in ids { is_queued_urgent(state, id) }
+  require every id: Text {
+    if is_queued_urgent(state, id) { state.tickets.rows_with(it => it.queue, 0).has(id) }
+  }
+
+  claim ids.size <= urgent_count(state)
+  claim every id: Text {
+    if is_queued_urgent(state, id) and not ids.has(id) { ids.size < urgent_count(state) }
+  }
+
+  queued = state.tickets.rows_with(it => it.queue, 0)
+  prove every id: Text {
+    if is_queued_urgent(state, id) { queued.has(id) }
+  }
+
+  prove every id: Text {
+    if is_queued_urgent(state, id) { queued.keys().has(id) }
+  }
+
+  prove every id in ids.keys() { queued.keys().has(id) }
+  pigeonhole(ids.keys(), id => id, queued.keys())
 }
 
 // The alerts that come after the calls.
@@ -277,7 +325,7 @@ fn page_past_calls(state: State, now: Moment, paging: Paging) -> Listing<TicketV
   }
 
   claim every id: Text {
-    if paging.from == "" and is_overrunning(state, id, now) {
+    if paging.from == "" and is_overrunning(state, id, now) and not is_unanswered(state, id, now) {
       result.items.any(item => item.id == id)
         or (result.items.size == paging.limit and result.next is not none)
     }
@@ -312,6 +360,32 @@ fn calls_from(state: State, now: Moment, cursor: Str) -> List<TicketView> {
 }
 
 pub fn page(state: State, now: Moment, paging: Paging) -> Listing<TicketView> {
+  // The first page has the calls, and then as many of the others as fit.
+  claim if paging.from == "" {
+    others = page_past_calls(state, now, paging)
+    all = calls(state, now) + others.items
+    result.items == all.first_items(paging.limit)
+      and if all.size > paging.limit { result.next is not none } else { result.next == others.next }
+  }
+
+  claim every id: Text {
+    if paging.from == "" and (is_unanswered(state, id, now) or is_overrunning(state, id, now)) {
+      result.items.any(item => item.id == id)
+        or (result.items.size == paging.limit and result.next is not none)
+    }
+  }
+
+  claim if paging.from == "" {
+    result.items.size >= urgent_count(state) - taker_count(state, now)
+      or (result.items.size == paging.limit and result.next is not none)
+  }
+
+  claim every item in result.items {
+    is_unanswered(state, item.id, now)
+      or is_queued_urgent(state, item.id)
+      or is_overrunning(state, item.id, now)
+  }
+
   others = page_past_calls(state, now, paging)
   items = calls_from(state, now, paging.from) + others.items
   if items.size <= paging.limit { return Listing { items, next: others.next } }

@@ -86,6 +86,10 @@ pub fn freest_supervisor(state: State, now: Moment, other_than: Str? = none) -> 
     }
   }
 
+  claim every id: Text {
+    if result is none and id != other_than { not has_room(state, id, now) }
+  }
+
   // Nobody has more room, and of those with as much, it's the first by id.
   claim every other: Text {
     if result is some(id) and other != other_than {

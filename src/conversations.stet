@@ -10,8 +10,8 @@ import ./recovery { Heaviness }
 import ./roster
 import ./state { Conversation, Debriefing, State, Ticket, TicketStatus, Urgency, database }
 import ./terms {
-  backer, is_free, has_room, is_due_a_ticket, is_ready, is_fit_backer, is_soundly_rearranged,
-  trainee_count,
+  backer, call_count, is_free, has_room, is_due_a_ticket, is_ready, is_fit_backer,
+  is_soundly_rearranged, trainee_count,
 }
 import ./tickets
 
@@ -48,7 +48,8 @@ fn set_status(
     every other: Text {
       if is_free(old state, other, now)
           and (old ticket).conversation()?.counselor != other
-          and state.tickets.row(id)?.conversation()?.counselor != other {
+          and state.tickets.row(id)?.conversation()?.counselor != other
+          and state.tickets.row(id)?.help_call()?.helper != other {
         is_free(state, other, now)
       }
     }
@@ -90,12 +91,16 @@ pub fn offer_for(state: State, counselor: Str, now: Moment) -> (Text, Ticket, Co
     (ticket_id, ticket, conversation) = result
     state.tickets.row(ticket_id) == ticket
       and ticket.conversation()?.counselor != counselor
+      and ticket.help_call()?.helper != counselor
       and is_ready(state, counselor, now)
       and conversation.counselor == counselor
       and conversation.started_at == now
+      and conversation.help == ticket.help_call()
       and match conversation.supervisor {
-        some(id) =>
-          id != counselor and id != ticket.conversation()?.counselor and has_room(state, id, now)
+        some(id) => id != counselor
+          and id != ticket.conversation()?.counselor
+          and id != ticket.help_call()?.helper
+          and has_room(state, id, now)
         none => state.people.row(counselor)?.role != :trainee
       }
   }
@@ -133,6 +138,8 @@ pub fn claim_next(edit state: State, counselor: Str, now: Moment) -> Text {
   claim if succeeds {
     state.tickets.row(result)?.conversation()?.started_at == now
       and (old state).tickets.row(result)?.conversation()?.counselor != counselor
+      and state.tickets.row(result)?.help_call() == (old state).tickets.row(result)?.help_call()
+      and call_count(state, counselor) == 0
   }
 
   claim if succeeds {
@@ -150,6 +157,7 @@ pub fn claim_next(edit state: State, counselor: Str, now: Moment) -> Text {
 
   (id, ticket, conversation) = offer_for(state, counselor, now)
   set_status(edit state, id, ticket, :talking(conversation), now)
+  prove call_count(state, counselor) == 0
   prove trainee_count(state, counselor) <= trainee_count(old state, counselor)
 
   // This comes second, since a supervisor may have just taken over from their own trainee.

@@ -5,7 +5,7 @@ import error
 import ./availability { freest_supervisor }
 import ./state { Conversation, State, Ticket }
 import ./terms {
-  are_all_soundly_rearranged, backer, conversation_count, is_fit_backer, is_no_room,
+  are_all_soundly_rearranged, backer, call_count, conversation_count, is_fit_backer, is_no_room,
   is_same_but_for_arrangements, trainee_count,
 }
 
@@ -18,6 +18,7 @@ pub fn rearrange(edit state: State, counselor: Str, relief: Text?, now: Moment) 
     conversation_count(state, id) <= conversation_count(old state, id)
   }
 
+  claim every id: Text { call_count(state, id) <= call_count(old state, id) }
   claim every id: Text {
     trainee_count(state, id) <= trainee_count(old state, id) + if id == relief { 1 } else { 0 }
   }
@@ -31,6 +32,12 @@ pub fn rearrange(edit state: State, counselor: Str, relief: Text?, now: Moment) 
   claim every id: Text {
     if relief is not none and (old state).tickets.row(id)?.conversation()?.counselor == counselor {
       backer(state.tickets.row(id)) == relief
+    }
+  }
+
+  claim every id: Text {
+    if (old state).tickets.row(id)?.conversation()?.counselor == counselor {
+      state.tickets.differs_only_at((old state).tickets, id)
     }
   }
 
@@ -52,7 +59,15 @@ fn trainee_on(state: State, ticket_id: Str) -> Text {
 // Passes as many of this supervisor's trainees to the others as they have room for, but leaves
 // alone any who's on `kept_ticket`.
 pub fn pass_trainees_on(edit state: State, supervisor: Str, now: Moment, kept_ticket: Str? = none) {
-  claim trainee_count(state, supervisor) == 0 or is_no_room(state, supervisor, now)
+  claim if kept_ticket is none {
+    trainee_count(state, supervisor) == 0 or is_no_room(state, supervisor, now)
+  }
+
+  claim is_no_room(state, supervisor, now) or every id: Text {
+    id == kept_ticket or backer(state.tickets.row(id)) != supervisor
+  }
+
+  claim if kept_ticket is some(id) { state.tickets.row(id) == (old state).tickets.row(id) }
   claim if trainee_count(old state, supervisor) == 0 or is_no_room(old state, supervisor, now) {
     identical(state, old state)
   }
@@ -64,8 +79,11 @@ pub fn pass_trainees_on(edit state: State, supervisor: Str, now: Moment, kept_ti
   for done, ticket_id in backed {
     invariant are_all_soundly_rearranged(before, state, now)
     invariant if is_no_room(before, supervisor, now) { identical(state, before) }
+    invariant if kept_ticket is some(id) { state.tickets.row(id) == before.tickets.row(id) }
     invariant every id: Text {
-      if backer(state.tickets.row(id)) == supervisor { backed[done..].has(id) }
+      if id != kept_ticket and backer(state.tickets.row(id)) == supervisor {
+        backed[done..].has(id)
+      }
     }
 
     if ticket_id == kept_ticket { continue }
@@ -80,10 +98,14 @@ pub fn pass_trainees_on(edit state: State, supervisor: Str, now: Moment, kept_ti
     prove if relief is some(id) { is_fit_backer(state, id, now) }
   }
 
-  prove every id: Text { backer(state.tickets.row(id)) != supervisor }
+  prove every id: Text {
+    id == kept_ticket or backer(state.tickets.row(id)) != supervisor
+  }
+
   spec left = state.tickets.rows_with(it => it.supervisor, supervisor)
-  prove every id: Text { not left.has(id) }
-  prove left.size() == 0
+  prove if kept_ticket is none { left.size() == 0 } by {
+    prove every id: Text { not left.has(id) }
+  }
 }
 
 // Rearranges the conversations that this supervisor backs. If they're leaving, other supervisors

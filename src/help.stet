@@ -7,6 +7,10 @@ import ./availability { availability_to_help }
 import ./conversations
 import ./handovers
 import ./state { Conversation, HelpCall, State, Ticket, database }
+import ./terms {
+  backer, call_count, conversation_count, has_no_call, is_no_room, is_same_but_for_release,
+  is_unanswered, trainee_count,
+}
 import ./tickets
 
 pub fn add_routes(edit router: http.Router<Text>) {
@@ -32,6 +36,15 @@ fn set_call(edit state: State, id: Str, take help: HelpCall?) {
 }
 
 pub fn call(edit state: State, person_id: Str, id: Str, now: Moment) {
+  claim succeeds == ((old state).tickets.row(id)?.conversation()?.counselor == person_id)
+  claim if succeeds {
+    if (old state).tickets.row(id)?.help_call() is none {
+      is_unanswered(state, id, now) and state.tickets.row(id)?.help_call()?.called_at == now
+    } else {
+      identical(state, old state)
+    }
+  }
+
   ticket = error.found(state.tickets.get(id))
   if ticket.conversation()?.counselor != person_id {
     fail error.conflict("you aren't in that conversation", code: "not_yours")
@@ -41,6 +54,18 @@ pub fn call(edit state: State, person_id: Str, id: Str, now: Moment) {
 }
 
 pub fn answer(edit state: State, supervisor: Str, id: Str, now: Moment) {
+  claim if succeeds {
+    is_unanswered(old state, id, now)
+      and state.tickets.row(id)?.help_call()?.helper == supervisor
+      and backer(state.tickets.row(id)) == backer((old state).tickets.row(id))
+  }
+
+  claim if succeeds {
+    is_no_room(state, other_than: supervisor, now) or every other: Text {
+      other == id or backer(state.tickets.row(other)) != supervisor
+    }
+  }
+
   open = open_call(state, id)
   if state.helper_on(open, now) is not none {
     fail error.conflict("a supervisor has already answered it", code: "already_taken")
@@ -57,6 +82,22 @@ pub fn release(edit state: State, id: Str) {
 }
 
 pub fn release_answered_by(edit state: State, supervisor: Str) {
+  claim succeeds and call_count(state, supervisor) == 0
+
+  // The rest are for the proofs of privacy and of the rules.
+  claim if has_no_call(old state, supervisor) { identical(state, old state) }
+  claim identical(state, State { ..old state, tickets: state.tickets })
+  claim every id: Text {
+    is_same_but_for_release((old state).tickets.row(id), state.tickets.row(id))
+  }
+
+  claim every id: Text {
+    conversation_count(state, id) == conversation_count(old state, id)
+  }
+
+  claim every id: Text { trainee_count(state, id) == trainee_count(old state, id) }
+  claim every id: Text { call_count(state, id) <= call_count(old state, id) }
+
   if state.tickets.find(it => it.helper, supervisor) is some((id, _)) { release(edit state, id) }
 }
 

@@ -10,8 +10,8 @@ import ./paging { Paging }
 import ./people
 import ./roster
 import ./shifts
-import ./state { State, Urgency }
-import ./terms { has_room, places_with, trainee_count }
+import ./state { State, Urgency, indexes_miss_nobody }
+import ./terms { backer, has_no_call, has_room, places_with, trainee_count }
 import ./tickets
 
 // Two states of the helpline, which `viewer` shouldn't be able to tell apart by `owner`'s secrets.
@@ -20,9 +20,9 @@ pub data Worlds { one: State, other: State, viewer: Text, owner: Text }
 // Only the owner's recovery and debriefing differ, and the viewer is an outsider. This doesn't ask
 // access.stet, or a mistake there would change the rule along with the code.
 //
-// Like anyone who isn't a supervisor, the viewer backs nobody and has no debriefing to give. A
-// trainee has to be told whether a supervisor is free, so for them the owner isn't one, and the
-// same supervisors are busy with debriefings in both states.
+// Like anyone who isn't a supervisor, the viewer backs and helps nobody, and has no debriefing to
+// give. A trainee has to be told whether a supervisor is free, so for them the owner isn't one, and
+// the same supervisors are busy with debriefings in both states.
 spec fn Worlds.hide_a_secret(self) -> Bool {
   role = @one.people.row(@viewer)?.role
   @viewer != @owner
@@ -37,6 +37,7 @@ spec fn Worlds.hide_a_secret(self) -> Bool {
       id == @owner or @one.debriefings.row(id) == @other.debriefings.row(id)
     })
     and trainee_count(@one, @viewer) == 0
+    and has_no_call(@one, @viewer)
     and jobs_of(@one, @viewer) == 0
     and jobs_of(@other, @viewer) == 0
     and if role == :trainee {
@@ -198,6 +199,9 @@ pub fn write_call(worlds: Worlds, id: Str, now: Moment) -> ProofOnly<Bool> fails
 pub fn write_end_call(worlds: Worlds, id: Str, now: Moment) -> ProofOnly<Bool> fails nothing {
   claim if worlds.hide_a_secret() { result }
 
+  _ = worlds.one.trainees_backed_by(worlds.viewer)  // The lemma only speaks of a count that's made.
+  proof indexes_miss_nobody(worlds.one, id, worlds.viewer)
+  prove if worlds.hide_a_secret() { backer(worlds.one.tickets.row(id)) != worlds.viewer }
   worlds.agree_after(state => help.end(edit state, worlds.viewer, id, now))
 }
 

@@ -1,4 +1,5 @@
-// Starting and ending shifts.
+// Starting and ending shifts. Most of the claims here are for the proofs of the rules in
+// invariants.stet.
 import error
 import json { Json }
 import server/http { Request, Response, SignedIn }
@@ -10,7 +11,9 @@ import ./roster
 import ./state { Shift, State, database }
 import ./handovers
 import ./help
-import ./terms { is_free }
+import ./terms {
+  are_only_released, backer, has_ended_soundly, is_fit_backer, is_free, is_soundly_relieved,
+}
 
 // How often a shift that's ending is looked at again.
 const review_interval = 1m
@@ -39,6 +42,11 @@ pub fn plan(edit state: State, person_id: Str, ends: Moment, now: Moment) {
 // Makes now the end of this person's shift, if they have one. Unlike `leave` it's never refused,
 // since any work that they have is left to be handed over.
 pub fn cut_short(edit state: State, person_id: Str, now: Moment) {
+  claim if succeeds { is_soundly_relieved(old state, state, now) }
+  claim if succeeds {
+    identical(state, old state) or has_ended_soundly(old state, state, person_id)
+  }
+
   if not state.shifts.has(person_id) { return }
 
   debriefings.release_taken_by(edit state, person_id)
@@ -55,23 +63,45 @@ pub fn cutting_short_lasts(edit state: State, person_id: Str, now: Moment) {
 }
 
 pub fn leave(edit state: State, person_id: Str, now: Moment) {
+  claim if succeeds { is_soundly_relieved(old state, state, now) }
+
   if state.is_talking(person_id) {
     fail error.conflict("a conversation is still open", code: "in_conversation")
   }
 
+  help.release_answered_by(edit state, person_id)
   handovers.relieve(edit state, person_id, now)
+  prove is_soundly_relieved(old state, state, now)
+  prove every id: Text { backer(state.tickets.row(id)) != person_id }
   end(edit state, person_id)
 }
 
 fn end(edit state: State, person_id: Str) {
+  claim identical(state, State {
+    ..old state,
+    shifts: state.shifts,
+    debriefings: state.debriefings,
+  })
+
+  claim are_only_released(old state, state)
+  claim every id: Text {
+    every now: Moment {
+      if id != person_id and is_fit_backer(old state, id, now) { is_fit_backer(state, id, now) }
+    }
+  }
+
   debriefings.release_taken_by(edit state, person_id)
-  help.release_answered_by(edit state, person_id)
   state.shifts.remove(person_id)
 }
 
 // Hands over the work of a shift that's ending, or takes that back if it has been extended. Ends a
 // shift whose time is up, unless that would cut a conversation off or leave a trainee alone.
 pub fn review(edit state: State, person_id: Str, now: Moment) {
+  claim if succeeds { is_soundly_relieved(old state, state, now) }
+  claim if succeeds and not (old state).has_time_left(person_id, now) {
+    has_ended_soundly(old state, state, person_id)
+  }
+
   shift = state.shifts.get(person_id) else panic("only a shift that's under way is reviewed")
   if now >= shift.ends { help.release_answered_by(edit state, person_id) }
 
@@ -82,6 +112,7 @@ pub fn review(edit state: State, person_id: Str, now: Moment) {
     handovers.rearrange_trainees(edit state, person_id, state.is_shift_ending(person_id, now), now)
   }
 
+  prove is_soundly_relieved(old state, state, now)
   is_needed = state.is_talking(person_id) or state.trainees_backed_by(person_id) > 0
   if now >= shift.ends and not is_needed { return end(edit state, person_id) }
 

@@ -103,12 +103,10 @@ pub TicketIndexes is store.Indexes<Text, Ticket> {
     if ticket.status is :talking(conversation) {
       @counselor.add_unique(conversation.counselor)
       if conversation.supervisor is some(supervisor) { @supervisor.add(supervisor) }
-      if conversation.help is some(call) {
-        @called_at.add(call.called_at)
-        if call.helper is some(helper) { @helper.add_unique(helper) }
-      }
     }
 
+    if ticket.help_call() is some(call) { @called_at.add(call.called_at) }
+    if ticket.help_call()?.helper is some(helper) { @helper.add_unique(helper) }
     if ticket.status is :closed(:expired, at) { @expired_at.add(at) }
     @deadline.add(ticket.deadline())
   }
@@ -158,6 +156,10 @@ pub const database = saved_state.Database<State>.new()
 pub proof fn indexes_miss_nobody(state: State, id: Text, supervisor: Text) {
   claim if state.tickets.row(id)?.conversation()?.supervisor == supervisor {
     state.trainees_backed_by(supervisor) > 0
+  }
+
+  claim if state.tickets.row(id)?.help_call()?.helper == supervisor {
+    state.tickets.count_by(it => it.helper, supervisor) > 0
   }
 
   claim if state.debriefings.row(id)?.taken_by == supervisor {

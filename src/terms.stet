@@ -101,6 +101,14 @@ spec fn has_no_time_left(state: State, id: Str, now: Moment) -> Bool {
   state.shifts.row(id) is some(shift) and shift.ends <= now
 }
 
+// It has a call for help, and no helper whose shift has yet to reach its end.
+pub spec fn is_unanswered(state: State, id: Str, now: Moment) -> Bool {
+  state.tickets.row(id)?.status is some(:talking(Conversation { help: some(call), .. }))
+    and not (call.helper is some(helper)
+      and state.shifts.row(helper) is some(shift)
+      and now < shift.ends)
+}
+
 pub spec fn is_fit_backer(state: State, id: Str, now: Moment) -> Bool {
   state.people.row(id) is some(person)
     and person.role is :supervisor
@@ -120,9 +128,13 @@ pub spec fn call_count(state: State, id: Str) -> Int {
   state.tickets.rows_with(it => it.helper, id).size()
 }
 
+pub spec fn has_no_call(state: State, person_id: Str) -> Bool {
+  every id: Text { state.tickets.row(id)?.help_call()?.helper != person_id }
+}
+
 pub spec fn backer(ticket: Ticket?) -> Text? { ticket?.conversation()?.supervisor }
 
-// They're equal, or are conversations with the same urgency, counselor and start.
+// They're equal, or are conversations with the same urgency, counselor, start and call for help.
 pub spec fn is_same_but_for_arrangements(before: Ticket?, after: Ticket?) -> Bool {
   before == after
     or (before is some(was)
@@ -131,7 +143,25 @@ pub spec fn is_same_but_for_arrangements(before: Ticket?, after: Ticket?) -> Boo
       and was.status is :talking(earlier)
       and ticket.status is :talking(later)
       and later.counselor == earlier.counselor
-      and later.started_at == earlier.started_at)
+      and later.started_at == earlier.started_at
+      and later.help == earlier.help)
+}
+
+// They're equal, or differ only in that a call for help has lost its helper.
+pub spec fn is_same_but_for_release(before: Ticket?, after: Ticket?) -> Bool {
+  before == after
+    or (before is some(was)
+      and after is some(ticket)
+      and ticket.urgency == was.urgency
+      and was.status is :talking(earlier)
+      and ticket.status is :talking(later)
+      and later.counselor == earlier.counselor
+      and later.started_at == earlier.started_at
+      and later.supervisor == earlier.supervisor
+      and earlier.help is some(answered)
+      and later.help is some(call)
+      and call.called_at == answered.called_at
+      and call.helper is none)
 }
 
 pub spec fn is_soundly_rearranged(
@@ -152,8 +182,52 @@ pub spec fn are_all_soundly_rearranged(before: State, after: State, now: Moment)
     and (every id: Text {
       conversation_count(after, id) <= conversation_count(before, id)
     })
+    and (every id: Text { call_count(after, id) <= call_count(before, id) })
     and (every id: Text { is_soundly_rearranged(before, after, id, now) })
     and every id: Text {
       trainee_count(after, id) <= trainee_count(before, id) or is_fit_backer(after, id, now)
     }
+}
+
+// They're equal, or the same conversation with the same call for help, which has no new helper.
+spec fn is_same_but_for_supervisors(before: Ticket?, after: Ticket?) -> Bool {
+  before == after
+    or (before is some(was)
+      and after is some(ticket)
+      and ticket.urgency == was.urgency
+      and was.status is :talking(earlier)
+      and ticket.status is :talking(later)
+      and later.counselor == earlier.counselor
+      and later.started_at == earlier.started_at
+      and later.help?.called_at == earlier.help?.called_at
+      and (later.help?.helper is none or later.help?.helper == earlier.help?.helper))
+}
+
+// What a change to a shift may do to other people's work: nobody gains a conversation or a part in
+// a debriefing, and whoever gained a trainee is fit to.
+pub spec fn is_soundly_relieved(before: State, after: State, now: Moment) -> Bool {
+  identical(after.people, before.people)
+    and identical(after.recoveries, before.recoveries)
+    and (every id: Text {
+      (was, ticket) = (before.tickets.row(id), after.tickets.row(id))
+      is_same_but_for_supervisors(was, ticket)
+        and (backer(ticket) == backer(was)
+          or (backer(ticket) is some(other) and is_fit_backer(after, other, now)))
+    })
+    and are_only_released(before, after)
+}
+
+pub spec fn are_only_released(before: State, after: State) -> Bool {
+  every id: Text {
+    (was, debriefing) = (before.debriefings.row(id), after.debriefings.row(id))
+    debriefing == was or (debriefing is some(released) and released.taken_by is none)
+  }
+}
+
+// Only this person's shift has changed. They have no call, and keep a shift while they have work.
+pub spec fn has_ended_soundly(before: State, after: State, id: Str) -> Bool {
+  after.shifts.differs_only_at(before.shifts, id)
+    and call_count(after, id) == 0
+    and (after.shifts.row(id) is not none
+      or (conversation_count(after, id) == 0 and trainee_count(after, id) == 0))
 }
