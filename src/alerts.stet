@@ -301,17 +301,7 @@ proof fn no_more_than_are_urgent(state: State, ids: Set<Text>) {
     if is_queued_urgent(state, id) and not ids.has(id) { ids.size < urgent_count(state) }
   }
 
-  queued = state.tickets.rows_with(it => it.queue, 0)
-  prove every id: Text {
-    if is_queued_urgent(state, id) { queued.has(id) }
-  }
-
-  prove every id: Text {
-    if is_queued_urgent(state, id) { queued.keys().has(id) }
-  }
-
-  prove every id in ids.keys() { queued.keys().has(id) }
-  pigeonhole(ids.keys(), id => id, queued.keys())
+  pigeonhole(ids.keys(), id => id, state.tickets.rows_with(it => it.queue, 0).keys())
 }
 
 // The alerts that come after the calls.
