@@ -1,6 +1,6 @@
-// Runs the built server on real sockets and files, through a surge of urgent tickets and a crash.
-// It starts in an empty folder, with the program's path in PROGRAM, a free port in PORT, and its
-// address in URL.
+// Runs the built server on real sockets and files, through a surge of urgent tickets, calls for
+// help and a crash. It starts in an empty folder, with the program's path in PROGRAM, a free port
+// in PORT, and its address in URL.
 import exec
 import json { Json }
 import settings
@@ -14,6 +14,8 @@ const volunteer_count = 20
 data LoggedIn is Json { token: Text }
 data Invitation is Json { code: Text }
 data Ticket is Json { id: Text }
+data Help is Json { called_at: Moment }
+data Calling is Json { id: Text, help: Help }
 data Alerts is Json { items: List<Ticket>, next: Text? }
 data Demand is Json { shortfall: Int }
 
@@ -63,11 +65,11 @@ fn add_tickets(api: web.Client, count: Int) -> List<Text> {
   ids
 }
 
-fn all_alerts(supervisor: web.Client) -> Set<Text> {
-  var ids = Set<Text>(), cursor = ""
+fn all_alerts(supervisor: web.Client) -> List<Text> {
+  var ids = List<Text>(), cursor = ""
   loop {
     page = supervisor.get_json<Alerts>("/alerts?limit=200&from={cursor}")
-    for ticket in page.items { ids.add(ticket.id) }
+    for ticket in page.items { ids.push(ticket.id) }
     cursor = page.next else return ids
   }
 }
@@ -88,10 +90,20 @@ fn main() {
   claimed = tasks.map(volunteers, api => api.post_json<Ticket>("/queue/claim", "\{}").id)
   if claimed.sorted() != added.sorted()[..volunteer_count] { panic("the oldest weren't claimed") }
 
+  // These are sent at once, so some share a millisecond, and go by their tickets' arrival.
+  calls = tasks.map_index(volunteer_count, i => {
+    volunteers[i].post_json<Calling>("/tickets/{claimed[i]}/help", "\{}")
+  })
+
+  called = calls.sorted_by(call => (call.help.called_at, call.id[..])).map(call => call.id)
+  _ = supervisor.post_json<Ticket>("/tickets/{called[0]}/help/answer", "\{}")
+
   _ = exec.stop(server, :kill, 0s)
   server = start()
-  unclaimed = Set.of(added).difference(Set.of(claimed))
-  if all_alerts(supervisor) != unclaimed { panic("the alerts aren't the unclaimed tickets") }
+  if all_alerts(supervisor) != called[1..] + added.sorted()[volunteer_count..] {
+    panic("the alerts aren't the unanswered calls, and then the unclaimed tickets")
+  }
+
   if coordinator.get_json<Demand>("/demand").shortfall != ticket_count - volunteer_count {
     panic("the shortfall is wrong")
   }
