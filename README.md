@@ -34,6 +34,8 @@ a ticket from intake to its rating:
     api $vera POST /tickets/$id/rating '{"heaviness": 5}'       # strain 50, and a debriefing is owed
     api $vera POST /queue/claim                                 # 409 debriefing_owed
 
+A build from before calls for help can't open what this one saves, so back up before you upgrade.
+
 ## How it works
 
 - **The queue** is in order of urgency (`urgent`, `elevated`, `routine`), and then of arrival. A
@@ -57,13 +59,20 @@ a ticket from intake to its rating:
 - **Handovers.** In a shift's last 15 minutes, its person gets no new conversation or trainee. Their
   conversation goes back in the queue as `needs_handover`, and stays theirs until someone claims it.
   Their trainees move to other supervisors, or if there's no room, those conversations are queued too.
-- **Alerts** begin with the unanswered calls for help, oldest first. A ticket is listed only once.
-  Next are the urgent tickets in the queue beyond those that volunteers and trainees are free
-  to claim, and any that has waited two minutes, for an answer or for a handover. After those, in the
+- **A call for help** comes from a ticket's counselor. While it's open the ticket has `help`, with
+  `called_at` and, once a supervisor has answered, the `helper`'s name. They must be as free as for
+  taking a debriefing, and their trainees pass on in the same way, but for the one whom they're
+  helping. A helper is `helping`, and gets no ticket, trainee, debriefing or other call. Helping needs
+  no rating. The call is unanswered again once it's released or their shift ends. It stays open through
+  a handover, and ends if the helper takes over or the conversation is finished. Requeueing ends it
+  too, and makes the ticket urgent.
+- **Alerts** begin with the unanswered calls for help, oldest first and then by their tickets' arrival.
+  Next are the urgent tickets in the queue beyond those that volunteers and trainees are free to
+  claim, and any that has waited two minutes, for an answer or for a handover. After those, in the
   queue's order, come the routine and elevated conversations whose counselor's or supervisor's shift
-  has reached its planned end, however many people are free. A supervisor may claim only an urgent
-  ticket, and may raise one to take it. They then have the same ratings, breaks and debriefings as a
-  volunteer.
+  has reached its planned end, however many people are free. A ticket is listed only once. A supervisor
+  may claim only an urgent ticket, and may raise one to take it. After that, or a take-over, they have
+  the same ratings, breaks and debriefings as a volunteer.
 
 ## Routes
 
@@ -76,7 +85,7 @@ header. A refusal is `{"error": code, "message": â€¦}`. A list is `{"items": [â€
 | Anyone | `POST /join` | `code`, `password` |
 | | `POST /login` | `name`, `password` |
 | | `GET /healthz` | |
-| Everyone signed in | `GET /me` | Availability, strain, break, shift and ticket |
+| Everyone signed in | `GET /me` | Availability, strain, break, shift, `ticket`, and the ticket that they're `helping_with` |
 | | `PUT /me/password` | `old_password`, `new_password` |
 | | `POST /logout` | Ends this session and the person's shift, and hands their work over |
 | Intake, supervisors | `POST /tickets` | `urgency` |
@@ -126,6 +135,12 @@ Proved of every route and job, and checked again before each change is saved (sr
   room. That it isn't refused for lack of room, and queues no conversation, is only tested.
 - No supervisor backs more trainees at once than their limit.
 - Nobody has two conversations at once.
+- A call for help keeps its first `called_at`. It ends only by an act of its counselor or its helper,
+  or by its ticket going back to the queue as urgent, which then never expires.
+- A supervisor answers a call only for themselves, while they're on shift and rested, with no
+  conversation, debriefing or other call. While they help, they're given no conversation or trainee,
+  and no part in a debriefing. Ending their shift, or setting a new one after its planned end, leaves
+  them with no call.
 
 Proved of the functions that the routes call. That each route passes them the right person and time,
 and sends what they return, is only tested:
@@ -139,27 +154,34 @@ and sends what they return, is only tested:
   shown are only tested.
 - **Logging out.** From then on, the shift that it cuts short never makes its person free for a
   conversation or a trainee.
-- **Alerts.** The count in `/demand` is at least the urgent tickets in the queue, less the volunteers
-  and trainees who could claim one now. The first page of `/alerts` has at least that many, all
-  different, or is full and has a `next`. It has each urgent ticket that has waited two minutes, unless
-  that comes after the page's end, and while there are people enough it has no other urgent ones. Each
-  routine or elevated conversation that has outlasted a shift is counted once, and comes after those
-  on the first page, unless that's full and has a `next`. Any page has only such conversations and
-  urgent tickets from the queue. The order among those conversations, the rest about later pages,
-  which tickets are shown when only some can be taken, and the stream's events are only tested. An
-  urgent conversation is an alert only once it's queued for a handover, which is only tested too.
+- **Calls for help.** A ticket's counselor is never refused a call, anyone else is, and calling again
+  changes nothing. Answering never changes who backs the trainee being helped, and leaves the helper no
+  other trainee while another supervisor has room. That a free supervisor's answer or take-over isn't
+  refused, which refusal is given, and what the ticket, `/me` and `/roster` show are only tested.
+- **Alerts.** Each open call with no helper whose shift has time left is counted, and is on the first
+  page of `/alerts`, ahead of the other alerts, unless that's full and has a `next`. The count in
+  `/demand` is at least the urgent tickets in the queue, less the volunteers and trainees who could
+  claim one now, and the first page has at least that many, or is full and has a `next`. After the
+  calls, it has each other urgent ticket that has waited two minutes, once, unless that comes after
+  the page's end, and while there are people enough it has no other urgent ones. Each other routine or
+  elevated conversation that has outlasted a shift is counted once, and comes after those on the first
+  page, unless that's full and has a `next`. Any page has only such calls, such conversations and urgent
+  tickets from the queue. The order among the calls and among those conversations, that a call's ticket
+  is listed and counted only once, the rest about later pages, which tickets are shown when only some
+  can be taken, and the stream's events are only tested. An urgent conversation with no unanswered call
+  is an alert only once it's queued for a handover, which is only tested too.
 - **Privacy** (src/privacy.stet). Given the same tickets and shifts, what intake, a volunteer or a
   trainee gets from a read of the helpline's data, even a refusal, doesn't depend on another person's
-  strain, rating or debriefing. Nor does what their changes to tickets, ratings and shifts save or
-  refuse. Who is named on a ticket can depend on those, since they decide who's given work. For a
-  trainee, the proof leaves out supervisors' strain, and which of them are giving debriefings (see
-  NOTES.md). For a claim, it covers the choice of ticket and supervisor, and not the saving. It covers
-  only the routes that are listed there, and says nothing of timing. A test compares every route's
-  replies after two ratings.
+  strain, rating or debriefing. Nor does what their changes to tickets, calls, ratings and shifts
+  save or refuse. Who is named on a ticket can depend on those, since they decide who's given work.
+  For a trainee, the proof leaves out supervisors' strain, and which of them are giving debriefings
+  (see NOTES.md). For a claim, it covers the choice of ticket and supervisor, and not the saving. It
+  covers only the routes that are listed there, and says nothing of timing. A test compares every
+  route's replies after two ratings.
 
 The proofs take the store's word for its tables, and are about calls that don't panic. All else is
-only tested: expiry times, when a conversation is queued for a handover, the other demand figures, who
-may use each route, that someone who can't sign in isn't counted as free, that a ticket can't be
-withdrawn during its conversation, that a caller's words are refused and not logged, and what survives
-a crash. The tests include calls at the same time, disk faults, random days beside a plain model, and
-10,000 tickets through the built server.
+only tested: expiry times, when a conversation is queued for a handover, the other demand figures,
+who may use each route, that someone who can't sign in isn't counted as free, that a ticket can't be
+withdrawn during its conversation, that a caller's words are neither saved nor logged, and what
+survives a crash. The tests include calls at the same time, disk faults, random days beside a plain
+model, and 10,000 tickets through the built server.
