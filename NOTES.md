@@ -2,7 +2,10 @@
 
 ## Open questions about the spec
 
-None.
+- Should a kept conversation be an alert once its counselor's shift has reached its end? The ticket
+  on keeping says that it drops out of the alerts, but doesn't name rule 10, so that rule stands. It's
+  an alert from the shift's planned end, whatever its urgency, and stays kept and out of the queue.
+  Rule 12 stands too, so it's also an alert while it has an unanswered call for help.
 
 ## Rules that must always hold
 
@@ -32,6 +35,8 @@ None.
 13. A helper has one call and no conversation of their own, is in no debriefing, and gets no new
     trainee.
 14. A ticket that's requeued during a call for help never expires.
+15. No claim from the queue takes a kept conversation from its counselor.
+16. A conversation is kept only by its present counselor's own choice.
 
 ## Other rules that a user would notice
 
@@ -78,3 +83,6 @@ None.
 - A helper who moves the end of their shift before it comes stays the helper.
 - In a helper's last 15 minutes, the trainee whom they're helping passes to another supervisor like
   any other, and the call keeps its helper.
+- A counselor may keep a conversation that's still theirs after their shift's end, even one that they
+  ended by logging out. Setting a new shift doesn't bring back a keeping that logging out took back.
+- Keeping a conversation, or taking that back, ignores any body that's sent with it.
