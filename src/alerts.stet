@@ -196,8 +196,8 @@ fn outlasts_a_shift(state: State, ticket: Ticket, now: Moment) -> Bool {
       or (conversation.supervisor is some(other) and is_shift_over(state, other, now)))
 }
 
-// The alerts that are neither calls nor urgent, in the queue's order. This goes through the
-// conversations, which are far fewer than the queue may be.
+// The alerts that are neither calls nor urgent tickets in the queue, by urgency and then by
+// arrival. This goes through the conversations, which are far fewer than the queue may be.
 fn overruns(state: State, now: Moment) -> List<TicketView> {
   claim every item in result {
     is_overrunning(state, item.id, now) and not is_unanswered(state, item.id, now)
@@ -213,7 +213,7 @@ fn overruns(state: State, now: Moment) -> List<TicketView> {
 
   var late = state.tickets.all_by(it => it.counselor).to_map()
   late.retain((_, ticket) => {
-    ticket.urgency is not :urgent
+    not (ticket.urgency is :urgent and ticket.is_queued())
       and outlasts_a_shift(state, ticket, now)
       and not is_calling(state, ticket, now)
   })
@@ -238,14 +238,15 @@ fn overruns(state: State, now: Moment) -> List<TicketView> {
 
 // ## Cursors
 
-// A cursor has the time of a call, or past the urgent alerts its ticket's urgency, since the call
-// may end or the ticket be raised before the next page is read.
+// A cursor has the time of a call, or the urgency of an overrun, since the call may end or the
+// ticket be raised before the next page is read.
 fn cursor_after(item: TicketView) -> Text {
   if item.help is some(call) and call.helper is none {
     return "{call.called_at.sort_key()}.{item.id}"
   }
 
-  if item.urgency is :urgent { item.id } else { "{item.urgency}.{item.id}" }
+  is_in_queue = item.status is :waiting | :needs_handover
+  if item.urgency is :urgent and is_in_queue { item.id } else { "{item.urgency}.{item.id}" }
 }
 
 // Returns the time and the id in a call's cursor, or none for any other.
@@ -264,7 +265,8 @@ fn urgent_place(state: State, cursor: Str) -> Str? {
 fn overrun_place(state: State, cursor: Str) -> (Int, Str)? {
   (name, rest) = cursor.cut('.')
   (urgency, id) = (try Urgency.from_name(name), try rest)
-  if urgency is not :urgent and state.tickets.has(id) { (urgency.rank, id) } else { none }
+  ticket = try state.tickets.get(id)
+  if urgency is not :urgent or ticket.urgency is :urgent { (urgency.rank, id) } else { none }
 }
 
 // ## All together

@@ -262,6 +262,34 @@ test "conversations that outlast a shift are paged in the queue's order, even as
   })
 }
 
+test "an urgent conversation that outlasts a shift is an alert even while it's out of the queue" {
+  (now, limit) = (Moment.epoch() + 1h, each(1..=6))
+  var state = State {}
+  for id in ["a", "b", "c", "d"] {
+    state.people.put(id, Person { name: id, role: :volunteer })
+    shifts.plan(edit state, id, now, now - 1h)
+    tickets.add(edit state, id, if id == "a" { :elevated } else { :urgent }, now - 1h)
+    expect conversations.claim_next(edit state, id, now - 1h) == id
+  }
+
+  // Only these two are in the queue.
+  shifts.review(edit state, "c", now)
+  tickets.add(edit state, "e", :urgent, now)
+  expect_pages(state, now, limit, ["c", "e", "b", "d", "a"])
+}
+
+fn expect_pages(state: State, now: Moment, limit: Int, expected: List<Text>) {
+  var ids = List<Text>(), from = ""
+  loop {
+    shown = page(state, now, Paging { from, limit })
+    ids.append(shown.items.map(item => item.id))
+    from = shown.next else break
+    expect shown.items.size == limit and ids.size < expected.size
+  }
+
+  expect ids == expected and count(state, now) == expected.size
+}
+
 test "the stream tells of a conversation that outlasts a shift, even past the first page" {
   with_server(() => {
     (sam, vera) = (hire("sam", :supervisor), on_shift("vera", :volunteer))
@@ -326,16 +354,7 @@ test "calls at one moment are in order of arrival, and pages of any size miss no
   for id in ["a", "g"] { tickets.add(edit state, id, :urgent, now) }
   for id in ["e", "c", "d"] { help.call(edit state, id, id, now) }
   help.call(edit state, "f", "f", now - 1us)
-
-  var ids = List<Text>(), from = ""
-  loop {
-    shown = page(state, now, Paging { from, limit })
-    ids.append(shown.items.map(item => item.id))
-    from = shown.next else break
-    expect shown.items.size == limit and ids.size < 7
-  }
-
-  expect ids == ["f", "c", "d", "e", "a", "g", "b"] and count(state, now) == 7
+  expect_pages(state, now, limit, ["f", "c", "d", "e", "a", "g", "b"])
 }
 
 test "the stream tells of a call past the first page, whose ticket was already an alert" {

@@ -88,10 +88,14 @@ spec fn has_13_minutes_at_most(state: State, id: Str, now: Moment) -> Bool {
   state.shifts.row(id) is some(shift) and shift.ends - now <= 13m
 }
 
-// It's a routine or elevated conversation, and its counselor's or its supervisor's time is up.
+// An urgent ticket that's in the queue is listed with the others there instead.
 pub spec fn is_overrunning(state: State, id: Str, now: Moment) -> Bool {
+  has_outlasted_a_shift(state, id, now) and not is_queued_urgent(state, id)
+}
+
+// It's a conversation, and its counselor's or its supervisor's time is up.
+pub spec fn has_outlasted_a_shift(state: State, id: Str, now: Moment) -> Bool {
   state.tickets.row(id) is some(ticket)
-    and ticket.urgency is not :urgent
     and ticket.status is :talking(conversation)
     and (has_no_time_left(state, conversation.counselor, now)
       or (conversation.supervisor is some(other) and has_no_time_left(state, other, now)))

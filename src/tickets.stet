@@ -67,7 +67,7 @@ pub fn pass_deadline(edit state: State, id: Str, now: Moment) {
 
 // ## Routes
 
-type StatusName = waiting | in_conversation | needs_handover | finished | withdrawn | expired
+pub type StatusName = waiting | in_conversation | needs_handover | finished | withdrawn | expired
 
 table status_name(status: TicketStatus) -> StatusName {
   :waiting(_)                                         => :waiting
