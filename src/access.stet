@@ -10,6 +10,7 @@ pub type Action =
   | work_shifts
   | see_roster
   | counsel
+  | keep
   | requeue_any
   | debrief
   | help
@@ -22,6 +23,7 @@ table may(role: Role, action: Action) -> Bool {
   :supervisor                            | :help                        => true
   :coordinator or :intake or :supervisor | :see_queue                   => true
   :supervisor or :volunteer or :trainee  | :work_shifts or :counsel     => true
+  :supervisor or :volunteer              | :keep                        => true
   :coordinator or :supervisor            | :see_roster or :see_alerts or :requeue_any => true
   _                                      | _                            => false
 }

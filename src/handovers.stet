@@ -9,8 +9,13 @@ import ./terms {
   is_same_but_for_arrangements, trainee_count,
 }
 
-// Gives this counselor's conversation to the `relief` supervisor, if there is one. It then needs a
-// handover if its counselor's shift is ending, or its supervisor's.
+pub fn is_due(state: State, counselor: Str, supervisor: Text?, now: Moment) -> Bool {
+  state.is_shift_ending(counselor, now)
+    or (supervisor is some(backer_id) and state.is_shift_ending(backer_id, now))
+}
+
+// Gives this counselor's conversation to the `relief` supervisor, if there is one. Unless it's
+// kept, it then needs a handover if its counselor's shift is ending, or its supervisor's.
 pub fn rearrange(edit state: State, counselor: Str, relief: Text?, now: Moment) {
   require state.is_talking(counselor)
   claim identical(state, State { ..old state, tickets: state.tickets })
@@ -44,8 +49,7 @@ pub fn rearrange(edit state: State, counselor: Str, relief: Text?, now: Moment) 
   (id, ticket) = state.ticket_held_by(counselor) else panic("they're talking")
   conversation = ticket.conversation() else panic("only a conversation has a counselor")
   supervisor = relief else conversation.supervisor
-  needs_handover = state.is_shift_ending(counselor, now)
-    or (supervisor is some(backer_id) and state.is_shift_ending(backer_id, now))
+  needs_handover = not conversation.is_kept and is_due(state, counselor, supervisor, now)
 
   arranged = Conversation { ..conversation, supervisor, needs_handover }
   state.tickets.put(id, Ticket { ..ticket, status: :talking(arranged) })

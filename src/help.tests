@@ -3,9 +3,9 @@ import server/scenarios {
   Reply, TestClient, checkpoint, count_writes_containing, day, kill, set_disk_fault, start, wait,
 }
 import ./scene {
-  add_ticket, availability, call_for_help, claim_ticket, converse, coordinator, finish_ticket, hire,
-  id_of, listed, on_shift, pass, plan_shift, raise_ticket, refusal, ticket_status, try_claim,
-  with_server,
+  add_ticket, availability, call_for_help, claim_ticket, converse, coordinator, finish_ticket,
+  has_field, hire, id_of, listed, on_shift, pass, plan_shift, raise_ticket, refusal, ticket_status,
+  try_claim, with_server,
 }
 import ./state { Role }
 
@@ -44,11 +44,6 @@ fn try_take_over(person: TestClient, id: Str) -> Reply {
 fn ticket(id: Str) -> Reply { coordinator().get("/tickets/{id}") }
 
 fn alerts() -> List<Text> { listed(coordinator().get("/alerts")) }
-
-fn has_field(reply: Reply, name: Str) -> Bool {
-  expect reply.status() == 200
-  reply.body.contains("\"{name}\":")
-}
 
 test "a counselor raises their ticket, calls for help once, and ends the call" {
   with_server(() => {

@@ -15,6 +15,7 @@ import ./conversations
 import ./debriefings
 import ./demand
 import ./help
+import ./keeping
 import ./people
 import ./privacy
 import ./roster
@@ -29,6 +30,7 @@ fn add_routes(edit router: http.Router<Text>) {
   debriefings.add_routes(edit router)
   demand.add_routes(edit router)
   help.add_routes(edit router)
+  keeping.add_routes(edit router)
   people.add_routes(edit router)
   roster.add_routes(edit router)
   shifts.add_routes(edit router)

@@ -4,8 +4,8 @@ import server/access_test { Customer }
 import server/request_search
 import server/scenarios { checkpoint, count_writes_containing, served_routes }
 import ./scene {
-  add_ticket, call_for_help, claim_ticket, debrief, finish_ticket, hire, id_of, log_in, on_shift,
-  pass, plan_shift, rate_ticket, try_invite, with_server,
+  add_ticket, call_for_help, claim_ticket, debrief, finish_ticket, hire, id_of, keep, log_in,
+  on_shift, pass, plan_shift, rate_ticket, stop_keeping, try_invite, with_server,
 }
 import ./state { Role, Urgency }
 
@@ -35,6 +35,8 @@ fn set_up_team(name: Str) -> Customer {
   }
 
   claimed = claim_ticket(volunteer)
+  expect keep(volunteer, claimed).status() == 200
+  expect stop_keeping(volunteer, claimed).status() == 200
   expect call_for_help(volunteer, claimed).status() == 200
   for step in ["answer", "release"] {
     expect supervisor.post("/tickets/{claimed}/help/{step}", "").status() == 200
@@ -75,7 +77,7 @@ fn set_up_team(name: Str) -> Customer {
         "{all_but_own} /tickets /tickets/:id /tickets/:id/urgency /tickets/:id/withdraw /queue",
       ),
       (supervisor, "/people/*"),
-      (volunteer, all_but_counseling),
+      (volunteer, "{all_but_counseling} /tickets/:id/keep"),
       (trainee, all_but_counseling),
     ],
   }
@@ -123,6 +125,8 @@ fn set_up_pair(name: Str) -> Customer {
     expect supervisor.post("/tickets/{id}/help/{step}", "").status() == 200
   }
 
+  expect keep(supervisor, id).status() == 200
+  expect stop_keeping(supervisor, id).status() == 200
   finish_ticket(supervisor, id)
   expect rate_ticket(supervisor, id, 1).status() == 200
   pass(2m)

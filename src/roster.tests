@@ -1,8 +1,8 @@
 import server/scenarios { TestClient, anonymous }
 import server/two_worlds
 import ./scene {
-  add_ticket, call_for_help, claim_ticket, finish_ticket, hire, id_of, on_shift, pass, rate_ticket,
-  with_server,
+  add_ticket, call_for_help, claim_ticket, finish_ticket, hire, id_of, keep, on_shift, pass,
+  rate_ticket, with_server,
 }
 import ./state { Role }
 
@@ -38,6 +38,7 @@ test "no reply to an outsider tells a rating, a break or a debriefing" {
     expect rate_ticket(vic, ids[0], 1).status() == 200
     pass(3m)
     expect call_for_help(vic, claim_ticket(vic)).status() == 200
+    expect keep(vic, ids[0]).status() == 200
     for outsider in outsiders {
       for step in ["take", "finish"] { _ = outsider.post("{job}/{step}", "") }
     }

@@ -38,6 +38,11 @@ pub fn id_of(person: TestClient) -> Text { person.get("/me").text_at("id") }
 // Returns the status and the code of a refusal, as in "409 on_break".
 pub fn refusal(reply: Reply) -> Text { "{reply.status()} {reply.text_at("error")}" }
 
+pub fn has_field(reply: Reply, name: Str) -> Bool {
+  expect reply.status() == 200
+  reply.body.contains("\"{name}\":")
+}
+
 // Returns the new ticket's id.
 pub fn add_ticket(intake: TestClient, urgency: Urgency) -> Text {
   intake.post("/tickets", json.object().put("urgency", urgency.name).finish()).text_at("id")
@@ -82,6 +87,12 @@ pub fn claim_ticket(counselor: TestClient) -> Text { try_claim(counselor).text_a
 
 pub fn call_for_help(counselor: TestClient, id: Str) -> Reply {
   counselor.post("/tickets/{id}/help", "")
+}
+
+pub fn keep(counselor: TestClient, id: Str) -> Reply { counselor.post("/tickets/{id}/keep", "") }
+
+pub fn stop_keeping(counselor: TestClient, id: Str) -> Reply {
+  counselor.delete("/tickets/{id}/keep")
 }
 
 pub fn finish_ticket(counselor: TestClient, id: Str) {

@@ -48,7 +48,8 @@ pub data Conversation {
   needs_handover: Bool = false,  // It's in the queue too, and goes on until someone claims it.
   taken_over_from: Text? = none,
   help: HelpCall? = none,
-}
+  is_kept: Bool = false,  // Its counselor has chosen to see it through.
+} where not (is_kept and needs_handover)
 
 pub type Outcome = finished | withdrawn | expired
 
@@ -77,6 +78,8 @@ pub fn Ticket.conversation(self) -> Conversation? {
 pub fn Ticket.help_call(self) -> HelpCall? {
   if @status is :talking(conversation) { conversation.help } else { none }
 }
+
+pub fn Ticket.is_kept(self) -> Bool { @status is :talking(conversation) and conversation.is_kept }
 
 // When a waiting ticket expires, or a closed one is deleted.
 pub fn Ticket.deadline(self) -> Moment? {

@@ -89,6 +89,7 @@ pub data TicketView is Json {
   supervisor: Text?,
   taken_over_from: Text?,
   help: HelpView?,
+  is_kept: Bool?,  // true, or else left out
 }
 
 pub fn view(state: State, id: Str, ticket: Ticket, now: Moment) -> TicketView {
@@ -106,6 +107,7 @@ pub fn view(state: State, id: Str, ticket: Ticket, now: Moment) -> TicketView {
     help: ticket.help_call().map(call => {
       HelpView { called_at: call.called_at, helper: state.name_of(state.helper_on(call, now)) }
     }),
+    is_kept: if ticket.is_kept() { true } else { none },
   }
 }
 
