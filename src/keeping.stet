@@ -24,6 +24,12 @@ pub fn set_kept(edit state: State, person_id: Str, id: Str, is_kept: Bool, now: 
   state.tickets.put(id, Ticket { ..ticket, status: :talking(chosen) })
 }
 
+pub fn take_back(edit state: State, person_id: Str, now: Moment) {
+  if state.ticket_held_by(person_id) is some((id, ticket)) and ticket.is_kept() {
+    set_kept(edit state, person_id, id, is_kept: false, now)
+  }
+}
+
 // ## Routes
 
 fn post_keep(caller: SignedIn<Text>, request: Request, id: Str) -> Response {

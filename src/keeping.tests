@@ -1,8 +1,8 @@
 import tasks
-import server/scenarios { Reply, TestClient }
+import server/scenarios { Reply, TestClient, kill, start }
 import ./scene {
-  add_ticket, call_for_help, claim_ticket, coordinator, has_field, hire, keep, listed, on_shift,
-  pass, plan_shift, rate_ticket, refusal, stop_keeping, try_claim, with_server,
+  add_ticket, call_for_help, claim_ticket, coordinator, has_field, hire, id_of, keep, listed,
+  log_in, on_shift, pass, plan_shift, rate_ticket, refusal, stop_keeping, try_claim, with_server,
 }
 import ./state { Urgency }
 
@@ -93,6 +93,40 @@ test "after a keeping is taken back early, the handover comes at its usual time"
     expect standing(stop_keeping(vera, id)) == "in_conversation"
     pass(61s)
     expect standing(ticket(id)) == "needs_handover"
+  })
+}
+
+test "a keeping outlasts a shorter shift and a restart, but not logging out or a new invitation" {
+  logs_out = each(true, false)
+  with_server(() => {
+    (vera, val) = (on_shift("vera", :volunteer, 240), on_shift("val", :volunteer, 240))
+    id = start_keeping(vera, hire("ivy", :intake), :elevated)
+    expect plan_shift(vera, 10).json_at("ticket.is_kept") == "true" and standing(ticket(id)) == kept
+    kill()
+    start([])
+    expect standing(ticket(id)) == kept and refusal(try_claim(val)) == "409 nothing_waiting"
+
+    if logs_out {
+      expect vera.post("/logout", "").status() == 204
+    } else {
+      expect coordinator().post("/people/{id_of(vera)}/invitation", "").status() == 200
+    }
+
+    expect standing(ticket(id)) == "needs_handover" and claim_ticket(val) == id
+  })
+}
+
+test "after logging out, a conversation is kept again only by a new choice" {
+  with_server(() => {
+    (sam, vera) = (hire("sam", :supervisor), on_shift("vera", :volunteer))
+    id = start_keeping(vera, sam, :urgent)
+    expect vera.post("/logout", "").status() == 204
+    back = log_in("vera")
+    expect standing(keep(back, id)) == kept and listed(sam.get("/alerts")) == [id]
+
+    expect back.post("/logout", "").status() == 204 and standing(ticket(id)) == "needs_handover"
+    expect plan_shift(log_in("vera"), 60).status() == 200
+    expect standing(ticket(id)) == "in_conversation"
   })
 }
 

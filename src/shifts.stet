@@ -11,6 +11,7 @@ import ./roster
 import ./state { Shift, State, database }
 import ./handovers
 import ./help
+import ./keeping
 import ./terms {
   are_only_released, backer, has_ended_soundly, is_fit_backer, is_free, is_soundly_relieved,
 }
@@ -40,7 +41,7 @@ pub fn plan(edit state: State, person_id: Str, ends: Moment, now: Moment) {
 }
 
 // Makes now the end of this person's shift, if they have one. Unlike `leave` it's never refused,
-// since any work that they have is left to be handed over.
+// since any work that they have is left to be handed over, even a conversation that they'd kept.
 pub fn cut_short(edit state: State, person_id: Str, now: Moment) {
   claim if succeeds { is_soundly_relieved(old state, state, now) }
   claim if succeeds {
@@ -50,6 +51,7 @@ pub fn cut_short(edit state: State, person_id: Str, now: Moment) {
   if not state.shifts.has(person_id) { return }
 
   debriefings.release_taken_by(edit state, person_id)
+  keeping.take_back(edit state, person_id, now)
   plan(edit state, person_id, ends: now, now)
 }
 
