@@ -116,6 +116,18 @@ pub State is saved_state.Stored {
       calls_end_with_shifts(before, after, tx.now),
     )
     proved require kept_releasing
+
+    kept_counselors = tx.keeps_rule(
+      "no claim from the queue takes a kept conversation",
+      kept_conversations_stay(before, after, tx.user_id),
+    )
+    proved require kept_counselors
+
+    kept_choices = tx.keeps_rule(
+      "a conversation is kept only by its present counselor's choice",
+      keeping_is_chosen(before, after, tx.user_id),
+    )
+    proved require kept_choices
   }
 }
 
@@ -418,5 +430,27 @@ fn calls_end_with_shifts(before: State, after: State, now: Moment) -> Bool {
   after.shifts.all_changes(before.shifts, (id, old_shift, new_shift) => {
     after.tickets.count_by(it => it.helper, id) == 0
       or (old_shift is some(was) and new_shift is some(shift) and now < min(was.ends, shift.ends))
+  })
+}
+
+// It passes straight to another counselor only when its helper takes over, which ends the call.
+fn kept_conversations_stay(before: State, after: State, user_id: Str) -> Bool {
+  after.tickets.all_changes(before.tickets, (_, old_ticket, new_ticket) => {
+    was = old_ticket?.conversation() else return true
+    conversation = new_ticket?.conversation() else return true
+    if not was.is_kept or conversation.counselor == was.counselor { return true }
+
+    conversation.counselor == user_id and was.help?.helper == user_id and conversation.help is none
+  })
+}
+
+// No conversation starts out kept, so none is inherited. Only its counselor can then make it so.
+fn keeping_is_chosen(before: State, after: State, user_id: Str) -> Bool {
+  after.tickets.all_changes(before.tickets, (_, old_ticket, new_ticket) => {
+    conversation = new_ticket?.conversation() else return true
+    if not conversation.is_kept { return true }
+
+    was = old_ticket?.conversation() else return false
+    was.counselor == conversation.counselor and (was.is_kept or was.counselor == user_id)
   })
 }

@@ -448,3 +448,49 @@ test "a helper loses their call when their shift ends" {
   before.make_absent("supervisor", absence)
   expect broken_rule(before, "supervisor", state => state.shifts.put("supervisor", longer)) == rule
 }
+
+fn State.keep(edit self) {
+  conversation = @tickets.get("routine")?.conversation() else panic("it's in a conversation")
+  @set_status("routine", :talking(Conversation { ..conversation, is_kept: true }))
+}
+
+// The supervisor takes the volunteer's conversation, with its call for help, as a claim would.
+fn State.hand_over(edit self) {
+  help = @tickets.get("routine")?.help_call()
+  @start_talking("supervisor")
+  @set_call("routine", help)
+  @recoveries.put("volunteer", after_talking)
+}
+
+test "no claim from the queue takes a kept conversation, though its helper may" {
+  var before = if each(true, false) { state_with_call() } else { state_with_strain() }
+  expect broken_rule(before, "supervisor", state => state.hand_over()) == ""
+  before.keep()
+  expect broken_rule(before, "supervisor", state => state.hand_over())
+    == "no claim from the queue takes a kept conversation"
+
+  before.answer("supervisor")
+  expect broken_rule(before, "supervisor", state => {
+    state.set_call("routine", none)
+    state.hand_over()
+  }) == ""
+}
+
+test "a conversation is kept only by its present counselor's choice" {
+  var before = state_with_call()
+  rule = "a conversation is kept only by its present counselor's choice"
+  expect broken_rule(before, "volunteer", state => state.keep()) == ""
+  expect broken_rule(before, each("supervisor", ""), state => state.keep()) == rule
+  expect broken_rule(sample_state(), "volunteer", state => {
+    state.start_talking("volunteer")
+    state.keep()
+  }) == rule
+
+  before.keep()
+  before.answer("supervisor")
+  expect broken_rule(before, "supervisor", state => {
+    state.set_call("routine", none)
+    state.hand_over()
+    state.keep()
+  }) == rule
+}
