@@ -1,10 +1,12 @@
 // Plays random days at the helpline, a minute at a time, beside a plain model of what README.md
 // says. The model leaves the choice of supervisor to the code, and checks that it's allowed.
 import random
+import ./access
 import ./alerts
 import ./conversations { Rating }
 import ./debriefings
 import ./help
+import ./keeping
 import ./paging { Paging }
 import ./people
 import ./shifts
@@ -21,6 +23,7 @@ type Worker {
   is_on_roster: Bool = false,  // A shift may outlast its planned end.
   shift_ends: Int = 0,
   ticket: Text? = none,
+  is_keeping: Bool = false,
   unrated: Text? = none,
   rest_owed: Int = 0,  // as of the end of their last conversation
   rested: Int = 0,
@@ -45,6 +48,7 @@ fn Worker.end_conversation(edit self) {
   @rest_owed = @rest_left()
   (@rested, @least_break) = (0, 0)
   @unrated = @ticket.take()
+  @is_keeping = false
 }
 
 type Call { id: Text, urgency: Urgency, waiting_since: Int?, help_called_at: Int? = none }
@@ -115,8 +119,14 @@ fn Day.room_without(self, absent: Worker) -> Int {
 
 fn Day.can_spare(self, worker: Worker) -> Bool { @backed_by(worker) <= @room_without(worker) }
 
+fn Day.is_kept(self, call: Call) -> Bool {
+  @workers.any(it => it.ticket == call.id and it.is_keeping)
+}
+
 fn Day.is_queued(self, call: Call) -> Bool {
   holder = @workers.first_where(it => it.ticket == call.id) else return true
+  if holder.is_keeping { return false }
+
   @is_ending(holder) or (@backer_of(holder) is some(backer) and @is_ending(backer))
 }
 
@@ -247,6 +257,17 @@ fn Day.end_as(edit self, who: Int, is_finished: Bool) {
       if call.id == ticket and needed_help { call.urgency = :urgent }
     }
   }
+}
+
+fn Day.keep_as(edit self, who: Int, id: Str, is_kept: Bool) {
+  (worker, now) = (copy @workers[who], @now())
+  is_allowed = worker.role is not :trainee and worker.ticket == id
+  expect is_allowed == @attempt(state => {
+    access.permit(state, worker.id, :keep)
+    keeping.set_kept(edit state, worker.id, id, is_kept, now)
+  })
+
+  if is_allowed { @workers[who].is_keeping = is_kept }
 }
 
 fn Day.rate_as(edit self, who: Int, rating: Rating) {
@@ -384,6 +405,7 @@ fn Day.lose(edit self, who: Int) {
   if not @workers[who].is_on_roster { return }
 
   (@workers[who].shift_ends, @workers[who].debriefs, @workers[who].helps) = (@minute, none, none)
+  @workers[who].is_keeping = false
   worker = copy @workers[who]
   if @backed_by(worker) > 0 {
     expect @room_without(worker) == 0
@@ -477,6 +499,7 @@ fn Day.check(self) {
     shown = tickets.view_by_id(@state, call.id, @now())
     expect shown.urgency == call.urgency and shown.help?.helper == @helper_of(call.id)?.id
     expect shown.help?.called_at == call.help_called_at.map(minute => Moment.epoch() + 1m * minute)
+    expect shown.is_kept == if @is_kept(call) { true } else { none }
   }
 
   @check_alerts()
@@ -503,7 +526,13 @@ fn Day.check_alerts(self) {
   expect alerts.count(@state, @now()) == shown.size
 
   (queue, unanswered) = (@queue(), @unanswered())
-  others = queue.filter(call => not unanswered.has(call.id))
+
+  // A kept conversation that outlasts its shift comes after the urgent tickets in the queue.
+  late = @calls.filter(call => @outlasts_a_shift(call))
+  possible = queue.filter(call => call.urgency is :urgent)
+    + late.filter(call => call.urgency is :urgent and @is_kept(call))
+    + [Urgency.elevated, :routine].flat_map(urgency => late.filter(call => call.urgency == urgency))
+  others = possible.filter(call => not unanswered.has(call.id))
   expect shown == unanswered + others.map(call => call.id).filter(id => shown.has(id))
   for call in others {
     is_left = rush.queue().any(it => it.id == call.id)
@@ -576,9 +605,9 @@ test "a random day agrees with the model" (seed: u16) {
   var day = Day.new(), rng = random.new(seed)
   for who in 0..day.workers.size { day.plan_as(who, 20 + rng.below(200)) }
 
-  for _ in 0..2200 {
+  for _ in 0..2350 {
     who = rng.below(day.workers.size)
-    match rng.below(44) {
+    match rng.below(47) {
       0..=2 => day.add_call(Urgency.all[rng.below(3)])
       3 => day.raise(day.recent_call(rng.below(8)), Urgency.all[rng.below(3)])
       4 => day.withdraw(day.recent_call(rng.below(8)), supervisor: none)
@@ -599,6 +628,7 @@ test "a random day agrees with the model" (seed: u16) {
       32..=35 => day.call_for_help(who, day.likely_ticket(who, edit rng))
       36 => day.end_help(who, day.likely_ticket(who, edit rng))
       37..=41 => day.act_as_helper(edit rng)
+      42..=44 => day.keep_as(who, day.likely_ticket(who, edit rng), is_kept: rng.below(4) > 0)
       else => for _ in 0..=rng.below(8) { day.pass_a_minute() }
     }
 
@@ -614,9 +644,9 @@ test "a busy day with many calls for help agrees with the model" (seed: u16) {
     day.set_limit(who, 1 + rng.below(3))
   }
 
-  for _ in 0..1200 {
+  for _ in 0..1300 {
     who = rng.below(day.workers.size)
-    match rng.below(24) {
+    match rng.below(26) {
       0 => day.add_call(Urgency.all[rng.below(3)])
       1..=5 => if day.workers[who].role is not :supervisor { day.claim_as(who) }
       6..=7 => if day.workers[who].role is :supervisor or rng.below(4) == 0 {
@@ -627,6 +657,7 @@ test "a busy day with many calls for help agrees with the model" (seed: u16) {
       15..=18 => day.act_as_helper(edit rng)
       19 => day.act_as_supervisor(edit rng)
       20 => day.plan_as(who, 1 + rng.below(120))
+      21..=22 => day.keep_as(who, day.likely_ticket(who, edit rng), is_kept: rng.below(4) > 0)
       else => day.pass_a_minute()
     }
 
