@@ -9,8 +9,8 @@ import ./availability { can_anyone_claim, capacity }
 import ./paging { Listing, Paging }
 import ./state { State, Ticket, Urgency, database, handover_period }
 import ./terms {
-  has_at_most_urgent, has_waited_two_minutes, is_overrunning, is_queued_urgent, is_unanswered,
-  taker_count, urgent_count,
+  has_at_most_urgent, has_outlasted_a_shift, has_waited_two_minutes, is_overrunning,
+  is_queued_urgent, is_unanswered, taker_count, urgent_count,
 }
 import ./tickets { TicketView }
 
@@ -283,7 +283,7 @@ pub fn count(state: State, now: Moment) -> Int {
   }
 
   claim every id: Text {
-    if is_overrunning(state, id, now) or is_unanswered(state, id, now) { result > 0 }
+    if has_outlasted_a_shift(state, id, now) or is_unanswered(state, id, now) { result > 0 }
   }
 
   left_out = left_out_tickets(state, now)
@@ -361,7 +361,8 @@ pub fn page(state: State, now: Moment, paging: Paging) -> Listing<TicketView> {
   }
 
   claim every id: Text {
-    if paging.from == "" and (is_unanswered(state, id, now) or is_overrunning(state, id, now)) {
+    if paging.from == ""
+        and (is_unanswered(state, id, now) or has_outlasted_a_shift(state, id, now)) {
       result.items.any(item => item.id == id)
         or (result.items.size == paging.limit and result.next is not none)
     }

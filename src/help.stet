@@ -9,7 +9,7 @@ import ./handovers
 import ./state { Conversation, HelpCall, State, Ticket, database }
 import ./terms {
   backer, call_count, conversation_count, has_no_call, is_no_room, is_same_but_for_release,
-  is_unanswered, trainee_count,
+  is_soundly_rearranged, is_unanswered, trainee_count,
 }
 import ./tickets
 
@@ -63,6 +63,13 @@ pub fn answer(edit state: State, supervisor: Str, id: Str, now: Moment) {
   claim if succeeds {
     is_no_room(state, other_than: supervisor, now) or every other: Text {
       other == id or backer(state.tickets.row(other)) != supervisor
+    }
+  }
+
+  // This is for the proofs of the rules.
+  claim if succeeds {
+    every other: Text {
+      other == id or is_soundly_rearranged(old state, state, other, now)
     }
   }
 

@@ -5,6 +5,7 @@ import server/verbs { Verbs }
 import ./access
 import ./handovers
 import ./state { Conversation, State, Ticket, database }
+import ./terms { conversation_count, has_no_call, keeper, trainee_count }
 import ./tickets
 
 pub fn add_routes(edit router: http.Router<Text>) {
@@ -13,6 +14,20 @@ pub fn add_routes(edit router: http.Router<Text>) {
 }
 
 pub fn set_kept(edit state: State, person_id: Str, id: Str, is_kept: Bool, now: Moment) {
+  claim succeeds == ((old state).tickets.row(id)?.conversation()?.counselor == person_id)
+  claim if succeeds {
+    state.tickets.row(id) is some(ticket)
+      and ticket.is_kept() == is_kept
+      and if is_kept {
+        not ticket.is_queued()
+      } else if state.shifts.row(person_id) is some(shift) and shift.ends - now <= 15m {
+        ticket.is_queued()
+      }
+  }
+
+  claim identical(state, State { ..old state, tickets: state.tickets })
+  claim state.tickets.differs_only_at((old state).tickets, id)
+
   ticket = error.found(state.tickets.get(id))
   if ticket.conversation()?.counselor != person_id {
     fail error.conflict("you aren't in that conversation", code: "not_yours")
@@ -24,10 +39,20 @@ pub fn set_kept(edit state: State, person_id: Str, id: Str, is_kept: Bool, now: 
   state.tickets.put(id, Ticket { ..ticket, status: :talking(chosen) })
 }
 
-pub fn take_back(edit state: State, person_id: Str, now: Moment) {
-  if state.ticket_held_by(person_id) is some((id, ticket)) and ticket.is_kept() {
-    set_kept(edit state, person_id, id, is_kept: false, now)
-  }
+// This doesn't queue the conversation, so review their shift in the same change.
+pub fn take_back(edit state: State, person_id: Str) {
+  claim every id: Text { keeper(state.tickets.row(id)) != person_id }
+
+  // The rest are for the proofs of privacy and of the rules.
+  claim identical(state, State { ..old state, tickets: state.tickets })
+  claim if has_no_call(old state, person_id) { has_no_call(state, person_id) }
+  claim trainee_count(state, person_id) == trainee_count(old state, person_id)
+  claim conversation_count(state, person_id) == conversation_count(old state, person_id)
+
+  (id, ticket) = state.ticket_held_by(person_id) else return
+  conversation = ticket.conversation() else panic("only a conversation has a counselor")
+  unkept = Conversation { ..conversation, is_kept: false }
+  state.tickets.put(id, Ticket { ..ticket, status: :talking(unkept) })
 }
 
 // ## Routes

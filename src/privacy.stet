@@ -6,6 +6,7 @@ import ./conversations { Rating }
 import ./debriefings
 import ./demand
 import ./help
+import ./keeping
 import ./paging { Paging }
 import ./people
 import ./roster
@@ -205,6 +206,13 @@ pub fn write_end_call(worlds: Worlds, id: Str, now: Moment) -> ProofOnly<Bool> f
   worlds.agree_after(state => help.end(edit state, worlds.viewer, id, now))
 }
 
+pub fn write_keep(worlds: Worlds, id: Str, is_kept: Bool, now: Moment) -> ProofOnly<Bool>
+    fails nothing {
+  claim if worlds.hide_a_secret() { result }
+
+  worlds.agree_after(state => keeping.set_kept(edit state, worlds.viewer, id, is_kept, now))
+}
+
 pub fn write_plan(worlds: Worlds, ends: Moment, now: Moment) -> ProofOnly<Bool> fails nothing {
   claim if worlds.hide_a_secret() { result }
 
@@ -219,6 +227,15 @@ pub fn write_leave(worlds: Worlds, now: Moment) -> ProofOnly<Bool> fails nothing
 
 pub fn write_log_out(worlds: Worlds, now: Moment) -> ProofOnly<Bool> fails nothing {
   claim if worlds.hide_a_secret() { result }
+
+  // The proof is in two parts: any keeping is taken back, and then the shift is planned to end now.
+  var midway = copy worlds
+
+  // allow(lost-edit): the copy is only for the proof.
+  keeping.take_back(edit midway.one, worlds.viewer)
+  keeping.take_back(edit midway.other, worlds.viewer)
+  prove if worlds.hide_a_secret() { midway.hide_a_secret() }
+  _ = write_plan(midway, ends: now, now)
 
   worlds.agree_after(state => shifts.cut_short(edit state, worlds.viewer, now))
 }

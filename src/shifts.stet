@@ -13,7 +13,8 @@ import ./handovers
 import ./help
 import ./keeping
 import ./terms {
-  are_only_released, backer, has_ended_soundly, is_fit_backer, is_free, is_soundly_relieved,
+  are_only_released, backer, has_ended_soundly, has_same_keepers, is_fit_backer, is_free,
+  is_soundly_relieved, keeper,
 }
 
 // How often a shift that's ending is looked at again.
@@ -40,6 +41,13 @@ pub fn plan(edit state: State, person_id: Str, ends: Moment, now: Moment) {
   review(edit state, person_id, now)
 }
 
+// Nothing calls this. As a claim on `plan`, it would get in the way of the proof of privacy.
+pub fn planning_changes_no_keeping(edit state: State, person_id: Str, ends: Moment, now: Moment) {
+  claim if succeeds { has_same_keepers(old state, state) }
+
+  plan(edit state, person_id, ends, now)
+}
+
 // Makes now the end of this person's shift, if they have one. Unlike `leave` it's never refused,
 // since any work that they have is left to be handed over, even a conversation that they'd kept.
 pub fn cut_short(edit state: State, person_id: Str, now: Moment) {
@@ -51,7 +59,7 @@ pub fn cut_short(edit state: State, person_id: Str, now: Moment) {
   if not state.shifts.has(person_id) { return }
 
   debriefings.release_taken_by(edit state, person_id)
-  keeping.take_back(edit state, person_id, now)
+  keeping.take_back(edit state, person_id)
   plan(edit state, person_id, ends: now, now)
 }
 
@@ -59,6 +67,10 @@ pub fn cut_short(edit state: State, person_id: Str, now: Moment) {
 pub fn cutting_short_lasts(edit state: State, person_id: Str, now: Moment) {
   claim every later: Moment {
     if later >= now { not is_free(state, person_id, later) }
+  }
+
+  claim every id: Text {
+    if succeeds and (old state).shifts.has(person_id) { keeper(state.tickets.row(id)) != person_id }
   }
 
   cut_short(edit state, person_id, now)
@@ -100,6 +112,7 @@ fn end(edit state: State, person_id: Str) {
 // shift whose time is up, unless that would cut a conversation off or leave a trainee alone.
 pub fn review(edit state: State, person_id: Str, now: Moment) {
   claim if succeeds { is_soundly_relieved(old state, state, now) }
+  claim if succeeds { has_same_keepers(old state, state) }
   claim if succeeds and not (old state).has_time_left(person_id, now) {
     has_ended_soundly(old state, state, person_id)
   }

@@ -138,7 +138,7 @@ pub spec fn has_no_call(state: State, person_id: Str) -> Bool {
 
 pub spec fn backer(ticket: Ticket?) -> Text? { ticket?.conversation()?.supervisor }
 
-// They're equal, or are conversations with the same urgency, counselor, start and call for help.
+// They're equal, or are conversations with the same urgency, counselor, start, keeping and call.
 pub spec fn is_same_but_for_arrangements(before: Ticket?, after: Ticket?) -> Bool {
   before == after
     or (before is some(was)
@@ -148,6 +148,7 @@ pub spec fn is_same_but_for_arrangements(before: Ticket?, after: Ticket?) -> Boo
       and ticket.status is :talking(later)
       and later.counselor == earlier.counselor
       and later.started_at == earlier.started_at
+      and later.is_kept == earlier.is_kept
       and later.help == earlier.help)
 }
 
@@ -161,6 +162,7 @@ pub spec fn is_same_but_for_release(before: Ticket?, after: Ticket?) -> Bool {
       and ticket.status is :talking(later)
       and later.counselor == earlier.counselor
       and later.started_at == earlier.started_at
+      and later.is_kept == earlier.is_kept
       and later.supervisor == earlier.supervisor
       and earlier.help is some(answered)
       and later.help is some(call)
@@ -193,7 +195,8 @@ pub spec fn are_all_soundly_rearranged(before: State, after: State, now: Moment)
     }
 }
 
-// They're equal, or the same conversation with the same call for help, which has no new helper.
+// They're equal, or the same conversation with the same call for help, which has no new helper. It
+// isn't newly kept.
 spec fn is_same_but_for_supervisors(before: Ticket?, after: Ticket?) -> Bool {
   before == after
     or (before is some(was)
@@ -203,6 +206,7 @@ spec fn is_same_but_for_supervisors(before: Ticket?, after: Ticket?) -> Bool {
       and ticket.status is :talking(later)
       and later.counselor == earlier.counselor
       and later.started_at == earlier.started_at
+      and (earlier.is_kept or not later.is_kept)
       and later.help?.called_at == earlier.help?.called_at
       and (later.help?.helper is none or later.help?.helper == earlier.help?.helper))
 }
@@ -219,6 +223,17 @@ pub spec fn is_soundly_relieved(before: State, after: State, now: Moment) -> Boo
           or (backer(ticket) is some(other) and is_fit_backer(after, other, now)))
     })
     and are_only_released(before, after)
+}
+
+pub spec fn keeper(ticket: Ticket?) -> Text? {
+  conversation = try ticket?.conversation()
+  if conversation.is_kept { conversation.counselor } else { none }
+}
+
+pub spec fn has_same_keepers(before: State, after: State) -> Bool {
+  every id: Text {
+    keeper(after.tickets.row(id)) == keeper(before.tickets.row(id))
+  }
 }
 
 pub spec fn are_only_released(before: State, after: State) -> Bool {
