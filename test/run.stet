@@ -1,6 +1,6 @@
 // Runs the built server on real sockets and files, through a surge of urgent tickets, calls for
-// help and a crash. It starts in an empty folder, with the program's path in PROGRAM, a free port
-// in PORT, and its address in URL.
+// help, kept conversations and a crash. It starts in an empty folder, with the program's path in
+// PROGRAM, a free port in PORT, and its address in URL.
 import exec
 import json { Json }
 import settings
@@ -10,6 +10,7 @@ import web
 const ticket_count = 10_000
 const tickets_at_once = 50  // With thousands at once, the server library sheds load with 503.
 const volunteer_count = 20
+const keeper_count = 10
 
 data LoggedIn is Json { token: Text }
 data Invitation is Json { code: Text }
@@ -98,8 +99,17 @@ fn main() {
   called = calls.sorted_by(call => (call.help.called_at, call.id[..])).map(call => call.id)
   _ = supervisor.post_json<Ticket>("/tickets/{called[0]}/help/answer", "\{}")
 
+  for i in 0..keeper_count {
+    _ = volunteers[i].post_json<Ticket>("/tickets/{claimed[i]}/keep", "\{}")
+  }
+
   _ = exec.stop(server, :kill, 0s)
   server = start()
+
+  // If the crash had lost a keeping, this would queue its ticket and add to the shortfall.
+  ending = web.Request { method: "PUT", body: :json(`{"ends_in_minutes":10}`) }
+  for api in volunteers[..keeper_count] { _ = api.request("/me/shift", ending) }
+
   if all_alerts(supervisor) != called[1..] + added.sorted()[volunteer_count..] {
     panic("the alerts aren't the unanswered calls, and then the unclaimed tickets")
   }
