@@ -34,7 +34,7 @@ a ticket from intake to its rating:
     api $vera POST /tickets/$id/rating '{"heaviness": 5}'       # strain 50, and a debriefing is owed
     api $vera POST /queue/claim                                 # 409 debriefing_owed
 
-A build from before calls for help can't open what this one saves, so back up before you upgrade.
+A build from before kept conversations can't open what this one saves, so back up before you upgrade.
 
 ## How it works
 
@@ -59,6 +59,12 @@ A build from before calls for help can't open what this one saves, so back up be
 - **Handovers.** In a shift's last 15 minutes, its person gets no new conversation or trainee. Their
   conversation goes back in the queue as `needs_handover`, and stays theirs until someone claims it.
   Their trainees move to other supervisors, or if there's no room, those conversations are queued too.
+- **Keeping.** A volunteer or a supervisor may keep their conversation, to see it through. The ticket
+  then has `"is_kept": true`, and stays `in_conversation` and out of the queue, however little of their
+  shift is left. The shift's end doesn't move, and moving it doesn't end the keeping. That ends when they
+  take it back, log out or are invited again, or when the conversation is finished, requeued or taken
+  over by a helper. A kept conversation is an alert only while it has an unanswered call for help, or
+  once the shift has reached its planned end. No claim gets it even then, but it can be requeued.
 - **A call for help** comes from a ticket's counselor. While it's open the ticket has `help`, with
   `called_at` and, once a supervisor has answered, the `helper`'s name. They must be as free as for
   taking a debriefing, and their trainees pass on in the same way, but for the one whom they're
@@ -68,8 +74,8 @@ A build from before calls for help can't open what this one saves, so back up be
   too, and makes the ticket urgent.
 - **Alerts** begin with the unanswered calls for help, oldest first and then by their tickets' arrival.
   Next are the urgent tickets in the queue beyond those that volunteers and trainees are free to
-  claim, and any that has waited two minutes, for an answer or for a handover. After those, in the
-  queue's order, come the routine and elevated conversations whose counselor's or supervisor's shift
+  claim, and any that has waited two minutes, for an answer or for a handover. After those, by
+  urgency and then arrival, come the other conversations whose counselor's or supervisor's shift
   has reached its planned end, however many people are free. A ticket is listed only once. A supervisor
   may claim only an urgent ticket, and may raise one to take it. After that, or a take-over, they have
   the same ratings, breaks and debriefings as a volunteer.
@@ -97,6 +103,8 @@ header. A refusal is `{"error": code, "message": â€¦}`. A list is `{"items": [â€
 | | `POST /tickets/:id/finish` | |
 | | `POST /tickets/:id/rating` | `heaviness`, and optionally `wants_debriefing` |
 | Its counselor | `POST /tickets/:id/help` | Calls for help, and takes no text |
+| Its counselor, unless a trainee | `POST /tickets/:id/keep` | Keeps the conversation from being handed over |
+| | `DELETE /tickets/:id/keep` | Takes that back |
 | Its counselor or helper | `DELETE /tickets/:id/help` | Ends the call |
 | Its counselor, intake, supervisors | `PUT /tickets/:id/urgency` | `urgency`, which can only go up |
 | Its counselor, supervisors, coordinators | `POST /tickets/:id/requeue` | Ends a conversation that can't go on, and puts its ticket back |
@@ -141,6 +149,9 @@ Proved of every route and job, and checked again before each change is saved (sr
   conversation, debriefing or other call. While they help, they're given no conversation or trainee,
   and no part in a debriefing. Ending their shift, or setting a new one after its planned end, leaves
   them with no call.
+- No claim from the queue takes a kept conversation. It passes straight to another counselor only when
+  its helper takes over.
+- Only its present counselor can make a conversation kept, and the next one never inherits that.
 
 Proved of the functions that the routes call. That each route passes them the right person and time,
 and sends what they return, is only tested:
@@ -153,7 +164,11 @@ and sends what they return, is only tested:
   that was given. A request leaves a debriefing owed. The strain and the break's end that a person is
   shown are only tested.
 - **Logging out.** From then on, the shift that it cuts short never makes its person free for a
-  conversation or a trainee.
+  conversation or a trainee. It leaves them keeping no conversation.
+- **Keeping.** Apart from the test of their role, a ticket's counselor is never refused, and anyone else
+  is. Keeping takes the ticket out of the queue, and taking it back with 15 minutes or less of the shift
+  left queues it at once. Moving a shift's end changes no keeping, and nor does the job that arranges
+  handovers. That a trainee is refused, the ticket's place in the queue and what it shows are only tested.
 - **Calls for help.** A ticket's counselor is never refused a call, anyone else is, and calling again
   changes nothing. Answering never changes who backs the trainee being helped, and leaves the helper no
   other trainee while another supervisor has room. That a free supervisor's answer or take-over isn't
@@ -162,17 +177,18 @@ and sends what they return, is only tested:
   page of `/alerts`, ahead of the other alerts, unless that's full and has a `next`. The count in
   `/demand` is at least the urgent tickets in the queue, less the volunteers and trainees who could
   claim one now, and the first page has at least that many, or is full and has a `next`. After the
-  calls, it has each other urgent ticket that has waited two minutes, once, unless that comes after
-  the page's end, and while there are people enough it has no other urgent ones. Each other routine or
-  elevated conversation that has outlasted a shift is counted once, and comes after those on the first
-  page, unless that's full and has a `next`. Any page has only such calls, such conversations and urgent
-  tickets from the queue. The order among the calls and among those conversations, that a call's ticket
-  is listed and counted only once, the rest about later pages, which tickets are shown when only some
-  can be taken, and the stream's events are only tested. An urgent conversation with no unanswered call
-  is an alert only once it's queued for a handover, which is only tested too.
+  calls, it has each other queued urgent ticket that has waited two minutes, once, unless that comes after
+  the page's end, and while there are people enough it has no other urgent ones from the queue. Every
+  conversation that has outlasted a shift, even a kept one, is on the first page, unless that's full and
+  has a `next`. If it's neither such a call nor an urgent ticket in the queue, it's counted once, and
+  comes after those. Any page has only such calls, such conversations and urgent tickets from the queue.
+  The order among the calls and among those conversations, that a call's ticket is listed and counted
+  only once, the rest about later pages, which tickets are shown when only some can be taken, and the
+  stream's events are only tested. Before a shift's end, an urgent conversation with no unanswered call
+  is an alert only once it's queued for a handover, and when that happens is only tested too.
 - **Privacy** (src/privacy.stet). Given the same tickets and shifts, what intake, a volunteer or a
   trainee gets from a read of the helpline's data, even a refusal, doesn't depend on another person's
-  strain, rating or debriefing. Nor does what their changes to tickets, calls, ratings and shifts
+  strain, rating or debriefing. Nor does what their changes to tickets, calls, keeping, ratings and shifts
   save or refuse. Who is named on a ticket can depend on those, since they decide who's given work.
   For a trainee, the proof leaves out supervisors' strain, and which of them are giving debriefings
   (see NOTES.md). For a claim, it covers the choice of ticket and supervisor, and not the saving. It
