@@ -136,17 +136,18 @@ Proved of every route and job, and checked again before each change is saved (sr
 - Someone leaves a conversation with the strain that they brought to it, and has to rate it. A rating
   saves the points and the break of one column in the table above. One that saves those of a 5, or
   leaves a strain of 70, is saved with a debriefing. Nothing else changes their saved strain or break.
-- A trainee's conversation always has a supervisor, who has no conversation of their own and whose
-  shift stays open, past its planned end if need be. When they're given the trainee, that supervisor
-  is rested, isn't giving or getting a debriefing, and has over 15 minutes of their shift left.
+- A trainee's conversation always has a supervisor, who has no conversation of their own. When they're
+  given the trainee, that supervisor is rested, isn't giving or getting a debriefing, and has over 15
+  minutes of their shift left. If nobody relieves them, they stay on the ticket even after their time
+  is up or they log out.
 - Taking a debriefing leaves no trainee with either of its two people while another supervisor has
   room. That it isn't refused for lack of room, and queues no conversation, is only tested.
 - No supervisor backs more trainees at once than their limit.
 - Nobody has two conversations at once.
 - A call for help keeps its first `called_at`. It ends only by an act of its counselor or its helper,
   or by its ticket going back to the queue as urgent, which then never expires.
-- A supervisor answers a call only for themselves, while they're on shift and rested, with no
-  conversation, debriefing or other call. While they help, they're given no conversation or trainee,
+- A supervisor answers a call only for themselves, while they're on shift and rested, and aren't in a
+  conversation, a debriefing or another call. While they help, they're given no conversation or trainee,
   and no part in a debriefing. Ending their shift, or setting a new one after its planned end, leaves
   them with no call.
 - No claim from the queue takes a kept conversation. It passes straight to another counselor only when
@@ -163,29 +164,32 @@ and sends what they return, is only tested:
 - **Ratings.** A rating that's due isn't refused, and saves the points and the break of the heaviness
   that was given. A request leaves a debriefing owed. The strain and the break's end that a person is
   shown are only tested.
-- **Logging out.** From then on, the shift that it cuts short never makes its person free for a
-  conversation or a trainee. It leaves them keeping no conversation.
-- **Keeping.** Apart from the test of their role, a ticket's counselor is never refused, and anyone else
-  is. Keeping takes the ticket out of the queue, and taking it back with 15 minutes or less of the shift
-  left queues it at once. Moving a shift's end changes no keeping, and nor does the job that arranges
-  handovers. That a trainee is refused, the ticket's place in the queue and what it shows are only tested.
+- **Logging out.** It leaves a person keeping no conversation, and not free for a conversation or a
+  trainee. Time alone doesn't make them free again. That someone who logs out while busy isn't free
+  once their conversation, rating or debriefing is done is only tested.
+- **Keeping.** Only a ticket's counselor can keep it or take that back, and they're refused for nothing
+  but their role. Keeping takes the ticket out of the queue, and taking it back with 15 minutes or less
+  of the shift left queues it at once. Moving a shift's end doesn't end a keeping, and nor does the job
+  that arranges handovers. That it lasts through other changes, such as raising the ticket, is only
+  tested. So are refusing a trainee, the ticket's place in the queue and what it shows.
 - **Calls for help.** A ticket's counselor is never refused a call, anyone else is, and calling again
   changes nothing. Answering never changes who backs the trainee being helped, and leaves the helper no
   other trainee while another supervisor has room. That a free supervisor's answer or take-over isn't
   refused, which refusal is given, and what the ticket, `/me` and `/roster` show are only tested.
-- **Alerts.** Each open call with no helper whose shift has time left is counted, and is on the first
-  page of `/alerts`, ahead of the other alerts, unless that's full and has a `next`. The count in
-  `/demand` is at least the urgent tickets in the queue, less the volunteers and trainees who could
-  claim one now, and the first page has at least that many, or is full and has a `next`. After the
-  calls, it has each other queued urgent ticket that has waited two minutes, once, unless that comes after
-  the page's end, and while there are people enough it has no other urgent ones from the queue. Every
-  conversation that has outlasted a shift, even a kept one, is on the first page, unless that's full and
-  has a `next`. If it's neither such a call nor an urgent ticket in the queue, it's counted once, and
-  comes after those. Any page has only such calls, such conversations and urgent tickets from the queue.
-  The order among the calls and among those conversations, that a call's ticket is listed and counted
-  only once, the rest about later pages, which tickets are shown when only some can be taken, and the
-  stream's events are only tested. Before a shift's end, an urgent conversation with no unanswered call
-  is an alert only once it's queued for a handover, and when that happens is only tested too.
+- **Alerts.** The first page of `/alerts` has these, in this order, or else is full and has a `next`:
+  1. Every unanswered call for help, including one whose helper's shift has reached its end.
+  2. Every other urgent ticket that has waited two minutes in the queue.
+  3. Every other conversation that has outlasted a shift, even a kept one.
+
+  Unless it's full, it also has at least as many alerts as there are urgent tickets that no volunteer or
+  trainee is free to claim. The count in `/demand` is at least that too, and is at least the number of
+  the first and third kinds together. The only other alerts are urgent tickets in the queue, while too
+  few people are free.
+
+  The exact count, the order among calls and among conversations, that a call's ticket is listed only
+  once, that later pages miss nothing, which tickets are shown when only some can be taken, and the
+  stream's events are only tested. The stream has a known bug (see REVIEWS.md). That an urgent
+  conversation is queued, and so shown, before its shift's end is only tested too.
 - **Privacy** (src/privacy.stet). Given the same tickets and shifts, what intake, a volunteer or a
   trainee gets from a read of the helpline's data, even a refusal, doesn't depend on another person's
   strain, rating or debriefing. Nor does what their changes to tickets, calls, keeping, ratings and shifts
@@ -195,7 +199,7 @@ and sends what they return, is only tested:
   covers only the routes that are listed there, and says nothing of timing. A test compares every
   route's replies after two ratings.
 
-The proofs take the store's word for its tables, and are about calls that don't panic. All else is
+The proofs assume that Stet's store works, and say nothing of a request that panics. All else is
 only tested: expiry times, when a conversation is queued for a handover, the other demand figures,
 who may use each route, that someone who can't sign in isn't counted as free, that a ticket can't be
 withdrawn during its conversation, that a caller's words are neither saved nor logged, and what
