@@ -2,9 +2,11 @@ import json
 import tasks
 import server/scenarios { TestClient }
 import ./scene {
-  add_ticket, availability, claim_ticket, converse, coordinator, finish_ticket, hire, id_of, listed,
-  on_shift, pass, plan_shift, rate_ticket, refusal, ticket_status, try_claim, with_server,
+  add_ticket, availability, call_for_help, claim_ticket, converse, coordinator, finish_ticket, hire,
+  id_of, listed, on_shift, pass, plan_shift, raise_ticket, rate_ticket, refusal, ticket_status,
+  try_claim, with_server,
 }
+import ./state { Urgency }
 
 with scenarios
 
@@ -212,5 +214,74 @@ test "a conversation that's finished as it's handed over ends up with one of the
     expect (finished, claimed, ticket_status(ivy, id)) == (200, 409, "finished")
       or (finished, claimed, ticket_status(ivy, id)) == (409, 200, "in_conversation")
     expect availability(vera) == "rating_due"
+  })
+}
+
+// tom claims a routine ticket, and then tia a later one. Returns their ids in that order.
+fn two_backed_tickets(sam: TestClient, later: Urgency) -> List<Text> {
+  [("tom", Urgency.routine), ("tia", later)].map(((name, urgency)) => {
+    _ = add_ticket(sam, urgency)
+    claim_ticket(on_shift(name, :trainee, 240))
+  })
+}
+
+fn start_sue_with_one_place() {
+  sue = on_shift("sue", :supervisor, 240)
+  expect coordinator().patch("/people/{id_of(sue)}", `{"trainee_limit":1}`).status() == 200
+}
+
+// Returns each ticket's supervisor and status, as in "sam needs_handover".
+fn backing(ids: [Text]) -> List<Text> {
+  cora = coordinator()
+  ids.map(id => {
+    ticket = cora.get("/tickets/{id}")
+    "{ticket.text_at("supervisor")} {ticket.text_at("status")}"
+  })
+}
+
+test "when a supervisor logs out, the last place goes by urgency, and then by arrival" {
+  later = each(Urgency.urgent, :routine)
+  with_server(() => {
+    sam = on_shift("sam", :supervisor, 240)
+    ids = two_backed_tickets(sam, later)
+    start_sue_with_one_place()
+    expect sam.post("/logout", "").status() == 204
+
+    in_order = if later is :urgent { ids.reversed() } else { ids }
+    expect backing(in_order) == ["sue in_conversation", "sam needs_handover"]
+    expect listed(coordinator().get("/alerts")) == [in_order[1]]
+  })
+}
+
+test "when a supervisor takes a debriefing or answers a call, the last place goes by urgency" {
+  is_call = each(false, true)
+  with_server(() => {
+    (sam, vera) = (on_shift("sam", :supervisor, 240), on_shift("vera", :volunteer, 240))
+    veras = add_ticket(sam, :routine)
+    _ = if is_call { call_for_help(vera, claim_ticket(vera)) } else { converse(vera, 5) }
+    ids = two_backed_tickets(sam, :urgent)
+    start_sue_with_one_place()
+    if is_call {
+      expect sam.post("/tickets/{veras}/help/answer", "").status() == 200
+    } else {
+      expect sam.post("/debriefings/{id_of(vera)}/take", "").status() == 204
+    }
+
+    expect backing(ids) == ["sam in_conversation", "sue in_conversation"]
+  })
+}
+
+test "near the end of a supervisor's shift, the last place goes by a ticket's present urgency" {
+  with_server(() => {
+    sam = on_shift("sam", :supervisor, 30)
+    ids = two_backed_tickets(sam, :routine)
+    expect raise_ticket(scene.log_in("tia"), ids[1], :elevated).status() == 200
+    pass(20m)
+    expect backing(ids) == ["sam needs_handover", "sam needs_handover"]
+
+    start_sue_with_one_place()
+    pass(61s)
+    expect backing(ids) == ["sam needs_handover", "sue in_conversation"]
+    expect listed(sam.get("/queue")) == [ids[0]]
   })
 }
