@@ -83,6 +83,12 @@ pub State is saved_state.Stored {
     )
     proved require kept_passing
 
+    kept_order = tx.keeps_rule(
+      "a supervisor's trainees pass on by urgency, and then by arrival",
+      trainees_pass_in_order(before, after),
+    )
+    proved require kept_order
+
     kept_staying = tx.keeps_rule(
       "nobody is taken away from a conversation or a trainee",
       people_stay_at_their_posts(before, after),
@@ -343,6 +349,27 @@ fn can_back_another(state: State, id: Str, now: Moment) -> Bool {
     and not state.is_helping(id, now)
     and (state.people.get(id) is some(person)
       and state.trainees_backed_by(id) < person.trainee_limit)
+}
+
+// A trainee who passes on was ahead of all who stay with their supervisor, but for one whose call
+// that supervisor is answering in this change.
+fn trainees_pass_in_order(before: State, after: State) -> Bool {
+  after.tickets.all_changes(before.tickets, (id, old_ticket, new_ticket) => {
+    was = old_ticket?.conversation() else return true
+    supervisor = was.supervisor else return true
+    ticket = new_ticket else return true
+    conversation = ticket.conversation() else return true
+    if conversation.counselor != was.counselor or conversation.supervisor == supervisor {
+      return true
+    }
+
+    after.tickets.all_with_key(it => it.supervisor, supervisor).keys().all(left_id => {
+      left = after.tickets.get(left_id) else return false
+      (ticket.urgency.rank, id[..]) < (left.urgency.rank, left_id[..])
+        or (left.help_call()?.helper == supervisor
+          and before.tickets.get(left_id)?.help_call()?.helper != supervisor)
+    })
+  })
 }
 
 // A trainee's backing lasts as long as the conversation does. Its supervisor can't start another,

@@ -144,11 +144,13 @@ fn Day.outlasts_a_shift(self, call: Call) -> Bool {
     or (@backer_of(holder) is some(backer) and backer.shift_ends <= @minute)
 }
 
-fn Day.queue(self) -> List<Call> {
+fn Day.calls_in_order(self) -> List<Call> {
   [Urgency.urgent, :elevated, :routine].flat_map(urgency => {
-    @calls.filter(call => call.urgency == urgency and @is_queued(call))
+    @calls.filter(call => call.urgency == urgency)
   })
 }
+
+fn Day.queue(self) -> List<Call> { @calls_in_order().filter(call => @is_queued(call)) }
 
 fn Day.needs_help(self, id: Str) -> Bool {
   @calls.any(call => call.id == id and call.help_called_at is not none)
@@ -505,6 +507,25 @@ fn Day.check(self) {
   @check_alerts()
 }
 
+// Of the trainees that a supervisor had, those who passed on come before those who stayed.
+fn Day.check_passing_since(self, before: Day) {
+  for who, supervisor in before.workers {
+    if supervisor.role is not :supervisor { continue }
+
+    var has_one_stayed = false
+    for call in @calls_in_order() {
+      trainee = before.workers.first_where(it => it.ticket == call.id) else continue
+      goes_on = @workers.any(it => it.id == trainee.id and it.ticket == call.id)
+      is_answered = @workers[who].helps == call.id and supervisor.helps is none
+      if before.backer_of(trainee)?.id != supervisor.id or not goes_on or is_answered { continue }
+
+      stays = @backer_of(trainee)?.id == supervisor.id
+      expect stays or not has_one_stayed
+      has_one_stayed = stays
+    }
+  }
+}
+
 // Reads them in small pages, so that there are often several.
 fn Day.all_alerts(self) -> List<Text> {
   var ids = List<Text>(), from = ""
@@ -606,7 +627,7 @@ test "a random day agrees with the model" (seed: u16) {
   for who in 0..day.workers.size { day.plan_as(who, 20 + rng.below(200)) }
 
   for _ in 0..2350 {
-    who = rng.below(day.workers.size)
+    (who, before) = (rng.below(day.workers.size), copy day)
     match rng.below(47) {
       0..=2 => day.add_call(Urgency.all[rng.below(3)])
       3 => day.raise(day.recent_call(rng.below(8)), Urgency.all[rng.below(3)])
@@ -633,6 +654,7 @@ test "a random day agrees with the model" (seed: u16) {
     }
 
     day.check()
+    day.check_passing_since(before)
   }
 }
 
@@ -645,7 +667,7 @@ test "a busy day with many calls for help agrees with the model" (seed: u16) {
   }
 
   for _ in 0..1300 {
-    who = rng.below(day.workers.size)
+    (who, before) = (rng.below(day.workers.size), copy day)
     match rng.below(26) {
       0 => day.add_call(Urgency.all[rng.below(3)])
       1..=5 => if day.workers[who].role is not :supervisor { day.claim_as(who) }
@@ -662,5 +684,48 @@ test "a busy day with many calls for help agrees with the model" (seed: u16) {
     }
 
     day.check()
+    day.check_passing_since(before)
   }
+}
+
+type Occasion = logs_out | shortens_shift | runs_out_of_time | debriefs | helps_other | helps_own
+
+// Nor is there often room for only some of a supervisor's trainees.
+test "trainees who pass on while room is short agree with the model" (urgencies: [Urgency; 3]) {
+  (volunteer, first_trainee, busy, relief) = (0, 2, 5, 6)
+  var day = Day.new()
+  for who in 0..relief {
+    day.plan_as(who, if who == busy { 16 } else { 240 })
+  }
+
+  day.set_limit(busy, 3)
+  for who in 0..busy {
+    day.add_call(:routine)
+    day.claim_as(who)
+    day.call_for_help(who, day.recent_call(0))
+    if who >= first_trainee {
+      day.raise(day.recent_call(0), urgencies[who - first_trainee])
+    }
+  }
+
+  room = each(1, 2)
+  day.plan_as(relief, 240)
+  day.set_limit(relief, room)
+  before = copy day
+  match each(Occasion.all) {
+    :logs_out => day.lose(busy)
+    :shortens_shift => day.plan_as(busy, 15)
+    :runs_out_of_time => day.pass_a_minute()
+    :debriefs => {
+      day.end_as(volunteer, is_finished: true)
+      day.rate_as(volunteer, Rating { heaviness: 5 })
+      day.take_debriefing(busy, volunteer)
+    }
+    :helps_other => day.answer_help(busy, before.ids[volunteer])
+    :helps_own => day.answer_help(busy, before.ids[first_trainee])
+  }
+
+  expect day.backed_by(day.workers[relief]) == room
+  day.check()
+  day.check_passing_since(before)
 }

@@ -320,6 +320,31 @@ test "taking a debriefing passes trainees to any supervisor who has room" {
   expect broken_rule(before, taker, state => state.assign(id, taker)) == ""
 }
 
+test "a supervisor's trainees pass on by urgency, and then by arrival" {
+  var before = state_with_backing()
+  rule = "a supervisor's trainees pass on by urgency, and then by arrival"
+  before.people.put("other", Person { name: "sue", role: :supervisor })
+  before.shifts.put("other", shift_until(noon + 1h))
+
+  // Each of these is ahead of the elevated ticket.
+  (id, urgency) = each(("later", Urgency.urgent), ("earlier", Urgency.elevated))
+  before.tickets.put(id, Ticket { urgency, added_at: noon, status: :waiting(noon) })
+  before.start_talking("second", id, "supervisor")
+  expect broken_rule(before, "", state => state.start_talking("second", id, "other")) == ""
+  expect broken_rule(before, "", state => state.start_talking("trainee", "elevated", "other"))
+    == rule
+
+  // A trainee is passed over as their call is answered, but not afterward.
+  expect broken_rule(before, "supervisor", state => {
+    state.answer("supervisor", id)
+    state.start_talking("trainee", "elevated", "other")
+  }) == ""
+
+  before.answer("supervisor", id)
+  expect broken_rule(before, "", state => state.start_talking("trainee", "elevated", "other"))
+    == rule
+}
+
 test "nobody is taken away from a conversation or a trainee" {
   (before, rule) = (state_with_backing(), "nobody is taken away from a conversation or a trainee")
   expect broken_rule(before, "supervisor", state => state.start_talking("supervisor")) == rule
