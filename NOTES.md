@@ -37,6 +37,8 @@
 14. A ticket that's requeued during a call for help never expires.
 15. No claim from the queue takes a kept conversation from its counselor.
 16. A conversation is kept only by its present counselor's own choice.
+17. Of one supervisor's trainees who are due to pass on, none is left behind for one with a less urgent
+    caller.
 
 ## Other rules that a user would notice
 

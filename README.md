@@ -59,6 +59,7 @@ A build from before kept conversations can't open what this one saves, so back u
 - **Handovers.** In a shift's last 15 minutes, its person gets no new conversation or trainee. Their
   conversation goes back in the queue as `needs_handover`, and stays theirs until someone claims it.
   Their trainees move to other supervisors, or if there's no room, those conversations are queued too.
+- **Trainees pass on** in order of their tickets' present urgency, and then of arrival.
 - **Keeping.** A volunteer or a supervisor may keep their conversation, to see it through. The ticket
   then has `"is_kept": true`, and stays `in_conversation` and out of the queue, however little of their
   shift is left. The shift's end doesn't move, and moving it doesn't end the keeping. That ends when they
@@ -79,6 +80,12 @@ A build from before kept conversations can't open what this one saves, so back u
   has reached its planned end, however many people are free. A ticket is listed only once. A supervisor
   may claim only an urgent ticket, and may raise one to take it. After that, or a take-over, they have
   the same ratings, breaks and debriefings as a volunteer.
+
+## Limits
+
+- The order in which trainees pass on is only among one supervisor's trainees, and nobody is moved to
+  make room. So a trainee with an urgent caller can be left without a place while another supervisor's
+  trainee, with a routine one, gets or keeps one.
 
 ## Routes
 

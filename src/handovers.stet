@@ -60,8 +60,17 @@ fn trainee_on(state: State, ticket_id: Str) -> Text {
     else panic("only a conversation has a supervisor")
 }
 
-// Passes as many of this supervisor's trainees to the others as they have room for, but leaves
-// alone any who's on `kept_ticket`.
+// The tickets of this supervisor's trainees, by urgency and then by arrival.
+fn tickets_backed_by(state: State, supervisor: Str) -> List<Text> {
+  state.tickets
+    .all_with_key(it => it.supervisor, supervisor)
+    .to_list()
+    .sorted_by(((id, ticket)) => (ticket.urgency.rank, id[..]))
+    .map(((id, _)) => id)
+}
+
+// Passes as many of this supervisor's trainees to the others as they have room for, the most urgent
+// first, but leaves alone any who's on `kept_ticket`.
 pub fn pass_trainees_on(edit state: State, supervisor: Str, now: Moment, kept_ticket: Str? = none) {
   claim if kept_ticket is none {
     trainee_count(state, supervisor) == 0 or is_no_room(state, supervisor, now)
@@ -79,7 +88,7 @@ pub fn pass_trainees_on(edit state: State, supervisor: Str, now: Moment, kept_ti
   claim are_all_soundly_rearranged(old state, state, now)
 
   spec before = state
-  backed = state.tickets.all_with_key(it => it.supervisor, supervisor).keys()
+  backed = tickets_backed_by(state, supervisor)
   for done, ticket_id in backed {
     invariant are_all_soundly_rearranged(before, state, now)
     invariant if is_no_room(before, supervisor, now) { identical(state, before) }
