@@ -22,6 +22,7 @@ type Worker {
   is_disabled: Bool = false,
   is_on_roster: Bool = false,  // A shift may outlast its planned end.
   shift_ends: Int = 0,
+  has_logged_out: Bool = false,
   ticket: Text? = none,
   is_keeping: Bool = false,
   unrated: Text? = none,
@@ -391,7 +392,7 @@ fn Day.plan_as(edit self, who: Int, minutes: Int) {
 
   shifts.plan(edit @state, @workers[who].id, @now() + 1m * minutes, @now())
   @workers[who].shift_ends = @minute + minutes
-  @workers[who].is_on_roster = true
+  (@workers[who].is_on_roster, @workers[who].has_logged_out) = (true, false)
 }
 
 fn Day.leave_as(edit self, who: Int) {
@@ -404,6 +405,7 @@ fn Day.leave_as(edit self, who: Int) {
 // They log out, or are invited again.
 fn Day.lose(edit self, who: Int) {
   shifts.cut_short(edit @state, @workers[who].id, @now())
+  @workers[who].has_logged_out = true
   if not @workers[who].is_on_roster { return }
 
   (@workers[who].shift_ends, @workers[who].debriefs, @workers[who].helps) = (@minute, none, none)
@@ -505,6 +507,23 @@ fn Day.check(self) {
   }
 
   @check_alerts()
+  @check_with_clock_set_back()
+}
+
+// Whoever has logged out is still off shift, and their conversations are still alerts.
+fn Day.check_with_clock_set_back(self) {
+  var earlier = copy self
+  earlier.minute -= 60
+  for gone in @workers.filter(it => it.has_logged_out) {
+    expect roster.status_of(@state, gone.id, earlier.now()).availability.name
+      == if gone.ticket is none { "off_shift" } else { "in_conversation" }
+    for worker in @workers {
+      ticket = worker.ticket else continue
+      if worker.id == gone.id or @backer_of(worker)?.id == gone.id {
+        expect earlier.all_alerts().has(ticket)
+      }
+    }
+  }
 }
 
 // Of the trainees that a supervisor had, those who passed on come before those who stayed.

@@ -13,8 +13,8 @@ import ./handovers
 import ./help
 import ./keeping
 import ./terms {
-  are_only_released, backer, has_ended_soundly, has_same_keepers, is_fit_backer, is_free,
-  is_soundly_relieved, keeper,
+  are_only_released, backer, has_ended_soundly, has_outlasted_a_shift, has_same_keepers,
+  is_fit_backer, is_free, is_soundly_relieved, keeper,
 }
 
 // How often a shift that's ending is looked at again.
@@ -65,8 +65,16 @@ pub fn cut_short(edit state: State, person_id: Str, now: Moment) {
 
 // Nothing calls this. As a claim on `cut_short`, it would get in the way of the rules' proofs.
 pub fn cutting_short_lasts(edit state: State, person_id: Str, now: Moment) {
-  claim every later: Moment {
-    if later >= now { not is_free(state, person_id, later) }
+  claim every time: Moment { not is_free(state, person_id, time) }
+  claim every time: Moment {
+    every id: Text {
+      conversation = state.tickets.row(id)?.conversation()
+      if succeeds
+          and (old state).shifts.has(person_id)
+          and (conversation?.counselor == person_id or conversation?.supervisor == person_id) {
+        has_outlasted_a_shift(state, id, time)
+      }
+    }
   }
 
   claim every id: Text {
