@@ -25,8 +25,8 @@
 8. A person's strain, ratings and debriefings are shown only to them, to supervisors and to
    coordinators. No reply shows them to anyone else, though something may be guessed from who is free
    or is given work.
-9. Someone who has logged out isn't counted as free, and gets no conversation or trainee, until they
-   set a shift again.
+9. Whatever the clock does, someone who has logged out isn't counted as free, and gets no conversation
+   or trainee, until they set a shift again.
 10. Every conversation that outlasts its counselor's or its supervisor's shift is shown to supervisors.
 11. Taking a debriefing leaves no trainee with either of its two people while another supervisor has
     room.
@@ -48,7 +48,8 @@
   their trainees need another supervisor.
 - Logging out of any session, or being invited again, makes that moment the end of a person's shift.
   Neither is refused for their work: a conversation or a trainee is handed over, and a debriefing that
-  they were giving is released. After logging out, their other sessions stay signed in.
+  they were giving is released. After logging out, their other sessions stay signed in. If the clock is
+  then set back, the shift stays ended, though `shift_ends` still shows that moment.
 - Inviting a disabled person again gets 409 `disabled`, and changes nothing. Enable them first.
 - A trainee may take an urgent ticket, since a supervisor backs each of their conversations.
 - A trainee needs a spare place with a supervisor even to take over from another trainee, so a
@@ -88,3 +89,4 @@
 - A counselor may keep a conversation that's still theirs after their shift's end, even one that they
   ended by logging out. Setting a new shift doesn't bring back a keeping that logging out took back.
 - Keeping a conversation, or taking that back, ignores any body that's sent with it.
+- An older build didn't save why a shift ended, so any that it had found to be over stays ended.

@@ -34,7 +34,7 @@ a ticket from intake to its rating:
     api $vera POST /tickets/$id/rating '{"heaviness": 5}'       # strain 50, and a debriefing is owed
     api $vera POST /queue/claim                                 # 409 debriefing_owed
 
-A build from before kept conversations can't open what this one saves, so back up before you upgrade.
+An older build can't open what this one saves, so back up before you upgrade.
 
 ## How it works
 
@@ -86,6 +86,9 @@ A build from before kept conversations can't open what this one saves, so back u
 - The order in which trainees pass on is only among one supervisor's trainees, and nobody is moved to
   make room. So a trainee with an urgent caller can be left without a place while another supervisor's
   trainee, with a routine one, gets or keeps one.
+- A clock that's set back lengthens shifts, breaks and waits, and puts off the next try at moving a
+  trainee. But a shift that was ended by logging out, or by being invited again, stays ended until that
+  person sets another, and the conversations that outlast it stay alerts.
 
 ## Routes
 

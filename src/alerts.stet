@@ -62,7 +62,7 @@ fn is_overdue(state: State, id: Str, now: Moment) -> Bool {
 
 fn is_handover_late(state: State, person_id: Str, now: Moment) -> Bool {
   state.shifts.get(person_id) is some(shift)
-    and shift.ends - now <= handover_period - longest_unseen_wait
+    and (shift.is_cut_short or shift.ends - now <= handover_period - longest_unseen_wait)
 }
 
 // Up to `limit` urgent tickets in the queue's order, from its front or from behind `last_seen`.
@@ -187,7 +187,7 @@ proof fn few_are_left_out(ids: [Text], covered: Set<Text>) {
 // ## Other conversations
 
 fn is_shift_over(state: State, person_id: Str, now: Moment) -> Bool {
-  state.shifts.get(person_id) is some(shift) and now >= shift.ends
+  state.shifts.get(person_id) is some(shift) and shift.is_over(now)
 }
 
 fn outlasts_a_shift(state: State, ticket: Ticket, now: Moment) -> Bool {

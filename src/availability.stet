@@ -54,7 +54,7 @@ pub fn availability_to_help(state: State, person_id: Str, now: Moment) -> Availa
   if state.is_talking(person_id) { return :in_conversation }
 
   shift = state.shifts.get(person_id) else return :off_shift
-  if now >= shift.ends { return :off_shift }
+  if shift.is_over(now) { return :off_shift }
   if state.is_helping(person_id, now) { return :helping }
 
   recovery = state.recovery_of(person_id)

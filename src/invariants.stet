@@ -35,6 +35,12 @@ pub State is saved_state.Stored {
     )
     proved require kept_hours
 
+    kept_endings = tx.keeps_rule(
+      "someone who has logged out stays off shift until they set one",
+      only_they_start_their_shift(before, after, tx.user_id),
+    )
+    proved require kept_endings
+
     kept_recoveries = tx.keeps_rule(
       "a rating or a break is never skipped",
       recovery_is_not_skipped(before, after, tx.user_id),
@@ -194,7 +200,17 @@ fn only_those_on_duty_start(before: State, after: State, now: Moment) -> Bool {
 
 // They have more than 15 minutes of their shift left, and aren't in a debriefing.
 fn is_on_duty(state: State, id: Str, now: Moment) -> Bool {
-  state.shifts.get(id) is some(shift) and now < shift.ends - 15m and not is_in_debriefing(state, id)
+  state.shifts.get(id) is some(shift)
+    and not shift.is_cut_short
+    and now < shift.ends - 15m
+    and not is_in_debriefing(state, id)
+}
+
+// Logging out leaves a person with no shift, or with one that's cut short.
+fn only_they_start_their_shift(before: State, after: State, user_id: Str) -> Bool {
+  after.shifts.all_changes(before.shifts, (id, was, shift) => {
+    id == user_id or was?.is_cut_short == false or shift?.is_cut_short != false
+  })
 }
 
 // Once a job is taken, it keeps both people busy.
@@ -296,7 +312,7 @@ fn debriefings_are_taken_freely(before: State, after: State, user_id: Str, now: 
 
 fn is_free_supervisor(state: State, id: Str, now: Moment) -> Bool {
   is_supervisor(state, id)
-    and (state.shifts.get(id) is some(shift) and now < shift.ends)
+    and (state.shifts.get(id) is some(shift) and not shift.is_cut_short and now < shift.ends)
     and is_rested(state, id, now)
     and not state.is_talking(id)
     and not state.is_helping(id, now)
@@ -456,7 +472,10 @@ fn helpers_get_no_work(before: State, after: State, now: Moment) -> Bool {
 fn calls_end_with_shifts(before: State, after: State, now: Moment) -> Bool {
   after.shifts.all_changes(before.shifts, (id, old_shift, new_shift) => {
     after.tickets.count_by(it => it.helper, id) == 0
-      or (old_shift is some(was) and new_shift is some(shift) and now < min(was.ends, shift.ends))
+      or (old_shift is some(was)
+        and new_shift is some(shift)
+        and not (was.is_cut_short or shift.is_cut_short)
+        and now < min(was.ends, shift.ends))
   })
 }
 

@@ -515,8 +515,9 @@ fn Day.check_with_clock_set_back(self) {
   var earlier = copy self
   earlier.minute -= 60
   for gone in @workers.filter(it => it.has_logged_out) {
+    when_idle = if gone.is_owed_debriefing { "debriefing_owed" } else { "off_shift" }
     expect roster.status_of(@state, gone.id, earlier.now()).availability.name
-      == if gone.ticket is none { "off_shift" } else { "in_conversation" }
+      == if gone.ticket is none { when_idle } else { "in_conversation" }
     for worker in @workers {
       ticket = worker.ticket else continue
       if worker.id == gone.id or @backer_of(worker)?.id == gone.id {

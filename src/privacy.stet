@@ -213,10 +213,11 @@ pub fn write_keep(worlds: Worlds, id: Str, is_kept: Bool, now: Moment) -> ProofO
   worlds.agree_after(state => keeping.set_kept(edit state, worlds.viewer, id, is_kept, now))
 }
 
-pub fn write_plan(worlds: Worlds, ends: Moment, now: Moment) -> ProofOnly<Bool> fails nothing {
+pub fn write_plan(worlds: Worlds, ends: Moment, now: Moment, is_cut_short: Bool) -> ProofOnly<Bool>
+    fails nothing {
   claim if worlds.hide_a_secret() { result }
 
-  worlds.agree_after(state => shifts.plan(edit state, worlds.viewer, ends, now))
+  worlds.agree_after(state => shifts.plan(edit state, worlds.viewer, ends, now, is_cut_short))
 }
 
 pub fn write_leave(worlds: Worlds, now: Moment) -> ProofOnly<Bool> fails nothing {
@@ -235,7 +236,7 @@ pub fn write_log_out(worlds: Worlds, now: Moment) -> ProofOnly<Bool> fails nothi
   keeping.take_back(edit midway.one, worlds.viewer)
   keeping.take_back(edit midway.other, worlds.viewer)
   prove if worlds.hide_a_secret() { midway.hide_a_secret() }
-  _ = write_plan(midway, ends: now, now)
+  _ = write_plan(midway, ends: now, now, is_cut_short: true)
 
   worlds.agree_after(state => shifts.cut_short(edit state, worlds.viewer, now))
 }

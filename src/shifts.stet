@@ -33,11 +33,17 @@ pub fn add_routes(edit router: http.Router<Text>) {
 }
 
 // Starts a shift, or moves the end of the one that's under way.
-pub fn plan(edit state: State, person_id: Str, ends: Moment, now: Moment) {
+pub fn plan(
+  edit state: State,
+  person_id: Str,
+  ends: Moment,
+  now: Moment,
+  is_cut_short: Bool = false,
+) {
   // Their last shift may have reached its end since it was reviewed.
   if not state.has_time_left(person_id, now) { help.release_answered_by(edit state, person_id) }
 
-  state.shifts.put(person_id, Shift { ends, next_review: now })
+  state.shifts.put(person_id, Shift { ends, next_review: now, is_cut_short })
   review(edit state, person_id, now)
 }
 
@@ -48,7 +54,7 @@ pub fn planning_changes_no_keeping(edit state: State, person_id: Str, ends: Mome
   plan(edit state, person_id, ends, now)
 }
 
-// Makes now the end of this person's shift, if they have one. Unlike `leave` it's never refused,
+// Ends this person's shift now and for good, if they have one. Unlike `leave` it's never refused,
 // since any work that they have is left to be handed over, even a conversation that they'd kept.
 pub fn cut_short(edit state: State, person_id: Str, now: Moment) {
   claim if succeeds { is_soundly_relieved(old state, state, now) }
@@ -60,7 +66,7 @@ pub fn cut_short(edit state: State, person_id: Str, now: Moment) {
 
   debriefings.release_taken_by(edit state, person_id)
   keeping.take_back(edit state, person_id)
-  plan(edit state, person_id, ends: now, now)
+  plan(edit state, person_id, ends: now, now, is_cut_short: true)
 }
 
 // Nothing calls this. As a claim on `cut_short`, it would get in the way of the rules' proofs.
@@ -126,7 +132,7 @@ pub fn review(edit state: State, person_id: Str, now: Moment) {
   }
 
   shift = state.shifts.get(person_id) else panic("only a shift that's under way is reviewed")
-  if now >= shift.ends { help.release_answered_by(edit state, person_id) }
+  if shift.is_over(now) { help.release_answered_by(edit state, person_id) }
 
   if state.is_talking(person_id) {
     // allow(slow-guard): its `require` is one lookup in an index.
@@ -137,14 +143,9 @@ pub fn review(edit state: State, person_id: Str, now: Moment) {
 
   prove is_soundly_relieved(old state, state, now)
   is_needed = state.is_talking(person_id) or state.trainees_backed_by(person_id) > 0
-  if now >= shift.ends and not is_needed { return end(edit state, person_id) }
+  if shift.is_over(now) and not is_needed { return end(edit state, person_id) }
 
-  next_review = if now < shift.handover_starts() {
-    shift.handover_starts()
-  } else {
-    now + review_interval
-  }
-
+  next_review = if shift.is_ending(now) { now + review_interval } else { shift.handover_starts() }
   state.shifts.put(person_id, Shift { ..shift, next_review })
 }
 

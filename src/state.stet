@@ -116,12 +116,32 @@ pub TicketIndexes is store.Indexes<Text, Ticket> {
 }
 
 // A shift is kept past its end for as long as a conversation needs it.
-pub data Shift { ends: Moment, next_review: Moment }
+pub data Shift {
+  ends: Moment,
+  next_review: Moment,
+  is_cut_short: Bool = false,  // Then it's over, even if the clock is set back to before `ends`.
+}
+
+// Older data doesn't say why a shift ended, so any that was reviewed after its end stays ended.
+pub Shift is store.Row {
+  version = 2
+  fn upgrade(take old: ShiftV1) -> Shift {
+    is_cut_short = old.next_review - old.ends >= 1m
+    Shift { ends: old.ends, next_review: old.next_review, is_cut_short }
+  }
+}
+
+data ShiftV1 { ends: Moment, next_review: Moment }
+pub ShiftV1 is store.Row
+
+pub fn Shift.is_over(self, now: Moment) -> Bool { @is_cut_short or now >= @ends }
 
 pub const handover_period = 15m
 
 // From then on the person gets no new conversation or trainee, and those they have are handed over.
 pub fn Shift.handover_starts(self) -> Moment { @ends - handover_period }
+
+pub fn Shift.is_ending(self, now: Moment) -> Bool { @is_cut_short or now >= @handover_starts() }
 
 pub data ShiftIndexes { review: store.Due }
 
@@ -222,7 +242,7 @@ pub fn State.trainees_backed_by(self, person_id: Str) -> Int {
 }
 
 pub fn State.has_time_left(self, person_id: Str, now: Moment) -> Bool {
-  @shifts.get(person_id) is some(shift) and now < shift.ends
+  @shifts.get(person_id) is some(shift) and not shift.is_over(now)
 }
 
 pub fn State.helper_on(self, call: HelpCall, now: Moment) -> Text? {
@@ -240,5 +260,5 @@ pub fn State.ticket_helped_by(self, person_id: Str, now: Moment) -> (Text, Ticke
 }
 
 pub fn State.is_shift_ending(self, person_id: Str, now: Moment) -> Bool {
-  @shifts.get(person_id) is some(shift) and now >= shift.handover_starts()
+  @shifts.get(person_id) is some(shift) and shift.is_ending(now)
 }

@@ -93,12 +93,19 @@ test "a conversation starts only after a rating and a break" {
     == "a conversation starts only after a rating and a break"
 }
 
-type Absence = no_shift | shift_over | last_15_minutes | giving_debriefing | being_debriefed
+type Absence =
+  | no_shift
+  | shift_over
+  | logged_out
+  | last_15_minutes
+  | giving_debriefing
+  | being_debriefed
 
 fn State.make_absent(edit self, id: Str, absence: Absence) {
   match absence {
     :no_shift => @shifts.remove(id)
     :shift_over => @shifts.put(id, shift_until(noon))
+    :logged_out => @shifts.put(id, Shift { ..shift_until(noon + 1h), is_cut_short: true })
     :last_15_minutes => @shifts.put(id, shift_until(noon + 15m))
     :giving_debriefing => @debriefings.put("intake", Debriefing { owed_since: noon, taken_by: id })
     :being_debriefed => @debriefings.put(id, Debriefing { owed_since: noon, taken_by: "another" })
@@ -112,6 +119,23 @@ test "a conversation starts only for someone on duty" {
   before.make_absent("supervisor", each(Absence.all))
   expect broken_rule(before, "supervisor", state => state.start_talking("supervisor"))
     == "a conversation starts only for someone on duty"
+}
+
+test "someone who has logged out stays off shift until they set one" {
+  var before = sample_state()
+  before.make_absent("volunteer", each(Absence.no_shift, :logged_out))
+  shift = shift_until(noon + 1h)
+  expect broken_rule(before, "volunteer", state => state.shifts.put("volunteer", shift)) == ""
+  expect broken_rule(before, each("", "coordinator"), state => state.shifts.put("volunteer", shift))
+    == "someone who has logged out stays off shift until they set one"
+}
+
+test "a logout that an older build saved holds when the clock is set back" {
+  logged_out = ShiftV1 { ends: noon, next_review: noon + 1m }
+  expect Shift.upgrade(logged_out).is_over(noon - 1h)
+
+  under_way = ShiftV1 { ends: noon, next_review: noon + each(-15m, 1m - 1ms) }
+  expect Shift.upgrade(under_way) == Shift { ends: noon, next_review: under_way.next_review }
 }
 
 test "a rating or a break is never skipped" {
@@ -286,7 +310,8 @@ test "a trainee is only given a supervisor who is rested and on duty" {
   if each(true, false) {
     before.recoveries.put("other", each_unrested())
   } else {
-    absence = each(Absence.shift_over, :last_15_minutes, :giving_debriefing, :being_debriefed)
+    absence =
+      each(Absence.shift_over, :logged_out, :last_15_minutes, :giving_debriefing, :being_debriefed)
     before.make_absent("other", absence)
   }
 
@@ -466,7 +491,7 @@ test "a helper loses their call when their shift ends" {
   before.answer("supervisor")
   longer = shift_until(noon + 2h)
   expect broken_rule(before, "supervisor", state => state.shifts.put("supervisor", longer)) == ""
-  absence = each(Absence.no_shift, :shift_over)
+  absence = each(Absence.no_shift, :shift_over, :logged_out)
   expect broken_rule(before, "supervisor", state => state.make_absent("supervisor", absence))
     == rule
 

@@ -6,6 +6,7 @@ import ./state { Conversation, State, Ticket }
 pub spec fn is_free(state: State, id: Str, now: Moment) -> Bool {
   recovery = state.recoveries.row(id) else Recovery {}
   state.shifts.row(id) is some(shift)
+    and not shift.is_cut_short
     and now < shift.ends - 15m
     and state.debriefings.rows_with(it => it.taken_by, id).size() == 0
     and state.debriefings.row(id)?.taken_by is none
@@ -85,7 +86,7 @@ pub spec fn has_waited_two_minutes(state: State, id: Str, now: Moment) -> Bool {
 }
 
 spec fn has_13_minutes_at_most(state: State, id: Str, now: Moment) -> Bool {
-  state.shifts.row(id) is some(shift) and shift.ends - now <= 13m
+  state.shifts.row(id) is some(shift) and (shift.is_cut_short or shift.ends - now <= 13m)
 }
 
 // An urgent ticket that's in the queue is listed with the others there instead.
@@ -102,7 +103,7 @@ pub spec fn has_outlasted_a_shift(state: State, id: Str, now: Moment) -> Bool {
 }
 
 spec fn has_no_time_left(state: State, id: Str, now: Moment) -> Bool {
-  state.shifts.row(id) is some(shift) and shift.ends <= now
+  state.shifts.row(id) is some(shift) and (shift.is_cut_short or shift.ends <= now)
 }
 
 // It has a call for help, and no helper whose shift has yet to reach its end.
@@ -110,6 +111,7 @@ pub spec fn is_unanswered(state: State, id: Str, now: Moment) -> Bool {
   state.tickets.row(id)?.status is some(:talking(Conversation { help: some(call), .. }))
     and not (call.helper is some(helper)
       and state.shifts.row(helper) is some(shift)
+      and not shift.is_cut_short
       and now < shift.ends)
 }
 
