@@ -1,4 +1,4 @@
-import server/scenarios { TestClient, as_user, checkpoint }
+import server/scenarios { TestClient, as_user, checkpoint, kill, start }
 import ./scene {
   add_ticket, claim_ticket, coordinator, hire, id_of, join, listed, log_in, on_shift, plan_shift,
   refusal, ticket_status, try_claim, try_invite, try_log_in, with_server,
@@ -133,6 +133,47 @@ test "an invitation that's sent again lapses with its new sender" {
     expect try_log_in("sam", "a thief's password").status() == 401
 
     expect join(cora.post(path, "").text_at("code"), "sam password").status() == 204
+  })
+}
+
+type Removal = disabled | moved_to_intake | invited_again
+
+test "an invitation that's withdrawn stays so once its sender has their account back" {
+  removal = each(Removal.all)
+  with_server(() => {
+    (cora, cleo) = (coordinator(), hire("cleo", :coordinator))
+    maxs = cleo.post("/people", `{"name":"max","role":"coordinator"}`)
+    mias = cleo.post("/people", `{"name":"mia","role":"volunteer"}`)
+    expect join(mias.text_at("code"), "mia password").status() == 204
+    (neds, path) = (try_invite("ned", :volunteer), "/people/{id_of(cleo)}")
+    last_reply = match removal {
+      :disabled => {
+        expect cora.patch(path, `{"is_disabled":true}`).status() == 200
+        cora.patch(path, `{"is_disabled":false}`)
+      }
+      :moved_to_intake => {
+        expect cora.patch(path, `{"role":"intake"}`).status() == 200
+        cora.patch(path, `{"role":"coordinator"}`)
+      }
+      :invited_again => cora.post("{path}/invitation", "")
+    }
+
+    expect last_reply.status() == 200
+    expect refusal(join(maxs.text_at("code"), "max password")) == "403 bad_code"
+    kill()
+    start([])
+    expect refusal(join(maxs.text_at("code"), "max password")) == "403 bad_code"
+    expect listed(cora.get("/people"), "name").has("max")
+    expect try_log_in("mia", "mia password").status() == 200
+    expect join(neds.text_at("code"), "ned password").status() == 204
+
+    if removal is :invited_again {
+      expect join(last_reply.text_at("code"), "cleo password").status() == 204
+    }
+
+    new_code = log_in("cleo").post("/people/{maxs.text_at("id")}/invitation", "").text_at("code")
+    expect refusal(join(maxs.text_at("code"), "max password")) == "403 bad_code"
+    expect join(new_code, "max password").status() == 204
   })
 }
 
