@@ -1,3 +1,5 @@
+import json
+import tasks
 import server/scenarios { TestClient, as_user, checkpoint, kill, start }
 import ./scene {
   add_ticket, claim_ticket, coordinator, hire, id_of, join, listed, log_in, on_shift, plan_shift,
@@ -174,6 +176,96 @@ test "an invitation that's withdrawn stays so once its sender has their account 
     new_code = log_in("cleo").post("/people/{maxs.text_at("id")}/invitation", "").text_at("code")
     expect refusal(join(maxs.text_at("code"), "max password")) == "403 bad_code"
     expect join(new_code, "max password").status() == 204
+  })
+}
+
+type Sender = cleo | cal
+type Invitee = max | mia
+
+type SenderStep =
+  | invites(Invitee)
+  | set_disabled(Bool)
+  | set_coordinator(Bool)
+  | is_invited_again
+  | logs_out
+
+data SentCode { code: Text, sender: Sender, invitee: Invitee, is_good: Bool = true }
+
+test "whatever happens to their senders, just the codes that were never withdrawn work" (
+  steps: [(Sender, SenderStep); 7],
+) {
+  with_server(() => {
+    cora = coordinator()
+    paths = Sender.all.map(sender => "/people/{id_of(hire(sender.name, :coordinator))}")
+    var sent = List<SentCode>(), invitee_ids = List<Text>()
+    for i, invitee in Invitee.all {
+      person = json.object().put("name", invitee.name).put("role", "coordinator").finish()
+      reply = log_in(Sender.all[i].name).post("/people", person)
+      invitee_ids.push(reply.text_at("id"))
+      sent.push(SentCode { code: reply.text_at("code"), sender: Sender.all[i], invitee })
+    }
+
+    var is_disabled = [false; 2], is_coordinator = [true; 2]
+    for (sender, step) in steps {
+      (who, path) = (Int(sender), paths[Int(sender)])
+      match step {
+        :invites(invitee) => if is_coordinator[who] and not is_disabled[who] {
+          reply = log_in(sender.name).post("/people/{invitee_ids[Int(invitee)]}/invitation", "")
+          for edit earlier in sent {
+            if earlier.invitee == invitee { earlier.is_good = false }
+          }
+
+          sent.push(SentCode { code: reply.text_at("code"), sender, invitee })
+        }
+        :set_disabled(to) => {
+          expect cora.patch(path, json.object().put("is_disabled", to).finish()).status() == 200
+          is_disabled[who] = to
+        }
+        :set_coordinator(to) => {
+          role = if to { `{"role":"coordinator"}` } else { `{"role":"supervisor"}` }
+          expect cora.patch(path, role).status() == 200
+          is_coordinator[who] = to
+        }
+        :is_invited_again => if not is_disabled[who] {
+          code = cora.post("{path}/invitation", "").text_at("code")
+          expect join(code, "{sender} password").status() == 204
+        }
+        :logs_out => if not is_disabled[who] {
+          expect log_in(sender.name).post("/logout", "").status() == 204
+        }
+      }
+
+      if step is :set_disabled(true) | :set_coordinator(false) | :is_invited_again {
+        for edit earlier in sent {
+          if earlier.sender == sender { earlier.is_good = false }
+        }
+      }
+    }
+
+    for each_code in sent {
+      reply = join(each_code.code, "a new password")
+      if each_code.is_good {
+        expect reply.status() == 204
+      } else {
+        expect reply.status() == 403 and reply.text_at("error") == "bad_code"
+      }
+    }
+  })
+}
+
+test "a code that's sent as its sender is invited again never works" {
+  with_server(() => {
+    (cora, cleo) = (coordinator(), hire("cleo", :coordinator))
+    path = "/people/{id_of(cleo)}/invitation"
+    (cleos, maxs) = simulate(only: [], () => {
+      tasks.all(
+        () => cora.post(path, ""),
+        () => cleo.post("/people", `{"name":"max","role":"coordinator"}`),
+      )
+    })
+
+    expect join(cleos.text_at("code"), "cleo password").status() == 204
+    expect maxs.status() == 401 or join(maxs.text_at("code"), "max password").status() == 403
   })
 }
 
