@@ -39,6 +39,7 @@
 16. A conversation is kept only by its present counselor's own choice.
 17. Of one supervisor's trainees who are due to pass on, none is left behind for one with a less urgent
     caller.
+18. An invitation that has been withdrawn never works again.
 
 ## Other rules that a user would notice
 
@@ -57,7 +58,9 @@
 - A trainee is told when no supervisor is free to back them. From that they may guess that one is
   resting or in a debriefing, and by timing a lone supervisor's break, their rating.
 - A supervisor's limit can't be set below the number of trainees whom they're backing.
-- An invitation lasts a week, and doesn't work while its sender is disabled or no longer a coordinator.
+- An invitation lasts a week. Its sender's logging out or changing their password doesn't withdraw it.
+- A code that still worked under an older build goes on working, even if its sender had been invited
+  again there, or had lost their rights and got them back.
 - A shift ends by itself within about a minute of its planned end, once it has no conversation and no
   trainees. A shift of 15 minutes or less gets no conversation.
 - Nobody can end a break early, and neither a new shift nor a debriefing shortens it or lowers strain.

@@ -133,6 +133,10 @@ header. A refusal is `{"error": code, "message": â€¦}`. A list is `{"items": [â€
 The roles are `coordinator`, `intake`, `supervisor`, `volunteer` and `trainee`. Whoever holds a code
 can use it, so a coordinator could sign in as anyone by inviting them again.
 
+Disabling a coordinator, giving them another role or inviting them again withdraws, for good, every
+unused code that they've sent. Joining with one gets 403 `bad_code`. The person whom it invited stays
+in `/people`, and can be invited again.
+
 ## What's proved, and what's tested
 
 Proved of every route and job, and checked again before each change is saved (src/invariants.stet):

@@ -44,11 +44,14 @@ pub fn permit_managing(state: State, person_id: Str, managed_id: Str) {
   }
 }
 
-// An invitation lapses with its sender's rights, or they could use its code to get back in.
+// An invitation ends with its sender's tenure, or they could use its code to get back in. In older
+// data, a sender may have lost their rights with no change of tenure, but won't get them back so.
 pub fn permit_joining(state: State, person_id: Str) {
-  sender =
-    state.person(state.person(person_id).invited_by else panic("only an invitation has a code"))
-  if sender.is_disabled or not may(sender.role, :manage_people) {
+  person = state.person(person_id)
+  sender = state.person(person.invited_by else panic("only an invitation has a code"))
+  if sender.tenure != person.senders_tenure
+      or sender.is_disabled
+      or not may(sender.role, :manage_people) {
     fail error.forbidden("that invitation has been withdrawn", code: "bad_code")
   }
 }

@@ -140,6 +140,12 @@ pub State is saved_state.Stored {
       keeping_is_chosen(before, after, tx.user_id),
     )
     proved require kept_choices
+
+    kept_withdrawals = tx.keeps_rule(
+      "a withdrawn invitation never works again",
+      tenures_never_come_back(before, after, tx.user_id),
+    )
+    proved require kept_withdrawals
   }
 }
 
@@ -498,5 +504,26 @@ fn keeping_is_chosen(before: State, after: State, user_id: Str) -> Bool {
 
     was = old_ticket?.conversation() else return false
     was.counselor == conversation.counselor and (was.is_kept or was.counselor == user_id)
+  })
+}
+
+// Any change to a person's rights or invitation begins a new tenure for them. An invitation names
+// only its real sender, and the tenure that they're in.
+fn tenures_never_come_back(before: State, after: State, user_id: Str) -> Bool {
+  after.people.all_changes(before.people, (_, old_person, new_person) => {
+    person = new_person else return true
+    is_invited = person.invited_by != old_person?.invited_by
+      or (old_person is some(earlier) and person.senders_tenure != earlier.senders_tenure)
+    is_from_user =
+      person.invited_by == user_id and person.senders_tenure == before.people.get(user_id)?.tenure
+    if is_invited and not is_from_user { return false }
+
+    was = old_person else return true
+    has_other_rights = person.role != was.role or person.is_disabled != was.is_disabled
+    if is_invited or has_other_rights {
+      person.tenure > was.tenure
+    } else {
+      person.tenure >= was.tenure
+    }
   })
 }

@@ -26,7 +26,7 @@ pub fn set_role(edit state: State, id: Str, role: Role) {
     fail error.conflict("a role can't change during a shift", code: "on_shift")
   }
 
-  state.people.put(id, Person { ..person, role })
+  state.people.put(id, Person { ..person, role, tenure: person.tenure + 1 })
 }
 
 pub fn set_trainee_limit(edit state: State, id: Str, trainee_limit: TraineeLimit) {
@@ -41,7 +41,10 @@ pub fn set_trainee_limit(edit state: State, id: Str, trainee_limit: TraineeLimit
 // Disabling someone ends their shift, and so is refused whenever leaving it would be.
 pub fn set_disabled(edit state: State, id: Str, is_disabled: Bool, now: Moment) {
   person = error.found(state.people.get(id))
-  state.people.put(id, Person { ..person, is_disabled })
+  if is_disabled != person.is_disabled {
+    state.people.put(id, Person { ..person, is_disabled, tenure: person.tenure + 1 })
+  }
+
   if is_disabled { shifts.leave(edit state, id, now) }
 }
 
@@ -87,7 +90,13 @@ fn invite(caller: SignedIn<Text>, request: Request, new: NewPerson) -> Response 
     // The library returns the same member again if they haven't joined yet.
     if state.people.has(member.id) { fail error.conflict("that name is taken", code: "taken") }
 
-    person = Person { name: member.name, role: new.role, invited_by: tx.user_id }
+    person = Person {
+      name: member.name,
+      role: new.role,
+      invited_by: tx.user_id,
+      senders_tenure: state.person(tx.user_id).tenure,
+    }
+
     state.people.insert(member.id, person)
     http.json_of(201, view(member.id, person))
   })
@@ -114,7 +123,13 @@ fn invite_again(caller: SignedIn<Text>, request: Request, id: Str) -> Response {
       members.allowed_by_app(),
       database,
     )
-    state.people.put(id, Person { ..person, invited_by: tx.user_id })
+    state.people.put(id, Person {
+      ..person,
+      invited_by: tx.user_id,
+      senders_tenure: state.person(tx.user_id).tenure,
+      tenure: person.tenure + 1,
+    })
+
     shifts.cut_short(edit state, id, tx.now)
     http.json_of(200, view(id, person))
   })

@@ -179,6 +179,17 @@ test "an invitation that's withdrawn stays so once its sender has their account 
   })
 }
 
+test "a code that's refused in older data stays refused once its sender has their rights back" {
+  (role, is_disabled) = each((Role.intake, false), (Role.coordinator, true))
+  var state = State {}
+  state.people.put("cleo", Person { name: "cleo", role, is_disabled })
+  state.people.put("max", Person { name: "max", role: :coordinator, invited_by: "cleo" })
+  expect access.permit_joining(state, "max") fails error.Error { status: 403, .. }
+  set_role(edit state, "cleo", :coordinator)
+  set_disabled(edit state, "cleo", false, Moment.epoch())
+  expect access.permit_joining(state, "max") fails error.Error { status: 403, .. }
+}
+
 type Sender = cleo | cal
 type Invitee = max | mia
 

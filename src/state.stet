@@ -13,12 +13,17 @@ pub const usual_trainee_limit: TraineeLimit = 2
 
 // server/members has each person's account, under the same id. `trainee_limit` only matters for a
 // supervisor.
+//
+// A new `tenure` begins whenever a person is disabled, enabled, given another role or invited
+// again. An invitation is only good during the tenure in which it was sent.
 pub data Person {
   name: Text,
   role: Role,
   trainee_limit: TraineeLimit = usual_trainee_limit,
   is_disabled: Bool = false,
   invited_by: Text? = none,
+  senders_tenure: Int = 0,
+  tenure: Int = 0,
 }
 
 pub data PersonIndexes { role: store.Index<Text> }

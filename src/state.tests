@@ -38,6 +38,36 @@ test "a person is never removed" {
     == "a person is never removed"
 }
 
+// The coordinator, in their fourth tenure, edits someone whom they invited in their third.
+fn rule_broken_by_editing_person(make_edit: fn(edit Person)) -> Text {
+  var before = sample_state()
+  before.people.put("coordinator", Person { name: "cora", role: :coordinator, tenure: 3 })
+  cleo = Person {
+    name: "cleo",
+    role: :coordinator,
+    invited_by: "coordinator",
+    senders_tenure: 2,
+    tenure: 1,
+  }
+
+  before.people.put("cleo", cleo)
+  broken_rule(before, "coordinator", state => _ = state.people.update("cleo", make_edit))
+}
+
+test "a withdrawn invitation never works again" {
+  rule = "a withdrawn invitation never works again"
+  expect rule_broken_by_editing_person(it => (it.is_disabled, it.tenure) = (true, 2)) == ""
+  expect rule_broken_by_editing_person(it => (it.senders_tenure, it.tenure) = (3, 2)) == ""
+  expect rule_broken_by_editing_person(it => match each(0..6) {
+    0 => it.is_disabled = true
+    1 => it.role = :intake
+    2 => it.tenure = 0
+    3 => it.senders_tenure = 3
+    4 => (it.senders_tenure, it.tenure) = (4, 2)
+    else => (it.invited_by, it.senders_tenure, it.tenure) = ("intake", 3, 2)
+  }) == rule
+}
+
 test "an urgent ticket never expires" {
   (before, rule) = (sample_state(), "an urgent ticket never expires")
   expect broken_rule(before, "", state => state.set_status("routine", :closed(:expired, noon)))
