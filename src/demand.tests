@@ -1,6 +1,7 @@
 import server/scenarios
 import ./scene {
-  add_ticket, claim_ticket, converse, coordinator, hire, on_shift, pass, with_server,
+  add_ticket, claim_ticket, converse, coordinator, hire, listed, on_shift, pass, plan_shift,
+  with_server,
 }
 
 with scenarios
@@ -40,5 +41,25 @@ test "a ticket that expired unanswered is counted for an hour" {
     expect coordinator().get("/demand").int_at("expired_in_last_hour") == 1
     pass(61m)
     expect coordinator().get("/demand").int_at("expired_in_last_hour") == 0
+  })
+}
+
+test "a supervisor who still has a trainee isn't counted once their shift has reached its end" {
+  with_server(() => {
+    (cora, tom, sam) =
+      (coordinator(), on_shift("tom", :trainee, 240), on_shift("sam", :supervisor, 30))
+    expect add_ticket(sam, :routine) == claim_ticket(tom)
+    pass(29m)
+    expect cora.get("/demand").int_at("supervisors_on_shift") == 1
+    pass(1m)
+    expect cora.get("/demand").int_at("supervisors_on_shift") == 0
+    roster = cora.get("/roster")
+    expect listed(roster, "name") == ["tom", "sam"]
+      and roster.int_at("items.1.trainees_backed") == 1
+
+    expect plan_shift(sam, 60).status() == 200
+    expect cora.get("/demand").int_at("supervisors_on_shift") == 1
+    expect sam.post("/logout", "").status() == 204
+    expect cora.get("/demand").int_at("supervisors_on_shift") == 0
   })
 }

@@ -43,6 +43,7 @@ test "a supervisor who has logged out stays off shift when the clock is set back
     urgent = add_ticket(ivy, :urgent)
     for _ in 0..2 {
       expect availability_on_roster(cora, "sam") == "off_shift"
+      expect cora.get("/demand").int_at("supervisors_on_shift") == 0
       expect listed(cora.get("/alerts")) == [urgent, toms]
       expect refusal(try_claim(tia)) == "409 no_supervisor"
       kill()
