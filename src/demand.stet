@@ -6,7 +6,7 @@ import ./access
 import ./alerts
 import ./availability { availability_of, capacity }
 import ./state { database, State, Urgency }
-import ./terms { taker_count }
+import ./terms { is_on_shift, taker_count }
 
 pub fn add_routes(edit router: http.Router<Text>) { router.read("GET /demand", show) }
 
@@ -24,6 +24,8 @@ pub data Demand is Json {
 
 pub fn measure(state: State, now: Moment) -> Demand {
   claim result.capacity == taker_count(state, now) and result.alerts == alerts.count(state, now)
+  claim result.supervisors_on_shift
+    == state.people_in(:supervisor).count(id => is_on_shift(state, id, now))
 
   queued: Map<Text, Int> = Map.of(
     Urgency.all,

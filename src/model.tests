@@ -5,6 +5,7 @@ import ./access
 import ./alerts
 import ./conversations { Rating }
 import ./debriefings
+import ./demand
 import ./help
 import ./keeping
 import ./paging { Paging }
@@ -507,13 +508,21 @@ fn Day.check(self) {
   }
 
   @check_alerts()
+  @check_supervisor_count()
   @check_with_clock_set_back()
+}
+
+fn Day.check_supervisor_count(self) {
+  on_shift = @workers.filter(it => it.is_on_roster and @minute < it.shift_ends)
+  expect demand.measure(@state, @now()).supervisors_on_shift
+    == on_shift.count(it => it.role is :supervisor and not it.has_logged_out)
 }
 
 // Whoever has logged out is still off shift, and their conversations are still alerts.
 fn Day.check_with_clock_set_back(self) {
   var earlier = copy self
   earlier.minute -= 60
+  earlier.check_supervisor_count()
   for gone in @workers.filter(it => it.has_logged_out) {
     when_idle = if gone.is_owed_debriefing { "debriefing_owed" } else { "off_shift" }
     expect roster.status_of(@state, gone.id, earlier.now()).availability.name

@@ -14,7 +14,7 @@ import ./help
 import ./keeping
 import ./terms {
   are_only_released, backer, has_ended_soundly, has_outlasted_a_shift, has_same_keepers,
-  is_fit_backer, is_free, is_soundly_relieved, keeper,
+  is_fit_backer, is_free, is_on_shift, is_soundly_relieved, keeper,
 }
 
 // How often a shift that's ending is looked at again.
@@ -72,6 +72,7 @@ pub fn cut_short(edit state: State, person_id: Str, now: Moment) {
 // Nothing calls this. As a claim on `cut_short`, it would get in the way of the rules' proofs.
 pub fn cutting_short_lasts(edit state: State, person_id: Str, now: Moment) {
   claim every time: Moment { not is_free(state, person_id, time) }
+  claim every time: Moment { not is_on_shift(state, person_id, time) }
   claim every time: Moment {
     every id: Text {
       conversation = state.tickets.row(id)?.conversation()

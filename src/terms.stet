@@ -2,6 +2,11 @@
 import ./recovery { Recovery }
 import ./state { Conversation, State, Ticket }
 
+// Their shift hasn't reached its end, however busy they are.
+pub spec fn is_on_shift(state: State, id: Str, now: Moment) -> Bool {
+  state.shifts.row(id) is some(shift) and not shift.is_cut_short and now < shift.ends
+}
+
 // They're on duty and rested, and aren't in a conversation or helping with one.
 pub spec fn is_free(state: State, id: Str, now: Moment) -> Bool {
   recovery = state.recoveries.row(id) else Recovery {}
