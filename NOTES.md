@@ -25,8 +25,8 @@
 8. A person's strain, ratings and debriefings are shown only to them, to supervisors and to
    coordinators. No reply shows them to anyone else, though something may be guessed from who is free
    or is given work.
-9. Whatever the clock does, someone who has logged out isn't counted as free, and gets no conversation
-   or trainee, until they set a shift again.
+9. Whatever the clock does, someone who has logged out isn't counted as free or among the supervisors
+   on shift, and gets no conversation or trainee, until they set a shift again.
 10. Every conversation that outlasts its counselor's or its supervisor's shift is shown to supervisors.
 11. Taking a debriefing leaves no trainee with either of its two people while another supervisor has
     room.

@@ -125,7 +125,7 @@ header. A refusal is `{"error": code, "message": â€¦}`. A list is `{"items": [â€
 | Supervisors, coordinators | `GET /alerts` | |
 | | `GET /alerts/events` | A server-sent event when the alerts change, and every 30 s while there are any |
 | | `GET /debriefings`, `GET /roster` | The jobs, and everyone who's on shift |
-| | `GET /demand` | `is_overloaded`, the `shortfall` of people, and the counts behind it |
+| | `GET /demand` | `is_overloaded`, the `shortfall` of people, and the counts behind it. `supervisors_on_shift` counts those whose shift hasn't reached its end, however busy they are |
 | Coordinators | `GET /people`, `POST /people` | `name`, `role`. The reply has a `code` to hand over |
 | | `PATCH /people/:id` | Any of `role`, `trainee_limit` (0 to 100) and `is_disabled` |
 | | `POST /people/:id/invitation` | A new `code`, for a forgotten password |
