@@ -374,6 +374,29 @@ test "the stream tells of a call past the first page, whose ticket was already a
   })
 }
 
+test "the stream tells of a change to an urgent ticket past the first page" {
+  with_server(() => {
+    (sam, vera) = (hire("sam", :supervisor), on_shift("vera", :volunteer, 240))
+    earlier = List.filled_by(50, _ => add_ticket(sam, :routine))
+    veras = add_ticket(sam, :urgent)
+    expect claim_ticket(vera) == veras
+    for id in earlier { expect raise_ticket(sam, id, :urgent).status() == 200 }
+    expect plan_shift(vera, 10).text_at("ticket.status") == "needs_handover"
+    expect listed(sam.get("/alerts?limit=200")) == earlier + [veras]
+    live = sam.stream("/alerts/events")
+    expect live.read_for(2s).size == 1
+
+    expect vera.post("/tickets/{veras}/requeue", "").status() == 200
+    expect live.read_for(100ms).size == 1
+    last = add_ticket(sam, :urgent)
+    expect live.read_for(100ms).size == 1
+    expect sam.post("/tickets/{last}/withdraw", "").status() == 200
+    expect live.read_for(100ms).size == 1
+    expect live.read_for(1m).size == 2
+    live.close()
+  })
+}
+
 test "a stream ends when its reader is no longer a supervisor" {
   with_server(() => {
     sam = hire("sam", :supervisor)
