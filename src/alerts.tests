@@ -397,6 +397,67 @@ test "the stream tells of a change to an urgent ticket past the first page" {
   })
 }
 
+type Step =
+  | add_routine
+  | raise
+  | withdraw
+  | shorten_shift
+  | lengthen_shift
+  | log_out
+  | requeue
+  | finish
+  | keep
+  | call
+  | answer
+  | relief_comes
+
+// Some of these are refused, or leave the alerts as they were.
+fn take_step(step: Step, sam: TestClient, vera: TestClient, id: Str) {
+  match step {
+    :add_routine => _ = add_ticket(sam, :routine)
+    :raise => _ = raise_ticket(sam, id, :urgent)
+    :withdraw => _ = sam.post("/tickets/{id}/withdraw", "")
+    :shorten_shift => _ = plan_shift(vera, 10)
+    :lengthen_shift => _ = plan_shift(vera, 240)
+    :log_out => _ = scene.log_in("vera").post("/logout", "")
+    :requeue | :finish | :keep => _ = vera.post("/tickets/{id}/{step}", "")
+    :call => _ = call_for_help(vera, id)
+    :answer => _ = sam.post("/tickets/{id}/help/answer", "")
+    :relief_comes => _ = plan_shift(scene.log_in("val"), 240)
+  }
+}
+
+// The scene is over before the first reminder, which would hide a missing event.
+test "the stream tells of every change to the alerts, and of no other while they fit on a page" {
+  set_time_limit(5m)
+  (earlier_count, urgency) = (each(49, 50), each(Urgency.elevated, :urgent))
+  steps = [each(Step.shorten_shift, :log_out, :requeue, :call), each(Step.all)]
+  with_server(() => {
+    (sam, vera, _) =
+      (on_shift("sam", :supervisor), on_shift("vera", :volunteer), hire("val", :volunteer))
+    earlier = List.filled_by(earlier_count, _ => add_ticket(sam, :routine))
+    veras = add_ticket(sam, urgency)
+    expect claim_ticket(vera) == veras
+    for id in earlier { expect raise_ticket(sam, id, :urgent).status() == 200 }
+    live = sam.stream("/alerts/events")
+    expect live.read_for(100ms).size == 1
+
+    for step in steps {
+      before = sam.get("/alerts?limit=200")
+      take_step(step, sam, vera, veras)
+      was_told = not live.read_for(100ms).is_empty()
+      after = sam.get("/alerts?limit=200")
+      if after.body != before.body {
+        expect was_told
+      } else if after.int_at("items.size") <= 50 {
+        expect not was_told
+      }
+    }
+
+    live.close()
+  })
+}
+
 test "a stream ends when its reader is no longer a supervisor" {
   with_server(() => {
     sam = hire("sam", :supervisor)
