@@ -123,7 +123,7 @@ header. A refusal is `{"error": code, "message": â€¦}`. A list is `{"items": [â€
 | | `POST /tickets/:id/help/release` | Leaves the call unanswered again |
 | | `POST /tickets/:id/help/take-over` | Its helper becomes its counselor |
 | Supervisors, coordinators | `GET /alerts` | |
-| | `GET /alerts/events` | A server-sent event when the alerts change, and every 30 s while there are any |
+| | `GET /alerts/events` | A server-sent event within a second of a change to any page of the alerts, and every 30 s while there are any. While there are over 50, a change to any ticket sends one |
 | | `GET /debriefings`, `GET /roster` | The jobs, and everyone who's on shift |
 | | `GET /demand` | `is_overloaded`, the `shortfall` of people, and the counts behind it. `supervisors_on_shift` counts those whose shift hasn't reached its end, however busy they are |
 | Coordinators | `GET /people`, `POST /people` | `name`, `role`. The reply has a `code` to hand over |
@@ -202,8 +202,8 @@ and sends what they return, is only tested:
 
   The exact count, the order among calls and among conversations, that a call's ticket is listed only
   once, that later pages miss nothing, which tickets are shown when only some can be taken, and the
-  stream's events are only tested. The stream has a known bug (see REVIEWS.md). That an urgent
-  conversation is queued, and so shown, before its shift's end is only tested too.
+  stream's events are only tested. That an urgent conversation is queued, and so shown, before its
+  shift's end is only tested too.
 - **Privacy** (src/privacy.stet). Given the same tickets and shifts, what intake, a volunteer or a
   trainee gets from a read of the helpline's data, even a refusal, doesn't depend on another person's
   strain, rating or debriefing. Nor does what their changes to tickets, calls, keeping, ratings and shifts

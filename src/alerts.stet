@@ -387,6 +387,17 @@ pub fn page(state: State, now: Moment, paging: Paging) -> Listing<TicketView> {
   Listing { items: shown, next: shown.last().map(item => cursor_after(item)) }
 }
 
+// Changes whenever any alert does, and sometimes when none has. The queue may be too long to read,
+// so a count of edits stands for the tickets. The rest is what shifts and the clock decide.
+fn fingerprint(state: State, now: Moment) -> (Int, List<Text>, Set<Text>, List<TicketView>) {
+  (
+    state.tickets.watch_position(),
+    calling_ids(state, now),
+    covered_tickets(state, now),
+    overruns(state, now),
+  )
+}
+
 // ## Routes
 
 pub fn read_list(state: State, viewer: Str, now: Moment, paging: Paging) -> Listing<TicketView> {
@@ -403,11 +414,9 @@ fn list(caller: SignedIn<Text>, request: Request, paging: Paging) -> Listing<Tic
 fn watch(caller: SignedIn<Text>, edit out: http.Stream, request: Request) {
   updates.notify_on_change(request, caller.id, edit out, () => {
     (state, now) = (database.state(), Clock.now())
-    shown = read_list(state, caller.id, now, Paging {}).items
-    total = count(state, now)
-    reminder = if total > 0 { some(now.round_down(reminder_interval)) } else { none }
-
-    // A call or an overrun may be past the first page.
-    (total, shown, calls(state, now), overruns(state, now), reminder)
+    first = read_list(state, caller.id, now, Paging {})
+    rest = if first.next is none { none } else { some(fingerprint(state, now)) }
+    reminder = if first.items.is_empty() { none } else { some(now.round_down(reminder_interval)) }
+    (first.items, rest, reminder)
   })
 }

@@ -1,5 +1,5 @@
 import sim
-import server/scenarios { OpenStream, TestClient, wait }
+import server/scenarios { OpenStream, TestClient, set_disk_fault, wait }
 import ./conversations
 import ./demand
 import ./scene {
@@ -454,6 +454,24 @@ test "the stream tells of every change to the alerts, and of no other while they
       }
     }
 
+    live.close()
+  })
+}
+
+test "the stream tells of a change past the first page that only the clock makes" {
+  with_server(() => {
+    (sam, vera) = (hire("sam", :supervisor), on_shift("vera", :volunteer))
+    expect add_ticket(sam, :routine) == claim_ticket(vera)
+    for _ in 0..51 { _ = add_ticket(sam, :urgent) }
+
+    // Her shift ends between two reminders, and no job can save anything then.
+    wait(15s)
+    expect plan_shift(vera, 1).status() == 200
+    set_disk_fault(:full)
+    wait(58s)
+    live = sam.stream("/alerts/events")
+    expect live.read_for(1900ms).size == 1
+    expect live.read_for(1100ms).size == 1 and sam.get("/demand").int_at("alerts") == 52
     live.close()
   })
 }

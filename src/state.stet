@@ -168,7 +168,10 @@ pub DebriefingIndexes is store.Indexes<Text, Debriefing> {
 
 pub type State {
   pub people: store.Table<Text, Person, store.InMemory, PersonIndexes> = store.Table(),
-  pub tickets: store.Table<Text, Ticket, store.InMemory, TicketIndexes> = store.Table(),
+
+  // With a history, the store counts its edits, which the alert stream watches.
+  pub tickets: store.Table<Text, Ticket, store.InMemory, TicketIndexes> =
+    store.Table.new(max_history: 1),
 
   // By person's id.
   pub shifts: store.Table<Text, Shift, store.InMemory, ShiftIndexes> = store.Table(),
