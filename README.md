@@ -218,4 +218,4 @@ only tested: expiry times, when a conversation is queued for a handover, the oth
 who may use each route, that someone who can't sign in isn't counted as free, that a ticket can't be
 withdrawn during its conversation, that a caller's words are neither saved nor logged, and what
 survives a crash. The tests include calls at the same time, disk faults, random days beside a plain
-model, and 10,000 tickets through the built server.
+model, and 20,000 tickets and 100 alert streams through the built server.

@@ -1,16 +1,17 @@
 // Runs the built server on real sockets and files, through a surge of urgent tickets, calls for
-// help, kept conversations and a crash. It starts in an empty folder, with the program's path in
-// PROGRAM, a free port in PORT, and its address in URL.
+// help, kept conversations, a crash and many alert streams. It starts in an empty folder, with the
+// program's path in PROGRAM, a free port in PORT, and its address in URL.
 import exec
 import json { Json }
 import settings
 import tasks
 import web
 
-const ticket_count = 10_000
+const ticket_count = 20_000
 const tickets_at_once = 50  // With thousands at once, the server library sheds load with 503.
 const volunteer_count = 20
 const keeper_count = 10
+const stream_count = 100
 
 data LoggedIn is Json { token: Text }
 data Invitation is Json { code: Text }
@@ -75,6 +76,29 @@ fn all_alerts(supervisor: web.Client) -> List<Text> {
   }
 }
 
+fn wait_for_event(edit stream: web.Call) {
+  var piece = List<u8>(), heard = List<u8>()
+  while not heard.contains("changed") {
+    if not stream.next(edit piece) { panic("a stream ended") }
+    heard.extend(piece)
+  }
+}
+
+// Returns how long it takes for every stream to tell that this ticket has been withdrawn.
+fn time_to_tell_of_withdrawal(supervisor: web.Client, id: Str) -> Duration {
+  var streams = List<web.Call>()
+  for _ in 0..stream_count {
+    streams.push(supervisor.open("/alerts/events", web.Request {}))
+  }
+
+  for edit stream in streams { wait_for_event(edit stream) }
+
+  _ = supervisor.post_json<Ticket>("/tickets/{id}/withdraw", "\{}")
+  withdrawn_at = Clock.monotonic()
+  for edit stream in streams { wait_for_event(edit stream) }
+  Clock.monotonic() - withdrawn_at
+}
+
 fn main() {
   var server = start()
   coordinator = log_in("cora")
@@ -116,6 +140,10 @@ fn main() {
 
   if coordinator.get_json<Demand>("/demand").shortfall != ticket_count - volunteer_count {
     panic("the shortfall is wrong")
+  }
+
+  if time_to_tell_of_withdrawal(supervisor, added.sorted()[ticket_count - 1]) > 1s {
+    panic("the streams took over a second to tell of a change to the last alert")
   }
 
   if exec.stop(server, :term, 10s) is not :exited(0) { panic("the server didn't stop cleanly") }
