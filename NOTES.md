@@ -2,10 +2,7 @@
 
 ## Open questions about the spec
 
-- Should a kept conversation be an alert once its counselor's shift has reached its end? The ticket
-  on keeping says that it drops out of the alerts, but doesn't name rule 10, so that rule stands. It's
-  an alert from the shift's planned end, whatever its urgency, and stays kept and out of the queue.
-  Rule 12 stands too, so it's also an alert while it has an unanswered call for help.
+None.
 
 ## Rules that must always hold
 
@@ -89,6 +86,8 @@
 - A helper who moves the end of their shift before it comes stays the helper.
 - In a helper's last 15 minutes, the trainee whom they're helping passes to another supervisor like
   any other, and the call keeps its helper.
+- A kept conversation is an alert from its shift's planned end, whatever its urgency, and while it has
+  an unanswered call for help. It stays kept, and out of the queue.
 - A counselor may keep a conversation that's still theirs after their shift's end, even one that they
   ended by logging out. Setting a new shift doesn't bring back a keeping that logging out took back.
 - Keeping a conversation, or taking that back, ignores any body that's sent with it.

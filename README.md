@@ -86,6 +86,8 @@ An older build can't open what this one saves, so back up before you upgrade.
 - The order in which trainees pass on is only among one supervisor's trainees, and nobody is moved to
   make room. So a trainee with an urgent caller can be left without a place while another supervisor's
   trainee, with a routine one, gets or keeps one.
+- A login runs out after 30 days, even during a shift, and the shift goes on.
+- While nothing can be saved, a handover that falls due is no alert until the shift's end.
 - A clock that's set back lengthens shifts, breaks and waits, and puts off the next try at moving a
   trainee. But a shift that was ended by logging out, or by being invited again, stays ended until that
   person sets another, and the conversations that outlast it stay alerts.
