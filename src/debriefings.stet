@@ -8,7 +8,7 @@ import ./availability { availability_to_help }
 import ./handovers
 import ./paging { Listing, Paging }
 import ./state { database, Debriefing, State }
-import ./terms { is_no_room, trainee_count }
+import ./terms { have_passed_in_order, is_fit_backer, is_no_room, trainee_count }
 
 pub fn add_routes(edit router: http.Router<Text>) {
   router.read("GET /debriefings", list)
@@ -18,6 +18,7 @@ pub fn add_routes(edit router: http.Router<Text>) {
 }
 
 pub fn take_job(edit state: State, supervisor: Str, id: Str, now: Moment) {
+  claim if succeeds { have_passed_in_order(old state, state, kept_ticket: none) }
   claim if succeeds {
     (trainee_count(state, supervisor) == 0 and trainee_count(state, id) == 0)
       or is_no_room(state, other_than: supervisor, now)
@@ -43,6 +44,7 @@ pub fn take_job(edit state: State, supervisor: Str, id: Str, now: Moment) {
   // those of the person who's being debriefed.
   handovers.pass_trainees_on(edit state, id, now)
   handovers.pass_trainees_on(edit state, supervisor, now)
+  prove not is_fit_backer(state, id, now)
 }
 
 // Any supervisor may do this, in case the one who took the job has vanished.

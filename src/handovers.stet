@@ -5,8 +5,8 @@ import error
 import ./availability { freest_supervisor }
 import ./state { Conversation, State, Ticket }
 import ./terms {
-  are_all_soundly_rearranged, backer, call_count, conversation_count, is_fit_backer, is_no_room,
-  is_same_but_for_arrangements, trainee_count,
+  are_all_soundly_rearranged, backer, call_count, conversation_count, have_passed_in_order,
+  is_ahead, is_fit_backer, is_no_room, is_same_but_for_arrangements, trainee_count,
 }
 
 pub fn is_due(state: State, counselor: Str, supervisor: Text?, now: Moment) -> Bool {
@@ -62,6 +62,14 @@ fn trainee_on(state: State, ticket_id: Str) -> Text {
 
 // The tickets of this supervisor's trainees, by urgency and then by arrival.
 fn tickets_backed_by(state: State, supervisor: Str) -> List<Text> {
+  claim every id: Text {
+    result.has(id) == (backer(state.tickets.row(id)) == supervisor)
+  }
+
+  claim every i in 0..result.size {
+    every j in 0..i { is_ahead(state, result[j], result[i]) }
+  }
+
   state.tickets
     .all_with_key(it => it.supervisor, supervisor)
     .to_list()
@@ -86,6 +94,11 @@ pub fn pass_trainees_on(edit state: State, supervisor: Str, now: Moment, kept_ti
   }
 
   claim are_all_soundly_rearranged(old state, state, now)
+  claim have_passed_in_order(old state, state, kept_ticket)
+  claim every id: Text {
+    was = (old state).tickets.row(id)
+    backer(was) == supervisor or state.tickets.row(id) == was
+  }
 
   spec before = state
   backed = tickets_backed_by(state, supervisor)
@@ -97,6 +110,10 @@ pub fn pass_trainees_on(edit state: State, supervisor: Str, now: Moment, kept_ti
       if id != kept_ticket and backer(state.tickets.row(id)) == supervisor {
         backed[done..].has(id)
       }
+    }
+
+    invariant every id: Text {
+      backed[..done].has(id) or state.tickets.row(id) == before.tickets.row(id)
     }
 
     if ticket_id == kept_ticket { continue }
@@ -126,6 +143,7 @@ pub fn pass_trainees_on(edit state: State, supervisor: Str, now: Moment, kept_ti
 pub fn rearrange_trainees(edit state: State, supervisor: Str, is_leaving: Bool, now: Moment) {
   claim if trainee_count(old state, supervisor) == 0 { identical(state, old state) }
   claim are_all_soundly_rearranged(old state, state, now)
+  claim have_passed_in_order(old state, state, kept_ticket: none)
 
   if is_leaving { pass_trainees_on(edit state, supervisor, now) }
   for ticket_id in state.tickets.all_with_key(it => it.supervisor, supervisor).keys() {
@@ -137,6 +155,7 @@ pub fn rearrange_trainees(edit state: State, supervisor: Str, is_leaving: Bool, 
 // Frees someone from backing trainees, or fails with 409 if that would leave one alone.
 pub fn relieve(edit state: State, person_id: Str, now: Moment) {
   claim if trainee_count(old state, person_id) == 0 { succeeds and identical(state, old state) }
+  claim have_passed_in_order(old state, state, kept_ticket: none)
 
   pass_trainees_on(edit state, person_id, now)
   if state.trainees_backed_by(person_id) > 0 {

@@ -8,8 +8,8 @@ import ./conversations
 import ./handovers
 import ./state { Conversation, HelpCall, State, Ticket, database }
 import ./terms {
-  backer, call_count, conversation_count, has_no_call, is_no_room, is_same_but_for_release,
-  is_soundly_rearranged, is_unanswered, trainee_count,
+  backer, call_count, conversation_count, has_no_call, have_passed_in_order, is_no_room,
+  is_same_but_for_release, is_soundly_rearranged, is_unanswered, trainee_count,
 }
 import ./tickets
 
@@ -66,7 +66,8 @@ pub fn answer(edit state: State, supervisor: Str, id: Str, now: Moment) {
     }
   }
 
-  // This is for the proofs of the rules.
+  // The rest are for the proofs of the rules.
+  claim if succeeds { have_passed_in_order(old state, state, kept_ticket: id) }
   claim if succeeds {
     every other: Text {
       other == id or is_soundly_rearranged(old state, state, other, now)

@@ -13,8 +13,9 @@ import ./handovers
 import ./help
 import ./keeping
 import ./terms {
-  are_only_released, backer, has_ended_soundly, has_outlasted_a_shift, has_same_keepers,
-  is_fit_backer, is_free, is_on_shift, is_soundly_relieved, keeper,
+  are_only_released, backer, has_ended_soundly, has_outlasted_a_shift, has_part_in,
+  has_same_keepers, have_passed_in_order, is_fit_backer, is_free, is_on_shift, is_soundly_relieved,
+  keeper,
 }
 
 // How often a shift that's ending is looked at again.
@@ -58,6 +59,7 @@ pub fn planning_changes_no_keeping(edit state: State, person_id: Str, ends: Mome
 // since any work that they have is left to be handed over, even a conversation that they'd kept.
 pub fn cut_short(edit state: State, person_id: Str, now: Moment) {
   claim if succeeds { is_soundly_relieved(old state, state, now) }
+  claim if succeeds { have_passed_in_order(old state, state, kept_ticket: none) }
   claim if succeeds {
     identical(state, old state) or has_ended_soundly(old state, state, person_id)
   }
@@ -75,10 +77,9 @@ pub fn cutting_short_lasts(edit state: State, person_id: Str, now: Moment) {
   claim every time: Moment { not is_on_shift(state, person_id, time) }
   claim every time: Moment {
     every id: Text {
-      conversation = state.tickets.row(id)?.conversation()
       if succeeds
           and (old state).shifts.has(person_id)
-          and (conversation?.counselor == person_id or conversation?.supervisor == person_id) {
+          and has_part_in(state.tickets.row(id), person_id) {
         has_outlasted_a_shift(state, id, time)
       }
     }
@@ -93,6 +94,7 @@ pub fn cutting_short_lasts(edit state: State, person_id: Str, now: Moment) {
 
 pub fn leave(edit state: State, person_id: Str, now: Moment) {
   claim if succeeds { is_soundly_relieved(old state, state, now) }
+  claim if succeeds { have_passed_in_order(old state, state, kept_ticket: none) }
 
   if state.is_talking(person_id) {
     fail error.conflict("a conversation is still open", code: "in_conversation")
@@ -127,7 +129,18 @@ fn end(edit state: State, person_id: Str) {
 // shift whose time is up, unless that would cut a conversation off or leave a trainee alone.
 pub fn review(edit state: State, person_id: Str, now: Moment) {
   claim if succeeds { is_soundly_relieved(old state, state, now) }
+  claim if succeeds { have_passed_in_order(old state, state, kept_ticket: none) }
   claim if succeeds { has_same_keepers(old state, state) }
+  claim if succeeds and state.shifts.row(person_id) is some(shift) {
+    shift.is_cut_short == (old state).shifts.row(person_id)?.is_cut_short
+  }
+
+  claim every id: Text {
+    if succeeds and state.shifts.row(person_id) is none {
+      not has_part_in(state.tickets.row(id), person_id)
+    }
+  }
+
   claim if succeeds and not (old state).has_time_left(person_id, now) {
     has_ended_soundly(old state, state, person_id)
   }

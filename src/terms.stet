@@ -145,6 +145,10 @@ pub spec fn has_no_call(state: State, person_id: Str) -> Bool {
 
 pub spec fn backer(ticket: Ticket?) -> Text? { ticket?.conversation()?.supervisor }
 
+pub spec fn has_part_in(ticket: Ticket?, person_id: Str) -> Bool {
+  ticket?.conversation()?.counselor == person_id or backer(ticket) == person_id
+}
+
 // They're equal, or are conversations with the same urgency, counselor, start, keeping and call.
 pub spec fn is_same_but_for_arrangements(before: Ticket?, after: Ticket?) -> Bool {
   before == after
@@ -200,6 +204,31 @@ pub spec fn are_all_soundly_rearranged(before: State, after: State, now: Moment)
     and every id: Text {
       trainee_count(after, id) <= trainee_count(before, id) or is_fit_backer(after, id, now)
     }
+}
+
+// It's more urgent than the other ticket, or as urgent and arrived first.
+pub spec fn is_ahead(state: State, id: Text, other_id: Text) -> Bool {
+  state.tickets.row(id) is some(ticket)
+    and state.tickets.row(other_id) is some(other)
+    and (ticket.urgency.rank < other.urgency.rank
+      or (ticket.urgency == other.urgency and id < other_id))
+}
+
+// Each trainee who has left a supervisor is ahead of all who stay, but for one on `kept_ticket`.
+pub spec fn have_passed_in_order(before: State, after: State, kept_ticket: Str?) -> Bool {
+  every id: Text {
+    every left_id: Text {
+      if before.tickets.row(id)?.conversation() is some(was)
+          and after.tickets.row(id)?.conversation() is some(conversation)
+          and conversation.counselor == was.counselor
+          and was.supervisor is not none
+          and conversation.supervisor != was.supervisor
+          and backer(after.tickets.row(left_id)) == was.supervisor
+          and left_id != kept_ticket {
+        is_ahead(after, id, left_id)
+      }
+    }
+  }
 }
 
 // They're equal, or the same conversation with the same call for help, which has no new helper. It
