@@ -158,6 +158,8 @@ Proved of every route and job, and checked again before each change is saved (sr
   is up or they log out.
 - Taking a debriefing leaves no trainee with either of its two people while another supervisor has
   room. That it isn't refused for lack of room, and queues no conversation, is only tested.
+- A trainee who passes on has a more urgent ticket than each who stays with that supervisor, or one
+  that's as urgent and arrived first. The one exception is a trainee who stays as their call is answered.
 - No supervisor backs more trainees at once than their limit.
 - Nobody has two conversations at once.
 - A call for help keeps its first `called_at`. It ends only by an act of its counselor or its helper,
@@ -169,6 +171,10 @@ Proved of every route and job, and checked again before each change is saved (sr
 - No claim from the queue takes a kept conversation. It passes straight to another counselor only when
   its helper takes over.
 - Only its present counselor can make a conversation kept, and the next one never inherits that.
+- Once someone has no shift, or theirs was cut short, no job and no other person can start one for them.
+- An invitation records its sender's tenure. Disabling them, enabling them or giving them another role
+  begins a new one, and an old one never comes back. That inviting them again always does too, and that
+  a code from an old tenure is refused, is only tested.
 
 Proved of the functions that the routes call. That each route passes them the right person and time,
 and sends what they return, is only tested:
@@ -180,9 +186,11 @@ and sends what they return, is only tested:
 - **Ratings.** A rating that's due isn't refused, and saves the points and the break of the heaviness
   that was given. A request leaves a debriefing owed. The strain and the break's end that a person is
   shown are only tested.
-- **Logging out.** It leaves a person keeping no conversation, and not free for a conversation or a
-  trainee. Time alone doesn't make them free again. That someone who logs out while busy isn't free
-  once their conversation, rating or debriefing is done is only tested.
+- **Logging out, or being invited again.** It leaves a person keeping no conversation. Whatever the
+  clock says next, they're neither free nor on shift, and each conversation that they still take or back
+  has outlasted a shift. That no act of their own undoes this, but for setting a shift, is only tested.
+  So is a logout that an older build saved.
+- **Supervisors on shift.** `/demand` counts just those whose shift hasn't reached its end.
 - **Keeping.** Only a ticket's counselor can keep it or take that back, and they're refused for nothing
   but their role. Keeping takes the ticket out of the queue, and taking it back with 15 minutes or less
   of the shift left queues it at once. Moving a shift's end doesn't end a keeping, and nor does the job
