@@ -44,8 +44,8 @@ pub fn permit_managing(state: State, person_id: Str, managed_id: Str) {
   }
 }
 
-// An invitation ends with its sender's tenure, or they could use its code to get back in. In older
-// data, a sender may have lost their rights with no change of tenure, but won't get them back so.
+// An invitation ends with its sender's tenure, or they could use its code to get back in. Their
+// rights are tested too, since an older build took those away without ending a tenure.
 pub fn permit_joining(state: State, person_id: Str) {
   person = state.person(person_id)
   sender = state.person(person.invited_by else panic("only an invitation has a code"))
