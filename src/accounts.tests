@@ -1,8 +1,8 @@
 import tasks
-import server/scenarios { anonymous, kill, start }
+import server/scenarios { anonymous, day, kill, start }
 import ./scene {
-  add_ticket, availability, claim_ticket, coordinator, hire, listed, on_shift, plan_shift, refusal,
-  ticket_status, try_claim, try_log_in, with_server,
+  add_ticket, availability, claim_ticket, coordinator, hire, listed, on_shift, pass, plan_shift,
+  refusal, ticket_status, try_claim, try_log_in, with_server,
 }
 
 with scenarios
@@ -30,6 +30,21 @@ test "a new password replaces the old one, and ends the old sessions" {
     expect vera.get("/me").status() == 401
     expect try_log_in("vera", "vera password").status() == 401
     expect try_log_in("vera", "another password").status() == 200
+  })
+}
+
+test "a login runs out after 30 days, and its shift goes on" {
+  with_server(() => {
+    sam = hire("sam", :supervisor)
+    pass(day * 30 - 10m)
+    expect plan_shift(sam, 240).status() == 200
+    pass(20m)
+    expect refusal(sam.get("/me")) == "401 bad_key"
+
+    cora = coordinator()
+    roster = cora.get("/roster")
+    expect listed(roster, "name") == ["sam"] and listed(roster, "availability") == ["available"]
+    expect cora.get("/demand").int_at("supervisors_on_shift") == 1
   })
 }
 

@@ -3,8 +3,8 @@ import server/scenarios { OpenStream, TestClient, set_disk_fault, wait }
 import ./conversations
 import ./demand
 import ./scene {
-  add_ticket, call_for_help, claim_ticket, converse, coordinator, debrief, hire, id_of, listed,
-  on_shift, pass, plan_shift, raise_ticket, refusal, try_claim, with_server,
+  add_ticket, call_for_help, claim_ticket, converse, coordinator, debrief, hire, id_of, keep,
+  listed, on_shift, pass, plan_shift, raise_ticket, refusal, ticket_status, try_claim, with_server,
 }
 import ./help
 import ./shifts
@@ -91,6 +91,23 @@ test "an urgent conversation that a free volunteer doesn't take over is shown af
     expect listed(sam.get("/alerts")) == [id]
     pass(4h)
     expect listed(sam.get("/alerts")) == [id]
+  })
+}
+
+test "while nothing can be saved, a handover that falls due is no alert until the shift's end" {
+  with_server(() => {
+    (sam, vera) = (hire("sam", :supervisor), on_shift("vera", :volunteer, 30))
+    id = add_ticket(sam, :urgent)
+    expect claim_ticket(vera) == id
+    set_disk_fault(:full)
+    pass(20m)
+    expect listed(sam.get("/alerts")).is_empty()
+    pass(10m)
+    expect listed(sam.get("/alerts")) == [id] and ticket_status(sam, id) == "in_conversation"
+
+    set_disk_fault(:ok)
+    wait(2m)
+    expect listed(sam.get("/alerts")) == [id] and ticket_status(sam, id) == "needs_handover"
   })
 }
 
@@ -338,6 +355,65 @@ test "calls for help come first, oldest first, and a ticket is listed and counte
     expect val.delete("/tickets/{vals}/help").status() == 200
     expect listed(sam.get("/alerts?from={first.text_at("next")}")) == [veras, waiting]
   })
+}
+
+// Follows `next` to the end of the list.
+fn alerts_in_pages(viewer: TestClient, limit: Int) -> List<Text> {
+  var ids = List<Text>(), from = ""
+  loop {
+    shown = viewer.get("/alerts?limit={limit}&from={from}")
+    expect 1 <= listed(shown).size <= limit
+    ids.append(listed(shown))
+    if shown.json_at("next") == "null" { return ids }
+    from = shown.text_at("next")
+  }
+}
+
+test "pages of any size list every kind of alert in order, and none is empty" {
+  with_server(() => {
+    sam = hire("sam", :supervisor)
+    (val, vera) = (on_shift("val", :volunteer, 30), on_shift("vera", :volunteer, 30))
+    vic = on_shift("vic", :volunteer, 240)
+    vals = add_ticket(sam, :routine)
+    expect claim_ticket(val) == vals
+    veras = add_ticket(sam, :urgent)
+    expect claim_ticket(vera) == veras
+    expect keep(vera, veras).status() == 200
+    vics = add_ticket(sam, :routine)
+    expect claim_ticket(vic) == vics
+    expect call_for_help(vic, vics).status() == 200
+    waiting = add_ticket(sam, :urgent)
+    pass(31m)
+    expect listed(sam.get("/alerts")) == [vics, waiting, veras, vals]
+    for limit in 1..=4 {
+      expect alerts_in_pages(sam, limit) == [vics, waiting, veras, vals]
+    }
+
+    expect vera.post("/logout", "").status() == 204
+    for limit in 1..=4 {
+      expect alerts_in_pages(sam, limit) == [vics, veras, waiting, vals]
+    }
+  })
+}
+
+// A client may hold one of these across an upgrade.
+test "a cursor has a call's time, an urgent ticket's id alone, or a conversation's urgency" {
+  now = Moment.epoch() + 1h
+  var state = State {}
+  for id in ["a", "c", "d", "e"] {
+    state.people.put(id, Person { name: id, role: :volunteer })
+    shifts.plan(edit state, id, now, now - 1h)
+    tickets.add(edit state, id, if id == "c" { :urgent } else { :routine }, now - 1h)
+    expect conversations.claim_next(edit state, id, now - 1h) == id
+  }
+
+  help.call(edit state, "a", "a", now)
+  tickets.add(edit state, "b", :urgent, now)
+  cursors: List<Text> = ["", "{now.sort_key()}.a", "b", "urgent.c", "routine.d"]
+  for i, id in ["a", "b", "c", "d", "e"] {
+    shown = page(state, now, Paging { from: cursors[i], limit: 1 })
+    expect shown.items.map(item => item.id) == [id] and shown.next == cursors.get(i + 1)
+  }
 }
 
 test "calls at one moment are in order of arrival, and pages of any size miss no alert" {

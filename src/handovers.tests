@@ -225,9 +225,10 @@ fn two_backed_tickets(sam: TestClient, later: Urgency) -> List<Text> {
   })
 }
 
-fn start_sue_with_one_place() {
+fn start_sue_with_one_place() -> TestClient {
   sue = on_shift("sue", :supervisor, 240)
   expect coordinator().patch("/people/{id_of(sue)}", `{"trainee_limit":1}`).status() == 200
+  sue
 }
 
 // Returns each ticket's supervisor and status, as in "sam needs_handover".
@@ -244,7 +245,7 @@ test "when a supervisor logs out, the last place goes by urgency, and then by ar
   with_server(() => {
     sam = on_shift("sam", :supervisor, 240)
     ids = two_backed_tickets(sam, later)
-    start_sue_with_one_place()
+    _ = start_sue_with_one_place()
     expect sam.post("/logout", "").status() == 204
 
     in_order = if later is :urgent { ids.reversed() } else { ids }
@@ -260,7 +261,7 @@ test "when a supervisor takes a debriefing or answers a call, the last place goe
     veras = add_ticket(sam, :routine)
     _ = if is_call { call_for_help(vera, claim_ticket(vera)) } else { converse(vera, 5) }
     ids = two_backed_tickets(sam, :urgent)
-    start_sue_with_one_place()
+    _ = start_sue_with_one_place()
     if is_call {
       expect sam.post("/tickets/{veras}/help/answer", "").status() == 200
     } else {
@@ -279,9 +280,46 @@ test "near the end of a supervisor's shift, the last place goes by a ticket's pr
     pass(20m)
     expect backing(ids) == ["sam needs_handover", "sam needs_handover"]
 
-    start_sue_with_one_place()
+    _ = start_sue_with_one_place()
     pass(61s)
     expect backing(ids) == ["sam needs_handover", "sue in_conversation"]
     expect listed(sam.get("/queue")) == [ids[0]]
+  })
+}
+
+test "when a debriefing is taken, the last place goes to a trainee of the supervisor who gets it" {
+  with_server(() => {
+    sam = on_shift("sam", :supervisor, 240)
+    (tom, tia) = (on_shift("tom", :trainee, 240), on_shift("tia", :trainee, 240))
+    _ = add_ticket(sam, :urgent)
+    expect converse(sam, 5).status() == 200
+    pass(16m)
+    toms = add_ticket(sam, :routine)
+    expect try_claim(tom).text_at("supervisor") == "sam"
+    (sid, tias) = (on_shift("sid", :supervisor, 240), add_ticket(sam, :urgent))
+    expect try_claim(tia).text_at("supervisor") == "sid"
+
+    _ = start_sue_with_one_place()
+    expect sid.post("/debriefings/{id_of(sam)}/take", "").status() == 204
+    expect backing([toms, tias]) == ["sue in_conversation", "sid in_conversation"]
+    expect listed(sam.get("/queue")).is_empty()
+  })
+}
+
+test "nobody is moved to make room for a trainee with an urgent caller, who gets the next place" {
+  with_server(() => {
+    sue = start_sue_with_one_place()
+    (tom, tia) = (on_shift("tom", :trainee, 240), on_shift("tia", :trainee, 240))
+    toms = add_ticket(sue, :routine)
+    expect claim_ticket(tom) == toms
+    (sam, tias) = (on_shift("sam", :supervisor, 240), add_ticket(sue, :urgent))
+    expect claim_ticket(tia) == tias
+    expect sam.post("/logout", "").status() == 204
+    expect backing([toms, tias]) == ["sue in_conversation", "sam needs_handover"]
+    expect listed(sue.get("/alerts")) == [tias]
+
+    finish_ticket(tom, toms)
+    pass(2m)
+    expect backing([tias]) == ["sue in_conversation"] and listed(sue.get("/alerts")).is_empty()
   })
 }

@@ -250,6 +250,23 @@ test "when two supervisors answer two calls at the same time, each call gets one
 
 // ## Losing a helper
 
+test "in a helper's last 15 minutes their trainee passes on, and the call is theirs until the end" {
+  with_server(() => {
+    sam = on_shift("sam", :supervisor, 30)
+    id = start_calling(on_duty("tom", :trainee), sam)
+    expect answer_call(sam, id).status() == 200
+    _ = on_duty("sue", :supervisor)
+    pass(14m)
+    expect ["supervisor", "help.helper"].map(field => ticket(id).text_at(field)) == ["sam", "sam"]
+    pass(2m)
+    expect ["supervisor", "help.helper"].map(field => ticket(id).text_at(field)) == ["sue", "sam"]
+    expect ticket_status(sam, id) == "in_conversation" and alerts().is_empty()
+    pass(14m)
+    expect has_field(ticket(id), "help") and not has_field(ticket(id), "helper")
+    expect alerts() == [id]
+  })
+}
+
 test "a call is unanswered again when its helper's shift reaches its end, or they log out" {
   with_server(() => {
     (sam, sue, vera) =

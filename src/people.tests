@@ -1,9 +1,9 @@
 import json
 import tasks
-import server/scenarios { TestClient, as_user, checkpoint, kill, start }
+import server/scenarios { TestClient, as_user, checkpoint, day, kill, start }
 import ./scene {
-  add_ticket, claim_ticket, coordinator, hire, id_of, join, listed, log_in, on_shift, plan_shift,
-  refusal, ticket_status, try_claim, try_invite, try_log_in, with_server,
+  add_ticket, claim_ticket, coordinator, hire, id_of, join, listed, log_in, on_shift, pass,
+  plan_shift, refusal, ticket_status, try_claim, try_invite, try_log_in, with_server,
 }
 
 with scenarios
@@ -16,6 +16,20 @@ test "an invitation works once, and gives its role" {
     expect refusal(join(code, "a thief's password")) == "403 bad_code"
     expect refusal(try_invite("sam", :trainee)) == "409 taken"
     expect log_in("sam").get("/me").text_at("role") == "supervisor"
+  })
+}
+
+test "an invitation lasts a week, though its sender changes their password" {
+  with_server(() => {
+    cleo = hire("cleo", :coordinator)
+    maxs = cleo.post("/people", `{"name":"max","role":"volunteer"}`).text_at("code")
+    mias = cleo.post("/people", `{"name":"mia","role":"volunteer"}`).text_at("code")
+    change = `{"old_password":"cleo password","new_password":"another password"}`
+    expect cleo.put("/me/password", change).status() == 200
+    pass(day * 7 - 1h)
+    expect join(maxs, "max password").status() == 204
+    pass(2h)
+    expect refusal(join(mias, "mia password")) == "403 bad_code"
   })
 }
 

@@ -1,8 +1,8 @@
 import tasks
 import server/scenarios { checkpoint, count_writes_containing, day, kill, start }
 import ./scene {
-  add_ticket, claim_ticket, finish_ticket, hire, listed, on_shift, pass, raise_ticket, refusal,
-  ticket_status, with_server,
+  add_ticket, claim_ticket, coordinator, finish_ticket, hire, listed, on_shift, pass, raise_ticket,
+  refusal, ticket_status, with_server,
 }
 import ./state { Role }
 
@@ -76,6 +76,19 @@ test "routine and elevated tickets expire, and an urgent one never does" {
     later = scene.log_in("ivy")
     expect listed(later.get("/queue")) == [ids[0]]
     expect later.get("/tickets/{ids[1]}").status() == 404
+  })
+}
+
+test "a closed ticket is deleted after 30 days" {
+  with_server(() => {
+    ivy = hire("ivy", :intake)
+    id = add_ticket(ivy, :routine)
+    expect ivy.post("/tickets/{id}/withdraw", "").status() == 200
+    pass(day * 30 - 1h)
+    cora = coordinator()
+    expect ticket_status(cora, id) == "withdrawn"
+    pass(2h)
+    expect refusal(cora.get("/tickets/{id}")) == "404 not_found"
   })
 }
 
