@@ -25,6 +25,55 @@ pub fn add_routes(edit router: http.Router<Text>) {
   router.stream("GET /alerts/events", watch)
 }
 
+// ## The list's order, and its cursors
+
+// A ticket is listed once, as the first of these kinds that it fits.
+type Kind =
+  | call(called_at: Moment)  // an unanswered call for help
+  | urgent                   // an urgent ticket in the queue
+  | overrun(Urgency)         // a conversation that has outlasted a shift
+
+data Alert { kind: Kind, id: Text }
+
+// The list is in this order. Ids are in order of arrival.
+fn Alert.place(self) -> (Int, Int, Str) {
+  match @kind {
+    :call(called_at) => (0, called_at.micros(), @id)
+    :urgent => (1, 0, @id)
+    :overrun(urgency) => (2, urgency.rank, @id)
+  }
+}
+
+// A cursor is the last alert of a page. It spells out that alert's place, since the call may end or
+// the ticket be raised before the next page is read.
+fn Alert.cursor(self) -> Text {
+  match @kind {
+    :call(called_at) => "{called_at.sort_key()}.{@id}"
+    :urgent => @id
+    :overrun(urgency) => "{urgency}.{@id}"
+  }
+}
+
+// Returns none for a cursor that makes no sense. As with other lists, that gets the first page, and
+// so hides nothing.
+fn Alert.from_cursor(state: State, cursor: Str) -> Alert? {
+  claim if cursor == "" { result is none }
+
+  if cursor == "" { return none }
+  if state.tickets.has(cursor) { return Alert { kind: :urgent, id: cursor } }
+
+  (prefix, rest) = cursor.cut('.')
+  id = try rest
+  ticket = try state.tickets.get(id)
+  if Moment.from_sort_key(prefix) is some(called_at) { return Alert { kind: :call(called_at), id } }
+
+  // An urgent ticket never becomes less so.
+  urgency = try Urgency.from_name(prefix)
+  if urgency is :urgent and ticket.urgency is not :urgent { return none }
+
+  Alert { kind: :overrun(urgency), id }
+}
+
 // ## Calls for help
 
 fn is_calling(state: State, ticket: Ticket, now: Moment) -> Bool {
@@ -41,11 +90,12 @@ fn calling_ids(state: State, now: Moment) -> List<Text> {
     .filter(id => state.tickets.get(id) is some(ticket) and is_calling(state, ticket, now))
 }
 
-fn calls(state: State, now: Moment) -> List<TicketView> {
-  claim result.map(item => item.id) == calling_ids(state, now)
+fn calls(state: State, now: Moment) -> List<Alert> {
+  claim result.map(alert => alert.id) == calling_ids(state, now)
 
   calling_ids(state, now).map(id => {
-    tickets.view(state, id, state.tickets.get(id) else panic("it has a call"), now)
+    call = state.tickets.get(id)?.help_call() else panic("it has a call")
+    Alert { kind: :call(call.called_at), id }
   })
 }
 
@@ -131,47 +181,49 @@ fn left_out_tickets(state: State, now: Moment) -> Set<Text> {
   covered_tickets(state, now).union(Set.of(calling))
 }
 
+// At most a page of alerts, and one more to show whether another page follows.
+type ReadLimit = Int where 1 <= it <= 201
+
+// Up to `limit` urgent tickets that are alerts, from the queue's front or from behind `last_seen`.
 // This doesn't use the store's own pages, since a proof can't tell which rows are on those.
-fn urgent_page(state: State, now: Moment, paging: Paging) -> Listing<TicketView> {
-  claim every item in result.items {
-    is_queued_urgent(state, item.id) and not is_unanswered(state, item.id, now)
+fn urgent_alerts(state: State, now: Moment, last_seen: Str?, limit: ReadLimit) -> List<Alert> {
+  claim every alert in result {
+    alert.kind is :urgent
+      and is_queued_urgent(state, alert.id)
+      and not is_unanswered(state, alert.id, now)
   }
 
-  claim result.items.size <= paging.limit
-  claim result.next is none or result.items.size == paging.limit
-  claim every i in 0..result.items.size {
-    every j in 0..i { result.items[j].id < result.items[i].id }
+  claim result.size <= limit
+  claim every i in 0..result.size {
+    every j in 0..i { result[j].id < result[i].id }
   }
 
-  // With the calls, the first page has as many as nobody can take, or is full and leads to another.
-  claim if paging.from == "" {
-    calling_ids(state, now).size + result.items.size
-        >= urgent_count(state) - taker_count(state, now)
-      or (result.items.size == paging.limit and result.next is not none)
+  // With the calls, there are as many as nobody can take, unless the limit is reached.
+  claim if last_seen is none {
+    calling_ids(state, now).size + result.size >= urgent_count(state) - taker_count(state, now)
+      or result.size == limit
   }
 
   claim every id: Text {
-    if paging.from == ""
+    if last_seen is none
         and is_queued_urgent(state, id)
         and has_waited_two_minutes(state, id, now)
         and not is_unanswered(state, id, now) {
-      result.items.any(item => item.id == id) or (result.next is some(last) and last < id)
+      result.any(alert => alert.id == id)
+        or (result.size == limit and every alert in result { alert.id < id })
     }
   }
 
   // No false alarms: while there are people enough, only a ticket that's left waiting is shown.
   claim if has_at_most_urgent(state, taker_count(state, now)) {
-    every item in result.items { has_waited_two_minutes(state, item.id, now) }
+    every alert in result { has_waited_two_minutes(state, alert.id, now) }
   }
 
   left_out = left_out_tickets(state, now)
-  urgent = urgent_ids(state, urgent_place(state, paging.from), left_out.size + paging.limit + 1)
+  urgent = urgent_ids(state, last_seen, left_out.size + limit)
   ids = urgent.filter(id => not left_out.has(id))
   proof few_are_left_out(urgent, left_out)
-  shown = ids.first_items(paging.limit)
-  items =
-    shown.map(id => tickets.view(state, id, state.tickets.get(id) else panic("it's queued"), now))
-  Listing { items, next: if ids.size > shown.size { shown.last() } else { none } }
+  ids.first_items(limit).map(id => Alert { kind: :urgent, id })
 }
 
 proof fn few_are_left_out(ids: [Text], covered: Set<Text>) {
@@ -198,18 +250,18 @@ fn outlasts_a_shift(state: State, ticket: Ticket, now: Moment) -> Bool {
 
 // The alerts that are neither calls nor urgent tickets in the queue, by urgency and then by
 // arrival. This goes through the conversations, which are far fewer than the queue may be.
-fn overruns(state: State, now: Moment) -> List<TicketView> {
-  claim every item in result {
-    is_overrunning(state, item.id, now) and not is_unanswered(state, item.id, now)
+fn overruns(state: State, now: Moment) -> List<Alert> {
+  claim every alert in result {
+    is_overrunning(state, alert.id, now) and not is_unanswered(state, alert.id, now)
   }
 
   claim every id: Text {
     if is_overrunning(state, id, now) and not is_unanswered(state, id, now) {
-      result.any(item => item.id == id)
+      result.any(alert => alert.id == id)
     }
   }
 
-  claim result.all_distinct(item => item.id)
+  claim result.all_distinct(alert => alert.id)
 
   var late = state.tickets.all_by(it => it.counselor).to_map()
   late.retain((_, ticket) => {
@@ -218,55 +270,22 @@ fn overruns(state: State, now: Moment) -> List<TicketView> {
       and not is_calling(state, ticket, now)
   })
 
-  items = late.map((id, ticket) => tickets.view(state, id, ticket, now))
+  alerts = late.map((id, ticket) => Alert { kind: :overrun(ticket.urgency), id })
   prove every id: Text {
     if is_overrunning(state, id, now) and not is_unanswered(state, id, now) { late.has(id) }
   }
 
   prove every id: Text {
     if is_overrunning(state, id, now) and not is_unanswered(state, id, now) {
-      items.any(item => item.id == id)
+      alerts.any(alert => alert.id == id)
     }
   }
 
-  prove items.all_distinct(item => item.id)
-  spec unsorted = items
-  ordered = items.sorted_by(item => (item.urgency.rank, item.id[..]))
-  proof permutation_distinct(unsorted, ordered, item => item.id)
+  prove alerts.all_distinct(alert => alert.id)
+  spec unsorted = alerts
+  ordered = alerts.sorted_by(alert => alert.place())
+  proof permutation_distinct(unsorted, ordered, alert => alert.id)
   ordered
-}
-
-// ## Cursors
-
-// A cursor has the time of a call, or the urgency of an overrun, since the call may end or the
-// ticket be raised before the next page is read.
-fn cursor_after(item: TicketView) -> Text {
-  if item.help is some(call) and call.helper is none {
-    return "{call.called_at.sort_key()}.{item.id}"
-  }
-
-  is_in_queue = item.status is :waiting | :needs_handover
-  if item.urgency is :urgent and is_in_queue { item.id } else { "{item.urgency}.{item.id}" }
-}
-
-// Returns the time and the id in a call's cursor, or none for any other.
-fn call_place(state: State, cursor: Str) -> (Moment, Str)? {
-  (time, rest) = cursor.cut('.')
-  (called_at, id) = (try Moment.from_sort_key(time), try rest)
-  if state.tickets.has(id) { (called_at, id) } else { none }
-}
-
-// Returns the id in an urgent alert's cursor, or none for any other.
-fn urgent_place(state: State, cursor: Str) -> Str? {
-  if cursor != "" and state.tickets.has(cursor) { cursor } else { none }
-}
-
-// Returns the rank and the id in an overrun's cursor, or none for any other.
-fn overrun_place(state: State, cursor: Str) -> (Int, Str)? {
-  (name, rest) = cursor.cut('.')
-  (urgency, id) = (try Urgency.from_name(name), try rest)
-  ticket = try state.tickets.get(id)
-  if urgency is not :urgent or ticket.urgency is :urgent { (urgency.rank, id) } else { none }
 }
 
 // ## All together
@@ -306,58 +325,52 @@ proof fn no_more_than_are_urgent(state: State, ids: Set<Text>) {
   pigeonhole(ids.keys(), id => id, state.tickets.rows_with(it => it.queue, 0).keys())
 }
 
-// The alerts that come after the calls.
-fn page_past_calls(state: State, now: Moment, paging: Paging) -> Listing<TicketView> {
-  // The first page has all of the urgent one, and then as many of the others as fit.
-  claim if paging.from == "" {
-    urgent = urgent_page(state, now, paging)
-    result.items
-        == urgent.items + overruns(state, now).first_items(paging.limit - urgent.items.size)
-      and (urgent.next is none or result.next == urgent.next)
+// The list, from its front or from behind `last_seen`. The queue may be long, so this may leave off
+// any alerts past the first `limit`.
+fn alerts_after(state: State, now: Moment, last_seen: Alert?, limit: ReadLimit) -> List<Alert> {
+  claim every alert in result {
+    is_unanswered(state, alert.id, now)
+      or is_queued_urgent(state, alert.id)
+      or is_overrunning(state, alert.id, now)
   }
 
   claim every id: Text {
-    if paging.from == "" and is_overrunning(state, id, now) and not is_unanswered(state, id, now) {
-      result.items.any(item => item.id == id)
-        or (result.items.size == paging.limit and result.next is not none)
+    if last_seen is none
+        and (is_unanswered(state, id, now) or has_outlasted_a_shift(state, id, now)) {
+      result.any(alert => alert.id == id) or result.size >= limit
     }
   }
 
-  claim every item in result.items {
-    is_queued_urgent(state, item.id) or is_overrunning(state, item.id, now)
+  front = match last_seen {
+    none | some(Alert { kind: :call(_), .. }) =>
+      behind(last_seen, calls(state, now)) + urgent_alerts(state, now, last_seen: none, limit)
+    some(Alert { kind: :urgent, id }) => urgent_alerts(state, now, last_seen: id, limit)
+    some(Alert { kind: :overrun(_), .. }) => []
   }
 
-  items = if overrun_place(state, paging.from) is some(last_seen) {
-    overruns(state, now).filter(item => (item.urgency.rank, item.id[..]) > last_seen)
-  } else {
-    urgent = urgent_page(state, now, paging)
-    if urgent.next is not none { return urgent }
-    urgent.items + overruns(state, now)
-  }
-
-  shown = items.first_items(paging.limit)
-  next = if items.size > shown.size { shown.last().map(item => cursor_after(item)) } else { none }
-  Listing { items: shown, next }
+  if front.size >= limit { front } else { front + behind(last_seen, overruns(state, now)) }
 }
 
-// As with other lists, a cursor that makes no sense gets the first page, and so hides nothing.
-fn calls_from(state: State, now: Moment, cursor: Str) -> List<TicketView> {
-  if urgent_place(state, cursor) is not none or overrun_place(state, cursor) is not none {
-    return []
-  }
-
-  last_seen = call_place(state, cursor) else return calls(state, now)
-  calls(state, now)
-    .filter(item => item.help is some(call) and (call.called_at, item.id[..]) > last_seen)
+fn behind(last_seen: Alert?, take alerts: List<Alert>) -> List<Alert> {
+  last = last_seen else return alerts
+  alerts.filter(alert => alert.place() > last.place())
 }
 
 pub fn page(state: State, now: Moment, paging: Paging) -> Listing<TicketView> {
-  // The first page has the calls, and then as many of the others as fit.
+  claim result.items.size <= paging.limit
+  claim result.next is none or result.items.size == paging.limit
+
+  // The first page has as many as fit of each kind in turn. If any are left, its last is the
+  // cursor.
   claim if paging.from == "" {
-    others = page_past_calls(state, now, paging)
-    all = calls(state, now) + others.items
-    result.items == all.first_items(paging.limit)
-      and if all.size > paging.limit { result.next is not none } else { result.next == others.next }
+    urgent = urgent_alerts(state, now, last_seen: none, paging.limit + 1)
+    all = calls(state, now) + urgent + overruns(state, now)
+    result.items.map(item => item.id) == all.first_items(paging.limit).map(alert => alert.id)
+      and if all.size > paging.limit {
+        result.next == all[paging.limit - 1].cursor()
+      } else {
+        result.next is none
+      }
   }
 
   claim every id: Text {
@@ -379,17 +392,18 @@ pub fn page(state: State, now: Moment, paging: Paging) -> Listing<TicketView> {
       or is_overrunning(state, item.id, now)
   }
 
-  others = page_past_calls(state, now, paging)
-  items = calls_from(state, now, paging.from) + others.items
-  if items.size <= paging.limit { return Listing { items, next: others.next } }
+  alerts = alerts_after(state, now, Alert.from_cursor(state, paging.from), paging.limit + 1)
+  shown = alerts.first_items(paging.limit)
+  items = shown.map(alert => {
+    tickets.view(state, alert.id, state.tickets.get(alert.id) else panic("it's listed"), now)
+  })
 
-  shown = items.first_items(paging.limit)
-  Listing { items: shown, next: shown.last().map(item => cursor_after(item)) }
+  Listing { items, next: if alerts.size > shown.size { shown.last()?.cursor() } else { none } }
 }
 
 // Changes whenever any alert does, and sometimes when none has. The queue may be too long to read,
 // so a count of edits stands for the tickets. The rest is what shifts and the clock decide.
-fn fingerprint(state: State, now: Moment) -> (Int, List<Text>, Set<Text>, List<TicketView>) {
+fn fingerprint(state: State, now: Moment) -> (Int, List<Text>, Set<Text>, List<Alert>) {
   (
     state.tickets.watch_position(),
     calling_ids(state, now),
