@@ -173,12 +173,18 @@ pub fn claim_out_of_turn(edit state: State, counselor: Str, id: Str, now: Moment
   handovers.relieve(edit state, counselor, now)
 }
 
-pub fn finish(edit state: State, person_id: Str, id: Str, now: Moment) {
+// Fails with 404 if there's no such ticket, or with 409 unless this person is its counselor.
+pub fn own_ticket(state: State, person_id: Str, id: Str) -> Ticket {
   ticket = error.found(state.tickets.get(id))
   if ticket.conversation()?.counselor != person_id {
     fail error.conflict("you aren't in that conversation", code: "not_yours")
   }
 
+  ticket
+}
+
+pub fn finish(edit state: State, person_id: Str, id: Str, now: Moment) {
+  ticket = own_ticket(state, person_id, id)
   set_status(edit state, id, ticket, :closed(:finished, now), now)
 }
 

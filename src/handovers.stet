@@ -3,7 +3,7 @@
 // invariants.stet need to know.
 import error
 import ./availability { freest_supervisor }
-import ./state { Conversation, State, Ticket }
+import ./state { Conversation, State }
 import ./terms {
   are_all_soundly_rearranged, backer, call_count, conversation_count, have_passed_in_order,
   is_ahead, is_fit_backer, is_no_room, is_same_but_for_arrangements, trainee_count,
@@ -47,12 +47,9 @@ pub fn rearrange(edit state: State, counselor: Str, relief: Text?, now: Moment) 
   }
 
   (id, ticket) = state.ticket_held_by(counselor) else panic("they're talking")
-  conversation = ticket.conversation() else panic("only a conversation has a counselor")
-  supervisor = relief else conversation.supervisor
-  needs_handover = not conversation.is_kept and is_due(state, counselor, supervisor, now)
-
-  arranged = Conversation { ..conversation, supervisor, needs_handover }
-  state.tickets.put(id, Ticket { ..ticket, status: :talking(arranged) })
+  supervisor = relief else ticket.conversation()?.supervisor
+  needs_handover = not ticket.is_kept() and is_due(state, counselor, supervisor, now)
+  state.change_conversation(id, it => Conversation { ..it, supervisor, needs_handover })
 }
 
 fn trainee_on(state: State, ticket_id: Str) -> Text {

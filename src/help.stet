@@ -6,7 +6,7 @@ import ./access
 import ./availability { availability_to_help }
 import ./conversations
 import ./handovers
-import ./state { Conversation, HelpCall, State, Ticket, database }
+import ./state { Conversation, HelpCall, State, database }
 import ./terms {
   backer, call_count, conversation_count, has_no_call, have_passed_in_order, is_no_room,
   is_same_but_for_release, is_soundly_rearranged, is_unanswered, trainee_count,
@@ -26,13 +26,8 @@ fn open_call(state: State, id: Str) -> HelpCall {
     else fail error.conflict("the ticket has no call for help", code: "no_call")
 }
 
-fn set_call(edit state: State, id: Str, take help: HelpCall?) {
-  ticket = state.tickets.get(id) else panic("its ticket has just been read")
-  conversation = ticket.conversation() else panic("only a conversation has a call")
-  state.tickets.put(id, Ticket {
-    ..ticket,
-    status: :talking(Conversation { ..conversation, help }),
-  })
+fn set_call(edit state: State, id: Str, help: HelpCall?) {
+  state.change_conversation(id, it => Conversation { ..it, help })
 }
 
 pub fn call(edit state: State, person_id: Str, id: Str, now: Moment) {
@@ -45,11 +40,7 @@ pub fn call(edit state: State, person_id: Str, id: Str, now: Moment) {
     }
   }
 
-  ticket = error.found(state.tickets.get(id))
-  if ticket.conversation()?.counselor != person_id {
-    fail error.conflict("you aren't in that conversation", code: "not_yours")
-  }
-
+  ticket = conversations.own_ticket(state, person_id, id)
   if ticket.help_call() is none { set_call(edit state, id, HelpCall { called_at: now }) }
 }
 

@@ -268,7 +268,11 @@ fn Day.keep_as(edit self, who: Int, id: Str, is_kept: Bool) {
   is_allowed = worker.role is not :trainee and worker.ticket == id
   expect is_allowed == @attempt(state => {
     access.permit(state, worker.id, :keep)
-    keeping.set_kept(edit state, worker.id, id, is_kept, now)
+    if is_kept {
+      keeping.begin(edit state, worker.id, id)
+    } else {
+      keeping.take_back(edit state, worker.id, id, now)
+    }
   })
 
   if is_allowed { @workers[who].is_keeping = is_kept }

@@ -206,11 +206,16 @@ pub fn write_end_call(worlds: Worlds, id: Str, now: Moment) -> ProofOnly<Bool> f
   worlds.agree_after(state => help.end(edit state, worlds.viewer, id, now))
 }
 
-pub fn write_keep(worlds: Worlds, id: Str, is_kept: Bool, now: Moment) -> ProofOnly<Bool>
-    fails nothing {
+pub fn write_keep(worlds: Worlds, id: Str) -> ProofOnly<Bool> fails nothing {
   claim if worlds.hide_a_secret() { result }
 
-  worlds.agree_after(state => keeping.set_kept(edit state, worlds.viewer, id, is_kept, now))
+  worlds.agree_after(state => keeping.begin(edit state, worlds.viewer, id))
+}
+
+pub fn write_take_back(worlds: Worlds, id: Str, now: Moment) -> ProofOnly<Bool> fails nothing {
+  claim if worlds.hide_a_secret() { result }
+
+  worlds.agree_after(state => keeping.take_back(edit state, worlds.viewer, id, now))
 }
 
 pub fn write_plan(worlds: Worlds, ends: Moment, now: Moment, is_cut_short: Bool) -> ProofOnly<Bool>
@@ -233,8 +238,8 @@ pub fn write_log_out(worlds: Worlds, now: Moment) -> ProofOnly<Bool> fails nothi
   var midway = copy worlds
 
   // allow(lost-edit): the copy is only for the proof.
-  keeping.take_back(edit midway.one, worlds.viewer)
-  keeping.take_back(edit midway.other, worlds.viewer)
+  keeping.end(edit midway.one, worlds.viewer, now)
+  keeping.end(edit midway.other, worlds.viewer, now)
   prove if worlds.hide_a_secret() { midway.hide_a_secret() }
   _ = write_plan(midway, ends: now, now, is_cut_short: true)
 

@@ -67,7 +67,7 @@ pub fn cut_short(edit state: State, person_id: Str, now: Moment) {
   if not state.shifts.has(person_id) { return }
 
   debriefings.release_taken_by(edit state, person_id)
-  keeping.take_back(edit state, person_id)
+  keeping.end(edit state, person_id, now)
   plan(edit state, person_id, ends: now, now, is_cut_short: true)
 }
 

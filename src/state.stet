@@ -240,6 +240,13 @@ pub fn State.ticket_held_by(self, person_id: Str) -> (Text, Ticket)? {
   @tickets.find(it => it.counselor, person_id)
 }
 
+// For a conversation that goes on. Only conversations.stet starts or ends one.
+pub fn State.change_conversation(edit self, id: Str, change: fn(Conversation) -> Conversation) {
+  ticket = @tickets.get(id) else panic("its ticket has just been read")
+  :talking(conversation) = ticket.status else panic("the ticket is in a conversation")
+  @tickets.put(id, Ticket { ..ticket, status: :talking(change(conversation)) })
+}
+
 // Someone who has never had a conversation has no row, and is fully rested.
 pub fn State.recovery_of(self, person_id: Str) -> Recovery {
   @recoveries.get(person_id) else Recovery {}
