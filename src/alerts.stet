@@ -111,8 +111,11 @@ fn is_overdue(state: State, id: Str, now: Moment) -> Bool {
 }
 
 fn is_handover_late(state: State, person_id: Str, now: Moment) -> Bool {
-  state.shifts.get(person_id) is some(shift)
-    and (shift.is_cut_short or shift.ends - now <= handover_period - longest_unseen_wait)
+  match state.shift_stage(person_id, now) {
+    :no_shift | :under_way => false
+    :ending(time_left) => time_left <= handover_period - longest_unseen_wait
+    :over => true
+  }
 }
 
 // Up to `limit` urgent tickets in the queue's order, from its front or from behind `last_seen`.
@@ -238,14 +241,10 @@ proof fn few_are_left_out(ids: [Text], covered: Set<Text>) {
 
 // ## Other conversations
 
-fn is_shift_over(state: State, person_id: Str, now: Moment) -> Bool {
-  state.shifts.get(person_id) is some(shift) and shift.is_over(now)
-}
-
 fn outlasts_a_shift(state: State, ticket: Ticket, now: Moment) -> Bool {
   ticket.status is :talking(conversation)
-    and (is_shift_over(state, conversation.counselor, now)
-      or (conversation.supervisor is some(other) and is_shift_over(state, other, now)))
+    and (state.shift_stage(conversation.counselor, now) is :over
+      or (conversation.supervisor is some(other) and state.shift_stage(other, now) is :over))
 }
 
 // The alerts that are neither calls nor urgent tickets in the queue, by urgency and then by

@@ -41,7 +41,7 @@ fn own_availability(state: State, person_id: Str, now: Moment) -> Availability {
   status = availability_to_help(state, person_id, now)
   if status is not :helping and state.debriefings.has(person_id) { return :debriefing_owed }
 
-  if status is :available and state.is_shift_ending(person_id, now) {
+  if status is :available and state.shift_stage(person_id, now).is_handing_over() {
     :shift_ending
   } else {
     status
@@ -52,9 +52,7 @@ fn own_availability(state: State, person_id: Str, now: Moment) -> Availability {
 // supervisors who were both owed one could never give them.
 pub fn availability_to_help(state: State, person_id: Str, now: Moment) -> Availability {
   if state.is_talking(person_id) { return :in_conversation }
-
-  shift = state.shifts.get(person_id) else return :off_shift
-  if shift.is_over(now) { return :off_shift }
+  if not state.shift_stage(person_id, now).is_on_shift() { return :off_shift }
   if state.is_helping(person_id, now) { return :helping }
 
   recovery = state.recovery_of(person_id)
@@ -71,7 +69,10 @@ fn spare_places(state: State, person_id: Str, now: Moment) -> Int {
   claim result == places_with(state, person_id, now)
 
   person = state.person(person_id)
-  if person.role is not :supervisor or state.is_shift_ending(person_id, now) { return 0 }
+  if person.role is not :supervisor or state.shift_stage(person_id, now).is_handing_over() {
+    return 0
+  }
+
   if availability_to_help(state, person_id, now) is not :available { return 0 }
 
   max(person.trainee_limit - state.trainees_backed_by(person_id), 0)

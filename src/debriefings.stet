@@ -18,7 +18,10 @@ pub fn add_routes(edit router: http.Router<Text>) {
 }
 
 pub fn take_job(edit state: State, supervisor: Str, id: Str, now: Moment) {
-  claim if succeeds { have_passed_in_order(old state, state, kept_ticket: none) }
+  claim if succeeds {
+    have_passed_in_order(old state, state, answered_ticket: none)
+  }
+
   claim if succeeds {
     (trainee_count(state, supervisor) == 0 and trainee_count(state, id) == 0)
       or is_no_room(state, other_than: supervisor, now)

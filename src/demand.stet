@@ -45,7 +45,8 @@ pub fn measure(state: State, now: Moment) -> Demand {
     capacity: free,
     queued,
     on_shift,
-    supervisors_on_shift: state.people_in(:supervisor).count(id => state.has_time_left(id, now)),
+    supervisors_on_shift: state.people_in(:supervisor)
+      .count(id => state.shift_stage(id, now).is_on_shift()),
     alerts: alerts.count(state, now),
     debriefings_owed: state.debriefings.size(),
     expired_in_last_hour: state.tickets.all_by(it => it.expired_at).after(now - 1h).count(),

@@ -10,8 +10,8 @@ import ./terms {
 }
 
 pub fn is_due(state: State, counselor: Str, supervisor: Text?, now: Moment) -> Bool {
-  state.is_shift_ending(counselor, now)
-    or (supervisor is some(backer_id) and state.is_shift_ending(backer_id, now))
+  state.shift_stage(counselor, now).is_handing_over()
+    or (supervisor is some(backer_id) and state.shift_stage(backer_id, now).is_handing_over())
 }
 
 // Gives this counselor's conversation to the `relief` supervisor, if there is one. Unless it's
@@ -75,23 +75,28 @@ fn tickets_backed_by(state: State, supervisor: Str) -> List<Text> {
 }
 
 // Passes as many of this supervisor's trainees to the others as they have room for, the most urgent
-// first, but leaves alone any who's on `kept_ticket`.
-pub fn pass_trainees_on(edit state: State, supervisor: Str, now: Moment, kept_ticket: Str? = none) {
-  claim if kept_ticket is none {
+// first. If they're answering a call for help on `answered_ticket`, its trainee stays with them.
+pub fn pass_trainees_on(
+  edit state: State,
+  supervisor: Str,
+  now: Moment,
+  answered_ticket: Str? = none,
+) {
+  claim if answered_ticket is none {
     trainee_count(state, supervisor) == 0 or is_no_room(state, supervisor, now)
   }
 
   claim is_no_room(state, supervisor, now) or every id: Text {
-    id == kept_ticket or backer(state.tickets.row(id)) != supervisor
+    id == answered_ticket or backer(state.tickets.row(id)) != supervisor
   }
 
-  claim if kept_ticket is some(id) { state.tickets.row(id) == (old state).tickets.row(id) }
+  claim if answered_ticket is some(id) { state.tickets.row(id) == (old state).tickets.row(id) }
   claim if trainee_count(old state, supervisor) == 0 or is_no_room(old state, supervisor, now) {
     identical(state, old state)
   }
 
   claim are_all_soundly_rearranged(old state, state, now)
-  claim have_passed_in_order(old state, state, kept_ticket)
+  claim have_passed_in_order(old state, state, answered_ticket)
   claim every id: Text {
     was = (old state).tickets.row(id)
     backer(was) == supervisor or state.tickets.row(id) == was
@@ -102,9 +107,9 @@ pub fn pass_trainees_on(edit state: State, supervisor: Str, now: Moment, kept_ti
   for done, ticket_id in backed {
     invariant are_all_soundly_rearranged(before, state, now)
     invariant if is_no_room(before, supervisor, now) { identical(state, before) }
-    invariant if kept_ticket is some(id) { state.tickets.row(id) == before.tickets.row(id) }
+    invariant if answered_ticket is some(id) { state.tickets.row(id) == before.tickets.row(id) }
     invariant every id: Text {
-      if id != kept_ticket and backer(state.tickets.row(id)) == supervisor {
+      if id != answered_ticket and backer(state.tickets.row(id)) == supervisor {
         backed[done..].has(id)
       }
     }
@@ -113,7 +118,7 @@ pub fn pass_trainees_on(edit state: State, supervisor: Str, now: Moment, kept_ti
       backed[..done].has(id) or state.tickets.row(id) == before.tickets.row(id)
     }
 
-    if ticket_id == kept_ticket { continue }
+    if ticket_id == answered_ticket { continue }
 
     trainee = trainee_on(state, ticket_id)
     relief = freest_supervisor(state, now, other_than: supervisor)
@@ -126,11 +131,11 @@ pub fn pass_trainees_on(edit state: State, supervisor: Str, now: Moment, kept_ti
   }
 
   prove every id: Text {
-    id == kept_ticket or backer(state.tickets.row(id)) != supervisor
+    id == answered_ticket or backer(state.tickets.row(id)) != supervisor
   }
 
   spec left = state.tickets.rows_with(it => it.supervisor, supervisor)
-  prove if kept_ticket is none { left.size() == 0 } by {
+  prove if answered_ticket is none { left.size() == 0 } by {
     prove every id: Text { not left.has(id) }
   }
 }
@@ -140,7 +145,7 @@ pub fn pass_trainees_on(edit state: State, supervisor: Str, now: Moment, kept_ti
 pub fn rearrange_trainees(edit state: State, supervisor: Str, is_leaving: Bool, now: Moment) {
   claim if trainee_count(old state, supervisor) == 0 { identical(state, old state) }
   claim are_all_soundly_rearranged(old state, state, now)
-  claim have_passed_in_order(old state, state, kept_ticket: none)
+  claim have_passed_in_order(old state, state, answered_ticket: none)
 
   if is_leaving { pass_trainees_on(edit state, supervisor, now) }
   for ticket_id in state.tickets.all_with_key(it => it.supervisor, supervisor).keys() {
@@ -152,7 +157,7 @@ pub fn rearrange_trainees(edit state: State, supervisor: Str, is_leaving: Bool, 
 // Frees someone from backing trainees, or fails with 409 if that would leave one alone.
 pub fn relieve(edit state: State, person_id: Str, now: Moment) {
   claim if trainee_count(old state, person_id) == 0 { succeeds and identical(state, old state) }
-  claim have_passed_in_order(old state, state, kept_ticket: none)
+  claim have_passed_in_order(old state, state, answered_ticket: none)
 
   pass_trainees_on(edit state, person_id, now)
   if state.trainees_backed_by(person_id) > 0 {

@@ -58,7 +58,7 @@ pub fn answer(edit state: State, supervisor: Str, id: Str, now: Moment) {
   }
 
   // The rest are for the proofs of the rules.
-  claim if succeeds { have_passed_in_order(old state, state, kept_ticket: id) }
+  claim if succeeds { have_passed_in_order(old state, state, answered_ticket: id) }
   claim if succeeds {
     every other: Text {
       other == id or is_soundly_rearranged(old state, state, other, now)
@@ -72,7 +72,7 @@ pub fn answer(edit state: State, supervisor: Str, id: Str, now: Moment) {
 
   availability_to_help(state, supervisor, now).require_available()
   set_call(edit state, id, HelpCall { ..open, helper: supervisor })
-  handovers.pass_trainees_on(edit state, supervisor, now, kept_ticket: id)
+  handovers.pass_trainees_on(edit state, supervisor, now, answered_ticket: id)
 }
 
 // Any supervisor may do this, in case the helper has vanished.

@@ -11,7 +11,7 @@ import ./paging { Paging }
 import ./people
 import ./roster
 import ./shifts
-import ./state { State, Urgency, indexes_miss_nobody }
+import ./state { Shift, State, Urgency, indexes_miss_nobody }
 import ./terms { backer, has_no_call, has_room, places_with, trainee_count }
 import ./tickets
 
@@ -218,11 +218,10 @@ pub fn write_take_back(worlds: Worlds, id: Str, now: Moment) -> ProofOnly<Bool> 
   worlds.agree_after(state => keeping.take_back(edit state, worlds.viewer, id, now))
 }
 
-pub fn write_plan(worlds: Worlds, ends: Moment, now: Moment, is_cut_short: Bool) -> ProofOnly<Bool>
-    fails nothing {
+pub fn write_plan(worlds: Worlds, ends: Moment, now: Moment) -> ProofOnly<Bool> fails nothing {
   claim if worlds.hide_a_secret() { result }
 
-  worlds.agree_after(state => shifts.plan(edit state, worlds.viewer, ends, now, is_cut_short))
+  worlds.agree_after(state => shifts.plan(edit state, worlds.viewer, ends, now))
 }
 
 pub fn write_leave(worlds: Worlds, now: Moment) -> ProofOnly<Bool> fails nothing {
@@ -234,14 +233,24 @@ pub fn write_leave(worlds: Worlds, now: Moment) -> ProofOnly<Bool> fails nothing
 pub fn write_log_out(worlds: Worlds, now: Moment) -> ProofOnly<Bool> fails nothing {
   claim if worlds.hide_a_secret() { result }
 
-  // The proof is in two parts: any keeping is taken back, and then the shift is planned to end now.
+  // The proof is in two parts: up to the shift's review, and then that review.
   var midway = copy worlds
+  ended = Shift { ends: now, next_review: now, is_cut_short: true }
 
   // allow(lost-edit): the copy is only for the proof.
   keeping.end(edit midway.one, worlds.viewer, now)
   keeping.end(edit midway.other, worlds.viewer, now)
+  midway.one.shifts.put(worlds.viewer, ended)
+  midway.other.shifts.put(worlds.viewer, ended)
   prove if worlds.hide_a_secret() { midway.hide_a_secret() }
-  _ = write_plan(midway, ends: now, now, is_cut_short: true)
+  _ = write_review(midway, now)
 
   worlds.agree_after(state => shifts.cut_short(edit state, worlds.viewer, now))
+}
+
+// No route does just this, but logging out ends with it.
+fn write_review(worlds: Worlds, now: Moment) -> ProofOnly<Bool> fails nothing {
+  claim if worlds.hide_a_secret() { result }
+
+  worlds.agree_after(state => shifts.review(edit state, worlds.viewer, now))
 }

@@ -1,5 +1,5 @@
-// Starting and ending shifts. Most of the claims here are for the proofs of the rules in
-// invariants.stet.
+// Starting and ending shifts, whose stages are `ShiftStage` in state.stet. Most of the claims here
+// are for the proofs of the rules in invariants.stet.
 import error
 import json { Json }
 import server/http { Request, Response, SignedIn }
@@ -33,18 +33,14 @@ pub fn add_routes(edit router: http.Router<Text>) {
   })
 }
 
-// Starts a shift, or moves the end of the one that's under way.
-pub fn plan(
-  edit state: State,
-  person_id: Str,
-  ends: Moment,
-  now: Moment,
-  is_cut_short: Bool = false,
-) {
+// Starts a shift, or moves the end of the one that they have.
+pub fn plan(edit state: State, person_id: Str, ends: Moment, now: Moment) {
   // Their last shift may have reached its end since it was reviewed.
-  if not state.has_time_left(person_id, now) { help.release_answered_by(edit state, person_id) }
+  if not state.shift_stage(person_id, now).is_on_shift() {
+    help.release_answered_by(edit state, person_id)
+  }
 
-  state.shifts.put(person_id, Shift { ends, next_review: now, is_cut_short })
+  state.shifts.put(person_id, Shift { ends, next_review: now })
   review(edit state, person_id, now)
 }
 
@@ -59,7 +55,10 @@ pub fn planning_changes_no_keeping(edit state: State, person_id: Str, ends: Mome
 // since any work that they have is left to be handed over, even a conversation that they'd kept.
 pub fn cut_short(edit state: State, person_id: Str, now: Moment) {
   claim if succeeds { is_soundly_relieved(old state, state, now) }
-  claim if succeeds { have_passed_in_order(old state, state, kept_ticket: none) }
+  claim if succeeds {
+    have_passed_in_order(old state, state, answered_ticket: none)
+  }
+
   claim if succeeds {
     identical(state, old state) or has_ended_soundly(old state, state, person_id)
   }
@@ -68,7 +67,8 @@ pub fn cut_short(edit state: State, person_id: Str, now: Moment) {
 
   debriefings.release_taken_by(edit state, person_id)
   keeping.end(edit state, person_id, now)
-  plan(edit state, person_id, ends: now, now, is_cut_short: true)
+  state.shifts.put(person_id, Shift { ends: now, next_review: now, is_cut_short: true })
+  review(edit state, person_id, now)
 }
 
 // Nothing calls this. As a claim on `cut_short`, it would get in the way of the rules' proofs.
@@ -94,7 +94,9 @@ pub fn cutting_short_lasts(edit state: State, person_id: Str, now: Moment) {
 
 pub fn leave(edit state: State, person_id: Str, now: Moment) {
   claim if succeeds { is_soundly_relieved(old state, state, now) }
-  claim if succeeds { have_passed_in_order(old state, state, kept_ticket: none) }
+  claim if succeeds {
+    have_passed_in_order(old state, state, answered_ticket: none)
+  }
 
   if state.is_talking(person_id) {
     fail error.conflict("a conversation is still open", code: "in_conversation")
@@ -129,7 +131,10 @@ fn end(edit state: State, person_id: Str) {
 // shift whose time is up, unless that would cut a conversation off or leave a trainee alone.
 pub fn review(edit state: State, person_id: Str, now: Moment) {
   claim if succeeds { is_soundly_relieved(old state, state, now) }
-  claim if succeeds { have_passed_in_order(old state, state, kept_ticket: none) }
+  claim if succeeds {
+    have_passed_in_order(old state, state, answered_ticket: none)
+  }
+
   claim if succeeds { has_same_keepers(old state, state) }
   claim if succeeds and state.shifts.row(person_id) is some(shift) {
     shift.is_cut_short == (old state).shifts.row(person_id)?.is_cut_short
@@ -141,25 +146,31 @@ pub fn review(edit state: State, person_id: Str, now: Moment) {
     }
   }
 
-  claim if succeeds and not (old state).has_time_left(person_id, now) {
+  claim if succeeds and not (old state).shift_stage(person_id, now).is_on_shift() {
     has_ended_soundly(old state, state, person_id)
   }
 
-  shift = state.shifts.get(person_id) else panic("only a shift that's under way is reviewed")
-  if shift.is_over(now) { help.release_answered_by(edit state, person_id) }
+  shift = state.shifts.get(person_id) else panic("only someone who has a shift is reviewed")
+  stage = shift.stage(now)
+  if stage is :over { help.release_answered_by(edit state, person_id) }
 
   if state.is_talking(person_id) {
     // allow(slow-guard): its `require` is one lookup in an index.
     handovers.rearrange(edit state, person_id, relief: none, now)
   } else {
-    handovers.rearrange_trainees(edit state, person_id, state.is_shift_ending(person_id, now), now)
+    handovers.rearrange_trainees(edit state, person_id, stage.is_handing_over(), now)
   }
 
   prove is_soundly_relieved(old state, state, now)
   is_needed = state.is_talking(person_id) or state.trainees_backed_by(person_id) > 0
-  if shift.is_over(now) and not is_needed { return end(edit state, person_id) }
+  if stage is :over and not is_needed { return end(edit state, person_id) }
 
-  next_review = if shift.is_ending(now) { now + review_interval } else { shift.handover_starts() }
+  next_review = if stage.is_handing_over() {
+    now + review_interval
+  } else {
+    shift.handover_starts()
+  }
+
   state.shifts.put(person_id, Shift { ..shift, next_review })
 }
 

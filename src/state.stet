@@ -139,14 +139,28 @@ pub Shift is store.Row {
 data ShiftV1 { ends: Moment, next_review: Moment }
 pub ShiftV1 is store.Row
 
-pub fn Shift.is_over(self, now: Moment) -> Bool { @is_cut_short or now >= @ends }
+// The stages of a person's shift, in order. Cutting it short skips to the last.
+pub type ShiftStage =
+  | no_shift
+  | under_way
+  | ending(time_left: Duration)  // It's within `handover_period` of its end.
+  | over                         // It's removed once no conversation needs it.
 
 pub const handover_period = 15m
 
-// From then on the person gets no new conversation or trainee, and those they have are handed over.
 pub fn Shift.handover_starts(self) -> Moment { @ends - handover_period }
 
-pub fn Shift.is_ending(self, now: Moment) -> Bool { @is_cut_short or now >= @handover_starts() }
+pub fn Shift.stage(self, now: Moment) -> ShiftStage {
+  if @is_cut_short or now >= @ends { return :over }
+
+  if now >= @handover_starts() { :ending(@ends - now) } else { :under_way }
+}
+
+// The person is still there, so they can give a debriefing or answer a call for help.
+pub fn ShiftStage.is_on_shift(self) -> Bool { self is :under_way | :ending(_) }
+
+// The person gets no new conversation or trainee, and those that they have are handed over.
+pub fn ShiftStage.is_handing_over(self) -> Bool { self is :ending(_) | :over }
 
 pub data ShiftIndexes { review: store.Due }
 
@@ -256,24 +270,24 @@ pub fn State.trainees_backed_by(self, person_id: Str) -> Int {
   @tickets.count_by(it => it.supervisor, person_id)
 }
 
-pub fn State.has_time_left(self, person_id: Str, now: Moment) -> Bool {
-  @shifts.get(person_id) is some(shift) and not shift.is_over(now)
+pub fn State.shift_stage(self, person_id: Str, now: Moment) -> ShiftStage {
+  @shifts.get(person_id)?.stage(now) else :no_shift
 }
 
 pub fn State.helper_on(self, call: HelpCall, now: Moment) -> Text? {
   helper = try call.helper
-  if @has_time_left(helper, now) { helper } else { none }
+  if @shift_stage(helper, now).is_on_shift() { helper } else { none }
 }
 
 pub fn State.is_helping(self, person_id: Str, now: Moment) -> Bool {
-  @tickets.count_by(it => it.helper, person_id) > 0 and @has_time_left(person_id, now)
+  @tickets.count_by(it => it.helper, person_id) > 0 and @shift_stage(person_id, now).is_on_shift()
 }
 
 // Returns the ticket that this person is helping with, with its id.
 pub fn State.ticket_helped_by(self, person_id: Str, now: Moment) -> (Text, Ticket)? {
-  if @has_time_left(person_id, now) { @tickets.find(it => it.helper, person_id) } else { none }
-}
-
-pub fn State.is_shift_ending(self, person_id: Str, now: Moment) -> Bool {
-  @shifts.get(person_id) is some(shift) and shift.is_ending(now)
+  if @shift_stage(person_id, now).is_on_shift() {
+    @tickets.find(it => it.helper, person_id)
+  } else {
+    none
+  }
 }

@@ -162,7 +162,7 @@ test "someone who has logged out stays off shift until they set one" {
 
 test "a logout that an older build saved holds when the clock is set back" {
   logged_out = ShiftV1 { ends: noon, next_review: noon + 1m }
-  expect Shift.upgrade(logged_out).is_over(noon - 1h)
+  expect Shift.upgrade(logged_out).stage(noon - 1h) is :over
 
   under_way = ShiftV1 { ends: noon, next_review: noon + each(-15m, 1m - 1ms) }
   expect Shift.upgrade(under_way) == Shift { ends: noon, next_review: under_way.next_review }

@@ -214,8 +214,9 @@ pub spec fn is_ahead(state: State, id: Text, other_id: Text) -> Bool {
       or (ticket.urgency == other.urgency and id < other_id))
 }
 
-// Each trainee who has left a supervisor is ahead of all who stay, but for one on `kept_ticket`.
-pub spec fn have_passed_in_order(before: State, after: State, kept_ticket: Str?) -> Bool {
+// Each trainee who has left a supervisor is ahead of all who stay, but for one on
+// `answered_ticket`.
+pub spec fn have_passed_in_order(before: State, after: State, answered_ticket: Str?) -> Bool {
   every id: Text {
     every left_id: Text {
       if before.tickets.row(id)?.conversation() is some(was)
@@ -224,7 +225,7 @@ pub spec fn have_passed_in_order(before: State, after: State, kept_ticket: Str?)
           and was.supervisor is not none
           and conversation.supervisor != was.supervisor
           and backer(after.tickets.row(left_id)) == was.supervisor
-          and left_id != kept_ticket {
+          and left_id != answered_ticket {
         is_ahead(after, id, left_id)
       }
     }
