@@ -10,8 +10,8 @@ import ./recovery { Heaviness }
 import ./roster
 import ./state { Conversation, Debriefing, State, Ticket, TicketStatus, Urgency, database }
 import ./terms {
-  backer, call_count, is_free, has_room, is_due_a_ticket, is_ready, is_fit_backer,
-  is_soundly_rearranged, trainee_count,
+  backer, call_count, has_room, is_due_a_ticket, is_fit_backer, is_free, is_ready,
+  only_moves_to_fit_backer, trainee_count,
 }
 import ./tickets
 
@@ -151,7 +151,7 @@ pub fn claim_next(edit state: State, counselor: Str, now: Moment) -> Text {
 
   claim if succeeds {
     every id: Text {
-      id == result or is_soundly_rearranged(old state, state, id, now)
+      id == result or only_moves_to_fit_backer(old state, state, id, now)
     }
   }
 

@@ -5,8 +5,8 @@ import error
 import ./availability { freest_supervisor }
 import ./state { Conversation, State }
 import ./terms {
-  are_all_soundly_rearranged, backer, call_count, conversation_count, have_passed_in_order,
-  is_ahead, is_fit_backer, is_no_room, is_same_but_for_arrangements, trainee_count,
+  backer, call_count, conversation_count, have_passed_in_order, is_ahead, is_fit_backer, is_no_room,
+  is_same_but_for_arrangements, only_moves_trainees_to_fit_backers, trainee_count,
 }
 
 pub fn is_due(state: State, counselor: Str, supervisor: Text?, now: Moment) -> Bool {
@@ -95,7 +95,7 @@ pub fn pass_trainees_on(
     identical(state, old state)
   }
 
-  claim are_all_soundly_rearranged(old state, state, now)
+  claim only_moves_trainees_to_fit_backers(old state, state, now)
   claim have_passed_in_order(old state, state, answered_ticket)
   claim every id: Text {
     was = (old state).tickets.row(id)
@@ -105,7 +105,7 @@ pub fn pass_trainees_on(
   spec before = state
   backed = tickets_backed_by(state, supervisor)
   for done, ticket_id in backed {
-    invariant are_all_soundly_rearranged(before, state, now)
+    invariant only_moves_trainees_to_fit_backers(before, state, now)
     invariant if is_no_room(before, supervisor, now) { identical(state, before) }
     invariant if answered_ticket is some(id) { state.tickets.row(id) == before.tickets.row(id) }
     invariant every id: Text {
@@ -144,7 +144,7 @@ pub fn pass_trainees_on(
 // take as many as they have room for.
 pub fn rearrange_trainees(edit state: State, supervisor: Str, is_leaving: Bool, now: Moment) {
   claim if trainee_count(old state, supervisor) == 0 { identical(state, old state) }
-  claim are_all_soundly_rearranged(old state, state, now)
+  claim only_moves_trainees_to_fit_backers(old state, state, now)
   claim have_passed_in_order(old state, state, answered_ticket: none)
 
   if is_leaving { pass_trainees_on(edit state, supervisor, now) }

@@ -9,7 +9,7 @@ import ./handovers
 import ./state { Conversation, HelpCall, State, database }
 import ./terms {
   backer, call_count, conversation_count, has_no_call, have_passed_in_order, is_no_room,
-  is_same_but_for_release, is_soundly_rearranged, is_unanswered, trainee_count,
+  is_same_but_for_release, is_unanswered, only_moves_to_fit_backer, trainee_count,
 }
 import ./tickets
 
@@ -61,7 +61,7 @@ pub fn answer(edit state: State, supervisor: Str, id: Str, now: Moment) {
   claim if succeeds { have_passed_in_order(old state, state, answered_ticket: id) }
   claim if succeeds {
     every other: Text {
-      other == id or is_soundly_rearranged(old state, state, other, now)
+      other == id or only_moves_to_fit_backer(old state, state, other, now)
     }
   }
 

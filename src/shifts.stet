@@ -13,9 +13,9 @@ import ./handovers
 import ./help
 import ./keeping
 import ./terms {
-  are_only_released, backer, has_ended_soundly, has_outlasted_a_shift, has_part_in,
-  has_same_keepers, have_passed_in_order, is_fit_backer, is_free, is_on_shift, is_soundly_relieved,
-  keeper,
+  backer, debriefings_are_only_released, ends_shift_without_dropping_work, has_outlasted_a_shift,
+  has_part_in, has_same_keepers, have_passed_in_order, is_fit_backer, is_free, is_on_shift, keeper,
+  only_fit_backers_gain_work,
 }
 
 // How often a shift that's ending is looked at again.
@@ -54,13 +54,13 @@ pub fn planning_changes_no_keeping(edit state: State, person_id: Str, ends: Mome
 // Ends this person's shift now and for good, if they have one. Unlike `leave` it's never refused,
 // since any work that they have is left to be handed over, even a conversation that they'd kept.
 pub fn cut_short(edit state: State, person_id: Str, now: Moment) {
-  claim if succeeds { is_soundly_relieved(old state, state, now) }
+  claim if succeeds { only_fit_backers_gain_work(old state, state, now) }
   claim if succeeds {
     have_passed_in_order(old state, state, answered_ticket: none)
   }
 
   claim if succeeds {
-    identical(state, old state) or has_ended_soundly(old state, state, person_id)
+    identical(state, old state) or ends_shift_without_dropping_work(old state, state, person_id)
   }
 
   if not state.shifts.has(person_id) { return }
@@ -93,7 +93,7 @@ pub fn cutting_short_lasts(edit state: State, person_id: Str, now: Moment) {
 }
 
 pub fn leave(edit state: State, person_id: Str, now: Moment) {
-  claim if succeeds { is_soundly_relieved(old state, state, now) }
+  claim if succeeds { only_fit_backers_gain_work(old state, state, now) }
   claim if succeeds {
     have_passed_in_order(old state, state, answered_ticket: none)
   }
@@ -104,7 +104,7 @@ pub fn leave(edit state: State, person_id: Str, now: Moment) {
 
   help.release_answered_by(edit state, person_id)
   handovers.relieve(edit state, person_id, now)
-  prove is_soundly_relieved(old state, state, now)
+  prove only_fit_backers_gain_work(old state, state, now)
   prove every id: Text { backer(state.tickets.row(id)) != person_id }
   end(edit state, person_id)
 }
@@ -116,7 +116,7 @@ fn end(edit state: State, person_id: Str) {
     debriefings: state.debriefings,
   })
 
-  claim are_only_released(old state, state)
+  claim debriefings_are_only_released(old state, state)
   claim every id: Text {
     every now: Moment {
       if id != person_id and is_fit_backer(old state, id, now) { is_fit_backer(state, id, now) }
@@ -130,7 +130,7 @@ fn end(edit state: State, person_id: Str) {
 // Hands over the work of a shift that's ending, or takes that back if it has been extended. Ends a
 // shift whose time is up, unless that would cut a conversation off or leave a trainee alone.
 pub fn review(edit state: State, person_id: Str, now: Moment) {
-  claim if succeeds { is_soundly_relieved(old state, state, now) }
+  claim if succeeds { only_fit_backers_gain_work(old state, state, now) }
   claim if succeeds {
     have_passed_in_order(old state, state, answered_ticket: none)
   }
@@ -147,7 +147,7 @@ pub fn review(edit state: State, person_id: Str, now: Moment) {
   }
 
   claim if succeeds and not (old state).shift_stage(person_id, now).is_on_shift() {
-    has_ended_soundly(old state, state, person_id)
+    ends_shift_without_dropping_work(old state, state, person_id)
   }
 
   shift = state.shifts.get(person_id) else panic("only someone who has a shift is reviewed")
@@ -161,7 +161,7 @@ pub fn review(edit state: State, person_id: Str, now: Moment) {
     handovers.rearrange_trainees(edit state, person_id, stage.is_handing_over(), now)
   }
 
-  prove is_soundly_relieved(old state, state, now)
+  prove only_fit_backers_gain_work(old state, state, now)
   is_needed = state.is_talking(person_id) or state.trainees_backed_by(person_id) > 0
   if stage is :over and not is_needed { return end(edit state, person_id) }
 
