@@ -5,7 +5,7 @@ import server/http { Request, SignedIn }
 import server/updates
 import server/verbs { Verbs }
 import ./access
-import ./availability { can_anyone_claim, capacity }
+import ./availability { capacity }
 import ./paging { Listing, Paging }
 import ./state { State, Ticket, Urgency, database, handover_period }
 import ./terms {
@@ -151,7 +151,6 @@ fn urgent_ids(state: State, last_seen: Str?, limit: Int) -> List<Text> {
 
 // The urgent tickets that somebody is free to take. Every other one in the queue is an alert.
 fn covered_tickets(state: State, now: Moment) -> Set<Text> {
-  claim if can_anyone_claim(state, now) returns false { result.is_empty() }
   claim result.size <= taker_count(state, now)
   claim every id in result {
     is_queued_urgent(state, id) and not has_waited_two_minutes(state, id, now)

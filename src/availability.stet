@@ -107,26 +107,14 @@ pub fn freest_supervisor(state: State, now: Moment, other_than: Str? = none) -> 
 // How many tickets the volunteers and trainees could claim now, between them. Supervisors aren't
 // counted, since they're the reserve for what's left.
 pub fn capacity(state: State, now: Moment) -> Int {
-  claim if can_anyone_claim(state, now) returns false { result <= 0 }
   claim result == taker_count(state, now) and result >= 0
 
   places = state.people_in(:supervisor).sum(id => spare_places(state, id, now))
-
-  prove if places > 0 and freest_supervisor(state, now) returns found { found is not none }
   free_count(state, :volunteer, now) + min(free_count(state, :trainee, now), places)
 }
 
 fn free_count(state: State, role: Role, now: Moment) -> Int {
   claim result == state.on_shift_in(role).count(id => is_ready(state, id, now))
-  claim if result > 0 and (role is not :trainee or freest_supervisor(state, now) is not none) {
-    state.on_shift_in(role).any(id => availability_of(state, id, now) is :available)
-  }
 
   state.on_shift_in(role).count(id => own_availability(state, id, now) is :available)
-}
-
-// Whether any volunteer or trainee would be given a ticket if they asked now.
-pub fn can_anyone_claim(state: State, now: Moment) -> Bool {
-  state.on_shift_in(:volunteer).any(id => availability_of(state, id, now) is :available)
-    or state.on_shift_in(:trainee).any(id => availability_of(state, id, now) is :available)
 }
