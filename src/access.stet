@@ -1,6 +1,6 @@
 // Who may do what.
 import error
-import ./state { Role, State }
+import ./state { Person, Role, State }
 
 pub type Action =
   | manage_people
@@ -44,14 +44,6 @@ pub fn permit_managing(state: State, person_id: Str, managed_id: Str) {
   }
 }
 
-// An invitation ends with its sender's tenure, or they could use its code to get back in. Their
-// rights are tested too, since an older build took those away without ending a tenure.
-pub fn permit_joining(state: State, person_id: Str) {
-  person = state.person(person_id)
-  sender = state.person(person.invited_by else panic("only an invitation has a code"))
-  if sender.tenure != person.senders_tenure
-      or sender.is_disabled
-      or not may(sender.role, :manage_people) {
-    fail error.forbidden("that invitation has been withdrawn", code: "bad_code")
-  }
+pub fn may_invite(person: Person) -> Bool {
+  not person.is_disabled and may(person.role, :manage_people)
 }

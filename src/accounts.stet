@@ -6,7 +6,7 @@ import server/members
 import server/password_reset
 import server/rules
 import server/verbs { Verbs }
-import ./access
+import ./invitations
 import ./shifts
 import ./state { Person, database }
 
@@ -38,7 +38,7 @@ data Joining is Json { code: Text, password: account.Password }
 // The library limits the rate of this and of logins itself.
 fn join(_: Anyone<NoLimit>, request: Request, form: Joining) -> Response {
   password_reset.finish(request, form.code, form.password, database, (draft, member) => {
-    access.permit_joining(draft.state, member.id)
+    invitations.permit_joining(draft.state, member.id)
     http.empty(204)
   })
 }

@@ -4,9 +4,9 @@ import json { Json }
 import server/auth
 import server/http { Request, Response, SignedIn }
 import server/members
-import server/password_reset
 import server/verbs { Verbs }
 import ./access
+import ./invitations
 import ./paging { Listing, Paging }
 import ./shifts
 import ./state { Person, Role, State, TraineeLimit, database }
@@ -26,7 +26,7 @@ pub fn set_role(edit state: State, id: Str, role: Role) {
     fail error.conflict("a role can't change during a shift", code: "on_shift")
   }
 
-  state.people.put(id, Person { ..person, role, tenure: person.tenure + 1 })
+  state.people.put(id, invitations.with_sent_codes_withdrawn(Person { ..person, role }))
 }
 
 pub fn set_trainee_limit(edit state: State, id: Str, trainee_limit: TraineeLimit) {
@@ -42,7 +42,7 @@ pub fn set_trainee_limit(edit state: State, id: Str, trainee_limit: TraineeLimit
 pub fn set_disabled(edit state: State, id: Str, is_disabled: Bool, now: Moment) {
   person = error.found(state.people.get(id))
   if is_disabled != person.is_disabled {
-    state.people.put(id, Person { ..person, is_disabled, tenure: person.tenure + 1 })
+    state.people.put(id, invitations.with_sent_codes_withdrawn(Person { ..person, is_disabled }))
   }
 
   if is_disabled { shifts.leave(edit state, id, now) }
@@ -84,54 +84,19 @@ fn invite(caller: SignedIn<Text>, request: Request, new: NewPerson) -> Response 
   code = auth.new_token()
   response = database.write(request, caller, (state, tx) => {
     access.permit(state, tx.user_id, :manage_people)
-    member =
-      password_reset.invite_by_hand(edit tx, new.name, code, members.allowed_by_app(), database)
-
-    // The library returns the same member again if they haven't joined yet.
-    if state.people.has(member.id) { fail error.conflict("that name is taken", code: "taken") }
-
-    person = Person {
-      name: member.name,
-      role: new.role,
-      invited_by: tx.user_id,
-      senders_tenure: state.person(tx.user_id).tenure,
-    }
-
-    state.people.insert(member.id, person)
-    http.json_of(201, view(member.id, person))
+    id = invitations.send(edit state, edit tx, new.name, new.role, code)
+    http.json_of(201, view(id, state.person(id)))
   })
 
   response.with_token("code", code)
 }
 
-// For a lost code or a forgotten password. It ends the person's sessions and their old password,
-// and so their shift too, or they'd be counted on while they can't sign in.
 fn invite_again(caller: SignedIn<Text>, request: Request, id: Str) -> Response {
   code = auth.new_token()
   response = database.write(request, caller, (state, tx) => {
     access.permit_managing(state, tx.user_id, id)
-    person = error.found(state.people.get(id))
-    if person.is_disabled {
-      fail error.conflict("they're disabled, so enable them first", code: "disabled")
-    }
-
-    members.set_password(edit tx, id, members.no_password(), members.allowed_by_app(), database)
-    _ = password_reset.invite_by_hand(
-      edit tx,
-      person.name,
-      code,
-      members.allowed_by_app(),
-      database,
-    )
-    state.people.put(id, Person {
-      ..person,
-      invited_by: tx.user_id,
-      senders_tenure: state.person(tx.user_id).tenure,
-      tenure: person.tenure + 1,
-    })
-
-    shifts.cut_short(edit state, id, tx.now)
-    http.json_of(200, view(id, person))
+    invitations.send_again(edit state, edit tx, id, code)
+    http.json_of(200, view(id, state.person(id)))
   })
 
   response.with_token("code", code)

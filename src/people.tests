@@ -198,10 +198,10 @@ test "a code that's refused in older data stays refused once its sender has thei
   var state = State {}
   state.people.put("cleo", Person { name: "cleo", role, is_disabled })
   state.people.put("max", Person { name: "max", role: :coordinator, invited_by: "cleo" })
-  expect access.permit_joining(state, "max") fails error.Error { status: 403, .. }
+  expect invitations.permit_joining(state, "max") fails error.Error { status: 403, .. }
   set_role(edit state, "cleo", :coordinator)
   set_disabled(edit state, "cleo", false, Moment.epoch())
-  expect access.permit_joining(state, "max") fails error.Error { status: 403, .. }
+  expect invitations.permit_joining(state, "max") fails error.Error { status: 403, .. }
 }
 
 type Sender = cleo | cal

@@ -12,10 +12,7 @@ pub type TraineeLimit = Int where 0 <= it <= 100
 pub const usual_trainee_limit: TraineeLimit = 2
 
 // server/members has each person's account, under the same id. `trainee_limit` only matters for a
-// supervisor.
-//
-// A new `tenure` begins whenever a person is disabled, enabled, given another role or invited
-// again. An invitation is only good during the tenure in which it was sent.
+// supervisor. invitations.stet explains the tenures.
 pub data Person {
   name: Text,
   role: Role,
