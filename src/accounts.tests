@@ -1,8 +1,8 @@
 import tasks
 import server/scenarios { anonymous, day, kill, start }
 import ./scene {
-  add_ticket, availability, claim_ticket, coordinator, hire, listed, on_shift, pass, plan_shift,
-  refusal, ticket_status, try_claim, try_log_in, with_server,
+  add_ticket, availability, coordinator, hire, listed, on_shift, pass, plan_shift, refusal,
+  start_talking, ticket_status, try_claim, try_log_in, try_log_out, with_server,
 }
 
 with scenarios
@@ -16,7 +16,7 @@ test "the coordinator from the settings logs in and out, and outlasts a restart"
     kill()
     start([])
     expect cora.get("/me").text_at("role") == "coordinator"
-    expect cora.post("/logout", "").status() == 204
+    expect try_log_out(cora).status() == 204
     expect cora.get("/me").status() == 401
   })
 }
@@ -52,7 +52,7 @@ test "a supervisor who has logged out hides no alert, and is given no trainee" {
   with_server(() => {
     (cora, sam, tom) =
       (coordinator(), on_shift("sam", :supervisor, 240), on_shift("tom", :trainee, 240))
-    expect sam.post("/logout", "").status() == 204
+    expect try_log_out(sam).status() == 204
     expect listed(cora.get("/roster"), "name") == ["tom"]
 
     id = add_ticket(hire("ivy", :intake), :urgent)
@@ -64,9 +64,8 @@ test "a supervisor who has logged out hides no alert, and is given no trainee" {
 test "logging out drops no caller, and asks for a handover until a new shift is set" {
   with_server(() => {
     (cora, vera) = (coordinator(), on_shift("vera", :volunteer, 240))
-    id = add_ticket(hire("ivy", :intake), :routine)
-    expect claim_ticket(vera) == id
-    expect vera.post("/logout", "").status() == 204
+    id = start_talking(vera, hire("ivy", :intake), :routine)
+    expect try_log_out(vera).status() == 204
     expect ticket_status(cora, id) == "needs_handover"
     expect cora.get("/tickets/{id}").text_at("counselor") == "vera"
     expect listed(cora.get("/alerts")) == [id]
@@ -82,7 +81,7 @@ test "logging out of any session ends the shift, and leaves the other sessions s
     for _ in 0..2 {
       expect plan_shift(vera, 60).text_at("availability") == "available"
       other = scene.log_in("vera")
-      expect other.with_header("idempotency-key", "the same").post("/logout", "").status() == 204
+      expect try_log_out(other.with_header("idempotency-key", "the same")).status() == 204
       expect other.get("/me").status() == 401 and availability(vera) == "off_shift"
     }
   })
@@ -91,7 +90,7 @@ test "logging out of any session ends the shift, and leaves the other sessions s
 test "whatever fails, a session never ends without its shift" {
   with_server(() => {
     vera = on_shift("vera", :volunteer)
-    reply = simulate(() => vera.post("/logout", ""))
+    reply = simulate(() => try_log_out(vera))
 
     is_signed_in = vera.get("/me").status() == 200
     expect is_signed_in == (availability(scene.log_in("vera")) == "available")
@@ -104,7 +103,7 @@ test "a trainee who claims as their supervisor logs out is refused, or else hand
     (sam, tom) = (on_shift("sam", :supervisor), on_shift("tom", :trainee))
     id = add_ticket(sam, :urgent)
     (logged_out, claimed) = simulate(only: [], () => {
-      tasks.all(() => sam.post("/logout", "").status(), () => try_claim(tom).status())
+      tasks.all(() => try_log_out(sam).status(), () => try_claim(tom).status())
     })
 
     expect logged_out == 204 and listed(coordinator().get("/alerts")) == [id]

@@ -3,8 +3,9 @@ import server/scenarios { OpenStream, TestClient, set_disk_fault, wait }
 import ./conversations
 import ./demand
 import ./scene {
-  add_ticket, call_for_help, claim_ticket, converse, coordinator, debrief, hire, id_of, keep,
-  listed, on_shift, pass, plan_shift, raise_ticket, refusal, ticket_status, try_claim, with_server,
+  add_ticket, answer_call, call_for_help, claim_ticket, converse, coordinator, debrief, hire, id_of,
+  keep, listed, on_shift, pass, plan_shift, raise_ticket, refusal, start_talking, ticket_status,
+  try_claim, try_invite_again, try_leave, try_log_out, try_set_disabled, try_set_role, with_server,
 }
 import ./help
 import ./shifts
@@ -25,7 +26,7 @@ test "urgent tickets beyond those that people are free for are shown at once" {
     expect listed(sam.get("/alerts")).is_empty()
 
     _ = converse(vera, 1)
-    expect vic.delete("/me/shift").status() == 204
+    expect try_leave(vic).status() == 204
     expect listed(sam.get("/alerts")) == [second]
   })
 }
@@ -97,8 +98,7 @@ test "an urgent conversation that a free volunteer doesn't take over is shown af
 test "while nothing can be saved, a handover that falls due is no alert until the shift's end" {
   with_server(() => {
     (sam, vera) = (hire("sam", :supervisor), on_shift("vera", :volunteer, 30))
-    id = add_ticket(sam, :urgent)
-    expect claim_ticket(vera) == id
+    id = start_talking(vera, sam, :urgent)
     set_disk_fault(:full)
     pass(20m)
     expect listed(sam.get("/alerts")).is_empty()
@@ -145,15 +145,15 @@ test "the stream tells at once when the last free volunteer, or their supervisor
     (cora, sam) = (coordinator(), hire("sam", :supervisor))
     if is_trainee { _ = on_shift("tia", :trainee) }
     last = on_shift("lee", if is_trainee { :supervisor } else { :volunteer })
-    (id, path) = (add_ticket(sam, :urgent), "/people/{id_of(last)}")
+    (id, lee_id) = (add_ticket(sam, :urgent), id_of(last))
     live = quiet_stream(sam)
     expect live.read_for(5s).is_empty()
 
     _ = match departure {
-      :leaves => last.delete("/me/shift")
+      :leaves => try_leave(last)
       :shortens_shift => plan_shift(last, 15)
-      :is_disabled => cora.patch(path, `{"is_disabled":true}`)
-      :is_invited_again => cora.post("{path}/invitation", "")
+      :is_disabled => try_set_disabled(cora, lee_id, true)
+      :is_invited_again => try_invite_again(cora, lee_id)
     }
 
     expect live.read_for(100ms).size == 1 and listed(sam.get("/alerts")) == [id]
@@ -166,7 +166,7 @@ test "the stream tells at once when a ticket is raised to urgent" {
     sam = hire("sam", :supervisor)
     id = add_ticket(sam, :routine)
     live = quiet_stream(sam)
-    _ = sam.put("/tickets/{id}/urgency", `{"urgency":"urgent"}`)
+    _ = raise_ticket(sam, id, :urgent)
     expect live.read_for(100ms).size == 1 and listed(sam.get("/alerts")) == [id]
     live.close()
   })
@@ -175,8 +175,7 @@ test "the stream tells at once when a ticket is raised to urgent" {
 test "the stream tells at once when the one alert's caller is left with nobody" {
   with_server(() => {
     (sam, vera) = (hire("sam", :supervisor), on_shift("vera", :volunteer))
-    id = add_ticket(sam, :urgent)
-    expect claim_ticket(vera) == id
+    id = start_talking(vera, sam, :urgent)
     _ = plan_shift(vera, 10)
     live = sam.stream("/alerts/events")
     expect live.read_for(100ms).size == 1
@@ -270,7 +269,7 @@ test "conversations that outlast a shift are paged in the queue's order, even as
       expect listed(sam.get("/alerts?limit=2&from={cursor}")) == listed(first)
     }
 
-    expect sam.put("/tickets/{ids[0]}/urgency", `{"urgency":"urgent"}`).status() == 200
+    expect raise_ticket(sam, ids[0], :urgent).status() == 200
     second = sam.get("/alerts?limit=2&from={first.text_at("next")}")
     expect listed(second) == ids[2..] and second.json_at("next") == "null"
 
@@ -310,15 +309,14 @@ fn expect_pages(state: State, now: Moment, limit: Int, expected: List<Text>) {
 test "the stream tells of a conversation that outlasts a shift, even past the first page" {
   with_server(() => {
     (sam, vera) = (hire("sam", :supervisor), on_shift("vera", :volunteer))
-    id = add_ticket(sam, :routine)
-    expect claim_ticket(vera) == id
+    id = start_talking(vera, sam, :routine)
     for _ in 0..50 { _ = add_ticket(sam, :urgent) }
     live = sam.stream("/alerts/events")
     expect live.read_for(100ms).size == 1
 
-    expect vera.post("/logout", "").status() == 204
+    expect try_log_out(vera).status() == 204
     expect live.read_for(100ms).size == 1
-    expect sam.put("/tickets/{id}/urgency", `{"urgency":"elevated"}`).status() == 200
+    expect raise_ticket(sam, id, :elevated).status() == 200
     expect live.read_for(100ms).size == 1
     live.close()
   })
@@ -374,13 +372,10 @@ test "pages of any size list every kind of alert in order, and none is empty" {
     sam = hire("sam", :supervisor)
     (val, vera) = (on_shift("val", :volunteer, 30), on_shift("vera", :volunteer, 30))
     vic = on_shift("vic", :volunteer, 240)
-    vals = add_ticket(sam, :routine)
-    expect claim_ticket(val) == vals
-    veras = add_ticket(sam, :urgent)
-    expect claim_ticket(vera) == veras
+    vals = start_talking(val, sam, :routine)
+    veras = start_talking(vera, sam, :urgent)
     expect keep(vera, veras).status() == 200
-    vics = add_ticket(sam, :routine)
-    expect claim_ticket(vic) == vics
+    vics = start_talking(vic, sam, :routine)
     expect call_for_help(vic, vics).status() == 200
     waiting = add_ticket(sam, :urgent)
     pass(31m)
@@ -389,7 +384,7 @@ test "pages of any size list every kind of alert in order, and none is empty" {
       expect alerts_in_pages(sam, limit) == [vics, waiting, veras, vals]
     }
 
-    expect vera.post("/logout", "").status() == 204
+    expect try_log_out(vera).status() == 204
     for limit in 1..=4 {
       expect alerts_in_pages(sam, limit) == [vics, veras, waiting, vals]
     }
@@ -454,8 +449,7 @@ test "the stream tells of a change to an urgent ticket past the first page" {
   with_server(() => {
     (sam, vera) = (hire("sam", :supervisor), on_shift("vera", :volunteer, 240))
     earlier = List.filled_by(50, _ => add_ticket(sam, :routine))
-    veras = add_ticket(sam, :urgent)
-    expect claim_ticket(vera) == veras
+    veras = start_talking(vera, sam, :urgent)
     for id in earlier { expect raise_ticket(sam, id, :urgent).status() == 200 }
     expect plan_shift(vera, 10).text_at("ticket.status") == "needs_handover"
     expect listed(sam.get("/alerts?limit=200")) == earlier + [veras]
@@ -495,10 +489,10 @@ fn take_step(step: Step, sam: TestClient, vera: TestClient, id: Str) {
     :withdraw => _ = sam.post("/tickets/{id}/withdraw", "")
     :shorten_shift => _ = plan_shift(vera, 10)
     :lengthen_shift => _ = plan_shift(vera, 240)
-    :log_out => _ = scene.log_in("vera").post("/logout", "")
+    :log_out => _ = try_log_out(scene.log_in("vera"))
     :requeue | :finish | :keep => _ = vera.post("/tickets/{id}/{step}", "")
     :call => _ = call_for_help(vera, id)
-    :answer => _ = sam.post("/tickets/{id}/help/answer", "")
+    :answer => _ = answer_call(sam, id)
     :relief_comes => _ = plan_shift(scene.log_in("val"), 240)
   }
 }
@@ -512,8 +506,7 @@ test "the stream tells of every change to the alerts, and of no other while they
     (sam, vera, _) =
       (on_shift("sam", :supervisor), on_shift("vera", :volunteer), hire("val", :volunteer))
     earlier = List.filled_by(earlier_count, _ => add_ticket(sam, :routine))
-    veras = add_ticket(sam, urgency)
-    expect claim_ticket(vera) == veras
+    veras = start_talking(vera, sam, urgency)
     for id in earlier { expect raise_ticket(sam, id, :urgent).status() == 200 }
     live = sam.stream("/alerts/events")
     expect live.read_for(100ms).size == 1
@@ -556,7 +549,7 @@ test "a stream ends when its reader is no longer a supervisor" {
   with_server(() => {
     sam = hire("sam", :supervisor)
     live = quiet_stream(sam)
-    expect coordinator().patch("/people/{id_of(sam)}", `{"role":"volunteer"}`).status() == 200
+    expect try_set_role(coordinator(), id_of(sam), :volunteer).status() == 200
     expect live.wait_for_close(2s) is not none
   })
 }

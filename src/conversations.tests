@@ -2,7 +2,8 @@ import tasks
 import server/scenarios { power_loss, start }
 import ./scene {
   add_ticket, availability, claim_ticket, converse, coordinator, finish_ticket, hire, listed,
-  on_shift, pass, plan_shift, rate_ticket, refusal, ticket_status, try_claim, with_server,
+  on_shift, pass, plan_shift, rate_ticket, refusal, start_talking, ticket_status, try_claim,
+  try_leave, with_server,
 }
 
 with scenarios
@@ -44,9 +45,8 @@ test "when volunteers claim at the same time, each ticket and each volunteer is 
 test "a conversation isn't cut off by its ticket's age or by the end of a shift" {
   with_server(() => {
     (ivy, vera) = (hire("ivy", :intake), on_shift("vera", :volunteer, 60))
-    id = add_ticket(ivy, :routine)
-    expect claim_ticket(vera) == id
-    expect refusal(vera.delete("/me/shift")) == "409 in_conversation"
+    id = start_talking(vera, ivy, :routine)
+    expect refusal(try_leave(vera)) == "409 in_conversation"
     pass(2h)
     expect availability(vera) == "in_conversation"
     finish_ticket(vera, id)
@@ -59,8 +59,7 @@ test "a requeued ticket gets its old place back, and a new time to expire in" {
   with_server(() => {
     (ivy, vera, vic) =
       (hire("ivy", :intake), on_shift("vera", :volunteer), on_shift("vic", :volunteer))
-    first = add_ticket(ivy, :routine)
-    expect claim_ticket(vera) == first
+    first = start_talking(vera, ivy, :routine)
     pass(50m)
     second = add_ticket(ivy, :routine)
     expect refusal(vic.post("/tickets/{first}/requeue", "")) == "403 not_allowed"
@@ -103,7 +102,7 @@ test "a new shift doesn't cut a break short" {
     (ivy, vera) = (hire("ivy", :intake), on_shift("vera", :volunteer))
     for _ in 0..2 { _ = add_ticket(ivy, :urgent) }
     expect converse(vera, 3).text_at("availability") == "on_break"
-    expect vera.delete("/me/shift").status() == 204
+    expect try_leave(vera).status() == 204
     expect plan_shift(vera, 60).text_at("availability") == "on_break"
   })
 }

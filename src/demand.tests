@@ -1,7 +1,7 @@
 import server/scenarios
 import ./scene {
   add_ticket, claim_ticket, converse, coordinator, hire, listed, on_shift, pass, plan_shift,
-  with_server,
+  try_log_out, with_server,
 }
 
 with scenarios
@@ -59,7 +59,7 @@ test "a supervisor who still has a trainee isn't counted once their shift has re
 
     expect plan_shift(sam, 60).status() == 200
     expect cora.get("/demand").int_at("supervisors_on_shift") == 1
-    expect sam.post("/logout", "").status() == 204
+    expect try_log_out(sam).status() == 204
     expect cora.get("/demand").int_at("supervisors_on_shift") == 0
   })
 }

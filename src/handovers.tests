@@ -1,10 +1,10 @@
-import json
 import tasks
 import server/scenarios { TestClient }
 import ./scene {
-  add_ticket, availability, call_for_help, claim_ticket, converse, coordinator, finish_ticket, hire,
-  id_of, listed, on_shift, pass, plan_shift, raise_ticket, rate_ticket, refusal, ticket_status,
-  try_claim, with_server,
+  add_ticket, answer_call, availability, call_for_help, claim_ticket, converse, coordinator,
+  finish_ticket, hire, id_of, listed, on_shift, pass, plan_shift, raise_ticket, rate_ticket,
+  refusal, start_talking, ticket_status, try_claim, try_leave, try_log_out, try_set_limit,
+  with_server,
 }
 import ./state { Urgency }
 
@@ -47,7 +47,7 @@ test "a supervisor can leave only if another takes their trainees" {
   with_server(() => {
     (tia, sam) = (three_trainees()[0], on_shift("sam", :supervisor, 60))
     _ = claim_ticket(tia)
-    expect refusal(sam.delete("/me/shift")) == "409 backing_trainees"
+    expect refusal(try_leave(sam)) == "409 backing_trainees"
     pass(2h)
     expect backer_name(tia) == "sam"
 
@@ -55,7 +55,7 @@ test "a supervisor can leave only if another takes their trainees" {
     pass(2m)
     expect backer_name(tia) == "sue"
     _ = on_shift("sid", :supervisor)
-    expect sue.delete("/me/shift").status() == 204
+    expect try_leave(sue).status() == 204
     expect backer_name(tia) == "sid"
   })
 }
@@ -69,8 +69,7 @@ test "taking a debriefing passes the supervisor's trainees to others, as far as 
     for trainee in trainees { expect try_claim(trainee).text_at("supervisor") == "sam" }
     _ = converse(vera, 5)
     sue = on_shift("sue", :supervisor, 240)
-    changes = json.object().put("trainee_limit", limit).finish()
-    expect coordinator().patch("/people/{id_of(sue)}", changes).status() == 200
+    expect try_set_limit(coordinator(), id_of(sue), limit).status() == 200
 
     expect sam.post("/debriefings/{id_of(vera)}/take", "").status() == 204
     expect trainees.map(it => backer_name(it)) == ["sue", if limit == 1 { "sam" } else { "sue" }]
@@ -133,7 +132,7 @@ test "a supervisor who logs out gives up their debriefing job, even if they stil
     expect sam.post("/debriefings/{id_of(sue)}/take", "").status() == 204
     expect backer_name(tia) == "sam"
 
-    expect sam.post("/logout", "").status() == 204
+    expect try_log_out(sam).status() == 204
     expect backer_name(tia) == "sue"
   })
 }
@@ -142,7 +141,7 @@ test "trainees who claim as their supervisor leaves are neither too many nor alo
   with_server(() => {
     (trainees, sam) = (three_trainees(), on_shift("sam", :supervisor))
     statuses = simulate(only: [], () => tasks.map_index(4, i => {
-      if i == 0 { sam.delete("/me/shift").status() } else { try_claim(trainees[i - 1]).status() }
+      if i == 0 { try_leave(sam).status() } else { try_claim(trainees[i - 1]).status() }
     }))
 
     expect statuses.sorted() == [204, 409, 409, 409] or statuses.sorted() == [200, 200, 409, 409]
@@ -153,8 +152,7 @@ test "near the end of a shift, a conversation goes on until someone else claims 
   with_server(() => {
     (ivy, vera, vic) =
       (hire("ivy", :intake), on_shift("vera", :volunteer, 60), on_shift("vic", :volunteer))
-    id = add_ticket(ivy, :routine)
-    expect claim_ticket(vera) == id
+    id = start_talking(vera, ivy, :routine)
     pass(44m)
     expect refusal(try_claim(vic)) == "409 nothing_waiting"
 
@@ -227,7 +225,7 @@ fn two_backed_tickets(sam: TestClient, later: Urgency) -> List<Text> {
 
 fn start_sue_with_one_place() -> TestClient {
   sue = on_shift("sue", :supervisor, 240)
-  expect coordinator().patch("/people/{id_of(sue)}", `{"trainee_limit":1}`).status() == 200
+  expect try_set_limit(coordinator(), id_of(sue), 1).status() == 200
   sue
 }
 
@@ -246,7 +244,7 @@ test "when a supervisor logs out, the last place goes by urgency, and then by ar
     sam = on_shift("sam", :supervisor, 240)
     ids = two_backed_tickets(sam, later)
     _ = start_sue_with_one_place()
-    expect sam.post("/logout", "").status() == 204
+    expect try_log_out(sam).status() == 204
 
     in_order = if later is :urgent { ids.reversed() } else { ids }
     expect backing(in_order) == ["sue in_conversation", "sam needs_handover"]
@@ -263,7 +261,7 @@ test "when a supervisor takes a debriefing or answers a call, the last place goe
     ids = two_backed_tickets(sam, :urgent)
     _ = start_sue_with_one_place()
     if is_call {
-      expect sam.post("/tickets/{veras}/help/answer", "").status() == 200
+      expect answer_call(sam, veras).status() == 200
     } else {
       expect sam.post("/debriefings/{id_of(vera)}/take", "").status() == 204
     }
@@ -310,11 +308,10 @@ test "nobody is moved to make room for a trainee with an urgent caller, who gets
   with_server(() => {
     sue = start_sue_with_one_place()
     (tom, tia) = (on_shift("tom", :trainee, 240), on_shift("tia", :trainee, 240))
-    toms = add_ticket(sue, :routine)
-    expect claim_ticket(tom) == toms
+    toms = start_talking(tom, sue, :routine)
     (sam, tias) = (on_shift("sam", :supervisor, 240), add_ticket(sue, :urgent))
     expect claim_ticket(tia) == tias
-    expect sam.post("/logout", "").status() == 204
+    expect try_log_out(sam).status() == 204
     expect backing([toms, tias]) == ["sue in_conversation", "sam needs_handover"]
     expect listed(sue.get("/alerts")) == [tias]
 

@@ -3,35 +3,23 @@ import server/scenarios {
   Reply, TestClient, checkpoint, count_writes_containing, day, kill, set_disk_fault, start, wait,
 }
 import ./scene {
-  add_ticket, availability, call_for_help, claim_ticket, converse, coordinator, finish_ticket,
-  has_field, hire, id_of, listed, on_shift, pass, plan_shift, raise_ticket, refusal, ticket_status,
-  try_claim, with_server,
+  add_ticket, answer_call, availability, call_for_help, claim_ticket, converse, coordinator,
+  finish_ticket, has_field, hire, id_of, listed, on_shift, pass, plan_shift, raise_ticket, refusal,
+  start_talking, ticket, ticket_status, try_claim, try_invite_again, try_leave, try_log_out,
+  try_set_disabled, with_server,
 }
 import ./state { Role }
 
 with scenarios
 
-fn on_duty(name: Str, role: Role) -> TestClient { on_shift(name, role, 240) }
-
-// Adds a routine ticket, which this counselor claims, and returns its id.
-fn start_talking(counselor: TestClient, intake: TestClient) -> Text {
-  id = add_ticket(intake, :routine)
-  expect claim_ticket(counselor) == id
-  id
-}
-
-// The same, and then they call for help.
+// Starts a routine conversation whose counselor calls for help, and returns its ticket's id.
 fn start_calling(counselor: TestClient, intake: TestClient) -> Text {
-  id = start_talking(counselor, intake)
+  id = start_talking(counselor, intake, :routine)
   expect call_for_help(counselor, id).status() == 200
   id
 }
 
 fn end_call(person: TestClient, id: Str) -> Reply { person.delete("/tickets/{id}/help") }
-
-fn answer_call(person: TestClient, id: Str) -> Reply {
-  person.post("/tickets/{id}/help/answer", "")
-}
 
 fn release_call(person: TestClient, id: Str) -> Reply {
   person.post("/tickets/{id}/help/release", "")
@@ -41,15 +29,13 @@ fn try_take_over(person: TestClient, id: Str) -> Reply {
   person.post("/tickets/{id}/help/take-over", "")
 }
 
-fn ticket(id: Str) -> Reply { coordinator().get("/tickets/{id}") }
-
 fn alerts() -> List<Text> { listed(coordinator().get("/alerts")) }
 
 test "a counselor raises their ticket, calls for help once, and ends the call" {
   with_server(() => {
     (sam, vera, val) =
-      (hire("sam", :supervisor), on_duty("vera", :volunteer), on_duty("val", :volunteer))
-    id = start_talking(vera, sam)
+      (hire("sam", :supervisor), on_shift("vera", :volunteer), on_shift("val", :volunteer))
+    id = start_talking(vera, sam, :routine)
     expect raise_ticket(vera, id, :elevated).status() == 200
     expect refusal(raise_ticket(vera, id, :routine)) == "409 less_urgent"
     expect raise_ticket(val, id, :urgent).status() == 403
@@ -73,7 +59,7 @@ test "a counselor raises their ticket, calls for help once, and ends the call" {
 test "a counselor can call after their shift has ended, and finishing ends the call" {
   with_server(() => {
     (sam, vera) = (hire("sam", :supervisor), on_shift("vera", :volunteer, 30))
-    id = start_talking(vera, sam)
+    id = start_talking(vera, sam, :routine)
     pass(1h)
     expect has_field(call_for_help(vera, id), "help")
 
@@ -85,8 +71,8 @@ test "a counselor can call after their shift has ended, and finishing ends the c
 
 test "words that are sent with a call don't stop it, and are neither saved nor logged" {
   with_server(() => {
-    vera = on_duty("vera", :volunteer)
-    (id, since) = (start_talking(vera, hire("ivy", :intake)), checkpoint())
+    vera = on_shift("vera", :volunteer)
+    (id, since) = (start_talking(vera, hire("ivy", :intake), :routine), checkpoint())
     words = "my-name-is-Robin"
     expect has_field(
       vera.post("/tickets/{id}/help", `{"note":"WORDS"}`.replace("WORDS", words)),
@@ -98,7 +84,7 @@ test "words that are sent with a call don't stop it, and are neither saved nor l
 
 test "a call stays open through a handover, and is then the new counselor's to end" {
   with_server(() => {
-    (vera, val) = (on_shift("vera", :volunteer, 30), on_duty("val", :volunteer))
+    (vera, val) = (on_shift("vera", :volunteer, 30), on_shift("val", :volunteer))
     id = start_calling(vera, hire("ivy", :intake))
     help = ticket(id).json_at("help")
     pass(16m)
@@ -111,7 +97,7 @@ test "a ticket that's requeued during a call never expires, whoever requeues it"
   is_by_counselor = each(true, false)
   with_server(() => {
     (ivy, vera, val) =
-      (hire("ivy", :intake), on_duty("vera", :volunteer), on_duty("val", :volunteer))
+      (hire("ivy", :intake), on_shift("vera", :volunteer), on_shift("val", :volunteer))
     (id, ended) = (start_calling(vera, ivy), start_calling(val, ivy))
     requeuer = if is_by_counselor { vera } else { coordinator() }
     requeued = requeuer.post("/tickets/{id}/requeue", "")
@@ -131,11 +117,11 @@ test "a helper keeps the trainee whom they help, and the others pass on if there
   (has_relief, is_toms_first) = (each(true, false), each(true, false))
   with_server(() => {
     (sam, tom, tia) =
-      (on_duty("sam", :supervisor), on_duty("tom", :trainee), on_duty("tia", :trainee))
+      (on_shift("sam", :supervisor), on_shift("tom", :trainee), on_shift("tia", :trainee))
     (first, second) = if is_toms_first { (tom, tia) } else { (tia, tom) }
-    ids = (start_talking(first, sam), start_talking(second, sam))
+    ids = (start_talking(first, sam, :routine), start_talking(second, sam, :routine))
     (toms, tias) = if is_toms_first { ids } else { (ids.1, ids.0) }
-    sue = if has_relief { on_duty("sue", :supervisor) } else { hire("sue", :supervisor) }
+    sue = if has_relief { on_shift("sue", :supervisor) } else { hire("sue", :supervisor) }
 
     expect call_for_help(tom, toms).status() == 200
     expect answer_call(sam, toms).text_at("help.helper") == "sam" and alerts().is_empty()
@@ -150,9 +136,9 @@ test "a helper keeps the trainee whom they help, and the others pass on if there
 
 test "answering for another supervisor's trainee leaves them with that supervisor" {
   with_server(() => {
-    sam = on_duty("sam", :supervisor)
-    id = start_calling(on_duty("tom", :trainee), sam)
-    answered = answer_call(on_duty("sue", :supervisor), id)
+    sam = on_shift("sam", :supervisor)
+    id = start_calling(on_shift("tom", :trainee), sam)
+    answered = answer_call(on_shift("sue", :supervisor), id)
     expect answered.text_at("help.helper") == "sue" and answered.text_at("supervisor") == "sam"
   })
 }
@@ -160,7 +146,7 @@ test "answering for another supervisor's trainee leaves them with that superviso
 test "a helper is busy until the conversation is finished, and gains no strain" {
   with_server(() => {
     (sam, tom, vera) =
-      (on_duty("sam", :supervisor), on_duty("tom", :trainee), on_duty("vera", :volunteer))
+      (on_shift("sam", :supervisor), on_shift("tom", :trainee), on_shift("vera", :volunteer))
     id = start_calling(vera, sam)
     answered = answer_call(sam, id)
     expect availability(sam) == "helping"
@@ -183,15 +169,15 @@ test "a helper is busy until the conversation is finished, and gains no strain" 
 
 test "a helper, even one who's owed a debriefing, has no other call and no part in one" {
   with_server(() => {
-    (sam, sue) = (on_duty("sam", :supervisor), on_duty("sue", :supervisor))
+    (sam, sue) = (on_shift("sam", :supervisor), on_shift("sue", :supervisor))
     for supervisor in [sam, sue] {
       _ = add_ticket(sam, :urgent)
       expect converse(supervisor, 5).status() == 200
     }
 
     pass(16m)
-    id = start_calling(on_duty("vera", :volunteer), sam)
-    other = start_calling(on_duty("val", :volunteer), sam)
+    id = start_calling(on_shift("vera", :volunteer), sam)
+    other = start_calling(on_shift("val", :volunteer), sam)
     expect answer_call(sam, id).status() == 200 and availability(sam) == "helping"
     expect refusal(try_claim(sam)) == "409 helping"
     expect refusal(answer_call(sam, other)) == "409 helping"
@@ -209,7 +195,7 @@ test "a helper, even one who's owed a debriefing, has no other call and no part 
 test "a helper stays through a handover, and is freed when the ticket is requeued as urgent" {
   with_server(() => {
     (vera, val, sam) =
-      (on_shift("vera", :volunteer, 30), on_duty("val", :volunteer), on_duty("sam", :supervisor))
+      (on_shift("vera", :volunteer, 30), on_shift("val", :volunteer), on_shift("sam", :supervisor))
     id = start_calling(vera, sam)
     expect answer_call(sam, id).status() == 200
     pass(16m)
@@ -225,7 +211,7 @@ test "a helper stays through a handover, and is freed when the ticket is requeue
 
 test "a conversation that outlasts a shift is an alert even with a helper, in its usual place" {
   with_server(() => {
-    sam = on_duty("sam", :supervisor)
+    sam = on_shift("sam", :supervisor)
     ids = ["vera", "val"].map(name => start_calling(on_shift(name, :volunteer, 30), sam))
     urgent = add_ticket(sam, :urgent)
     pass(30m)
@@ -236,8 +222,8 @@ test "a conversation that outlasts a shift is an alert even with a helper, in it
 
 test "when two supervisors answer two calls at the same time, each call gets one of them" {
   with_server(() => {
-    (sam, sue) = (on_duty("sam", :supervisor), on_duty("sue", :supervisor))
-    ids = ["vera", "val"].map(name => start_calling(on_duty(name, :volunteer), sam))
+    (sam, sue) = (on_shift("sam", :supervisor), on_shift("sue", :supervisor))
+    ids = ["vera", "val"].map(name => start_calling(on_shift(name, :volunteer), sam))
     tries = [(sam, ids[0]), (sue, ids[0]), (sam, ids[1]), (sue, ids[1])]
     statuses = simulate(only: [], () => {
       tasks.map(tries, ((supervisor, id)) => answer_call(supervisor, id).status())
@@ -253,9 +239,9 @@ test "when two supervisors answer two calls at the same time, each call gets one
 test "in a helper's last 15 minutes their trainee passes on, and the call is theirs until the end" {
   with_server(() => {
     sam = on_shift("sam", :supervisor, 30)
-    id = start_calling(on_duty("tom", :trainee), sam)
+    id = start_calling(on_shift("tom", :trainee, 240), sam)
     expect answer_call(sam, id).status() == 200
-    _ = on_duty("sue", :supervisor)
+    _ = on_shift("sue", :supervisor, 240)
     pass(14m)
     expect ["supervisor", "help.helper"].map(field => ticket(id).text_at(field)) == ["sam", "sam"]
     pass(2m)
@@ -270,7 +256,7 @@ test "in a helper's last 15 minutes their trainee passes on, and the call is the
 test "a call is unanswered again when its helper's shift reaches its end, or they log out" {
   with_server(() => {
     (sam, sue, vera) =
-      (on_shift("sam", :supervisor, 30), on_duty("sue", :supervisor), on_duty("vera", :volunteer))
+      (on_shift("sam", :supervisor, 30), on_shift("sue", :supervisor), on_shift("vera", :volunteer))
     id = start_calling(vera, sam)
     unanswered = ticket(id).body
     pass(20m)
@@ -283,15 +269,15 @@ test "a call is unanswered again when its helper's shift reaches its end, or the
     live.close()
 
     expect answer_call(sue, id).status() == 200 and alerts().is_empty()
-    expect sue.post("/logout", "").status() == 204
+    expect try_log_out(sue).status() == 204
     expect alerts() == [id] and ticket(id).body == unanswered
   })
 }
 
 test "a helper loses their call at their planned end, even if nothing can be saved" {
   with_server(() => {
-    (sam, sue) = (on_shift("sam", :supervisor, 30), on_duty("sue", :supervisor))
-    id = start_calling(on_duty("vera", :volunteer), sam)
+    (sam, sue) = (on_shift("sam", :supervisor, 30), on_shift("sue", :supervisor))
+    id = start_calling(on_shift("vera", :volunteer), sam)
     unanswered = ticket(id).body
     expect answer_call(sam, id).status() == 200
     set_disk_fault(:full)
@@ -316,21 +302,21 @@ type Departure = leaves | runs_out | logs_out | is_disabled | is_invited_again
 test "however a helper's shift ends, the call is shown at once, and a new shift doesn't hide it" {
   (departure, is_trainee) = (each(Departure.all), each(false, true))
   with_server(() => {
-    sam = on_duty("sam", :supervisor)
-    id = start_calling(on_duty("lee", if is_trainee { :trainee } else { :volunteer }), sam)
-    (path, unanswered) = ("/people/{id_of(sam)}", ticket(id).json_at("help"))
+    sam = on_shift("sam", :supervisor)
+    id = start_calling(on_shift("lee", if is_trainee { :trainee } else { :volunteer }), sam)
+    (sam_id, unanswered) = (id_of(sam), ticket(id).json_at("help"))
     expect answer_call(sam, id).status() == 200
     expect plan_shift(sam, 1).text_at("availability") == "helping"
 
     reply = match departure {
-      :leaves => sam.delete("/me/shift")
+      :leaves => try_leave(sam)
       :runs_out => {
         wait(1m)
         sam.get("/me")
       }
-      :logs_out => sam.post("/logout", "")
-      :is_disabled => coordinator().patch(path, `{"is_disabled":true}`)
-      :is_invited_again => coordinator().post("{path}/invitation", "")
+      :logs_out => try_log_out(sam)
+      :is_disabled => try_set_disabled(coordinator(), sam_id, true)
+      :is_invited_again => try_invite_again(coordinator(), sam_id)
     }
 
     if is_trainee and departure is :leaves | :is_disabled {
@@ -340,7 +326,7 @@ test "however a helper's shift ends, the call is shown at once, and a new shift 
 
     expect alerts() == [id] and ticket(id).json_at("help") == unanswered
     if departure is :is_disabled {
-      expect coordinator().patch(path, `{"is_disabled":false}`).status() == 200
+      expect try_set_disabled(coordinator(), sam_id, false).status() == 200
     } else if departure is :is_invited_again {
       expect scene.join(reply.text_at("code"), "sam password").status() == 204
     }
@@ -352,7 +338,7 @@ test "however a helper's shift ends, the call is shown at once, and a new shift 
 
 test "a helper has to be rested, outlasts a restart, and can be released by any supervisor" {
   with_server(() => {
-    (sam, vera) = (on_duty("sam", :supervisor), on_duty("vera", :volunteer))
+    (sam, vera) = (on_shift("sam", :supervisor), on_shift("vera", :volunteer))
     _ = add_ticket(sam, :urgent)
     expect converse(sam, 3).status() == 200
     id = start_calling(vera, sam)
@@ -373,10 +359,10 @@ test "a helper has to be rested, outlasts a restart, and can be released by any 
 
 test "a supervisor who answers as they log out never hides the call" {
   with_server(() => {
-    sam = on_duty("sam", :supervisor)
-    (id, other_session) = (start_calling(on_duty("vera", :volunteer), sam), scene.log_in("sam"))
+    sam = on_shift("sam", :supervisor)
+    (id, other_session) = (start_calling(on_shift("vera", :volunteer), sam), scene.log_in("sam"))
     (logged_out, _) = simulate(only: [], () => {
-      tasks.all(() => sam.post("/logout", "").status(), () => answer_call(other_session, id))
+      tasks.all(() => try_log_out(sam).status(), () => answer_call(other_session, id))
     })
 
     expect logged_out == 204 and alerts() == [id]
@@ -387,7 +373,7 @@ test "a supervisor who answers as they log out never hides the call" {
 
 test "a helper takes over a routine conversation, though an urgent ticket is waiting" {
   with_server(() => {
-    (sam, tom) = (on_duty("sam", :supervisor), on_duty("tom", :trainee))
+    (sam, tom) = (on_shift("sam", :supervisor), on_shift("tom", :trainee))
     id = start_calling(tom, sam)
     expect answer_call(sam, id).status() == 200
     urgent = add_ticket(sam, :urgent)
@@ -403,21 +389,21 @@ test "a helper takes over a routine conversation, though an urgent ticket is wai
 
 test "a helper can't take over until another supervisor has room for their other trainee" {
   with_server(() => {
-    (sam, tom) = (on_duty("sam", :supervisor), on_duty("tom", :trainee))
-    (id, tias) = (start_calling(tom, sam), start_talking(on_duty("tia", :trainee), sam))
+    (sam, tom) = (on_shift("sam", :supervisor), on_shift("tom", :trainee))
+    (id, tias) = (start_calling(tom, sam), start_talking(on_shift("tia", :trainee), sam, :routine))
     answered = answer_call(sam, id)
     expect refusal(try_take_over(sam, id)) == "409 backing_trainees"
     expect ticket(id).body == answered.body and availability(sam) == "helping"
     expect availability(tom) == "in_conversation"
 
-    _ = on_duty("sue", :supervisor)
+    _ = on_shift("sue", :supervisor)
     expect try_take_over(sam, id).status() == 200 and ticket(tias).text_at("supervisor") == "sue"
   })
 }
 
 test "a take-over at the same time as a requeue leaves the caller with the helper, or urgent" {
   with_server(() => {
-    (sam, vera) = (on_duty("sam", :supervisor), on_duty("vera", :volunteer))
+    (sam, vera) = (on_shift("sam", :supervisor), on_shift("vera", :volunteer))
     id = start_calling(vera, sam)
     expect answer_call(sam, id).status() == 200
     (taken, requeued) = simulate(only: [], () => {
@@ -454,8 +440,8 @@ test "the role is checked first, then the ticket, then its call, and then whose 
   role = each(Role.all)
   with_server(() => {
     (ivy, pat) = (hire("ivy", :intake), hire("pat", role))
-    (vera, sam) = (on_duty("vera", :volunteer), on_duty("sam", :supervisor))
-    (talking, waiting) = (start_talking(vera, ivy), add_ticket(ivy, :routine))
+    (vera, sam) = (on_shift("vera", :volunteer), on_shift("sam", :supervisor))
+    (talking, waiting) = (start_talking(vera, ivy, :routine), add_ticket(ivy, :routine))
     closed = add_ticket(ivy, :routine)
     expect ivy.post("/tickets/{closed}/withdraw", "").status() == 200
 

@@ -1,8 +1,9 @@
 import tasks
 import server/scenarios { Reply, TestClient, kill, start }
 import ./scene {
-  add_ticket, call_for_help, claim_ticket, coordinator, has_field, hire, id_of, keep, listed,
-  log_in, on_shift, pass, plan_shift, rate_ticket, refusal, stop_keeping, try_claim, with_server,
+  add_ticket, answer_call, call_for_help, claim_ticket, coordinator, has_field, hire, id_of, keep,
+  listed, log_in, on_shift, pass, plan_shift, rate_ticket, refusal, start_talking, stop_keeping,
+  ticket, try_claim, try_invite_again, try_log_out, with_server,
 }
 import ./state { Urgency }
 
@@ -15,8 +16,6 @@ fn standing(reply: Reply) -> Text {
 }
 
 const kept = "in_conversation, is_kept true"
-
-fn ticket(id: Str) -> Reply { coordinator().get("/tickets/{id}") }
 
 // Adds a ticket, which this counselor claims and keeps, and returns its id.
 fn start_keeping(counselor: TestClient, intake: TestClient, urgency: Urgency) -> Text {
@@ -48,8 +47,7 @@ test "a kept conversation stays out of the queue, and doesn't lengthen the shift
 test "keeping a conversation that needs a handover takes it out of the alerts and the demand" {
   with_server(() => {
     (sam, vera) = (hire("sam", :supervisor), on_shift("vera", :volunteer, 30))
-    id = add_ticket(sam, :urgent)
-    expect claim_ticket(vera) == id
+    id = start_talking(vera, sam, :urgent)
     pass(18m)
     expect standing(ticket(id)) == "needs_handover" and listed(sam.get("/alerts")) == [id]
     expect sam.get("/demand").int_at("shortfall") == 1
@@ -107,9 +105,9 @@ test "a keeping outlasts a shorter shift and a restart, but not logging out or a
     expect standing(ticket(id)) == kept and refusal(try_claim(val)) == "409 nothing_waiting"
 
     if logs_out {
-      expect vera.post("/logout", "").status() == 204
+      expect try_log_out(vera).status() == 204
     } else {
-      expect coordinator().post("/people/{id_of(vera)}/invitation", "").status() == 200
+      expect try_invite_again(coordinator(), id_of(vera)).status() == 200
     }
 
     expect standing(ticket(id)) == "needs_handover" and claim_ticket(val) == id
@@ -120,11 +118,11 @@ test "after logging out, a conversation is kept again only by a new choice" {
   with_server(() => {
     (sam, vera) = (hire("sam", :supervisor), on_shift("vera", :volunteer))
     id = start_keeping(vera, sam, :urgent)
-    expect vera.post("/logout", "").status() == 204
+    expect try_log_out(vera).status() == 204
     back = log_in("vera")
     expect standing(keep(back, id)) == kept and listed(sam.get("/alerts")) == [id]
 
-    expect back.post("/logout", "").status() == 204 and standing(ticket(id)) == "needs_handover"
+    expect try_log_out(back).status() == 204 and standing(ticket(id)) == "needs_handover"
     expect plan_shift(log_in("vera"), 60).status() == 200
     expect standing(ticket(id)) == "in_conversation"
   })
@@ -148,7 +146,7 @@ test "a helper can take a kept conversation over, and then keep it themselves" {
     (sam, vera) = (on_shift("sam", :supervisor, 240), on_shift("vera", :volunteer, 240))
     id = add_ticket(sam, :routine)
     expect call_for_help(vera, claim_ticket(vera)).status() == 200
-    expect sam.post("/tickets/{id}/help/answer", "").status() == 200
+    expect answer_call(sam, id).status() == 200
     reply = keep(vera, id)
     expect standing(reply) == kept and reply.text_at("help.helper") == "sam"
 

@@ -1,11 +1,11 @@
 // These tests find every route by themselves.
-import json
 import server/access_test { Customer }
 import server/request_search
 import server/scenarios { checkpoint, count_writes_containing, served_routes }
 import ./scene {
   add_ticket, call_for_help, claim_ticket, debrief, finish_ticket, hire, id_of, keep, log_in,
-  on_shift, pass, plan_shift, rate_ticket, stop_keeping, try_invite, with_server,
+  on_shift, pass, plan_shift, raise_ticket, rate_ticket, stop_keeping, try_invite, try_invite_again,
+  try_set_role, with_server,
 }
 import ./state { Role, Urgency }
 
@@ -20,14 +20,13 @@ fn set_up_team(name: Str) -> Customer {
   shaken = hire("{name}-shaken", :volunteer)
   trainee = hire("{name}-trainee", :trainee)
 
-  newcomer = "/people/{try_invite("{name}-newcomer", :trainee).text_at("id")}"
-  expect coordinator.patch(newcomer, `{"role":"volunteer"}`).status() == 200
-  expect coordinator.post("{newcomer}/invitation", "").status() == 200
+  newcomer = try_invite(scene.coordinator(), "{name}-newcomer", :trainee).text_at("id")
+  expect try_set_role(coordinator, newcomer, :volunteer).status() == 200
+  expect try_invite_again(coordinator, newcomer).status() == 200
 
   ticket = add_ticket(intake, :routine)
   for urgency in Urgency.all.reversed() {
-    body = json.object().put("urgency", urgency.name).finish()
-    expect intake.put("/tickets/{ticket}/urgency", body).status() == 200
+    expect raise_ticket(intake, ticket, urgency).status() == 200
   }
 
   for person in [supervisor, volunteer, shaken, trainee] {

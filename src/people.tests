@@ -1,20 +1,20 @@
-import json
 import tasks
-import server/scenarios { TestClient, as_user, checkpoint, day, kill, start }
+import server/scenarios { Reply, TestClient, as_user, checkpoint, day, kill, start }
 import ./scene {
   add_ticket, claim_ticket, coordinator, hire, id_of, join, listed, log_in, on_shift, pass,
-  plan_shift, refusal, ticket_status, try_claim, try_invite, try_log_in, with_server,
+  plan_shift, refusal, ticket_status, try_claim, try_invite, try_invite_again, try_leave,
+  try_log_in, try_log_out, try_set_disabled, try_set_limit, try_set_role, with_server,
 }
 
 with scenarios
 
 test "an invitation works once, and gives its role" {
   with_server(() => {
-    code = try_invite("sam", :supervisor).text_at("code")
-    expect refusal(try_invite("Sam", :coordinator)) == "409 taken"
+    code = try_invite(coordinator(), "sam", :supervisor).text_at("code")
+    expect refusal(try_invite(coordinator(), "Sam", :coordinator)) == "409 taken"
     expect join(code, "sam password").status() == 204
     expect refusal(join(code, "a thief's password")) == "403 bad_code"
-    expect refusal(try_invite("sam", :trainee)) == "409 taken"
+    expect refusal(try_invite(coordinator(), "sam", :trainee)) == "409 taken"
     expect log_in("sam").get("/me").text_at("role") == "supervisor"
   })
 }
@@ -22,8 +22,8 @@ test "an invitation works once, and gives its role" {
 test "an invitation lasts a week, though its sender changes their password" {
   with_server(() => {
     cleo = hire("cleo", :coordinator)
-    maxs = cleo.post("/people", `{"name":"max","role":"volunteer"}`).text_at("code")
-    mias = cleo.post("/people", `{"name":"mia","role":"volunteer"}`).text_at("code")
+    maxs = try_invite(cleo, "max", :volunteer).text_at("code")
+    mias = try_invite(cleo, "mia", :volunteer).text_at("code")
     change = `{"old_password":"cleo password","new_password":"another password"}`
     expect cleo.put("/me/password", change).status() == 200
     pass(day * 7 - 1h)
@@ -36,12 +36,12 @@ test "an invitation lasts a week, though its sender changes their password" {
 test "someone who forgot their password is invited again" {
   with_server(() => {
     (cora, vera) = (coordinator(), hire("vera", :volunteer))
-    code = cora.post("/people/{id_of(vera)}/invitation", "").text_at("code")
+    code = try_invite_again(cora, id_of(vera)).text_at("code")
     expect vera.get("/me").status() == 401
     expect try_log_in("vera", "vera password").status() == 401
     expect join(code, "another password").status() == 204
     expect try_log_in("vera", "another password").status() == 200
-    expect refusal(cora.post("/people/{id_of(cora)}/invitation", "")) == "403 own_account"
+    expect refusal(try_invite_again(cora, id_of(cora))) == "403 own_account"
   })
 }
 
@@ -51,7 +51,7 @@ test "inviting someone again drops no caller, and asks for a handover until they
     (cora, sam, tia) = (coordinator(), on_shift("sam", :supervisor), on_shift("tia", :trainee))
     id = add_ticket(sam, :routine)
     _ = claim_ticket(tia)
-    code = cora.post("/people/{id_of(log_in(name))}/invitation", "").text_at("code")
+    code = try_invite_again(cora, id_of(log_in(name))).text_at("code")
     expect ticket_status(cora, id) == "needs_handover"
 
     expect join(code, "{name} password").status() == 204
@@ -62,20 +62,20 @@ test "inviting someone again drops no caller, and asks for a handover until they
 
 test "someone who's disabled has to be enabled before they're invited again" {
   with_server(() => {
-    (cora, path) = (coordinator(), "/people/{id_of(hire("vera", :volunteer))}")
-    expect cora.patch(path, `{"is_disabled":true}`).status() == 200
-    refused = cora.post("{path}/invitation", "")
+    (cora, vera_id) = (coordinator(), id_of(hire("vera", :volunteer)))
+    expect try_set_disabled(cora, vera_id, true).status() == 200
+    refused = try_invite_again(cora, vera_id)
     expect refusal(refused) == "409 disabled" and refused.text_at("message").contains("enable")
 
-    expect cora.patch(path, `{"is_disabled":false}`).status() == 200
+    expect try_set_disabled(cora, vera_id, false).status() == 200
     expect try_log_in("vera", "vera password").status() == 200
-    expect not cora.post("{path}/invitation", "").text_at("code").is_empty()
+    expect not try_invite_again(cora, vera_id).text_at("code").is_empty()
   })
 }
 
 test "people are listed a page at a time" {
   with_server(() => {
-    for name in ["tia", "tom"] { _ = try_invite(name, :trainee) }
+    for name in ["tia", "tom"] { _ = try_invite(coordinator(), name, :trainee) }
     first = coordinator().get("/people?limit=2")
     second = coordinator().get("/people?limit=2&from={first.text_at("next")}")
     expect first.int_at("items.size") == 2 and second.int_at("items.size") == 1
@@ -86,13 +86,13 @@ test "people are listed a page at a time" {
 test "a trainee becomes a volunteer between shifts" {
   with_server(() => {
     (cora, tia) = (coordinator(), on_shift("tia", :trainee))
-    (path, promotion) = ("/people/{id_of(tia)}", `{"role":"volunteer"}`)
-    expect refusal(cora.patch(path, promotion)) == "409 on_shift"
-    expect tia.delete("/me/shift").status() == 204
-    expect cora.patch(path, promotion).status() == 200
+    tia_id = id_of(tia)
+    expect refusal(try_set_role(cora, tia_id, :volunteer)) == "409 on_shift"
+    expect try_leave(tia).status() == 204
+    expect try_set_role(cora, tia_id, :volunteer).status() == 200
     expect tia.get("/me").text_at("role") == "volunteer"
-    expect refusal(cora.patch("/people/{id_of(cora)}", promotion)) == "403 own_account"
-    expect cora.patch("/people/nobody", promotion).status() == 404
+    expect refusal(try_set_role(cora, id_of(cora), :volunteer)) == "403 own_account"
+    expect try_set_role(cora, "nobody", :volunteer).status() == 404
   })
 }
 
@@ -103,10 +103,10 @@ test "a supervisor's limit can't go below the trainees whom they're backing" {
     for _ in 0..2 { _ = add_ticket(sam, :routine) }
     _ = claim_ticket(tia)
 
-    path = "/people/{id_of(sam)}"
-    expect refusal(cora.patch(path, `{"trainee_limit":0}`)) == "409 backing_trainees"
-    expect cora.patch(path, `{"trainee_limit":-1}`).status() == 400
-    expect cora.patch(path, `{"trainee_limit":1}`).int_at("trainee_limit") == 1
+    sam_id = id_of(sam)
+    expect refusal(try_set_limit(cora, sam_id, 0)) == "409 backing_trainees"
+    expect try_set_limit(cora, sam_id, -1).status() == 400
+    expect try_set_limit(cora, sam_id, 1).int_at("trainee_limit") == 1
     expect refusal(try_claim(tom)) == "409 no_supervisor"
   })
 }
@@ -114,67 +114,71 @@ test "a supervisor's limit can't go below the trainees whom they're backing" {
 test "disabling someone ends their shift and their sessions, but never drops a caller" {
   with_server(() => {
     (cora, vera) = (coordinator(), on_shift("vera", :volunteer))
-    (path, id) = ("/people/{id_of(vera)}", add_ticket(hire("ivy", :intake), :urgent))
+    (vera_id, id) = (id_of(vera), add_ticket(hire("ivy", :intake), :urgent))
     _ = claim_ticket(vera)
-    expect refusal(cora.patch(path, `{"is_disabled":true}`)) == "409 in_conversation"
+    expect refusal(try_set_disabled(cora, vera_id, true)) == "409 in_conversation"
     expect cora.post("/tickets/{id}/requeue", "").status() == 200
-    expect cora.patch(path, `{"is_disabled":true}`).status() == 200
+    expect try_set_disabled(cora, vera_id, true).status() == 200
     expect vera.get("/me").status() == 401 and listed(cora.get("/roster")).is_empty()
     expect try_log_in("vera", "vera password").status() == 403
 
-    expect cora.patch(path, `{"is_disabled":false}`).status() == 200
+    expect try_set_disabled(cora, vera_id, false).status() == 200
     expect log_in("vera").get("/me").text_at("unrated_ticket") == id
   })
 }
 
+// The ways to take a coordinator's rights away.
+type Removal = disabled | moved_to_intake | invited_again
+
+fn try_remove(id: Str, removal: Removal) -> Reply {
+  match removal {
+    :disabled => try_set_disabled(coordinator(), id, true)
+    :moved_to_intake => try_set_role(coordinator(), id, :intake)
+    :invited_again => try_invite_again(coordinator(), id)
+  }
+}
+
 test "an invitation lapses when its sender is no longer a coordinator" {
-  removal = each(`{"is_disabled":true}`, `{"role":"intake"}`)
+  removal = each(Removal.disabled, :moved_to_intake)
   with_server(() => {
     cal = hire("cal", :coordinator)
-    code = cal.post("/people", `{"name":"spare","role":"coordinator"}`).text_at("code")
-    expect coordinator().patch("/people/{id_of(cal)}", removal).status() == 200
+    code = try_invite(cal, "spare", :coordinator).text_at("code")
+    expect try_remove(id_of(cal), removal).status() == 200
     expect refusal(join(code, "spare password")) == "403 bad_code"
     expect try_log_in("spare", "spare password").status() == 401
   })
 }
 
 test "an invitation that's sent again lapses with its new sender" {
-  removal = each(`{"is_disabled":true}`, `{"role":"intake"}`)
+  removal = each(Removal.disabled, :moved_to_intake)
   with_server(() => {
     (cora, cleo) = (coordinator(), hire("cleo", :coordinator))
-    path = "/people/{id_of(hire("sam", :supervisor))}/invitation"
-    kept = cleo.post(path, "").text_at("code")
-    expect cora.patch("/people/{id_of(cleo)}", removal).status() == 200
+    sam_id = id_of(hire("sam", :supervisor))
+    kept = try_invite_again(cleo, sam_id).text_at("code")
+    expect try_remove(id_of(cleo), removal).status() == 200
     expect refusal(join(kept, "a thief's password")) == "403 bad_code"
     expect try_log_in("sam", "a thief's password").status() == 401
 
-    expect join(cora.post(path, "").text_at("code"), "sam password").status() == 204
+    expect join(try_invite_again(cora, sam_id).text_at("code"), "sam password").status() == 204
   })
 }
-
-type Removal = disabled | moved_to_intake | invited_again
 
 test "an invitation that's withdrawn stays so once its sender has their account back" {
   removal = each(Removal.all)
   with_server(() => {
     (cora, cleo) = (coordinator(), hire("cleo", :coordinator))
-    maxs = cleo.post("/people", `{"name":"max","role":"coordinator"}`)
-    mias = cleo.post("/people", `{"name":"mia","role":"volunteer"}`)
+    maxs = try_invite(cleo, "max", :coordinator)
+    mias = try_invite(cleo, "mia", :volunteer)
     expect join(mias.text_at("code"), "mia password").status() == 204
-    (neds, path) = (try_invite("ned", :volunteer), "/people/{id_of(cleo)}")
-    last_reply = match removal {
-      :disabled => {
-        expect cora.patch(path, `{"is_disabled":true}`).status() == 200
-        cora.patch(path, `{"is_disabled":false}`)
-      }
-      :moved_to_intake => {
-        expect cora.patch(path, `{"role":"intake"}`).status() == 200
-        cora.patch(path, `{"role":"coordinator"}`)
-      }
-      :invited_again => cora.post("{path}/invitation", "")
+    (neds, cleo_id) = (try_invite(coordinator(), "ned", :volunteer), id_of(cleo))
+    removed = try_remove(cleo_id, removal)
+    expect removed.status() == 200
+    match removal {
+      :disabled => expect try_set_disabled(cora, cleo_id, false).status() == 200
+      :moved_to_intake => expect try_set_role(cora, cleo_id, :coordinator).status() == 200
+      :invited_again => {}
     }
 
-    expect last_reply.status() == 200
     expect refusal(join(maxs.text_at("code"), "max password")) == "403 bad_code"
     kill()
     start([])
@@ -184,10 +188,10 @@ test "an invitation that's withdrawn stays so once its sender has their account 
     expect join(neds.text_at("code"), "ned password").status() == 204
 
     if removal is :invited_again {
-      expect join(last_reply.text_at("code"), "cleo password").status() == 204
+      expect join(removed.text_at("code"), "cleo password").status() == 204
     }
 
-    new_code = log_in("cleo").post("/people/{maxs.text_at("id")}/invitation", "").text_at("code")
+    new_code = try_invite_again(log_in("cleo"), maxs.text_at("id")).text_at("code")
     expect refusal(join(maxs.text_at("code"), "max password")) == "403 bad_code"
     expect join(new_code, "max password").status() == 204
   })
@@ -221,21 +225,20 @@ test "whatever happens to their senders, just the codes that were never withdraw
 ) {
   with_server(() => {
     cora = coordinator()
-    paths = Sender.all.map(sender => "/people/{id_of(hire(sender.name, :coordinator))}")
+    sender_ids = Sender.all.map(sender => id_of(hire(sender.name, :coordinator)))
     var sent = List<SentCode>(), invitee_ids = List<Text>()
     for i, invitee in Invitee.all {
-      person = json.object().put("name", invitee.name).put("role", "coordinator").finish()
-      reply = log_in(Sender.all[i].name).post("/people", person)
+      reply = try_invite(log_in(Sender.all[i].name), invitee.name, :coordinator)
       invitee_ids.push(reply.text_at("id"))
       sent.push(SentCode { code: reply.text_at("code"), sender: Sender.all[i], invitee })
     }
 
     var is_disabled = [false; 2], is_coordinator = [true; 2]
     for (sender, step) in steps {
-      (who, path) = (Int(sender), paths[Int(sender)])
+      (who, id) = (Int(sender), sender_ids[Int(sender)])
       match step {
         :invites(invitee) => if is_coordinator[who] and not is_disabled[who] {
-          reply = log_in(sender.name).post("/people/{invitee_ids[Int(invitee)]}/invitation", "")
+          reply = try_invite_again(log_in(sender.name), invitee_ids[Int(invitee)])
           for edit earlier in sent {
             if earlier.invitee == invitee { earlier.is_good = false }
           }
@@ -243,20 +246,20 @@ test "whatever happens to their senders, just the codes that were never withdraw
           sent.push(SentCode { code: reply.text_at("code"), sender, invitee })
         }
         :set_disabled(to) => {
-          expect cora.patch(path, json.object().put("is_disabled", to).finish()).status() == 200
+          expect try_set_disabled(cora, id, to).status() == 200
           is_disabled[who] = to
         }
         :set_coordinator(to) => {
-          role = if to { `{"role":"coordinator"}` } else { `{"role":"supervisor"}` }
-          expect cora.patch(path, role).status() == 200
+          role: Role = if to { :coordinator } else { :supervisor }
+          expect try_set_role(cora, id, role).status() == 200
           is_coordinator[who] = to
         }
         :is_invited_again => if not is_disabled[who] {
-          code = cora.post("{path}/invitation", "").text_at("code")
+          code = try_invite_again(cora, id).text_at("code")
           expect join(code, "{sender} password").status() == 204
         }
         :logs_out => if not is_disabled[who] {
-          expect log_in(sender.name).post("/logout", "").status() == 204
+          expect try_log_out(log_in(sender.name)).status() == 204
         }
       }
 
@@ -281,12 +284,9 @@ test "whatever happens to their senders, just the codes that were never withdraw
 test "a code that's sent as its sender is invited again never works" {
   with_server(() => {
     (cora, cleo) = (coordinator(), hire("cleo", :coordinator))
-    path = "/people/{id_of(cleo)}/invitation"
+    cleo_id = id_of(cleo)
     (cleos, maxs) = simulate(only: [], () => {
-      tasks.all(
-        () => cora.post(path, ""),
-        () => cleo.post("/people", `{"name":"max","role":"coordinator"}`),
-      )
+      tasks.all(() => try_invite_again(cora, cleo_id), () => try_invite(cleo, "max", :coordinator))
     })
 
     expect join(cleos.text_at("code"), "cleo password").status() == 204
@@ -300,9 +300,9 @@ test "the log says whose access was changed" {
     (cora, id) = (coordinator(), id_of(hire("sam", :supervisor)))
     since = checkpoint()
     _ = match each(0..3) {
-      0 => cora.patch("/people/{id}", `{"role":"volunteer"}`)
-      1 => cora.patch("/people/{id}", `{"is_disabled":true}`)
-      else => cora.post("/people/{id}/invitation", "")
+      0 => try_set_role(cora, id, :volunteer)
+      1 => try_set_disabled(cora, id, true)
+      else => try_invite_again(cora, id)
     }
 
     expect since.was_logged(id)
@@ -324,13 +324,13 @@ test "whatever is done to accounts, only people who are still there are counted 
   with_server(() => {
     (cora, ivy) = (coordinator(), hire("ivy", :intake))
     team = [on_shift("vera", :volunteer), on_shift("tia", :trainee), on_shift("sam", :supervisor)]
-    paths = team.map(person => "/people/{id_of(person)}")
+    ids = team.map(person => id_of(person))
     var codes: List<Text> = ["", "", ""], is_there = [true; 3], is_disabled = [false; 3]
     for (who, step) in steps {
-      path = paths[Int(who)]
+      id = ids[Int(who)]
       match step {
         :invite_again => {
-          reply = cora.post("{path}/invitation", "")
+          reply = try_invite_again(cora, id)
           if is_disabled[Int(who)] {
             expect refusal(reply) == "409 disabled"
           } else {
@@ -338,13 +338,13 @@ test "whatever is done to accounts, only people who are still there are counted 
           }
         }
         :use_code => _ = join(codes[Int(who)], "{who} password")
-        :disable => expect cora.patch(path, `{"is_disabled":true}`).status() == 200
-        :enable => expect cora.patch(path, `{"is_disabled":false}`).status() == 200
+        :disable => expect try_set_disabled(cora, id, true).status() == 200
+        :enable => expect try_set_disabled(cora, id, false).status() == 200
         :start_shift => if signed_in(who.name) is some(person) {
           is_there[Int(who)] = plan_shift(person, 480).status() == 200
         }
         :log_out => if signed_in(who.name) is some(person) {
-          expect person.post("/logout", "").status() == 204
+          expect try_log_out(person).status() == 204
         }
       }
 

@@ -2,7 +2,7 @@ import server/scenarios { TestClient, anonymous }
 import server/two_worlds
 import ./scene {
   add_ticket, call_for_help, claim_ticket, finish_ticket, hire, id_of, keep, on_shift, pass,
-  rate_ticket, with_server,
+  raise_ticket, rate_ticket, with_server,
 }
 import ./state { Role }
 
@@ -33,7 +33,7 @@ test "no reply to an outsider tells a rating, a break or a debriefing" {
     // By now the lighter rating's break is over, and the other's isn't.
     pass(3m)
     ids = List.filled_by(3, _ => add_ticket(ivy, :routine))
-    expect ivy.put("/tickets/{ids[0]}/urgency", `{"urgency":"urgent"}`).status() == 200
+    expect raise_ticket(ivy, ids[0], :urgent).status() == 200
     expect vic.post("/tickets/{claim_ticket(vic)}/requeue", "").status() == 200
     expect rate_ticket(vic, ids[0], 1).status() == 200
     pass(3m)

@@ -9,6 +9,14 @@ pub fn with_server(scene: fn()) {
   scenarios.run(main.main, settings: settings, scene)
 }
 
+// Moves the date on, and gives the server's jobs time to notice.
+pub fn pass(time: Duration) {
+  move_clock(time - 3s)
+  wait(3s)
+}
+
+// ## Accounts
+
 pub fn try_log_in(name: Str, password: Str) -> Reply {
   anonymous().post("/login", json.object().put("name", name).put("password", password).finish())
 }
@@ -17,10 +25,16 @@ pub fn log_in(name: Str) -> TestClient {
   as_user(name).with_login(try_log_in(name, "{name} password"))
 }
 
+pub fn try_log_out(person: TestClient) -> Reply { person.post("/logout", "") }
+
 pub fn coordinator() -> TestClient { log_in("cora") }
 
-pub fn try_invite(name: Str, role: Role) -> Reply {
-  coordinator().post("/people", json.object().put("name", name).put("role", role.name).finish())
+pub fn try_invite(sender: TestClient, name: Str, role: Role) -> Reply {
+  sender.post("/people", json.object().put("name", name).put("role", role.name).finish())
+}
+
+pub fn try_invite_again(sender: TestClient, id: Str) -> Reply {
+  sender.post("/people/{id}/invitation", "")
 }
 
 pub fn join(code: Str, password: Str) -> Reply {
@@ -29,11 +43,26 @@ pub fn join(code: Str, password: Str) -> Reply {
 
 // Invites someone, and returns their client once they've joined and logged in.
 pub fn hire(name: Str, role: Role) -> TestClient {
-  expect join(try_invite(name, role).text_at("code"), "{name} password").status() == 204
+  code = try_invite(coordinator(), name, role).text_at("code")
+  expect join(code, "{name} password").status() == 204
   log_in(name)
 }
 
 pub fn id_of(person: TestClient) -> Text { person.get("/me").text_at("id") }
+
+pub fn try_set_disabled(manager: TestClient, id: Str, is_disabled: Bool) -> Reply {
+  manager.patch("/people/{id}", json.object().put("is_disabled", is_disabled).finish())
+}
+
+pub fn try_set_role(manager: TestClient, id: Str, role: Role) -> Reply {
+  manager.patch("/people/{id}", json.object().put("role", role.name).finish())
+}
+
+pub fn try_set_limit(manager: TestClient, id: Str, limit: Int) -> Reply {
+  manager.patch("/people/{id}", json.object().put("trainee_limit", limit).finish())
+}
+
+// ## Replies
 
 // Returns the status and the code of a refusal, as in "409 on_break".
 pub fn refusal(reply: Reply) -> Text { "{reply.status()} {reply.text_at("error")}" }
@@ -42,6 +71,13 @@ pub fn has_field(reply: Reply, name: Str) -> Bool {
   expect reply.status() == 200
   reply.body.contains("\"{name}\":")
 }
+
+// Returns one field of each item of a list.
+pub fn listed(reply: Reply, field: Str = "id") -> List<Text> {
+  List.filled_by(reply.int_at("items.size"), i => reply.text_at("items.{i}.{field}"))
+}
+
+// ## Tickets
 
 // Returns the new ticket's id.
 pub fn add_ticket(intake: TestClient, urgency: Urgency) -> Text {
@@ -52,24 +88,19 @@ pub fn raise_ticket(person: TestClient, id: Str, urgency: Urgency) -> Reply {
   person.put("/tickets/{id}/urgency", json.object().put("urgency", urgency.name).finish())
 }
 
-// Returns one field of each item of a list.
-pub fn listed(reply: Reply, field: Str = "id") -> List<Text> {
-  List.filled_by(reply.int_at("items.size"), i => reply.text_at("items.{i}.{field}"))
-}
+pub fn ticket(id: Str) -> Reply { coordinator().get("/tickets/{id}") }
 
 pub fn ticket_status(viewer: TestClient, id: Str) -> Text {
   viewer.get("/tickets/{id}").text_at("status")
 }
 
-// Moves the date on, and gives the server's jobs time to notice.
-pub fn pass(time: Duration) {
-  move_clock(time - 3s)
-  wait(3s)
-}
+// ## Shifts
 
 pub fn plan_shift(person: TestClient, minutes: Int) -> Reply {
   person.put("/me/shift", json.object().put("ends_in_minutes", minutes).finish())
 }
+
+pub fn try_leave(person: TestClient) -> Reply { person.delete("/me/shift") }
 
 // Hires someone, and starts their shift.
 pub fn on_shift(name: Str, role: Role, minutes: Int = 480) -> TestClient {
@@ -80,13 +111,26 @@ pub fn on_shift(name: Str, role: Role, minutes: Int = 480) -> TestClient {
 
 pub fn availability(person: TestClient) -> Text { person.get("/me").text_at("availability") }
 
+// ## Conversations
+
 pub fn try_claim(counselor: TestClient) -> Reply { counselor.post("/queue/claim", "") }
 
 // Returns the id of the ticket that they're given.
 pub fn claim_ticket(counselor: TestClient) -> Text { try_claim(counselor).text_at("id") }
 
+// Adds a ticket, which this counselor claims, and returns its id.
+pub fn start_talking(counselor: TestClient, intake: TestClient, urgency: Urgency) -> Text {
+  id = add_ticket(intake, urgency)
+  expect claim_ticket(counselor) == id
+  id
+}
+
 pub fn call_for_help(counselor: TestClient, id: Str) -> Reply {
   counselor.post("/tickets/{id}/help", "")
+}
+
+pub fn answer_call(person: TestClient, id: Str) -> Reply {
+  person.post("/tickets/{id}/help/answer", "")
 }
 
 pub fn keep(counselor: TestClient, id: Str) -> Reply { counselor.post("/tickets/{id}/keep", "") }

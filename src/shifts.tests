@@ -1,7 +1,8 @@
 import server/scenarios { TestClient, kill, move_clock, start }
 import ./scene {
   add_ticket, availability, claim_ticket, coordinator, finish_ticket, hire, id_of, join, listed,
-  log_in, on_shift, pass, plan_shift, rate_ticket, refusal, ticket_status, try_claim, with_server,
+  log_in, on_shift, pass, plan_shift, rate_ticket, refusal, ticket_status, try_claim,
+  try_invite_again, try_leave, try_log_out, with_server,
 }
 
 with scenarios
@@ -15,7 +16,7 @@ test "a shift ends when its time is up, unless it was extended" {
     expect availability(vera) == "off_shift"
     expect listed(coordinator().get("/roster"), "name") == ["vic"]
 
-    expect vic.delete("/me/shift").status() == 204
+    expect try_leave(vic).status() == 204
     expect availability(vic) == "off_shift"
   })
 }
@@ -38,7 +39,7 @@ test "a supervisor who has logged out stays off shift when the clock is set back
     (cora, sam) = (coordinator(), on_shift("sam", :supervisor, 240))
     (tom, tia) = (on_shift("tom", :trainee, 240), on_shift("tia", :trainee, 240))
     (ivy, toms) = (hire("ivy", :intake), add_ticket(sam, :routine))
-    expect claim_ticket(tom) == toms and sam.post("/logout", "").status() == 204
+    expect claim_ticket(tom) == toms and try_log_out(sam).status() == 204
     move_clock(-1h)
     urgent = add_ticket(ivy, :urgent)
     for _ in 0..2 {
@@ -61,9 +62,9 @@ type Departure = logs_out | is_invited_again
 fn depart_and_log_in(name: Str, departure: Departure) -> TestClient {
   person = log_in(name)
   match departure {
-    :logs_out => expect person.post("/logout", "").status() == 204
+    :logs_out => expect try_log_out(person).status() == 204
     :is_invited_again => {
-      code = coordinator().post("/people/{id_of(person)}/invitation", "").text_at("code")
+      code = try_invite_again(coordinator(), id_of(person)).text_at("code")
       expect join(code, "{name} password").status() == 204
     }
   }
@@ -103,8 +104,7 @@ test "a clock that's set back lengthens a shift that ran out by itself" {
 test "a clock that's set back puts off the next try at moving a trainee" {
   with_server(() => {
     (sam, tom) = (on_shift("sam", :supervisor, 240), on_shift("tom", :trainee, 240))
-    expect add_ticket(sam, :routine) == claim_ticket(tom)
-      and sam.post("/logout", "").status() == 204
+    expect add_ticket(sam, :routine) == claim_ticket(tom) and try_log_out(sam).status() == 204
     move_clock(-1h)
     _ = on_shift("sue", :supervisor, 240)
     pass(60m)

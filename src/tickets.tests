@@ -96,9 +96,8 @@ test "a raised ticket keeps its place by arrival, and can't be lowered again" {
   with_server(() => {
     ivy = hire("ivy", :intake)
     (first, second) = (add_ticket(ivy, :routine), add_ticket(ivy, :urgent))
-    expect ivy.put("/tickets/{first}/urgency", `{"urgency":"urgent"}`).status() == 200
-    expect refusal(ivy.put("/tickets/{first}/urgency", `{"urgency":"routine"}`))
-      == "409 less_urgent"
+    expect raise_ticket(ivy, first, :urgent).status() == 200
+    expect refusal(raise_ticket(ivy, first, :routine)) == "409 less_urgent"
     pass(3h)
     expect listed(ivy.get("/queue")) == [first, second]
   })
@@ -127,7 +126,7 @@ test "only a supervisor can withdraw an urgent ticket" {
     (routine, urgent) = (add_ticket(ivy, :routine), add_ticket(ivy, :urgent))
     expect ivy.post("/tickets/{routine}/withdraw", "").text_at("status") == "withdrawn"
     expect refusal(ivy.post("/tickets/{routine}/withdraw", "")) == "409 not_waiting"
-    expect refusal(ivy.put("/tickets/{routine}/urgency", `{"urgency":"urgent"}`)) == "409 closed"
+    expect refusal(raise_ticket(ivy, routine, :urgent)) == "409 closed"
     expect refusal(ivy.post("/tickets/{urgent}/withdraw", "")) == "403 not_allowed"
     expect sam.post("/tickets/{urgent}/withdraw", "").text_at("status") == "withdrawn"
     expect listed(ivy.get("/queue")).is_empty()
