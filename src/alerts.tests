@@ -3,9 +3,9 @@ import server/scenarios { OpenStream, TestClient, set_disk_fault, wait }
 import ./conversations
 import ./demand
 import ./scene {
-  add_ticket, answer_call, call_for_help, claim_ticket, converse, coordinator, debrief, hire, id_of,
-  keep, listed, on_shift, pass, plan_shift, raise_ticket, refusal, start_talking, ticket_status,
-  try_claim, try_invite_again, try_leave, try_log_out, try_set_disabled, try_set_role, with_server,
+  Departure, add_ticket, answer_call, call_for_help, claim_ticket, converse, coordinator, debrief,
+  hire, id_of, keep, listed, on_shift, pass, plan_shift, raise_ticket, refusal, start_talking,
+  ticket_status, try_claim, try_depart, try_leave, try_log_out, try_set_role, with_server,
 }
 import ./help
 import ./shifts
@@ -137,25 +137,18 @@ fn quiet_stream(supervisor: TestClient) -> OpenStream {
   live
 }
 
-type Departure = leaves | shortens_shift | is_disabled | is_invited_again
-
 test "the stream tells at once when the last free volunteer, or their supervisor, goes" {
-  (departure, is_trainee) = (each(Departure.all), each(false, true))
+  departure = each(Departure.leaves, :shortens_shift, :logs_out, :is_disabled, :is_invited_again)
+  is_trainee = each(false, true)
   with_server(() => {
-    (cora, sam) = (coordinator(), hire("sam", :supervisor))
+    sam = hire("sam", :supervisor)
     if is_trainee { _ = on_shift("tia", :trainee) }
     last = on_shift("lee", if is_trainee { :supervisor } else { :volunteer })
-    (id, lee_id) = (add_ticket(sam, :urgent), id_of(last))
+    id = add_ticket(sam, :urgent)
     live = quiet_stream(sam)
     expect live.read_for(5s).is_empty()
 
-    _ = match departure {
-      :leaves => try_leave(last)
-      :shortens_shift => plan_shift(last, 15)
-      :is_disabled => try_set_disabled(cora, lee_id, true)
-      :is_invited_again => try_invite_again(cora, lee_id)
-    }
-
+    _ = try_depart(last, departure)
     expect live.read_for(100ms).size == 1 and listed(sam.get("/alerts")) == [id]
     live.close()
   })

@@ -3,10 +3,10 @@ import server/scenarios {
   Reply, TestClient, checkpoint, count_writes_containing, day, kill, set_disk_fault, start, wait,
 }
 import ./scene {
-  add_ticket, answer_call, availability, call_for_help, claim_ticket, converse, coordinator,
-  finish_ticket, has_field, hire, id_of, listed, on_shift, pass, plan_shift, raise_ticket, refusal,
-  start_talking, ticket, ticket_status, try_claim, try_invite_again, try_leave, try_log_out,
-  try_set_disabled, with_server,
+  Departure, add_ticket, answer_call, availability, call_for_help, claim_ticket, come_back,
+  converse, coordinator, finish_ticket, has_field, hire, id_of, listed, on_shift, pass, plan_shift,
+  raise_ticket, refusal, start_talking, ticket, ticket_status, try_claim, try_depart, try_log_out,
+  with_server,
 }
 import ./state { Role }
 
@@ -297,41 +297,24 @@ test "a helper loses their call at their planned end, even if nothing can be sav
   })
 }
 
-type Departure = leaves | runs_out | logs_out | is_disabled | is_invited_again
-
 test "however a helper's shift ends, the call is shown at once, and a new shift doesn't hide it" {
-  (departure, is_trainee) = (each(Departure.all), each(false, true))
+  departure = each(Departure.leaves, :runs_out, :logs_out, :is_disabled, :is_invited_again)
+  is_trainee = each(false, true)
   with_server(() => {
     sam = on_shift("sam", :supervisor)
     id = start_calling(on_shift("lee", if is_trainee { :trainee } else { :volunteer }), sam)
-    (sam_id, unanswered) = (id_of(sam), ticket(id).json_at("help"))
+    unanswered = ticket(id).json_at("help")
     expect answer_call(sam, id).status() == 200
     expect plan_shift(sam, 1).text_at("availability") == "helping"
 
-    reply = match departure {
-      :leaves => try_leave(sam)
-      :runs_out => {
-        wait(1m)
-        sam.get("/me")
-      }
-      :logs_out => try_log_out(sam)
-      :is_disabled => try_set_disabled(coordinator(), sam_id, true)
-      :is_invited_again => try_invite_again(coordinator(), sam_id)
-    }
-
+    reply = try_depart(sam, departure)
     if is_trainee and departure is :leaves | :is_disabled {
       expect refusal(reply) == "409 backing_trainees" and availability(sam) == "helping"
       return
     }
 
     expect alerts() == [id] and ticket(id).json_at("help") == unanswered
-    if departure is :is_disabled {
-      expect try_set_disabled(coordinator(), sam_id, false).status() == 200
-    } else if departure is :is_invited_again {
-      expect scene.join(reply.text_at("code"), "sam password").status() == 204
-    }
-
-    expect plan_shift(scene.log_in("sam"), 60).text_at("availability") == "available"
+    expect plan_shift(come_back("sam", departure, reply), 60).text_at("availability") == "available"
     expect alerts() == [id] and ticket(id).json_at("help") == unanswered
   })
 }

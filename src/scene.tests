@@ -111,6 +111,39 @@ pub fn on_shift(name: Str, role: Role, minutes: Int = 480) -> TestClient {
 
 pub fn availability(person: TestClient) -> Text { person.get("/me").text_at("availability") }
 
+// The ways in which someone who is on shift can stop being counted on.
+pub type Departure = leaves | shortens_shift | runs_out | logs_out | is_disabled | is_invited_again
+
+// Leaving and being disabled may be refused.
+pub fn try_depart(person: TestClient, departure: Departure) -> Reply {
+  match departure {
+    :leaves => try_leave(person)
+    :shortens_shift => plan_shift(person, 15)
+    :runs_out => {
+      reply = plan_shift(person, 1)
+      wait(1m)
+      reply
+    }
+    :logs_out => try_log_out(person)
+    :is_disabled => try_set_disabled(coordinator(), id_of(person), true)
+    :is_invited_again => try_invite_again(coordinator(), id_of(person))
+  }
+}
+
+// Takes the reply from `try_depart`. Returns their client once they've logged in, with no new
+// shift.
+pub fn come_back(name: Str, departure: Departure, departed: Reply) -> TestClient {
+  match departure {
+    :leaves | :logs_out => expect departed.status() == 204
+    :shortens_shift | :runs_out => expect departed.status() == 200
+    :is_disabled =>
+      expect try_set_disabled(coordinator(), departed.text_at("id"), false).status() == 200
+    :is_invited_again => expect join(departed.text_at("code"), "{name} password").status() == 204
+  }
+
+  log_in(name)
+}
+
 // ## Conversations
 
 pub fn try_claim(counselor: TestClient) -> Reply { counselor.post("/queue/claim", "") }

@@ -1,8 +1,8 @@
 import server/scenarios { TestClient, kill, move_clock, start }
 import ./scene {
-  add_ticket, availability, claim_ticket, coordinator, finish_ticket, hire, id_of, join, listed,
-  log_in, on_shift, pass, plan_shift, rate_ticket, refusal, ticket_status, try_claim,
-  try_invite_again, try_leave, try_log_out, with_server,
+  Departure, add_ticket, availability, claim_ticket, come_back, coordinator, finish_ticket, hire,
+  listed, log_in, on_shift, pass, plan_shift, rate_ticket, refusal, ticket_status, try_claim,
+  try_depart, try_leave, try_log_out, with_server,
 }
 
 with scenarios
@@ -56,29 +56,13 @@ test "a supervisor who has logged out stays off shift when the clock is set back
   })
 }
 
-type Departure = logs_out | is_invited_again
-
-// Returns their client once they've logged in again, with no new shift.
-fn depart_and_log_in(name: Str, departure: Departure) -> TestClient {
-  person = log_in(name)
-  match departure {
-    :logs_out => expect try_log_out(person).status() == 204
-    :is_invited_again => {
-      code = try_invite_again(coordinator(), id_of(person)).text_at("code")
-      expect join(code, "{name} password").status() == 204
-    }
-  }
-
-  log_in(name)
-}
-
 test "a volunteer who went during a conversation gets no other when the clock is set back" {
-  departure = each(Departure.all)
+  departure = each(Departure.logs_out, :is_invited_again)
   with_server(() => {
     (cora, ivy) = (coordinator(), hire("ivy", :intake))
     id = add_ticket(ivy, :routine)
     expect claim_ticket(on_shift("vera", :volunteer, 240)) == id
-    vera = depart_and_log_in("vera", departure)
+    vera = come_back("vera", departure, try_depart(log_in("vera"), departure))
     move_clock(-1h)
     expect ticket_status(cora, id) == "needs_handover" and listed(cora.get("/alerts")) == [id]
 
