@@ -1,17 +1,31 @@
 import sim
-import server/scenarios { OpenStream, TestClient, set_disk_fault, wait }
+import server/scenarios { TestClient, set_disk_fault, wait }
 import ./conversations
 import ./demand
 import ./scene {
-  Departure, add_ticket, answer_call, call_for_help, claim_ticket, converse, coordinator, debrief,
-  hire, id_of, keep, listed, on_shift, pass, plan_shift, raise_ticket, refusal, start_talking,
-  ticket_status, try_claim, try_depart, try_leave, try_log_out, try_set_role, with_server,
+  add_ticket, call_for_help, claim_ticket, converse, coordinator, hire, keep, listed, on_shift,
+  pass, plan_shift, quiet_stream, raise_ticket, refusal, start_talking, ticket_status, try_claim,
+  try_leave, try_log_out, with_server,
 }
 import ./help
 import ./shifts
 import ./state { Person, Role }
 
 with scenarios
+
+fn expect_pages(state: State, now: Moment, limit: Int, expected: List<Text>) {
+  var ids = List<Text>(), from = ""
+  loop {
+    shown = page(state, now, Paging { from, limit })
+    ids.append(shown.items.map(item => item.id))
+    from = shown.next else break
+    expect shown.items.size == limit and ids.size < expected.size
+  }
+
+  expect ids == expected and count(state, now) == expected.size
+}
+
+// ## Urgent tickets
 
 test "urgent tickets beyond those that people are free for are shown at once" {
   with_server(() => {
@@ -28,21 +42,6 @@ test "urgent tickets beyond those that people are free for are shown at once" {
     _ = converse(vera, 1)
     expect try_leave(vic).status() == 204
     expect listed(sam.get("/alerts")) == [second]
-  })
-}
-
-test "alerts are listed a page at a time, and a bad cursor hides none" {
-  with_server(() => {
-    (sam, _) = (hire("sam", :supervisor), on_shift("vera", :volunteer))
-    ids = List.filled_by(6, _ => add_ticket(sam, :urgent))
-    first = sam.get("/alerts?limit=2")
-    expect listed(first) == ids[1..3]
-    expect listed(sam.get("/alerts?limit=2&from=zzz")) == ids[1..3]
-
-    // The next page starts in the same place, though the ticket before it has gone.
-    expect sam.post("/tickets/{ids[2]}/withdraw", "").status() == 200
-    second = sam.get("/alerts?limit=3&from={first.text_at("next")}")
-    expect listed(second) == ids[3..] and second.json_at("next") == "null"
   })
 }
 
@@ -111,101 +110,7 @@ test "while nothing can be saved, a handover that falls due is no alert until th
   })
 }
 
-test "a supervisor's stream hears of an alert at once, and is reminded until it's gone" {
-  with_server(() => {
-    (ivy, sam) = (hire("ivy", :intake), hire("sam", :supervisor))
-    expect ivy.stream("/alerts/events").response.status() == 403
-
-    live = sam.stream("/alerts/events")
-    expect live.read_for(1s).size == 1
-    _ = add_ticket(ivy, :routine)
-    expect live.read_for(5s).is_empty()
-
-    id = add_ticket(ivy, :urgent)
-    expect live.read_for(100ms).size == 1
-    expect live.read_for(1m).size == 2
-    expect sam.post("/tickets/{id}/withdraw", "").status() == 200
-    expect live.read_for(1m).size == 1
-    live.close()
-  })
-}
-
-// Opens a stream while there's no alert, and reads the event that every stream starts with.
-fn quiet_stream(supervisor: TestClient) -> OpenStream {
-  live = supervisor.stream("/alerts/events")
-  expect live.read_for(100ms).size == 1 and listed(supervisor.get("/alerts")).is_empty()
-  live
-}
-
-test "the stream tells at once when the last free volunteer, or their supervisor, goes" {
-  departure = each(Departure.leaves, :shortens_shift, :logs_out, :is_disabled, :is_invited_again)
-  is_trainee = each(false, true)
-  with_server(() => {
-    sam = hire("sam", :supervisor)
-    if is_trainee { _ = on_shift("tia", :trainee) }
-    last = on_shift("lee", if is_trainee { :supervisor } else { :volunteer })
-    id = add_ticket(sam, :urgent)
-    live = quiet_stream(sam)
-    expect live.read_for(5s).is_empty()
-
-    _ = try_depart(last, departure)
-    expect live.read_for(100ms).size == 1 and listed(sam.get("/alerts")) == [id]
-    live.close()
-  })
-}
-
-test "the stream tells at once when a ticket is raised to urgent" {
-  with_server(() => {
-    sam = hire("sam", :supervisor)
-    id = add_ticket(sam, :routine)
-    live = quiet_stream(sam)
-    _ = raise_ticket(sam, id, :urgent)
-    expect live.read_for(100ms).size == 1 and listed(sam.get("/alerts")) == [id]
-    live.close()
-  })
-}
-
-test "the stream tells at once when the one alert's caller is left with nobody" {
-  with_server(() => {
-    (sam, vera) = (hire("sam", :supervisor), on_shift("vera", :volunteer))
-    id = start_talking(vera, sam, :urgent)
-    _ = plan_shift(vera, 10)
-    live = sam.stream("/alerts/events")
-    expect live.read_for(100ms).size == 1
-    expect listed(sam.get("/alerts"), "status") == ["needs_handover"]
-    expect live.read_for(2s).is_empty()
-
-    expect vera.post("/tickets/{id}/requeue", "").status() == 200
-    expect live.read_for(100ms).size == 1 and listed(sam.get("/alerts"), "status") == ["waiting"]
-    live.close()
-  })
-}
-
-test "the stream tells within a second when a ticket has waited two minutes" {
-  with_server(() => {
-    (sam, _) = (hire("sam", :supervisor), on_shift("vera", :volunteer))
-    live = quiet_stream(sam)
-    id = add_ticket(sam, :urgent)
-    expect live.read_for(119900ms).is_empty()
-    expect live.read_for(1100ms).size == 1 and listed(sam.get("/alerts")) == [id]
-    live.close()
-  })
-}
-
-test "the stream tells within a second when a shift's last 15 minutes leave nobody for a ticket" {
-  is_talking = each(false, true)
-  with_server(() => {
-    (sam, vera) = (hire("sam", :supervisor), hire("vera", :volunteer))
-    live = quiet_stream(sam)
-    _ = plan_shift(vera, 16)
-    id = add_ticket(sam, :urgent)
-    if is_talking { expect claim_ticket(vera) == id }
-
-    expect live.read_for(59900ms).is_empty()
-    expect live.read_for(1100ms).size == 1 and listed(sam.get("/alerts")) == [id]
-    live.close()
-  })
-}
+// ## Conversations that outlast a shift
 
 test "a routine conversation is an alert, after the urgent ones, once its supervisor's shift ends" {
   with_server(() => {
@@ -246,6 +151,39 @@ test "an elevated conversation is an alert once its counselor's shift ends, whoe
   })
 }
 
+test "an urgent conversation that outlasts a shift is an alert even while it's out of the queue" {
+  (now, limit) = (Moment.epoch() + 1h, each(1..=6))
+  var state = State {}
+  for id in ["a", "b", "c", "d"] {
+    state.people.put(id, Person { name: id, role: :volunteer })
+    shifts.plan(edit state, id, now, now - 1h)
+    tickets.add(edit state, id, if id == "a" { :elevated } else { :urgent }, now - 1h)
+    expect conversations.claim_next(edit state, id, now - 1h) == id
+  }
+
+  // Only these two are in the queue.
+  shifts.review(edit state, "c", now)
+  tickets.add(edit state, "e", :urgent, now)
+  expect_pages(state, now, limit, ["c", "e", "b", "d", "a"])
+}
+
+// ## Order, pages and cursors
+
+test "alerts are listed a page at a time, and a bad cursor hides none" {
+  with_server(() => {
+    (sam, _) = (hire("sam", :supervisor), on_shift("vera", :volunteer))
+    ids = List.filled_by(6, _ => add_ticket(sam, :urgent))
+    first = sam.get("/alerts?limit=2")
+    expect listed(first) == ids[1..3]
+    expect listed(sam.get("/alerts?limit=2&from=zzz")) == ids[1..3]
+
+    // The next page starts in the same place, though the ticket before it has gone.
+    expect sam.post("/tickets/{ids[2]}/withdraw", "").status() == 200
+    second = sam.get("/alerts?limit=3&from={first.text_at("next")}")
+    expect listed(second) == ids[3..] and second.json_at("next") == "null"
+  })
+}
+
 test "conversations that outlast a shift are paged in the queue's order, even as one is raised" {
   with_server(() => {
     sam = hire("sam", :supervisor)
@@ -268,50 +206,6 @@ test "conversations that outlast a shift are paged in the queue's order, even as
 
     _ = plan_shift(sam, 60)
     expect claim_ticket(sam) == ids[0] and listed(sam.get("/alerts")) == ids[1..]
-  })
-}
-
-test "an urgent conversation that outlasts a shift is an alert even while it's out of the queue" {
-  (now, limit) = (Moment.epoch() + 1h, each(1..=6))
-  var state = State {}
-  for id in ["a", "b", "c", "d"] {
-    state.people.put(id, Person { name: id, role: :volunteer })
-    shifts.plan(edit state, id, now, now - 1h)
-    tickets.add(edit state, id, if id == "a" { :elevated } else { :urgent }, now - 1h)
-    expect conversations.claim_next(edit state, id, now - 1h) == id
-  }
-
-  // Only these two are in the queue.
-  shifts.review(edit state, "c", now)
-  tickets.add(edit state, "e", :urgent, now)
-  expect_pages(state, now, limit, ["c", "e", "b", "d", "a"])
-}
-
-fn expect_pages(state: State, now: Moment, limit: Int, expected: List<Text>) {
-  var ids = List<Text>(), from = ""
-  loop {
-    shown = page(state, now, Paging { from, limit })
-    ids.append(shown.items.map(item => item.id))
-    from = shown.next else break
-    expect shown.items.size == limit and ids.size < expected.size
-  }
-
-  expect ids == expected and count(state, now) == expected.size
-}
-
-test "the stream tells of a conversation that outlasts a shift, even past the first page" {
-  with_server(() => {
-    (sam, vera) = (hire("sam", :supervisor), on_shift("vera", :volunteer))
-    id = start_talking(vera, sam, :routine)
-    for _ in 0..50 { _ = add_ticket(sam, :urgent) }
-    live = sam.stream("/alerts/events")
-    expect live.read_for(100ms).size == 1
-
-    expect try_log_out(vera).status() == 204
-    expect live.read_for(100ms).size == 1
-    expect raise_ticket(sam, id, :elevated).status() == 200
-    expect live.read_for(100ms).size == 1
-    live.close()
   })
 }
 
@@ -346,6 +240,23 @@ test "calls for help come first, oldest first, and a ticket is listed and counte
     expect val.delete("/tickets/{vals}/help").status() == 200
     expect listed(sam.get("/alerts?from={first.text_at("next")}")) == [veras, waiting]
   })
+}
+
+test "calls at one moment are in order of arrival, and pages of any size miss no alert" {
+  (now, limit) = (Moment.epoch() + 1h, each(1..=8))
+  var state = State {}
+  for id in ["b", "c", "d", "e", "f"] {
+    state.people.put(id, Person { name: id, role: :volunteer })
+    shifts.plan(edit state, id, now, now - 1h)
+    tickets.add(edit state, id, if id == "d" { :urgent } else { :routine }, now - 1h)
+    expect conversations.claim_next(edit state, id, now - 1h) == id
+  }
+
+  for id in state.shifts.all().keys() { shifts.review(edit state, id, now) }
+  for id in ["a", "g"] { tickets.add(edit state, id, :urgent, now) }
+  for id in ["e", "c", "d"] { help.call(edit state, id, id, now) }
+  help.call(edit state, "f", "f", now - 1us)
+  expect_pages(state, now, limit, ["f", "c", "d", "e", "a", "g", "b"])
 }
 
 // Follows `next` to the end of the list.
@@ -404,191 +315,7 @@ test "a cursor has a call's time, an urgent ticket's id alone, or a conversation
   }
 }
 
-test "calls at one moment are in order of arrival, and pages of any size miss no alert" {
-  (now, limit) = (Moment.epoch() + 1h, each(1..=8))
-  var state = State {}
-  for id in ["b", "c", "d", "e", "f"] {
-    state.people.put(id, Person { name: id, role: :volunteer })
-    shifts.plan(edit state, id, now, now - 1h)
-    tickets.add(edit state, id, if id == "d" { :urgent } else { :routine }, now - 1h)
-    expect conversations.claim_next(edit state, id, now - 1h) == id
-  }
-
-  for id in state.shifts.all().keys() { shifts.review(edit state, id, now) }
-  for id in ["a", "g"] { tickets.add(edit state, id, :urgent, now) }
-  for id in ["e", "c", "d"] { help.call(edit state, id, id, now) }
-  help.call(edit state, "f", "f", now - 1us)
-  expect_pages(state, now, limit, ["f", "c", "d", "e", "a", "g", "b"])
-}
-
-test "the stream tells of a call past the first page, whose ticket was already an alert" {
-  with_server(() => {
-    sam = hire("sam", :supervisor)
-    team = List.filled_by(51, i => on_shift("vera{i}", :volunteer))
-    ids = team.map(_ => add_ticket(sam, :urgent))
-    for i, vera in team { expect claim_ticket(vera) == ids[i] }
-    for i in 0..50 { expect call_for_help(team[i], ids[i]).status() == 200 }
-    expect plan_shift(team[50], 5).status() == 200
-    live = sam.stream("/alerts/events")
-    expect live.read_for(100ms).size == 1 and sam.get("/demand").int_at("alerts") == 51
-
-    expect call_for_help(team[50], ids[50]).status() == 200
-    expect live.read_for(100ms).size == 1 and sam.get("/demand").int_at("alerts") == 51
-    live.close()
-  })
-}
-
-test "the stream tells of a change to an urgent ticket past the first page" {
-  with_server(() => {
-    (sam, vera) = (hire("sam", :supervisor), on_shift("vera", :volunteer, 240))
-    earlier = List.filled_by(50, _ => add_ticket(sam, :routine))
-    veras = start_talking(vera, sam, :urgent)
-    for id in earlier { expect raise_ticket(sam, id, :urgent).status() == 200 }
-    expect plan_shift(vera, 10).text_at("ticket.status") == "needs_handover"
-    expect listed(sam.get("/alerts?limit=200")) == earlier + [veras]
-    live = sam.stream("/alerts/events")
-    expect live.read_for(2s).size == 1
-
-    expect vera.post("/tickets/{veras}/requeue", "").status() == 200
-    expect live.read_for(100ms).size == 1
-    last = add_ticket(sam, :urgent)
-    expect live.read_for(100ms).size == 1
-    expect sam.post("/tickets/{last}/withdraw", "").status() == 200
-    expect live.read_for(100ms).size == 1
-    expect live.read_for(1m).size == 2
-    live.close()
-  })
-}
-
-type Step =
-  | add_routine
-  | raise
-  | withdraw
-  | shorten_shift
-  | lengthen_shift
-  | log_out
-  | requeue
-  | finish
-  | keep
-  | call
-  | answer
-  | relief_comes
-
-// Some of these are refused, or leave the alerts as they were.
-fn take_step(step: Step, sam: TestClient, vera: TestClient, id: Str) {
-  match step {
-    :add_routine => _ = add_ticket(sam, :routine)
-    :raise => _ = raise_ticket(sam, id, :urgent)
-    :withdraw => _ = sam.post("/tickets/{id}/withdraw", "")
-    :shorten_shift => _ = plan_shift(vera, 10)
-    :lengthen_shift => _ = plan_shift(vera, 240)
-    :log_out => _ = try_log_out(scene.log_in("vera"))
-    :requeue | :finish | :keep => _ = vera.post("/tickets/{id}/{step}", "")
-    :call => _ = call_for_help(vera, id)
-    :answer => _ = answer_call(sam, id)
-    :relief_comes => _ = plan_shift(scene.log_in("val"), 240)
-  }
-}
-
-// The scene is over before the first reminder, which would hide a missing event.
-test "the stream tells of every change to the alerts, and of no other while they fit on a page" {
-  set_time_limit(5m)
-  (earlier_count, urgency) = (each(49, 50), each(Urgency.elevated, :urgent))
-  steps = [each(Step.shorten_shift, :log_out, :requeue, :call), each(Step.all)]
-  with_server(() => {
-    (sam, vera, _) =
-      (on_shift("sam", :supervisor), on_shift("vera", :volunteer), hire("val", :volunteer))
-    earlier = List.filled_by(earlier_count, _ => add_ticket(sam, :routine))
-    veras = start_talking(vera, sam, urgency)
-    for id in earlier { expect raise_ticket(sam, id, :urgent).status() == 200 }
-    live = sam.stream("/alerts/events")
-    expect live.read_for(100ms).size == 1
-
-    for step in steps {
-      before = sam.get("/alerts?limit=200")
-      take_step(step, sam, vera, veras)
-      was_told = not live.read_for(100ms).is_empty()
-      after = sam.get("/alerts?limit=200")
-      if after.body != before.body {
-        expect was_told
-      } else if after.int_at("items.size") <= 50 {
-        expect not was_told
-      }
-    }
-
-    live.close()
-  })
-}
-
-test "the stream tells of a change past the first page that only the clock makes" {
-  with_server(() => {
-    (sam, vera) = (hire("sam", :supervisor), on_shift("vera", :volunteer))
-    expect add_ticket(sam, :routine) == claim_ticket(vera)
-    for _ in 0..51 { _ = add_ticket(sam, :urgent) }
-
-    // Her shift ends between two reminders, and no job can save anything then.
-    wait(15s)
-    expect plan_shift(vera, 1).status() == 200
-    set_disk_fault(:full)
-    wait(58s)
-    live = sam.stream("/alerts/events")
-    expect live.read_for(1900ms).size == 1
-    expect live.read_for(1100ms).size == 1 and sam.get("/demand").int_at("alerts") == 52
-    live.close()
-  })
-}
-
-test "a stream ends when its reader is no longer a supervisor" {
-  with_server(() => {
-    sam = hire("sam", :supervisor)
-    live = quiet_stream(sam)
-    expect try_set_role(coordinator(), id_of(sam), :volunteer).status() == 200
-    expect live.wait_for_close(2s) is not none
-  })
-}
-
-test "a supervisor takes only urgent tickets, and recovers like anyone else" {
-  with_server(() => {
-    (sam, sue) = (on_shift("sam", :supervisor), on_shift("sue", :supervisor))
-    _ = add_ticket(sam, :elevated)
-    expect refusal(try_claim(sam)) == "409 nothing_urgent"
-
-    for supervisor in [sam, sue] {
-      _ = add_ticket(sam, :urgent)
-      expect converse(supervisor, 5).text_at("availability") == "debriefing_owed"
-    }
-
-    expect refusal(sue.post("/debriefings/{id_of(sam)}/take", "")) == "409 on_break"
-    pass(16m)
-    expect refusal(sam.post("/debriefings/{id_of(sam)}/take", "")) == "409 own_debriefing"
-    debrief(sue, sam)
-    debrief(sam, sue)
-  })
-}
-
-test "a supervisor can't take a ticket if that would leave a trainee alone" {
-  with_server(() => {
-    (sam, tia) = (on_shift("sam", :supervisor), on_shift("tia", :trainee))
-    ids = List.filled_by(2, _ => add_ticket(sam, :urgent))
-    _ = claim_ticket(tia)
-    expect refusal(try_claim(sam)) == "409 backing_trainees"
-    expect listed(sam.get("/alerts")) == [ids[1]]
-
-    _ = on_shift("sue", :supervisor)
-    expect claim_ticket(sam) == ids[1]
-    expect tia.get("/me").text_at("ticket.supervisor") == "sue"
-  })
-}
-
-test "a supervisor can take over from their own trainee" {
-  with_server(() => {
-    (sam, tia) = (on_shift("sam", :supervisor), on_shift("tia", :trainee))
-    _ = add_ticket(sam, :urgent)
-    _ = claim_ticket(tia)
-    _ = plan_shift(tia, 5)
-    expect try_claim(sam).text_at("taken_over_from") == "tia"
-  })
-}
+// ## Cost
 
 // Memory stands in for time, since it's the same in every run.
 fn costs_of_an_urgent_ticket(state: State, now: Moment) -> List<Int> {

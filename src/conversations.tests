@@ -1,9 +1,9 @@
 import tasks
 import server/scenarios { power_loss, start }
 import ./scene {
-  add_ticket, availability, claim_ticket, converse, coordinator, finish_ticket, hire, listed,
-  on_shift, pass, plan_shift, rate_ticket, refusal, start_talking, ticket_status, try_claim,
-  try_leave, with_server,
+  add_ticket, availability, claim_ticket, converse, coordinator, debrief, finish_ticket, hire,
+  id_of, listed, on_shift, pass, plan_shift, rate_ticket, refusal, start_talking, ticket_status,
+  try_claim, try_leave, with_server,
 }
 
 with scenarios
@@ -104,5 +104,50 @@ test "a new shift doesn't cut a break short" {
     expect converse(vera, 3).text_at("availability") == "on_break"
     expect try_leave(vera).status() == 204
     expect plan_shift(vera, 60).text_at("availability") == "on_break"
+  })
+}
+
+// ## Supervisors' claims
+
+test "a supervisor takes only urgent tickets, and recovers like anyone else" {
+  with_server(() => {
+    (sam, sue) = (on_shift("sam", :supervisor), on_shift("sue", :supervisor))
+    _ = add_ticket(sam, :elevated)
+    expect refusal(try_claim(sam)) == "409 nothing_urgent"
+
+    for supervisor in [sam, sue] {
+      _ = add_ticket(sam, :urgent)
+      expect converse(supervisor, 5).text_at("availability") == "debriefing_owed"
+    }
+
+    expect refusal(sue.post("/debriefings/{id_of(sam)}/take", "")) == "409 on_break"
+    pass(16m)
+    expect refusal(sam.post("/debriefings/{id_of(sam)}/take", "")) == "409 own_debriefing"
+    debrief(sue, sam)
+    debrief(sam, sue)
+  })
+}
+
+test "a supervisor can't take a ticket if that would leave a trainee alone" {
+  with_server(() => {
+    (sam, tia) = (on_shift("sam", :supervisor), on_shift("tia", :trainee))
+    ids = List.filled_by(2, _ => add_ticket(sam, :urgent))
+    _ = claim_ticket(tia)
+    expect refusal(try_claim(sam)) == "409 backing_trainees"
+    expect listed(sam.get("/alerts")) == [ids[1]]
+
+    _ = on_shift("sue", :supervisor)
+    expect claim_ticket(sam) == ids[1]
+    expect tia.get("/me").text_at("ticket.supervisor") == "sue"
+  })
+}
+
+test "a supervisor can take over from their own trainee" {
+  with_server(() => {
+    (sam, tia) = (on_shift("sam", :supervisor), on_shift("tia", :trainee))
+    _ = add_ticket(sam, :urgent)
+    _ = claim_ticket(tia)
+    _ = plan_shift(tia, 5)
+    expect try_claim(sam).text_at("taken_over_from") == "tia"
   })
 }

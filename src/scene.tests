@@ -1,6 +1,6 @@
 // Helpers for the tests that run the real server on a simulated network, disk and clock.
 import json
-import server/scenarios { Reply, TestClient, anonymous, as_user, move_clock, wait }
+import server/scenarios { OpenStream, Reply, TestClient, anonymous, as_user, move_clock, wait }
 import ./main
 import ./state { Role, Urgency }
 
@@ -191,4 +191,13 @@ pub fn debrief(supervisor: TestClient, person: TestClient) {
   for step in ["take", "finish"] {
     expect supervisor.post("/debriefings/{id_of(person)}/{step}", "").status() == 204
   }
+}
+
+// ## Alerts
+
+// Opens a stream while there's no alert, and reads the event that every stream starts with.
+pub fn quiet_stream(supervisor: TestClient) -> OpenStream {
+  live = supervisor.stream("/alerts/events")
+  expect live.read_for(100ms).size == 1 and listed(supervisor.get("/alerts")).is_empty()
+  live
 }
