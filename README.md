@@ -1,20 +1,41 @@
 # Helpline Load and Recovery
 
-An HTTP service that assigns waiting helpline conversations by urgency, protects volunteers'
-recovery time, and keeps a supervisor available to every trainee. It holds the queue and not the
-conversations: a ticket is an id and an urgency, and intake keeps that id with the call.
+This HTTP service helps a crisis helpline answer quickly without wearing out its volunteers. It gives
+out waiting callers by urgency, makes people rest after heavy conversations, and keeps a supervisor
+available to every trainee. It holds the queue and not the conversations: a caller's **ticket** is
+just an id and an urgency, and nothing that they say is stored.
 
 The numbers for strain, breaks, debriefings, handovers and expiry are a programmer's guesses. **A
 clinical lead must check them before real use.**
 
+## Who uses it
+
+Each person has one of five roles.
+
+- `intake` staff add a ticket for each caller, and keep its id with the call.
+- A `volunteer` starts a shift, claims the next ticket, talks to the caller, and then rates how heavy
+  that was. Ratings add to their **strain**, a score that fades with rest.
+- A `trainee` does the same, but only while a supervisor **backs** them. That supervisor is named on
+  the ticket, and stands by for as long as the conversation lasts.
+- A `supervisor` backs trainees, answers calls for help, and gives **debriefings**, in which someone
+  talks a heavy conversation over. They also watch the **alerts**, the tickets that need them now.
+- A `coordinator` invites and manages people, and sees when there are too few for the demand.
+
+Whoever is talking to a ticket's caller is its **counselor**. That can be a volunteer, a trainee or a
+supervisor.
+
 ## Running it
+
+Build the server and start it:
 
     stet build
     COORDINATOR_NAME=cora COORDINATOR_PASSWORD='a long password' tmp/main
 
-It listens on 127.0.0.1:8080 (`HOST`, `PORT`) and saves in data/ (`DATA`). The two settings above add
-the first coordinator, and aren't needed again. In another shell, this invites two people and takes
-a ticket from intake to its rating:
+Those two settings add the first coordinator, and aren't needed again. The server listens on
+127.0.0.1:8080 and saves in data/, unless you set `HOST`, `PORT` or `DATA`.
+
+This example invites two people, and takes a ticket from intake to its rating. Run it in another
+shell. It needs Python 3, and curl 7.82 or later.
 
     api() { curl -s -X "$2" "127.0.0.1:8080$3" -H "Authorization: Bearer $1" ${4:+--json} ${4:+"$4"}; echo; }
     field() { python3 -c "import json, sys; print(json.load(sys.stdin)['$1'])"; }
@@ -27,14 +48,16 @@ a ticket from intake to its rating:
 
     cora=$(log_in cora); ivy=$(hire ivy intake); vera=$(hire vera volunteer)
     id=$(api $ivy POST /tickets '{"urgency": "urgent"}' | field id)
-    api $cora GET /alerts                                       # nobody is on shift, so it's here
+    api $cora GET /alerts
     api $vera PUT /me/shift '{"ends_in_minutes": 240}'
     api $vera POST /queue/claim
     api $vera POST /tickets/$id/finish
-    api $vera POST /tickets/$id/rating '{"heaviness": 5}'       # strain 50, and a debriefing is owed
-    api $vera POST /queue/claim                                 # 409 debriefing_owed
+    api $vera POST /tickets/$id/rating '{"heaviness": 5}'
+    api $vera POST /queue/claim
 
-An older build can't open what this one saves, so back up before you upgrade.
+Nobody is on shift at first, so the ticket is an alert. vera then starts a shift, claims the ticket and
+finishes it. Her rating of 5 gives her a strain of 50 and calls for a debriefing, so her second claim
+is refused with `debriefing_owed`.
 
 ## How it works
 
@@ -80,6 +103,11 @@ An older build can't open what this one saves, so back up before you upgrade.
   has reached its planned end, however many people are free. A ticket is listed only once. A supervisor
   may claim only an urgent ticket, and may raise one to take it. After that, or a take-over, they have
   the same ratings, breaks and debriefings as a volunteer.
+- **Invitations.** A coordinator hands each new person a code, with which they choose a password.
+  Whoever holds a code can use it, so a coordinator could sign in as anyone by inviting them again.
+  Disabling a coordinator, giving them another role or inviting them again withdraws, for good, every
+  unused code that they've sent. Joining with one gets 403 `bad_code`. The person whom it invited stays
+  in `/people`, and can be invited again.
 
 ## Limits
 
@@ -132,100 +160,62 @@ header. A refusal is `{"error": code, "message": â€¦}`. A list is `{"items": [â€
 | | `PATCH /people/:id` | Any of `role`, `trainee_limit` (0 to 100) and `is_disabled` |
 | | `POST /people/:id/invitation` | A new `code`, for a forgotten password |
 
-The roles are `coordinator`, `intake`, `supervisor`, `volunteer` and `trainee`. Whoever holds a code
-can use it, so a coordinator could sign in as anyone by inviting them again.
+## Upgrading
 
-Disabling a coordinator, giving them another role or inviting them again withdraws, for good, every
-unused code that they've sent. Joining with one gets 403 `bad_code`. The person whom it invited stays
-in `/people`, and can be invited again.
+Back up the data first. This build opens an older one's data, but an older build may not open what
+this one saves.
 
-## What's proved, and what's tested
+Two things matter if your data is from a build that didn't yet withdraw invitations for good:
 
-Proved of every route and job, and checked again before each change is saved (src/invariants.stet):
+- It doesn't say why a shift ended. So any shift that the old build had found to be over stays ended,
+  even if the clock is set back.
+- A code that still worked goes on working for the rest of its week, even if its sender had been
+  invited again, or had lost their rights and got them back. **If a coordinator's account was misused
+  before the upgrade, have another coordinator disable it and enable it again afterward.** To do that,
+  send `PATCH /people/:id` with `{"is_disabled": true}`, and then with `{"is_disabled": false}`. That
+  withdraws all of its unused codes. Anyone who has already joined stays, so check `/people` too.
 
-- An open urgent ticket is never expired, deleted or made less urgent. Only its counselor's finishing
-  or a supervisor's withdrawal closes it.
-- Someone who's owed a debriefing gets no new conversation. Only the supervisor who took the job can
-  clear it, and they can only take another person's, while they're on shift and free.
-- Nobody gets a conversation off shift, in a shift's last 15 minutes, with a debriefing to give, with
-  a rating due, during the shortest break that their rating set, or with a strain over 50.
-- Someone leaves a conversation with the strain that they brought to it, and has to rate it. A rating
-  saves the points and the break of one column in the table above. One that saves those of a 5, or
-  leaves a strain of 70, is saved with a debriefing. Nothing else changes their saved strain or break.
-- A trainee's conversation always has a supervisor, who has no conversation of their own. When they're
-  given the trainee, that supervisor is rested, isn't giving or getting a debriefing, and has over 15
-  minutes of their shift left. If nobody relieves them, they stay on the ticket even after their time
-  is up or they log out.
-- Taking a debriefing leaves no trainee with either of its two people while another supervisor has
-  room. That it isn't refused for lack of room, and queues no conversation, is only tested.
-- A trainee who passes on has a more urgent ticket than each who stays with that supervisor, or one
-  that's as urgent and arrived first. The one exception is a trainee who stays as their call is answered.
-- No supervisor backs more trainees at once than their limit.
-- Nobody has two conversations at once.
-- A call for help keeps its first `called_at`. It ends only by an act of its counselor or its helper,
-  or by its ticket going back to the queue as urgent, which then never expires.
-- A supervisor answers a call only for themselves, while they're on shift and rested, and aren't in a
-  conversation, a debriefing or another call. While they help, they're given no conversation or trainee,
-  and no part in a debriefing. Ending their shift, or setting a new one after its planned end, leaves
-  them with no call.
-- No claim from the queue takes a kept conversation. It passes straight to another counselor only when
-  its helper takes over.
-- Only its present counselor can make a conversation kept, and the next one never inherits that.
-- Once someone has no shift, or theirs was cut short, no job and no other person can start one for them.
-- An invitation records its sender's tenure. Disabling them, enabling them or giving them another role
-  begins a new one, and an old one never comes back. That inviting them again always does too, and that
-  a code from an old tenure is refused, is only tested.
+## What's proved, and what's only tested
 
-Proved of the functions that the routes call. That each route passes them the right person and time,
-and sends what they return, is only tested:
+`stet prove --thorough` runs the proofs, and `stet test --thorough --scripts` runs the tests. Each rule
+is checked in one of three ways:
 
-- **Claims.** A volunteer who is available isn't refused while there's a ticket in the queue. Nor is a
-  trainee while a supervisor has room, or a supervisor who backs nobody while a ticket is urgent. No
-  other ticket in the queue is more urgent than the one that they get. The order of arrival and the
-  claim of a supervisor who has trainees to pass on are only tested.
-- **Ratings.** A rating that's due isn't refused, and saves the points and the break of the heaviness
-  that was given. A request leaves a debriefing owed. The strain and the break's end that a person is
-  shown are only tested.
-- **Logging out, or being invited again.** It leaves a person keeping no conversation. Whatever the
-  clock says next, they're neither free nor on shift, and each conversation that they still take or back
-  has outlasted a shift. That no act of their own undoes this, but for setting a shift, is only tested.
-  So is a logout that an older build saved.
-- **Supervisors on shift.** `/demand` counts just those whose shift hasn't reached its end.
-- **Keeping.** Only a ticket's counselor can keep it or take that back, and they're refused for nothing
-  but their role. Keeping takes the ticket out of the queue, and taking it back with 15 minutes or less
-  of the shift left queues it at once. Moving a shift's end doesn't end a keeping, and nor does the job
-  that arranges handovers. That it lasts through other changes, such as raising the ticket, is only
-  tested. So are refusing a trainee, the ticket's place in the queue and what it shows.
-- **Calls for help.** A ticket's counselor is never refused a call, anyone else is, and calling again
-  changes nothing. Answering never changes who backs the trainee being helped, and leaves the helper no
-  other trainee while another supervisor has room. That a free supervisor's answer or take-over isn't
-  refused, which refusal is given, and what the ticket, `/me` and `/roster` show are only tested.
-- **Alerts.** The first page of `/alerts` has these, in this order, or else is full and has a `next`:
-  1. Every unanswered call for help, including one whose helper's shift has reached its end.
-  2. Every other urgent ticket that has waited two minutes in the queue.
-  3. Every other conversation that has outlasted a shift, even a kept one.
+- **Proved:** no route or job can break it. It's also checked before each save (src/invariants.stet).
+- **Proved in a file:** it holds of the functions there. That the routes pass those the right person
+  and time, and send what they return, is only tested.
+- **Only tested:** it holds in the tests. Treat any rule that this table leaves out as only tested.
 
-  Unless it's full, it also has at least as many alerts as there are urgent tickets that no volunteer or
-  trainee is free to claim. The count in `/demand` is at least that too, and is at least the number of
-  the first and third kinds together. The only other alerts are urgent tickets in the queue, while too
-  few people are free.
+| Subject | Rule | Check |
+|-|-|-|
+| Queue | An open urgent ticket is never expired, deleted or made less urgent. | Proved |
+| | Nobody has two conversations at once. | Proved |
+| | An available volunteer gets a ticket if one is queued, and no claim passes over a more urgent one. | Proved in conversations.stet |
+| | Equally urgent tickets go by arrival, and expiry comes on time. | Only tested |
+| Recovery | Nobody gets a conversation with a rating due, on a break, or while owed a debriefing. | Proved |
+| | Every conversation leaves a rating due, and takes no strain away. | Proved |
+| | A rating saves its points, its break and any debriefing. | Proved in conversations.stet |
+| | Only the supervisor who took a debriefing can finish it, and nobody takes their own. | Proved |
+| Shifts | Nobody gets a conversation or a trainee off shift, or in a shift's last 15 minutes. | Proved |
+| | Logging out leaves someone off shift, whatever the clock says next. | Proved in shifts.stet |
+| | Handovers begin on time. | Only tested |
+| Trainees | A trainee's ticket always names a supervisor, even one whose shift has since ended. | Proved |
+| | No supervisor backs more trainees than their limit, or gains one while resting or in a debriefing. | Proved |
+| | Taking a debriefing passes both people's trainees on, as far as there's room. | Proved |
+| | A supervisor's trainees pass on by urgency and then arrival, but for one who stays as their call is answered. | Proved |
+| Help | Only a free supervisor answers a call, and a helper is given no other work. | Proved |
+| | A ticket that's requeued during a call becomes urgent. | Proved |
+| | A ticket's counselor is never refused a call, and calling again changes nothing. | Proved in help.stet |
+| Keeping | Only its counselor can keep a conversation, and no claim from the queue then takes it. | Proved |
+| | Taking a keeping back in a shift's last 15 minutes queues the ticket at once. | Proved in keeping.stet |
+| Alerts | Unless it's full, the first page has every unanswered call, every urgent ticket that has waited two minutes, and every conversation that has outlasted a shift. | Proved in alerts.stet |
+| | Unless it's full, it has at least as many alerts as there are urgent tickets that nobody is free to take. | Proved in alerts.stet |
+| | Those are the right tickets, later pages miss nothing, and the stream tells of each change. | Only tested |
+| | Someone who is disabled isn't counted as free. | Only tested |
+| Privacy | Given the same tickets and shifts, intake, volunteers and trainees can read nothing of another person's strain, rating or debriefing. For trainees, that leaves out supervisors (see NOTES.md). | Proved in privacy.stet |
+| | A caller's words are neither saved nor logged. | Only tested |
+| Access | Each role is kept to its routes, and a withdrawn invitation never works again. | Only tested |
+| Storage | A change that was acknowledged survives a crash. | Only tested |
 
-  The exact count, the order among calls and among conversations, that a call's ticket is listed only
-  once, that later pages miss nothing, which tickets are shown when only some can be taken, and the
-  stream's events are only tested. That an urgent conversation is queued, and so shown, before its
-  shift's end is only tested too.
-- **Privacy** (src/privacy.stet). Given the same tickets and shifts, what intake, a volunteer or a
-  trainee gets from a read of the helpline's data, even a refusal, doesn't depend on another person's
-  strain, rating or debriefing. Nor does what their changes to tickets, calls, keeping, ratings and shifts
-  save or refuse. Who is named on a ticket can depend on those, since they decide who's given work.
-  For a trainee, the proof leaves out supervisors' strain, and which of them are giving debriefings
-  (see NOTES.md). For a claim, it covers the choice of ticket and supervisor, and not the saving. It
-  covers only the routes that are listed there, and says nothing of timing. A test compares every
-  route's replies after two ratings.
-
-The proofs assume that Stet's store works, and say nothing of a request that panics. All else is
-only tested: expiry times, when a conversation is queued for a handover, the other demand figures,
-who may use each route, that someone who can't sign in isn't counted as free, that a ticket can't be
-withdrawn during its conversation, that a caller's words are neither saved nor logged, and what
-survives a crash. The tests include calls at the same time, disk faults, random days beside a plain
-model, and 20,000 tickets and 100 alert streams through the built server.
+The proofs assume that Stet's store works, and say nothing of timing or of a request that panics. The
+tests include calls at the same time, disk faults, random days beside a plain model, and 20,000 tickets
+and 100 alert streams through the built server.
