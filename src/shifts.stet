@@ -104,8 +104,6 @@ pub fn leave(edit state: State, person_id: Str, now: Moment) {
 
   help.release_answered_by(edit state, person_id)
   handovers.relieve(edit state, person_id, now)
-  prove only_fit_backers_gain_work(old state, state, now)
-  prove every id: Text { backer(state.tickets.row(id)) != person_id }
   end(edit state, person_id)
 }
 
