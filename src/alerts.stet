@@ -6,7 +6,7 @@ import server/updates
 import server/verbs { Verbs }
 import ./access
 import ./availability { capacity }
-import ./paging { Listing, Paging }
+import ./paging { Listing, Paging, max_page_size }
 import ./state { State, Ticket, Urgency, database, handover_period }
 import ./terms {
   has_at_most_urgent, has_outlasted_a_shift, has_waited_two_minutes, is_overrunning,
@@ -184,7 +184,7 @@ fn left_out_tickets(state: State, now: Moment) -> Set<Text> {
 }
 
 // At most a page of alerts, and one more to show whether another page follows.
-type ReadLimit = Int where 1 <= it <= 201
+type ReadLimit = Int where 1 <= it <= max_page_size + 1
 
 // Up to `limit` urgent tickets that are alerts, from the queue's front or from behind `last_seen`.
 // This doesn't use the store's own pages, since a proof can't tell which rows are on those.

@@ -3,7 +3,9 @@ import json { Json }
 import server/http
 import server/store
 
-pub type PageSize = Int where 1 <= it <= 200
+pub const max_page_size = 200
+
+pub type PageSize = Int where 1 <= it <= max_page_size
 
 // `from` is the `next` of the page before.
 pub data Paging is http.Query { from: Text = "", limit: PageSize = 50 }
